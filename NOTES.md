@@ -1,0 +1,32 @@
+# Notes
+
+## Open questions
+- **Which steps can be excused?** The brief's example is a boat that came home empty. Here a clerk can excuse any missing step, since otherwise a skipper who can't recall a time would have to make one up. The only step that can be excused before it's missing is the unloading of a boat that has arrived.
+- **When is a report owed?** The brief sets no deadlines, so a report is owed only once a later one shows that it was skipped. A boat that has been heading home or unloading for over 24 hours is marked as quiet, and owes nothing for that. Is 24 hours right?
+- **May a skipper take back a report?** Here they can withdraw one that they filed, with a reason, and it stays in the logbook.
+
+## Rules that always hold
+Who may see and do what:
+- A visitor sees only the forms for signing in and joining.
+- A skipper sees only their own boats, and files reports only for those. Anyone who joins is a skipper with no boats, until a clerk gives them one.
+- A clerk sees every boat, and can file a report for any of them, as when a skipper phones it in.
+- Only clerks register boats, change them and choose their skippers.
+- Only clerks can excuse a step or revoke an excuse, and they must give a reason.
+- A report can be withdrawn only by whoever filed it or by a clerk, and they must give a reason.
+- A head clerk is a clerk who also gives out roles.
+
+Reading the reports:
+- Reports are read in the order that things happened, whatever order they came in.
+- A trip is a departure, heading home, an arrival and unloading, in that order. Each step that was skipped between two reports is named as missing, and no other.
+- A missing report is never given a time. It has only the times of the reports on each side of it.
+- A late report fills only the gap that its time falls within.
+- An excuse covers one step of one trip, and gives it no time.
+
+Keeping the record:
+- Nothing in a boat's logbook is ever changed or removed, and each entry says who wrote it and when.
+- Nobody reports what hasn't happened yet. Five minutes are allowed for a clock that's fast.
+- No two reports that stand for one boat have the same minute, since nobody could tell which came first.
+
+## Other rules that a user would notice
+- Every time is typed and shown in Icelandic time, which is UTC all year, wherever the device is.
+- If a boat's first report isn't a departure, the earlier steps of that trip are missing.
