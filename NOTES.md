@@ -30,3 +30,5 @@ Keeping the record:
 ## Other rules that a user would notice
 - Every time is typed and shown in Icelandic time, which is UTC all year, wherever the device is.
 - If a boat's first report isn't a departure, the earlier steps of that trip are missing.
+- No two boats have the same mark, whatever its case, spaces or hyphens.
+- A boat may have several skippers. Each sees its whole history for as long as they have it, and none of it afterward.

@@ -18,3 +18,6 @@ fieldset[name=code] { display: contents }
 .doorway > aside > svg { width: 3rem; height: 3rem }
 .doorway > aside h2 { font-size: clamp(1.6rem, 3.5vw, 2.6rem); line-height: 1.1; color: inherit }
 .doorway > aside p { max-width: 30rem; font-size: 1.1rem; color: #d3e4f5 }
+
+.field-pair { display: grid; grid-template-columns: 1fr 1fr; gap: 1rem }
+.tight { --gap: .375rem }

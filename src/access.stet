@@ -13,9 +13,15 @@ pub fn check_gives_roles(staff: Staff) {
   }
 }
 
-fn may_see(user: User, boat: Boat) -> Bool { is_clerk(user) or boat.skipper_ids.has(user.id) }
+fn may_see(user: User, saved: Boat) -> Bool { is_clerk(user) or saved.skipper_ids.has(user.id) }
 
 // The boats that `user` may see, with their ids.
 pub fn boats(db: State, user: User) -> List<(Text, Boat)> {
-  db.boats.all().to_list().filter(((_, boat)) => may_see(user, boat))
+  db.boats.all().to_list().filter(((_, saved)) => may_see(user, saved))
+}
+
+// Someone else's boat gets the same answer as one that doesn't exist.
+pub fn boat(db: State, user: User, id: Str) -> Boat {
+  if db.boats.get(id) is some(saved) and may_see(user, saved) { return saved }
+  fail calls.not_found("That boat isn't on your board.")
 }

@@ -11,6 +11,11 @@ pub type UserName = state.UserName
 
 pub fn name_of(db: State, user_id: Str) -> Text { db.names.get(user_id) else "" }
 
+// This leaves out anyone whose invitation has been deleted.
+pub fn names_of(db: State, user_ids: [Text]) -> List<Text> {
+  user_ids.map(id => name_of(db, id)).filter(name => not name.is_empty())
+}
+
 pub data Me { name: Text, role: Role, is_clerk: Bool }
 
 export query me(user: User, db: State) -> Me {

@@ -1,5 +1,6 @@
 // What the server saves, and the rules that it follows. Rows are held in memory, and each change is
 // synced to a log on disk before the reply is sent.
+import unicode
 import server/members
 import server/saved_state
 import server/store
@@ -18,10 +19,19 @@ pub type Mark = Text
 
 pub data Boat { name: Name, mark: Mark, home_port: Name, skipper_ids: List<Text> }
 
+pub data BoatIndexes { mark: store.Index<Text> }
+
+pub BoatIndexes is store.Indexes<Text, Boat> {
+  fn add_keys(edit self, _id: Text, boat: Boat) { @mark.add_unique(mark_key(boat.mark)) }
+}
+
+// "GK 12", "GK12" and "gk-12" are the same mark.
+pub fn mark_key(mark: Str) -> Text { unicode.name_key(mark).replace(" ", "").replace("-", "") }
+
 pub type State {
   // By user id. Show these to others, and not email addresses.
   pub names: store.Table<Text, UserName> = store.Table(),
-  pub boats: store.Table<Text, Boat> = store.Table(),  // by id
+  pub boats: store.Table<Text, Boat, store.InMemory, BoatIndexes> = store.Table(),  // by id
 }
 
 pub State is store.Tables

@@ -46,6 +46,7 @@ pub view Shell(children: view()) in Layout {
       <nav>
         <a href="/" aria-current={current("")}><Icon name={icons.anchor}/>"Board"</a>
         if @me.is_clerk {
+          <a href="/fleet" aria-current={current("fleet")}><Icon name={icons.sailboat}/>"Fleet"</a>
           <a href="/people" aria-current={current("people")}><Icon name={icons.users}/>"People"</a>
         }
       </nav>
