@@ -1,0 +1,29 @@
+// The four steps of a trip, in order. After the last, the next trip begins.
+
+pub table Step | label: Str | noun: Str | verb: Str {
+  departure    | "Left port" | "departure" | "left port"
+  heading_home | "Headed home" | "heading home" | "headed home"
+  arrival      | "Arrived" | "arrival" | "arrived"
+  unloading    | "Finished unloading" | "unloading" | "finished unloading"
+}
+
+pub const steps_in_trip = 4
+
+pub table Step.next(self) -> Step {
+  :departure    => :heading_home
+  :heading_home => :arrival
+  :arrival      => :unloading
+  :unloading    => :departure
+}
+
+// The time between two reports. An end is none if there's no report on that side.
+pub data Span { after: Moment?, before: Moment? }
+
+pub fn Span.has(self, at: Moment) -> Bool {
+  if @after is some(after) and at <= after { return false }
+  if @before is some(before) and at >= before { return false }
+  true
+}
+
+// A step that nobody has reported. It has no time of its own, so none can be invented for it.
+pub data Gap { step: Step, span: Span }

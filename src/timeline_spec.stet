@@ -1,0 +1,100 @@
+// What it means for a step to have been skipped, and what follows from that. The definitions sort
+// nothing, so they can't depend on the order that reports came in. None of this runs.
+import ../share/steps { Gap, Span, Step }
+import ./timeline { CheckIn, Slot, slots_of }
+
+pub spec fn reported(slots: [Slot]) -> [CheckIn] {
+  slots.flat_map(slot => if slot is :reported(check_in) { [check_in] } else { [] })
+}
+
+pub spec fn go_round(slots: [Slot]) -> Bool {
+  every i in 0..slots.size { Int(slots[i].step()) == i % 4 }
+}
+
+pub spec fn have_own_times(check_ins: [CheckIn]) -> Bool {
+  every j in 0..check_ins.size {
+    every i in 0..j { check_ins[i].at != check_ins[j].at }
+  }
+}
+
+// The gap's span runs from one report to the very next, and its step comes between theirs. Before
+// its first report, a boat is taken to have been unloaded.
+pub spec fn was_skipped(check_ins: [CheckIn], gap: Gap) -> Bool {
+  (every other in check_ins { not gap.span.has(other.at) })
+    and (any next in check_ins {
+      gap.span.before == next.at
+        and if gap.span.after is none {
+          comes_between(:unloading, gap.step, next.step)
+        } else {
+          any previous in check_ins {
+            gap.span.after == previous.at
+              and previous.at < next.at
+              and comes_between(previous.step, gap.step, next.step)
+          }
+        }
+    })
+}
+
+pub spec fn comes_between(first: Step, step: Step, last: Step) -> Bool {
+  if Int(first) < Int(last) {
+    Int(first) < Int(step) < Int(last)
+  } else {
+    Int(first) < Int(step) or Int(step) < Int(last)
+  }
+}
+
+pub proof fn late_report_fills_only_its_gap(
+  earlier: [CheckIn],
+  all: [CheckIn],
+  late: CheckIn,
+  gap: Gap,
+) {
+  require all == earlier + [late] and have_own_times(all)
+  require slots_of(earlier).has(:missing(gap))
+
+  // A gap stays just as it was, unless the late report's time falls within it.
+  claim slots_of(all).has(:missing(gap)) == not gap.span.has(late.at)
+
+  // If it does, and it's the missing step, that step isn't missing on either side of it.
+  claim if gap.span.has(late.at) and gap.step == late.step {
+    every span: Span {
+      if span.after == late.at or span.before == late.at {
+        not slots_of(all).has(:missing(Gap { step: gap.step, span }))
+      }
+    }
+  }
+}
+
+// ## From a sorted list to the definitions above
+
+pub spec fn lies_between(previous: CheckIn?, gap: Gap, next: CheckIn) -> Bool {
+  gap.span == Span { after: previous?.at, before: next.at }
+    and comes_between(previous?.step else :unloading, gap.step, next.step)
+}
+
+pub spec fn lies_before(sorted: [CheckIn], i: Int, gap: Gap) -> Bool {
+  0 <= i < sorted.size
+    and lies_between(if i > 0 { some(sorted[i - 1]) } else { none }, gap, sorted[i])
+}
+
+pub proof fn neighbors_show_every_gap(check_ins: [CheckIn], sorted: [CheckIn], gap: Gap) {
+  require is_permutation(sorted, check_ins) and have_own_times(check_ins)
+  require every j in 0..sorted.size {
+    every i in 0..j { sorted[i].at <= sorted[j].at }
+  }
+
+  claim was_skipped(check_ins, gap) == (any i in 0..sorted.size { lies_before(sorted, i, gap) })
+
+  permutation_all_pairs(sorted, check_ins, (a, b) => a.at != b.at)
+  permutation_has_same_items(sorted, check_ins)
+  sorted_neighbors_show_every_gap(sorted, gap)
+  prove was_skipped(check_ins, gap) == was_skipped(sorted, gap)
+}
+
+proof fn sorted_neighbors_show_every_gap(sorted: [CheckIn], gap: Gap) {
+  require every j in 0..sorted.size {
+    every i in 0..j { sorted[i].at < sorted[j].at }
+  }
+
+  claim was_skipped(sorted, gap) == (any i in 0..sorted.size { lies_before(sorted, i, gap) })
+}
