@@ -32,3 +32,4 @@ Keeping the record:
 - If a boat's first report isn't a departure, the earlier steps of that trip are missing.
 - No two boats have the same mark, whatever its case, spaces or hyphens.
 - A boat may have several skippers. Each sees its whole history for as long as they have it, and none of it afterward.
+- A report's time is kept to the minute, and one from before the year 2000 is refused as a slip.

@@ -1,10 +1,10 @@
 // The four steps of a trip, in order. After the last, the next trip begins.
 
-pub table Step | label: Str | noun: Str | verb: Str {
-  departure    | "Left port" | "departure" | "left port"
-  heading_home | "Headed home" | "heading home" | "headed home"
-  arrival      | "Arrived" | "arrival" | "arrived"
-  unloading    | "Finished unloading" | "unloading" | "finished unloading"
+pub table Step | label: Str           | noun: Str      | verb: Str {
+  departure    | "Left port"          | "departure"    | "left port"
+  heading_home | "Headed home"        | "heading home" | "headed home"
+  arrival      | "Arrived"            | "arrival"      | "arrived"
+  unloading    | "Finished unloading" | "unloading"    | "finished unloading"
 }
 
 pub const steps_in_trip = 4

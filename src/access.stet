@@ -2,7 +2,9 @@
 // test the user themselves.
 import calls
 import server/backend { Staff, User }
+import server/private_rows { Reader }
 import ../share/roles { Role }
+import ./logbook { Logbook }
 import ./state { Boat, State }
 
 pub fn is_clerk(user: User) -> Bool { user.role >= Role.clerk.rank }
@@ -24,4 +26,19 @@ pub fn boats(db: State, user: User) -> List<(Text, Boat)> {
 pub fn boat(db: State, user: User, id: Str) -> Boat {
   if db.boats.get(id) is some(saved) and may_see(user, saved) { return saved }
   fail calls.not_found("That boat isn't on your board.")
+}
+
+pub fn logbook_of(db: State, user: User, boat_id: Str) -> Logbook {
+  db.logbook(reader(db, user, boat_id))
+}
+
+// A claim in main.stet makes this the only way for a query or a mutation to read a logbook.
+pub fn reader(db: State, user: User, boat_id: Str) -> Reader {
+  claim succeeds
+    == (db.boats.get(boat_id) is some(saved)
+      and (user.role >= Role.clerk.rank or saved.skipper_ids.has(user.id)))
+  claim if succeeds { result.owner == boat_id }
+
+  _ = boat(db, user, boat_id)
+  private_rows.read_as(boat_id)
 }

@@ -1,7 +1,9 @@
 // The small office that the scenes start from.
+import time
 import server/scenarios { TestClient }
 import ./fleet { Details }
 import ./people { invited }
+import ./reports { Filing }
 
 // Katla is a clerk. Ari is the skipper of Sæunn, and Birna of Tindur.
 pub data Office {
@@ -22,4 +24,12 @@ pub fn open_office() -> Office {
 
 pub fn register(clerk: TestClient, name: Str, mark: Str, skipper_ids: List<Text> = []) -> Text {
   clerk.send(Server.fleet.register(Details { name, mark, home_port: "Grindavík", skipper_ids }))
+}
+
+// Reads a time such as "02-20 06:00". A scene starts on 2027-03-01, just after 09:00.
+pub fn at(text: Str, year: Int = 2027) -> Filing {
+  Filing {
+    day: time.Date.parse("{year.zero_pad(4)}-{text[..5]}") else panic("that isn't a day"),
+    time: time.TimeOfDay.parse(text[6..]) else panic("that isn't a time"),
+  }
 }

@@ -2,9 +2,11 @@
 // synced to a log on disk before the reply is sent.
 import unicode
 import server/members
+import server/private_rows { Private, Reader }
 import server/saved_state
 import server/store
 import ../share/roles { Role }
+import ./logbook { Act, Entry, Logbook }
 
 // A form shows the message that follows each `where`.
 pub type UserName = Text
@@ -32,9 +34,28 @@ pub type State {
   // By user id. Show these to others, and not email addresses.
   pub names: store.Table<Text, UserName> = store.Table(),
   pub boats: store.Table<Text, Boat, store.InMemory, BoatIndexes> = store.Table(),  // by id
+
+  // By boat and number. Each entry's owner is its boat.
+  pub entries: store.Table<(Text, Int), Private<Entry>> = store.Table(),
 }
 
 pub State is store.Tables
+
+// The logbook of the boat that `reader` is for.
+pub fn State.logbook(self, reader: Reader) -> Logbook {
+  var entries = List<Entry>()
+  for row in @entries.all().under(reader.owner) {
+    entries.push(row.value().read(reader) else panic("an entry is kept under its own boat"))
+  }
+
+  Logbook { entries }
+}
+
+pub fn State.write_entry(edit self, tx: saved_state.Tx, boat_id: Str, take act: Act) {
+  number = @entries.count_under(boat_id) + 1
+  entry = Entry { number, author_id: tx.user_id, written_at: tx.now, act }
+  @entries.insert((boat_id, number), Private(boat_id, entry))
+}
 
 pub const database = saved_state.Database<State>.new()
 
@@ -56,7 +77,7 @@ pub State is saved_state.Stored {
   // This runs after every change, whichever mutation, job or sign-up made it. If a rule is broken,
   // nothing is saved. Each `proved require` also has `stet prove` show that no mutation breaks it.
   fn rules(before: State, after: State, edit tx: saved_state.Tx) {
-    State { names, boats } = after
+    State { names, boats, entries } = after
     is_clerk = tx.role >= Role.clerk.rank
 
     only_own_name = names.all_changes(before.names, (member_id, _, _) => member_id == tx.user_id)
@@ -65,5 +86,52 @@ pub State is saved_state.Stored {
     same_boats = boats.all_changes(before.boats, (_, _, _) => false)
     kept_fleet = tx.keeps_rule("only a clerk can register or change a boat", is_clerk or same_boats)
     proved require kept_fleet
+
+    only_added = entries.all_old_rows(before.entries, _ => false)
+    kept_history = tx.keeps_rule("nothing in a logbook is changed or removed", only_added)
+    proved require kept_history
+
+    own_boats = entries.all_new_values(
+      before.entries,
+      stored => stored.owner,
+      boat_id => {
+        boats.get(boat_id) is some(boat) and (is_clerk or boat.skipper_ids.has(tx.user_id))
+      },
+    )
+
+    kept_own_boats =
+      tx.keeps_rule("only a clerk or its skipper writes in a boat's logbook", own_boats)
+    proved require kept_own_boats
+
+    may_write = entries.all_changes(before.entries, (key, _, saved) => {
+      stored = saved else return true
+      entry = stored.read(private_rows.read_as(key.0)) else return false
+      entry.number == key.1 and may_be_written(entry, tx)
+    })
+
+    kept_entries = tx.keeps_rule("an entry says only what its author may say", may_write)
+    proved require kept_entries
+
+    fits = entries.all_changes(before.entries, (key, _, _) => {
+      fits_logbook(after.logbook(private_rows.read_as(key.0)), key.1)
+    })
+
+    tx.guard_rule("an entry fits the rest of its logbook", fits)
+  }
+}
+
+// An entry has its real author and time, and nobody reports what hasn't happened yet.
+fn may_be_written(entry: Entry, tx: saved_state.Tx) -> Bool {
+  if entry.author_id != tx.user_id or entry.written_at != tx.now { return false }
+  match entry.act {
+    :report(report) => report.happened_at <= tx.now + 5m
+  }
+}
+
+// Entries are numbered without a break, and no two reports that stand have the same minute.
+fn fits_logbook(book: Logbook, number: Int) -> Bool {
+  entry = book.entry(number) else return false
+  match entry.act {
+    :report(report) => book.in_same_minute(report.happened_at).size <= 1
   }
 }

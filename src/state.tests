@@ -7,11 +7,21 @@ fn boat_of(skipper_id: Str) -> Boat {
   Boat { name: "Sæunn", mark: "GK 12", home_port: "Grindavík", skipper_ids: [skipper_id] }
 }
 
+fn departure(happened_at: Moment) -> Act {
+  :report(logbook.Report { step: :departure, happened_at })
+}
+
+// Puts an entry in the logbook, with none of the mutations' checks.
+fn write(edit db: State, author_id: Str, act: Act, number: Int = 2, written_at: Moment = noon) {
+  db.entries.put(("sæunn", number), Private("sæunn", Entry { number, author_id, written_at, act }))
+}
+
 // Returns whether the rules let `user_id` make this edit at noon. Ari is the skipper of the one
-// boat, and Katla is a clerk.
+// boat, which he has reported leaving port, and Katla is a clerk.
 fn is_allowed(user_id: Str, make_edit: fn(edit State)) -> Bool {
   var before = State {}
   before.boats.insert("sæunn", boat_of("ari"))
+  write(edit before, "ari", departure(noon - 6h), number: 1)
   role = if user_id == "katla" { Role.clerk } else { Role.skipper }
   var after = copy before, tx = saved_state.fake_tx(user_id, noon, role.rank)
   make_edit(edit after)
@@ -28,4 +38,33 @@ test "only a clerk can register or change a boat" {
   id = each("sæunn", "new")
   expect is_allowed("katla", db => db.boats.put(id, boat_of("birna")))
   expect not is_allowed(each("ari", "birna"), db => db.boats.put(id, boat_of("birna")))
+}
+
+test "nothing in a logbook is changed or removed" {
+  who = each("ari", "katla")
+  expect not is_allowed(who, db => db.entries.remove(("sæunn", 1)))
+  expect not is_allowed(who, db => write(edit db, who, departure(noon), number: 1))
+}
+
+test "only a clerk or its skipper writes in a boat's logbook" {
+  who = each("ari", "birna", "katla")
+  expect is_allowed(who, db => write(edit db, who, departure(noon))) == (who != "birna")
+}
+
+test "an entry has its real author, its real time and the next number" {
+  expect not is_allowed("katla", db => write(edit db, "ari", departure(noon)))
+  expect not is_allowed(
+    "ari",
+    db => write(edit db, "ari", departure(noon - 2h), written_at: noon - 1h),
+  )
+  expect not is_allowed("ari", db => write(edit db, "ari", departure(noon), number: each(0, 3)))
+}
+
+test "nobody reports what hasn't happened yet" {
+  expect is_allowed("ari", db => write(edit db, "ari", departure(noon + 5m)))
+  expect not is_allowed("ari", db => write(edit db, "ari", departure(noon + 6m)))
+}
+
+test "no two reports that stand have the same minute" {
+  expect not is_allowed("ari", db => write(edit db, "ari", departure(noon - 6h + 59s)))
 }

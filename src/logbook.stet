@@ -1,0 +1,36 @@
+// A boat's logbook has everything that anyone has said about it, in the order that they said it.
+// It's only ever added to, and the trips and the gaps are worked out from it each time.
+import ../share/steps { Step }
+import ./timeline { CheckIn }
+
+pub type Note = Text where it.char_count() <= 300, "Keep the note to 300 characters."
+
+pub data Report { step: Step, happened_at: Moment, note: Note = "" }
+
+pub type Act = | report(Report)
+
+// A boat's entries are numbered from 1.
+pub data Entry { number: Int, author_id: Text, written_at: Moment, act: Act }
+
+// A device's clock may be this far ahead of the server's.
+const clock_allowance = 5m
+
+pub fn is_in_future(at: Moment, now: Moment) -> Bool { at > now + clock_allowance }
+
+pub data Logbook { entries: List<Entry> }
+
+pub fn Logbook.entry(self, number: Int) -> read Entry? {
+  if number < 1 { none } else { @entries.get(number - 1) }
+}
+
+// The reports that stand, in the order that they came in.
+pub fn Logbook.check_ins(self) -> List<CheckIn> {
+  @entries.filter_map(entry => {
+    :report(report) = entry.act
+    some(CheckIn { number: entry.number, step: report.step, at: report.happened_at })
+  })
+}
+
+pub fn Logbook.in_same_minute(self, at: Moment) -> List<CheckIn> {
+  @check_ins().filter(other => other.at.round_down(1m) == at.round_down(1m))
+}
