@@ -27,3 +27,19 @@ pub fn Span.has(self, at: Moment) -> Bool {
 
 // A step that nobody has reported. It has no time of its own, so none can be invented for it.
 pub data Gap { step: Step, span: Span }
+
+// Where a boat stands, going by its latest report.
+pub table Standing | label: Str       | next_step: Step {
+  at_sea           | "At sea"         | :heading_home
+  heading_home     | "Heading home"   | :arrival
+  unloading        | "Unloading"      | :unloading
+  in_port          | "In port"        | :departure
+  unreported       | "No reports yet" | :departure
+}
+
+pub table Step.leads_to(self) -> Standing {
+  :departure    => :at_sea
+  :heading_home => :heading_home
+  :arrival      => :unloading
+  :unloading    => :in_port
+}

@@ -3,7 +3,7 @@ import server/scenarios { anonymous }
 import server/two_worlds
 import ./account { joined, signed_in }
 import ./main { play }
-import ./office { register }
+import ./office { file_all, register }
 import ./people { invited }
 
 // This fails if a user can see or change what's another's, or use what's only for staff. It finds
@@ -45,7 +45,8 @@ fn set_up_users(name: Str) -> Customer {
   expect signed_out.post("/_calls/sign_out", "").status() == 204
   ((clerk, _), (leaver, leaver_id)) =
     (invited("clerk-{name}", :clerk), invited("left-{name}", :clerk))
-  _ = register(clerk, "Boat of {name}", name, [user_id])
+  boat_id = register(clerk, "Boat of {name}", name, [user_id, leaver_id])
+  file_all(user, boat_id, ["departure 02-20 06:00", "departure 02-23 06:00"])
   Customer {
     people: [user],
     staff: [copy admin, copy clerk],  // They may see every user's data.

@@ -1,10 +1,39 @@
-// The board, which has every boat that a person may see.
+// The board, which says where each boat stands and which reports it owes.
 import server/backend { User }
+import ../share/steps { Standing }
 import ./access
-import ./state { State }
+import ./account
+import ./state { Boat, State }
+import ./timeline { CheckIn }
+import ./trips { Hole, Trip, holes_in, trips_in }
 
-pub data BoardRow { key id: Text, name: Text, mark: Text }
+pub data BoatSummary {
+  key id: Text,
+  name: Text,
+  mark: Text,
+  home_port: Text,
+  skippers: List<Text>,
+  standing: Standing,
+  latest: CheckIn?,
+  holes: List<Hole>,
+}
 
-export query rows(user: User, db: State) -> List<BoardRow> {
-  access.boats(db, user).map(((id, boat)) => BoardRow { id, name: boat.name, mark: boat.mark })
+export query boats(user: User, db: State) -> List<BoatSummary> {
+  access.boats(db, user).map(((id, boat)) => {
+    summary(db, id, boat, trips_in(access.logbook_of(db, user, id)))
+  })
+}
+
+pub fn summary(db: State, id: Str, boat: Boat, all_trips: [Trip]) -> BoatSummary {
+  latest = copy all_trips.last()?.check_ins().last()
+  BoatSummary {
+    id,
+    name: boat.name,
+    mark: boat.mark,
+    home_port: boat.home_port,
+    skippers: account.names_of(db, boat.skipper_ids),
+    standing: latest?.step.leads_to() else :unreported,
+    latest,
+    holes: holes_in(all_trips),
+  }
 }

@@ -1,6 +1,7 @@
 // The small office that the scenes start from.
 import time
 import server/scenarios { TestClient }
+import ../share/steps { Step }
 import ./fleet { Details }
 import ./people { invited }
 import ./reports { Filing }
@@ -31,5 +32,14 @@ pub fn at(text: Str, year: Int = 2027) -> Filing {
   Filing {
     day: time.Date.parse("{year.zero_pad(4)}-{text[..5]}") else panic("that isn't a day"),
     time: time.TimeOfDay.parse(text[6..]) else panic("that isn't a time"),
+  }
+}
+
+// Files reports that are written as "departure 02-20 06:00", in the order that they're given.
+pub fn file_all(who: TestClient, boat_id: Str, lines: List<Text>) {
+  for line in lines {
+    (name, some(when)) = line.cut(' ') else panic("that has no time")
+    step = Step.from_name(name) else panic("that isn't a step")
+    who.send(Server.reports.file(boat_id, step, at(when)))
   }
 }

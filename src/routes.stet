@@ -5,6 +5,7 @@ import ./account
 import ./account_mail
 import ./board
 import ./fleet
+import ./history
 import ./people
 import ./reports
 import ./reset
@@ -22,6 +23,7 @@ pub fn add(edit router: backend.Router) {
   account.add_routes(edit router)
   board.add_routes(edit router)
   fleet.add_routes(edit router)
+  history.add_routes(edit router)
   people.add_routes(edit router)
   reports.add_routes(edit router)
   reset.add_routes(edit router)

@@ -3,7 +3,7 @@ import ../../src/board
 import ./layout { Shell }
 
 view BoardScreen() at "/" in Shell {
-  live boats = await Server.board.rows()
+  live boats = await Server.board.boats()
 
   <h1>"Board"</h1>
   if @boats.is_empty() { <p class="empty">"There are no boats yet."</p> }

@@ -1,0 +1,67 @@
+// One boat's trips, as its screen shows them.
+import server/backend { User }
+import ../share/steps { Gap, Step }
+import ./access
+import ./account
+import ./board { BoatSummary }
+import ./logbook { Entry, Logbook }
+import ./state { State }
+import ./trips { Stage, trips_in }
+
+// Who wrote an entry in the logbook, and when.
+pub data Signature { number: Int, author: Text, written_at: Moment }
+
+pub data ShownReport { step: Step, at: Moment, note: Text, signature: Signature }
+pub type ShownStage = reported(ShownReport) | missing(Gap) | awaited(Gap) | ahead(Step)
+pub data ShownTrip { key number: Int, stages: List<ShownStage> }
+pub data TripPage { boat: BoatSummary, trips: List<ShownTrip>, page: Size, page_count: Size }
+
+const trips_on_page = 10
+
+// Gives the latest trips first. A page that doesn't exist is taken for the nearest that does.
+export query trip_page(user: User, db: State, boat_id: Text, page: Int) -> TripPage {
+  book = access.logbook_of(db, user, boat_id)
+  all_trips = trips_in(book)
+  page_count = max(1, all_trips.size.ceil_div(trips_on_page))
+  shown_page = page.clamp(1, page_count)
+  end = all_trips.size - (shown_page - 1) * trips_on_page
+  TripPage {
+    boat: board.summary(db, boat_id, access.boat(db, user, boat_id), all_trips),
+    trips: all_trips[max(0, end - trips_on_page)..end].reversed().map(trip => ShownTrip {
+      number: trip.number,
+      stages: trip.stages.map(stage => shown_stage(db, book, stage)),
+    }),
+    page: shown_page,
+    page_count,
+  }
+}
+
+fn shown_stage(db: State, book: Logbook, stage: Stage) -> ShownStage {
+  match stage {
+    :reported(check_in) => shown_entry(db, book, check_in.number)
+    :missing(gap) => :missing(gap)
+    :awaited(gap) => :awaited(gap)
+    :ahead(step) => :ahead(step)
+  }
+}
+
+fn shown_entry(db: State, book: Logbook, number: Int) -> ShownStage {
+  entry = book.entry(number) else panic("the trips came from this logbook")
+  signature = signature_of(db, entry)
+  match entry.act {
+    :report(report) => :reported(ShownReport {
+      step: report.step,
+      at: report.happened_at,
+      note: report.note,
+      signature,
+    })
+  }
+}
+
+fn signature_of(db: State, entry: Entry) -> Signature {
+  Signature {
+    number: entry.number,
+    author: account.name_of(db, entry.author_id),
+    written_at: entry.written_at,
+  }
+}
