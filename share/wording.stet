@@ -28,6 +28,17 @@ pub fn span(within: Span, now: Moment) -> Text {
   }
 }
 
+// This rounds down, and counts in hours for up to two days.
+pub fn length(time_taken: Duration) -> Text {
+  if time_taken < 48h {
+    (time_taken / 1h).with_noun("hour", "hours")
+  } else {
+    "{time_taken / 24h} days"
+  }
+}
+
+expect [119m, 47h, 48h, 95h].map(length) == ["1 hour", "47 hours", "2 days", "3 days"]
+
 test "a time has its year only if that isn't this year" {
   now = time.parse("2027-01-02T03:04:00Z") else never
   expect span(Span { after: now - 48h, before: now }, now)

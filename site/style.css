@@ -3,6 +3,21 @@
 /* The build works out the page's colors from this one. `stet doc PAGE-PARTS.look` has the other settings, and the classes. */
 @palette { color: #14538a }
 
+:root {
+  --owed-text: light-dark(#9a4a06, #f7bb6a);
+  --owed-edge: light-dark(#efc389, #7a5320);
+  --owed-fill: light-dark(#fff6e8, #2b2012);
+}
+
+/* Each of these classes is the name of a Standing, which has the same color wherever it's drawn. */
+.at_sea { --standing: light-dark(#1d68ad, #5aa5ea) }
+.heading_home { --standing: light-dark(#1aa79b, #45cfc0) }
+.unloading { --standing: light-dark(#8a5cd0, #b394ee) }
+.in_port { --standing: light-dark(#b4bfca, #566270) }
+.unreported { --standing: var(--border) }
+
+.mark { font-size: .8em; font-weight: 500; white-space: nowrap; color: var(--muted-foreground) }
+
 .sign-in { width: 100%; max-width: 24rem; margin-inline: auto }
 .signed-out { visibility: hidden }
 .sign-in-again { width: 26rem; border: 0; background: none; box-shadow: none }

@@ -5,6 +5,7 @@ import site
 import ./layout { Doorway, Layout }
 import ./account_screen
 import ./board_screen
+import ./boat_screen
 import ./fleet_screen
 import ./people_screen
 import ./reset_screens

@@ -1,0 +1,40 @@
+// The pieces that describe a boat on more than one screen.
+import ../../src/board { BoatSummary }
+import ../../src/trips { Hole }
+import ./clock { moment_text, span_text }
+
+pub view WhereItStands(boat: BoatSummary) {
+  <div class="standing">
+    <span class="state {boat.standing.name}">{boat.standing.label}</span>
+    if boat.latest is some(latest) {
+      <small class="muted">"{latest.step.label} {moment_text(latest.at)}"</small>
+    }
+  </div>
+}
+
+// Says how the app knows that something was skipped.
+pub fn evidence(hole: Hole) -> Text {
+  next = hole.next
+  previous = hole.previous else return "Its first report says that it {next.step.verb}."
+  again = if previous.step == next.step { " again" } else { "" }
+  "It {previous.step.verb}, and then {next.step.verb}{again}."
+}
+
+pub fn owed_count(boat: BoatSummary) -> Int { boat.holes.sum(hole => hole.gaps.size) }
+
+pub view OwedReports(boat: BoatSummary) {
+  if boat.holes.is_empty() { return }
+  <div class="owed">
+    <h3>"{owed_count(boat).with_noun("report", "reports")} owed"</h3>
+    for hole in boat.holes key hole.next.number {
+      <p>{evidence(hole)}</p>
+      <ul>
+        for gap in hole.gaps key gap.step {
+          <li>
+            <span><strong>{gap.step.label}</strong>" {span_text(gap.span)}"</span>
+          </li>
+        }
+      </ul>
+    }
+  </div>
+}

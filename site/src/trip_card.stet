@@ -1,0 +1,69 @@
+// One trip, drawn as a line with a stop for each of its four steps.
+import icons { Icon }
+import ../../share/steps { Step }
+import ../../share/wording
+import ../../src/history { ShownReport, ShownStage, ShownTrip }
+import ./clock { moment_text, span_text }
+
+// A report that took longer than this to come in says how long it took.
+const usual_delay = 1h
+
+pub view TripCard(trip: ShownTrip) {
+  live missing = trip.stages.count(stage => stage is :missing(_))
+
+  <article class="card trip" aria-label="Trip {trip.number}">
+    <header class="row">
+      <h3>"Trip {trip.number}"</h3>
+      if @missing > 0 {
+        <span class="badge warning">"{@missing} missing"</span>
+      } else if trip.stages.any(stage => stage is :awaited(_)) {
+        <span class="badge primary">"Under way"</span>
+      } else {
+        <span class="badge">"Complete"</span>
+      }
+    </header>
+    <ol>
+      for i, stage in trip.stages key i { <StageStop stage={stage}/> }
+    </ol>
+  </article>
+}
+
+view StageStop(stage: ShownStage) {
+  match stage {
+    :reported(report) => {
+      <Stop class="reported" step={report.step} icon={icons.check}>
+        <ReportDetails report={report}/>
+      </Stop>
+    }
+    :missing(gap) => {
+      <Stop class="missing" step={gap.step} icon={icons.triangle_alert}>
+        <p class="verdict">"Missing"</p>
+        <small>"Sometime {span_text(gap.span)}"</small>
+      </Stop>
+    }
+    :awaited(gap) => {
+      <Stop class="awaited" step={gap.step} icon={icons.ellipsis}>
+        <p class="verdict">"Comes next"</p>
+      </Stop>
+    }
+    :ahead(step) => <Stop class="ahead" step={step} icon={icons.dot}></Stop>
+  }
+}
+
+view Stop(step: Step, icon: icons.Drawing, children: view(), ...li) {
+  <li ...>
+    <span class="buoy"><Icon name={icon}/></span>
+    <div><h4>{step.label}</h4>children()</div>
+  </li>
+}
+
+view ReportDetails(report: ShownReport) {
+  live delay = report.signature.written_at - report.at
+
+  <p class="verdict">{moment_text(report.at)}</p>
+  if not report.note.is_blank() { <p>{report.note}</p> }
+  <small>
+    "By {report.signature.author}"
+    if @delay > usual_delay { ", {wording.length(@delay)} later" }
+  </small>
+}
