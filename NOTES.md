@@ -33,3 +33,4 @@ Keeping the record:
 - No two boats have the same mark, whatever its case, spaces or hyphens.
 - A boat may have several skippers. Each sees its whole history for as long as they have it, and none of it afterward.
 - A report's time is kept to the minute, and one from before the year 2000 is refused as a slip.
+- A report that would leave others missing is filed only once the person has been told which.

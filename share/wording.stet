@@ -1,7 +1,7 @@
-// Times in words, for the page and for the server's refusals. Iceland keeps UTC all year, so none
-// of this asks for the device's time zone.
+// Times and steps in words, for the page and for the server's refusals. Iceland keeps UTC all year,
+// so none of this asks for the device's time zone.
 import time
-import ./steps { Span }
+import ./steps { Span, Step }
 
 pub fn day(at: Moment) -> Text {
   date = time.date(at)
@@ -35,6 +35,12 @@ pub fn length(time_taken: Duration) -> Text {
   } else {
     "{time_taken / 24h} days"
   }
+}
+
+pub fn steps_list(listed: [Step]) -> Text {
+  var nouns = listed.map(step => Text(step.noun))
+  last = nouns.pop() else return ""
+  if nouns.is_empty() { last } else { "{nouns.join(", ")} and {last}" }
 }
 
 expect [119m, 47h, 48h, 95h].map(length) == ["1 hour", "47 hours", "2 days", "3 days"]

@@ -3,8 +3,9 @@ import server/scenarios { anonymous }
 import server/two_worlds
 import ./account { joined, signed_in }
 import ./main { play }
-import ./office { file_all, register }
+import ./office { at, file_all, owed, register }
 import ./people { invited }
+import ./reports
 
 // This fails if a user can see or change what's another's, or use what's only for staff. It finds
 // each export by itself.
@@ -47,6 +48,8 @@ fn set_up_users(name: Str) -> Customer {
     (invited("clerk-{name}", :clerk), invited("left-{name}", :clerk))
   boat_id = register(clerk, "Boat of {name}", name, [user_id, leaver_id])
   file_all(user, boat_id, ["departure 02-20 06:00", "departure 02-23 06:00"])
+  user.send(Server.reports.fill(boat_id, owed(user, boat_id)[0], at("02-20 15:00")))
+  _ = user.send(Server.reports.preview(boat_id, :arrival, at("02-20 18:00")))
   Customer {
     people: [user],
     staff: [copy admin, copy clerk],  // They may see every user's data.

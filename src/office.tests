@@ -1,10 +1,11 @@
 // The small office that the scenes start from.
 import time
 import server/scenarios { TestClient }
-import ../share/steps { Step }
+import ../share/steps { Gap, Step }
 import ./fleet { Details }
 import ./people { invited }
 import ./reports { Filing }
+import ./history
 
 // Katla is a clerk. Ari is the skipper of Sæunn, and Birna of Tindur.
 pub data Office {
@@ -40,6 +41,11 @@ pub fn file_all(who: TestClient, boat_id: Str, lines: List<Text>) {
   for line in lines {
     (name, some(when)) = line.cut(' ') else panic("that has no time")
     step = Step.from_name(name) else panic("that isn't a step")
-    who.send(Server.reports.file(boat_id, step, at(when)))
+    who.send(Server.reports.file(boat_id, step, Step.all, at(when)))
   }
+}
+
+// The reports that a boat owes, oldest first.
+pub fn owed(who: TestClient, boat_id: Str) -> List<Gap> {
+  who.send(Server.history.trip_page(boat_id, 1)).boat.holes.flat_map(hole => hole.gaps)
 }

@@ -1,12 +1,13 @@
 // Filing a report.
 import calls
 import time
-import server/backend { Tx, User }
-import ../share/steps { Step }
+import server/backend { Now, Tx, User }
+import ../share/steps { Gap, Step }
 import ../share/wording
 import ./access
 import ./logbook { Logbook, Note, Report }
 import ./state { State }
+import ./trips { Effect, effect_of }
 
 // The day and the time are Iceland's.
 pub data Filing { day: time.Date, time: time.TimeOfDay, note: Note = "" }
@@ -14,17 +15,69 @@ pub data Filing { day: time.Date, time: time.TimeOfDay, note: Note = "" }
 // An earlier year can only be a slip, such as 0027 for 2027.
 const earliest_year = 2000
 
+// Says what filing this would do, or returns none if its time would be refused.
+export query preview(
+  user: User,
+  db: State,
+  now: Now,
+  boat_id: Text,
+  step: Step,
+  filing: Filing,
+) -> Effect? {
+  book = access.logbook_of(db, user, boat_id)
+  at = filing.report_of(step).happened_at
+  check_time(book, at, now) catch _ { return none }
+  effect_of(book, step, at)
+}
+
+// `warned_of` is the steps that the person knows this will leave missing. If it would leave any
+// others, it's refused, so two people who report the same arrival don't make an extra trip of it.
 export mutation file(
   user: User,
   edit db: State,
   edit tx: Tx,
   boat_id: Text,
   step: Step,
+  warned_of: List<Step>,
   filing: Filing,
 ) {
   book = access.logbook_of(db, user, boat_id)
   report = filing.report_of(step)
   check_time(book, report.happened_at, tx.now)
+  if effect_of(book, step, report.happened_at) is :leaves_missing(skipped)
+      and not skipped.all(it => warned_of.has(it)) {
+    fail calls.invalid(
+      "Nothing was filed, since it would leave the {wording.steps_list(skipped)} missing. Check that nobody has reported this already."
+    )
+  }
+
+  db.write_entry(tx, boat_id, :report(report))
+}
+
+// Files a late report for one particular gap, as the person saw it.
+export mutation fill(
+  user: User,
+  edit db: State,
+  edit tx: Tx,
+  boat_id: Text,
+  gap: Gap,
+  filing: Filing,
+) {
+  book = access.logbook_of(db, user, boat_id)
+  report = filing.report_of(gap.step)
+  if not gap.span.has(report.happened_at) {
+    fail calls.invalid(
+      "That time is outside this gap. It has to be {wording.span(gap.span, tx.now)}."
+    )
+  }
+
+  check_time(book, report.happened_at, tx.now)
+  if effect_of(book, gap.step, report.happened_at) is :follows | :leaves_missing(_) {
+    fail calls.invalid(
+      "This gap has been filled or has changed since you saw it. Close this and look again."
+    )
+  }
+
   db.write_entry(tx, boat_id, :report(report))
 }
 

@@ -13,8 +13,10 @@ pub type Stage =
 // A boat's trips are numbered from 1, and each has a stage for every step.
 pub data Trip { number: Int, stages: List<Stage> }
 
-pub fn trips_in(book: Logbook) -> List<Trip> {
-  slots = timeline.slots_of(book.check_ins())
+pub fn trips_in(book: Logbook) -> List<Trip> { trips_of(book.check_ins()) }
+
+fn trips_of(check_ins: [CheckIn]) -> List<Trip> {
+  slots = timeline.slots_of(check_ins)
   var trips = List<Trip>()
   for chunk in slots.chunks(steps_in_trip) {
     stages = Step.all.map(step => stage_of(chunk, step))
@@ -57,4 +59,25 @@ pub fn holes_in(trips: [Trip]) -> List<Hole> {
 
 pub fn Trip.check_ins(self) -> List<CheckIn> {
   @stages.filter_map(stage => if stage is :reported(check_in) { some(check_in) } else { none })
+}
+
+// What filing a report would do.
+pub type Effect =
+  | follows  // It's simply the next step.
+  | fills(trip: Int)
+  | leaves_missing(List<Step>)
+
+pub fn effect_of(book: Logbook, step: Step, at: Moment) -> Effect {
+  before = trips_in(book)
+  for trip in before {
+    if trip.stages[Int(step)] is :missing(gap) and gap.span.has(at) { return :fills(trip.number) }
+  }
+
+  after = trips_of(book.check_ins() + [CheckIn { number: book.entries.size + 1, step, at }])
+  opened = Step.all.filter(other => times_missing(after, other) > times_missing(before, other))
+  if opened.is_empty() { :follows } else { :leaves_missing(opened) }
+}
+
+fn times_missing(trips: [Trip], step: Step) -> Int {
+  trips.count(trip => trip.stages[Int(step)] is :missing(_))
 }
