@@ -36,3 +36,8 @@ fieldset[name=code] { display: contents }
 
 .field-pair { display: grid; grid-template-columns: 1fr 1fr; gap: 1rem }
 .tight { --gap: .375rem }
+.step-choices { display: grid; grid-template-columns: 1fr 1fr; gap: .5rem }
+.step-choices label { margin: 0; padding: .625rem .75rem; border: 1px solid var(--border); border-radius: var(--radius); cursor: pointer }
+.step-choices label:has(:checked) { border-color: var(--primary); background: var(--accent) }
+.when { display: flex; flex-wrap: wrap; align-items: end; gap: .5rem }
+.when > div { flex: 1 1 8rem }

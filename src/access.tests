@@ -49,7 +49,6 @@ fn set_up_users(name: Str) -> Customer {
   boat_id = register(clerk, "Boat of {name}", name, [user_id, leaver_id])
   file_all(user, boat_id, ["departure 02-20 06:00", "departure 02-23 06:00"])
   user.send(Server.reports.fill(boat_id, owed(user, boat_id)[0], at("02-20 15:00")))
-  _ = user.send(Server.reports.preview(boat_id, :arrival, at("02-20 18:00")))
   Customer {
     people: [user],
     staff: [copy admin, copy clerk],  // They may see every user's data.

@@ -15,19 +15,20 @@ pub data Filing { day: time.Date, time: time.TimeOfDay, note: Note = "" }
 // An earlier year can only be a slip, such as 0027 for 2027.
 const earliest_year = 2000
 
-// Says what filing this would do, or returns none if its time would be refused.
+// Says what filing a report would do. It's none if there's no time yet, or one that would be
+// refused.
 export query preview(
   user: User,
   db: State,
   now: Now,
   boat_id: Text,
   step: Step,
-  filing: Filing,
+  at: Moment?,
 ) -> Effect? {
   book = access.logbook_of(db, user, boat_id)
-  at = filing.report_of(step).happened_at
-  check_time(book, at, now) catch _ { return none }
-  effect_of(book, step, at)
+  minute = (try at).round_down(1m)
+  check_time(book, minute, now) catch _ { return none }
+  effect_of(book, step, minute)
 }
 
 // `warned_of` is the steps that the person knows this will leave missing. If it would leave any

@@ -1,5 +1,6 @@
 import tasks
-import server/scenarios { anonymous }
+import test_tabs { BrowserTab, css }
+import server/scenarios { anonymous, wait }
 import ./main { play }
 import ./office { Office, at, file_all, open_office, owed }
 
@@ -89,5 +90,87 @@ test "if a skipper and a clerk report the same arrival at once, only one is file
     })
 
     expect owed(ari, saeunn).is_empty()
+  })
+}
+
+// ## Through the page
+
+fn type_time(tab: BrowserTab, day: Str, clock: Str) {
+  tab.type("Day", "2027-{day}")
+  tab.type("Time in Iceland", clock)
+}
+
+test "a skipper reports a whole trip as it happens" with test_tabs {
+  play(() => {
+    Office { ari, saeunn, .. } = open_office()
+    tab = ari.open_tab("/boats/{saeunn}")
+    for standing in ["At sea", "Heading home", "Unloading", "In port"] {
+      tab.click("File a report")
+      expect tab.value("Day") == "" and tab.value("Time in Iceland") == ""
+      tab.click("Just now")
+      expect tab.is_visible("This is the next step, and skips nothing.")
+      tab.click("File report")
+      expect tab.texts(css(".state")) == [standing]
+      wait(2m)
+    }
+
+    expect tab.texts(css(".verdict"))
+      == ["1 Mar 09:00", "1 Mar 09:02", "1 Mar 09:04", "1 Mar 09:06"]
+    expect tab.is_visible("Complete")
+  })
+}
+
+test "the form says what a report will leave missing, and which gap it will fill" with test_tabs {
+  play(() => {
+    Office { ari, saeunn, .. } = open_office()
+    file_all(ari, saeunn, ["departure 02-20 06:00"])
+    tab = ari.open_tab("/boats/{saeunn}")
+    tab.click("File a report")
+    tab.click("Left port")
+    type_time(tab, "02-23", "06:00")
+    expect tab.has_text(
+      css("dialog"),
+      "This will leave the heading home, arrival and unloading missing.",
+    )
+    tab.click("File it anyway")
+    expect tab.is_visible("It left port, and then left port again.")
+
+    tab.click("File a report")
+    type_time(tab, "02-21", "12:00")
+    tab.type("Note (optional)", "Gale warning")
+    expect tab.is_visible("This is the heading home that's missing from trip 1.")
+    tab.click("File report")
+    expect tab.is_visible("2 reports owed") and tab.is_visible("Gale warning")
+  })
+}
+
+test "a late report's form suggests no time, and explains one that's outside the gap"
+    with test_tabs {
+  play(() => {
+    Office { ari, saeunn, .. } = open_office()
+    file_all(ari, saeunn, two_trips_with_no_arrival)
+    tab = ari.open_tab("/boats/{saeunn}")
+    tab.click("File Sæunn's arrival between 20 Feb 15:00 and 20 Feb 21:00")
+    expect tab.value("Day") == "" and tab.value("Time in Iceland") == ""
+    type_time(tab, "02-23", "18:00")
+    tab.click("File report")
+    expect tab.has_text(css("dialog"), "That time is outside this gap.")
+    tab.type("Day", "2027-02-20")
+    tab.click("File report")
+    expect tab.texts(css(".owed li > span")) == ["Arrived between 23 Feb 15:00 and 23 Feb 21:00"]
+  })
+}
+
+test "a report is filed once, whatever the network at sea does" with test_tabs {
+  play(() => {
+    Office { ari, saeunn, .. } = open_office()
+    tab = ari.open_tab("/boats/{saeunn}")
+    tab.click("File a report")
+    type_time(tab, "02-20", "06:00")
+    tab.set_network(each(:lost_request(1), :lost_reply(1), :repeat(5s)))
+    tab.click("File report")
+    wait(45s)
+    expect tab.count(css("dialog")) == 0
+    expect tab.texts(css(".verdict")) == ["20 Feb 06:00", "Comes next"]
   })
 }

@@ -9,3 +9,5 @@
 .owed ul + p { margin-top: .5rem }
 .owed li { display: flex; align-items: center; gap: .5rem; margin: 0; padding: .375rem .375rem .375rem .75rem; border-radius: var(--radius); background: var(--card) }
 .owed li > span { flex: 1 }
+
+.gap-buttons { display: flex; gap: .25rem }

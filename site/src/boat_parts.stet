@@ -1,7 +1,9 @@
 // The pieces that describe a boat on more than one screen.
+import ../../share/steps { Gap }
 import ../../src/board { BoatSummary }
 import ../../src/trips { Hole }
 import ./clock { moment_text, span_text }
+import ./forms
 
 pub view WhereItStands(boat: BoatSummary) {
   <div class="standing">
@@ -32,9 +34,20 @@ pub view OwedReports(boat: BoatSummary) {
         for gap in hole.gaps key gap.step {
           <li>
             <span><strong>{gap.step.label}</strong>" {span_text(gap.span)}"</span>
+            <GapButtons boat={boat} gap={gap}/>
           </li>
         }
       </ul>
     }
+  </div>
+}
+
+pub view GapButtons(boat: BoatSummary, gap: Gap) {
+  live which = "{boat.name}'s {gap.step.noun} {span_text(gap.span)}"
+
+  <div class="gap-buttons">
+    <button class="small" aria-label="File {@which}" on.click={forms.open(boat, :late_report(gap))}>
+      "File"
+    </button>
   </div>
 }

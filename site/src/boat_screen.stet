@@ -1,8 +1,10 @@
 // One boat: where it stands, what it owes, and its trips.
+import icons { Icon }
 import extra/data_table/pagination { Pagination }
 import ../../src/board { BoatSummary }
 import ../../src/history
 import ./boat_parts { OwedReports, WhereItStands }
+import ./forms
 import ./layout { Shell }
 import ./trip_card { TripCard }
 
@@ -32,5 +34,8 @@ view BoatHeader(boat: BoatSummary) {
       <p>"{boat.home_port} · {@skippers}"</p>
     </hgroup>
     <WhereItStands boat={boat}/>
+    <button class="primary" on.click={forms.open(boat, :report)}>
+      <Icon name={icons.radio}/>"File a report"
+    </button>
   </header>
 }

@@ -4,6 +4,7 @@ import icons { Icon }
 import router
 import widgets/toasts
 import ../../src/account
+import ./forms { OpenForm }
 import ./sign_in { SignInAgain }
 
 // Goes around every screen.
@@ -60,6 +61,7 @@ pub view Shell(children: view()) in Layout {
     </header>
     <main class="flow">children()</main>
   </div>
+  <OpenForm/>
   <toasts.ToastList/>
 }
 

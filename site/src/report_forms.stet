@@ -1,0 +1,115 @@
+// The forms that file a report. Their day and time start blank, so that the app never suggests a
+// time for something that it didn't see.
+import editing { Draft }
+import time
+import ../../share/steps { Gap, Step }
+import ../../share/wording
+import ../../src/board { BoatSummary }
+import ../../src/reports { Filing }
+import ../../src/trips { Effect }
+import ./clock { span_text }
+import ./forms
+import ./layout { Field }
+
+pub view ReportForm(boat: BoatSummary) {
+  var step = boat.standing.next_step
+  var draft = Draft<Filing>.blank()
+
+  // The note is left out, so that typing it doesn't ask the server again.
+  live effect = Server.reports.preview(boat.id, @step, moment_in(@draft))
+  live warned_of: List<Step> = if @effect is some(some(:leaves_missing(skipped))) {
+    skipped
+  } else {
+    []
+  }
+
+  <form
+    edits={edit @draft}
+    key={boat.id}
+    on.submit={
+      await Server.reports.file(boat.id, @step, @warned_of, form)
+      forms.finish("Filed: {boat.name} {@step.verb}.")
+    }
+  >
+    <forms.Title boat={boat}>"New report"</forms.Title>
+    <fieldset class="step-choices">
+      <legend>"What happened?"</legend>
+      for choice in Step.all {
+        <label>
+          <input
+            type="radio"
+            name="step"
+            value={choice.name}
+            checked={@step == choice}
+            on.change={@step = choice}
+          />
+          {choice.label}
+        </label>
+      }
+    </fieldset>
+    <div class="when">
+      <WhenFields filing={edit @draft}/>
+      <button
+        type="button"
+        on.click={
+          now = Clock.now().round_down(1m)
+          @draft.day.set(time.date(now))
+          @draft.time.set(time.time_of_day(now))
+        }
+      >
+        "Just now"
+      </button>
+    </div>
+    <NoteField filing={edit @draft}/>
+    <div role="status">
+      if @effect is some(some(known)) { <Forecast step={@step} effect={known}/> }
+    </div>
+    <forms.Buttons submit={if @warned_of.is_empty() { "File report" } else { "File it anyway" }}/>
+  </form>
+}
+
+fn moment_in(filing: Draft<Filing>) -> Moment? {
+  (try filing.day.value()).at(try filing.time.value())
+}
+
+view Forecast(step: Step, effect: Effect) {
+  match effect {
+    :follows => <p class="alert success">"This is the next step, and skips nothing."</p>
+    :fills(trip) => <p class="alert success">
+      "This is the {step.noun} that's missing from trip {trip}."
+    </p>
+    :leaves_missing(skipped) => {
+      <p class="alert warning">
+        "This will leave the {wording.steps_list(skipped)} missing. Check the step and the time."
+      </p>
+    }
+  }
+}
+
+pub view LateReportForm(boat: BoatSummary, gap: Gap) {
+  var draft = Draft<Filing>.blank()
+
+  <form
+    edits={edit @draft}
+    key={forms.gap_key(boat, gap)}
+    on.submit={
+      await Server.reports.fill(boat.id, gap, form)
+      forms.finish("Filed: {boat.name} {gap.step.verb}.")
+    }
+  >
+    <forms.Title boat={boat}>"The missing {gap.step.noun}"</forms.Title>
+    <p>"It must have {gap.step.verb} "<strong>{span_text(gap.span)}</strong>". When was that?"</p>
+    <div class="when"><WhenFields filing={edit @draft}/></div>
+    <NoteField filing={edit @draft}/>
+    <forms.Buttons submit="File report"/>
+  </form>
+}
+
+view WhenFields(edit filing: Draft<Filing>) {
+  <Field label="Day" type="date" value={edit @filing.day} required/>
+  <Field label="Time in Iceland" type="time" value={edit @filing.time} required/>
+}
+
+view NoteField(edit filing: Draft<Filing>) {
+  <Field label="Note (optional)" placeholder="Harbor, catch or weather" value={edit @filing.note}/>
+}
