@@ -34,3 +34,6 @@ Keeping the record:
 - A boat may have several skippers. Each sees its whole history for as long as they have it, and none of it afterward.
 - A report's time is kept to the minute, and one from before the year 2000 is refused as a slip.
 - A report that would leave others missing is filed only once the person has been told which.
+- A boat whose unloading has been excused is in port.
+- If an excused step is reported after all, the report takes the excuse's place.
+- An excuse goes with the nearest earlier report of its trip, or else the nearest later one. If a late report splits the trip, it stays with that report.

@@ -25,8 +25,19 @@ pub fn Span.has(self, at: Moment) -> Bool {
   true
 }
 
+pub fn Span.overlaps(self, other: Span) -> Bool {
+  not @ends_before(other) and not other.ends_before(self)
+}
+
+fn Span.ends_before(self, other: Span) -> Bool {
+  @before is some(end) and other.after is some(start) and end <= start
+}
+
 // A step that nobody has reported. It has no time of its own, so none can be invented for it.
 pub data Gap { step: Step, span: Span }
+
+// A boat that has come home empty won't unload, so that needn't wait for a later report.
+pub fn Gap.can_be_excused(self) -> Bool { @span.before is not none or @step is :unloading }
 
 // Where a boat stands, going by its latest report.
 pub table Standing | label: Str       | next_step: Step {

@@ -15,6 +15,12 @@ pub fn check_gives_roles(staff: Staff) {
   }
 }
 
+pub fn check_excuses(user: User) {
+  if not is_clerk(user) {
+    fail calls.forbidden("Only a clerk can excuse a step, or revoke an excuse.")
+  }
+}
+
 fn may_see(user: User, saved: Boat) -> Bool { is_clerk(user) or saved.skipper_ids.has(user.id) }
 
 // The boats that `user` may see, with their ids.

@@ -6,6 +6,7 @@ import ./main { play }
 import ./office { at, file_all, owed, register }
 import ./people { invited }
 import ./reports
+import ./excuses
 
 // This fails if a user can see or change what's another's, or use what's only for staff. It finds
 // each export by itself.
@@ -49,10 +50,12 @@ fn set_up_users(name: Str) -> Customer {
   boat_id = register(clerk, "Boat of {name}", name, [user_id, leaver_id])
   file_all(user, boat_id, ["departure 02-20 06:00", "departure 02-23 06:00"])
   user.send(Server.reports.fill(boat_id, owed(user, boat_id)[0], at("02-20 15:00")))
+  for gap in owed(clerk, boat_id) { clerk.send(Server.excuses.grant(boat_id, gap, "For {name}")) }
+  clerk.send(Server.excuses.revoke(boat_id, 4, "Not for {name}"))
   Customer {
     people: [user],
     staff: [copy admin, copy clerk],  // They may see every user's data.
-    staff_only: ["/_calls/people/*", "/_calls/fleet/*"],
+    staff_only: ["/_calls/people/*", "/_calls/fleet/*", "/_calls/excuses/*"],
     refused: [(signed_out, "/_calls/account/me"), (clerk, only_for_admins)],
     leavers: [(leaver, admin.new_call(Server.people.set_disabled(leaver_id, true)))],
   }

@@ -32,7 +32,7 @@ pub fn summary(db: State, id: Str, boat: Boat, all_trips: [Trip]) -> BoatSummary
     mark: boat.mark,
     home_port: boat.home_port,
     skippers: account.names_of(db, boat.skipper_ids),
-    standing: latest?.step.leads_to() else :unreported,
+    standing: all_trips.last()?.standing() else :unreported,
     latest,
     holes: holes_in(all_trips),
   }

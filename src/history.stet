@@ -12,7 +12,15 @@ import ./trips { Stage, trips_in }
 pub data Signature { number: Int, author: Text, written_at: Moment }
 
 pub data ShownReport { step: Step, at: Moment, note: Text, signature: Signature }
-pub type ShownStage = reported(ShownReport) | missing(Gap) | awaited(Gap) | ahead(Step)
+pub data ShownExcuse { step: Step, reason: Text, signature: Signature }
+
+pub type ShownStage =
+  | reported(ShownReport)
+  | excused(ShownExcuse)
+  | missing(Gap)
+  | awaited(Gap)
+  | ahead(Step)
+
 pub data ShownTrip { key number: Int, stages: List<ShownStage> }
 pub data TripPage { boat: BoatSummary, trips: List<ShownTrip>, page: Size, page_count: Size }
 
@@ -39,6 +47,7 @@ export query trip_page(user: User, db: State, boat_id: Text, page: Int) -> TripP
 fn shown_stage(db: State, book: Logbook, stage: Stage) -> ShownStage {
   match stage {
     :reported(check_in) => shown_entry(db, book, check_in.number)
+    :excused(_, number) => shown_entry(db, book, number)
     :missing(gap) => :missing(gap)
     :awaited(gap) => :awaited(gap)
     :ahead(step) => :ahead(step)
@@ -55,6 +64,9 @@ fn shown_entry(db: State, book: Logbook, number: Int) -> ShownStage {
       note: report.note,
       signature,
     })
+    :excuse(excuse) =>
+      :excused(ShownExcuse { step: excuse.gap.step, reason: excuse.reason, signature })
+    else => panic("a trip has only reports and excuses")
   }
 }
 

@@ -1,13 +1,23 @@
 // A boat's logbook has everything that anyone has said about it, in the order that they said it.
 // It's only ever added to, and the trips and the gaps are worked out from it each time.
-import ../share/steps { Step }
+import ../share/steps { Gap, Step }
 import ./timeline { CheckIn }
 
 pub type Note = Text where it.char_count() <= 300, "Keep the note to 300 characters."
 
+pub type Reason = Text
+  where not it.is_blank() and it.char_count() <= 300, "Give a reason, in up to 300 characters."
+
 pub data Report { step: Step, happened_at: Moment, note: Note = "" }
 
-pub type Act = | report(Report)
+// A late report can split a trip or change its number. So an excuse names its trip by `beside`, the
+// number of that trip's nearest report, and keeps the gap as the clerk saw it.
+pub data Excuse { gap: Gap, beside: Int, reason: Reason }
+
+// Takes back the earlier entry that has this number.
+pub data Retraction { number: Int, reason: Reason }
+
+pub type Act = report(Report) | excuse(Excuse) | revocation(Retraction)
 
 // A boat's entries are numbered from 1.
 pub data Entry { number: Int, author_id: Text, written_at: Moment, act: Act }
@@ -26,11 +36,32 @@ pub fn Logbook.entry(self, number: Int) -> read Entry? {
 // The reports that stand, in the order that they came in.
 pub fn Logbook.check_ins(self) -> List<CheckIn> {
   @entries.filter_map(entry => {
-    :report(report) = entry.act
+    :report(report) = entry.act else return none
     some(CheckIn { number: entry.number, step: report.step, at: report.happened_at })
   })
 }
 
 pub fn Logbook.in_same_minute(self, at: Moment) -> List<CheckIn> {
   @check_ins().filter(other => other.at.round_down(1m) == at.round_down(1m))
+}
+
+// The excuses that haven't been revoked, by number.
+pub fn Logbook.excuses(self) -> Map<Int, Excuse> {
+  retracted = @retracted()
+  var standing = Map<Int, Excuse>()
+  for entry in @entries {
+    if entry.act is :excuse(excuse) and not retracted.has(entry.number) {
+      standing[entry.number] = excuse
+    }
+  }
+
+  standing
+}
+
+// The numbers of the entries that have been taken back.
+pub fn Logbook.retracted(self) -> Set<Int> {
+  Set.of(@entries.filter_map(entry => match entry.act {
+    :revocation(retraction) => some(retraction.number)
+    else => none
+  }))
 }

@@ -120,18 +120,23 @@ pub State is saved_state.Stored {
   }
 }
 
-// An entry has its real author and time, and nobody reports what hasn't happened yet.
+// An entry has its real author and time, nobody reports what hasn't happened yet, and only a clerk
+// deals in excuses. The type Reason sees to it that they say why.
 fn may_be_written(entry: Entry, tx: saved_state.Tx) -> Bool {
   if entry.author_id != tx.user_id or entry.written_at != tx.now { return false }
   match entry.act {
     :report(report) => report.happened_at <= tx.now + 5m
+    :excuse(_) | :revocation(_) => tx.role >= Role.clerk.rank
   }
 }
 
-// Entries are numbered without a break, and no two reports that stand have the same minute.
+// Entries are numbered without a break, no two reports that stand have the same minute, and an
+// entry that refers to another names one of the right kind.
 fn fits_logbook(book: Logbook, number: Int) -> Bool {
   entry = book.entry(number) else return false
   match entry.act {
     :report(report) => book.in_same_minute(report.happened_at).size <= 1
+    :excuse(excuse) => book.entry(excuse.beside)?.act is some(:report(_))
+    :revocation(retraction) => book.entry(retraction.number)?.act is some(:excuse(_))
   }
 }

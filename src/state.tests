@@ -1,6 +1,8 @@
 // These tests break each rule in `State.rules` on purpose. The mutations never do, so nothing else
 // would notice if a rule were weakened or removed.
 
+import ../share/steps
+
 const noon = Moment.from_seconds(1_800_014_400)
 
 fn boat_of(skipper_id: Str) -> Boat {
@@ -18,10 +20,11 @@ fn write(edit db: State, author_id: Str, act: Act, number: Int = 2, written_at: 
 
 // Returns whether the rules let `user_id` make this edit at noon. Ari is the skipper of the one
 // boat, which he has reported leaving port, and Katla is a clerk.
-fn is_allowed(user_id: Str, make_edit: fn(edit State)) -> Bool {
+fn is_allowed(user_id: Str, by_katla: Act? = none, make_edit: fn(edit State)) -> Bool {
   var before = State {}
   before.boats.insert("sæunn", boat_of("ari"))
   write(edit before, "ari", departure(noon - 6h), number: 1)
+  if by_katla is some(second) { write(edit before, "katla", second) }
   role = if user_id == "katla" { Role.clerk } else { Role.skipper }
   var after = copy before, tx = saved_state.fake_tx(user_id, noon, role.rank)
   make_edit(edit after)
@@ -67,4 +70,20 @@ test "nobody reports what hasn't happened yet" {
 
 test "no two reports that stand have the same minute" {
   expect not is_allowed("ari", db => write(edit db, "ari", departure(noon - 6h + 59s)))
+}
+
+test "only a clerk can excuse a step or revoke an excuse" {
+  who = each("ari", "katla")
+  gap = steps.Gap { step: :unloading, span: steps.Span { after: noon - 6h, before: none } }
+  excuse = Act.excuse(logbook.Excuse { gap, beside: 1, reason: "Came home empty" })
+  expect is_allowed(who, db => write(edit db, who, excuse)) == (who == "katla")
+
+  revocation = Act.revocation(logbook.Retraction { number: 2, reason: "It had a catch" })
+  expect is_allowed(who, by_katla: excuse, db => write(edit db, who, revocation, number: 3))
+    == (who == "katla")
+  expect not is_allowed(
+    who,
+    by_katla: departure(noon),
+    db => write(edit db, who, revocation, number: 3),
+  )
 }

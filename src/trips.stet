@@ -1,6 +1,6 @@
 // Groups a boat's timeline into trips, and says which reports it owes.
-import ../share/steps { Gap, Span, Step, steps_in_trip }
-import ./logbook { Logbook }
+import ../share/steps { Gap, Span, Standing, Step, steps_in_trip }
+import ./logbook { Excuse, Logbook }
 import ./timeline { CheckIn, Slot }
 
 // What's known about one step of a trip.
@@ -8,18 +8,19 @@ pub type Stage =
   | reported(CheckIn)
   | missing(Gap)  // A later report shows that it was skipped.
   | awaited(Gap)  // It comes next, and may not have happened yet.
+  | excused(gap: Gap, entry: Int)
   | ahead(Step)
 
 // A boat's trips are numbered from 1, and each has a stage for every step.
 pub data Trip { number: Int, stages: List<Stage> }
 
-pub fn trips_in(book: Logbook) -> List<Trip> { trips_of(book.check_ins()) }
+pub fn trips_in(book: Logbook) -> List<Trip> { trips_of(book.check_ins(), book.excuses()) }
 
-fn trips_of(check_ins: [CheckIn]) -> List<Trip> {
+fn trips_of(check_ins: [CheckIn], excuses: Map<Int, Excuse>) -> List<Trip> {
   slots = timeline.slots_of(check_ins)
   var trips = List<Trip>()
   for chunk in slots.chunks(steps_in_trip) {
-    stages = Step.all.map(step => stage_of(chunk, step))
+    stages = Step.all.map(step => with_excuse(stage_of(chunk, step), chunk, excuses))
     trips.push(Trip { number: trips.size + 1, stages })
   }
 
@@ -34,6 +35,51 @@ fn stage_of(slots: [Slot], step: Step) -> Stage {
     none if Int(step) > slots.size => :ahead(step)
     none => :awaited(Gap { step, span: Span { after: slots.last()?.check_in()?.at, before: none } })
   }
+}
+
+// An excuse has to be for this trip, and for a time that the clerk was looking at.
+fn with_excuse(stage: Stage, slots: [Slot], excuses: Map<Int, Excuse>) -> Stage {
+  // An excuse never hides a report, covers another step or gives a gap a time.
+  claim result == stage
+    or (result is :excused(same, by)
+      and stage.open_gap() == same
+      and excuses.get(by)?.gap.step == same.step)
+
+  gap = stage.open_gap() else return stage
+  for number, excuse in excuses {
+    if excuse.gap.step == gap.step
+        and excuse.gap.span.overlaps(gap.span)
+        and gap.can_be_excused()
+        and slots.any(slot => slot.check_in()?.number == excuse.beside) {
+      return :excused(gap, number)
+    }
+  }
+
+  stage
+}
+
+// The gap, if this step could still be reported or excused.
+pub fn Stage.open_gap(self) -> Gap? {
+  match self {
+    :missing(gap) | :awaited(gap) => gap
+    else => none
+  }
+}
+
+pub fn Trip.check_ins(self) -> List<CheckIn> {
+  @stages.filter_map(stage => if stage is :reported(check_in) { some(check_in) } else { none })
+}
+
+// The trip's last report before `step`, or else its first one after it.
+pub fn Trip.report_nearest(self, step: Step) -> CheckIn {
+  reports = @check_ins()
+  reports.last_where(it => Int(it.step) < Int(step)) else reports[0]
+}
+
+// Where this trip leaves its boat.
+pub fn Trip.standing(self) -> Standing {
+  if @stages[Int(Step.unloading)] is :reported(_) | :excused(_, _) { return :in_port }
+  @report_nearest(:unloading).step.leads_to()
 }
 
 // Two reports in a row, and those that are owed between them.
@@ -57,23 +103,25 @@ pub fn holes_in(trips: [Trip]) -> List<Hole> {
   holes
 }
 
-pub fn Trip.check_ins(self) -> List<CheckIn> {
-  @stages.filter_map(stage => if stage is :reported(check_in) { some(check_in) } else { none })
-}
-
 // What filing a report would do.
 pub type Effect =
   | follows  // It's simply the next step.
   | fills(trip: Int)
+  | replaces_excuse(trip: Int)
   | leaves_missing(List<Step>)
 
 pub fn effect_of(book: Logbook, step: Step, at: Moment) -> Effect {
   before = trips_in(book)
   for trip in before {
-    if trip.stages[Int(step)] is :missing(gap) and gap.span.has(at) { return :fills(trip.number) }
+    match trip.stages[Int(step)] {
+      :missing(gap) if gap.span.has(at) => return :fills(trip.number)
+      :excused(gap, _) if gap.span.has(at) => return :replaces_excuse(trip.number)
+      else => {}
+    }
   }
 
-  after = trips_of(book.check_ins() + [CheckIn { number: book.entries.size + 1, step, at }])
+  added = CheckIn { number: book.entries.size + 1, step, at }
+  after = trips_of(book.check_ins() + [added], book.excuses())
   opened = Step.all.filter(other => times_missing(after, other) > times_missing(before, other))
   if opened.is_empty() { :follows } else { :leaves_missing(opened) }
 }

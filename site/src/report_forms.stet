@@ -78,6 +78,11 @@ view Forecast(step: Step, effect: Effect) {
     :fills(trip) => <p class="alert success">
       "This is the {step.noun} that's missing from trip {trip}."
     </p>
+    :replaces_excuse(trip) => {
+      <p class="alert">
+        "The {step.noun} of trip {trip} was excused. This report will take the excuse's place."
+      </p>
+    }
     :leaves_missing(skipped) => {
       <p class="alert warning">
         "This will leave the {wording.steps_list(skipped)} missing. Check the step and the time."

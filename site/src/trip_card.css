@@ -10,6 +10,7 @@ small { color: var(--muted-foreground) }
 .reported .buoy { border-color: var(--primary); background: var(--primary); color: var(--primary-foreground) }
 .missing .buoy { border: 2px dashed var(--owed-text); background: var(--owed-fill) }
 .missing :is(.buoy, .verdict) { color: var(--owed-text) }
+.excused .buoy { background: var(--muted) }
 .awaited .buoy { border-color: var(--primary-text); color: var(--primary-text) }
 
 /* The line to the next stop is solid only if both of its ends were reported. */

@@ -41,6 +41,13 @@ view StageStop(stage: ShownStage) {
         <small>"Sometime {span_text(gap.span)}"</small>
       </Stop>
     }
+    :excused(excuse) => {
+      <Stop class="excused" step={excuse.step} icon={icons.stamp}>
+        <p class="verdict">"Excused"</p>
+        <p>{excuse.reason}</p>
+        <small>"By {excuse.signature.author}"</small>
+      </Stop>
+    }
     :awaited(gap) => {
       <Stop class="awaited" step={gap.step} icon={icons.ellipsis}>
         <p class="verdict">"Comes next"</p>
