@@ -16,15 +16,16 @@ pub data BoatSummary {
   standing: Standing,
   latest: CheckIn?,
   holes: List<Hole>,
+  may_excuse: Bool,
 }
 
 export query boats(user: User, db: State) -> List<BoatSummary> {
   access.boats(db, user).map(((id, boat)) => {
-    summary(db, id, boat, trips_in(access.logbook_of(db, user, id)))
+    summary(db, user, id, boat, trips_in(access.logbook_of(db, user, id)))
   })
 }
 
-pub fn summary(db: State, id: Str, boat: Boat, all_trips: [Trip]) -> BoatSummary {
+pub fn summary(db: State, user: User, id: Str, boat: Boat, all_trips: [Trip]) -> BoatSummary {
   latest = copy all_trips.last()?.check_ins().last()
   BoatSummary {
     id,
@@ -35,5 +36,6 @@ pub fn summary(db: State, id: Str, boat: Boat, all_trips: [Trip]) -> BoatSummary
     standing: all_trips.last()?.standing() else :unreported,
     latest,
     holes: holes_in(all_trips),
+    may_excuse: access.is_clerk(user),
   }
 }

@@ -1,5 +1,6 @@
+import test_tabs { css }
 import time
-import server/scenarios
+import server/scenarios { becomes_true }
 import ../share/steps { Span }
 import ./main { play }
 import ./office { Office, file_all, open_office, owed }
@@ -86,5 +87,62 @@ test "a gap that a report has narrowed since the clerk saw it isn't excused" {
     file_all(ari, saeunn, ["arrival 02-22 18:00"])
     expect katla.send(Server.excuses.grant(saeunn, seen, "Came home empty")) fails e
       and e.message.contains("changed since you saw it")
+  })
+}
+
+// ## Through the page
+
+test "a clerk excuses a boat that came home empty, and its skipper sees why" with test_tabs {
+  play(() => {
+    Office { katla, ari, saeunn, .. } = open_office()
+    file_all(ari, saeunn, came_home)
+    (desk, bridge) = (katla.open_tab("/boats/{saeunn}"), ari.open_tab("/boats/{saeunn}"))
+    expect not bridge.screen().contains("Excuse")
+    desk.click("Excuse Sæunn's unloading after 20 Feb 18:00")
+    desk.type("Reason", "  ")
+    desk.click("Excuse it")
+    expect desk.is_visible("Give a reason, in up to 300 characters.")
+    desk.type("Reason", "Came home empty")
+    desk.click("Excuse it")
+    expect becomes_true(15s, () => bridge.texts(css(".state")) == ["In port"])
+    expect bridge.texts(css(".excused")) == ["Finished unloading Excused Came home empty By katla"]
+
+    desk.click("Revoke")
+    desk.type("Reason", "The scales weighed 400 kg")
+    desk.click("Revoke it")
+    expect desk.texts(css(".state")) == ["Unloading"]
+  })
+}
+
+test "a report takes the place of an excuse for its step" with test_tabs {
+  play(() => {
+    Office { katla, ari, saeunn, .. } = open_office()
+    file_all(ari, saeunn, came_home + ["departure 02-23 06:00"])
+    katla.send(Server.excuses.grant(saeunn, owed(katla, saeunn)[0], "Came home empty"))
+    tab = ari.open_tab("/boats/{saeunn}")
+    tab.click("File a report")
+    tab.click("Finished unloading")
+    tab.type("Day", "2027-02-20")
+    tab.type("Time in Iceland", "20:00")
+    expect tab.has_text(css("dialog"), "The unloading of trip 1 was excused.")
+    tab.click("File report")
+    expect tab.count(css(".excused")) == 0 and tab.is_visible("20 Feb 20:00")
+  })
+}
+
+test "a clerk who is excusing a step is told if its report has come in meanwhile" with test_tabs {
+  play(() => {
+    Office { katla, ari, saeunn, .. } = open_office()
+    file_all(ari, saeunn, came_home + ["departure 02-23 06:00"])
+    tab = katla.open_tab("/boats/{saeunn}")
+    tab.click(css(".owed button", text: "Excuse"))
+    tab.type("Reason", "Came home empty")
+    file_all(ari, saeunn, ["unloading 02-20 20:00"])
+    expect becomes_true(15s, () => tab.count(css(".owed")) == 0)
+    tab.click("Excuse it")
+    expect tab.has_text(
+      css("dialog"),
+      "This step has been settled or has changed since you saw it.",
+    )
   })
 }

@@ -34,7 +34,7 @@ export query trip_page(user: User, db: State, boat_id: Text, page: Int) -> TripP
   shown_page = page.clamp(1, page_count)
   end = all_trips.size - (shown_page - 1) * trips_on_page
   TripPage {
-    boat: board.summary(db, boat_id, access.boat(db, user, boat_id), all_trips),
+    boat: board.summary(db, user, boat_id, access.boat(db, user, boat_id), all_trips),
     trips: all_trips[max(0, end - trips_on_page)..end].reversed().map(trip => ShownTrip {
       number: trip.number,
       stages: trip.stages.map(stage => shown_stage(db, book, stage)),

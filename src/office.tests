@@ -41,7 +41,7 @@ pub fn file_all(who: TestClient, boat_id: Str, lines: List<Text>) {
   for line in lines {
     (name, some(when)) = line.cut(' ') else panic("that has no time")
     step = Step.from_name(name) else panic("that isn't a step")
-    who.send(Server.reports.file(boat_id, step, Step.all, at(when)))
+    who.send(Server.reports.file(boat_id, Step.all, step, at(when)))
   }
 }
 

@@ -38,8 +38,8 @@ export mutation file(
   edit db: State,
   edit tx: Tx,
   boat_id: Text,
-  step: Step,
   warned_of: List<Step>,
+  step: Step,
   filing: Filing,
 ) {
   book = access.logbook_of(db, user, boat_id)

@@ -1,5 +1,5 @@
 import tasks
-import test_tabs { BrowserTab, css }
+import test_tabs { BrowserTab, css, in_row }
 import server/scenarios { anonymous, wait }
 import ./main { play }
 import ./office { Office, at, file_all, open_office, owed }
@@ -9,8 +9,8 @@ with scenarios
 test "a boat's skipper or a clerk can report for it, and nobody else" {
   play(() => {
     Office { katla, ari, birna, saeunn, .. } = open_office()
-    ari.send(Server.reports.file(saeunn, :departure, [], at("02-20 06:00")))
-    heading_home = Server.reports.file(saeunn, :heading_home, [], at("02-20 15:00"))
+    ari.send(Server.reports.file(saeunn, [], :departure, at("02-20 06:00")))
+    heading_home = Server.reports.file(saeunn, [], :heading_home, at("02-20 15:00"))
     expect anonymous().send(heading_home) fails e and e.kind is :signed_out
     expect birna.send(heading_home) fails e and e.message == "That boat isn't on your board."
     katla.send(heading_home)
@@ -20,21 +20,21 @@ test "a boat's skipper or a clerk can report for it, and nobody else" {
 test "a report's time is in the recent past, give or take a fast clock" {
   play(() => {
     Office { ari, saeunn, .. } = open_office()
-    expect ari.send(Server.reports.file(saeunn, :departure, [], at("03-01 09:06"))) fails e
+    expect ari.send(Server.reports.file(saeunn, [], :departure, at("03-01 09:06"))) fails e
       and e.message == "That hasn't happened yet. In Iceland it's now 1 Mar 09:00."
     expect ari.send(
-      Server.reports.file(saeunn, :departure, [], at("02-20 06:00", year: 27))
+      Server.reports.file(saeunn, [], :departure, at("02-20 06:00", year: 27))
     ) fails e and e.message == "That's too long ago. Check the year."
-    ari.send(Server.reports.file(saeunn, :departure, [], at("03-01 09:05")))
+    ari.send(Server.reports.file(saeunn, [], :departure, at("03-01 09:05")))
   })
 }
 
 test "two reports for one boat can't share a minute, but those of two boats can" {
   play(() => {
     Office { katla, saeunn, tindur, .. } = open_office()
-    katla.send(Server.reports.file(saeunn, :departure, [], at("02-20 06:00")))
-    katla.send(Server.reports.file(tindur, :departure, [], at("02-20 06:00")))
-    expect katla.send(Server.reports.file(saeunn, :heading_home, [], at("02-20 06:00:30"))) fails e
+    katla.send(Server.reports.file(saeunn, [], :departure, at("02-20 06:00")))
+    katla.send(Server.reports.file(tindur, [], :departure, at("02-20 06:00")))
+    expect katla.send(Server.reports.file(saeunn, [], :heading_home, at("02-20 06:00:30"))) fails e
       and e.message == "There's already a report that this boat left port in that minute."
   })
 }
@@ -59,7 +59,7 @@ test "a late report fills only the gap that its time falls within" {
 
     ari.send(Server.reports.fill(saeunn, second, at("02-23 18:00")))
     expect owed(ari, saeunn) == [first]
-    ari.send(Server.reports.file(saeunn, :arrival, [], at("02-20 15:01")))
+    ari.send(Server.reports.file(saeunn, [], :arrival, at("02-20 15:01")))
     expect owed(ari, saeunn).is_empty()
   })
 }
@@ -82,7 +82,7 @@ test "if a skipper and a clerk report the same arrival at once, only one is file
     senders = [copy ari, katla]
     simulate(only: [], () => {
       replies = tasks.map_index(2, i => {
-        senders[i].post_call(Server.reports.file(saeunn, :arrival, [], at("02-20 18:0{i}")))
+        senders[i].post_call(Server.reports.file(saeunn, [], :arrival, at("02-20 18:0{i}")))
       })
 
       expect replies.count(reply => reply.status() == 200) == 1
@@ -150,7 +150,7 @@ test "a late report's form suggests no time, and explains one that's outside the
     Office { ari, saeunn, .. } = open_office()
     file_all(ari, saeunn, two_trips_with_no_arrival)
     tab = ari.open_tab("/boats/{saeunn}")
-    tab.click("File Sæunn's arrival between 20 Feb 15:00 and 20 Feb 21:00")
+    tab.click(in_row("Trip 1", "File Sæunn's arrival between 20 Feb 15:00 and 20 Feb 21:00"))
     expect tab.value("Day") == "" and tab.value("Time in Iceland") == ""
     type_time(tab, "02-23", "18:00")
     tab.click("File report")

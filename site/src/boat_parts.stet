@@ -43,11 +43,30 @@ pub view OwedReports(boat: BoatSummary) {
 }
 
 pub view GapButtons(boat: BoatSummary, gap: Gap) {
-  live which = "{boat.name}'s {gap.step.noun} {span_text(gap.span)}"
-
   <div class="gap-buttons">
-    <button class="small" aria-label="File {@which}" on.click={forms.open(boat, :late_report(gap))}>
+    <button
+      class="small"
+      aria-label="File {gap_name(boat, gap)}"
+      on.click={forms.open(boat, :late_report(gap))}
+    >
       "File"
     </button>
+    <ExcuseButton boat={boat} gap={gap}/>
   </div>
+}
+
+pub view ExcuseButton(boat: BoatSummary, gap: Gap) {
+  if boat.may_excuse and gap.can_be_excused() {
+    <button
+      class="small"
+      aria-label="Excuse {gap_name(boat, gap)}"
+      on.click={forms.open(boat, :excuse(gap))}
+    >
+      "Excuse"
+    </button>
+  }
+}
+
+fn gap_name(boat: BoatSummary, gap: Gap) -> Text {
+  "{boat.name}'s {gap.step.noun} {span_text(gap.span)}"
 }

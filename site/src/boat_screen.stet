@@ -17,7 +17,7 @@ view BoatScreen(id: Text, edit page: Int = 1) at "/boats/{id}" in Shell {
     <p class="empty">"This boat's trips will be here once it has reported."</p>
   }
   <div class="stack">
-    for trip in @shown.trips { <TripCard trip={trip}/> }
+    for trip in @shown.trips { <TripCard boat={@shown.boat} trip={trip}/> }
   </div>
   if @shown.page_count > 1 {
     <Pagination page={@shown.page} page_count={@shown.page_count} on.change={@page = value}/>

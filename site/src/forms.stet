@@ -4,9 +4,11 @@ import widgets/dialog { AlertDialog }
 import widgets/toasts
 import ../../share/steps { Gap }
 import ../../src/board { BoatSummary }
+import ../../src/history { ShownExcuse }
+import ./reason_forms { ExcuseForm, RevocationForm }
 import ./report_forms { LateReportForm, ReportForm }
 
-pub type Form = report | late_report(Gap)
+pub type Form = report | late_report(Gap) | excuse(Gap) | revocation(ShownExcuse)
 
 var opened: (BoatSummary, Form)? = none
 
@@ -24,6 +26,8 @@ pub view OpenForm() {
     match chosen {
       :report => <ReportForm key={boat.id} boat={boat}/>
       :late_report(gap) => <LateReportForm boat={boat} gap={gap}/>
+      :excuse(gap) => <ExcuseForm boat={boat} gap={gap}/>
+      :revocation(excuse) => <RevocationForm boat={boat} excuse={excuse}/>
     }
   </AlertDialog>
 }

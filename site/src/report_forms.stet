@@ -27,7 +27,7 @@ pub view ReportForm(boat: BoatSummary) {
     edits={edit @draft}
     key={boat.id}
     on.submit={
-      await Server.reports.file(boat.id, @step, @warned_of, form)
+      await Server.reports.file(boat.id, @warned_of, form)
       forms.finish("Filed: {boat.name} {@step.verb}.")
     }
   >

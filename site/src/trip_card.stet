@@ -2,13 +2,16 @@
 import icons { Icon }
 import ../../share/steps { Step }
 import ../../share/wording
+import ../../src/board { BoatSummary }
 import ../../src/history { ShownReport, ShownStage, ShownTrip }
+import ./boat_parts { ExcuseButton, GapButtons }
 import ./clock { moment_text, span_text }
+import ./forms
 
 // A report that took longer than this to come in says how long it took.
 const usual_delay = 1h
 
-pub view TripCard(trip: ShownTrip) {
+pub view TripCard(boat: BoatSummary, trip: ShownTrip) {
   live missing = trip.stages.count(stage => stage is :missing(_))
 
   <article class="card trip" aria-label="Trip {trip.number}">
@@ -23,12 +26,12 @@ pub view TripCard(trip: ShownTrip) {
       }
     </header>
     <ol>
-      for i, stage in trip.stages key i { <StageStop stage={stage}/> }
+      for i, stage in trip.stages key i { <StageStop boat={boat} stage={stage}/> }
     </ol>
   </article>
 }
 
-view StageStop(stage: ShownStage) {
+view StageStop(boat: BoatSummary, stage: ShownStage) {
   match stage {
     :reported(report) => {
       <Stop class="reported" step={report.step} icon={icons.check}>
@@ -39,6 +42,7 @@ view StageStop(stage: ShownStage) {
       <Stop class="missing" step={gap.step} icon={icons.triangle_alert}>
         <p class="verdict">"Missing"</p>
         <small>"Sometime {span_text(gap.span)}"</small>
+        <GapButtons boat={boat} gap={gap}/>
       </Stop>
     }
     :excused(excuse) => {
@@ -46,11 +50,15 @@ view StageStop(stage: ShownStage) {
         <p class="verdict">"Excused"</p>
         <p>{excuse.reason}</p>
         <small>"By {excuse.signature.author}"</small>
+        if boat.may_excuse {
+          <button class="link" on.click={forms.open(boat, :revocation(excuse))}>"Revoke"</button>
+        }
       </Stop>
     }
     :awaited(gap) => {
       <Stop class="awaited" step={gap.step} icon={icons.ellipsis}>
         <p class="verdict">"Comes next"</p>
+        <ExcuseButton boat={boat} gap={gap}/>
       </Stop>
     }
     :ahead(step) => <Stop class="ahead" step={step} icon={icons.dot}></Stop>

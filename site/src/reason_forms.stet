@@ -1,0 +1,55 @@
+// The forms for the decisions that need a reason.
+import ../../share/steps { Gap }
+import ../../src/board { BoatSummary }
+import ../../src/excuses
+import ../../src/history { ShownExcuse }
+import ./clock { span_text }
+import ./forms
+import ./layout { Field }
+
+pub view ExcuseForm(boat: BoatSummary, gap: Gap) {
+  <form
+    key={forms.gap_key(boat, gap)}
+    on.submit={
+      await Server.excuses.grant(boat.id, gap, form)
+      forms.finish("Excused: {boat.name}'s {gap.step.noun}.")
+    }
+  >
+    <forms.Title boat={boat}>"Excuse the {gap.step.noun}"</forms.Title>
+    <p>
+      "No report will be needed for the {gap.step.noun} "<strong>{span_text(gap.span)}</strong>
+      ". The skipper will see your name and your reason."
+    </p>
+    <ReasonField
+      example={if gap.step is :unloading { "Came home empty" } else { "The radio was out" }}
+    />
+    <forms.Buttons submit="Excuse it"/>
+  </form>
+}
+
+pub view RevocationForm(boat: BoatSummary, excuse: ShownExcuse) {
+  <form
+    key="{boat.id} {excuse.signature.number}"
+    on.submit={
+      await Server.excuses.revoke(boat.id, excuse.signature.number, form)
+      forms.finish("The excuse has been revoked.")
+    }
+  >
+    <forms.Title boat={boat}>"Revoke this excuse"</forms.Title>
+    <p>
+      "{excuse.signature.author} excused the {excuse.step.noun}: “{excuse.reason}”. Without that, it needs a report again."
+    </p>
+    <ReasonField example="The harbor scales show a catch"/>
+    <forms.Buttons submit="Revoke it"/>
+  </form>
+}
+
+view ReasonField(example: Str) {
+  <Field
+    label="Reason"
+    name="reason"
+    placeholder="For example: {example}"
+    autocomplete="off"
+    autofocus
+  />
+}
