@@ -37,3 +37,4 @@ Keeping the record:
 - A boat whose unloading has been excused is in port.
 - If an excused step is reported after all, the report takes the excuse's place.
 - An excuse goes with the nearest earlier report of its trip, or else the nearest later one. If a late report splits the trip, it stays with that report.
+- An excuse lapses if that report is withdrawn, or if the step's gap no longer overlaps the one that the clerk saw. So a skipper can't move an excuse to another trip.

@@ -4,7 +4,7 @@ import calls
 import server/backend { Staff, User }
 import server/private_rows { Reader }
 import ../share/roles { Role }
-import ./logbook { Logbook }
+import ./logbook { Entry, Logbook }
 import ./state { Boat, State }
 
 pub fn is_clerk(user: User) -> Bool { user.role >= Role.clerk.rank }
@@ -19,6 +19,10 @@ pub fn check_excuses(user: User) {
   if not is_clerk(user) {
     fail calls.forbidden("Only a clerk can excuse a step, or revoke an excuse.")
   }
+}
+
+pub fn may_withdraw(user: User, report: Entry) -> Bool {
+  is_clerk(user) or report.author_id == user.id
 }
 
 fn may_see(user: User, saved: Boat) -> Bool { is_clerk(user) or saved.skipper_ids.has(user.id) }

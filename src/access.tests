@@ -52,6 +52,7 @@ fn set_up_users(name: Str) -> Customer {
   user.send(Server.reports.fill(boat_id, owed(user, boat_id)[0], at("02-20 15:00")))
   for gap in owed(clerk, boat_id) { clerk.send(Server.excuses.grant(boat_id, gap, "For {name}")) }
   clerk.send(Server.excuses.revoke(boat_id, 4, "Not for {name}"))
+  user.send(Server.reports.withdraw(boat_id, 3, "A slip by {name}"))
   Customer {
     people: [user],
     staff: [copy admin, copy clerk],  // They may see every user's data.

@@ -11,7 +11,14 @@ import ./trips { Stage, trips_in }
 // Who wrote an entry in the logbook, and when.
 pub data Signature { number: Int, author: Text, written_at: Moment }
 
-pub data ShownReport { step: Step, at: Moment, note: Text, signature: Signature }
+pub data ShownReport {
+  step: Step,
+  at: Moment,
+  note: Text,
+  signature: Signature,
+  may_withdraw: Bool,
+}
+
 pub data ShownExcuse { step: Step, reason: Text, signature: Signature }
 
 pub type ShownStage =
@@ -37,24 +44,24 @@ export query trip_page(user: User, db: State, boat_id: Text, page: Int) -> TripP
     boat: board.summary(db, user, boat_id, access.boat(db, user, boat_id), all_trips),
     trips: all_trips[max(0, end - trips_on_page)..end].reversed().map(trip => ShownTrip {
       number: trip.number,
-      stages: trip.stages.map(stage => shown_stage(db, book, stage)),
+      stages: trip.stages.map(stage => shown_stage(db, user, book, stage)),
     }),
     page: shown_page,
     page_count,
   }
 }
 
-fn shown_stage(db: State, book: Logbook, stage: Stage) -> ShownStage {
+fn shown_stage(db: State, user: User, book: Logbook, stage: Stage) -> ShownStage {
   match stage {
-    :reported(check_in) => shown_entry(db, book, check_in.number)
-    :excused(_, number) => shown_entry(db, book, number)
+    :reported(check_in) => shown_entry(db, user, book, check_in.number)
+    :excused(_, number) => shown_entry(db, user, book, number)
     :missing(gap) => :missing(gap)
     :awaited(gap) => :awaited(gap)
     :ahead(step) => :ahead(step)
   }
 }
 
-fn shown_entry(db: State, book: Logbook, number: Int) -> ShownStage {
+fn shown_entry(db: State, user: User, book: Logbook, number: Int) -> ShownStage {
   entry = book.entry(number) else panic("the trips came from this logbook")
   signature = signature_of(db, entry)
   match entry.act {
@@ -62,6 +69,7 @@ fn shown_entry(db: State, book: Logbook, number: Int) -> ShownStage {
       step: report.step,
       at: report.happened_at,
       note: report.note,
+      may_withdraw: access.may_withdraw(user, entry),
       signature,
     })
     :excuse(excuse) =>

@@ -17,7 +17,7 @@ pub data Excuse { gap: Gap, beside: Int, reason: Reason }
 // Takes back the earlier entry that has this number.
 pub data Retraction { number: Int, reason: Reason }
 
-pub type Act = report(Report) | excuse(Excuse) | revocation(Retraction)
+pub type Act = report(Report) | withdrawal(Retraction) | excuse(Excuse) | revocation(Retraction)
 
 // A boat's entries are numbered from 1.
 pub data Entry { number: Int, author_id: Text, written_at: Moment, act: Act }
@@ -33,10 +33,12 @@ pub fn Logbook.entry(self, number: Int) -> read Entry? {
   if number < 1 { none } else { @entries.get(number - 1) }
 }
 
-// The reports that stand, in the order that they came in.
+// The reports that haven't been withdrawn, in the order that they came in.
 pub fn Logbook.check_ins(self) -> List<CheckIn> {
+  retracted = @retracted()
   @entries.filter_map(entry => {
     :report(report) = entry.act else return none
+    if retracted.has(entry.number) { return none }
     some(CheckIn { number: entry.number, step: report.step, at: report.happened_at })
   })
 }
@@ -61,7 +63,7 @@ pub fn Logbook.excuses(self) -> Map<Int, Excuse> {
 // The numbers of the entries that have been taken back.
 pub fn Logbook.retracted(self) -> Set<Int> {
   Set.of(@entries.filter_map(entry => match entry.act {
-    :revocation(retraction) => some(retraction.number)
+    :withdrawal(retraction) | :revocation(retraction) => some(retraction.number)
     else => none
   }))
 }

@@ -1,11 +1,11 @@
-// Filing a report.
+// Filing a report, and withdrawing one that was a mistake.
 import calls
 import time
 import server/backend { Now, Tx, User }
 import ../share/steps { Gap, Step }
 import ../share/wording
 import ./access
-import ./logbook { Logbook, Note, Report }
+import ./logbook { Logbook, Note, Reason, Report, Retraction }
 import ./state { State }
 import ./trips { Effect, effect_of }
 
@@ -80,6 +80,27 @@ export mutation fill(
   }
 
   db.write_entry(tx, boat_id, :report(report))
+}
+
+export mutation withdraw(
+  user: User,
+  edit db: State,
+  edit tx: Tx,
+  boat_id: Text,
+  number: Int,
+  reason: Reason,
+) {
+  book = access.logbook_of(db, user, boat_id)
+  entry = book.entry(number) else fail calls.not_found("This boat has no such report.")
+  if not book.check_ins().any(standing => standing.number == number) {
+    fail calls.invalid("That report no longer stands. Someone may have just withdrawn it.")
+  }
+
+  if not access.may_withdraw(user, entry) {
+    fail calls.forbidden("Only a clerk can withdraw a report that someone else filed.")
+  }
+
+  db.write_entry(tx, boat_id, :withdrawal(Retraction { number, reason }))
 }
 
 fn Filing.report_of(self, step: Step) -> Report {

@@ -3,6 +3,7 @@ import test_tabs { BrowserTab, css, in_row }
 import server/scenarios { anonymous, wait }
 import ./main { play }
 import ./office { Office, at, file_all, open_office, owed }
+import ./excuses
 
 with scenarios
 
@@ -93,6 +94,42 @@ test "if a skipper and a clerk report the same arrival at once, only one is file
   })
 }
 
+// ## Withdrawing
+
+test "a report is withdrawn once, by whoever filed it or by a clerk" {
+  play(() => {
+    Office { katla, ari, birna, saeunn, .. } = open_office()
+    file_all(ari, saeunn, ["departure 02-20 06:00"])
+    file_all(katla, saeunn, ["heading_home 02-20 15:00"])
+    expect ari.send(Server.reports.withdraw(saeunn, 2, "No")) fails e and e.kind is :forbidden
+    for number in [Int.min_value(), 0, 3] {
+      expect katla.send(Server.reports.withdraw(saeunn, number, "No")) fails e
+        and e.kind is :not_found
+    }
+
+    withdrawing = Server.reports.withdraw(saeunn, 1, "It was another boat")
+    expect birna.send(withdrawing) fails e and e.kind is :not_found
+    katla.send(withdrawing)
+    expect owed(ari, saeunn).map(gap => gap.step) == [:departure]
+    expect ari.send(withdrawing) fails e and e.message.starts_with("That report no longer stands")
+  })
+}
+
+test "a skipper can't move an excuse to another trip by withdrawing the report between them" {
+  play(() => {
+    Office { katla, ari, saeunn, .. } = open_office()
+    file_all(ari, saeunn, ["departure 02-20 06:00", "departure 02-23 06:00"])
+    katla.send(Server.excuses.grant(saeunn, owed(katla, saeunn)[2], "Came home empty"))
+    file_all(ari, saeunn, [
+      "heading_home 02-23 15:00",
+      "arrival 02-23 18:00",
+      "departure 02-25 06:00",
+    ])
+    ari.send(Server.reports.withdraw(saeunn, 2, "We never went in"))
+    expect owed(ari, saeunn).map(gap => gap.step) == [:unloading]
+  })
+}
+
 // ## Through the page
 
 fn type_time(tab: BrowserTab, day: Str, clock: Str) {
@@ -172,5 +209,23 @@ test "a report is filed once, whatever the network at sea does" with test_tabs {
     wait(45s)
     expect tab.count(css("dialog")) == 0
     expect tab.texts(css(".verdict")) == ["20 Feb 06:00", "Comes next"]
+  })
+}
+
+test "a skipper withdraws the wrong step, and files the right one for the same minute"
+    with test_tabs {
+  play(() => {
+    Office { katla, ari, saeunn, .. } = open_office()
+    file_all(katla, saeunn, ["departure 02-20 06:00"])
+    file_all(ari, saeunn, ["arrival 02-20 15:00"])
+    tab = ari.open_tab("/boats/{saeunn}")
+    expect not tab.is_visible("Withdraw the report of 20 Feb 06:00")
+    tab.click("Withdraw the report of 20 Feb 15:00")
+    tab.type("Reason", "Wrong button")
+    tab.click("Withdraw it")
+    tab.click("File a report")
+    type_time(tab, "02-20", "15:00")
+    tab.click("File report")
+    expect tab.texts(css(".verdict")) == ["20 Feb 06:00", "20 Feb 15:00", "Comes next"]
   })
 }

@@ -113,7 +113,7 @@ pub State is saved_state.Stored {
     proved require kept_entries
 
     fits = entries.all_changes(before.entries, (key, _, _) => {
-      fits_logbook(after.logbook(private_rows.read_as(key.0)), key.1)
+      fits_logbook(after.logbook(private_rows.read_as(key.0)), key.1, is_clerk)
     })
 
     tx.guard_rule("an entry fits the rest of its logbook", fits)
@@ -126,16 +126,21 @@ fn may_be_written(entry: Entry, tx: saved_state.Tx) -> Bool {
   if entry.author_id != tx.user_id or entry.written_at != tx.now { return false }
   match entry.act {
     :report(report) => report.happened_at <= tx.now + 5m
+    :withdrawal(_) => true
     :excuse(_) | :revocation(_) => tx.role >= Role.clerk.rank
   }
 }
 
 // Entries are numbered without a break, no two reports that stand have the same minute, and an
-// entry that refers to another names one of the right kind.
-fn fits_logbook(book: Logbook, number: Int) -> Bool {
+// entry that refers to another names one of the right kind. A skipper withdraws only their own.
+fn fits_logbook(book: Logbook, number: Int, is_clerk: Bool) -> Bool {
   entry = book.entry(number) else return false
   match entry.act {
     :report(report) => book.in_same_minute(report.happened_at).size <= 1
+    :withdrawal(retraction) => {
+      withdrawn = book.entry(retraction.number) else return false
+      withdrawn.act is :report(_) and (is_clerk or withdrawn.author_id == entry.author_id)
+    }
     :excuse(excuse) => book.entry(excuse.beside)?.act is some(:report(_))
     :revocation(retraction) => book.entry(retraction.number)?.act is some(:excuse(_))
   }

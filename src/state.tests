@@ -87,3 +87,13 @@ test "only a clerk can excuse a step or revoke an excuse" {
     db => write(edit db, who, revocation, number: 3),
   )
 }
+
+test "a skipper can withdraw only their own report" {
+  (who, number) = (each("ari", "katla"), each(1, 2))
+  withdrawal = Act.withdrawal(logbook.Retraction { number, reason: "A slip" })
+  expect is_allowed(
+    who,
+    by_katla: departure(noon),
+    db => write(edit db, who, withdrawal, number: 3),
+  ) == (who == "katla" or number == 1)
+}

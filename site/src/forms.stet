@@ -4,11 +4,16 @@ import widgets/dialog { AlertDialog }
 import widgets/toasts
 import ../../share/steps { Gap }
 import ../../src/board { BoatSummary }
-import ../../src/history { ShownExcuse }
-import ./reason_forms { ExcuseForm, RevocationForm }
+import ../../src/history { ShownExcuse, ShownReport }
+import ./reason_forms { ExcuseForm, RevocationForm, WithdrawalForm }
 import ./report_forms { LateReportForm, ReportForm }
 
-pub type Form = report | late_report(Gap) | excuse(Gap) | revocation(ShownExcuse)
+pub type Form =
+  | report
+  | late_report(Gap)
+  | withdrawal(ShownReport)
+  | excuse(Gap)
+  | revocation(ShownExcuse)
 
 var opened: (BoatSummary, Form)? = none
 
@@ -26,6 +31,7 @@ pub view OpenForm() {
     match chosen {
       :report => <ReportForm key={boat.id} boat={boat}/>
       :late_report(gap) => <LateReportForm boat={boat} gap={gap}/>
+      :withdrawal(report) => <WithdrawalForm boat={boat} report={report}/>
       :excuse(gap) => <ExcuseForm boat={boat} gap={gap}/>
       :revocation(excuse) => <RevocationForm boat={boat} excuse={excuse}/>
     }

@@ -2,8 +2,9 @@
 import ../../share/steps { Gap }
 import ../../src/board { BoatSummary }
 import ../../src/excuses
-import ../../src/history { ShownExcuse }
-import ./clock { span_text }
+import ../../src/history { ShownExcuse, ShownReport }
+import ../../src/reports
+import ./clock { moment_text, span_text }
 import ./forms
 import ./layout { Field }
 
@@ -41,6 +42,24 @@ pub view RevocationForm(boat: BoatSummary, excuse: ShownExcuse) {
     </p>
     <ReasonField example="The harbor scales show a catch"/>
     <forms.Buttons submit="Revoke it"/>
+  </form>
+}
+
+pub view WithdrawalForm(boat: BoatSummary, report: ShownReport) {
+  <form
+    key="{boat.id} {report.signature.number}"
+    on.submit={
+      await Server.reports.withdraw(boat.id, report.signature.number, form)
+      forms.finish("The report has been withdrawn.")
+    }
+  >
+    <forms.Title boat={boat}>"Withdraw this report"</forms.Title>
+    <p>
+      <strong>"{report.step.label} {moment_text(report.at)}"</strong>
+      " will no longer count, but will stay in the logbook. To correct it, file it again afterward."
+    </p>
+    <ReasonField example="I typed the wrong day"/>
+    <forms.Buttons submit="Withdraw it"/>
   </form>
 }
 

@@ -36,6 +36,15 @@ view StageStop(boat: BoatSummary, stage: ShownStage) {
     :reported(report) => {
       <Stop class="reported" step={report.step} icon={icons.check}>
         <ReportDetails report={report}/>
+        if report.may_withdraw {
+          <button
+            class="link"
+            aria-label="Withdraw the report of {moment_text(report.at)}"
+            on.click={forms.open(boat, :withdrawal(report))}
+          >
+            "Withdraw"
+          </button>
+        }
       </Stop>
     }
     :missing(gap) => {
