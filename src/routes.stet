@@ -7,6 +7,7 @@ import ./board
 import ./excuses
 import ./fleet
 import ./history
+import ./log_lines
 import ./people
 import ./reports
 import ./reset
@@ -26,6 +27,7 @@ pub fn add(edit router: backend.Router) {
   excuses.add_routes(edit router)
   fleet.add_routes(edit router)
   history.add_routes(edit router)
+  log_lines.add_routes(edit router)
   people.add_routes(edit router)
   reports.add_routes(edit router)
   reset.add_routes(edit router)

@@ -82,6 +82,15 @@ pub fn Trip.standing(self) -> Standing {
   @report_nearest(:unloading).step.leads_to()
 }
 
+// The numbers of the excuses that cover a step.
+pub fn excuses_in_force(trips: [Trip]) -> Set<Int> {
+  Set.of(trips.flat_map(trip => trip.stages.filter_map(stage => if stage is :excused(_, number) {
+    some(number)
+  } else {
+    none
+  })))
+}
+
 // Two reports in a row, and those that are owed between them.
 pub data Hole { previous: CheckIn?, next: CheckIn, gaps: List<Gap> }
 

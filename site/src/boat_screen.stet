@@ -1,26 +1,49 @@
-// One boat: where it stands, what it owes, and its trips.
+// One boat: where it stands, what it owes, its trips and its logbook.
 import icons { Icon }
 import extra/data_table/pagination { Pagination }
+import widgets/tabs
 import ../../src/board { BoatSummary }
 import ../../src/history
 import ./boat_parts { OwedReports, WhereItStands }
 import ./forms
 import ./layout { Shell }
+import ./logbook_table { LogbookTable }
 import ./trip_card { TripCard }
 
-view BoatScreen(id: Text, edit page: Int = 1) at "/boats/{id}" in Shell {
-  live shown = await Server.history.trip_page(id, @page)
+table Part | label: Str {
+  trips    | "Trips"
+  logbook  | "Logbook"
+}
 
-  <BoatHeader boat={@shown.boat}/>
-  <OwedReports boat={@shown.boat}/>
-  if @shown.trips.is_empty() {
+view BoatScreen(id: Text, edit show: Part = :trips, edit page: Int = 1) at "/boats/{id}" in Shell {
+  live found = await Server.history.trip_page(id, @page)
+
+  <BoatHeader boat={@found.boat}/>
+  <OwedReports boat={@found.boat}/>
+  <tabs.Tabs
+    id="parts"
+    aria-label="History"
+    items={Part.all}
+    selected={@show}
+    on.select={@show = value}
+  >
+    view label(item) { {item.label} }
+  </tabs.Tabs>
+  <tabs.Panel id="parts" class="stack">
+    match @show {
+      :trips => <Trips found={@found} on.page={@page = value}/>
+      :logbook => <LogbookTable boat_id={id}/>
+    }
+  </tabs.Panel>
+}
+
+view Trips(found: history.TripPage, on.page: Int) {
+  if found.trips.is_empty() {
     <p class="empty">"This boat's trips will be here once it has reported."</p>
   }
-  <div class="stack">
-    for trip in @shown.trips { <TripCard boat={@shown.boat} trip={trip}/> }
-  </div>
-  if @shown.page_count > 1 {
-    <Pagination page={@shown.page} page_count={@shown.page_count} on.change={@page = value}/>
+  for trip in found.trips { <TripCard boat={found.boat} trip={trip}/> }
+  if found.page_count > 1 {
+    <Pagination page={found.page} page_count={found.page_count} on.change={on.page(value)}/>
   }
 }
 

@@ -1,0 +1,81 @@
+// A boat's logbook in words, in the order that it was written.
+import fields
+import text_search
+import extra/data_table { Query, ServerPage }
+import server/backend { Now, User }
+import ../share/wording
+import ./access
+import ./account
+import ./logbook { Act, Entry }
+import ./state { State }
+import ./trips { trips_in }
+
+pub table Status | label: Str {
+  stands         | ""
+  withdrawn      | "Withdrawn"
+  revoked        | "Revoked"
+  lapsed         | "No longer applies"
+}
+
+pub data Line {
+  number: Int,
+  written_at: Moment,
+  author: Text,
+  text: Text,
+  remark: Text,
+  status: Status,
+}
+
+pub Line is fields.Fields
+
+// Gives the latest entries first.
+export query list(
+  user: User,
+  db: State,
+  now: Now,
+  boat_id: Text,
+  query: Query,
+) -> ServerPage<Line> {
+  book = access.logbook_of(db, user, boat_id)
+  (retracted, in_force) = (book.retracted(), trips.excuses_in_force(trips_in(book)))
+  var lines = book.entries.reversed().map(entry => Line {
+    number: entry.number,
+    written_at: entry.written_at,
+    author: account.name_of(db, entry.author_id),
+    text: text_of(entry.act, now),
+    remark: remark_of(entry.act),
+    status: status_of(entry, retracted, in_force),
+  })
+
+  for word in query.search_words() {
+    lines.retain(line => text_search.contains("{line.author} {line.text} {line.remark}", word))
+  }
+
+  query.page_of(lines)
+}
+
+fn text_of(act: Act, now: Moment) -> Text {
+  match act {
+    :report(report) => "{report.step.label} {wording.moment(report.happened_at, now)}"
+    :withdrawal(retraction) => "Withdrew report no. {retraction.number}"
+    :excuse(excuse) => "Excused the {excuse.gap.step.noun} {wording.span(excuse.gap.span, now)}"
+    :revocation(retraction) => "Revoked excuse no. {retraction.number}"
+  }
+}
+
+fn remark_of(act: Act) -> Text {
+  match act {
+    :report(report) => report.note
+    :excuse(excuse) => excuse.reason
+    :withdrawal(retraction) | :revocation(retraction) => retraction.reason
+  }
+}
+
+fn status_of(entry: Entry, retracted: Set<Int>, in_force: Set<Int>) -> Status {
+  match entry.act {
+    :report(_) if retracted.has(entry.number) => :withdrawn
+    :excuse(_) if retracted.has(entry.number) => :revoked
+    :excuse(_) if not in_force.has(entry.number) => :lapsed
+    else => :stands
+  }
+}
