@@ -54,3 +54,8 @@ pub table Step.leads_to(self) -> Standing {
   :arrival      => :unloading
   :unloading    => :in_port
 }
+
+// A boat may fish for weeks without a word, but coming home or unloading seldom takes a day.
+pub fn Standing.is_quiet_after(self, silence: Duration) -> Bool {
+  self is :heading_home | :unloading and silence > 24h
+}

@@ -16,6 +16,10 @@
 .in_port { --standing: light-dark(#b4bfca, #566270) }
 .unreported { --standing: var(--border) }
 
+.state { display: inline-flex; align-items: center; gap: .4rem; font-weight: 600 }
+.state::before { content: ""; width: .625rem; height: .625rem; border-radius: 50%; background: var(--standing) }
+.two-lines { display: grid; gap: .125rem; padding-block: .25rem }
+.two-lines a { font-weight: 600 }
 .mark { font-size: .8em; font-weight: 500; white-space: nowrap; color: var(--muted-foreground) }
 
 .sign-in { width: 100%; max-width: 24rem; margin-inline: auto }
@@ -41,3 +45,7 @@ fieldset[name=code] { display: contents }
 .step-choices label:has(:checked) { border-color: var(--primary); background: var(--accent) }
 .when { display: flex; flex-wrap: wrap; align-items: end; gap: .5rem }
 .when > div { flex: 1 1 8rem }
+
+/* A skipper presses this on deck, so it's large. */
+.next-report { min-height: 3rem; padding-inline: 1.5rem; font-size: 1rem }
+@media (max-width: 44rem) { .next-report { width: 100% } }

@@ -24,6 +24,30 @@ pub fn open_office() -> Office {
   Office { katla, ari, birna, saeunn, tindur }
 }
 
+// The same after a week's fishing, with three more boats. Sæunn owes three reports, and Tindur one.
+pub fn busy_office() -> Office {
+  opened = open_office()
+  Office { katla, ari, birna, saeunn, tindur } = opened
+  file_all(ari, saeunn, [
+    "departure 02-21 09:00",
+    "heading_home 02-23 09:00",
+    "arrival 02-23 21:00",
+    "unloading 02-24 03:00",
+    "departure 02-28 09:00",
+    "departure 02-25 09:00",
+  ])
+  file_all(birna, tindur, ["arrival 02-27 03:00", "departure 02-24 04:30"])
+  file_all(katla, register(katla, "Bára", "SH 27"), [
+    "departure 02-27 05:00",
+    "heading_home 02-27 15:00",
+    "arrival 02-27 18:00",
+    "unloading 02-27 21:00",
+  ])
+  file_all(katla, register(katla, "Dögg", "SU 118"), ["departure 02-24 05:00"])
+  _ = register(katla, "Hafdís", "VE 4")
+  opened
+}
+
 pub fn register(clerk: TestClient, name: Str, mark: Str, skipper_ids: List<Text> = []) -> Text {
   clerk.send(Server.fleet.register(Details { name, mark, home_port: "Grindavík", skipper_ids }))
 }

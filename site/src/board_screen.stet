@@ -1,13 +1,74 @@
-// The first screen, which has every boat that the person may see.
-import ../../src/board
+// The first screen. A clerk gets the whole fleet in a table, and a skipper a card for each boat.
+import icons { Icon }
+import ../../share/steps { Standing }
+import ../../src/account
+import ../../src/board { BoatSummary }
+import ./board_table { BoardTable }
+import ./boat_parts { OwedReports, WhereItStands, owed_count }
+import ./clock
+import ./forms
 import ./layout { Shell }
 
 view BoardScreen() at "/" in Shell {
+  live me = await Server.account.me()
   live boats = await Server.board.boats()
 
-  <h1>"Board"</h1>
-  if @boats.is_empty() { <p class="empty">"There are no boats yet."</p> }
-  <ul class="list">
-    for boat in @boats { <li>"{boat.name} {boat.mark}"</li> }
-  </ul>
+  <header>
+    <hgroup>
+      <h1>
+        if @me.is_clerk { "Board" } else { "Your boats" }
+      </h1>
+      <p>"It's {clock.moment_text(clock.now)}. All times are Iceland's."</p>
+    </hgroup>
+  </header>
+  if @boats.is_empty() {
+    <NoBoats is_clerk={@me.is_clerk}/>
+  } else if @me.is_clerk {
+    <Totals boats={@boats}/>
+    <BoardTable boats={@boats}/>
+  } else {
+    for boat in @boats { <BoatCard boat={boat}/> }
+  }
+}
+
+view NoBoats(is_clerk: Bool) {
+  <div class="empty">
+    <Icon name={icons.anchor}/>
+    if is_clerk {
+      <p>"There are no boats on the board yet."</p>
+      <a class="button primary" href="/fleet">"Register one"</a>
+    } else {
+      <p>"You have no boats yet. Ask the quota office to add you to yours."</p>
+    }
+  </div>
+}
+
+view Totals(boats: [BoatSummary]) {
+  live owed = boats.sum(owed_count)
+
+  <dl class="stats">
+    for standing in Standing.all if standing is not :unreported {
+      <div>
+        <dt><span class="state {standing.name}">{standing.label}</span></dt>
+        <dd>"{boats.count(boat => boat.standing == standing)}"</dd>
+      </div>
+    }
+    <div><dt>"Reports owed"</dt><dd class.warning={@owed > 0}>"{@owed}"</dd></div>
+  </dl>
+}
+
+view BoatCard(boat: BoatSummary) {
+  <article class="card stack" aria-label="{boat.name} {boat.mark}">
+    <header class="row">
+      <h2>"{boat.name} "<span class="mark">{boat.mark}</span></h2>
+      <a class="end" href="/boats/{boat.id}">"Trips and logbook"</a>
+    </header>
+    <div class="row">
+      <WhereItStands boat={boat}/>
+      <button class="primary end next-report" on.click={forms.open(boat, :report)}>
+        <Icon name={icons.radio}/>"Report {boat.standing.next_step.noun}"
+      </button>
+    </div>
+    <OwedReports boat={boat}/>
+  </article>
 }

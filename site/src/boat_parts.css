@@ -1,7 +1,5 @@
 .standing { display: flex; flex-wrap: wrap; align-items: center; gap: .125rem .5rem }
 .standing small { flex-basis: 100% }
-.state { display: inline-flex; align-items: center; gap: .4rem; font-weight: 600 }
-.state::before { content: ""; width: .625rem; height: .625rem; border-radius: 50%; background: var(--standing) }
 
 .owed { display: grid; gap: .375rem; padding: 1rem; border: 1px solid var(--owed-edge); border-radius: var(--radius); background: var(--owed-fill) }
 .owed h3 { color: var(--owed-text) }

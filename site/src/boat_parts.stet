@@ -1,5 +1,6 @@
 // The pieces that describe a boat on more than one screen.
 import ../../share/steps { Gap }
+import ../../share/wording
 import ../../src/board { BoatSummary }
 import ../../src/trips { Hole }
 import ./clock { moment_text, span_text }
@@ -9,6 +10,10 @@ pub view WhereItStands(boat: BoatSummary) {
   <div class="standing">
     <span class="state {boat.standing.name}">{boat.standing.label}</span>
     if boat.latest is some(latest) {
+      silence = clock.now - latest.at
+      if boat.standing.is_quiet_after(silence) {
+        <span class="badge">"Quiet for {wording.length(silence)}"</span>
+      }
       <small class="muted">"{latest.step.label} {moment_text(latest.at)}"</small>
     }
   </div>

@@ -1,0 +1,66 @@
+// The clerks' table of boats. Those that owe the most come first.
+import fields
+import extra/data_table { FilterOption, column }
+import ../../share/steps { Standing }
+import ../../src/board { BoatSummary }
+import ./boat_parts { WhereItStands, owed_count }
+
+// What the table sorts and searches by. `position` is the boat's place in the list.
+data BoardRow {
+  id: Text,
+  position: Int,
+  name: Text,
+  mark: Text,
+  home_port: Text,
+  skippers: Text,
+  standing: Standing,
+  owed: Int,
+}
+
+BoardRow is fields.Fields
+
+fn row_of(boat: BoatSummary, position: Int) -> BoardRow {
+  BoatSummary { id, name, mark, home_port, standing, .. } = boat
+  BoardRow {
+    id,
+    position,
+    name,
+    mark,
+    home_port,
+    skippers: boat.skippers.join(", "),
+    standing,
+    owed: owed_count(boat),
+  }
+}
+
+pub view BoardTable(boats: [BoatSummary]) {
+  live standings = Standing.all.map(it => FilterOption { value: it.name, label: it.label })
+  live columns = [
+    column("name", "Boat", also_shows: ["mark", "skippers"]),
+    column("home_port", "Home port", filter: true, cell_class: "wide-only"),
+    column("standing", "Stands", options: @standings),
+    column("owed", "Reports", cell_class: "card-top"),
+  ]
+  live rows = List.filled_by(boats.size, i => row_of(boats[i], i))
+  live table = data_table.table(@rows, row => row.id, @columns, default_sort: "-owed,name")
+
+  <data_table.DataTable table={@table} label="Boats">
+    view cell(row, field) {
+      boat = boats.get(row.position) else return
+      match field {
+        "name" => {
+          <div class="two-lines">
+            <a class="row-link" href="/boats/{row.id}">
+              "{row.name} "<span class="mark">{row.mark}</span>
+            </a>
+            <small class="muted">{row.skippers}</small>
+          </div>
+        }
+        "standing" => <WhereItStands boat={boat}/>
+        "owed" if row.owed > 0 => <span class="badge warning">"{row.owed} owed"</span>
+        "owed" => <span class="muted">"None owed"</span>
+        else => "{@table.cell_text(row, field)}"
+      }
+    }
+  </data_table.DataTable>
+}

@@ -1,0 +1,55 @@
+import test_tabs { css }
+import server/scenarios { becomes_true, wait }
+import ./account { joined, signed_in }
+import ./main { play }
+import ./office { Office, busy_office, file_all, open_office }
+
+with scenarios, test_tabs
+
+test "a clerk sees where every boat stands, with those that owe the most first" {
+  play(() => {
+    tab = busy_office().katla.open_tab("/")
+    expect tab.texts(css(".stats > div"))
+      == ["At sea 2", "Heading home 0", "Unloading 1", "In port 1", "Reports owed 4"]
+    expect tab.texts(css("tbody a, tbody .standing > *, tbody td:last-child")) == [
+      "Sæunn GK 12", "At sea", "Left port 28 Feb 09:00", "3 owed",
+      "Tindur ÍS 307", "Unloading", "Quiet for 2 days", "Arrived 27 Feb 03:00", "1 owed",
+      "Bára SH 27", "In port", "Finished unloading 27 Feb 21:00", "None owed",
+      "Dögg SU 118", "At sea", "Left port 24 Feb 05:00", "None owed",
+      "Hafdís VE 4", "No reports yet", "None owed",
+    ]
+  })
+}
+
+test "a skipper's board has only their own boat, and the clerk's follows what they report" {
+  play(() => {
+    Office { katla, ari, .. } = busy_office()
+    (desk, bridge) = (katla.open_tab("/"), ari.open_tab("/"))
+    expect bridge.texts(css("article h2")) == ["Sæunn GK 12"]
+      and bridge.is_visible("3 reports owed")
+    expect not bridge.is_visible("Fleet") and not bridge.screen().contains("Excuse")
+    bridge.click("Report heading home")
+    bridge.click("Just now")
+    bridge.click("File report")
+    expect becomes_true(15s, () => desk.texts(css(".stats dd")) == ["1", "1", "1", "1", "4"])
+  })
+}
+
+test "a boat goes quiet after a day of heading home, and owes nothing for that" {
+  play(() => {
+    Office { ari, saeunn, .. } = open_office()
+    file_all(ari, saeunn, ["departure 02-27 06:00", "heading_home 02-28 09:03"])
+    tab = ari.open_tab("/")
+    expect not tab.screen().contains("Quiet")
+    wait(5m)
+    expect tab.is_visible("Quiet for 24 hours") and tab.count(css(".owed")) == 0
+  })
+}
+
+test "an empty board says what to do" {
+  play(() => {
+    expect signed_in("admin").open_tab("/").is_visible("Register one")
+    _ = open_office()
+    expect joined("newcomer").open_tab("/").has_text(css("main"), "You have no boats yet.")
+  })
+}
