@@ -59,3 +59,6 @@ pub table Step.leads_to(self) -> Standing {
 pub fn Standing.is_quiet_after(self, silence: Duration) -> Bool {
   self is :heading_home | :unloading and silence > 24h
 }
+
+// How far back the board draws each boat.
+pub const recent_time = 7 * 24h

@@ -1,9 +1,10 @@
 // The board, which says where each boat stands and which reports it owes.
-import server/backend { User }
-import ../share/steps { Standing }
+import server/backend { Now, User }
+import ../share/steps { Standing, recent_time }
 import ./access
 import ./account
 import ./state { Boat, State }
+import ./stretches { Stretch, stretches_since }
 import ./timeline { CheckIn }
 import ./trips { Hole, Trip, holes_in, trips_in }
 
@@ -16,16 +17,24 @@ pub data BoatSummary {
   standing: Standing,
   latest: CheckIn?,
   holes: List<Hole>,
+  recent: List<Stretch>,
   may_excuse: Bool,
 }
 
-export query boats(user: User, db: State) -> List<BoatSummary> {
+export query boats(user: User, db: State, now: Now) -> List<BoatSummary> {
   access.boats(db, user).map(((id, boat)) => {
-    summary(db, user, id, boat, trips_in(access.logbook_of(db, user, id)))
+    summary(db, user, now, id, boat, trips_in(access.logbook_of(db, user, id)))
   })
 }
 
-pub fn summary(db: State, user: User, id: Str, boat: Boat, all_trips: [Trip]) -> BoatSummary {
+pub fn summary(
+  db: State,
+  user: User,
+  now: Moment,
+  id: Str,
+  boat: Boat,
+  all_trips: [Trip],
+) -> BoatSummary {
   latest = copy all_trips.last()?.check_ins().last()
   BoatSummary {
     id,
@@ -36,6 +45,7 @@ pub fn summary(db: State, user: User, id: Str, boat: Boat, all_trips: [Trip]) ->
     standing: all_trips.last()?.standing() else :unreported,
     latest,
     holes: holes_in(all_trips),
+    recent: stretches_since(all_trips, now - recent_time),
     may_excuse: access.is_clerk(user),
   }
 }

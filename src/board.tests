@@ -1,8 +1,10 @@
 import test_tabs { css }
 import server/scenarios { becomes_true, wait }
+import ../share/steps { Gap, Span }
 import ./account { joined, signed_in }
 import ./main { play }
-import ./office { Office, busy_office, file_all, open_office }
+import ./office { Office, busy_office, file_all, open_office, owed }
+import ./excuses
 
 with scenarios, test_tabs
 
@@ -51,5 +53,50 @@ test "an empty board says what to do" {
     expect signed_in("admin").open_tab("/").is_visible("Register one")
     _ = open_office()
     expect joined("newcomer").open_tab("/").has_text(css("main"), "You have no boats yet.")
+  })
+}
+
+test "the strip draws the last seven days to scale, and puts no boundary inside a hole" {
+  play(() => {
+    tab = busy_office().ari.open_tab("/")
+
+    // The strip begins on 22 Feb at 09:00. These are the hours from then until each stretch.
+    expected: List<(Text, Int)> = [
+      ("At sea, 21 Feb 09:00 to 23 Feb 09:00", 0),
+      ("Heading home, 23 Feb 09:00 to 23 Feb 21:00", 24),
+      ("Unloading, 23 Feb 21:00 to 24 Feb 03:00", 36),
+      ("In port, 24 Feb 03:00 to 25 Feb 09:00", 42),
+      ("Not known, 25 Feb 09:00 to 28 Feb 09:00", 72),
+      ("At sea, 28 Feb 09:00 to now", 144),
+    ]
+
+    expect tab.count(css(".strip span")) == expected.size
+    for i, (name, start) in expected {
+      drawn = css(".strip span:nth-child({i + 1})")
+      style = tab.attribute(drawn, "style") else ""
+      expect tab.name_of(drawn) == name
+      expect hours_from("left", style) == start
+      expect 168 - hours_from("right", style) == (expected.get(i + 1)?.1 else 168)
+    }
+  })
+}
+
+// Reads a style such as "left: 25%" as so many of the week's 168 hours.
+fn hours_from(edge: Str, style: Str) -> Int {
+  rest = style.cut_text("{edge}:").1 else panic("that edge isn't set")
+  percent = rest.cut('%').0.trim().to_float() else panic("that isn't a percentage")
+  (percent * 1.68).round().to_int_clamped(-999, 999)
+}
+
+test "a boat that came home empty is drawn as in port from its arrival" {
+  play(() => {
+    Office { katla, birna, tindur, .. } = busy_office()
+    span = Span { after: birna.send(Server.board.boats())[0].latest?.at, before: none }
+    for gap in owed(katla, tindur) + [Gap { step: :unloading, span }] {
+      katla.send(Server.excuses.grant(tindur, gap, "Towed home empty"))
+    }
+
+    expect birna.send(Server.board.boats())[0].recent.map(stretch => stretch.standing)
+      == [none, some(:in_port)]
   })
 }

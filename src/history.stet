@@ -1,5 +1,5 @@
 // One boat's trips, as its screen shows them.
-import server/backend { User }
+import server/backend { Now, User }
 import ../share/steps { Gap, Step }
 import ./access
 import ./account
@@ -34,14 +34,14 @@ pub data TripPage { boat: BoatSummary, trips: List<ShownTrip>, page: Size, page_
 const trips_on_page = 10
 
 // Gives the latest trips first. A page that doesn't exist is taken for the nearest that does.
-export query trip_page(user: User, db: State, boat_id: Text, page: Int) -> TripPage {
+export query trip_page(user: User, db: State, now: Now, boat_id: Text, page: Int) -> TripPage {
   book = access.logbook_of(db, user, boat_id)
   all_trips = trips_in(book)
   page_count = max(1, all_trips.size.ceil_div(trips_on_page))
   shown_page = page.clamp(1, page_count)
   end = all_trips.size - (shown_page - 1) * trips_on_page
   TripPage {
-    boat: board.summary(db, user, boat_id, access.boat(db, user, boat_id), all_trips),
+    boat: board.summary(db, user, now, boat_id, access.boat(db, user, boat_id), all_trips),
     trips: all_trips[max(0, end - trips_on_page)..end].reversed().map(trip => ShownTrip {
       number: trip.number,
       stages: trip.stages.map(stage => shown_stage(db, user, book, stage)),

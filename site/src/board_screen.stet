@@ -8,6 +8,7 @@ import ./boat_parts { OwedReports, WhereItStands, owed_count }
 import ./clock
 import ./forms
 import ./layout { Shell }
+import ./week_strip { StripLegend, WeekStrip }
 
 view BoardScreen() at "/" in Shell {
   live me = await Server.account.me()
@@ -29,6 +30,7 @@ view BoardScreen() at "/" in Shell {
   } else {
     for boat in @boats { <BoatCard boat={boat}/> }
   }
+  if not @boats.is_empty() { <StripLegend/> }
 }
 
 view NoBoats(is_clerk: Bool) {
@@ -68,6 +70,9 @@ view BoatCard(boat: BoatSummary) {
       <button class="primary end next-report" on.click={forms.open(boat, :report)}>
         <Icon name={icons.radio}/>"Report {boat.standing.next_step.noun}"
       </button>
+    </div>
+    <div class="stack tight">
+      <small class="muted">"Last seven days"</small><WeekStrip recent={boat.recent}/>
     </div>
     <OwedReports boat={boat}/>
   </article>

@@ -4,6 +4,7 @@ import extra/data_table { FilterOption, column }
 import ../../share/steps { Standing }
 import ../../src/board { BoatSummary }
 import ./boat_parts { WhereItStands, owed_count }
+import ./week_strip { WeekStrip }
 
 // What the table sorts and searches by. `position` is the boat's place in the list.
 data BoardRow {
@@ -39,6 +40,7 @@ pub view BoardTable(boats: [BoatSummary]) {
     column("name", "Boat", also_shows: ["mark", "skippers"]),
     column("home_port", "Home port", filter: true, cell_class: "wide-only"),
     column("standing", "Stands", options: @standings),
+    column("recent", "Last seven days", has_data: false),
     column("owed", "Reports", cell_class: "card-top"),
   ]
   live rows = List.filled_by(boats.size, i => row_of(boats[i], i))
@@ -57,6 +59,7 @@ pub view BoardTable(boats: [BoatSummary]) {
           </div>
         }
         "standing" => <WhereItStands boat={boat}/>
+        "recent" => <WeekStrip recent={boat.recent}/>
         "owed" if row.owed > 0 => <span class="badge warning">"{row.owed} owed"</span>
         "owed" => <span class="muted">"None owed"</span>
         else => "{@table.cell_text(row, field)}"

@@ -3,6 +3,7 @@ import avatar { Avatar }
 import icons { Icon }
 import router
 import widgets/toasts
+import widgets/tooltips
 import ../../src/account
 import ./forms { OpenForm }
 import ./sign_in { SignInAgain }
@@ -62,6 +63,7 @@ pub view Shell(children: view()) in Layout {
     <main class="flow">children()</main>
   </div>
   <OpenForm/>
+  <tooltips.Tooltips/>
   <toasts.ToastList/>
 }
 

@@ -1,0 +1,39 @@
+// A boat's last seven days as a band of colors. Where a report is missing, the whole time between
+// its neighbors is hatched, since a change of color anywhere in there would be an invented time.
+import ../../share/steps { Standing, recent_time }
+import ../../src/stretches { Stretch }
+import ./clock { moment_text }
+
+pub view WeekStrip(recent: [Stretch]) {
+  <div class="strip">
+    for stretch in recent key stretch.from {
+      (left, right) = (percent_along(stretch.from), percent_along(stretch.until else clock.now))
+      <span
+        class={stretch.standing?.name else "unknown"}
+        role="img"
+        aria-label={describe(stretch)}
+        data-tip={describe(stretch)}
+        style.left="{left}%"
+        style.right="{100.0 - right}%"
+      ></span>
+    }
+  </div>
+}
+
+fn percent_along(at: Moment) -> F64 {
+  (100.0 - 100.0 * (clock.now - at).float_seconds() / recent_time.float_seconds()).clamp(0.0, 100.0)
+}
+
+fn describe(stretch: Stretch) -> Text {
+  until = stretch.until.map(at => moment_text(at)) else "now"
+  "{stretch.standing?.label else "Not known"}, {moment_text(stretch.from)} to {until}"
+}
+
+pub view StripLegend() {
+  <p class="legend">
+    for standing in Standing.all if standing is not :unreported {
+      <span><i class={standing.name}></i>{standing.label}</span>
+    }
+    <span><i class="unknown"></i>"Not known, since a step has no report"</span>
+  </p>
+}
