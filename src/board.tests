@@ -37,6 +37,33 @@ test "a skipper's board has only their own boat, and the clerk's follows what th
   })
 }
 
+test "the reports that are owed are listed oldest first, and can be settled from there" {
+  play(() => {
+    Office { katla, birna, .. } = busy_office()
+    (desk, bridge) = (katla.open_tab("/owed"), birna.open_tab("/owed"))
+    expect desk.texts(css("tbody a, tbody strong")) == [
+      "Tindur ÍS 307", "Headed home", "Sæunn GK 12", "Headed home", "Sæunn GK 12", "Arrived",
+      "Sæunn GK 12", "Finished unloading",
+    ]
+    expect bridge.texts(css("tbody small, tbody td:nth-child(3), tbody button")) == [
+      "birna",
+      "It left port, and then arrived.",
+      "Sometime between 24 Feb 04:30 and 27 Feb 03:00",
+      "File",
+    ]
+
+    bridge.click(css("tbody button"))
+    bridge.type("Day", "2027-02-26")
+    bridge.type("Time in Iceland", "20:00")
+    bridge.click("File report")
+    expect bridge.is_visible("No reports are owed.")
+    desk.click("Excuse Sæunn's unloading between 25 Feb 09:00 and 28 Feb 09:00")
+    desk.type("Reason", "Came home empty")
+    desk.click("Excuse it")
+    expect desk.texts(css("tbody strong")) == ["Headed home", "Arrived"]
+  })
+}
+
 test "a boat goes quiet after a day of heading home, and owes nothing for that" {
   play(() => {
     Office { ari, saeunn, .. } = open_office()

@@ -7,6 +7,7 @@ import ./account_screen
 import ./board_screen
 import ./boat_screen
 import ./fleet_screen
+import ./owed_screen
 import ./people_screen
 import ./reset_screens
 import ./sign_in { SignInForm }

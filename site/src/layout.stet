@@ -47,6 +47,7 @@ pub view Shell(children: view()) in Layout {
       <a class="brand" href="/"><Icon name={icons.ship}/>"Vessel board"</a>
       <nav>
         <a href="/" aria-current={current("")}><Icon name={icons.anchor}/>"Board"</a>
+        <a href="/owed" aria-current={current("owed")}><Icon name={icons.clipboard_list}/>"Owed"</a>
         if @me.is_clerk {
           <a href="/fleet" aria-current={current("fleet")}><Icon name={icons.sailboat}/>"Fleet"</a>
           <a href="/people" aria-current={current("people")}><Icon name={icons.users}/>"People"</a>
