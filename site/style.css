@@ -20,7 +20,13 @@
 .state::before { content: ""; width: .625rem; height: .625rem; border-radius: 50%; background: var(--standing) }
 .two-lines { display: grid; gap: .125rem; padding-block: .25rem }
 .two-lines a { font-weight: 600 }
+.owed-cell { justify-items: end }
 .mark { font-size: .8em; font-weight: 500; white-space: nowrap; color: var(--muted-foreground) }
+
+.shell > header { --background: #0b2540; background: var(--background) }
+
+.stats { margin-block-end: 1.75rem }
+@media (max-width: 44rem) { .stats { grid-template-columns: repeat(3, auto); gap: .75rem } }
 
 .sign-in { width: 100%; max-width: 24rem; margin-inline: auto }
 .signed-out { visibility: hidden }
@@ -34,6 +40,7 @@ fieldset[name=code] { display: contents }
 .doorway { display: grid; grid-template-columns: repeat(auto-fit, minmax(min(20rem, 100%), 1fr)); min-height: 100dvh }
 .doorway > * { display: grid; align-content: center; gap: 1rem; padding: clamp(1.5rem, 6vw, 5rem) }
 .doorway > aside { background: linear-gradient(165deg, #0b2540, #14538a); color: #fff }
+.doorway > aside > * { margin: 0 }
 .doorway > aside > svg { width: 3rem; height: 3rem }
 .doorway > aside h2 { font-size: clamp(1.6rem, 3.5vw, 2.6rem); line-height: 1.1; color: inherit }
 .doorway > aside p { max-width: 30rem; font-size: 1.1rem; color: #d3e4f5 }
@@ -44,7 +51,8 @@ fieldset[name=code] { display: contents }
 .step-choices label { margin: 0; padding: .625rem .75rem; border: 1px solid var(--border); border-radius: var(--radius); cursor: pointer }
 .step-choices label:has(:checked) { border-color: var(--primary); background: var(--accent) }
 .when { display: flex; flex-wrap: wrap; align-items: end; gap: .5rem }
-.when > div { flex: 1 1 8rem }
+.when > div { flex: 9 1 8rem }
+.when > button { flex: 1 0 auto }
 
 /* A skipper presses this on deck, so it's large. */
 .next-report { min-height: 3rem; padding-inline: 1.5rem; font-size: 1rem }

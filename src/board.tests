@@ -14,11 +14,26 @@ test "a clerk sees where every boat stands, with those that owe the most first" 
     expect tab.texts(css(".stats > div"))
       == ["At sea 2", "Heading home 0", "Unloading 1", "In port 1", "Reports owed 4"]
     expect tab.texts(css("tbody a, tbody .standing > *, tbody td:last-child")) == [
-      "Sæunn GK 12", "At sea", "Left port 28 Feb 09:00", "3 owed",
-      "Tindur ÍS 307", "Unloading", "Quiet for 2 days", "Arrived 27 Feb 03:00", "1 owed",
-      "Bára SH 27", "In port", "Finished unloading 27 Feb 21:00", "None owed",
-      "Dögg SU 118", "At sea", "Left port 24 Feb 05:00", "None owed",
-      "Hafdís VE 4", "No reports yet", "None owed",
+      "Sæunn GK 12",
+      "At sea",
+      "Left port 28 Feb 09:00",
+      "3 owed heading home, arrival and unloading",
+      "Tindur ÍS 307",
+      "Unloading",
+      "Quiet for 2 days",
+      "Arrived 27 Feb 03:00",
+      "1 owed heading home",
+      "Bára SH 27",
+      "In port",
+      "Finished unloading 27 Feb 21:00",
+      "None owed",
+      "Dögg SU 118",
+      "At sea",
+      "Left port 24 Feb 05:00",
+      "None owed",
+      "Hafdís VE 4",
+      "No reports yet",
+      "None owed",
     ]
   })
 }
@@ -97,6 +112,8 @@ test "the strip draws the last seven days to scale, and puts no boundary inside 
       ("At sea, 28 Feb 09:00 to now", 144),
     ]
 
+    expect tab.texts(css(".days small")) == ["Tue", "Wed", "Thu", "Fri", "Sat", "Sun", "Mon"]
+    expect hours_from("left", tab.attribute(css(".days small", text: "Tue"), "style") else "") == 15
     expect tab.count(css(".strip span")) == expected.size
     for i, (name, start) in expected {
       drawn = css(".strip span:nth-child({i + 1})")

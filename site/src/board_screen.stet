@@ -55,22 +55,27 @@ view Totals(boats: [BoatSummary]) {
         <dd>"{boats.count(boat => boat.standing == standing)}"</dd>
       </div>
     }
-    <div><dt>"Reports owed"</dt><dd class.warning={@owed > 0}>"{@owed}"</dd></div>
+    <div>
+      <dt><a href="/owed">"Reports owed"</a></dt><dd class.warning={@owed > 0}>"{@owed}"</dd>
+    </div>
   </dl>
 }
 
 view BoatCard(boat: BoatSummary) {
   <article class="card stack" aria-label="{boat.name} {boat.mark}">
-    <header class="row">
+    <div class="row">
       <h2>"{boat.name} "<span class="mark">{boat.mark}</span></h2>
       <a class="end" href="/boats/{boat.id}">"Trips and logbook"</a>
-    </header>
+    </div>
     <div class="row">
       <WhereItStands boat={boat}/>
       <button class="primary end next-report" on.click={forms.open(boat, :report)}>
         <Icon name={icons.radio}/>"Report {boat.standing.next_step.noun}"
       </button>
     </div>
+    if boat.standing is :unloading {
+      <p class="muted">"Came home empty? Ask the office to excuse the unloading."</p>
+    }
     <div class="stack tight">
       <small class="muted">"Last seven days"</small><WeekStrip recent={boat.recent}/>
     </div>

@@ -1,7 +1,8 @@
 // The clerks' table of boats. Those that owe the most come first.
 import fields
 import extra/data_table { FilterOption, column }
-import ../../share/steps { Standing }
+import ../../share/steps { Standing, Step }
+import ../../share/wording
 import ../../src/board { BoatSummary }
 import ./boat_parts { WhereItStands, owed_count }
 import ./week_strip { WeekStrip }
@@ -60,10 +61,19 @@ pub view BoardTable(boats: [BoatSummary]) {
         }
         "standing" => <WhereItStands boat={boat}/>
         "recent" => <WeekStrip recent={boat.recent}/>
-        "owed" if row.owed > 0 => <span class="badge warning">"{row.owed} owed"</span>
+        "owed" if row.owed > 0 => {
+          <div class="two-lines owed-cell">
+            <span class="badge warning">"{row.owed} owed"</span>
+            <small class="muted wide-only">{wording.steps_list(owed_steps(boat))}</small>
+          </div>
+        }
         "owed" => <span class="muted">"None owed"</span>
         else => "{@table.cell_text(row, field)}"
       }
     }
   </data_table.DataTable>
+}
+
+fn owed_steps(boat: BoatSummary) -> List<Step> {
+  Step.all.filter(step => boat.holes.any(hole => hole.gaps.any(gap => gap.step == step)))
 }

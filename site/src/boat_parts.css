@@ -2,6 +2,7 @@
 .standing small { flex-basis: 100% }
 
 .owed { display: grid; gap: .375rem; padding: 1rem; border: 1px solid var(--owed-edge); border-radius: var(--radius); background: var(--owed-fill) }
+.owed h3, .owed p { margin: 0 }
 .owed h3 { color: var(--owed-text) }
 .owed ul { display: grid; gap: .25rem; margin: 0; padding: 0; list-style: none }
 .owed ul + p { margin-top: .5rem }

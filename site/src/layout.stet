@@ -43,7 +43,7 @@ pub view Shell(children: view()) in Layout {
   task live { await Server.follow_changes() }
 
   <div class="shell">
-    <header>
+    <header class="dark">
       <a class="brand" href="/"><Icon name={icons.ship}/>"Vessel board"</a>
       <nav>
         <a href="/" aria-current={current("")}><Icon name={icons.anchor}/>"Board"</a>

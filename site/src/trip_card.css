@@ -1,4 +1,5 @@
 .trip { display: grid; gap: 1rem }
+header, h4, p { margin: 0 }
 ol { display: grid; grid-template-columns: repeat(4, minmax(0, 1fr)); margin: 0; padding: 0; list-style: none }
 li { position: relative; display: grid; align-content: start; gap: .5rem; margin: 0; padding-inline-end: 1rem }
 li > div { display: grid; justify-items: start; gap: .125rem; overflow-wrap: anywhere }

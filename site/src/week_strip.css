@@ -1,4 +1,7 @@
-.strip { position: relative; width: 100%; min-width: clamp(10rem, 28vw, 24rem); height: 1.125rem; overflow: hidden; border-radius: .25rem; background: var(--muted) }
+.week { width: 100%; min-width: clamp(10rem, 28vw, 24rem) }
+.days { position: relative; height: 1rem; overflow: hidden }
+.days small { position: absolute; padding-inline-start: 2px; border-inline-start: 1px solid var(--border); font-size: .625rem; line-height: 1rem; color: var(--muted-foreground) }
+.strip { position: relative; height: 1.125rem; overflow: hidden; border-radius: .25rem; background: var(--muted) }
 
 /* These lie over the row's link, so that their tooltips show. */
 .strip span { position: absolute; z-index: 1; inset-block: 0 }

@@ -1,10 +1,28 @@
 // A boat's last seven days as a band of colors. Where a report is missing, the whole time between
 // its neighbors is hatched, since a change of color anywhere in there would be an invented time.
+import time
 import ../../share/steps { Standing, recent_time }
 import ../../src/stretches { Stretch }
 import ./clock { moment_text }
 
-pub view WeekStrip(recent: [Stretch]) {
+const weekdays: [Str] = ["Mon", "Tue", "Wed", "Thu", "Fri", "Sat", "Sun"]
+
+pub view WeekStrip(recent: [Stretch]) { <div class="week"><Band recent={recent}/><DayMarks/></div> }
+
+// Each day's name starts at its midnight.
+view DayMarks() {
+  <div class="days" aria-hidden="true">
+    for days_ago in reverse 0..weekdays.size {
+      midnight = clock.now.round_down(24h) - 24h * days_ago
+      day = time.date(midnight)
+      <small style.left="{percent_along(midnight)}%">
+        {weekdays[time.days_between(day.monday(), day)]}
+      </small>
+    }
+  </div>
+}
+
+view Band(recent: [Stretch]) {
   <div class="strip">
     for stretch in recent key stretch.from {
       (left, right) = (percent_along(stretch.from), percent_along(stretch.until else clock.now))
