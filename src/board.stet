@@ -22,9 +22,15 @@ pub data BoatSummary {
 }
 
 export query boats(user: User, db: State, now: Now) -> List<BoatSummary> {
-  access.boats(db, user).map(((id, boat)) => {
-    summary(db, user, now, id, boat, trips_in(access.logbook_of(db, user, id)))
+  access.boats(db, user).filter_map(((id, boat)) => {
+    shown = summary(db, user, now, id, boat, trips_in(access.logbook_of(db, user, id)))
+    if boat.is_retired and shown.is_settled() { none } else { some(shown) }
   })
+}
+
+// Retiring a boat mustn't hide a report that it owes, or a trip that it hasn't finished.
+fn BoatSummary.is_settled(self) -> Bool {
+  @holes.is_empty() and @standing is :in_port | :unreported
 }
 
 pub fn summary(

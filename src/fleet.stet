@@ -5,7 +5,14 @@ import ./access
 import ./account
 import ./state { Boat, Mark, Name, State }
 
-pub data Details { name: Name, mark: Mark, home_port: Name, skipper_ids: List<Text> = [] }
+pub data Details {
+  name: Name,
+  mark: Mark,
+  home_port: Name,
+  skipper_ids: List<Text> = [],
+  is_retired: Bool = false,
+}
+
 pub data Registration { key id: Text, details: Details, skippers: List<Text> }
 
 export query list(staff: Staff, db: State) -> List<Registration> {
@@ -20,8 +27,7 @@ export query list(staff: Staff, db: State) -> List<Registration> {
 export mutation register(_: Staff, edit db: State, edit tx: Tx, details: Details) -> Text {
   id = tx.new_id()
   check_details(db, tx, id, details)
-  Details { name, mark, home_port, skipper_ids } = details
-  db.boats.insert(id, Boat { name, mark, home_port, skipper_ids })
+  db.boats.insert(id, boat_with(details))
   id
 }
 
@@ -35,18 +41,23 @@ export mutation update(
   saved = access.boat(db, User.of_staff(staff), id)
   details = change.over(details_of(saved))
   check_details(db, tx, id, details)
-  Details { name, mark, home_port, skipper_ids } = details
-  db.boats.put(id, Boat { name, mark, home_port, skipper_ids })
+  db.boats.put(id, boat_with(details))
   details
 }
 
+fn boat_with(details: Details) -> Boat {
+  Details { name, mark, home_port, skipper_ids, is_retired } = details
+  Boat { name, mark, home_port, skipper_ids, is_retired }
+}
+
 fn details_of(boat: Boat) -> Details {
-  Boat { name, mark, home_port, skipper_ids } = boat
-  Details { name, mark, home_port, skipper_ids }
+  Boat { name, mark, home_port, skipper_ids, is_retired } = boat
+  Details { name, mark, home_port, skipper_ids, is_retired }
 }
 
 fn check_details(db: State, tx: Tx, id: Str, details: Details) {
-  if db.boats.find(it => it.mark, state.mark_key(details.mark)) is some((other_id, other))
+  if not details.is_retired
+      and db.boats.find(it => it.mark, state.mark_key(details.mark)) is some((other_id, other))
       and other_id != id {
     fail calls.invalid("{other.name} already has that mark.", field: "mark")
   }

@@ -1,7 +1,8 @@
 import test_tabs { css }
 import server/scenarios
 import ./main { play }
-import ./office { Office, open_office }
+import ./office { Office, busy_office, open_office, register }
+import ./board
 
 with scenarios
 
@@ -68,5 +69,24 @@ test "a skipper can't read or change the register" {
     expect ari.send(Server.fleet.register(changed)) fails e and e.kind is :forbidden
     expect ari.send(Server.fleet.update(saeunn, Edit.of(seen, changed))) fails e
       and e.kind is :forbidden
+  })
+}
+
+test "a retired boat frees its mark, and leaves the board unless it's out or owes a report"
+    with test_tabs {
+  play(() => {
+    Office { katla, tindur, .. } = busy_office()
+    office.file_all(katla, tindur, ["unloading 02-27 09:00"])
+    tab = katla.open_tab("/fleet")
+    for mark in ["SH 27", "SU 118", "ÍS 307"] {
+      tab.click("Edit {mark}")
+      tab.click("Retire this boat")
+      tab.click("Save")
+    }
+
+    expect tab.count(css(".badge", text: "Retired")) == 3
+    _ = register(katla, "Nýja Bára", "SH 27")
+    expect katla.send(Server.board.boats()).map(boat => boat.name)
+      == ["Sæunn", "Tindur", "Dögg", "Hafdís", "Nýja Bára"]
   })
 }

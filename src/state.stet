@@ -19,12 +19,21 @@ pub type Name = Text
 pub type Mark = Text
   where not it.is_blank() and it.char_count() <= 12, "Enter the mark on the bow, such as GK 12."
 
-pub data Boat { name: Name, mark: Mark, home_port: Name, skipper_ids: List<Text> }
+pub data Boat {
+  name: Name,
+  mark: Mark,
+  home_port: Name,
+  skipper_ids: List<Text>,
+  is_retired: Bool = false,
+}
 
 pub data BoatIndexes { mark: store.Index<Text> }
 
 pub BoatIndexes is store.Indexes<Text, Boat> {
-  fn add_keys(edit self, _id: Text, boat: Boat) { @mark.add_unique(mark_key(boat.mark)) }
+  fn add_keys(edit self, _id: Text, boat: Boat) {
+    // A mark often passes to the boat that replaces a retired one.
+    if not boat.is_retired { @mark.add_unique(mark_key(boat.mark)) }
+  }
 }
 
 // "GK 12", "GK12" and "gk-12" are the same mark.

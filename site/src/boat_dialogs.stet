@@ -43,6 +43,14 @@ pub view EditBoatDialog(boat: Registration, everyone: [Person], on.close) {
     >
       <h2>"Edit {boat.details.name}"</h2>
       <BoatFields boat={edit @draft} everyone={everyone}/>
+      <div class="stack tight">
+        <label>
+          <input type="checkbox" role="switch" checked={edit @draft.is_retired}/>"Retire this boat"
+        </label>
+        <small class="muted">
+          "It leaves the board once it's in port and owes nothing. Its logbook is kept."
+        </small>
+      </div>
       <footer>
         <button type="button" on.click={on.close()}>"Cancel"</button>
         <button class="primary">"Save"</button>

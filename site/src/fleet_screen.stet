@@ -7,7 +7,14 @@ import ../../src/people
 import ./boat_dialogs { EditBoatDialog, NewBoatDialog }
 import ./layout { Shell }
 
-data FleetRow { id: Text, name: Text, mark: Text, home_port: Text, skippers: Text }
+data FleetRow {
+  id: Text,
+  name: Text,
+  mark: Text,
+  home_port: Text,
+  skippers: Text,
+  is_retired: Bool,
+}
 
 FleetRow is fields.Fields
 
@@ -18,6 +25,7 @@ fn row_of(boat: Registration) -> FleetRow {
     mark: boat.details.mark,
     home_port: boat.details.home_port,
     skippers: boat.skippers.join(", "),
+    is_retired: boat.details.is_retired,
   }
 }
 
@@ -45,6 +53,12 @@ view FleetScreen() at "/fleet" in Shell {
   <data_table.DataTable table={@table} label="Boats" empty="No boats have been registered yet.">
     view cell(row, field) {
       match field {
+        "name" => {
+          <span class="row">
+            <a href="/boats/{row.id}">{row.name}</a>
+            if row.is_retired { <span class="badge">"Retired"</span> }
+          </span>
+        }
         "skippers" if row.skippers.is_empty() => <span class="muted">"No skipper"</span>
         "actions" => {
           <button class="ghost small" aria-label="Edit {row.mark}" on.click={@edited_id = row.id}>
