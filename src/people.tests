@@ -1,4 +1,4 @@
-import test_tabs { open_tab }
+import test_tabs { css, open_tab }
 import server/scenarios { TestClient, anonymous, checkpoint }
 import ./account { mailed_code, signed_in }
 import ./main { play }
@@ -23,6 +23,7 @@ test "a head clerk invites a clerk, demotes them, and disables them" with scenar
   play(() => {
     (office, since) = (signed_in("admin").open_tab("/account"), checkpoint())
     office.click("People")
+    office.click("Invite someone")
     office.type("Their name", "ann")
     office.type("Their email", "ann@example.com")
     office.type("Their role", "clerk")
@@ -31,9 +32,12 @@ test "a head clerk invites a clerk, demotes them, and disables them" with scenar
 
     ann = signed_in("ann")
     expect ann.send(Server.people.list()).size == 2
-    office.click("Make ann@example.com skipper")
+    office.click("Change ann@example.com")
+    office.click("Make skipper")
     expect ann.send(Server.people.list()) fails e and e.kind is :forbidden
-    office.click("Disable ann@example.com")
+    office.click("Change ann@example.com")
+    office.click("Disable")
+    expect office.texts(css("tbody .badge")) == ["Disabled"]
     expect ann.send(Server.people.list()) fails e and e.kind is :signed_out
   })
 }
