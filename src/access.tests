@@ -1,12 +1,17 @@
+import test_tabs
+import time
 import server/access_test { Customer }
-import server/scenarios { anonymous }
+import server/scenarios { TestClient, anonymous, becomes_true }
 import server/two_worlds
+import ../share/steps { Gap, Span, Step }
 import ./account { joined, signed_in }
 import ./main { play }
-import ./office { at, file_all, owed, register }
+import ./office { Office, at, file_all, open_office, owed, register }
 import ./people { invited }
 import ./reports
 import ./excuses
+import ./fleet
+import ./board
 
 // This fails if a user can see or change what's another's, or use what's only for staff. It finds
 // each export by itself.
@@ -18,24 +23,74 @@ test "each route keeps users apart" with scenarios {
   ])
 }
 
-// The test above lets a `:shared` route send anything. This one plays a scene twice, changing only
-// a secret, and fails if any route then sends an outsider something different. Copy it for each
-// thing that your app hides, such as a private title or a bid.
-test "only staff can tell what a member's email address is" with scenarios {
+// These play a scene twice, changing only a secret, and fail if any route then sends an outsider
+// something different.
+test "only clerks can tell what someone's email address is" with scenarios {
   set_time_limit(5m)
   two_worlds.run(play, worlds => {
-    (admin, (bo, _)) = (signed_in("admin"), invited("bo"))
+    (admin, (bo, bo_id)) = (signed_in("admin"), invited("bo"))
+    boat_id = register(admin, "Bára", "SH 27", [bo_id])
     _ = worlds.secretly_either(
       owner: admin,
-      outsiders: [bo, anonymous()],
+      outsiders: [copy bo, anonymous()],
       () => admin.post_call(Server.people.invite("Ann", "ann@example.com", :skipper)),
       () => admin.post_call(Server.people.invite("Ann", "amy@example.com", :skipper)),
     )
+
+    for outsider in [bo, anonymous()] { try_writing(outsider, boat_id) }
+  })
+}
+
+test "a skipper can't tell whether someone else's boat has reported" with scenarios {
+  set_time_limit(5m)
+  two_worlds.run(play, worlds => {
+    Office { ari, birna, saeunn, tindur, .. } = open_office()
+    _ = worlds.secretly(owner: ari, outsiders: [copy birna, anonymous()], () => {
+      ari.post_call(Server.reports.file(saeunn, Step.all, :arrival, at("02-20 18:00")))
+    })
+
+    for outsider in [birna, anonymous()] {
+      try_writing(outsider, saeunn)
+      try_writing(outsider, tindur)
+    }
+  })
+}
+
+// Sends each kind of entry, aimed at an arrival on 20 February and the gap before it.
+fn try_writing(who: TestClient, boat_id: Str) {
+  gap = Gap {
+    step: :departure,
+    span: Span { after: none, before: time.parse("2027-02-20T18:00:00Z") },
+  }
+
+  _ = who.post_call(Server.excuses.grant(boat_id, gap, "Why not"))
+  _ = who.post_call(Server.excuses.revoke(boat_id, 1, "Why not"))
+  _ = who.post_call(Server.reports.fill(boat_id, gap, at("02-20 06:00")))
+  _ = who.post_call(Server.reports.file(boat_id, Step.all, :arrival, at("02-20 18:00")))
+  _ = who.post_call(Server.reports.withdraw(boat_id, 1, "Why not"))
+}
+
+test "a skipper who is taken off a boat loses it, even from a page that's open"
+    with scenarios, test_tabs {
+  play(() => {
+    Office { katla, ari, saeunn, .. } = open_office()
+    file_all(ari, saeunn, ["departure 02-20 06:00"])
+    tab = ari.open_tab("/boats/{saeunn}")
+    seen = copy katla.send(Server.fleet.list())[0].details
+    _ = katla.send(Server.fleet.update(saeunn, calls.Edit.of(seen, fleet.Details {
+      ..seen,
+      skipper_ids: [],
+    })))
+
+    expect becomes_true(15s, () => tab.is_visible("That boat isn't on your board."))
+    expect not tab.screen().contains("20 Feb")
+    expect ari.send(Server.board.boats()).is_empty()
+    expect ari.send(Server.reports.withdraw(saeunn, 1, "Mine")) fails e and e.kind is :not_found
   })
 }
 
 // List what a lower role may use after `except`, so that a route that's added later is refused too.
-const only_for_admins = """
+const only_for_head_clerks = """
   /_calls/people/* except /_calls/people/list /_calls/people/invite /_calls/people/withdraw
   /_calls/people/set_disabled
   """
@@ -53,11 +108,12 @@ fn set_up_users(name: Str) -> Customer {
   for gap in owed(clerk, boat_id) { clerk.send(Server.excuses.grant(boat_id, gap, "For {name}")) }
   clerk.send(Server.excuses.revoke(boat_id, 4, "Not for {name}"))
   user.send(Server.reports.withdraw(boat_id, 3, "A slip by {name}"))
+  clerk.send(Server.excuses.grant(boat_id, owed(clerk, boat_id)[0], "Again for {name}"))
   Customer {
     people: [user],
     staff: [copy admin, copy clerk],  // They may see every user's data.
     staff_only: ["/_calls/people/*", "/_calls/fleet/*", "/_calls/excuses/*"],
-    refused: [(signed_out, "/_calls/account/me"), (clerk, only_for_admins)],
+    refused: [(signed_out, "/_calls/account/me"), (clerk, only_for_head_clerks)],
     leavers: [(leaver, admin.new_call(Server.people.set_disabled(leaver_id, true)))],
   }
 }

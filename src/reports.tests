@@ -1,9 +1,12 @@
 import tasks
 import test_tabs { BrowserTab, css, in_row }
+import extra/data_table
 import server/scenarios { anonymous, wait }
 import ./main { play }
 import ./office { Office, at, file_all, open_office, owed }
 import ./excuses
+import ./log_lines
+import ./account
 
 with scenarios
 
@@ -37,6 +40,17 @@ test "two reports for one boat can't share a minute, but those of two boats can"
     katla.send(Server.reports.file(tindur, [], :departure, at("02-20 06:00")))
     expect katla.send(Server.reports.file(saeunn, [], :heading_home, at("02-20 06:00:30"))) fails e
       and e.message == "There's already a report that this boat left port in that minute."
+  })
+}
+
+test "a report is saved once, even if the server crashes or its disk fails" {
+  play(() => {
+    Office { ari, saeunn, .. } = open_office()
+    same_call = ari.with_header("idempotency-key", "first-departure")
+    departure = Server.reports.file(saeunn, [], :departure, at("02-20 06:00"))
+    _ = simulate(() => same_call.post_call(departure))
+    same_call.send(departure)
+    expect ari.send(Server.log_lines.list(saeunn, data_table.Query {})).total == 1
   })
 }
 
@@ -227,5 +241,20 @@ test "a skipper withdraws the wrong step, and files the right one for the same m
     type_time(tab, "02-20", "15:00")
     tab.click("File report")
     expect tab.texts(css(".verdict")) == ["20 Feb 06:00", "20 Feb 15:00", "Comes next"]
+  })
+}
+
+test "a device in another time zone still uses Iceland's time" with test_tabs {
+  play(() => {
+    _ = open_office()
+    tab = test_tabs.open_blank_tab()
+    tab.set_time_zone("Pacific/Honolulu")
+    tab.visit("/")
+    account.sign_in_by_form(tab, "ari", "a-password")
+    tab.click("Report departure")
+    tab.click("Just now")
+    expect tab.value("Day") == "2027-03-01" and tab.value("Time in Iceland") == "09:00"
+    tab.click("File report")
+    expect tab.is_visible("Left port 1 Mar 09:00")
   })
 }
