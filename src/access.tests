@@ -30,6 +30,7 @@ test "only clerks can tell what someone's email address is" with scenarios {
   two_worlds.run(play, worlds => {
     (admin, (bo, bo_id)) = (signed_in("admin"), invited("bo"))
     boat_id = register(admin, "Bára", "SH 27", [bo_id])
+    file_all(bo, boat_id, ["arrival 02-20 18:00"])
     _ = worlds.secretly_either(
       owner: admin,
       outsiders: [copy bo, anonymous()],
