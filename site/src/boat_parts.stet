@@ -44,6 +44,9 @@ pub view OwedReports(boat: BoatSummary) {
         }
       </ul>
     }
+    <small class="muted">
+      "If a report was filed by mistake, withdraw it from its trip instead."
+    </small>
   </div>
 }
 

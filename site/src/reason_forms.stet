@@ -12,6 +12,7 @@ pub view ExcuseForm(boat: BoatSummary, gap: Gap) {
   <form
     key={forms.gap_key(boat, gap)}
     on.submit={
+      // allow(unchecked-edit): The one field starts blank, and the server checks the gap.
       await Server.excuses.grant(boat.id, gap, form)
       forms.finish("Excused: {boat.name}'s {gap.step.noun}.")
     }

@@ -9,14 +9,15 @@ const weekdays: [Str] = ["Mon", "Tue", "Wed", "Thu", "Fri", "Sat", "Sun"]
 
 pub view WeekStrip(recent: [Stretch]) { <div class="week"><Band recent={recent}/><DayMarks/></div> }
 
-// Each day's name starts at its midnight.
+// Each day's name starts at its midnight. Today's is left off until there's room for it.
 view DayMarks() {
   <div class="days" aria-hidden="true">
     for days_ago in reverse 0..weekdays.size {
       midnight = clock.now.round_down(24h) - 24h * days_ago
       day = time.date(midnight)
-      <small style.left="{percent_along(midnight)}%">
-        {weekdays[time.days_between(day.monday(), day)]}
+      left = percent_along(midnight)
+      <small style.left="{left}%">
+        if left <= 88.0 { {weekdays[time.days_between(day.monday(), day)]} }
       </small>
     }
   </div>
