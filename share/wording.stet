@@ -3,12 +3,12 @@
 import time
 import ./steps { Span, Step }
 
-pub fn day(at: Moment) -> Text {
+fn day(at: Moment) -> Text {
   date = time.date(at)
   "{date.day} {time.month_names[date.month - 1].first_bytes(3)}"
 }
 
-pub fn clock(at: Moment) -> Text {
+fn clock(at: Moment) -> Text {
   of_day = time.time_of_day(at)
   "{of_day.hour.zero_pad(2)}:{of_day.minute.zero_pad(2)}"
 }

@@ -18,10 +18,9 @@ export mutation grant(
 ) {
   access.check_excuses(user)
   all_trips = trips_in(access.logbook_of(db, user, boat_id))
-  trip = all_trips.first_where(it => it.stages[Int(gap.step)].open_gap() == gap)
-    else fail calls.invalid(
-      "This step has been settled or has changed since you saw it. Close this and look again."
-    )
+  trip = all_trips.first_where(it => it.stage(gap.step).open_gap() == gap) else fail calls.invalid(
+    "This step has been settled or has changed since you saw it. Close this and look again."
+  )
 
   if not gap.can_be_excused() {
     fail calls.invalid("That report isn't missing yet. Only unloading can be excused in advance.")

@@ -105,4 +105,4 @@ fn add_report(edit slots: List<Slot>, previous: CheckIn?, next: CheckIn) {
   slots.push(:reported(next))
 }
 
-pub fn step_after(previous: CheckIn?) -> Step { previous?.step.next() else :departure }
+fn step_after(previous: CheckIn?) -> Step { previous?.step.next() else :departure }

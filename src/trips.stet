@@ -66,6 +66,8 @@ pub fn Stage.open_gap(self) -> Gap? {
   }
 }
 
+pub fn Trip.stage(self, step: Step) -> Stage { @stages[Int(step)] }
+
 pub fn Trip.check_ins(self) -> List<CheckIn> {
   @stages.filter_map(stage => if stage is :reported(check_in) { some(check_in) } else { none })
 }
@@ -78,7 +80,7 @@ pub fn Trip.report_nearest(self, step: Step) -> CheckIn {
 
 // Where this trip leaves its boat.
 pub fn Trip.standing(self) -> Standing {
-  if @stages[Int(Step.unloading)] is :reported(_) | :excused(_, _) { return :in_port }
+  if @stage(Step.unloading) is :reported(_) | :excused(_, _) { return :in_port }
   @report_nearest(:unloading).step.leads_to()
 }
 
@@ -122,7 +124,7 @@ pub type Effect =
 pub fn effect_of(book: Logbook, step: Step, at: Moment) -> Effect {
   before = trips_in(book)
   for trip in before {
-    match trip.stages[Int(step)] {
+    match trip.stage(step) {
       :missing(gap) if gap.span.has(at) => return :fills(trip.number)
       :excused(gap, _) if gap.span.has(at) => return :replaces_excuse(trip.number)
       else => {}
@@ -136,5 +138,5 @@ pub fn effect_of(book: Logbook, step: Step, at: Moment) -> Effect {
 }
 
 fn times_missing(trips: [Trip], step: Step) -> Int {
-  trips.count(trip => trip.stages[Int(step)] is :missing(_))
+  trips.count(trip => trip.stage(step) is :missing(_))
 }
