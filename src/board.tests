@@ -144,3 +144,11 @@ test "a boat that came home empty is drawn as in port from its arrival" {
       == [none, some(:in_port)]
   })
 }
+
+test "the strip leaves out what ended over a week ago" {
+  play(() => {
+    Office { ari, saeunn, .. } = open_office()
+    file_all(ari, saeunn, ["arrival 02-10 18:00", "unloading 02-10 21:00"])
+    expect ari.send(Server.board.boats())[0].recent.map(it => it.standing) == [some(:in_port)]
+  })
+}

@@ -5,6 +5,8 @@ import ../share/steps { Span }
 import ./main { play }
 import ./office { Office, file_all, open_office, owed }
 import ./board
+import ./reports
+import ./history
 
 with scenarios
 
@@ -87,6 +89,16 @@ test "a gap that a report has narrowed since the clerk saw it isn't excused" {
     file_all(ari, saeunn, ["arrival 02-22 18:00"])
     expect katla.send(Server.excuses.grant(saeunn, seen, "Came home empty")) fails e
       and e.message.contains("changed since you saw it")
+  })
+}
+
+test "an excuse for heading home lapses if the boat turns out to be still at sea" {
+  play(() => {
+    Office { katla, ari, saeunn, .. } = open_office()
+    file_all(ari, saeunn, ["departure 02-20 06:00", "arrival 02-20 18:00"])
+    katla.send(Server.excuses.grant(saeunn, owed(katla, saeunn)[0], "No radio"))
+    ari.send(Server.reports.withdraw(saeunn, 2, "Wrong boat"))
+    expect ari.send(Server.history.trip_page(saeunn, 1)).trips[0].stages[1] is :awaited(_)
   })
 }
 

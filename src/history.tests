@@ -61,3 +61,15 @@ test "a skipper who opens someone else's boat is told that it isn't theirs" with
     expect tab.is_visible("That boat isn't on your board.") and not tab.screen().contains("Sæunn")
   })
 }
+
+test "the second page reaches a first trip whose start was never reported" with test_tabs {
+  play(() => {
+    Office { ari, saeunn, .. } = open_office()
+    for day in 10..21 { file_all(ari, saeunn, ["heading_home 02-{day} 06:00"]) }
+    tab = ari.open_tab("/boats/{saeunn}")
+    tab.click("Next page")
+    expect tab.texts(css(".trip h3")) == ["Trip 1"]
+      and tab.is_visible("Sometime before 10 Feb 06:00")
+    expect tab.is_visible("Its first report says that it headed home.")
+  })
+}

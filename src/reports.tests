@@ -54,6 +54,15 @@ test "a report is saved once, even if the server crashes or its disk fails" {
   })
 }
 
+test "a report is refused if it would leave more missing than the person was told" {
+  play(() => {
+    Office { ari, saeunn, .. } = open_office()
+    expect ari.send(
+      Server.reports.file(saeunn, [:heading_home], :arrival, at("02-20 18:00"))
+    ) fails e and e.message.contains("would leave the departure and heading home missing")
+  })
+}
+
 // ## Late reports
 
 const two_trips_with_no_arrival: List<Text> = [
