@@ -23,7 +23,8 @@
 .owed-cell { justify-items: end }
 .mark { font-size: .8em; font-weight: 500; white-space: nowrap; color: var(--muted-foreground) }
 
-.shell > header { --background: #0b2540; --accent: #1b4470; --muted: #163a5f; --muted-foreground: #b5c9de; background: var(--background) }
+.shell > header { --background: #0b2540; --muted-foreground: #b5c9de; background: var(--background) }
+.shell > header :is(nav a, .ghost):is(:hover, [aria-current]) { background: #1b4470 }
 
 .stats { margin-block-end: 1.75rem }
 @media (max-width: 44rem) { .stats { grid-template-columns: repeat(3, auto); gap: .75rem } }
