@@ -1,6 +1,6 @@
 # The Report That's Missing
 
-A vessel board for an Icelandic quota office. Skippers report when they leave port, head home, arrive and finish unloading, in any order. The app sorts the reports by when things happened, groups them into trips, and names each one that must have been skipped. It says only which two reports that fell between, and never guesses its time.
+A vessel board for an Icelandic quota office. Skippers report when they leave port, head home, arrive and finish unloading, in any order. The app sorts the reports by when things happened, groups them into trips, and names each one that must have been skipped. It gives the times of the reports on either side, and never guesses the missing one's.
 
 - **Skippers** see their own boats, file the next report, and fill their gaps. The form says what a report will do before it's filed.
 - **Clerks** see where every boat stands and all that's owed. They keep the fleet, take reports by phone, and can excuse a step with a reason.
@@ -12,16 +12,16 @@ NOTES.md has the rules and the open questions.
 It needs Stet, and Node 22.15 or later. The tests also need Chromium and Python 3.9 or later.
 
     stet build
-    ADMIN_EMAIL=you@example.com ADMIN_PASSWORD=… tmp/main    # then open http://127.0.0.1:8080
+    SMTP=log ADMIN_EMAIL=you@example.com ADMIN_PASSWORD=… tmp/main    # then open http://127.0.0.1:8080
 
-That account is the first head clerk, who invites people under People and registers boats under Fleet. Head clerks can demote or disable each other. Anyone can join as a skipper, and sees nothing until a clerk gives them a boat. With no mail settings, the server prints its mail.
+That account is the first head clerk, who invites people under People and registers boats under Fleet. Head clerks can demote or disable each other. Anyone can join as a skipper, and sees nothing until a clerk gives them a boat. SMTP=log has the server print its mail, and not send it.
 
     stet prove --thorough && stet test --thorough --scripts
 
 ## What's proved and what's tested
 Proved of the function that reads a boat's reports (src/timeline.stet and src/timeline_spec.stet), if no two of them have the same time:
 - Each report appears once, with its own time, in the order that things happened.
-- It names every step that was skipped and no other, with just the times of the reports on either side.
+- It names every step that the reports show must have been skipped, and no other, with just the times of the reports on either side. A whole trip with no reports can't be seen.
 - A late report leaves every gap alone that its time isn't within. If it's the missing step of one that it is within, it fills that.
 
 Proved of every mutation (src/state.stet):
