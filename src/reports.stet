@@ -7,7 +7,7 @@ import ../share/wording
 import ./access
 import ./logbook { Logbook, Note, Reason, Report, Retraction }
 import ./state { State }
-import ./trips { Effect, effect_of }
+import ./trips { Effect, effect_of, holes_in, trips_in }
 
 // The day and the time are Iceland's.
 pub data Filing { day: time.Date, time: time.TimeOfDay, note: Note = "" }
@@ -73,13 +73,16 @@ export mutation fill(
   }
 
   check_time(book, report.happened_at, tx.now)
-  if effect_of(book, gap.step, report.happened_at) is :follows | :leaves_missing(_) {
-    fail calls.invalid(
+  match effect_of(book, gap.step, report.happened_at) {
+    :fills(_) | :replaces_excuse(_) => db.write_entry(tx, boat_id, :report(report))
+    :leaves_missing(lapsed) if holes_in(trips_in(book)).any(hole => hole.gaps.has(gap)) =>
+      fail calls.invalid(
+        "Nothing was filed, since an excuse would no longer apply, which would leave the {wording.steps_list(lapsed)} missing. If that time is right, use File a report on the boat's page."
+      )
+    else => fail calls.invalid(
       "This gap has been filled or has changed since you saw it. Close this and look again."
     )
   }
-
-  db.write_entry(tx, boat_id, :report(report))
 }
 
 export mutation withdraw(

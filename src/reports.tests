@@ -99,6 +99,28 @@ test "a gap that has been filled can't be filled again from a screen that's out 
   })
 }
 
+test "a late report that would make an excuse lapse is filed only once the person has been told" {
+  play(() => {
+    Office { katla, ari, saeunn, .. } = open_office()
+    file_all(ari, saeunn, ["departure 02-20 06:00", "departure 02-23 06:00"])
+    katla.send(Server.excuses.grant(saeunn, owed(katla, saeunn)[2], "Came home empty"))
+    ari.send(Server.reports.withdraw(saeunn, 2, "Wrong day"))
+    file_all(ari, saeunn, ["departure 02-26 06:00"])
+
+    // The clerk excused an unloading before the 23rd, and this arrival is after that.
+    [_, arrival] = owed(ari, saeunn) else panic("the unloading is still excused")
+    late = at("02-25 18:00")
+    expect ari.send(Server.reports.preview(saeunn, :arrival, late.day.at(late.time)))
+      == some(:leaves_missing([:unloading]))
+    expect ari.send(Server.reports.fill(saeunn, arrival, late)) fails e
+      and e.message.contains("no longer apply, which would leave the unloading missing.")
+    expect ari.send(Server.reports.file(saeunn, [], :arrival, late)) fails e
+      and e.message.contains("would leave the unloading missing")
+    ari.send(Server.reports.file(saeunn, [:unloading], :arrival, late))
+    expect owed(ari, saeunn).map(gap => gap.step) == [:heading_home, :unloading]
+  })
+}
+
 test "if a skipper and a clerk report the same arrival at once, only one is filed" {
   play(() => {
     Office { katla, ari, saeunn, .. } = open_office()

@@ -122,7 +122,13 @@ pub type Effect =
   | leaves_missing(List<Step>)
 
 pub fn effect_of(book: Logbook, step: Step, at: Moment) -> Effect {
-  before = trips_in(book)
+  (check_ins, excuses) = (book.check_ins(), book.excuses())
+  added = CheckIn { number: book.entries.size + 1, step, at }
+  (before, after) = (trips_of(check_ins, excuses), trips_of(check_ins + [added], excuses))
+
+  // This comes first, since even a report that fills a gap can make another step's excuse lapse.
+  opened = Step.all.filter(other => times_missing(after, other) > times_missing(before, other))
+  if not opened.is_empty() { return :leaves_missing(opened) }
   for trip in before {
     match trip.stage(step) {
       :missing(gap) if gap.span.has(at) => return :fills(trip.number)
@@ -131,10 +137,7 @@ pub fn effect_of(book: Logbook, step: Step, at: Moment) -> Effect {
     }
   }
 
-  added = CheckIn { number: book.entries.size + 1, step, at }
-  after = trips_of(book.check_ins() + [added], book.excuses())
-  opened = Step.all.filter(other => times_missing(after, other) > times_missing(before, other))
-  if opened.is_empty() { :follows } else { :leaves_missing(opened) }
+  :follows
 }
 
 fn times_missing(trips: [Trip], step: Step) -> Int {

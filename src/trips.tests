@@ -2,6 +2,7 @@
 // right answer is known without reading any reports.
 import random
 import ./logbook { Act, Entry, Report }
+import ./model { Model, Move }
 
 // Each bit says whether one step of a trip was reported. Two reports that are more than four steps
 // apart would hide a whole trip, which nobody could detect, so `sail` reports that often at least.
@@ -89,5 +90,32 @@ test "an excuse settles its own gap and no other" (voyages: [Reported; 4], seed:
     var excused = copy book
     write(edit excused, :excuse(Excuse { gap, beside, reason: "Came home empty" }))
     expect owed(excused) == gaps.filter(other => other != gap)
+  }
+}
+
+// ## Late reports mixed with excuses, withdrawals and revocations
+
+test "after any history, the trips are the model's" (moves: [Move; 24]) {
+  var book = Logbook { entries: [] }, plain = Model {}
+  for move in moves {
+    act = plain.act_for(move) else continue
+    write(edit book, act)
+    plain.write(act)
+    expect trips_in(book).map(trip => trip.stages) == plain.trips()
+    expect owed(book) == plain.owed()
+  }
+}
+
+test "after any history, the form says of every report just what it would do" (moves: [Move; 16]) {
+  var book = Logbook { entries: [] }, plain = Model {}
+  for move in moves {
+    act = plain.act_for(move) else continue
+    write(edit book, act)
+    plain.write(act)
+  }
+
+  for n in 0..=24 {
+    at = model.moment_of(0) + 1h * n - 30m
+    for step in Step.all { expect effect_of(book, step, at) == plain.forecast(step, at) }
   }
 }

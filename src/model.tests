@@ -1,0 +1,143 @@
+// A slow, plain model of one boat, written from NOTES.md. It shares no code with timeline.stet or
+// trips.stet, so keep it apart from them, however alike they look.
+import ../share/steps { Gap, Span, Step }
+import ./logbook { Act }
+import ./timeline { CheckIn }
+import ./trips { Effect, Stage }
+
+pub data Pardon { number: Int, gap: Gap, beside: Int }
+
+// What's taken back is simply forgotten.
+pub data Model { reports: List<CheckIn> = [], pardons: List<Pardon> = [], entry_count: Int = 0 }
+
+pub fn Model.write(edit self, act: Act) {
+  @entry_count += 1
+  number = copy @entry_count
+  match act {
+    :report(report) => @reports.push(CheckIn { number, step: report.step, at: report.happened_at })
+    :withdrawal(retraction) => @reports.retain(it => it.number != retraction.number)
+    :excuse(excuse) => @pardons.push(Pardon { number, gap: excuse.gap, beside: excuse.beside })
+    :revocation(retraction) => @pardons.retain(it => it.number != retraction.number)
+  }
+}
+
+// Each trip's reports. One whose step is no later than the last one's begins a new trip.
+fn Model.voyages(self) -> List<List<CheckIn>> {
+  var voyages = List<List<CheckIn>>(), last_step = Step.unloading
+  for report in @reports.sorted_by(it => it.at) {
+    if Int(report.step) <= Int(last_step) { voyages.push([]) }
+    voyages[voyages.size - 1].push(report)
+    last_step = report.step
+  }
+
+  voyages
+}
+
+// Each trip's four stages.
+pub fn Model.trips(self) -> List<List<Stage>> {
+  voyages = @voyages()
+  List.filled_by(voyages.size, i => Step.all.map(step => @stage(voyages, i, step)))
+}
+
+fn Model.stage(self, voyages: [List<CheckIn>], i: Int, step: Step) -> Stage {
+  own = voyages[i]
+  if own.first_where(it => it.step == step) is some(report) { return :reported(report) }
+  earlier = voyages[..i].flat_map(it => it) + own.filter(it => Int(it.step) < Int(step))
+  later = own.filter(it => Int(it.step) > Int(step)) + voyages[i + 1..].flat_map(it => it)
+  gap = Gap { step, span: Span { after: earlier.last()?.at, before: later.first()?.at } }
+  if later.is_empty() {
+    if Int(step) > Int(own[own.size - 1].step) + 1 { return :ahead(step) }
+    if step != :unloading { return :awaited(gap) }
+  }
+
+  for pardon in @pardons {
+    if pardon.gap.step == step
+        and own.any(it => it.number == pardon.beside)
+        and max(start_of(gap), start_of(pardon.gap)) < min(end_of(gap), end_of(pardon.gap)) {
+      return :excused(gap, pardon.number)
+    }
+  }
+
+  if later.is_empty() { :awaited(gap) } else { :missing(gap) }
+}
+
+fn start_of(gap: Gap) -> Int { gap.span.after?.ms() else Int.min_value() }
+fn end_of(gap: Gap) -> Int { gap.span.before?.ms() else Int.max_value() }
+
+pub fn Model.owed(self) -> List<Gap> {
+  @trips().flat_map(it => it).filter_map(it => if it is :missing(gap) { some(gap) } else { none })
+}
+
+// Each gap that a clerk may excuse, with the number of the report that its excuse would go with.
+pub fn Model.excusable(self) -> List<(Gap, Int)> {
+  var found = List<(Gap, Int)>()
+  for i, stages in @trips() {
+    own = copy @voyages()[i]
+    for stage in stages {
+      (:missing(gap) | :awaited(gap)) = stage else continue
+      if stage is :awaited(_) and gap.step != :unloading { continue }
+      nearest = own.filter(it => Int(it.step) < Int(gap.step)).last() else own[0]
+      found.push((gap, nearest.number))
+    }
+  }
+
+  found
+}
+
+// What the form should say of a report, going by what's owed with it and without it.
+pub fn Model.forecast(self, step: Step, at: Moment) -> Effect {
+  var filed = copy self
+  filed.write(:report(logbook.Report { step, happened_at: at }))
+  (before, after) = (@owed(), filed.owed())
+  opened = Step.all.filter(other => {
+    after.count(gap => gap.step == other) > before.count(gap => gap.step == other)
+  })
+
+  if not opened.is_empty() { return :leaves_missing(opened) }
+  for i, stages in @trips() {
+    match stages[Int(step)] {
+      :missing(gap) if start_of(gap) < at.ms() < end_of(gap) => return :fills(i + 1)
+      :excused(gap, _) if start_of(gap) < at.ms() < end_of(gap) => return :replaces_excuse(i + 1)
+      else => {}
+    }
+  }
+
+  :follows
+}
+
+// ## Drawn histories
+
+// There are few of these, so that reports often land in each other's gaps.
+pub type Hour = Int where 0 <= it < 24
+
+// A u8 picks one of the reports, gaps or excuses that there are at the time.
+pub type Move = file(Step, Hour) | fill(u8, Hour) | withdraw(u8) | excuse(u8) | revoke(u8)
+
+// That hour of 20 February 2027.
+pub fn moment_of(hour: Hour) -> Moment { Moment.from_seconds(1_803_081_600) + 1h * hour }
+
+pub fn pick<T: Copy + Owned>(choices: [T], choice: u8) -> T? {
+  if choices.is_empty() { none } else { choices[Int(choice) % choices.size] }
+}
+
+// The entry that this move would add, unless it has nothing to pick or its hour is taken.
+pub fn Model.act_for(self, move: Move) -> Act? {
+  reason = "Drawn"
+  match move {
+    :file(step, hour) => @report_at(step, moment_of(hour))
+    :fill(choice, hour) => @report_at((try pick(@owed(), choice)).step, moment_of(hour))
+    :withdraw(choice) =>
+      :withdrawal(logbook.Retraction { number: (try pick(@reports, choice)).number, reason })
+    :excuse(choice) => {
+      (gap, beside) = try pick(@excusable(), choice)
+      :excuse(logbook.Excuse { gap, beside, reason })
+    }
+    :revoke(choice) =>
+      :revocation(logbook.Retraction { number: (try pick(@pardons, choice)).number, reason })
+  }
+}
+
+fn Model.report_at(self, step: Step, at: Moment) -> Act? {
+  if @reports.any(it => it.at == at) { return none }
+  :report(logbook.Report { step, happened_at: at })
+}
