@@ -1,0 +1,104 @@
+// Plays drawn histories through the real server, and compares what people read with the model.
+import time
+import server/scenarios { TestClient }
+import ../share/steps { Gap, Standing, Step }
+import ./board { BoatSummary }
+import ./excuses
+import ./history { ShownStage }
+import ./logbook { Act }
+import ./main { play }
+import ./model { Model, Move }
+import ./office { Office, open_office }
+import ./reports { Filing }
+import ./timeline { CheckIn }
+import ./trips { Stage }
+
+test "after any history, a boat's screen and the board say what the model does" (moves: [Move; 40])
+    with scenarios {
+  set_time_limit(2m)
+  play(() => {
+    Office { katla, ari, saeunn, .. } = open_office()
+    var plain = Model {}
+    for move in moves {
+      act = plain.act_for(move) else continue
+      if move is :fill(choice, _) and act is :report(report) {
+        gap = model.pick(plain.owed(), choice) else panic("the report is for this gap")
+        if not tries_to_fill(ari, saeunn, plain, gap, report.happened_at) { continue }
+      } else {
+        carry_out(ari, katla, saeunn, plain, act)
+      }
+
+      plain.write(act)
+      page = ari.send(Server.history.trip_page(saeunn, 1))
+      var latest_trips = plain.trips().reversed()
+      latest_trips.truncate(10)
+      expect page.trips.map(trip => trip.stages.map(shown))
+        == latest_trips.map(stages => stages.map(expected))
+      check_summary(page.boat, plain)
+      check_summary(katla.send(Server.board.boats())[0], plain)
+    }
+  })
+}
+
+fn filing_for(at: Moment) -> Filing { Filing { day: time.date(at), time: time.time_of_day(at) } }
+
+// A gap's form takes just the times within it, unless that would leave something else missing.
+fn tries_to_fill(who: TestClient, boat_id: Str, plain: Model, gap: Gap, at: Moment) -> Bool {
+  is_within = (gap.span.after else Moment.epoch()) < at < (gap.span.before else at)
+  is_fit = is_within and plain.forecast(gap.step, at) is :fills(_)
+  expect who.post_call(Server.reports.fill(boat_id, gap, filing_for(at))).status()
+    == if is_fit { 200 } else { 400 }
+  is_fit
+}
+
+fn carry_out(skipper: TestClient, clerk: TestClient, boat_id: Str, plain: Model, act: Act) {
+  match act {
+    :report(report) => {
+      (step, at) = (report.step, report.happened_at)
+      forecast = plain.forecast(step, at)
+      expect skipper.send(Server.reports.preview(boat_id, step, at)) == some(forecast)
+      warned_of: List<Step> = if forecast is :leaves_missing(skipped) { skipped } else { [] }
+      for untold in warned_of {
+        others = Step.all.filter(it => it != untold)
+        expect skipper.send(Server.reports.file(boat_id, others, step, filing_for(at))) fails e
+          and e.message.starts_with("Nothing was filed")
+      }
+
+      skipper.send(Server.reports.file(boat_id, warned_of, step, filing_for(at)))
+    }
+    :withdrawal(it) => skipper.send(Server.reports.withdraw(boat_id, it.number, it.reason))
+    :excuse(it) => clerk.send(Server.excuses.grant(boat_id, it.gap, it.reason))
+    :revocation(it) => clerk.send(Server.excuses.revoke(boat_id, it.number, it.reason))
+  }
+}
+
+// An excused step is shown with its excuse's number, and no span.
+type Seen = plain(Stage) | excused(Step, Int)
+
+fn shown(stage: ShownStage) -> Seen {
+  match stage {
+    :reported(it) =>
+      :plain(:reported(CheckIn { number: it.signature.number, step: it.step, at: it.at }))
+    :excused(it) => :excused(it.step, it.signature.number)
+    :missing(gap) => :plain(:missing(gap))
+    :awaited(gap) => :plain(:awaited(gap))
+    :ahead(step) => :plain(:ahead(step))
+  }
+}
+
+fn expected(stage: Stage) -> Seen {
+  if stage is :excused(gap, number) { :excused(gap.step, number) } else { :plain(stage) }
+}
+
+fn check_summary(boat: BoatSummary, plain: Model) {
+  expect boat.holes.flat_map(hole => hole.gaps) == plain.owed()
+  expect boat.latest == plain.reports.max_by(it => it.at)
+  came_home_empty = plain.trips().last()?.last() is some(:excused(_, _))
+  expect boat.standing == match boat.latest?.step {
+    none => Standing.unreported
+    some(:departure) => :at_sea
+    some(:heading_home) => :heading_home
+    some(:arrival) if not came_home_empty => :unloading
+    else => :in_port
+  }
+}
