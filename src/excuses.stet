@@ -42,7 +42,7 @@ export mutation revoke(
   reason: Reason,
 ) {
   access.check_excuses(user)
-  if not access.logbook_of(db, user, boat_id).excuses().has(number) {
+  if not access.logbook_of(db, user, boat_id).excuses().any(standing => standing.0 == number) {
     fail calls.invalid("That excuse no longer stands. Someone may have just revoked it.")
   }
 

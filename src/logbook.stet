@@ -1,7 +1,9 @@
 // A boat's logbook has everything that anyone has said about it, in the order that they said it.
 // It's only ever added to, and the trips and the gaps are worked out from it each time.
 import ../share/steps { Gap, Step }
+import ./logbook_spec { excuse_stands, is_numbered, is_sound, is_taken_back, report_stands }
 import ./timeline { CheckIn }
+import ./timeline_spec { have_own_times }
 
 pub type Note = Text where it.char_count() <= 300, "Keep the note to 300 characters."
 
@@ -35,6 +37,12 @@ pub fn Logbook.entry(self, number: Int) -> read Entry? {
 
 // The reports that haven't been withdrawn, in the order that they came in.
 pub fn Logbook.check_ins(self) -> List<CheckIn> {
+  claim every check_in: CheckIn { result.has(check_in) == report_stands(self, check_in) }
+  claim if is_numbered(self) { result.all_distinct(check_in => check_in.number) }
+
+  // This is what the timeline's proofs assume.
+  claim if is_sound(self) { have_own_times(result) }
+
   retracted = @retracted()
   @entries.filter_map(entry => {
     :report(report) = entry.act else return none
@@ -47,21 +55,25 @@ pub fn Logbook.in_same_minute(self, at: Moment) -> List<CheckIn> {
   @check_ins().filter(other => other.at.round_down(1m) == at.round_down(1m))
 }
 
-// The excuses that haven't been revoked, by number.
-pub fn Logbook.excuses(self) -> Map<Int, Excuse> {
-  retracted = @retracted()
-  var standing = Map<Int, Excuse>()
-  for entry in @entries {
-    if entry.act is :excuse(excuse) and not retracted.has(entry.number) {
-      standing[entry.number] = excuse
+// The excuses that haven't been revoked, with their numbers.
+pub fn Logbook.excuses(self) -> List<(Int, Excuse)> {
+  claim every number: Int {
+    every excuse: Excuse {
+      result.has((number, excuse)) == excuse_stands(self, number, excuse)
     }
   }
 
-  standing
+  retracted = @retracted()
+  @entries.filter_map(entry => {
+    :excuse(excuse) = entry.act else return none
+    if retracted.has(entry.number) { none } else { some((entry.number, excuse)) }
+  })
 }
 
 // The numbers of the entries that have been taken back.
 pub fn Logbook.retracted(self) -> Set<Int> {
+  claim every number: Int { result.has(number) == is_taken_back(self, number) }
+
   Set.of(@entries.filter_map(entry => match entry.act {
     :withdrawal(retraction) | :revocation(retraction) => some(retraction.number)
     else => none

@@ -16,7 +16,7 @@ pub data Trip { number: Int, stages: List<Stage> }
 
 pub fn trips_in(book: Logbook) -> List<Trip> { trips_of(book.check_ins(), book.excuses()) }
 
-fn trips_of(check_ins: [CheckIn], excuses: Map<Int, Excuse>) -> List<Trip> {
+fn trips_of(check_ins: [CheckIn], excuses: [(Int, Excuse)]) -> List<Trip> {
   slots = timeline.slots_of(check_ins)
   var trips = List<Trip>()
   for chunk in slots.chunks(steps_in_trip) {
@@ -38,15 +38,15 @@ fn stage_of(slots: [Slot], step: Step) -> Stage {
 }
 
 // An excuse has to be for this trip, and for a time that the clerk was looking at.
-fn with_excuse(stage: Stage, slots: [Slot], excuses: Map<Int, Excuse>) -> Stage {
+fn with_excuse(stage: Stage, slots: [Slot], excuses: [(Int, Excuse)]) -> Stage {
   // An excuse never hides a report, covers another step or gives a gap a time.
   claim result == stage
     or (result is :excused(same, by)
       and stage.open_gap() == same
-      and excuses.get(by)?.gap.step == same.step)
+      and excuses.any(((number, excuse)) => number == by and excuse.gap.step == same.step))
 
   gap = stage.open_gap() else return stage
-  for number, excuse in excuses {
+  for (number, excuse) in excuses {
     if excuse.gap.step == gap.step
         and excuse.gap.span.overlaps(gap.span)
         and gap.can_be_excused()
