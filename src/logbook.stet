@@ -1,7 +1,7 @@
 // A boat's logbook has everything that anyone has said about it, in the order that they said it.
 // It's only ever added to, and the trips and the gaps are worked out from it each time.
 import ../share/steps { Gap, Step }
-import ./logbook_spec { excuse_stands, is_numbered, is_sound, is_taken_back, report_stands }
+import ./logbook_spec { is_numbered, is_sound, is_taken_back, standing_excuses, standing_reports }
 import ./timeline { CheckIn }
 import ./timeline_spec { have_own_times }
 
@@ -37,7 +37,7 @@ pub fn Logbook.entry(self, number: Int) -> read Entry? {
 
 // The reports that haven't been withdrawn, in the order that they came in.
 pub fn Logbook.check_ins(self) -> List<CheckIn> {
-  claim every check_in: CheckIn { result.has(check_in) == report_stands(self, check_in) }
+  claim result == standing_reports(self)
   claim if is_numbered(self) { result.all_distinct(check_in => check_in.number) }
 
   // This is what the timeline's proofs assume.
@@ -57,11 +57,8 @@ pub fn Logbook.in_same_minute(self, at: Moment) -> List<CheckIn> {
 
 // The excuses that haven't been revoked, with their numbers.
 pub fn Logbook.excuses(self) -> List<(Int, Excuse)> {
-  claim every number: Int {
-    every excuse: Excuse {
-      result.has((number, excuse)) == excuse_stands(self, number, excuse)
-    }
-  }
+  claim result == standing_excuses(self)
+  claim if is_numbered(self) { result.all_distinct(standing => standing.0) }
 
   retracted = @retracted()
   @entries.filter_map(entry => {

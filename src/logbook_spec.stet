@@ -30,6 +30,30 @@ pub spec fn excuse_stands(book: Logbook, number: Int, excuse: Excuse) -> Bool {
     and not is_taken_back(book, number)
 }
 
+pub spec fn standing_reports(book: Logbook) -> [CheckIn] {
+  claim every check_in: CheckIn { result.has(check_in) == report_stands(book, check_in) }
+
+  book.entries.filter_map(entry => if is_taken_back(book, entry.number) {
+    none
+  } else {
+    check_in_of(entry)
+  })
+}
+
+pub spec fn standing_excuses(book: Logbook) -> [(Int, Excuse)] {
+  claim every number: Int {
+    every excuse: Excuse {
+      result.has((number, excuse)) == excuse_stands(book, number, excuse)
+    }
+  }
+
+  book.entries.filter_map(entry => if is_taken_back(book, entry.number) {
+    none
+  } else {
+    excuse_of(entry)
+  })
+}
+
 pub spec fn is_numbered(book: Logbook) -> Bool {
   every i, entry in book.entries { entry.number == i + 1 }
 }

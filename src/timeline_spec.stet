@@ -11,6 +11,32 @@ pub spec fn go_round(slots: [Slot]) -> Bool {
   every i in 0..slots.size { Int(slots[i].step()) == i % 4 }
 }
 
+// The timeline ends with a report, and every gap is one of up to three in a row, which all have the
+// span from the report before them to the one after.
+pub spec fn is_chained(slots: [Slot]) -> Bool {
+  every i in 0..slots.size {
+    if slots[i] is :missing(gap) {
+      any previous in -1..i {
+        any next in i + 1..slots.size { bounds(slots, previous, next, gap.span) }
+      }
+    }
+  }
+}
+
+// `previous` is -1 if there's no report before the span.
+pub spec fn bounds(slots: [Slot], previous: Int, next: Int, span: Span) -> Bool {
+  -1 <= previous < next < slots.size
+    and next - previous <= 4
+    and slots[next] is :reported(after)
+    and span.before == after.at
+    and (if previous < 0 {
+      span.after is none
+    } else {
+      slots[previous] is :reported(before) and span.after == before.at
+    })
+    and (every i in previous + 1..next { slots[i] is :missing(_) })
+}
+
 pub spec fn have_own_times(check_ins: [CheckIn]) -> Bool {
   every j in 0..check_ins.size {
     every i in 0..j { check_ins[i].at != check_ins[j].at }
@@ -41,6 +67,23 @@ pub spec fn comes_between(first: Step, step: Step, last: Step) -> Bool {
   } else {
     Int(first) < Int(step) or Int(step) < Int(last)
   }
+}
+
+pub spec fn are_in_order(slots: [Slot]) -> Bool {
+  every j in 0..slots.size {
+    every i in 0..j {
+      if slots[i] is :reported(a) and slots[j] is :reported(b) { a.at < b.at }
+    }
+  }
+}
+
+// All that the proofs about trips need to know of a timeline.
+pub spec fn is_timeline_of(slots: [Slot], check_ins: [CheckIn]) -> Bool {
+  go_round(slots)
+    and is_chained(slots)
+    and are_in_order(slots)
+    and (every report: CheckIn { slots.has(:reported(report)) == check_ins.has(report) })
+    and (every gap: Gap { slots.has(:missing(gap)) == was_skipped(check_ins, gap) })
 }
 
 pub proof fn late_report_fills_only_its_gap(
@@ -97,4 +140,38 @@ proof fn sorted_neighbors_show_every_gap(sorted: [CheckIn], gap: Gap) {
   }
 
   claim was_skipped(sorted, gap) == (any i in 0..sorted.size { lies_before(sorted, i, gap) })
+}
+
+pub proof fn slots_keep_order(slots: [Slot], check_ins: [CheckIn], sorted: [CheckIn]) {
+  require is_permutation(sorted, check_ins) and have_own_times(check_ins)
+  require reported(slots) == sorted
+  require every j in 0..sorted.size {
+    every i in 0..j { sorted[i].at <= sorted[j].at }
+  }
+
+  claim are_in_order(slots)
+  claim every report: CheckIn { slots.has(:reported(report)) == check_ins.has(report) }
+
+  permutation_all_pairs(sorted, check_ins, (a, b) => a.at != b.at)
+  permutation_has_same_items(sorted, check_ins)
+  reported_in_order(slots)
+}
+
+proof fn reported_in_order(slots: [Slot]) {
+  spec reports = reported(slots)
+
+  require every j in 0..reports.size {
+    every i in 0..j { reports[i].at < reports[j].at }
+  }
+
+  claim are_in_order(slots)
+  claim every report: CheckIn { slots.has(:reported(report)) == reports.has(report) }
+
+  if slots.last() is some(last) {
+    earlier = slots[..slots.size - 1]
+    prove slots == earlier + [last]
+    prove reports == reported(earlier) + reported([last])
+    prove every i in 0..reported(earlier).size { reported(earlier)[i] == reports[i] }
+    reported_in_order(earlier)
+  }
 }

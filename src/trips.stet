@@ -1,7 +1,10 @@
 // Groups a boat's timeline into trips, and says which reports it owes.
 import ../share/steps { Gap, Span, Standing, Step, steps_in_trip }
 import ./logbook { Excuse, Logbook }
+import ./logbook_spec { is_sound, standing_excuses, standing_reports }
 import ./timeline { CheckIn, Slot }
+import ./timeline_spec { have_own_times }
+import ./trips_spec { is_stage_at, lay_out, show_just }
 
 // What's known about one step of a trip.
 pub type Stage =
@@ -14,17 +17,40 @@ pub type Stage =
 // A boat's trips are numbered from 1, and each has a stage for every step.
 pub data Trip { number: Int, stages: List<Stage> }
 
-pub fn trips_in(book: Logbook) -> List<Trip> { trips_of(book.check_ins(), book.excuses()) }
+pub fn trips_in(book: Logbook) -> List<Trip> {
+  claim if is_sound(book) {
+    show_just(result, standing_reports(book), standing_excuses(book))
+  }
+
+  trips_of(book.check_ins(), book.excuses())
+}
 
 fn trips_of(check_ins: [CheckIn], excuses: [(Int, Excuse)]) -> List<Trip> {
+  claim if have_own_times(check_ins) { show_just(result, check_ins, excuses) }
+
   slots = timeline.slots_of(check_ins)
-  var trips = List<Trip>()
-  for chunk in slots.chunks(steps_in_trip) {
-    stages = Step.all.map(step => with_excuse(stage_of(chunk, step), chunk, excuses))
-    trips.push(Trip { number: trips.size + 1, stages })
+  trips = List.filled_by(slots.size.ceil_div(steps_in_trip), t => trip_at(slots, excuses, t))
+  prove lay_out(trips, slots, excuses)
+  prove if have_own_times(check_ins) { show_just(trips, check_ins, excuses) } by {
+    trips_spec.layout_shows_just(trips, slots, check_ins, excuses)
   }
 
   trips
+}
+
+fn trip_at(slots: [Slot], excuses: [(Int, Excuse)], t: Int) -> Trip {
+  proved require 0 <= 4 * t < slots.size
+  claim result.number == t + 1 and result.stages.size == 4
+  claim every s in 0..4 { is_stage_at(slots, excuses, t, s, result.stages[s]) }
+
+  chunk = slots[t * steps_in_trip..min((t + 1) * steps_in_trip, slots.size)]
+  prove every number: Int {
+    (any slot in chunk { slot.check_in()?.number == number })
+      == (any place in 4 * t..4 * t + 4 { trips_spec.report_at(slots, place)?.number == number })
+  }
+
+  stages = Step.all.map(step => with_excuse(stage_of(chunk, step), chunk, excuses))
+  Trip { number: t + 1, stages }
 }
 
 // Only the latest trip can have fewer slots than steps, and its last slot is a report.
@@ -37,25 +63,31 @@ fn stage_of(slots: [Slot], step: Step) -> Stage {
   }
 }
 
-// An excuse has to be for this trip, and for a time that the clerk was looking at.
 fn with_excuse(stage: Stage, slots: [Slot], excuses: [(Int, Excuse)]) -> Stage {
   // An excuse never hides a report, covers another step or gives a gap a time.
-  claim result == stage
-    or (result is :excused(same, by)
-      and stage.open_gap() == same
-      and excuses.any(((number, excuse)) => number == by and excuse.gap.step == same.step))
+  claim if stage.open_gap() is some(gap)
+      and (any standing in excuses { applies(standing.1, gap, slots) }) {
+    result is :excused(same, by)
+      and same == gap
+      and (any standing in excuses { standing.0 == by and applies(standing.1, gap, slots) })
+  } else {
+    result == stage
+  }
 
   gap = stage.open_gap() else return stage
   for (number, excuse) in excuses {
-    if excuse.gap.step == gap.step
-        and excuse.gap.span.overlaps(gap.span)
-        and gap.can_be_excused()
-        and slots.any(slot => slot.check_in()?.number == excuse.beside) {
-      return :excused(gap, number)
-    }
+    if applies(excuse, gap, slots) { return :excused(gap, number) }
   }
 
   stage
+}
+
+// An excuse has to be for this trip, and for a time that the clerk was looking at.
+fn applies(excuse: Excuse, gap: Gap, slots: [Slot]) -> Bool {
+  excuse.gap.step == gap.step
+    and excuse.gap.span.overlaps(gap.span)
+    and gap.can_be_excused()
+    and slots.any(slot => slot.check_in()?.number == excuse.beside)
 }
 
 // The gap, if this step could still be reported or excused.

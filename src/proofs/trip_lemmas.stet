@@ -1,0 +1,228 @@
+// The steps from a timeline that's cut into fours to the definitions in trips_spec.stet.
+part of trips_spec
+
+// The place of the last report before `place`, or -1.
+spec fn report_before(slots: [Slot], place: Int) -> Int {
+  require 0 <= place <= slots.size
+  claim -1 <= result < place and (result == -1 or slots[result] is :reported(_))
+  claim every i in result + 1..place { slots[i] is :missing(_) }
+
+  if place == 0 or slots[place - 1] is :reported(_) {
+    place - 1
+  } else {
+    report_before(slots, place - 1)
+  }
+}
+
+// The place of the first report from `place` on, or the timeline's size.
+spec fn report_from(slots: [Slot], place: Int) -> Int {
+  require 0 <= place <= slots.size
+  claim place <= result <= slots.size and (result == slots.size or slots[result] is :reported(_))
+  claim every i in place..result { slots[i] is :missing(_) }
+  decreases slots.size - place
+
+  if place == slots.size or slots[place] is :reported(_) {
+    place
+  } else {
+    report_from(slots, place + 1)
+  }
+}
+
+proof fn reports_are_close(slots: [Slot], place: Int) {
+  require is_chained(slots) and 0 <= place < slots.size
+
+  spec previous = report_before(slots, place)
+  spec next = report_from(slots, place)
+  claim next < slots.size and next - previous <= 4
+  claim if slots[place] is :missing(gap) { bounds(slots, previous, next, gap.span) }
+
+  prove if slots[place] is :missing(gap) { bounds(slots, previous, next, gap.span) }
+  prove if previous < place - 1 {
+    slots[place - 1] is :missing(gap) and bounds(slots, previous, next, gap.span)
+  }
+}
+
+// A gap is after the reports that are before it in the timeline, and before the rest.
+proof fn gap_parts_reports(slots: [Slot], j: Int, gap: Gap) {
+  require go_round(slots) and is_chained(slots) and are_in_order(slots) and gap_at(slots, j) == gap
+
+  claim Int(gap.step) == j % 4 and (gap.span.before is none) == (j == slots.size)
+  claim every i in 0..slots.size {
+    if slots[i] is :reported(report) {
+      (gap.span.after is some(after) and report.at <= after) == (i < j)
+        and (gap.span.before is some(before) and before <= report.at) == (i > j)
+    }
+  }
+
+  reports_are_close(slots, min(j, slots.size - 1))
+}
+
+proof fn chunks_are_trips(
+  slots: [Slot],
+  check_ins: [CheckIn],
+  i: Int,
+  j: Int,
+  report: CheckIn,
+  gap: Gap,
+) {
+  require is_timeline_of(slots, check_ins)
+  require report_at(slots, i) == report and gap_at(slots, j) == gap
+
+  claim is_on_trip(check_ins, report, gap) == (i / 4 == j / 4)
+
+  gap_parts_reports(slots, j, gap)
+  if i / 4 == j / 4 {
+    prove is_on_trip(check_ins, report, gap)
+  } else {
+    // The steps go back, or stand still, where the gap's trip begins or ends.
+    edge = if i < j { j / 4 * 4 } else { j / 4 * 4 + 4 }
+    reports_are_close(slots, edge)
+    (a, b) = (report_before(slots, edge), report_from(slots, edge))
+    prove a % 4 >= b % 4 or a == -1
+    if report_at(slots, a) is some(first) and report_at(slots, b) is some(second) {
+      prove check_ins.has(first) and check_ins.has(second)
+      prove Int(first.step) == a % 4 and Int(second.step) == b % 4 and first.at < second.at
+    } else if report_at(slots, b) is some(second) {
+      prove check_ins.has(second) and Int(second.step) == b % 4
+    }
+
+    prove not is_on_trip(check_ins, report, gap)
+  }
+}
+
+proof fn covering_agrees(
+  slots: [Slot],
+  check_ins: [CheckIn],
+  t: Int,
+  s: Int,
+  gap: Gap,
+  excuse: Excuse,
+) {
+  require is_timeline_of(slots, check_ins) and 0 <= s < 4 and gap_at(slots, 4 * t + s) == gap
+
+  claim covers(check_ins, excuse, gap) == covers_in(slots, t, excuse, gap)
+
+  prove every i in 0..slots.size {
+    if slots[i] is :reported(report) {
+      check_ins.has(report) and is_on_trip(check_ins, report, gap) == (4 * t <= i < 4 * t + 4)
+    }
+  } by {
+    if slots[i] is :reported(report) {
+      chunks_are_trips(slots, check_ins, i, 4 * t + s, report, gap)
+    }
+  }
+}
+
+proof fn next_step_agrees(slots: [Slot], check_ins: [CheckIn], gap: Gap) {
+  require is_timeline_of(slots, check_ins)
+
+  claim comes_next(check_ins, gap) == (gap_at(slots, slots.size) == gap)
+
+  if slots.size > 0 {
+    reports_are_close(slots, slots.size - 1)
+    if slots[slots.size - 1] is :reported(latest) {
+      prove check_ins.has(latest)
+      prove every other in check_ins { other == latest or other.at < latest.at }
+    }
+  }
+}
+
+// What the definitions ask of a stage that's shown.
+spec fn is_true(check_ins: [CheckIn], excuses: [(Int, Excuse)], stage: Stage) -> Bool {
+  match stage {
+    :reported(report) => check_ins.has(report)
+    :missing(gap) => is_owed(check_ins, excuses, gap)
+    :awaited(gap) => comes_next(check_ins, gap) and not is_covered(check_ins, excuses, gap)
+    :excused(gap, _) => is_excused(check_ins, excuses, gap)
+    :ahead(_) => true
+  }
+}
+
+proof fn stage_is_true(
+  slots: [Slot],
+  check_ins: [CheckIn],
+  excuses: [(Int, Excuse)],
+  t: Int,
+  s: Int,
+  stage: Stage,
+) {
+  require is_timeline_of(slots, check_ins)
+    and 0 <= s < 4
+    and is_stage_at(slots, excuses, t, s, stage)
+
+  claim is_true(check_ins, excuses, stage)
+
+  if gap_at(slots, 4 * t + s) is some(gap) {
+    next_step_agrees(slots, check_ins, gap)
+    prove every standing in excuses {
+      covers(check_ins, standing.1, gap) == covers_in(slots, t, standing.1, gap)
+    } by {
+      covering_agrees(slots, check_ins, t, s, gap, standing.1)
+    }
+  }
+}
+
+proof fn place_is_shown(
+  trips: [Trip],
+  slots: [Slot],
+  check_ins: [CheckIn],
+  excuses: [(Int, Excuse)],
+  place: Int,
+) {
+  require is_timeline_of(slots, check_ins) and lay_out(trips, slots, excuses)
+
+  claim if report_at(slots, place) is some(report) { shows(trips, :reported(report)) }
+  claim if gap_at(slots, place) is some(gap) {
+    if is_covered(check_ins, excuses, gap) {
+      any number: Int { shows(trips, :excused(gap, number)) }
+    } else {
+      shows(trips, if place < slots.size { :missing(gap) } else { :awaited(gap) })
+    }
+  }
+
+  if 0 <= place < 4 * trips.size {
+    stage = trips[place / 4].stages[place % 4]
+    prove is_stage_at(slots, excuses, place / 4, place % 4, stage) and shows(trips, stage)
+    stage_is_true(slots, check_ins, excuses, place / 4, place % 4, stage)
+  }
+}
+
+pub proof fn layout_shows_just(
+  trips: [Trip],
+  slots: [Slot],
+  check_ins: [CheckIn],
+  excuses: [(Int, Excuse)],
+) {
+  require is_timeline_of(slots, check_ins) and lay_out(trips, slots, excuses)
+
+  claim show_just(trips, check_ins, excuses)
+
+  prove every t in 0..trips.size {
+    every s in 0..4 { is_true(check_ins, excuses, trips[t].stages[s]) }
+  } by {
+    stage_is_true(slots, check_ins, excuses, t, s, trips[t].stages[s])
+  }
+
+  prove every stage: Stage {
+    if shows(trips, stage) { is_true(check_ins, excuses, stage) }
+  }
+
+  prove every report in check_ins { shows(trips, :reported(report)) } by {
+    if slots.find(:reported(report)) is some(place) {
+      place_is_shown(trips, slots, check_ins, excuses, place)
+    }
+  }
+
+  prove every gap: Gap {
+    (if is_owed(check_ins, excuses, gap) { shows(trips, :missing(gap)) })
+      and (if is_excused(check_ins, excuses, gap) {
+        any number: Int { shows(trips, :excused(gap, number)) }
+      })
+      and (if comes_next(check_ins, gap) and not is_covered(check_ins, excuses, gap) {
+        shows(trips, :awaited(gap))
+      })
+  } by {
+    next_step_agrees(slots, check_ins, gap)
+    place_is_shown(trips, slots, check_ins, excuses, slots.find(:missing(gap)) else slots.size)
+  }
+}
