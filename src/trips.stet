@@ -4,7 +4,10 @@ import ./logbook { Excuse, Logbook }
 import ./logbook_spec { is_sound, standing_excuses, standing_reports }
 import ./timeline { CheckIn, Slot }
 import ./timeline_spec { have_own_times }
-import ./trips_spec { is_stage_at, lay_out, show_just }
+import ./trips_spec {
+  are_trips_of, has_reached, have_bounded_gaps, is_hole_in, is_stage_at, lay_out, missing_in,
+  stage_at,
+}
 
 // What's known about one step of a trip.
 pub type Stage =
@@ -19,20 +22,20 @@ pub data Trip { number: Int, stages: List<Stage> }
 
 pub fn trips_in(book: Logbook) -> List<Trip> {
   claim if is_sound(book) {
-    show_just(result, standing_reports(book), standing_excuses(book))
+    are_trips_of(result, standing_reports(book), standing_excuses(book))
   }
 
   trips_of(book.check_ins(), book.excuses())
 }
 
 fn trips_of(check_ins: [CheckIn], excuses: [(Int, Excuse)]) -> List<Trip> {
-  claim if have_own_times(check_ins) { show_just(result, check_ins, excuses) }
+  claim if have_own_times(check_ins) { are_trips_of(result, check_ins, excuses) }
 
   slots = timeline.slots_of(check_ins)
   trips = List.filled_by(slots.size.ceil_div(steps_in_trip), t => trip_at(slots, excuses, t))
   prove lay_out(trips, slots, excuses)
-  prove if have_own_times(check_ins) { show_just(trips, check_ins, excuses) } by {
-    trips_spec.layout_shows_just(trips, slots, check_ins, excuses)
+  prove if have_own_times(check_ins) { are_trips_of(trips, check_ins, excuses) } by {
+    trips_spec.layout_gives_the_trips(trips, slots, check_ins, excuses)
   }
 
   trips
@@ -129,10 +132,30 @@ pub fn excuses_in_force(trips: [Trip]) -> Set<Int> {
 pub data Hole { previous: CheckIn?, next: CheckIn, gaps: List<Gap> }
 
 pub fn holes_in(trips: [Trip]) -> List<Hole> {
+  // Every missing step is listed once, in order, and nothing else is.
+  claim if have_bounded_gaps(trips) {
+    result.flat_map(hole => hole.gaps) == trips.flat_map(trip => missing_in(trip.stages))
+  }
+
+  // Each is listed between the two reports that give it its span.
+  claim if have_bounded_gaps(trips) {
+    every hole in result { is_hole_in(trips, hole) }
+  }
+
+  spec is_bounded = have_bounded_gaps(trips)
   var holes = List<Hole>(), gaps = List<Gap>()
   var previous: CheckIn? = none
-  for trip in trips {
-    for stage in trip.stages {
+  for t, trip in trips {
+    invariant holes.flat_map(hole => hole.gaps) + gaps
+      == trips[..t].flat_map(it => missing_in(it.stages))
+    invariant if is_bounded { has_reached(trips, 4 * t, holes, previous, gaps) }
+
+    for s, stage in trip.stages {
+      invariant holes.flat_map(hole => hole.gaps) + gaps
+        == trips[..t].flat_map(it => missing_in(it.stages)) + missing_in(trip.stages[..s])
+      invariant if is_bounded { has_reached(trips, 4 * t + s, holes, previous, gaps) }
+
+      prove if is_bounded { stage_at(trips, 4 * t + s) == stage }
       if stage is :missing(gap) { gaps.push(gap) }
       :reported(next) = stage else continue
       if not gaps.is_empty() {

@@ -3,10 +3,11 @@
 part proofs/trip_lemmas
 
 import ../share/steps { Gap, Span, Step }
-import ./logbook { Excuse }
+import ./logbook { Excuse, Logbook }
+import ./logbook_spec { is_sound, standing_excuses, standing_reports }
 import ./timeline { CheckIn, Slot }
 import ./timeline_spec { are_in_order, bounds, go_round, is_chained, is_timeline_of, was_skipped }
-import ./trips { Stage, Trip }
+import ./trips { Hole, Stage, Trip, holes_in, trips_in }
 
 // ## What's owed and what's excused
 
@@ -78,12 +79,20 @@ pub spec fn is_excused(check_ins: [CheckIn], excuses: [(Int, Excuse)], gap: Gap)
 
 // ## What the trips show
 
+pub spec fn are_trips_of(trips: [Trip], check_ins: [CheckIn], excuses: [(Int, Excuse)]) -> Bool {
+  show_just(trips, check_ins, excuses)
+    and are_whole(trips)
+    and are_in_sequence(trips)
+    and have_bounded_gaps(trips)
+}
+
 pub spec fn shows(trips: [Trip], stage: Stage) -> Bool {
   any t in 0..trips.size {
     any s in 0..trips[t].stages.size { trips[t].stages[s] == stage }
   }
 }
 
+// They show each report that stands, each gap that's owed or excused, and the step that comes next.
 pub spec fn show_just(trips: [Trip], check_ins: [CheckIn], excuses: [(Int, Excuse)]) -> Bool {
   (every report: CheckIn { shows(trips, :reported(report)) == check_ins.has(report) })
     and (every gap: Gap {
@@ -97,6 +106,127 @@ pub spec fn show_just(trips: [Trip], check_ins: [CheckIn], excuses: [(Int, Excus
       shows(trips, :awaited(gap))
         == (comes_next(check_ins, gap) and not is_covered(check_ins, excuses, gap))
     })
+}
+
+// A stage's place counts from the first trip's departure.
+pub spec fn stage_at(trips: [Trip], place: Int) -> Stage? {
+  if place < 0 { none } else { (try trips.get(place / 4)).stages.get(place % 4) }
+}
+
+pub spec fn step_of(stage: Stage) -> Step {
+  match stage {
+    :reported(report) => report.step
+    :missing(gap) | :awaited(gap) | :excused(gap, _) => gap.step
+    :ahead(step) => step
+  }
+}
+
+pub spec fn gap_of(stage: Stage?) -> Gap? {
+  if stage is some(:missing(gap) | :awaited(gap) | :excused(gap, _)) { gap } else { none }
+}
+
+// The trips are numbered from 1, and each has the four steps in order, and at least one report.
+pub spec fn are_whole(trips: [Trip]) -> Bool {
+  every t in 0..trips.size {
+    trips[t].number == t + 1
+      and trips[t].stages.size == 4
+      and (every s in 0..4 { Int(step_of(trips[t].stages[s])) == s })
+      and (any s in 0..4 { trips[t].stages[s] is :reported(_) })
+  }
+}
+
+// Of two stages, the first is the earlier, so no report or gap is shown twice.
+pub spec fn comes_before(first: Stage?, second: Stage?) -> Bool {
+  match (first, second) {
+    (some(:reported(a)), some(:reported(b))) => a.at < b.at
+    (some(:reported(a)), _) =>
+      gap_of(second) is not some(gap) or (gap.span.after is some(after) and a.at <= after)
+    (_, some(:reported(b))) => gap_of(first)?.span.before is some(before) and before <= b.at
+    else => gap_of(first) is none or gap_of(first) != gap_of(second)
+  }
+}
+
+pub spec fn are_in_sequence(trips: [Trip]) -> Bool {
+  every j in 0..4 * trips.size {
+    every i in 0..j { comes_before(stage_at(trips, i), stage_at(trips, j)) }
+  }
+}
+
+// ## The list of what's owed
+
+pub spec fn owes(book: Logbook, gap: Gap) -> Bool {
+  is_owed(standing_reports(book), standing_excuses(book), gap)
+}
+
+pub proof fn holes_list_just_what_is_owed(book: Logbook, gap: Gap) {
+  require is_sound(book)
+
+  claim (any hole in holes_in(trips_in(book)) { hole.gaps.has(gap) }) == owes(book, gap)
+
+  trips = trips_in(book)
+  holes = holes_in(trips)
+  prove (any hole in holes { hole.gaps.has(gap) }) == holes.flat_map(hole => hole.gaps).has(gap)
+  missing_are_shown(trips, gap)
+}
+
+pub spec fn missing_in(stages: [Stage]) -> [Gap] {
+  stages.flat_map(stage => if stage is :missing(gap) { [gap] } else { [] })
+}
+
+pub spec fn is_hole_in(trips: [Trip], hole: Hole) -> Bool {
+  hole.gaps.size > 0
+    and shows(trips, :reported(hole.next))
+    and (hole.previous is not some(previous) or shows(trips, :reported(previous)))
+    and (every gap in hole.gaps {
+      gap.span == Span { after: hole.previous?.at, before: hole.next.at }
+    })
+}
+
+pub spec fn last_before(trips: [Trip], place: Int) -> CheckIn? {
+  if place <= 0 { return none }
+  if stage_at(trips, place - 1) is some(:reported(report)) {
+    report
+  } else {
+    last_before(trips, place - 1)
+  }
+}
+
+pub spec fn first_from(trips: [Trip], place: Int) -> CheckIn? {
+  decreases 4 * trips.size - place
+
+  if place >= 4 * trips.size { return none }
+  if stage_at(trips, place) is some(:reported(report)) {
+    report
+  } else {
+    first_from(trips, place + 1)
+  }
+}
+
+pub spec fn is_span_at(trips: [Trip], place: Int, span: Span) -> Bool {
+  first_from(trips, place) is some(next)
+    and span == Span { after: last_before(trips, place)?.at, before: next.at }
+}
+
+// Each missing step's span runs from the last report that's shown before it to the first after it.
+pub spec fn have_bounded_gaps(trips: [Trip]) -> Bool {
+  (every trip in trips { trip.stages.size == 4 })
+    and (every place in 0..4 * trips.size {
+      if stage_at(trips, place) is some(:missing(gap)) { is_span_at(trips, place, gap.span) }
+    })
+}
+
+// What holes_in has found by the time that it gets to `place`.
+pub spec fn has_reached(
+  trips: [Trip],
+  place: Int,
+  holes: [Hole],
+  previous: CheckIn?,
+  gaps: [Gap],
+) -> Bool {
+  previous == last_before(trips, place)
+    and (previous is not some(report) or shows(trips, :reported(report)))
+    and (every gap in gaps { is_span_at(trips, place, gap.span) })
+    and (every hole in holes { is_hole_in(trips, hole) })
 }
 
 // ## The same, slot by slot

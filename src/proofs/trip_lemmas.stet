@@ -1,6 +1,21 @@
 // The steps from a timeline that's cut into fours to the definitions in trips_spec.stet.
 part of trips_spec
 
+pub proof fn layout_gives_the_trips(
+  trips: [Trip],
+  slots: [Slot],
+  check_ins: [CheckIn],
+  excuses: [(Int, Excuse)],
+) {
+  require is_timeline_of(slots, check_ins) and lay_out(trips, slots, excuses)
+
+  claim are_trips_of(trips, check_ins, excuses)
+
+  layout_shows_just(trips, slots, check_ins, excuses)
+  layout_is_in_sequence(trips, slots, check_ins, excuses)
+  layout_bounds_gaps(trips, slots, check_ins, excuses)
+}
+
 // The place of the last report before `place`, or -1.
 spec fn report_before(slots: [Slot], place: Int) -> Int {
   require 0 <= place <= slots.size
@@ -187,7 +202,7 @@ proof fn place_is_shown(
   }
 }
 
-pub proof fn layout_shows_just(
+proof fn layout_shows_just(
   trips: [Trip],
   slots: [Slot],
   check_ins: [CheckIn],
@@ -225,4 +240,100 @@ pub proof fn layout_shows_just(
     next_step_agrees(slots, check_ins, gap)
     place_is_shown(trips, slots, check_ins, excuses, slots.find(:missing(gap)) else slots.size)
   }
+}
+
+proof fn layout_is_in_sequence(
+  trips: [Trip],
+  slots: [Slot],
+  check_ins: [CheckIn],
+  excuses: [(Int, Excuse)],
+) {
+  require is_timeline_of(slots, check_ins) and lay_out(trips, slots, excuses)
+
+  claim are_whole(trips) and are_in_sequence(trips)
+
+  prove every t in 0..trips.size {
+    any s in 0..4 { trips[t].stages[s] is :reported(_) }
+  } by {
+    reports_are_close(slots, 4 * t)
+    prove trips[t].stages[report_from(slots, 4 * t) - 4 * t] is :reported(_)
+  }
+
+  prove are_whole(trips)
+  prove every j in 0..4 * trips.size {
+    every i in 0..j { comes_before(stage_at(trips, i), stage_at(trips, j)) }
+  } by {
+    stage_matches_slot(trips, slots, excuses, i)
+    stage_matches_slot(trips, slots, excuses, j)
+    if gap_at(slots, i) is some(gap) {
+      gap_parts_reports(slots, i, gap)
+      reports_are_close(slots, i)
+    }
+
+    if gap_at(slots, j) is some(gap) { gap_parts_reports(slots, j, gap) }
+  }
+}
+
+proof fn stage_matches_slot(trips: [Trip], slots: [Slot], excuses: [(Int, Excuse)], place: Int) {
+  require lay_out(trips, slots, excuses) and 0 <= place < 4 * trips.size
+
+  spec stage = stage_at(trips, place)
+  claim stage is not none and gap_of(stage) == gap_at(slots, place)
+  claim (if stage is some(:reported(report)) { some(report) } else { none })
+    == report_at(slots, place)
+
+  prove is_stage_at(slots, excuses, place / 4, place % 4, trips[place / 4].stages[place % 4])
+}
+
+proof fn layout_bounds_gaps(
+  trips: [Trip],
+  slots: [Slot],
+  check_ins: [CheckIn],
+  excuses: [(Int, Excuse)],
+) {
+  require is_timeline_of(slots, check_ins) and lay_out(trips, slots, excuses)
+
+  claim have_bounded_gaps(trips)
+
+  prove every place in 0..4 * trips.size {
+    if stage_at(trips, place) is some(:missing(gap)) { is_span_at(trips, place, gap.span) }
+  } by {
+    prove is_stage_at(slots, excuses, place / 4, place % 4, trips[place / 4].stages[place % 4])
+    reports_are_close(slots, place)
+    last_before_agrees(trips, slots, excuses, place)
+    first_from_agrees(trips, slots, excuses, place)
+  }
+}
+
+proof fn last_before_agrees(trips: [Trip], slots: [Slot], excuses: [(Int, Excuse)], place: Int) {
+  require lay_out(trips, slots, excuses) and 0 <= place <= slots.size
+
+  claim last_before(trips, place) == report_at(slots, report_before(slots, place))
+
+  if place > 0 {
+    stage_matches_slot(trips, slots, excuses, place - 1)
+    last_before_agrees(trips, slots, excuses, place - 1)
+  }
+}
+
+proof fn first_from_agrees(trips: [Trip], slots: [Slot], excuses: [(Int, Excuse)], place: Int) {
+  require lay_out(trips, slots, excuses) and 0 <= place < slots.size
+  require report_from(slots, place) < slots.size
+  decreases slots.size - place
+
+  claim first_from(trips, place) == report_at(slots, report_from(slots, place))
+
+  stage_matches_slot(trips, slots, excuses, place)
+  if slots[place] is :missing(_) { first_from_agrees(trips, slots, excuses, place + 1) }
+}
+
+proof fn missing_are_shown(trips: [Trip], gap: Gap) {
+  claim trips.flat_map(trip => missing_in(trip.stages)).has(gap) == shows(trips, :missing(gap))
+
+  prove every trip in trips {
+    missing_in(trip.stages).has(gap) == trip.stages.has(:missing(gap))
+  }
+
+  prove trips.flat_map(trip => missing_in(trip.stages)).has(gap)
+    == (any trip in trips { missing_in(trip.stages).has(gap) })
 }
