@@ -3,9 +3,12 @@ import calls
 import server/backend { Tx, User }
 import ../share/steps { Gap }
 import ./access
-import ./logbook { Excuse, Reason, Retraction }
+import ./excuses_spec { may_be_excused }
+import ./logbook { Excuse, Logbook, Reason, Retraction }
+import ./logbook_spec { is_sound, standing_reports }
 import ./state { State }
 import ./trips { trips_in }
+import ./trips_spec { covers }
 
 // `gap` is as the clerk saw it. If a report has landed in it since, they have to look again.
 export mutation grant(
@@ -17,8 +20,26 @@ export mutation grant(
   reason: Reason,
 ) {
   access.check_excuses(user)
-  all_trips = trips_in(access.logbook_of(db, user, boat_id))
-  trip = all_trips.first_where(it => it.stage(gap.step).open_gap() == gap) else fail calls.invalid(
+  excuse = excuse_for(access.logbook_of(db, user, boat_id), gap, reason)
+  db.write_entry(tx, boat_id, :excuse(excuse))
+}
+
+fn excuse_for(book: Logbook, gap: Gap, reason: Reason) -> Excuse {
+  claim if is_sound(book) { succeeds == may_be_excused(book, gap) }
+  claim if succeeds { result.gap == gap and result.reason == reason }
+  claim if succeeds and is_sound(book) { covers(standing_reports(book), result, gap) }
+
+  all_trips = trips_in(book)
+  prove if is_sound(book) {
+    may_be_excused(book, gap)
+      == (gap.can_be_excused()
+        and (any trip in all_trips { trip.stages[Int(gap.step)].open_gap() == gap }))
+  } by {
+    trips_spec.stage_is_shown_at_its_step(all_trips, :missing(gap))
+    trips_spec.stage_is_shown_at_its_step(all_trips, :awaited(gap))
+  }
+
+  t = all_trips.find_where(it => it.stage(gap.step).open_gap() == gap) else fail calls.invalid(
     "This step has been settled or has changed since you saw it. Close this and look again."
   )
 
@@ -26,11 +47,15 @@ export mutation grant(
     fail calls.invalid("That report isn't missing yet. Only unloading can be excused in advance.")
   }
 
-  db.write_entry(tx, boat_id, :excuse(Excuse {
-    gap,
-    beside: trip.report_nearest(gap.step).number,
-    reason,
-  }))
+  nearest = all_trips[t].report_nearest(gap.step)
+  prove if is_sound(book) {
+    standing_reports(book).has(nearest)
+      and trips_spec.is_on_trip(standing_reports(book), nearest, gap)
+  } by {
+    trips_spec.report_is_on_its_trip(all_trips, standing_reports(book), t, nearest, gap)
+  }
+
+  Excuse { gap, beside: nearest.number, reason }
 }
 
 export mutation revoke(

@@ -1,5 +1,5 @@
 // What counts in a logbook, and what's true of every one that's saved. None of this runs.
-import ./logbook { Entry, Excuse, Logbook }
+import ./logbook { Act, Entry, Excuse, Logbook }
 import ./timeline { CheckIn }
 
 pub spec fn takes_back(entry: Entry, number: Int) -> Bool {
@@ -33,11 +33,7 @@ pub spec fn excuse_stands(book: Logbook, number: Int, excuse: Excuse) -> Bool {
 pub spec fn standing_reports(book: Logbook) -> [CheckIn] {
   claim every check_in: CheckIn { result.has(check_in) == report_stands(book, check_in) }
 
-  book.entries.filter_map(entry => if is_taken_back(book, entry.number) {
-    none
-  } else {
-    check_in_of(entry)
-  })
+  reports_among(book.entries, book)
 }
 
 pub spec fn standing_excuses(book: Logbook) -> [(Int, Excuse)] {
@@ -47,7 +43,19 @@ pub spec fn standing_excuses(book: Logbook) -> [(Int, Excuse)] {
     }
   }
 
-  book.entries.filter_map(entry => if is_taken_back(book, entry.number) {
+  excuses_among(book.entries, book)
+}
+
+spec fn reports_among(entries: [Entry], book: Logbook) -> [CheckIn] {
+  entries.filter_map(entry => if is_taken_back(book, entry.number) {
+    none
+  } else {
+    check_in_of(entry)
+  })
+}
+
+spec fn excuses_among(entries: [Entry], book: Logbook) -> [(Int, Excuse)] {
+  entries.filter_map(entry => if is_taken_back(book, entry.number) {
     none
   } else {
     excuse_of(entry)
@@ -68,4 +76,87 @@ pub spec fn has_own_minutes(book: Logbook) -> Bool {
   }
 }
 
-pub spec fn is_sound(book: Logbook) -> Bool { is_numbered(book) and has_own_minutes(book) }
+// An entry that names another names an earlier one, of the right kind.
+pub spec fn refers_back(book: Logbook, entry: Entry) -> Bool {
+  match entry.act {
+    :report(_) => true
+    :withdrawal(retraction) =>
+      retraction.number < entry.number and book.entry(retraction.number)?.act is some(:report(_))
+    :excuse(excuse) =>
+      excuse.beside < entry.number and book.entry(excuse.beside)?.act is some(:report(_))
+    :revocation(retraction) =>
+      retraction.number < entry.number and book.entry(retraction.number)?.act is some(:excuse(_))
+  }
+}
+
+pub spec fn is_sound(book: Logbook) -> Bool {
+  is_numbered(book)
+    and has_own_minutes(book)
+    and (every entry in book.entries { refers_back(book, entry) })
+}
+
+// ## What an entry changes
+
+pub spec fn adds(after: Logbook, book: Logbook, act: Act) -> Bool {
+  after.entries.size == book.entries.size + 1
+    and after.entries[..book.entries.size] == book.entries
+    and after.entries[book.entries.size].act == act
+}
+
+// A report or an excuse adds just itself. A withdrawal takes away just the report that it names,
+// and never an excuse, and a revocation takes away just the excuse.
+pub proof fn entry_changes_one_thing(book: Logbook, after: Logbook, act: Act) {
+  require is_sound(book) and adds(after, book, act) and is_numbered(after)
+  require refers_back(after, after.entries[book.entries.size])
+
+  spec (reports, excuses) = (standing_reports(book), standing_excuses(book))
+  spec number = after.entries.size
+  claim standing_reports(after) == match act {
+    :report(report) => reports + [CheckIn { number, step: report.step, at: report.happened_at }]
+    :withdrawal(retraction) => reports.filter(report => report.number != retraction.number)
+    else => reports
+  }
+
+  claim standing_excuses(after) == match act {
+    :excuse(excuse) => excuses + [(number, excuse)]
+    :revocation(retraction) => excuses.filter(standing => standing.0 != retraction.number)
+    else => excuses
+  }
+
+  added = after.entries[book.entries.size]
+  prove after.entries == book.entries + [added]
+  prove every n: Int {
+    is_taken_back(after, n) == (is_taken_back(book, n) or takes_back(added, n))
+  }
+
+  prove not is_taken_back(after, number)
+  earlier_entries_stand(book.entries, book, after, added)
+  prove standing_reports(after)
+    == reports_among(book.entries, after) + reports_among([added], after)
+  prove standing_excuses(after)
+    == excuses_among(book.entries, after) + excuses_among([added], after)
+  if act is not :withdrawal(_) {
+    prove every report in reports { not takes_back(added, report.number) }
+    prove reports_among(book.entries, after) == reports
+  }
+
+  if act is not :revocation(_) {
+    prove every standing in excuses { not takes_back(added, standing.0) }
+    prove excuses_among(book.entries, after) == excuses
+  }
+}
+
+proof fn earlier_entries_stand(entries: [Entry], book: Logbook, after: Logbook, added: Entry) {
+  require every n: Int {
+    is_taken_back(after, n) == (is_taken_back(book, n) or takes_back(added, n))
+  }
+
+  claim reports_among(entries, after)
+    == reports_among(entries, book).filter(report => not takes_back(added, report.number))
+  claim excuses_among(entries, after)
+    == excuses_among(entries, book).filter(standing => not takes_back(added, standing.0))
+
+  if entries.size > 0 {
+    earlier_entries_stand(entries[..entries.size - 1], book, after, added)
+  }
+}

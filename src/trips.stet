@@ -109,6 +109,8 @@ pub fn Trip.check_ins(self) -> List<CheckIn> {
 
 // The trip's last report before `step`, or else its first one after it.
 pub fn Trip.report_nearest(self, step: Step) -> CheckIn {
+  claim @stages.has(:reported(result))
+
   reports = @check_ins()
   reports.last_where(it => Int(it.step) < Int(step)) else reports[0]
 }

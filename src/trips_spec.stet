@@ -84,6 +84,8 @@ pub spec fn are_trips_of(trips: [Trip], check_ins: [CheckIn], excuses: [(Int, Ex
     and are_whole(trips)
     and are_in_sequence(trips)
     and have_bounded_gaps(trips)
+    and group_rightly(trips, check_ins)
+    and name_their_excuses(trips, check_ins, excuses)
 }
 
 pub spec fn shows(trips: [Trip], stage: Stage) -> Bool {
@@ -149,6 +151,30 @@ pub spec fn comes_before(first: Stage?, second: Stage?) -> Bool {
 pub spec fn are_in_sequence(trips: [Trip]) -> Bool {
   every j in 0..4 * trips.size {
     every i in 0..j { comes_before(stage_at(trips, i), stage_at(trips, j)) }
+  }
+}
+
+// A gap is shown in the same trip as just those reports that are on its trip.
+pub spec fn group_rightly(trips: [Trip], check_ins: [CheckIn]) -> Bool {
+  every i in 0..4 * trips.size {
+    every j in 0..4 * trips.size {
+      if stage_at(trips, i) is some(:reported(report)) and gap_of(stage_at(trips, j)) is some(gap) {
+        is_on_trip(check_ins, report, gap) == (i / 4 == j / 4)
+      }
+    }
+  }
+}
+
+// An excused step has the number of an excuse that covers it.
+pub spec fn name_their_excuses(
+  trips: [Trip],
+  check_ins: [CheckIn],
+  excuses: [(Int, Excuse)],
+) -> Bool {
+  every place in 0..4 * trips.size {
+    if stage_at(trips, place) is some(:excused(gap, number)) {
+      any standing in excuses { standing.0 == number and covers(check_ins, standing.1, gap) }
+    }
   }
 }
 

@@ -14,6 +14,7 @@ pub proof fn layout_gives_the_trips(
   layout_shows_just(trips, slots, check_ins, excuses)
   layout_is_in_sequence(trips, slots, check_ins, excuses)
   layout_bounds_gaps(trips, slots, check_ins, excuses)
+  layout_groups_rightly(trips, slots, check_ins, excuses)
 }
 
 // The place of the last report before `place`, or -1.
@@ -336,4 +337,68 @@ proof fn missing_are_shown(trips: [Trip], gap: Gap) {
 
   prove trips.flat_map(trip => missing_in(trip.stages)).has(gap)
     == (any trip in trips { missing_in(trip.stages).has(gap) })
+}
+
+proof fn layout_groups_rightly(
+  trips: [Trip],
+  slots: [Slot],
+  check_ins: [CheckIn],
+  excuses: [(Int, Excuse)],
+) {
+  require is_timeline_of(slots, check_ins) and lay_out(trips, slots, excuses)
+
+  claim group_rightly(trips, check_ins) and name_their_excuses(trips, check_ins, excuses)
+
+  prove every i in 0..4 * trips.size {
+    every j in 0..4 * trips.size {
+      if stage_at(trips, i) is some(:reported(report)) and gap_of(stage_at(trips, j)) is some(gap) {
+        is_on_trip(check_ins, report, gap) == (i / 4 == j / 4)
+      }
+    }
+  } by {
+    stage_matches_slot(trips, slots, excuses, i)
+    stage_matches_slot(trips, slots, excuses, j)
+    if report_at(slots, i) is some(found) and gap_at(slots, j) is some(open) {
+      chunks_are_trips(slots, check_ins, i, j, found, open)
+    }
+  }
+
+  prove every place in 0..4 * trips.size {
+    if stage_at(trips, place) is some(:excused(gap, number)) {
+      any standing in excuses { standing.0 == number and covers(check_ins, standing.1, gap) }
+    }
+  } by {
+    prove is_stage_at(slots, excuses, place / 4, place % 4, trips[place / 4].stages[place % 4])
+    if gap_at(slots, place) is some(open) {
+      prove every given in excuses {
+        covers(check_ins, given.1, open) == covers_in(slots, place / 4, given.1, open)
+      } by {
+        covering_agrees(slots, check_ins, place / 4, place % 4, open, given.1)
+      }
+    }
+  }
+}
+
+// ## For code that looks through the trips
+
+pub proof fn stage_is_shown_at_its_step(trips: [Trip], stage: Stage) {
+  require are_whole(trips)
+
+  claim shows(trips, stage) == (any trip in trips { trip.stages[Int(step_of(stage))] == stage })
+}
+
+pub proof fn report_is_on_its_trip(
+  trips: [Trip],
+  check_ins: [CheckIn],
+  t: Int,
+  report: CheckIn,
+  gap: Gap,
+) {
+  require are_whole(trips) and group_rightly(trips, check_ins) and 0 <= t < trips.size
+  require trips[t].stages.has(:reported(report)) and gap_of(trips[t].stages[Int(gap.step)]) == gap
+
+  claim shows(trips, :reported(report)) and is_on_trip(check_ins, report, gap)
+
+  prove stage_at(trips, 4 * t + Int(report.step)) == some(Stage.reported(report))
+  prove gap_of(stage_at(trips, 4 * t + Int(gap.step))) == gap
 }
