@@ -1,4 +1,5 @@
 // What counts in a logbook, and what's true of every one that's saved. None of this runs.
+import ../share/steps { Step }
 import ./logbook { Act, Entry, Excuse, Logbook }
 import ./timeline { CheckIn }
 
@@ -74,6 +75,15 @@ pub spec fn has_own_minutes(book: Logbook) -> Bool {
       }
     }
   }
+}
+
+// No report that stands is for this minute.
+pub spec fn is_free(book: Logbook, at: Moment) -> Bool {
+  every other in standing_reports(book) { other.at.round_down(1m) != at.round_down(1m) }
+}
+
+pub spec fn next_check_in(book: Logbook, step: Step, at: Moment) -> CheckIn {
+  CheckIn { number: book.entries.size + 1, step, at }
 }
 
 // An entry that names another names an earlier one, of the right kind.

@@ -1,0 +1,152 @@
+// What a report does to the gaps that were there, whether they're owed or excused. None of this
+// runs.
+import ../share/steps { Gap, Span, Step }
+import ./excuses_spec { is_gap }
+import ./logbook { Excuse }
+import ./timeline { CheckIn }
+import ./timeline_spec { have_own_times }
+import ./trips { Effect, Fit }
+import ./trips_spec { covers, is_excused, is_owed }
+
+pub spec fn lies_in(at: Moment, span: Span) -> Bool {
+  (span.after is not some(after) or after < at) and (span.before is not some(before) or at < before)
+}
+
+// The report is for the gap's step, and for a time within it.
+pub spec fn fits(report: CheckIn, gap: Gap) -> Bool {
+  report.step == gap.step and lies_in(report.at, gap.span)
+}
+
+pub spec fn touches(report: CheckIn, gap: Gap) -> Bool {
+  gap.span.after == report.at or gap.span.before == report.at
+}
+
+// A report never settles a gap that its time isn't within, or changes its span. It can only undo
+// such a gap's excuse, and only by showing that a trip was two.
+pub proof fn report_leaves_other_gaps(
+  earlier: [CheckIn],
+  late: CheckIn,
+  excuses: [(Int, Excuse)],
+  gap: Gap,
+) {
+  spec all = earlier + [late]
+
+  require have_own_times(all) and (every standing in excuses { standing.1.beside != late.number })
+  require is_gap(earlier, gap) and not lies_in(late.at, gap.span)
+
+  claim is_gap(all, gap)
+  claim if is_owed(earlier, excuses, gap) { is_owed(all, excuses, gap) }
+  claim every filled: Gap {
+    if is_gap(earlier, filled) and fits(late, filled) {
+      is_excused(all, excuses, gap) == is_excused(earlier, excuses, gap)
+    }
+  }
+}
+
+// A report that fits a gap, even an excused one, leaves that step neither owed nor excused there.
+// Each other step of that hole is still one gap, on one side of it.
+pub proof fn report_fills_its_gap(earlier: [CheckIn], late: CheckIn, filled: Gap) {
+  spec all = earlier + [late]
+
+  require have_own_times(all) and is_gap(earlier, filled) and fits(late, filled)
+
+  claim not is_gap(all, filled)
+  claim every gap: Gap {
+    if is_gap(all, gap) and touches(late, gap) { gap.step != late.step }
+  }
+
+  claim every a: Gap {
+    every b: Gap {
+      if is_gap(all, a) and is_gap(all, b) and touches(late, a) and touches(late, b) {
+        a == b or a.step != b.step
+      }
+    }
+  }
+}
+
+// ## What the form says
+
+// The gap is owed once the report is filed. It wasn't before, and it isn't just what's left of one
+// that was, now that the report has filled another step of the same hole.
+pub spec fn is_left_missing(
+  reports: [CheckIn],
+  excuses: [(Int, Excuse)],
+  late: CheckIn,
+  gap: Gap,
+) -> Bool {
+  is_owed(reports + [late], excuses, gap)
+    and not is_owed(reports, excuses, gap)
+    and not (touches(late, gap)
+      and (any filled: Gap {
+        is_gap(reports, filled)
+          and fits(late, filled)
+          and is_owed(reports, excuses, Gap { step: gap.step, span: filled.span })
+      }))
+}
+
+pub spec fn is_effect(
+  effect: Effect,
+  reports: [CheckIn],
+  excuses: [(Int, Excuse)],
+  late: CheckIn,
+) -> Bool {
+  fits_owed = any gap: Gap { is_owed(reports, excuses, gap) and fits(late, gap) }
+  fits_excused = any gap: Gap { is_excused(reports, excuses, gap) and fits(late, gap) }
+  (every step: Step {
+    (effect is :leaves_missing(steps) and steps.has(step)) == (any gap: Gap {
+      gap.step == step and is_left_missing(reports, excuses, late, gap)
+    })
+  })
+    and match effect {
+      :leaves_missing(steps) => steps.size > 0
+      :fills(_) => fits_owed
+      :replaces_excuse(_) => fits_excused
+      :follows => not fits_owed and not fits_excused
+    }
+}
+
+// ## For the proof of trips.effect_of
+
+pub spec fn is_fit(
+  found: Fit?,
+  reports: [CheckIn],
+  excuses: [(Int, Excuse)],
+  late: CheckIn,
+) -> Bool {
+  match found {
+    some(fit) => fits(late, fit.gap)
+      and if fit.is_excused {
+        is_excused(reports, excuses, fit.gap)
+      } else {
+        is_owed(reports, excuses, fit.gap)
+      }
+    none => every gap: Gap {
+      if fits(late, gap) {
+        not is_owed(reports, excuses, gap) and not is_excused(reports, excuses, gap)
+      }
+    }
+  }
+}
+
+pub proof fn left_missing_by_span(
+  reports: [CheckIn],
+  excuses: [(Int, Excuse)],
+  late: CheckIn,
+  found: Fit?,
+  gap: Gap,
+) {
+  require have_own_times(reports + [late]) and is_fit(found, reports, excuses, late)
+
+  spec span = if found is some(fit) and touches(late, gap) { fit.gap.span } else { gap.span }
+  claim is_left_missing(reports, excuses, late, gap)
+    == (is_owed(reports + [late], excuses, gap)
+      and not is_owed(reports, excuses, Gap { step: gap.step, span }))
+
+  prove every other in reports { other.at != late.at }
+  prove if touches(late, gap) { not is_gap(reports, gap) }
+  prove every a: Gap {
+    every b: Gap {
+      if is_gap(reports, a) and is_gap(reports, b) and fits(late, a) and fits(late, b) { a == b }
+    }
+  }
+}
