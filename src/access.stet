@@ -27,14 +27,24 @@ pub fn may_withdraw(user: User, report: Entry) -> Bool {
 
 fn may_see(user: User, saved: Boat) -> Bool { is_clerk(user) or saved.skipper_ids.has(user.id) }
 
+// The same for claims, written apart so that a slip in `may_see` doesn't change them too.
+pub spec fn is_open_to(user: User, saved: Boat?) -> Bool {
+  saved is some(it) and (user.role >= Role.clerk.rank or it.skipper_ids.has(user.id))
+}
+
 // The boats that `user` may see, with their ids.
 pub fn boats(db: State, user: User) -> List<(Text, Boat)> {
-  db.boats.all().to_list().filter(((_, saved)) => may_see(user, saved))
+  claim result == db.boat_rows().filter(((_, saved)) => is_open_to(user, saved))
+
+  db.all_boats().filter(((_, saved)) => may_see(user, saved))
 }
 
 // Someone else's boat gets the same answer as one that doesn't exist.
 pub fn boat(db: State, user: User, id: Str) -> Boat {
-  if db.boats.get(id) is some(saved) and may_see(user, saved) { return saved }
+  claim succeeds == is_open_to(user, db.boat_row(id))
+  claim if succeeds { db.boat_row(id) == result }
+
+  if db.any_boat(id) is some(saved) and may_see(user, saved) { return saved }
   fail calls.not_found("That boat isn't on your board.")
 }
 
@@ -44,9 +54,7 @@ pub fn logbook_of(db: State, user: User, boat_id: Str) -> Logbook {
 
 // A claim in main.stet makes this the only way for a query or a mutation to read a logbook.
 pub fn reader(db: State, user: User, boat_id: Str) -> Reader {
-  claim succeeds
-    == (db.boats.get(boat_id) is some(saved)
-      and (user.role >= Role.clerk.rank or saved.skipper_ids.has(user.id)))
+  claim succeeds == is_open_to(user, db.boat_row(boat_id))
   claim if succeeds { result.owner == boat_id }
 
   _ = boat(db, user, boat_id)

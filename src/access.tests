@@ -57,6 +57,20 @@ test "a skipper can't tell whether someone else's boat has reported" with scenar
   })
 }
 
+test "a skipper can't tell what someone else's boat is called, or who sails it" with scenarios {
+  set_time_limit(5m)
+  two_worlds.run(play, worlds => {
+    Office { katla, birna, saeunn, .. } = open_office()
+    seen = copy katla.send(Server.fleet.list())[0].details
+    changed = fleet.Details { ..seen, name: "Alda", mark: "SH 27", skipper_ids: [] }
+    _ = worlds.secretly(owner: katla, outsiders: [copy birna, anonymous()], () => {
+      katla.post_call(Server.fleet.update(saeunn, calls.Edit.of(seen, changed)))
+    })
+
+    for outsider in [birna, anonymous()] { try_writing(outsider, saeunn) }
+  })
+}
+
 // Sends each kind of entry, aimed at an arrival on 20 February and the gap before it.
 fn try_writing(who: TestClient, boat_id: Str) {
   gap = Gap {

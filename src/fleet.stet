@@ -24,10 +24,10 @@ export query list(staff: Staff, db: State) -> List<Registration> {
 }
 
 // Returns the new boat's id.
-export mutation register(_: Staff, edit db: State, edit tx: Tx, details: Details) -> Text {
+export mutation register(staff: Staff, edit db: State, edit tx: Tx, details: Details) -> Text {
   id = tx.new_id()
-  check_details(db, tx, id, details)
-  db.boats.insert(id, boat_with(details))
+  check_details(db, staff, tx, id, details)
+  db.add_boat(id, boat_with(details))
   id
 }
 
@@ -40,8 +40,8 @@ export mutation update(
 ) -> Details {
   saved = access.boat(db, User.of_staff(staff), id)
   details = change.over(details_of(saved))
-  check_details(db, tx, id, details)
-  db.boats.put(id, boat_with(details))
+  check_details(db, staff, tx, id, details)
+  db.put_boat(id, boat_with(details))
   details
 }
 
@@ -55,9 +55,9 @@ fn details_of(boat: Boat) -> Details {
   Details { name, mark, home_port, skipper_ids, is_retired }
 }
 
-fn check_details(db: State, tx: Tx, id: Str, details: Details) {
+fn check_details(db: State, staff: Staff, tx: Tx, id: Str, details: Details) {
   if not details.is_retired
-      and db.boats.find(it => it.mark, state.mark_key(details.mark)) is some((other_id, other))
+      and db.boat_marked(staff, details.mark) is some((other_id, other))
       and other_id != id {
     fail calls.invalid("{other.name} already has that mark.", field: "mark")
   }

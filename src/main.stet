@@ -14,11 +14,16 @@ import server/private_rows
 import server/saved_state
 import ./access
 import ./people
+import ./privacy
 import ./routes
 import ./state { database }
 
 // Nothing can look inside a logbook without passing access.reader, apart from the rules.
 claim never uses private_rows.read_as except [access.reader, state.State.rules]
+
+// Nor can anything find a boat without passing access.stet, unless it's only for clerks.
+claim never uses state.State.any_boat except [access.boat]
+claim never uses state.State.all_boats except [access.boats]
 
 fn main() {
   system.private_file_modes()  // so that this machine's other users can't read what it saves

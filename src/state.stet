@@ -1,6 +1,7 @@
 // What the server saves, and the rules that it follows. Rows are held in memory, and each change is
 // synced to a log on disk before the reply is sent.
 import unicode
+import server/backend { Staff }
 import server/members
 import server/private_rows { Private, Reader }
 import server/saved_state
@@ -42,13 +43,31 @@ pub fn mark_key(mark: Str) -> Text { unicode.name_key(mark).replace(" ", "").rep
 pub type State {
   // By user id. Show these to others, and not email addresses.
   pub names: store.Table<Text, UserName> = store.Table(),
-  pub boats: store.Table<Text, Boat, store.InMemory, BoatIndexes> = store.Table(),  // by id
+
+  // These two are private, so that no query can list, count or search them. Use access.stet.
+  boats: store.Table<Text, Boat, store.InMemory, BoatIndexes> = store.Table(),  // by id
 
   // By boat and number. Each entry's owner is its boat.
-  pub entries: store.Table<(Text, Int), Private<Entry>> = store.Table(),
+  entries: store.Table<(Text, Int), Private<Entry>> = store.Table(),
 }
 
 pub State is store.Tables
+
+pub spec fn State.boat_row(self, id: Str) -> Boat? { @boats.row(id) }
+pub spec fn State.boat_rows(self) -> List<(Text, Boat)> { @boats.entries() }
+
+// Claims in main.stet let only access.stet call these two.
+pub fn State.any_boat(self, id: Str) -> Boat? { @boats.get(id) }
+
+pub fn State.all_boats(self) -> List<(Text, Boat)> { @boats.all().to_list() }
+
+// The boat in service that has this mark, and its id. Only a clerk may know that.
+pub fn State.boat_marked(self, _: Staff, mark: Str) -> (Text, Boat)? {
+  @boats.find(it => it.mark, mark_key(mark))
+}
+
+pub fn State.add_boat(edit self, id: Str, take boat: Boat) { @boats.insert(id, boat) }
+pub fn State.put_boat(edit self, id: Str, take boat: Boat) { @boats.put(id, boat) }
 
 // The logbook of the boat that `reader` is for.
 pub fn State.logbook(self, reader: Reader) -> Logbook {
