@@ -5,6 +5,7 @@ import server/backend { Staff, User }
 import server/private_rows { Reader }
 import ../share/roles { Role }
 import ./logbook { Entry, Logbook }
+import ./logbook_spec { is_sound }
 import ./state { Boat, State }
 
 pub fn is_clerk(user: User) -> Bool { user.role >= Role.clerk.rank }
@@ -49,6 +50,9 @@ pub fn boat(db: State, user: User, id: Str) -> Boat {
 }
 
 pub fn logbook_of(db: State, user: User, boat_id: Str) -> Logbook {
+  claim succeeds == is_open_to(user, db.boat_row(boat_id))
+  claim if succeeds and db.is_valid() { db.has_logbook(boat_id, result) and is_sound(result) }
+
   db.logbook(reader(db, user, boat_id))
 }
 

@@ -170,3 +170,24 @@ proof fn earlier_entries_stand(entries: [Entry], book: Logbook, after: Logbook, 
     earlier_entries_stand(entries[..entries.size - 1], book, after, added)
   }
 }
+
+// What a mutation has to check before it adds an entry.
+pub spec fn may_add(book: Logbook, act: Act) -> Bool {
+  match act {
+    :report(report) => is_free(book, report.happened_at)
+    :withdrawal(retraction) => book.entry(retraction.number)?.act is some(:report(_))
+    :excuse(excuse) => book.entry(excuse.beside)?.act is some(:report(_))
+    :revocation(retraction) => book.entry(retraction.number)?.act is some(:excuse(_))
+  }
+}
+
+pub proof fn entry_keeps_book_sound(book: Logbook, after: Logbook, act: Act) {
+  require is_sound(book) and may_add(book, act) and adds(after, book, act) and is_numbered(after)
+
+  claim is_sound(after)
+
+  prove every i in 0..book.entries.size { after.entries[i] == book.entries[i] }
+  prove every entry in after.entries { refers_back(after, entry) }
+
+  entry_changes_one_thing(book, after, act)
+}

@@ -1,5 +1,7 @@
 // What the server saves, and the rules that it follows. Rows are held in memory, and each change is
 // synced to a log on disk before the reply is sent.
+part state_spec
+
 import unicode
 import server/backend { Staff }
 import server/members
@@ -8,6 +10,7 @@ import server/saved_state
 import server/store
 import ../share/roles { Role }
 import ./logbook { Act, Entry, Logbook }
+import ./logbook_spec { adds, is_sound, may_add }
 
 // A form shows the message that follows each `where`.
 pub type UserName = Text
@@ -71,8 +74,28 @@ pub fn State.put_boat(edit self, id: Str, take boat: Boat) { @boats.put(id, boat
 
 // The logbook of the boat that `reader` is for.
 pub fn State.logbook(self, reader: Reader) -> Logbook {
+  claim if @is_valid() { @has_logbook(reader.owner, result) and is_sound(result) }
+
   var entries = List<Entry>()
   for row in @entries.all().under(reader.owner) {
+    invariant every key: (Text, Int) {
+      if _rest.rows_left().has(key) { key.0 == reader.owner }
+    }
+
+    invariant if @is_valid() and entries.size < count_for(@entries, reader.owner) {
+      _rest.rows_left().has((reader.owner, entries.size + 1))
+    }
+
+    invariant if @is_valid() {
+      entries.size <= count_for(@entries, reader.owner)
+        and (every i, entry in entries { entry_at(@entries, reader.owner, i + 1) == entry })
+        and (every number: Int {
+          _rest.rows_left().has((reader.owner, number))
+            == (entries.size < number <= count_for(@entries, reader.owner))
+        })
+    }
+
+    prove if @is_valid() { row.key() == (reader.owner, entries.size + 1) }
     entries.push(row.value().read(reader) else panic("an entry is kept under its own boat"))
   }
 
@@ -80,9 +103,25 @@ pub fn State.logbook(self, reader: Reader) -> Logbook {
 }
 
 pub fn State.write_entry(edit self, tx: saved_state.Tx, boat_id: Str, take act: Act) {
+  // This is the only way to add an entry, so every mutation has to show that its entry fits.
+  proved require if @is_valid() {
+    every book: Logbook {
+      if @has_logbook(boat_id, book) { may_add(book, act) }
+    }
+  }
+
+  claim @has_added(old self, boat_id, old act)
+  claim if (old self).is_valid() { @is_valid() }
+  claim entry_at(@entries, boat_id, count_for(@entries, boat_id)) is some(written)
+    and written.author_id == tx.user_id
+    and written.written_at == tx.now
+
   number = @entries.count_under(boat_id) + 1
   entry = Entry { number, author_id: tx.user_id, written_at: tx.now, act }
   @entries.insert((boat_id, number), Private(boat_id, entry))
+  prove if (old self).is_valid() { @is_valid() } by {
+    entry_keeps_state_valid(old self, self, boat_id, old act)
+  }
 }
 
 pub const database = saved_state.Database<State>.new()
@@ -145,6 +184,9 @@ pub State is saved_state.Stored {
     })
 
     tx.guard_rule("an entry fits the rest of its logbook", fits)
+    if not tx.skips_proof {
+      proved require if before.is_valid() { after.is_valid() }
+    }
   }
 }
 
