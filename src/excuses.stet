@@ -1,6 +1,7 @@
 // Excusing a step, and taking an excuse back. Both are for clerks only.
 import calls
 import server/backend { Tx, User }
+import ../share/roles { Role }
 import ../share/steps { Gap }
 import ./access
 import ./excuses_spec { may_be_excused }
@@ -19,6 +20,26 @@ export mutation grant(
   gap: Gap,
   reason: Reason,
 ) {
+  claim every saved: Logbook {
+    if (old db).is_valid() and (old db).has_logbook(boat_id, saved) {
+      succeeds
+        == (user.role >= Role.clerk.rank
+          and (old db).boat_row(boat_id) is not none
+          and may_be_excused(saved, gap))
+    }
+  }
+
+  claim if succeeds and (old db).is_valid() {
+    any excuse: Excuse {
+      db.has_added(old db, boat_id, :excuse(excuse))
+        and excuse.gap == gap
+        and excuse.reason == reason
+        and (every saved: Logbook {
+          if (old db).has_logbook(boat_id, saved) { covers(standing_reports(saved), excuse, gap) }
+        })
+    }
+  }
+
   access.check_excuses(user)
   excuse = excuse_for(access.logbook_of(db, user, boat_id), gap, reason)
   db.write_entry(tx, boat_id, :excuse(excuse))
@@ -66,6 +87,10 @@ export mutation revoke(
   number: Int,
   reason: Reason,
 ) {
+  claim if succeeds {
+    db.has_added(old db, boat_id, :revocation(Retraction { number, reason }))
+  }
+
   access.check_excuses(user)
   if not access.logbook_of(db, user, boat_id).excuses().any(standing => standing.0 == number) {
     fail calls.invalid("That excuse no longer stands. Someone may have just revoked it.")

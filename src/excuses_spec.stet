@@ -1,11 +1,11 @@
 // What an excuse can never do, whatever is filed or withdrawn after it. None of this runs.
 import ../share/steps { Gap }
 import ./logbook { Excuse, Logbook }
-import ./logbook_spec { is_sound, standing_excuses, standing_reports }
+import ./logbook_spec { adds, is_sound, standing_excuses, standing_reports }
 import ./timeline { CheckIn }
 import ./timeline_spec { have_own_times, was_skipped }
 import ./trips { trips_in }
-import ./trips_spec { comes_next, covers, is_covered, stage_at }
+import ./trips_spec { comes_next, covers, is_covered, is_excused, owes, stage_at }
 
 pub spec fn is_gap(check_ins: [CheckIn], gap: Gap) -> Bool {
   was_skipped(check_ins, gap) or comes_next(check_ins, gap)
@@ -27,7 +27,22 @@ pub proof fn excuse_covers_one_gap(check_ins: [CheckIn], excuse: Excuse, a: Gap,
   claim a == b
 }
 
-// So it's shown in one place at most.
+// So saving one settles the gap that the clerk chose, and leaves every other as it was.
+pub proof fn excuse_settles_its_gap_alone(book: Logbook, after: Logbook, excuse: Excuse, gap: Gap) {
+  require is_sound(book) and is_sound(after) and adds(after, book, :excuse(excuse))
+  require may_be_excused(book, excuse.gap) and covers(standing_reports(book), excuse, excuse.gap)
+
+  claim owes(after, gap) == (owes(book, gap) and gap != excuse.gap)
+  claim is_excused(standing_reports(after), standing_excuses(after), gap)
+    == (is_excused(standing_reports(book), standing_excuses(book), gap) or gap == excuse.gap)
+
+  logbook_spec.entry_changes_one_thing(book, after, :excuse(excuse))
+  if is_gap(standing_reports(book), gap) and covers(standing_reports(book), excuse, gap) {
+    excuse_covers_one_gap(standing_reports(book), excuse, gap, excuse.gap)
+  }
+}
+
+// And it's shown in one place at most.
 pub proof fn excuse_is_shown_once(book: Logbook, i: Int, j: Int, number: Int, a: Gap, b: Gap) {
   require is_sound(book)
   require stage_at(trips_in(book), i) == some(:excused(a, number))

@@ -2,7 +2,8 @@
 // runs.
 import ../share/steps { Gap, Span, Step }
 import ./excuses_spec { is_gap }
-import ./logbook { Excuse }
+import ./logbook { Excuse, Logbook, Report }
+import ./logbook_spec { adds, is_sound, next_check_in, standing_excuses, standing_reports }
 import ./timeline { CheckIn }
 import ./timeline_spec { have_own_times }
 import ./trips { Effect, Fit }
@@ -64,6 +65,19 @@ pub proof fn report_fills_its_gap(earlier: [CheckIn], late: CheckIn, filled: Gap
   }
 }
 
+// Those two apply to every report that's saved.
+pub proof fn saved_report_comes_last(book: Logbook, after: Logbook, report: Report) {
+  require is_sound(book) and is_sound(after) and adds(after, book, :report(report))
+
+  spec late = next_check_in(book, report.step, report.happened_at)
+  claim standing_reports(after) == standing_reports(book) + [late]
+  claim have_own_times(standing_reports(after))
+  claim standing_excuses(after) == standing_excuses(book)
+  claim every standing in standing_excuses(book) { standing.1.beside != late.number }
+
+  logbook_spec.entry_changes_one_thing(book, after, :report(report))
+}
+
 // ## What the form says
 
 // The gap is owed once the report is filed. It wasn't before, and it isn't just what's left of one
@@ -98,11 +112,30 @@ pub spec fn is_effect(
     })
   })
     and match effect {
-      :leaves_missing(steps) => steps.size > 0
+      :leaves_missing(steps) => steps.size > 0 and steps.has(steps[0])
       :fills(_) => fits_owed
       :replaces_excuse(_) => fits_excused
       :follows => not fits_owed and not fits_excused
     }
+}
+
+// The report leaves no step missing but these.
+pub spec fn leaves_only(steps: [Step], book: Logbook, step: Step, at: Moment) -> Bool {
+  late = next_check_in(book, step, at)
+  every gap: Gap {
+    if is_left_missing(standing_reports(book), standing_excuses(book), late, gap) {
+      steps.has(gap.step)
+    }
+  }
+}
+
+// The report is for a gap that's owed or excused.
+pub spec fn fills_a_gap(book: Logbook, step: Step, at: Moment) -> Bool {
+  (reports, excuses) = (standing_reports(book), standing_excuses(book))
+  any gap: Gap {
+    (is_owed(reports, excuses, gap) or is_excused(reports, excuses, gap))
+      and fits(next_check_in(book, step, at), gap)
+  }
 }
 
 // ## For the proof of trips.effect_of

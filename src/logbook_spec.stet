@@ -2,6 +2,7 @@
 import ../share/steps { Step }
 import ./logbook { Act, Entry, Excuse, Logbook }
 import ./timeline { CheckIn }
+import ./timeline_spec { have_own_times }
 
 pub spec fn takes_back(entry: Entry, number: Int) -> Bool {
   entry.act is :withdrawal(retraction) | :revocation(retraction) and retraction.number == number
@@ -33,6 +34,10 @@ pub spec fn excuse_stands(book: Logbook, number: Int, excuse: Excuse) -> Bool {
 
 pub spec fn standing_reports(book: Logbook) -> [CheckIn] {
   claim every check_in: CheckIn { result.has(check_in) == report_stands(book, check_in) }
+  claim if is_numbered(book) { result.all_distinct(check_in => check_in.number) }
+  claim if is_sound(book) { have_own_times(result) }
+
+  proof numbers_rise(book, book.entries.size)
 
   reports_among(book.entries, book)
 }
@@ -190,4 +195,22 @@ pub proof fn entry_keeps_book_sound(book: Logbook, after: Logbook, act: Act) {
   prove every entry in after.entries { refers_back(after, entry) }
 
   entry_changes_one_thing(book, after, act)
+}
+
+proof fn numbers_rise(book: Logbook, done: Int) {
+  require 0 <= done <= book.entries.size
+
+  spec reports = reports_among(book.entries[..done], book)
+  claim if is_numbered(book) {
+    every j in 0..reports.size {
+      reports[j].number <= done and (every i in 0..j { reports[i].number < reports[j].number })
+    }
+  }
+
+  if done > 0 {
+    numbers_rise(book, done - 1)
+    prove reports
+      == reports_among(book.entries[..done - 1], book)
+        + reports_among([book.entries[done - 1]], book)
+  }
 }

@@ -4,8 +4,10 @@ import time
 import server/backend { Now, Tx, User }
 import ../share/steps { Gap, Step }
 import ../share/wording
-import ./access
+import ./access { is_open_to }
+import ./late_reports_spec { fills_a_gap, is_effect, leaves_only, lies_in }
 import ./logbook { Logbook, Note, Reason, Report, Retraction }
+import ./logbook_spec { is_free, next_check_in, standing_excuses, standing_reports }
 import ./state { State }
 import ./trips { Effect, effect_of, holes_in, trips_in }
 
@@ -25,6 +27,19 @@ export query preview(
   step: Step,
   at: Moment?,
 ) -> Effect? {
+  claim every saved: Logbook {
+    if succeeds and db.is_valid() and db.has_logbook(boat_id, saved) and at is some(typed) {
+      (result is not none) == is_possible(saved, typed.round_down(1m), now)
+        and (result is not some(effect)
+          or is_effect(
+            effect,
+            standing_reports(saved),
+            standing_excuses(saved),
+            next_check_in(saved, step, typed.round_down(1m)),
+          ))
+    }
+  }
+
   book = access.logbook_of(db, user, boat_id)
   minute = (try at).round_down(1m)
   check_time(book, minute, now) catch _ { return none }
@@ -42,6 +57,19 @@ export mutation file(
   step: Step,
   filing: Filing,
 ) {
+  claim if succeeds {
+    db.has_added(old db, boat_id, :report(filing.report_of(step)))
+  }
+
+  claim every saved: Logbook {
+    if (old db).is_valid() and (old db).has_logbook(boat_id, saved) {
+      succeeds
+        == (is_open_to(user, (old db).boat_row(boat_id))
+          and is_possible(saved, filing.minute(), tx.now)
+          and leaves_only(warned_of, saved, step, filing.minute()))
+    }
+  }
+
   book = access.logbook_of(db, user, boat_id)
   report = filing.report_of(step)
   check_time(book, report.happened_at, tx.now)
@@ -64,6 +92,21 @@ export mutation fill(
   gap: Gap,
   filing: Filing,
 ) {
+  claim if succeeds {
+    db.has_added(old db, boat_id, :report(filing.report_of(gap.step)))
+  }
+
+  claim every saved: Logbook {
+    if (old db).is_valid() and (old db).has_logbook(boat_id, saved) {
+      succeeds
+        == (is_open_to(user, (old db).boat_row(boat_id))
+          and is_possible(saved, filing.minute(), tx.now)
+          and lies_in(filing.minute(), gap.span)
+          and fills_a_gap(saved, gap.step, filing.minute())
+          and leaves_only([], saved, gap.step, filing.minute()))
+    }
+  }
+
   book = access.logbook_of(db, user, boat_id)
   report = filing.report_of(gap.step)
   if not gap.span.has(report.happened_at) {
@@ -93,6 +136,10 @@ export mutation withdraw(
   number: Int,
   reason: Reason,
 ) {
+  claim if succeeds {
+    db.has_added(old db, boat_id, :withdrawal(Retraction { number, reason }))
+  }
+
   book = access.logbook_of(db, user, boat_id)
   entry = book.entry(number) else fail calls.not_found("This boat has no such report.")
   if not book.check_ins().any(standing => standing.number == number) {
@@ -107,10 +154,20 @@ export mutation withdraw(
 }
 
 fn Filing.report_of(self, step: Step) -> Report {
+  claim result.step == step and result.happened_at == @minute() and result.note == @note
+
   Report { step, happened_at: @day.at(@time).round_down(1m), note: @note }
 }
 
+spec fn Filing.minute(self) -> Moment { @day.at(@time).round_down(1m) }
+
+spec fn is_possible(book: Logbook, at: Moment, now: Moment) -> Bool {
+  at <= now + 5m and time.date(at).year >= 2000 and is_free(book, at)
+}
+
 fn check_time(book: Logbook, at: Moment, now: Moment) {
+  claim succeeds == is_possible(book, at, now)
+
   if logbook.is_in_future(at, now) {
     fail calls.invalid("That hasn't happened yet. In Iceland it's now {wording.moment(now, now)}.")
   }

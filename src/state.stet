@@ -179,13 +179,21 @@ pub State is saved_state.Stored {
     kept_entries = tx.keeps_rule("an entry says only what its author may say", may_write)
     proved require kept_entries
 
+    only_own_reports = entries.all_changes(before.entries, (key, _, saved) => {
+      reader = private_rows.read_as(key.0)
+      some(:withdrawal(retraction)) = saved?.read(reader)?.act else return true
+      is_clerk or entries.get((key.0, retraction.number))?.read(reader)?.author_id == tx.user_id
+    })
+
+    tx.guard_rule("a skipper withdraws only their own report", only_own_reports)
+
     fits = entries.all_changes(before.entries, (key, _, _) => {
-      fits_logbook(after.logbook(private_rows.read_as(key.0)), key.1, is_clerk)
+      fits_logbook(after.logbook(private_rows.read_as(key.0)), key.1)
     })
 
     tx.guard_rule("an entry fits the rest of its logbook", fits)
     if not tx.skips_proof {
-      proved require if before.is_valid() { after.is_valid() }
+      proved require if before.is_valid() { after.is_valid() and only_own_reports }
     }
   }
 }
@@ -202,15 +210,12 @@ fn may_be_written(entry: Entry, tx: saved_state.Tx) -> Bool {
 }
 
 // Entries are numbered without a break, no two reports that stand have the same minute, and an
-// entry that refers to another names one of the right kind. A skipper withdraws only their own.
-fn fits_logbook(book: Logbook, number: Int, is_clerk: Bool) -> Bool {
+// entry that refers to another names one of the right kind.
+fn fits_logbook(book: Logbook, number: Int) -> Bool {
   entry = book.entry(number) else return false
   match entry.act {
     :report(report) => book.in_same_minute(report.happened_at).size <= 1
-    :withdrawal(retraction) => {
-      withdrawn = book.entry(retraction.number) else return false
-      withdrawn.act is :report(_) and (is_clerk or withdrawn.author_id == entry.author_id)
-    }
+    :withdrawal(retraction) => book.entry(retraction.number)?.act is some(:report(_))
     :excuse(excuse) => book.entry(excuse.beside)?.act is some(:report(_))
     :revocation(retraction) => book.entry(retraction.number)?.act is some(:excuse(_))
   }

@@ -19,6 +19,15 @@ pub spec fn State.has_added(self, before: State, boat_id: Str, act: Act) -> Bool
     and entry.act == act
 }
 
+// A boat has only one logbook.
+pub proof fn logbooks_agree(db: State, boat_id: Str, a: Logbook, b: Logbook) {
+  about db.has_logbook(boat_id, a), db.has_logbook(boat_id, b)
+
+  require db.has_logbook(boat_id, a) and db.has_logbook(boat_id, b)
+
+  claim a == b
+}
+
 pub proof fn new_state_is_valid() { claim State {}.is_valid() }
 
 type Entries = store.Table<(Text, Int), Private<Entry>>
