@@ -1,12 +1,14 @@
 // The board, which says where each boat stands and which reports it owes.
 import server/backend { Now, User }
-import ../share/steps { Standing, recent_time }
-import ./access
+import ../share/steps { Gap, Standing, recent_time }
+import ./access { is_open_to }
 import ./account
+import ./logbook { Logbook }
 import ./state { Boat, State }
 import ./stretches { Stretch, stretches_since }
 import ./timeline { CheckIn }
 import ./trips { Hole, Trip, holes_in, trips_in }
+import ./trips_spec { list_what_is_owed, owes }
 
 pub data BoatSummary {
   key id: Text,
@@ -22,10 +24,53 @@ pub data BoatSummary {
 }
 
 export query boats(user: User, db: State, now: Now) -> List<BoatSummary> {
-  access.boats(db, user).filter_map(((id, boat)) => {
+  // The board has only boats that the person may see, each with just what it owes.
+  claim if succeeds {
+    every shown in result {
+      is_open_to(user, db.boat_row(shown.id)) and shown.has_right_holes(db)
+    }
+  }
+
+  // None of theirs that owes a report is left off, even if it's retired.
+  claim every id: Text {
+    if succeeds and is_open_to(user, db.boat_row(id)) and owes_a_report(db, id) {
+      any shown in result { shown.id == id }
+    }
+  }
+
+  visible = access.boats(db, user)
+  var board = List<BoatSummary>()
+  for done, (id, boat) in visible {
+    invariant every it in board {
+      is_open_to(user, db.boat_row(it.id)) and it.has_right_holes(db)
+    }
+
+    invariant every i in 0..done {
+      if owes_a_report(db, visible[i].0) {
+        any it in board { it.id == visible[i].0 }
+      }
+    }
+
     shown = summary(db, user, now, id, boat, trips_in(access.logbook_of(db, user, id)))
-    if boat.is_retired and shown.is_settled() { none } else { some(shown) }
-  })
+    prove shown.id == id and shown.has_right_holes(db)
+    prove if owes_a_report(db, id) { shown.holes.size > 0 }
+    if not (boat.is_retired and shown.is_settled()) { board.push(shown) }
+  }
+
+  board
+}
+
+spec fn owes_a_report(db: State, id: Str) -> Bool {
+  db.is_valid()
+    and (any book: Logbook {
+      db.has_logbook(id, book) and (any gap: Gap { owes(book, gap) })
+    })
+}
+
+pub spec fn BoatSummary.has_right_holes(self, db: State) -> Bool {
+  every book: Logbook {
+    if db.is_valid() and db.has_logbook(@id, book) { list_what_is_owed(@holes, book) }
+  }
 }
 
 // Retiring a boat mustn't hide a report that it owes, or a trip that it hasn't finished.

@@ -35,6 +35,10 @@ const trips_on_page = 10
 
 // Gives the latest trips first. A page that doesn't exist is taken for the nearest that does.
 export query trip_page(user: User, db: State, now: Now, boat_id: Text, page: Int) -> TripPage {
+  claim if succeeds {
+    result.boat.id == boat_id and result.boat.has_right_holes(db)
+  }
+
   book = access.logbook_of(db, user, boat_id)
   all_trips = trips_in(book)
   page_count = max(1, all_trips.size.ceil_div(trips_on_page))

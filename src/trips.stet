@@ -6,8 +6,8 @@ import ./logbook_spec { is_free, is_sound, next_check_in, standing_excuses, stan
 import ./timeline { CheckIn, Slot }
 import ./timeline_spec { have_own_times }
 import ./trips_spec {
-  are_trips_of, has_reached, have_bounded_gaps, is_hole_in, is_stage_at, lay_out, missing_in, shows,
-  stage_at,
+  are_trips_of, has_reached, have_bounded_gaps, is_hole_in, is_stage_at, lay_out, lists, missing_in,
+  shows, stage_at,
 }
 
 // What's known about one step of a trip.
@@ -140,6 +140,10 @@ pub fn holes_in(trips: [Trip]) -> List<Hole> {
     result.flat_map(hole => hole.gaps) == trips.flat_map(trip => missing_in(trip.stages))
   }
 
+  claim every gap: Gap {
+    if have_bounded_gaps(trips) { lists(result, gap) == shows(trips, :missing(gap)) }
+  }
+
   // Each is listed between the two reports that give it its span.
   claim if have_bounded_gaps(trips) {
     every hole in result { is_hole_in(trips, hole) }
@@ -167,6 +171,12 @@ pub fn holes_in(trips: [Trip]) -> List<Hole> {
 
       previous = next
     }
+  }
+
+  prove every gap: Gap {
+    if is_bounded { lists(holes, gap) == shows(trips, :missing(gap)) }
+  } by {
+    if is_bounded { trips_spec.holes_list_the_missing(trips, holes, gap) }
   }
 
   holes

@@ -4,10 +4,10 @@ part proofs/trip_lemmas
 
 import ../share/steps { Gap, Span, Step }
 import ./logbook { Excuse, Logbook }
-import ./logbook_spec { is_sound, standing_excuses, standing_reports }
+import ./logbook_spec { standing_excuses, standing_reports }
 import ./timeline { CheckIn, Slot }
 import ./timeline_spec { are_in_order, bounds, go_round, is_chained, is_timeline_of, was_skipped }
-import ./trips { Hole, Stage, Trip, holes_in, trips_in }
+import ./trips { Hole, Stage, Trip }
 
 // ## What's owed and what's excused
 
@@ -184,15 +184,12 @@ pub spec fn owes(book: Logbook, gap: Gap) -> Bool {
   is_owed(standing_reports(book), standing_excuses(book), gap)
 }
 
-pub proof fn holes_list_just_what_is_owed(book: Logbook, gap: Gap) {
-  require is_sound(book)
+pub spec fn lists(holes: [Hole], gap: Gap) -> Bool {
+  any hole in holes { hole.gaps.has(gap) }
+}
 
-  claim (any hole in holes_in(trips_in(book)) { hole.gaps.has(gap) }) == owes(book, gap)
-
-  trips = trips_in(book)
-  holes = holes_in(trips)
-  prove (any hole in holes { hole.gaps.has(gap) }) == holes.flat_map(hole => hole.gaps).has(gap)
-  missing_are_shown(trips, gap)
+pub spec fn list_what_is_owed(holes: [Hole], book: Logbook) -> Bool {
+  every gap: Gap { lists(holes, gap) == owes(book, gap) }
 }
 
 pub spec fn missing_in(stages: [Stage]) -> [Gap] {

@@ -328,9 +328,12 @@ proof fn first_from_agrees(trips: [Trip], slots: [Slot], excuses: [(Int, Excuse)
   if slots[place] is :missing(_) { first_from_agrees(trips, slots, excuses, place + 1) }
 }
 
-proof fn missing_are_shown(trips: [Trip], gap: Gap) {
-  claim trips.flat_map(trip => missing_in(trip.stages)).has(gap) == shows(trips, :missing(gap))
+pub proof fn holes_list_the_missing(trips: [Trip], holes: [Hole], gap: Gap) {
+  require holes.flat_map(hole => hole.gaps) == trips.flat_map(trip => missing_in(trip.stages))
 
+  claim lists(holes, gap) == shows(trips, :missing(gap))
+
+  prove lists(holes, gap) == holes.flat_map(hole => hole.gaps).has(gap)
   prove every trip in trips {
     missing_in(trip.stages).has(gap) == trip.stages.has(:missing(gap))
   }
