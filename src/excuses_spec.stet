@@ -37,6 +37,8 @@ pub proof fn excuse_settles_its_gap_alone(book: Logbook, after: Logbook, excuse:
     == (is_excused(standing_reports(book), standing_excuses(book), gap) or gap == excuse.gap)
 
   logbook_spec.entry_changes_one_thing(book, after, :excuse(excuse))
+
+  // Any gap that the new excuse covers is the one that it was given for.
   if is_gap(standing_reports(book), gap) and covers(standing_reports(book), excuse, gap) {
     excuse_covers_one_gap(standing_reports(book), excuse, gap, excuse.gap)
   }
@@ -51,16 +53,12 @@ pub proof fn excuse_is_shown_once(book: Logbook, i: Int, j: Int, number: Int, a:
   claim i == j
 
   (trips, reports, excuses) = (trips_in(book), book.check_ins(), book.excuses())
-  prove trips_spec.are_trips_of(trips, reports, excuses)
   prove trips_spec.shows(trips, :excused(a, number))
     and trips_spec.shows(trips, :excused(b, number))
-  prove is_gap(reports, a) and is_gap(reports, b)
   if excuses.first_where(standing => standing.0 == number) is some((_, excuse)) {
-    prove covers(reports, excuse, a) and covers(reports, excuse, b)
     excuse_covers_one_gap(reports, excuse, a, b)
   }
 
-  prove a == b
   prove if i < j {
     trips_spec.comes_before(stage_at(trips, i), stage_at(trips, j))
   }

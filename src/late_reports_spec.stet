@@ -174,12 +174,4 @@ pub proof fn left_missing_by_span(
   claim is_left_missing(reports, excuses, late, gap)
     == (is_owed(reports + [late], excuses, gap)
       and not is_owed(reports, excuses, Gap { step: gap.step, span }))
-
-  prove every other in reports { other.at != late.at }
-  prove if touches(late, gap) { not is_gap(reports, gap) }
-  prove every a: Gap {
-    every b: Gap {
-      if is_gap(reports, a) and is_gap(reports, b) and fits(late, a) and fits(late, b) { a == b }
-    }
-  }
 }

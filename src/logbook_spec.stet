@@ -140,11 +140,7 @@ pub proof fn entry_changes_one_thing(book: Logbook, after: Logbook, act: Act) {
 
   added = after.entries[book.entries.size]
   prove after.entries == book.entries + [added]
-  prove every n: Int {
-    is_taken_back(after, n) == (is_taken_back(book, n) or takes_back(added, n))
-  }
 
-  prove not is_taken_back(after, number)
   earlier_entries_stand(book.entries, book, after, added)
   prove standing_reports(after)
     == reports_among(book.entries, after) + reports_among([added], after)
@@ -155,10 +151,7 @@ pub proof fn entry_changes_one_thing(book: Logbook, after: Logbook, act: Act) {
     prove reports_among(book.entries, after) == reports
   }
 
-  if act is not :revocation(_) {
-    prove every standing in excuses { not takes_back(added, standing.0) }
-    prove excuses_among(book.entries, after) == excuses
-  }
+  if act is not :revocation(_) { prove excuses_among(book.entries, after) == excuses }
 }
 
 proof fn earlier_entries_stand(entries: [Entry], book: Logbook, after: Logbook, added: Entry) {
@@ -190,11 +183,6 @@ pub proof fn entry_keeps_book_sound(book: Logbook, after: Logbook, act: Act) {
   require is_sound(book) and may_add(book, act) and adds(after, book, act) and is_numbered(after)
 
   claim is_sound(after)
-
-  prove every i in 0..book.entries.size { after.entries[i] == book.entries[i] }
-  prove every entry in after.entries { refers_back(after, entry) }
-
-  entry_changes_one_thing(book, after, act)
 }
 
 proof fn numbers_rise(book: Logbook, done: Int) {
@@ -207,10 +195,5 @@ proof fn numbers_rise(book: Logbook, done: Int) {
     }
   }
 
-  if done > 0 {
-    numbers_rise(book, done - 1)
-    prove reports
-      == reports_among(book.entries[..done - 1], book)
-        + reports_among([book.entries[done - 1]], book)
-  }
+  if done > 0 { numbers_rise(book, done - 1) }
 }

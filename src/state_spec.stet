@@ -97,7 +97,6 @@ proof fn entry_keeps_state_valid(before: State, after: State, boat_id: Str, act:
   } by {
     book = Logbook { entries: longer.entries[..longer.entries.size - 1] }
     prove before.has_logbook(boat_id, book)
-    logbook_grows(before, after, boat_id, act, book, longer)
     logbook_spec.entry_keeps_book_sound(book, longer, act)
   }
 

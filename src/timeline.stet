@@ -75,6 +75,7 @@ fn with_gaps(sorted: [CheckIn]) -> List<Slot> {
 
   var slots = List<Slot>()
   for done, check_in in sorted {
+    // The slots so far are the timeline of the reports so far.
     invariant reported(slots) == sorted[..done] and go_round(slots)
     invariant is_chained(slots)
     invariant slots.last() == if done == 0 { none } else { some(Slot.reported(sorted[done - 1])) }

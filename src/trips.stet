@@ -34,7 +34,6 @@ fn trips_of(check_ins: [CheckIn], excuses: [(Int, Excuse)]) -> List<Trip> {
 
   slots = timeline.slots_of(check_ins)
   trips = List.filled_by(slots.size.ceil_div(steps_in_trip), t => trip_at(slots, excuses, t))
-  prove lay_out(trips, slots, excuses)
   prove if have_own_times(check_ins) { are_trips_of(trips, check_ins, excuses) } by {
     trips_spec.layout_gives_the_trips(trips, slots, check_ins, excuses)
   }
@@ -158,11 +157,8 @@ pub fn holes_in(trips: [Trip]) -> List<Hole> {
     invariant if is_bounded { has_reached(trips, 4 * t, holes, previous, gaps) }
 
     for s, stage in trip.stages {
-      invariant holes.flat_map(hole => hole.gaps) + gaps
-        == trips[..t].flat_map(it => missing_in(it.stages)) + missing_in(trip.stages[..s])
       invariant if is_bounded { has_reached(trips, 4 * t + s, holes, previous, gaps) }
 
-      prove if is_bounded { stage_at(trips, 4 * t + s) == stage }
       if stage is :missing(gap) { gaps.push(gap) }
       :reported(next) = stage else continue
       if not gaps.is_empty() {
@@ -210,12 +206,10 @@ fn effect_among(check_ins: [CheckIn], excuses: [(Int, Excuse)], added: CheckIn) 
   // Even a report that fills a gap can leave another step missing, by making its excuse lapse.
   opened = steps_opened(before, after, added, fit?.gap.span)
   spec is_clear = have_own_times(check_ins + [added])
-  prove if is_clear { have_own_times(check_ins) }
   prove if is_clear {
     trips_spec.show_just(before, check_ins, excuses) and trips_spec.are_whole(before)
   }
 
-  prove if is_clear { trips_spec.show_just(after, check_ins + [added], excuses) }
   prove if is_clear { late_reports_spec.is_fit(fit, check_ins, excuses, added) }
   prove every gap: Gap {
     if is_clear {

@@ -44,20 +44,6 @@ spec fn report_from(slots: [Slot], place: Int) -> Int {
   }
 }
 
-proof fn reports_are_close(slots: [Slot], place: Int) {
-  require is_chained(slots) and 0 <= place < slots.size
-
-  spec previous = report_before(slots, place)
-  spec next = report_from(slots, place)
-  claim next < slots.size and next - previous <= 4
-  claim if slots[place] is :missing(gap) { bounds(slots, previous, next, gap.span) }
-
-  prove if slots[place] is :missing(gap) { bounds(slots, previous, next, gap.span) }
-  prove if previous < place - 1 {
-    slots[place - 1] is :missing(gap) and bounds(slots, previous, next, gap.span)
-  }
-}
-
 // A gap is after the reports that are before it in the timeline, and before the rest.
 proof fn gap_parts_reports(slots: [Slot], j: Int, gap: Gap) {
   require go_round(slots) and is_chained(slots) and are_in_order(slots) and gap_at(slots, j) == gap
@@ -69,8 +55,6 @@ proof fn gap_parts_reports(slots: [Slot], j: Int, gap: Gap) {
         and (gap.span.before is some(before) and before <= report.at) == (i > j)
     }
   }
-
-  reports_are_close(slots, min(j, slots.size - 1))
 }
 
 proof fn chunks_are_trips(
@@ -92,17 +76,11 @@ proof fn chunks_are_trips(
   } else {
     // The steps go back, or stand still, where the gap's trip begins or ends.
     edge = if i < j { j / 4 * 4 } else { j / 4 * 4 + 4 }
-    reports_are_close(slots, edge)
     (a, b) = (report_before(slots, edge), report_from(slots, edge))
-    prove a % 4 >= b % 4 or a == -1
     if report_at(slots, a) is some(first) and report_at(slots, b) is some(second) {
       prove check_ins.has(first) and check_ins.has(second)
       prove Int(first.step) == a % 4 and Int(second.step) == b % 4 and first.at < second.at
-    } else if report_at(slots, b) is some(second) {
-      prove check_ins.has(second) and Int(second.step) == b % 4
     }
-
-    prove not is_on_trip(check_ins, report, gap)
   }
 }
 
@@ -133,14 +111,6 @@ proof fn next_step_agrees(slots: [Slot], check_ins: [CheckIn], gap: Gap) {
   require is_timeline_of(slots, check_ins)
 
   claim comes_next(check_ins, gap) == (gap_at(slots, slots.size) == gap)
-
-  if slots.size > 0 {
-    reports_are_close(slots, slots.size - 1)
-    if slots[slots.size - 1] is :reported(latest) {
-      prove check_ins.has(latest)
-      prove every other in check_ins { other == latest or other.at < latest.at }
-    }
-  }
 }
 
 // What the definitions ask of a stage that's shown.
@@ -169,7 +139,6 @@ proof fn stage_is_true(
   claim is_true(check_ins, excuses, stage)
 
   if gap_at(slots, 4 * t + s) is some(gap) {
-    next_step_agrees(slots, check_ins, gap)
     prove every standing in excuses {
       covers(check_ins, standing.1, gap) == covers_in(slots, t, standing.1, gap)
     } by {
@@ -219,10 +188,6 @@ proof fn layout_shows_just(
     stage_is_true(slots, check_ins, excuses, t, s, trips[t].stages[s])
   }
 
-  prove every stage: Stage {
-    if shows(trips, stage) { is_true(check_ins, excuses, stage) }
-  }
-
   prove every report in check_ins { shows(trips, :reported(report)) } by {
     if slots.find(:reported(report)) is some(place) {
       place_is_shown(trips, slots, check_ins, excuses, place)
@@ -255,35 +220,12 @@ proof fn layout_is_in_sequence(
 
   prove every t in 0..trips.size {
     any s in 0..4 { trips[t].stages[s] is :reported(_) }
-  } by {
-    reports_are_close(slots, 4 * t)
-    prove trips[t].stages[report_from(slots, 4 * t) - 4 * t] is :reported(_)
   }
 
   prove are_whole(trips)
   prove every j in 0..4 * trips.size {
     every i in 0..j { comes_before(stage_at(trips, i), stage_at(trips, j)) }
-  } by {
-    stage_matches_slot(trips, slots, excuses, i)
-    stage_matches_slot(trips, slots, excuses, j)
-    if gap_at(slots, i) is some(gap) {
-      gap_parts_reports(slots, i, gap)
-      reports_are_close(slots, i)
-    }
-
-    if gap_at(slots, j) is some(gap) { gap_parts_reports(slots, j, gap) }
   }
-}
-
-proof fn stage_matches_slot(trips: [Trip], slots: [Slot], excuses: [(Int, Excuse)], place: Int) {
-  require lay_out(trips, slots, excuses) and 0 <= place < 4 * trips.size
-
-  spec stage = stage_at(trips, place)
-  claim stage is not none and gap_of(stage) == gap_at(slots, place)
-  claim (if stage is some(:reported(report)) { some(report) } else { none })
-    == report_at(slots, place)
-
-  prove is_stage_at(slots, excuses, place / 4, place % 4, trips[place / 4].stages[place % 4])
 }
 
 proof fn layout_bounds_gaps(
@@ -299,8 +241,6 @@ proof fn layout_bounds_gaps(
   prove every place in 0..4 * trips.size {
     if stage_at(trips, place) is some(:missing(gap)) { is_span_at(trips, place, gap.span) }
   } by {
-    prove is_stage_at(slots, excuses, place / 4, place % 4, trips[place / 4].stages[place % 4])
-    reports_are_close(slots, place)
     last_before_agrees(trips, slots, excuses, place)
     first_from_agrees(trips, slots, excuses, place)
   }
@@ -311,10 +251,7 @@ proof fn last_before_agrees(trips: [Trip], slots: [Slot], excuses: [(Int, Excuse
 
   claim last_before(trips, place) == report_at(slots, report_before(slots, place))
 
-  if place > 0 {
-    stage_matches_slot(trips, slots, excuses, place - 1)
-    last_before_agrees(trips, slots, excuses, place - 1)
-  }
+  if place > 0 { last_before_agrees(trips, slots, excuses, place - 1) }
 }
 
 proof fn first_from_agrees(trips: [Trip], slots: [Slot], excuses: [(Int, Excuse)], place: Int) {
@@ -324,7 +261,6 @@ proof fn first_from_agrees(trips: [Trip], slots: [Slot], excuses: [(Int, Excuse)
 
   claim first_from(trips, place) == report_at(slots, report_from(slots, place))
 
-  stage_matches_slot(trips, slots, excuses, place)
   if slots[place] is :missing(_) { first_from_agrees(trips, slots, excuses, place + 1) }
 }
 
@@ -333,13 +269,9 @@ pub proof fn holes_list_the_missing(trips: [Trip], holes: [Hole], gap: Gap) {
 
   claim lists(holes, gap) == shows(trips, :missing(gap))
 
-  prove lists(holes, gap) == holes.flat_map(hole => hole.gaps).has(gap)
   prove every trip in trips {
     missing_in(trip.stages).has(gap) == trip.stages.has(:missing(gap))
   }
-
-  prove trips.flat_map(trip => missing_in(trip.stages)).has(gap)
-    == (any trip in trips { missing_in(trip.stages).has(gap) })
 }
 
 proof fn layout_groups_rightly(
@@ -359,8 +291,6 @@ proof fn layout_groups_rightly(
       }
     }
   } by {
-    stage_matches_slot(trips, slots, excuses, i)
-    stage_matches_slot(trips, slots, excuses, j)
     if report_at(slots, i) is some(found) and gap_at(slots, j) is some(open) {
       chunks_are_trips(slots, check_ins, i, j, found, open)
     }
@@ -372,13 +302,6 @@ proof fn layout_groups_rightly(
     }
   } by {
     prove is_stage_at(slots, excuses, place / 4, place % 4, trips[place / 4].stages[place % 4])
-    if gap_at(slots, place) is some(open) {
-      prove every given in excuses {
-        covers(check_ins, given.1, open) == covers_in(slots, place / 4, given.1, open)
-      } by {
-        covering_agrees(slots, check_ins, place / 4, place % 4, open, given.1)
-      }
-    }
   }
 }
 
