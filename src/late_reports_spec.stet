@@ -1,12 +1,12 @@
 // What a report does to the gaps that were there, whether they're owed or excused. None of this
 // runs.
 import ../share/steps { Gap, Span, Step }
+import ./effects { Effect, Fit }
 import ./excuses_spec { is_gap }
 import ./logbook { Excuse, Logbook, Report }
 import ./logbook_spec { adds, is_sound, next_check_in, standing_excuses, standing_reports }
 import ./timeline { CheckIn }
 import ./timeline_spec { have_own_times }
-import ./trips { Effect, Fit }
 import ./trips_spec { covers, is_excused, is_owed }
 
 pub spec fn lies_in(at: Moment, span: Span) -> Bool {
@@ -138,7 +138,7 @@ pub spec fn fills_a_gap(book: Logbook, step: Step, at: Moment) -> Bool {
   }
 }
 
-// ## For the proof of trips.effect_of
+// ## For the proof of effects.effect_of
 
 pub spec fn is_fit(
   found: Fit?,

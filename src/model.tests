@@ -1,9 +1,10 @@
 // A slow, plain model of one boat, written from NOTES.md. It shares no code with timeline.stet or
 // trips.stet, so keep it apart from them, however alike they look.
 import ../share/steps { Gap, Span, Step }
+import ./effects { Effect }
 import ./logbook { Act }
 import ./timeline { CheckIn }
-import ./trips { Effect, Stage }
+import ./trips { Stage }
 
 pub data Pardon { number: Int, gap: Gap, beside: Int }
 

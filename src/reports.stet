@@ -5,11 +5,12 @@ import server/backend { Now, Tx, User }
 import ../share/steps { Gap, Step }
 import ../share/wording
 import ./access { is_open_to }
+import ./effects { Effect, effect_of }
 import ./late_reports_spec { fills_a_gap, is_effect, leaves_only, lies_in }
 import ./logbook { Logbook, Note, Reason, Report, Retraction }
 import ./logbook_spec { is_free, next_check_in, standing_excuses, standing_reports }
 import ./state { State }
-import ./trips { Effect, effect_of, holes_in, trips_in }
+import ./trips { holes_in, trips_in }
 
 // The day and the time are Iceland's.
 pub data Filing { day: time.Date, time: time.TimeOfDay, note: Note = "" }

@@ -1,6 +1,7 @@
 // These start from what a boat really did, lose some of its reports and shuffle the rest. So the
 // right answer is known without reading any reports.
 import random
+import ./effects { effect_of }
 import ./logbook { Act, Entry, Report }
 import ./model { Model, Move }
 

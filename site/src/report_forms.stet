@@ -5,8 +5,8 @@ import time
 import ../../share/steps { Gap, Step }
 import ../../share/wording
 import ../../src/board { BoatSummary }
+import ../../src/effects { Effect }
 import ../../src/reports { Filing }
-import ../../src/trips { Effect }
 import ./clock { span_text }
 import ./forms
 import ./layout { Field }
