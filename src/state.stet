@@ -154,6 +154,10 @@ pub State is saved_state.Stored {
     kept_fleet = tx.keeps_rule("only a clerk can register or change a boat", is_clerk or same_boats)
     proved require kept_fleet
 
+    all_kept = boats.all_changes(before.boats, (_, _, boat) => boat is not none)
+    kept_boats = tx.keeps_rule("a boat is never deleted", all_kept)
+    proved require kept_boats
+
     only_added = entries.all_old_rows(before.entries, _ => false)
     kept_history = tx.keeps_rule("nothing in a logbook is changed or removed", only_added)
     proved require kept_history

@@ -43,6 +43,10 @@ test "only a clerk can register or change a boat" {
   expect not is_allowed(each("ari", "birna"), db => db.boats.put(id, boat_of("birna")))
 }
 
+test "a boat is never deleted, even by a clerk" {
+  expect not is_allowed("katla", db => db.boats.remove("sæunn"))
+}
+
 test "nothing in a logbook is changed or removed" {
   who = each("ari", "katla")
   expect not is_allowed(who, db => db.entries.remove(("sæunn", 1)))
@@ -96,4 +100,24 @@ test "a skipper can withdraw only their own report" {
     by_katla: departure(noon),
     db => write(edit db, who, withdrawal, number: 3),
   ) == (who == "katla" or number == 1)
+}
+
+test "a withdrawal and an excuse each name a report that's there" {
+  excuse = logbook.Excuse {
+    gap: steps.Gap { step: :unloading, span: steps.Span { after: noon - 6h, before: none } },
+    beside: 1,
+    reason: "Came home empty",
+  }
+
+  number = each(0, 1, 2, 3, 4)
+  act = each(
+    Act.withdrawal(logbook.Retraction { number, reason: "A slip" }),
+    Act.excuse(logbook.Excuse { ..excuse, beside: number }),
+  )
+
+  expect is_allowed(
+    "katla",
+    by_katla: :excuse(excuse),
+    db => write(edit db, "katla", act, number: 3),
+  ) == (number == 1)
 }
