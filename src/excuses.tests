@@ -1,9 +1,11 @@
+import tasks
 import test_tabs { css }
 import time
 import server/scenarios { becomes_true }
 import ../share/steps { Span }
+import ./account { signed_in }
 import ./main { play }
-import ./office { Office, file_all, open_office, owed }
+import ./office { Office, at, file_all, open_office, owed }
 import ./board
 import ./reports
 import ./history
@@ -99,6 +101,28 @@ test "an excuse for heading home lapses if the boat turns out to be still at sea
     katla.send(Server.excuses.grant(saeunn, owed(katla, saeunn)[0], "No radio"))
     ari.send(Server.reports.withdraw(saeunn, 2, "Wrong boat"))
     expect ari.send(Server.history.trip_page(saeunn, 1)).trips[0].stages[1] is :awaited(_)
+  })
+}
+
+test "if two clerks excuse a step while its skipper reports it, it's settled once" {
+  play(() => {
+    Office { katla, ari, saeunn, .. } = open_office()
+    file_all(ari, saeunn, came_home + ["departure 02-23 06:00"])
+    [gap] = owed(ari, saeunn) else panic("one report is owed")
+    senders = [copy katla, signed_in("admin"), copy ari]
+    simulate(only: [], () => {
+      statuses = tasks.map_index(3, i => if i < 2 {
+        senders[i].post_call(Server.excuses.grant(saeunn, gap, "Came home empty")).status()
+      } else {
+        senders[i].post_call(Server.reports.fill(saeunn, gap, at("02-20 20:00"))).status()
+      })
+
+      // The report always goes in, and one excuse does if it came first.
+      expect statuses is [200, 400, 200] | [400, 200, 200] | [400, 400, 200]
+    })
+
+    expect ari.send(Server.history.trip_page(saeunn, 1)).trips[1].stages[3] is :reported(_)
+    expect owed(ari, saeunn).is_empty()
   })
 }
 
