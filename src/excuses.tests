@@ -83,6 +83,16 @@ test "an excuse stays with its own trip when a late report shows that there were
   })
 }
 
+test "an excuse goes with the nearest earlier report, and not its trip's first" {
+  play(() => {
+    Office { katla, ari, saeunn, .. } = open_office()
+    file_all(ari, saeunn, came_home + ["departure 02-25 06:00"])
+    katla.send(Server.excuses.grant(saeunn, owed(katla, saeunn)[0], "Came home empty"))
+    ari.send(Server.reports.withdraw(saeunn, 1, "Wrong time"))
+    expect owed(ari, saeunn).map(gap => gap.step) == [:departure]
+  })
+}
+
 test "a gap that a report has narrowed since the clerk saw it isn't excused" {
   play(() => {
     Office { katla, ari, saeunn, .. } = open_office()

@@ -175,6 +175,17 @@ test "a skipper can't move an excuse to another trip by withdrawing the report b
   })
 }
 
+test "an excuse doesn't reach a gap that begins just where the clerk's one ended" {
+  play(() => {
+    Office { katla, ari, saeunn, .. } = open_office()
+    file_all(ari, saeunn, ["departure 02-20 06:00", "departure 02-23 06:00"])
+    katla.send(Server.excuses.grant(saeunn, owed(katla, saeunn)[2], "Came home empty"))
+    ari.send(Server.reports.withdraw(saeunn, 2, "Wrong button"))
+    file_all(ari, saeunn, ["arrival 02-23 06:00", "departure 02-25 06:00"])
+    expect owed(ari, saeunn).map(gap => gap.step) == [:heading_home, :unloading]
+  })
+}
+
 // ## Through the page
 
 fn type_time(tab: BrowserTab, day: Str, clock: Str) {
