@@ -19,31 +19,46 @@ That account is the first head clerk, who invites people under People and regist
     stet prove --thorough && stet test --thorough --scripts
 
 ## What's proved and what's tested
-Proved of the function that reads a boat's reports (src/timeline.stet and src/timeline_spec.stet), if no two of them have the same time:
-- Each report appears once, with its own time, in the order that things happened.
-- It names every step that the reports show must have been skipped, and no other, with just the times of the reports on either side. A whole trip with no reports can't be seen.
-- A late report leaves every gap alone that its time isn't within. If it's the missing step of one that it is within, it fills that.
+The proofs are about the server. They cover calls that return, so they don't rule out a panic, and they trust Stet's store and its sign-in. Each `_spec.stet` file has the definitions that they use.
 
-Proved of every mutation (src/state.stet):
-- Only a clerk can excuse a step, revoke an excuse, or register or change a boat.
-- Only a clerk or one of its skippers can write in a boat's logbook. Each entry has its real author and time, and is never changed or removed.
+**Every mutation is proved to keep these** (src/state.stet), which are also checked as each change is saved:
+- Only a clerk can excuse a step, revoke an excuse, or register or change a boat. No boat is deleted.
+- Only a clerk or one of its skippers can write in a boat's logbook. Each entry has its real author and time, and is never changed or removed. A skipper withdraws only their own reports.
 - No report is for a time more than five minutes ahead.
+- Every logbook stays *sound*: its entries are numbered without a break, no two reports that stand share a minute, and a withdrawal, an excuse or a revocation names an earlier entry of the right kind.
 
-Also proved:
-- A query or a mutation can open a logbook only for a clerk or one of that boat's skippers (src/access.stet).
-- Applying an excuse never hides a report, covers a different kind of step or gives a gap a time (src/trips.stet).
+A new store is sound too. The proofs about trips, excuses and filing rest on that, as does the one about withdrawing only your own. Rows that are already on disk aren't checked again at a start.
 
-Checked as each change is made, and tested:
-- A reason isn't blank, no two reports for a boat share a minute, and a skipper withdraws only their own.
+**The trips and what's owed** (src/timeline.stet, src/trips.stet and src/board.stet):
+- A withdrawn report and a revoked excuse count for nothing. Taking one back leaves every other report and excuse standing.
+- The trips have each report that stands once, with its own time, in the order that things happened. They name every step that the reports show must have been skipped, and no other, once and with just the times of the reports on either side. A whole trip with no reports can't be seen.
+- Such a step is owed unless an excuse covers it. The list of what's owed has just those, each between its own two reports, both on the board and on the boat's screen. A boat that owes a report stays on the board, even if it's retired.
 
-Only tested:
-- Leaving out what was withdrawn, cutting the timeline into trips, which trip an excuse covers, the list of what's owed, and where a boat stands.
-- That a report is saved with the step and the time that were typed, and that the form for a gap refuses a time outside it.
-- That a skipper can't see other boats' names, or tell whether they've reported.
-- Accounts, and everything on the page.
+**Excuses** (src/excuses.stet and src/excuses_spec.stet):
+- A clerk's excuse is accepted just when its step is owed, or is the awaited unloading of a boat that has arrived. It then settles that gap, leaves every other as it was, and gives it no time.
+- Whatever is filed or withdrawn later, it covers at most one step of one trip. That's the trip of the report that it goes with, and the gap has to overlap the one that the clerk saw. So it never covers a time that lay within another trip's gap for that step, and never reaches past a later departure.
+
+**Filing** (src/reports.stet, src/effects.stet and src/late_reports_spec.stet):
+- A report never settles a gap that its time isn't within, or changes that gap's span. If it's the step of a gap that it is within, owed or excused, it fills that, and each gap outside that hole stays owed or excused as it was.
+- The form is told just the steps that a report would leave missing, or else whether it fills a gap or replaces an excuse.
+- A report is accepted just when the person may see the boat, its time is possible, its minute is free, and the call says that they were warned of each step that it leaves missing. A gap's own form takes just those that are within the span it was given, fill a gap and leave nothing missing. What's saved is the step, the minute and the note that were sent.
+
+**Who sees a boat** (src/access.stet and src/privacy.stet):
+- A query or a mutation, even one that's added later, can read boats and logbooks only through src/access.stet, apart from a clerk's search by mark. The compiler checks that.
+- It gives a clerk every boat, and a skipper just their own. Asking for someone else's boat or logbook gets the same answer as asking for one that doesn't exist. People's names aren't hidden in this way, and nor is how long a reply takes.
+
+**Checked as each call is made, and tested:** a reason isn't blank, no two boats in service share a mark, and only a clerk sets someone else's name.
+
+**Only tested:**
+- That an excuse goes with the *nearest* report of its trip, which trip's number the form gives, where a boat stands, and the seven-day strip.
+- Turning the trips into the cards and pages of a boat's screen, and the logbook's wording.
+- That a fair withdrawal or revocation is accepted, and changes to the fleet.
+- Accounts, and everything on the page, including that it shows a warning before it says that it has.
+
+Drawn histories mix late reports with excuses, withdrawals and revocations. They're compared with a plain model (src/model.tests), both directly and through the real server.
 
 ## The code
-Start with src/logbook.stet, which is what's saved, and then src/timeline.stet and src/trips.stet, which read it. No trip or gap is stored, so none can be out of date. A board of 100 boats with 240,000 reports took 25 ms to work out. The screens are in site/src/, and share/ has what both sides use.
+Start with src/logbook.stet, which is what's saved, and then src/timeline.stet, src/trips.stet and src/effects.stet, which read it. No trip or gap is stored, so none can be out of date. A board of 100 boats with 240,000 reports took 25 ms to work out. The screens are in site/src/, and share/ has what both sides use.
 
 The page uses Stet's look, data tables, dialogs, tabs, menus, toasts, tooltips and MultiSelect. It leaves out two parts that might have fit:
 - widgets/relative_time, since clerks compare exact times in Iceland, and not "3 hours ago".
