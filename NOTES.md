@@ -3,7 +3,7 @@
 ## Open questions
 - **Which steps can be excused?** The brief's example is a boat that came home empty. Here a clerk can excuse any missing step, since otherwise a skipper who can't recall a time would have to make one up. The only step that can be excused before it's missing is the unloading of a boat that has arrived.
 - **When is a report owed?** The brief sets no deadlines, so a report is owed only once a later one shows that it was skipped. A boat that has been heading home or unloading for over 24 hours is marked as quiet, and owes nothing for that. Is 24 hours right?
-- **May a skipper take back a report?** Here they can withdraw one that they filed, with a reason, and it stays in the logbook.
+- **May a skipper take back a report?** Here they can withdraw one that they filed, with a reason, and it stays in the logbook. Withdrawing the only report of a trip takes that trip off the board, along with what it owed.
 - **Should an excuse come back?** One that has lapsed, or that a report has replaced, applies again if later entries make it fit again. The page offers Revoke only while it applies.
 - **Does the office need to catch a trip that has no reports at all?** It leaves no hole in the sequence, so the app can't see it.
 

@@ -69,7 +69,7 @@ pub proof fn excuse_is_shown_once(book: Logbook, i: Int, j: Int, number: Int, a:
 }
 
 // `seen` is the reports that stood when the clerk excused a gap, and `now` is any reports at all.
-// The excuse never reaches into a time where the clerk saw its step missing from another trip.
+// The excuse never covers a gap that lies within one that the clerk saw on another trip.
 pub proof fn excuse_never_reaches_another_gap(
   seen: [CheckIn],
   now: [CheckIn],
@@ -90,7 +90,7 @@ pub spec fn lies_within(inner: Gap, outer: Gap) -> Bool {
 }
 
 // Nor does it reach past the next departure or the last unloading, or outlast the report that it
-// goes with, or cover a gap that's wholly outside the time that the clerk saw.
+// goes with.
 pub proof fn excuse_stays_on_its_trip(now: [CheckIn], excuse: Excuse, gap: Gap) {
   require now.all_distinct(report => report.number)
     and is_gap(now, gap)

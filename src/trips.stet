@@ -156,6 +156,9 @@ pub fn holes_in(trips: [Trip]) -> List<Hole> {
     invariant if is_bounded { has_reached(trips, 4 * t, holes, previous, gaps) }
 
     for s, stage in trip.stages {
+      // Each gap so far is in a hole, or is waiting for the report that will close one.
+      invariant holes.flat_map(hole => hole.gaps) + gaps
+        == trips[..t].flat_map(it => missing_in(it.stages)) + missing_in(trip.stages[..s])
       invariant if is_bounded { has_reached(trips, 4 * t + s, holes, previous, gaps) }
 
       if stage is :missing(gap) { gaps.push(gap) }
@@ -166,6 +169,16 @@ pub fn holes_in(trips: [Trip]) -> List<Hole> {
 
       previous = next
     }
+  }
+
+  // The last report has closed the last hole.
+  prove if is_bounded { gaps.size == 0 } by {
+    prove trips_spec.first_from(trips, 4 * trips.size) is none
+    prove if gaps.size > 0 { trips_spec.is_span_at(trips, 4 * trips.size, gaps[0].span) }
+  }
+
+  prove if is_bounded {
+    holes.flat_map(hole => hole.gaps) == trips.flat_map(trip => missing_in(trip.stages))
   }
 
   prove every gap: Gap {
