@@ -60,6 +60,12 @@ pub fn at(text: Str, year: Int = 2027) -> Filing {
   }
 }
 
+// What the form would warn that this report leaves missing.
+pub fn warning_for(who: TestClient, boat_id: Str, step: Step, filing: Filing) -> List<Step> {
+  effect = who.send(Server.reports.preview(boat_id, step, filing.day.at(filing.time)))
+  if effect is some(:leaves_missing(skipped)) { skipped } else { [] }
+}
+
 // Files reports that are written as "departure 02-20 06:00", in the order that they're given.
 pub fn file_all(who: TestClient, boat_id: Str, lines: List<Text>) {
   for line in lines {

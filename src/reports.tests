@@ -3,7 +3,7 @@ import test_tabs { BrowserTab, css, in_row }
 import extra/data_table
 import server/scenarios { anonymous, wait }
 import ./main { play }
-import ./office { Office, at, file_all, open_office, owed }
+import ./office { Office, at, file_all, open_office, owed, warning_for }
 import ./excuses
 import ./log_lines
 import ./account
@@ -136,6 +136,20 @@ test "if a skipper and a clerk report the same arrival at once, only one is file
     })
 
     expect owed(ari, saeunn).is_empty()
+  })
+}
+
+test "a departure that skips an arrival is filed once too, if two people were warned of that" {
+  play(() => {
+    Office { katla, ari, saeunn, .. } = open_office()
+    file_all(ari, saeunn, ["departure 02-20 06:00"])
+    (first, second) = (at("02-23 06:00"), at("02-23 06:02"))
+    skipper_saw = warning_for(ari, saeunn, :departure, first)
+    clerk_saw = warning_for(katla, saeunn, :departure, second)
+    ari.send(Server.reports.file(saeunn, skipper_saw, :departure, first))
+    expect katla.send(Server.reports.file(saeunn, clerk_saw, :departure, second)) fails e
+      and e.message.contains("nobody has reported this already")
+    expect owed(ari, saeunn).size == 3
   })
 }
 
