@@ -85,15 +85,20 @@ pub fn Model.excusable(self) -> List<(Gap, Int)> {
   found
 }
 
-// What the form should say of a report, going by what's owed with it and without it.
-pub fn Model.forecast(self, step: Step, at: Moment) -> Effect {
+// The new gaps that a report would leave, for each step that it makes the boat owe more often.
+pub fn Model.opened_by(self, step: Step, at: Moment) -> List<Gap> {
   var filed = copy self
   filed.write(:report(logbook.Report { step, happened_at: at }))
   (before, after) = (@owed(), filed.owed())
-  opened = Step.all.filter(other => {
-    after.count(gap => gap.step == other) > before.count(gap => gap.step == other)
+  after.filter(gap => {
+    not before.has(gap)
+      and after.count(it => it.step == gap.step) > before.count(it => it.step == gap.step)
   })
+}
 
+// What the form should say of a report.
+pub fn Model.forecast(self, step: Step, at: Moment) -> Effect {
+  opened = Step.all.filter(other => @opened_by(step, at).any(gap => gap.step == other))
   if not opened.is_empty() { return :leaves_missing(opened) }
   for i, stages in @trips() {
     match stages[Int(step)] {

@@ -5,10 +5,10 @@ import ../share/steps { Gap, Standing, Step }
 import ./board { BoatSummary }
 import ./excuses
 import ./history { ShownStage }
-import ./logbook { Act }
+import ./logbook { Act, Report }
 import ./main { play }
-import ./model { Model, Move }
-import ./office { Office, open_office }
+import ./model { Hour, Model, Move }
+import ./office { Office, open_office, warning_for }
 import ./reports { Filing }
 import ./timeline { CheckIn }
 import ./trips { Stage }
@@ -36,6 +36,32 @@ test "after any history, a boat's screen and the board say what the model does" 
         == latest_trips.map(stages => stages.map(expected))
       check_summary(page.boat, plain)
       check_summary(katla.send(Server.board.boats())[0], plain)
+    }
+  })
+}
+
+test "a form that's out of date never leaves a gap that it didn't warn of" (
+  rounds: [(Step, Hour, Move); 16],
+) with scenarios {
+  set_time_limit(2m)
+  play(() => {
+    Office { katla, ari, saeunn, .. } = open_office()
+    var plain = Model {}
+    for (step, hour, meanwhile) in rounds {
+      // Other people's reports are on the hour.
+      at = model.moment_of(hour) + 30m
+      if plain.reports.any(it => it.at == at) { continue }
+      warning = warning_for(ari, saeunn, step, filing_for(at))
+      told_of = plain.opened_by(step, at)
+      if plain.act_for(meanwhile) is some(act) {
+        carry_out(katla, katla, saeunn, plain, act)
+        plain.write(act)
+      }
+
+      is_as_told = plain.opened_by(step, at).all(gap => told_of.has(gap))
+      expect ari.post_call(Server.reports.file(saeunn, warning, step, filing_for(at))).status()
+        == if is_as_told { 200 } else { 400 }
+      if is_as_told { plain.write(:report(Report { step, happened_at: at })) }
     }
   })
 }
