@@ -40,8 +40,8 @@ A new store is sound too. The proofs about trips, excuses and filing rest on tha
 
 **Filing** (src/reports.stet, src/effects.stet and src/late_reports_spec.stet):
 - A report never settles a gap that its time isn't within, or changes that gap's span. If it's the step of a gap that it is within, owed or excused, it fills that, and each gap outside that hole stays owed or excused as it was.
-- The form is told just the steps that a report would leave missing, or else whether it fills a gap or replaces an excuse.
-- A report is accepted just when the person may see the boat, its time is possible, its minute is free, and the call says that they were warned of each step that it leaves missing. A gap's own form takes just those that are within the span it was given, fill a gap and leave nothing missing. What's saved is the step, the minute and the note that were sent.
+- The form is told just the gaps that a report would leave, each with its span, or else whether it fills a gap or replaces an excuse.
+- A report is accepted just when the person may see the boat, its time is possible, its minute is free, and the call says that they were warned of each gap that it leaves, with that very span. A gap's own form takes just those that are within the span it was given, fill a gap and leave nothing missing. What's saved is the step, the minute and the note that were sent.
 
 **Who sees a boat** (src/access.stet and src/privacy.stet):
 - A query or a mutation, even one that's added later, can read boats and logbooks only through src/access.stet, apart from a clerk's search by mark. The compiler checks that.

@@ -1,7 +1,7 @@
 // Times and steps in words, for the page and for the server's refusals. Iceland keeps UTC all year,
 // so none of this asks for the device's time zone.
 import time
-import ./steps { Span, Step }
+import ./steps { Gap, Span, Step }
 
 fn day(at: Moment) -> Text {
   date = time.date(at)
@@ -41,6 +41,15 @@ pub fn steps_list(listed: [Step]) -> Text {
   var nouns = listed.map(step => Text(step.noun))
   last = nouns.pop() else return ""
   if nouns.is_empty() { last } else { "{nouns.join(", ")} and {last}" }
+}
+
+// Names the gaps that have the same span together.
+pub fn missing(gaps: [Gap], now: Moment) -> Text {
+  var holes = Map<Span, List<Step>>()
+  for gap in gaps { holes.get_or_insert(gap.span, []).push(gap.step) }
+  holes
+    .map((within, listed) => "the {steps_list(listed)} missing {span(within, now)}")
+    .join(", and ")
 }
 
 expect [119m, 47h, 48h, 95h].map(length) == ["1 hour", "47 hours", "2 days", "3 days"]

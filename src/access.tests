@@ -3,7 +3,7 @@ import time
 import server/access_test { Customer }
 import server/scenarios { TestClient, anonymous, becomes_true }
 import server/two_worlds
-import ../share/steps { Gap, Span, Step }
+import ../share/steps { Gap, Span }
 import ./account { joined, signed_in }
 import ./main { play }
 import ./office { Office, at, file_all, open_office, owed, register }
@@ -47,7 +47,7 @@ test "a skipper can't tell whether someone else's boat has reported" with scenar
   two_worlds.run(play, worlds => {
     Office { ari, birna, saeunn, tindur, .. } = open_office()
     _ = worlds.secretly(owner: ari, outsiders: [copy birna, anonymous()], () => {
-      ari.post_call(Server.reports.file(saeunn, Step.all, :arrival, at("02-20 18:00")))
+      ari.post_call(Server.reports.file(saeunn, gaps_before_arrival(), :arrival, at("02-20 18:00")))
     })
 
     for outsider in [birna, anonymous()] {
@@ -71,17 +71,22 @@ test "a skipper can't tell what someone else's boat is called, or who sails it" 
   })
 }
 
-// Sends each kind of entry, aimed at an arrival on 20 February and the gap before it.
-fn try_writing(who: TestClient, boat_id: Str) {
-  gap = Gap {
-    step: :departure,
-    span: Span { after: none, before: time.parse("2027-02-20T18:00:00Z") },
-  }
+// What a boat owes if its first report is an arrival on 20 February.
+fn gaps_before_arrival() -> List<Gap> {
+  span = Span { after: none, before: time.parse("2027-02-20T18:00:00Z") }
+  [Gap { step: :departure, span }, Gap { step: :heading_home, span }]
+}
 
+// Sends each kind of entry, aimed at that arrival and the first of those gaps.
+fn try_writing(who: TestClient, boat_id: Str) {
+  gap = gaps_before_arrival()[0]
   _ = who.post_call(Server.excuses.grant(boat_id, gap, "Why not"))
   _ = who.post_call(Server.excuses.revoke(boat_id, 1, "Why not"))
+  _ = who.post_call(Server.reports.preview(boat_id, :arrival, gap.span.before))
   _ = who.post_call(Server.reports.fill(boat_id, gap, at("02-20 06:00")))
-  _ = who.post_call(Server.reports.file(boat_id, Step.all, :arrival, at("02-20 18:00")))
+  _ = who.post_call(
+    Server.reports.file(boat_id, gaps_before_arrival(), :arrival, at("02-20 18:00"))
+  )
   _ = who.post_call(Server.reports.withdraw(boat_id, 1, "Why not"))
 }
 
@@ -124,6 +129,11 @@ fn set_up_users(name: Str) -> Customer {
   clerk.send(Server.excuses.revoke(boat_id, 4, "Not for {name}"))
   user.send(Server.reports.withdraw(boat_id, 3, "A slip by {name}"))
   clerk.send(Server.excuses.grant(boat_id, owed(clerk, boat_id)[0], "Again for {name}"))
+  file_all(user, boat_id, [
+    "heading_home 02-23 15:00",
+    "arrival 02-23 18:00",
+    "unloading 02-23 21:00",
+  ])
   Customer {
     people: [user],
     staff: [copy admin, copy clerk],  // They may see every user's data.

@@ -12,7 +12,7 @@ pub type Effect =
   | follows  // It's simply the next step.
   | fills(trip: Int)
   | replaces_excuse(trip: Int)
-  | leaves_missing(List<Step>)
+  | leaves_missing(List<Gap>)
 
 pub fn effect_of(book: Logbook, step: Step, at: Moment) -> Effect {
   claim if is_sound(book) and is_free(book, at) {
@@ -30,7 +30,7 @@ fn effect_among(check_ins: [CheckIn], excuses: [(Int, Excuse)], added: CheckIn) 
   fit = fit_in(before, added)
 
   // Even a report that fills a gap can leave another step missing, by making its excuse lapse.
-  opened = steps_opened(before, after, added, fit?.gap.span)
+  opened = gaps_opened(before, after, added, fit?.gap.span)
   spec is_clear = have_own_times(check_ins + [added])
   prove if is_clear { show_just(before, check_ins, excuses) and are_whole(before) }
 
@@ -89,20 +89,17 @@ fn fit_in(trips: [Trip], report: CheckIn) -> Fit? {
   none
 }
 
-// The steps that have a gap which is owed in `after`, and wasn't before. If the report filled a
-// gap, it has narrowed the others that had its span, and those aren't new.
-fn steps_opened(before: [Trip], after: [Trip], added: CheckIn, filled: Span?) -> List<Step> {
-  claim every step: Step {
-    result.has(step) == (any gap: Gap {
-      gap.step == step
-        and shows(after, :missing(gap))
-        and not shows(before, :missing(unnarrowed(gap, added.at, filled)))
-    })
+// The gaps that are owed in `after`, and weren't before. If the report filled a gap, it has
+// narrowed the others that had its span, and those aren't new.
+fn gaps_opened(before: [Trip], after: [Trip], added: CheckIn, filled: Span?) -> List<Gap> {
+  claim every gap: Gap {
+    result.has(gap)
+      == (shows(after, :missing(gap))
+        and not shows(before, :missing(unnarrowed(gap, added.at, filled))))
   }
 
   was_owed = Set.of(missing_gaps(before))
-  opened = missing_gaps(after).filter(gap => not was_owed.has(unnarrowed(gap, added.at, filled)))
-  Step.all.filter(step => opened.any(gap => gap.step == step))
+  missing_gaps(after).filter(gap => not was_owed.has(unnarrowed(gap, added.at, filled)))
 }
 
 fn unnarrowed(gap: Gap, at: Moment, filled: Span?) -> Gap {

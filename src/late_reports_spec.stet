@@ -106,26 +106,23 @@ pub spec fn is_effect(
 ) -> Bool {
   fits_owed = any gap: Gap { is_owed(reports, excuses, gap) and fits(late, gap) }
   fits_excused = any gap: Gap { is_excused(reports, excuses, gap) and fits(late, gap) }
-  (every step: Step {
-    (effect is :leaves_missing(steps) and steps.has(step)) == (any gap: Gap {
-      gap.step == step and is_left_missing(reports, excuses, late, gap)
-    })
+  (every gap: Gap {
+    (effect is :leaves_missing(gaps) and gaps.has(gap))
+      == is_left_missing(reports, excuses, late, gap)
   })
     and match effect {
-      :leaves_missing(steps) => steps.size > 0 and steps.has(steps[0])
+      :leaves_missing(gaps) => gaps.size > 0 and gaps.has(gaps[0])
       :fills(_) => fits_owed
       :replaces_excuse(_) => fits_excused
       :follows => not fits_owed and not fits_excused
     }
 }
 
-// The report leaves no step missing but these.
-pub spec fn leaves_only(steps: [Step], book: Logbook, step: Step, at: Moment) -> Bool {
+// The report leaves no gap but these.
+pub spec fn leaves_only(gaps: [Gap], book: Logbook, step: Step, at: Moment) -> Bool {
   late = next_check_in(book, step, at)
   every gap: Gap {
-    if is_left_missing(standing_reports(book), standing_excuses(book), late, gap) {
-      steps.has(gap.step)
-    }
+    if is_left_missing(standing_reports(book), standing_excuses(book), late, gap) { gaps.has(gap) }
   }
 }
 

@@ -98,7 +98,7 @@ pub fn Model.opened_by(self, step: Step, at: Moment) -> List<Gap> {
 
 // What the form should say of a report.
 pub fn Model.forecast(self, step: Step, at: Moment) -> Effect {
-  opened = Step.all.filter(other => @opened_by(step, at).any(gap => gap.step == other))
+  opened = @opened_by(step, at)
   if not opened.is_empty() { return :leaves_missing(opened) }
   for i, stages in @trips() {
     match stages[Int(step)] {

@@ -61,7 +61,7 @@ pub fn at(text: Str, year: Int = 2027) -> Filing {
 }
 
 // What the form would warn that this report leaves missing.
-pub fn warning_for(who: TestClient, boat_id: Str, step: Step, filing: Filing) -> List<Step> {
+pub fn warning_for(who: TestClient, boat_id: Str, step: Step, filing: Filing) -> List<Gap> {
   effect = who.send(Server.reports.preview(boat_id, step, filing.day.at(filing.time)))
   if effect is some(:leaves_missing(skipped)) { skipped } else { [] }
 }
@@ -71,7 +71,8 @@ pub fn file_all(who: TestClient, boat_id: Str, lines: List<Text>) {
   for line in lines {
     (name, some(when)) = line.cut(' ') else panic("that has no time")
     step = Step.from_name(name) else panic("that isn't a step")
-    who.send(Server.reports.file(boat_id, Step.all, step, at(when)))
+    warning = warning_for(who, boat_id, step, at(when))
+    who.send(Server.reports.file(boat_id, warning, step, at(when)))
   }
 }
 

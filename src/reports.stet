@@ -47,14 +47,14 @@ export query preview(
   effect_of(book, step, minute)
 }
 
-// `warned_of` is the steps that the person knows this will leave missing. If it would leave any
-// others, it's refused, so two people who report the same arrival don't make an extra trip of it.
+// `warned_of` is the gaps that the person knows this will leave. If it would leave any others, it's
+// refused, so two people who report the same arrival don't make an extra trip of it.
 export mutation file(
   user: User,
   edit db: State,
   edit tx: Tx,
   boat_id: Text,
-  warned_of: List<Step>,
+  warned_of: List<Gap>,
   step: Step,
   filing: Filing,
 ) {
@@ -77,7 +77,7 @@ export mutation file(
   if effect_of(book, step, report.happened_at) is :leaves_missing(skipped)
       and not skipped.all(it => warned_of.has(it)) {
     fail calls.invalid(
-      "Nothing was filed, since it would leave the {wording.steps_list(skipped)} missing. Check that nobody has reported this already."
+      "Nothing was filed, since it would leave {wording.missing(skipped, tx.now)}. Check that nobody has reported this already."
     )
   }
 
@@ -121,7 +121,7 @@ export mutation fill(
     :fills(_) | :replaces_excuse(_) => db.write_entry(tx, boat_id, :report(report))
     :leaves_missing(lapsed) if holes_in(trips_in(book)).any(hole => hole.gaps.has(gap)) =>
       fail calls.invalid(
-        "Nothing was filed, since an excuse would no longer apply, which would leave the {wording.steps_list(lapsed)} missing. If that time is right, use File a report on the boat's page."
+        "Nothing was filed, since an excuse would no longer apply, which would leave {wording.missing(lapsed, tx.now)}. If that time is right, use File a report on the boat's page."
       )
     else => fail calls.invalid(
       "This gap has been filled or has changed since you saw it. Close this and look again."

@@ -2,6 +2,7 @@ import tasks
 import test_tabs { BrowserTab, css, in_row }
 import extra/data_table
 import server/scenarios { anonymous, wait }
+import ../share/steps { Span }
 import ./main { play }
 import ./office { Office, at, file_all, open_office, owed, warning_for }
 import ./excuses
@@ -57,8 +58,10 @@ test "a report is saved once, even if the server crashes or its disk fails" {
 test "a report is refused if it would leave more missing than the person was told" {
   play(() => {
     Office { ari, saeunn, .. } = open_office()
+    [_, heading_home] = warning_for(ari, saeunn, :arrival, at("02-20 18:00"))
+      else panic("two steps come before an arrival")
     expect ari.send(
-      Server.reports.file(saeunn, [:heading_home], :arrival, at("02-20 18:00"))
+      Server.reports.file(saeunn, [heading_home], :arrival, at("02-20 18:00"))
     ) fails e and e.message.contains("would leave the departure and heading home missing")
   })
 }
@@ -110,13 +113,16 @@ test "a late report that would make an excuse lapse is filed only once the perso
     // The clerk excused an unloading before the 23rd, and this arrival is after that.
     [_, arrival] = owed(ari, saeunn) else panic("the unloading is still excused")
     late = at("02-25 18:00")
-    expect ari.send(Server.reports.preview(saeunn, :arrival, late.day.at(late.time)))
-      == some(:leaves_missing([:unloading]))
+    span = Span { ..arrival.span, after: late.day.at(late.time) }
+    warning = warning_for(ari, saeunn, :arrival, late)
+    expect warning == [Gap { step: :unloading, span }]
     expect ari.send(Server.reports.fill(saeunn, arrival, late)) fails e
-      and e.message.contains("no longer apply, which would leave the unloading missing.")
+      and e.message.contains(
+        "no longer apply, which would leave the unloading missing between 25 Feb 18:00 and 26 Feb 06:00."
+      )
     expect ari.send(Server.reports.file(saeunn, [], :arrival, late)) fails e
       and e.message.contains("would leave the unloading missing")
-    ari.send(Server.reports.file(saeunn, [:unloading], :arrival, late))
+    ari.send(Server.reports.file(saeunn, warning, :arrival, late))
     expect owed(ari, saeunn).map(gap => gap.step) == [:heading_home, :unloading]
   })
 }
@@ -237,7 +243,7 @@ test "the form says what a report will leave missing, and which gap it will fill
     type_time(tab, "02-23", "06:00")
     expect tab.has_text(
       css("dialog"),
-      "This will leave the heading home, arrival and unloading missing.",
+      "This will leave the heading home, arrival and unloading missing between 20 Feb 06:00 and 23 Feb 06:00.",
     )
     tab.click("File it anyway")
     expect tab.is_visible("It left port, and then left port again.")
@@ -248,6 +254,22 @@ test "the form says what a report will leave missing, and which gap it will fill
     expect tab.is_visible("This is the heading home that's missing from trip 1.")
     tab.click("File report")
     expect tab.is_visible("2 reports owed") and tab.is_visible("Gale warning")
+  })
+}
+
+test "a warning says where each gap would be, and follows what someone else files" with test_tabs {
+  play(() => {
+    Office { katla, ari, saeunn, .. } = open_office()
+    file_all(ari, saeunn, ["departure 02-20 06:00"])
+    tab = ari.open_tab("/boats/{saeunn}")
+    tab.click("File a report")
+    tab.click("Arrived")
+    type_time(tab, "02-20", "18:00")
+    file_all(katla, saeunn, ["arrival 02-20 18:02"])
+    wait(15s)
+    expect tab.texts(css("dialog .alert")) == [
+      "This will leave the heading home missing between 20 Feb 06:00 and 20 Feb 18:00, and the unloading, departure and heading home missing between 20 Feb 18:00 and 20 Feb 18:02. Check the step and the time.",
+    ]
   })
 }
 

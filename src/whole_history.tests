@@ -83,9 +83,9 @@ fn carry_out(skipper: TestClient, clerk: TestClient, boat_id: Str, plain: Model,
       (step, at) = (report.step, report.happened_at)
       forecast = plain.forecast(step, at)
       expect skipper.send(Server.reports.preview(boat_id, step, at)) == some(forecast)
-      warned_of: List<Step> = if forecast is :leaves_missing(skipped) { skipped } else { [] }
+      warned_of: List<Gap> = if forecast is :leaves_missing(skipped) { skipped } else { [] }
       for untold in warned_of {
-        others = Step.all.filter(it => it != untold)
+        others = warned_of.filter(it => it != untold)
         expect skipper.send(Server.reports.file(boat_id, others, step, filing_for(at))) fails e
           and e.message.starts_with("Nothing was filed")
       }

@@ -17,7 +17,7 @@ pub view ReportForm(boat: BoatSummary) {
 
   // The note is left out, so that typing it doesn't ask the server again.
   live effect = Server.reports.preview(boat.id, @step, moment_in(@draft))
-  live warned_of: List<Step> = if @effect is some(some(:leaves_missing(skipped))) {
+  live warned_of: List<Gap> = if @effect is some(some(:leaves_missing(skipped))) {
     skipped
   } else {
     []
@@ -85,7 +85,7 @@ view Forecast(step: Step, effect: Effect) {
     }
     :leaves_missing(skipped) => {
       <p class="alert warning">
-        "This will leave the {wording.steps_list(skipped)} missing. Check the step and the time."
+        "This will leave {wording.missing(skipped, clock.now)}. Check the step and the time."
       </p>
     }
   }

@@ -47,7 +47,9 @@ def sail(client, number):
         if n != lost_step(number):
             filing = {"day": f"{time_of(n):%F}", "time": f"{time_of(n):%R}"}
             step = STEPS[n % 4]
-            client.call("reports/file", boat_id=boat_id, warned_of=STEPS, step=step, filing=filing)
+            effect = client.call("reports/preview", boat_id=boat_id, step=step, at=f"{time_of(n):%FT%T}Z")
+            gaps = effect.get("leaves_missing", []) if isinstance(effect, dict) else []
+            client.call("reports/file", boat_id=boat_id, warned_of=gaps, step=step, filing=filing)
 
 
 def sign_in(port):
