@@ -1,5 +1,5 @@
 import tasks
-import test_tabs { css }
+import test_tabs { BrowserTab, css }
 import time
 import server/scenarios { becomes_true }
 import ../share/steps { Span }
@@ -174,6 +174,38 @@ test "a report takes the place of an excuse for its step" with test_tabs {
     tab.click("File report")
     expect tab.count(css(".excused")) == 0 and tab.is_visible("20 Feb 20:00")
   })
+}
+
+test "if two excuses come to cover one step, the clerk sees both, and can revoke each"
+    with test_tabs {
+  play(() => {
+    Office { katla, ari, saeunn, .. } = open_office()
+    file_all(ari, saeunn, ["departure 02-20 06:00", "departure 02-25 06:00"])
+    katla.send(Server.excuses.grant(saeunn, owed(katla, saeunn)[2], "Came home empty"))
+    file_all(ari, saeunn, ["departure 02-21 06:00", "arrival 02-22 06:00"])
+    katla.send(Server.excuses.grant(saeunn, owed(katla, saeunn)[3], "Nothing to land"))
+    ari.send(Server.reports.withdraw(saeunn, 4, "It was all one trip"))
+
+    tab = katla.open_tab("/boats/{saeunn}?show=logbook")
+    expect tab.texts(css("tbody .badge")) == ["Withdrawn"]
+    tab.click("Trips")
+    expect tab.texts(css(".excused")) == [
+      "Finished unloading Excused Came home empty By katla Revoke Nothing to land By katla Revoke",
+    ]
+
+    for number in [6, 3] {
+      expect owed(ari, saeunn).map(gap => gap.step) == [:heading_home]
+      revoke_by_form(tab, "Revoke excuse no. {number}")
+    }
+
+    expect owed(ari, saeunn).map(gap => gap.step) == [:heading_home, :unloading]
+  })
+}
+
+fn revoke_by_form(tab: BrowserTab, button: Str) {
+  tab.click(button)
+  tab.type("Reason", "The scales weighed 400 kg")
+  tab.click("Revoke it")
 }
 
 test "a clerk who is excusing a step is told if its report has come in meanwhile" with test_tabs {
