@@ -8,7 +8,7 @@ import ./access
 import ./account
 import ./logbook { Act, Entry }
 import ./state { State }
-import ./trips { trips_in }
+import ./trips { excuses_in_force }
 
 pub table Status | label: Str {
   stands         | ""
@@ -37,7 +37,7 @@ export query list(
   query: Query,
 ) -> ServerPage<Line> {
   book = access.logbook_of(db, user, boat_id)
-  (retracted, in_force) = (book.retracted(), trips.excuses_in_force(trips_in(book)))
+  (retracted, in_force) = (book.retracted(), Set.of(excuses_in_force(book).map(it => it.1)))
   var lines = book.entries.reversed().map(entry => Line {
     number: entry.number,
     written_at: entry.written_at,

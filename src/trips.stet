@@ -5,8 +5,8 @@ import ./logbook_spec { is_sound, standing_excuses, standing_reports }
 import ./timeline { CheckIn, Slot }
 import ./timeline_spec { have_own_times }
 import ./trips_spec {
-  are_trips_of, has_reached, have_bounded_gaps, is_hole_in, is_stage_at, lay_out, lists, missing_in,
-  shows,
+  are_trips_of, has_reached, have_bounded_gaps, is_excused_by, is_hole_in, is_stage_at, lay_out,
+  lists, missing_in, shows,
 }
 
 // What's known about one step of a trip.
@@ -120,13 +120,23 @@ pub fn Trip.standing(self) -> Standing {
   @report_nearest(:unloading).step.leads_to()
 }
 
-// The numbers of the excuses that cover a step.
-pub fn excuses_in_force(trips: [Trip]) -> Set<Int> {
-  Set.of(trips.flat_map(trip => trip.stages.filter_map(stage => if stage is :excused(_, number) {
-    some(number)
-  } else {
-    none
-  })))
+// Each gap that's excused, with the number of each excuse that covers it.
+pub fn excuses_in_force(book: Logbook) -> List<(Gap, Int)> {
+  claim every gap: Gap {
+    every number: Int {
+      if is_sound(book) {
+        result.has((gap, number))
+          == is_excused_by(standing_reports(book), standing_excuses(book), gap, number)
+      }
+    }
+  }
+
+  trips_in(book)
+    .flat_map(trip => trip.stages.filter_map(stage => if stage is :excused(gap, number) {
+      some((gap, number))
+    } else {
+      none
+    }))
 }
 
 // Two reports in a row, and those that are owed between them.

@@ -77,6 +77,16 @@ pub spec fn is_excused(check_ins: [CheckIn], excuses: [(Int, Excuse)], gap: Gap)
     and is_covered(check_ins, excuses, gap)
 }
 
+pub spec fn is_excused_by(
+  check_ins: [CheckIn],
+  excuses: [(Int, Excuse)],
+  gap: Gap,
+  number: Int,
+) -> Bool {
+  (was_skipped(check_ins, gap) or comes_next(check_ins, gap))
+    and (any standing in excuses { standing.0 == number and covers(check_ins, standing.1, gap) })
+}
+
 // ## What the trips show
 
 pub spec fn are_trips_of(trips: [Trip], check_ins: [CheckIn], excuses: [(Int, Excuse)]) -> Bool {
