@@ -43,4 +43,5 @@ Keeping the record:
 - An excuse goes with the nearest earlier report of its trip, or else the nearest later one. If a late report splits the trip, it stays with that report.
 - An excuse lapses if that report is withdrawn, or if the step's gap no longer overlaps the one that the clerk saw. So a skipper can't move an excuse to another trip.
 - An excuse that has lapsed or been replaced applies again if it fits again, as when the report that took its place is withdrawn. Only revoking it ends it for good.
+- If a withdrawal joins two trips, both of their excuses may cover one step. The trip shows each, and the step is owed again once all are revoked.
 - A gap between reports that are one minute apart has no room for a late one. It has to be excused, or one of those withdrawn.

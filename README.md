@@ -37,6 +37,7 @@ A new store is sound too. The proofs about trips, excuses and filing rest on tha
 **Excuses** (src/excuses.stet and src/excuses_spec.stet):
 - A clerk's excuse is accepted just when its step is owed, or is the awaited unloading of a boat that has arrived. It then settles that gap, leaves every other as it was, and gives it no time.
 - Whatever is filed or withdrawn later, it covers at most one step of one trip. That's the trip of the report that it goes with, and the gap has to overlap the one that the clerk saw. So it never covers a gap that lies within one that the clerk saw on another trip, and never reaches past a later departure.
+- The list of excuses in force has just those that cover a gap, even where two cover the same one. Drawing the cards and marking the logbook from that list is only tested.
 
 **Filing** (src/reports.stet, src/effects.stet and src/late_reports_spec.stet):
 - A report never settles a gap that its time isn't within, or changes that gap's span. If it's the step of a gap that it is within, owed or excused, it fills that, and each gap outside that hole stays owed or excused as it was.

@@ -153,7 +153,7 @@ test "a clerk excuses a boat that came home empty, and its skipper sees why" wit
     expect becomes_true(15s, () => bridge.texts(css(".state")) == ["In port"])
     expect bridge.texts(css(".excused")) == ["Finished unloading Excused Came home empty By katla"]
 
-    desk.click("Revoke")
+    desk.click("Revoke excuse no. 4")
     desk.type("Reason", "The scales weighed 400 kg")
     desk.click("Revoke it")
     expect desk.texts(css(".state")) == ["Unloading"]

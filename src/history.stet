@@ -6,7 +6,7 @@ import ./account
 import ./board { BoatSummary }
 import ./logbook { Entry, Logbook }
 import ./state { State }
-import ./trips { Stage, trips_in }
+import ./trips { Stage, excuses_in_force, trips_in }
 
 // Who wrote an entry in the logbook, and when.
 pub data Signature { number: Int, author: Text, written_at: Moment }
@@ -23,7 +23,7 @@ pub data ShownExcuse { step: Step, reason: Text, signature: Signature }
 
 pub type ShownStage =
   | reported(ShownReport)
-  | excused(ShownExcuse)
+  | excused(step: Step, by: List<ShownExcuse>)
   | missing(Gap)
   | awaited(Gap)
   | ahead(Step)
@@ -40,7 +40,7 @@ export query trip_page(user: User, db: State, now: Now, boat_id: Text, page: Int
   }
 
   book = access.logbook_of(db, user, boat_id)
-  all_trips = trips_in(book)
+  (all_trips, in_force) = (trips_in(book), excuses_in_force(book))
   page_count = max(1, all_trips.size.ceil_div(trips_on_page))
   shown_page = page.clamp(1, page_count)
   end = all_trips.size - (shown_page - 1) * trips_on_page
@@ -48,38 +48,50 @@ export query trip_page(user: User, db: State, now: Now, boat_id: Text, page: Int
     boat: board.summary(db, user, now, boat_id, access.boat(db, user, boat_id), all_trips),
     trips: all_trips[max(0, end - trips_on_page)..end].reversed().map(trip => ShownTrip {
       number: trip.number,
-      stages: trip.stages.map(stage => shown_stage(db, user, book, stage)),
+      stages: trip.stages.map(stage => shown_stage(db, user, book, in_force, stage)),
     }),
     page: shown_page,
     page_count,
   }
 }
 
-fn shown_stage(db: State, user: User, book: Logbook, stage: Stage) -> ShownStage {
+fn shown_stage(
+  db: State,
+  user: User,
+  book: Logbook,
+  in_force: [(Gap, Int)],
+  stage: Stage,
+) -> ShownStage {
   match stage {
-    :reported(check_in) => shown_entry(db, user, book, check_in.number)
-    :excused(_, number) => shown_entry(db, user, book, number)
+    :reported(check_in) => :reported(shown_report(db, user, entry_in(book, check_in.number)))
+    :excused(gap, _) => {
+      covering = in_force.filter(it => it.0 == gap)
+      :excused(gap.step, covering.map(it => shown_excuse(db, entry_in(book, it.1))))
+    }
     :missing(gap) => :missing(gap)
     :awaited(gap) => :awaited(gap)
     :ahead(step) => :ahead(step)
   }
 }
 
-fn shown_entry(db: State, user: User, book: Logbook, number: Int) -> ShownStage {
-  entry = book.entry(number) else panic("the trips came from this logbook")
-  signature = signature_of(db, entry)
-  match entry.act {
-    :report(report) => :reported(ShownReport {
-      step: report.step,
-      at: report.happened_at,
-      note: report.note,
-      may_withdraw: access.may_withdraw(user, entry),
-      signature,
-    })
-    :excuse(excuse) =>
-      :excused(ShownExcuse { step: excuse.gap.step, reason: excuse.reason, signature })
-    else => panic("a trip has only reports and excuses")
+fn entry_in(book: Logbook, number: Int) -> read Entry {
+  book.entry(number) else panic("the trips came from this logbook")
+}
+
+fn shown_report(db: State, user: User, entry: Entry) -> ShownReport {
+  :report(report) = entry.act else panic("this entry is a report")
+  ShownReport {
+    step: report.step,
+    at: report.happened_at,
+    note: report.note,
+    signature: signature_of(db, entry),
+    may_withdraw: access.may_withdraw(user, entry),
   }
+}
+
+fn shown_excuse(db: State, entry: Entry) -> ShownExcuse {
+  :excuse(excuse) = entry.act else panic("this entry is an excuse")
+  ShownExcuse { step: excuse.gap.step, reason: excuse.reason, signature: signature_of(db, entry) }
 }
 
 fn signature_of(db: State, entry: Entry) -> Signature {

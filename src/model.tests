@@ -51,15 +51,19 @@ fn Model.stage(self, voyages: [List<CheckIn>], i: Int, step: Step) -> Stage {
     if step != :unloading { return :awaited(gap) }
   }
 
-  for pardon in @pardons {
-    if pardon.gap.step == step
-        and own.any(it => it.number == pardon.beside)
-        and max(start_of(gap), start_of(pardon.gap)) < min(end_of(gap), end_of(pardon.gap)) {
-      return :excused(gap, pardon.number)
-    }
-  }
-
+  if @pardons_for(gap, own).first() is some(number) { return :excused(gap, number) }
   if later.is_empty() { :awaited(gap) } else { :missing(gap) }
+}
+
+// `own` is the reports of the gap's trip.
+pub fn Model.pardons_for(self, gap: Gap, own: [CheckIn]) -> List<Int> {
+  covering = @pardons.filter(pardon => {
+    pardon.gap.step == gap.step
+      and own.any(it => it.number == pardon.beside)
+      and max(start_of(gap), start_of(pardon.gap)) < min(end_of(gap), end_of(pardon.gap))
+  })
+
+  covering.map(pardon => pardon.number)
 }
 
 fn start_of(gap: Gap) -> Int { gap.span.after?.ms() else Int.min_value() }

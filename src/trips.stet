@@ -131,12 +131,47 @@ pub fn excuses_in_force(book: Logbook) -> List<(Gap, Int)> {
     }
   }
 
-  trips_in(book)
-    .flat_map(trip => trip.stages.filter_map(stage => if stage is :excused(gap, number) {
-      some((gap, number))
-    } else {
-      none
-    }))
+  (trips, excuses) = (trips_in(book), book.excuses())
+  prove every gap: Gap {
+    every number: Int {
+      if is_sound(book) {
+        (any trip in trips { trips_spec.is_excused_on(trip, excuses, gap, number) })
+          == is_excused_by(standing_reports(book), excuses, gap, number)
+      }
+    }
+  } by {
+    if is_sound(book) {
+      trips_spec.excuses_go_by_trip(trips, standing_reports(book), excuses, gap, number)
+    }
+  }
+
+  excuses_in(trips, excuses)
+}
+
+fn excuses_in(trips: [Trip], excuses: [(Int, Excuse)]) -> List<(Gap, Int)> {
+  claim every gap: Gap {
+    every number: Int {
+      result.has((gap, number))
+        == (any trip in trips { trips_spec.is_excused_on(trip, excuses, gap, number) })
+    }
+  }
+
+  trips.flat_map(trip => excuses_on(trip, excuses))
+}
+
+// A stage names only one excuse, but a withdrawal that joins two trips can bring it another.
+fn excuses_on(trip: Trip, excuses: [(Int, Excuse)]) -> List<(Gap, Int)> {
+  claim every gap: Gap {
+    every number: Int {
+      result.has((gap, number)) == trips_spec.is_excused_on(trip, excuses, gap, number)
+    }
+  }
+
+  reported = trip.check_ins().map(check_in => Slot.reported(check_in))
+  trip.stages.flat_map(stage => {
+    :excused(gap, _) = stage else return []
+    excuses.filter(it => applies(it.1, gap, reported)).map(it => (gap, it.0))
+  })
 }
 
 // Two reports in a row, and those that are owed between them.

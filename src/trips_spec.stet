@@ -188,6 +188,21 @@ pub spec fn name_their_excuses(
   }
 }
 
+// As `covers`, for a gap that this trip shows.
+pub spec fn covers_on(trip: Trip, excuse: Excuse, gap: Gap) -> Bool {
+  excuse.gap.step == gap.step
+    and share_time(excuse.gap.span, gap.span)
+    and (gap.span.before is not none or gap.step is :unloading)
+    and (any stage in trip.stages {
+      stage is :reported(report) and report.number == excuse.beside
+    })
+}
+
+pub spec fn is_excused_on(trip: Trip, excuses: [(Int, Excuse)], gap: Gap, number: Int) -> Bool {
+  (any stage in trip.stages { stage is :excused(shown, _) and shown == gap })
+    and (any standing in excuses { standing.0 == number and covers_on(trip, standing.1, gap) })
+}
+
 // ## The list of what's owed
 
 pub spec fn owes(book: Logbook, gap: Gap) -> Bool {

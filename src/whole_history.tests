@@ -33,7 +33,7 @@ test "after any history, a boat's screen and the board say what the model does" 
       var latest_trips = plain.trips().reversed()
       latest_trips.truncate(10)
       expect page.trips.map(trip => trip.stages.map(shown))
-        == latest_trips.map(stages => stages.map(expected))
+        == latest_trips.map(stages => expected(plain, stages))
       check_summary(page.boat, plain)
       check_summary(katla.send(Server.board.boats())[0], plain)
     }
@@ -98,22 +98,26 @@ fn carry_out(skipper: TestClient, clerk: TestClient, boat_id: Str, plain: Model,
   }
 }
 
-// An excused step is shown with its excuse's number, and no span.
-type Seen = plain(Stage) | excused(Step, Int)
+// An excused step is shown with its excuses' numbers, and no span.
+type Seen = plain(Stage) | excused(Step, List<Int>)
 
 fn shown(stage: ShownStage) -> Seen {
   match stage {
     :reported(it) =>
       :plain(:reported(CheckIn { number: it.signature.number, step: it.step, at: it.at }))
-    :excused(it) => :excused(it.step, it.signature.number)
+    :excused(step, covering) => :excused(step, covering.map(it => it.signature.number))
     :missing(gap) => :plain(:missing(gap))
     :awaited(gap) => :plain(:awaited(gap))
     :ahead(step) => :plain(:ahead(step))
   }
 }
 
-fn expected(stage: Stage) -> Seen {
-  if stage is :excused(gap, number) { :excused(gap.step, number) } else { :plain(stage) }
+fn expected(plain: Model, stages: [Stage]) -> List<Seen> {
+  own = stages.filter_map(it => if it is :reported(report) { some(report) } else { none })
+  stages.map(stage => match stage {
+    :excused(gap, _) => Seen.excused(gap.step, plain.pardons_for(gap, own))
+    else => Seen.plain(stage)
+  })
 }
 
 fn check_summary(boat: BoatSummary, plain: Model) {

@@ -39,7 +39,7 @@ pub view RevocationForm(boat: BoatSummary, excuse: ShownExcuse) {
   >
     <forms.Title boat={boat}>"Revoke this excuse"</forms.Title>
     <p>
-      "{excuse.signature.author} excused the {excuse.step.noun}: “{excuse.reason}”. Without that, it needs a report again."
+      "{excuse.signature.author} excused the {excuse.step.noun}: “{excuse.reason}”. Without that, it needs a report again, unless another excuse covers it."
     </p>
     <ReasonField example="The harbor scales show a catch"/>
     <forms.Buttons submit="Revoke it"/>

@@ -54,13 +54,21 @@ view StageStop(boat: BoatSummary, stage: ShownStage) {
         <GapButtons boat={boat} gap={gap}/>
       </Stop>
     }
-    :excused(excuse) => {
-      <Stop class="excused" step={excuse.step} icon={icons.stamp}>
+    :excused(step, excuses) => {
+      <Stop class="excused" step={step} icon={icons.stamp}>
         <p class="verdict">"Excused"</p>
-        <p>{excuse.reason}</p>
-        <small>"By {excuse.signature.author}"</small>
-        if boat.may_excuse {
-          <button class="link" on.click={forms.open(boat, :revocation(excuse))}>"Revoke"</button>
+        for excuse in excuses key excuse.signature.number {
+          <p>{excuse.reason}</p>
+          <small>"By {excuse.signature.author}"</small>
+          if boat.may_excuse {
+            <button
+              class="link"
+              aria-label="Revoke excuse no. {excuse.signature.number}"
+              on.click={forms.open(boat, :revocation(excuse))}
+            >
+              "Revoke"
+            </button>
+          }
         }
       </Stop>
     }

@@ -328,3 +328,64 @@ pub proof fn report_is_on_its_trip(
   prove stage_at(trips, 4 * t + Int(report.step)) == some(Stage.reported(report))
   prove gap_of(stage_at(trips, 4 * t + Int(gap.step))) == gap
 }
+
+pub proof fn excuses_go_by_trip(
+  trips: [Trip],
+  check_ins: [CheckIn],
+  excuses: [(Int, Excuse)],
+  gap: Gap,
+  number: Int,
+) {
+  require show_just(trips, check_ins, excuses)
+    and are_whole(trips)
+    and group_rightly(trips, check_ins)
+
+  claim (any trip in trips { is_excused_on(trip, excuses, gap, number) })
+    == is_excused_by(check_ins, excuses, gap, number)
+
+  prove every t in 0..trips.size {
+    every s in 0..4 {
+      if trips[t].stages[s] is :excused(shown, by) and shown == gap {
+        shows(trips, :excused(gap, by)) and is_excused(check_ins, excuses, gap)
+      }
+    }
+  }
+
+  prove every t in 0..trips.size {
+    every s in 0..4 {
+      every standing in excuses {
+        if gap_of(trips[t].stages[s]) == gap {
+          covers_on(trips[t], standing.1, gap) == covers(check_ins, standing.1, gap)
+        }
+      }
+    }
+  } by {
+    if gap_of(trips[t].stages[s]) == gap {
+      covering_goes_by_trip(trips, check_ins, t, s, standing.1, gap)
+    }
+  }
+}
+
+proof fn covering_goes_by_trip(
+  trips: [Trip],
+  check_ins: [CheckIn],
+  t: Int,
+  s: Int,
+  excuse: Excuse,
+  gap: Gap,
+) {
+  require are_whole(trips) and group_rightly(trips, check_ins)
+  require every report: CheckIn { shows(trips, :reported(report)) == check_ins.has(report) }
+  require 0 <= t < trips.size and 0 <= s < 4 and gap_of(trips[t].stages[s]) == gap
+
+  claim covers_on(trips[t], excuse, gap) == covers(check_ins, excuse, gap)
+
+  prove gap_of(stage_at(trips, 4 * t + s)) == gap
+  prove every u in 0..trips.size {
+    every r in 0..4 {
+      if trips[u].stages[r] is :reported(report) { is_on_trip(check_ins, report, gap) == (u == t) }
+    }
+  } by {
+    prove stage_at(trips, 4 * u + r) == some(trips[u].stages[r])
+  }
+}
