@@ -202,7 +202,24 @@ test "if two excuses come to cover one step, the clerk sees both, and can revoke
   })
 }
 
-fn revoke_by_form(tab: BrowserTab, button: Str) {
+test "a clerk revokes an excuse that a report replaced, so its skipper can't bring it back"
+    with test_tabs {
+  play(() => {
+    Office { katla, ari, saeunn, .. } = open_office()
+    file_all(ari, saeunn, came_home + ["departure 02-23 06:00"])
+    [unloading] = owed(ari, saeunn) else panic("one report is owed")
+    katla.send(Server.excuses.grant(saeunn, unloading, "Came home empty"))
+    file_all(ari, saeunn, ["unloading 02-20 20:00"])
+
+    logbook_address = "/boats/{saeunn}?show=logbook"
+    expect not ari.open_tab(logbook_address).screen().contains("Revoke")
+    revoke_by_form(katla.open_tab(logbook_address), "Revoke excuse no. 5")
+    ari.send(Server.reports.withdraw(saeunn, 6, "There was no catch after all"))
+    expect owed(ari, saeunn) == [unloading]
+  })
+}
+
+pub fn revoke_by_form(tab: BrowserTab, button: Str) {
   tab.click(button)
   tab.type("Reason", "The scales weighed 400 kg")
   tab.click("Revoke it")
