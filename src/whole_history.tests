@@ -1,9 +1,10 @@
 // Plays drawn histories through the real server, and compares what people read with the model.
+import test_tabs { css }
 import time
 import server/scenarios { TestClient }
 import ../share/steps { Gap, Standing, Step }
 import ./board { BoatSummary }
-import ./excuses
+import ./excuses { revoke_by_form }
 import ./history { ShownStage }
 import ./logbook { Act, Report }
 import ./main { play }
@@ -63,6 +64,35 @@ test "a form that's out of date never leaves a gap that it didn't warn of" (
         == if is_as_told { 200 } else { 400 }
       if is_as_told { plain.write(:report(Report { step, happened_at: at })) }
     }
+  })
+}
+
+test "after any history, the page lets a clerk revoke every excuse that could ever apply" (
+  moves: [Move; 16],
+) with scenarios, test_tabs {
+  set_time_limit(2m)
+  play(() => {
+    Office { katla, ari, saeunn, .. } = open_office()
+    var plain = Model {}
+    for move in moves {
+      act = plain.act_for(move) else continue
+      carry_out(ari, katla, saeunn, plain, act)
+      plain.write(act)
+    }
+
+    tab = katla.open_tab("/boats/{saeunn}")
+    for pardon in plain.pardons {
+      button = "Revoke excuse no. {pardon.number}"
+      tab.click("Trips")
+      if not tab.is_visible(button) { tab.click("Logbook") }
+      expect tab.is_visible(button)
+      revoke_by_form(tab, button)
+    }
+
+    tab.click("Logbook")
+    expect not tab.texts(css("tbody button")).has("Revoke")
+    expect tab.count(css("tbody .badge", text: "Revoked"))
+      == tab.count(css("tbody tr", showing: "Excused the"))
   })
 }
 
