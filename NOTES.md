@@ -4,7 +4,7 @@
 - **Which steps can be excused?** The brief's example is a boat that came home empty. Here a clerk can excuse any missing step, since otherwise a skipper who can't recall a time would have to make one up. The only step that can be excused before it's missing is the unloading of a boat that has arrived.
 - **When is a report owed?** The brief sets no deadlines, so a report is owed only once a later one shows that it was skipped. A boat that has been heading home or unloading for over 24 hours is marked as quiet, and owes nothing for that. Is 24 hours right?
 - **May a skipper take back a report?** Here they can withdraw one that they filed, with a reason, and it stays in the logbook. Withdrawing the only report of a trip takes that trip off the board, along with what it owed.
-- **Should an excuse come back?** One that has lapsed, or that a report has replaced, applies again if later entries make it fit again. The page offers Revoke only while it applies.
+- **Should an excuse come back?** One that has lapsed, or that a report has replaced, applies again if later entries make it fit again. So a skipper who withdraws the report that replaced one gets it back, unless a clerk has revoked it from the logbook. The alternative is to end it for good, but then a later trip's unloading that came in before its other reports would cost the earlier trip its excuse.
 - **Does the office need to catch a trip that has no reports at all?** It leaves no hole in the sequence, so the app can't see it.
 
 ## Rules that always hold
@@ -42,6 +42,6 @@ Keeping the record:
 - If an excused step is reported after all, the report takes the excuse's place.
 - An excuse goes with the nearest earlier report of its trip, or else the nearest later one. If a late report splits the trip, it stays with that report.
 - An excuse lapses if that report is withdrawn, or if the step's gap no longer overlaps the one that the clerk saw. So a skipper can't move an excuse to another trip.
-- An excuse that has lapsed or been replaced applies again if it fits again, as when the report that took its place is withdrawn. Only revoking it ends it for good.
+- An excuse that has lapsed or been replaced applies again if it fits again, as when the report that took its place is withdrawn. Only revoking it ends it for good, which a clerk can do from the logbook whether or not it applies.
 - If a withdrawal joins two trips, both of their excuses may cover one step. The trip shows each, and the step is owed again once all are revoked.
 - A gap between reports that are one minute apart has no room for a late one. It has to be excused, or one of those withdrawn.

@@ -89,7 +89,7 @@ fn shown_report(db: State, user: User, entry: Entry) -> ShownReport {
   }
 }
 
-fn shown_excuse(db: State, entry: Entry) -> ShownExcuse {
+pub fn shown_excuse(db: State, entry: Entry) -> ShownExcuse {
   :excuse(excuse) = entry.act else panic("this entry is an excuse")
   ShownExcuse { step: excuse.gap.step, reason: excuse.reason, signature: signature_of(db, entry) }
 }

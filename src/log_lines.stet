@@ -6,6 +6,7 @@ import server/backend { Now, User }
 import ../share/wording
 import ./access
 import ./account
+import ./history { ShownExcuse, shown_excuse }
 import ./logbook { Act, Entry }
 import ./state { State }
 import ./trips { excuses_in_force }
@@ -24,6 +25,7 @@ pub data Line {
   text: Text,
   remark: Text,
   status: Status,
+  excuse: ShownExcuse?,  // This is none once it has been revoked.
 }
 
 pub Line is fields.Fields
@@ -45,6 +47,11 @@ export query list(
     text: text_of(entry.act, now),
     remark: remark_of(entry.act),
     status: status_of(entry, retracted, in_force),
+    excuse: if entry.act is :excuse(_) and not retracted.has(entry.number) {
+      some(shown_excuse(db, entry))
+    } else {
+      none
+    },
   })
 
   for word in query.search_words() {

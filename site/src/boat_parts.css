@@ -10,3 +10,4 @@
 .owed li > span { flex: 1 }
 
 .gap-buttons { display: flex; gap: .25rem }
+button.revoke { font-size: .8125rem; color: var(--muted-foreground) }

@@ -2,6 +2,7 @@
 import ../../share/steps { Gap }
 import ../../share/wording
 import ../../src/board { BoatSummary }
+import ../../src/history { ShownExcuse }
 import ../../src/trips { Hole }
 import ./clock { moment_text, span_text }
 import ./forms
@@ -71,6 +72,18 @@ pub view ExcuseButton(boat: BoatSummary, gap: Gap) {
       on.click={forms.open(boat, :excuse(gap))}
     >
       "Excuse"
+    </button>
+  }
+}
+
+pub view RevokeButton(boat: BoatSummary, excuse: ShownExcuse) {
+  if boat.may_excuse {
+    <button
+      class="link revoke"
+      aria-label="Revoke excuse no. {excuse.signature.number}"
+      on.click={forms.open(boat, :revocation(excuse))}
+    >
+      "Revoke"
     </button>
   }
 }

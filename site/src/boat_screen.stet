@@ -32,7 +32,7 @@ view BoatScreen(id: Text, edit show: Part = :trips, edit page: Int = 1) at "/boa
   <tabs.Panel id="parts" class="stack">
     match @show {
       :trips => <Trips found={@found} on.page={@page = value}/>
-      :logbook => <LogbookTable boat_id={id}/>
+      :logbook => <LogbookTable boat={@found.boat}/>
     }
   </tabs.Panel>
 }

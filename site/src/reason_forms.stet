@@ -39,7 +39,7 @@ pub view RevocationForm(boat: BoatSummary, excuse: ShownExcuse) {
   >
     <forms.Title boat={boat}>"Revoke this excuse"</forms.Title>
     <p>
-      "{excuse.signature.author} excused the {excuse.step.noun}: “{excuse.reason}”. Without that, it needs a report again, unless another excuse covers it."
+      "{excuse.signature.author} excused the {excuse.step.noun}: “{excuse.reason}”. Once that's revoked, it can never apply again. Only a report or another excuse will settle the step."
     </p>
     <ReasonField example="The harbor scales show a catch"/>
     <forms.Buttons submit="Revoke it"/>

@@ -4,7 +4,7 @@ import ../../share/steps { Step }
 import ../../share/wording
 import ../../src/board { BoatSummary }
 import ../../src/history { ShownReport, ShownStage, ShownTrip }
-import ./boat_parts { ExcuseButton, GapButtons }
+import ./boat_parts { ExcuseButton, GapButtons, RevokeButton }
 import ./clock { moment_text, span_text }
 import ./forms
 
@@ -60,15 +60,7 @@ view StageStop(boat: BoatSummary, stage: ShownStage) {
         for excuse in excuses key excuse.signature.number {
           <p>{excuse.reason}</p>
           <small>"By {excuse.signature.author}"</small>
-          if boat.may_excuse {
-            <button
-              class="link"
-              aria-label="Revoke excuse no. {excuse.signature.number}"
-              on.click={forms.open(boat, :revocation(excuse))}
-            >
-              "Revoke"
-            </button>
-          }
+          <RevokeButton boat={boat} excuse={excuse}/>
         }
       </Stop>
     }
