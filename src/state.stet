@@ -8,6 +8,7 @@ import server/members
 import server/private_rows { Private, Reader }
 import server/saved_state
 import server/store
+import ../share/reasons { is_visible }
 import ../share/roles { Role }
 import ./logbook { Act, Entry, Logbook }
 import ./logbook_spec { adds, is_sound, may_add }
@@ -203,13 +204,14 @@ pub State is saved_state.Stored {
 }
 
 // An entry has its real author and time, nobody reports what hasn't happened yet, and only a clerk
-// deals in excuses. The type Reason sees to it that they say why.
+// deals in excuses. Anything but a report says why.
 fn may_be_written(entry: Entry, tx: saved_state.Tx) -> Bool {
   if entry.author_id != tx.user_id or entry.written_at != tx.now { return false }
   match entry.act {
     :report(report) => report.happened_at <= tx.now + 5m
-    :withdrawal(_) => true
-    :excuse(_) | :revocation(_) => tx.role >= Role.clerk.rank
+    :withdrawal(retraction) => is_visible(retraction.reason)
+    :excuse(excuse) => tx.role >= Role.clerk.rank and is_visible(excuse.reason)
+    :revocation(retraction) => tx.role >= Role.clerk.rank and is_visible(retraction.reason)
   }
 }
 

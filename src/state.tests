@@ -92,6 +92,23 @@ test "only a clerk can excuse a step or revoke an excuse" {
   )
 }
 
+test "an excuse, a revocation and a withdrawal each have a reason that can be seen" {
+  reason: logbook.Reason = each("Tómur", "\u{ad}")
+  gap = steps.Gap { step: :unloading, span: steps.Span { after: noon - 6h, before: none } }
+  excuse = logbook.Excuse { gap, beside: 1, reason: "Came home empty" }
+  act = each(
+    Act.excuse(logbook.Excuse { ..excuse, reason }),
+    Act.revocation(logbook.Retraction { number: 2, reason }),
+    Act.withdrawal(logbook.Retraction { number: 1, reason }),
+  )
+
+  expect is_allowed(
+    "katla",
+    by_katla: :excuse(excuse),
+    db => write(edit db, "katla", act, number: 3),
+  ) == (reason == "Tómur")
+}
+
 test "a skipper can withdraw only their own report" {
   (who, number) = (each("ari", "katla"), each(1, 2))
   withdrawal = Act.withdrawal(logbook.Retraction { number, reason: "A slip" })
