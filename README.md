@@ -24,6 +24,7 @@ The proofs are about the server. They cover calls that return, so they don't rul
 **Every mutation is proved to keep these** (src/state.stet), which are also checked as each change is saved:
 - Only a clerk can excuse a step, revoke an excuse, or register or change a boat. No boat is deleted.
 - Only a clerk or one of its skippers can write in a boat's logbook. Each entry has its real author and time, and is never changed or removed. A skipper withdraws only their own reports.
+- An excuse, a revocation or a withdrawal has a reason with at least one visible character. Which characters those are is only tested.
 - No report is for a time more than five minutes ahead.
 - Every logbook stays *sound*: its entries are numbered without a break, no two reports that stand share a minute, and a withdrawal, an excuse or a revocation names an earlier entry of the right kind.
 
@@ -48,7 +49,7 @@ A new store is sound too. The proofs about trips, excuses and filing rest on tha
 - A query or a mutation, even one that's added later, can read boats and logbooks only through src/access.stet, apart from a clerk's search by mark. The compiler checks that.
 - It gives a clerk every boat, and a skipper just their own. Asking for someone else's boat or logbook gets the same answer as asking for one that doesn't exist. People's names aren't hidden in this way, and nor is how long a reply takes.
 
-**Checked as each call is made, and tested:** a reason isn't blank, no two boats in service share a mark, and only a clerk sets someone else's name.
+**Checked as each call is made, and tested:** no two boats in service share a mark, and only a clerk sets someone else's name.
 
 **Only tested:**
 - That an excuse goes with the *nearest* report of its trip, which trip's number the form gives, where a boat stands, and the seven-day strip.

@@ -5,7 +5,7 @@ import ../share/roles { Role }
 import ../share/steps { Gap }
 import ./access
 import ./excuses_spec { may_be_excused }
-import ./logbook { Excuse, Logbook, Reason, Retraction }
+import ./logbook { Excuse, Logbook, NewReason, Reason, Retraction }
 import ./logbook_spec { is_sound, standing_reports }
 import ./state { State }
 import ./trips { trips_in }
@@ -18,7 +18,7 @@ export mutation grant(
   edit tx: Tx,
   boat_id: Text,
   gap: Gap,
-  reason: Reason,
+  reason: NewReason,
 ) {
   claim every saved: Logbook {
     if (old db).is_valid() and (old db).has_logbook(boat_id, saved) {
@@ -85,7 +85,7 @@ export mutation revoke(
   edit tx: Tx,
   boat_id: Text,
   number: Int,
-  reason: Reason,
+  reason: NewReason,
 ) {
   claim if succeeds {
     db.has_added(old db, boat_id, :revocation(Retraction { number, reason }))

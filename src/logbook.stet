@@ -1,5 +1,6 @@
 // A boat's logbook has everything that anyone has said about it, in the order that they said it.
 // It's only ever added to, and the trips and the gaps are worked out from it each time.
+import ../share/reasons { is_visible }
 import ../share/steps { Gap, Step }
 import ./logbook_spec { is_numbered, is_sound, is_taken_back, standing_excuses, standing_reports }
 import ./timeline { CheckIn }
@@ -9,6 +10,9 @@ pub type Note = Text where it.char_count() <= 300, "Keep the note to 300 charact
 
 pub type Reason = Text
   where not it.is_blank() and it.char_count() <= 300, "Give a reason, in up to 300 characters."
+
+// What a mutation takes. Reason asks for less, so that entries which are already saved still load.
+pub type NewReason = Reason where is_visible(it), "Give a reason, in up to 300 characters."
 
 pub data Report { step: Step, happened_at: Moment, note: Note = "" }
 

@@ -7,7 +7,7 @@ import ../share/wording
 import ./access { is_open_to }
 import ./effects { Effect, effect_of }
 import ./late_reports_spec { fills_a_gap, is_effect, leaves_only, lies_in }
-import ./logbook { Logbook, Note, Reason, Report, Retraction }
+import ./logbook { Logbook, NewReason, Note, Report, Retraction }
 import ./logbook_spec { is_free, next_check_in, standing_excuses, standing_reports }
 import ./state { State }
 import ./trips { holes_in, trips_in }
@@ -135,7 +135,7 @@ export mutation withdraw(
   edit tx: Tx,
   boat_id: Text,
   number: Int,
-  reason: Reason,
+  reason: NewReason,
 ) {
   claim if succeeds {
     db.has_added(old db, boat_id, :withdrawal(Retraction { number, reason }))
