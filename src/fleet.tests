@@ -28,6 +28,19 @@ test "a clerk registers a boat and chooses its skipper" with test_tabs {
   })
 }
 
+test "a mark that's pasted in with another kind of space or hyphen is still the same mark" {
+  play(() => {
+    Office { katla, .. } = open_office()
+    for between in ["\u{a0}", "\t", "\u{202f}", "\u{200b}", "\u{ad}", "\u{2011}", " – "] {
+      expect register(katla, "Bára", "GK{between}12") fails e
+        and e.message == "Sæunn already has that mark."
+    }
+
+    // An accent makes it another district.
+    _ = register(katla, "Bára", "IS 307")
+  })
+}
+
 test "a clerk renames a boat, which keeps its mark and its skipper" with test_tabs {
   play(() => {
     tab = open_office().katla.open_tab("/fleet")
