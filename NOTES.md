@@ -32,7 +32,7 @@ Keeping the record:
 ## Other rules that a user would notice
 - Every time is typed and shown in Icelandic time, which is UTC all year, wherever the device is.
 - If a boat's first report isn't a departure, the earlier steps of that trip are missing.
-- No two boats in service have the same mark, whatever its case, spaces or hyphens.
+- No two boats in service have the same mark, whatever its case, spaces or hyphens. If two saved ones do, neither can be edited without changing its mark or retiring it.
 - A boat is never deleted. A retired one leaves the board once it has no trip under way and owes nothing, and clerks can still open it from Fleet.
 - A boat may have several skippers. Each sees its whole history for as long as they have it, and none of it afterward.
 - A report's time is kept to the minute, and one from before the year 2000 is refused as a slip.

@@ -57,8 +57,7 @@ fn details_of(boat: Boat) -> Details {
 
 fn check_details(db: State, staff: Staff, tx: Tx, id: Str, details: Details) {
   if not details.is_retired
-      and db.boat_marked(staff, details.mark) is some((other_id, other))
-      and other_id != id {
+      and db.boats_marked(staff, details.mark).first_where(it => it.0 != id) is some((_, other)) {
     fail calls.invalid("{other.name} already has that mark.", field: "mark")
   }
 

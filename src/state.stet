@@ -36,13 +36,20 @@ pub data BoatIndexes { mark: store.Index<Text> }
 
 pub BoatIndexes is store.Indexes<Text, Boat> {
   fn add_keys(edit self, _id: Text, boat: Boat) {
-    // A mark often passes to the boat that replaces a retired one.
-    if not boat.is_retired { @mark.add_unique(mark_key(boat.mark)) }
+    // A mark often passes to the boat that replaces a retired one. A rule keeps marks apart, and
+    // not `add_unique`, which would stop the server from starting if two saved ones had one key.
+    if not boat.is_retired { @mark.add(mark_key(boat.mark)) }
   }
 }
 
 // "GK 12", "GK12" and "gk-12" are the same mark.
-pub fn mark_key(mark: Str) -> Text { unicode.name_key(mark).replace(" ", "").replace("-", "") }
+pub fn mark_key(mark: Str) -> Text {
+  unicode.name_key(unicode.split_where(mark, is_separator).join(""))
+}
+
+fn is_separator(c: Char) -> Bool {
+  c.is_space() or unicode.category(c) is :dash_punctuation or unicode.is_default_ignorable(c)
+}
 
 pub type State {
   // By user id. Show these to others, and not email addresses.
@@ -65,9 +72,9 @@ pub fn State.any_boat(self, id: Str) -> Boat? { @boats.get(id) }
 
 pub fn State.all_boats(self) -> List<(Text, Boat)> { @boats.all().to_list() }
 
-// The boat in service that has this mark, and its id. Only a clerk may know that.
-pub fn State.boat_marked(self, _: Staff, mark: Str) -> (Text, Boat)? {
-  @boats.find(it => it.mark, mark_key(mark))
+// The boats in service that have this mark, with their ids. Only a clerk may know that.
+pub fn State.boats_marked(self, _: Staff, mark: Str) -> List<(Text, Boat)> {
+  @boats.all_with_key(it => it.mark, mark_key(mark)).to_list()
 }
 
 pub fn State.add_boat(edit self, id: Str, take boat: Boat) { @boats.insert(id, boat) }
@@ -158,6 +165,13 @@ pub State is saved_state.Stored {
     all_kept = boats.all_changes(before.boats, (_, _, boat) => boat is not none)
     kept_boats = tx.keeps_rule("a boat is never deleted", all_kept)
     proved require kept_boats
+
+    own_marks = boats.all_changes(before.boats, (_, _, saved) => {
+      boat = saved else return true
+      boat.is_retired or boats.count_by(it => it.mark, mark_key(boat.mark)) == 1
+    })
+
+    tx.guard_rule("no two boats in service have the same mark", own_marks)
 
     only_added = entries.all_old_rows(before.entries, _ => false)
     kept_history = tx.keeps_rule("nothing in a logbook is changed or removed", only_added)

@@ -5,8 +5,8 @@ import ../share/steps
 
 const noon = Moment.from_seconds(1_800_014_400)
 
-fn boat_of(skipper_id: Str) -> Boat {
-  Boat { name: "Sæunn", mark: "GK 12", home_port: "Grindavík", skipper_ids: [skipper_id] }
+fn boat_of(skipper_id: Str, mark: Mark = "GK 12") -> Boat {
+  Boat { name: "Sæunn", mark, home_port: "Grindavík", skipper_ids: [skipper_id] }
 }
 
 fn departure(happened_at: Moment) -> Act {
@@ -39,8 +39,17 @@ test "only a clerk can set someone else's name" {
 
 test "only a clerk can register or change a boat" {
   id = each("sæunn", "new")
-  expect is_allowed("katla", db => db.boats.put(id, boat_of("birna")))
-  expect not is_allowed(each("ari", "birna"), db => db.boats.put(id, boat_of("birna")))
+  expect is_allowed("katla", db => db.boats.put(id, boat_of("birna", mark: "GK 13")))
+  expect not is_allowed(
+    each("ari", "birna"),
+    db => db.boats.put(id, boat_of("birna", mark: "GK 13")),
+  )
+}
+
+test "no two boats in service have the same mark" {
+  is_retired = each(true, false)
+  twin = Boat { ..boat_of("birna", mark: "gk-12"), is_retired }
+  expect is_allowed("katla", db => db.boats.put("new", twin)) == is_retired
 }
 
 test "a boat is never deleted, even by a clerk" {
