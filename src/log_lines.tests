@@ -1,7 +1,7 @@
 import test_tabs { css }
 import server/scenarios { kill, start, wait }
 import ./main { play }
-import ./office { Office, file_all, open_office, owed }
+import ./office { Office, at, file_all, open_office, owed }
 import ./excuses
 import ./reports
 
@@ -35,5 +35,19 @@ test "the logbook keeps all that was said, through a restart, and marks what no 
     tab.type("Search", "katla phone")
     wait(2s)
     expect tab.texts(css("tbody tr")) == ["Revoked excuse no. 3 He had a phone katla 1 Mar 09:00 6"]
+  })
+}
+
+test "a search can be as long as any entry, but not so long that it ties up the server"
+    with scenarios {
+  play(() => {
+    Office { ari, saeunn, .. } = open_office()
+    note: logbook.Note = "þ".repeat(300)
+    filing = reports.Filing { ..at("02-20 06:00"), note }
+    ari.send(Server.reports.file(saeunn, [], :departure, filing))
+    search = "ari left port 20 feb 06:00 {note}".pad_end(500)
+    expect ari.send(Server.log_lines.list(saeunn, Query { search })).total == 1
+    expect ari.send(Server.log_lines.list(saeunn, Query { search: "{search}þ" })) fails e
+      and e.message == "Keep the search to 500 characters."
   })
 }
