@@ -54,11 +54,17 @@ export query list(
     },
   })
 
+  keep_matching(edit lines, query)
+  query.page_of(lines)
+}
+
+// Each word is looked for in each entry. This is room for the whole of the longest entry.
+type ShortQuery = Query where it.search.char_count() <= 500
+
+fn keep_matching(edit lines: List<Line>, query: ShortQuery) {
   for word in query.search_words() {
     lines.retain(line => text_search.contains("{line.author} {line.text} {line.remark}", word))
   }
-
-  query.page_of(lines)
 }
 
 fn text_of(act: Act, now: Moment) -> Text {
