@@ -38,6 +38,7 @@ Keeping the record:
 - A report's time is kept to the minute, and one from before the year 2000 is refused as a slip.
 - A report that would leave others missing is filed only once the person has been told which, and between what times. If that changes before it arrives, as when someone else has just reported the same thing, it's refused.
 - A report that fills a gap but makes another step's excuse lapse needs that warning too. The gap's own form refuses it, so it has to go through File a report.
+- A search of a logbook may be up to 500 characters long.
 - A boat whose unloading has been excused is in port.
 - If an excused step is reported after all, the report takes the excuse's place.
 - An excuse goes with the nearest earlier report of its trip, or else the nearest later one. If a late report splits the trip, it stays with that report.

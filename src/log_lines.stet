@@ -1,4 +1,5 @@
 // A boat's logbook in words, in the order that it was written.
+import calls
 import fields
 import text_search
 import extra/data_table { Query, ServerPage }
@@ -39,6 +40,7 @@ export query list(
   query: Query,
 ) -> ServerPage<Line> {
   book = access.logbook_of(db, user, boat_id)
+  short = ShortQuery.of(query) else fail calls.invalid("Keep the search to 500 characters.")
   (retracted, in_force) = (book.retracted(), Set.of(excuses_in_force(book).map(it => it.1)))
   var lines = book.entries.reversed().map(entry => Line {
     number: entry.number,
@@ -54,7 +56,7 @@ export query list(
     },
   })
 
-  keep_matching(edit lines, query)
+  keep_matching(edit lines, short)
   query.page_of(lines)
 }
 
@@ -62,9 +64,12 @@ export query list(
 type ShortQuery = Query where it.search.char_count() <= 500
 
 fn keep_matching(edit lines: List<Line>, query: ShortQuery) {
-  for word in query.search_words() {
-    lines.retain(line => text_search.contains("{line.author} {line.text} {line.remark}", word))
-  }
+  words = query.search_words()
+  if words.is_empty() { return }
+  lines.retain(line => {
+    folded = text_search.fold("{line.author} {line.text} {line.remark}")
+    words.all(word => folded.contains(word))
+  })
 }
 
 fn text_of(act: Act, now: Moment) -> Text {

@@ -32,7 +32,7 @@ test "the logbook keeps all that was said, through a restart, and marks what no 
       "Left port 23 Feb 06:00 ari 1 Mar 09:00 1",
     ]
 
-    tab.type("Search", "katla phone")
+    tab.type("Search", "Katla PHÓNE")
     wait(2s)
     expect tab.texts(css("tbody tr")) == ["Revoked excuse no. 3 He had a phone katla 1 Mar 09:00 6"]
   })
