@@ -33,17 +33,20 @@ A new store is sound too. The proofs about trips, excuses and filing rest on tha
 **The trips and what's owed** (src/timeline.stet, src/trips.stet and src/board.stet):
 - A withdrawn report and a revoked excuse count for nothing. Taking one back leaves every other report and excuse standing.
 - The trips have each report that stands once, with its own time, in the order that things happened. They name every step that the reports show must have been skipped, and no other, once and with just the times of the reports on either side. A whole trip with no reports can't be seen.
-- Such a step is owed unless an excuse covers it. The list of what's owed has just those, each between its own two reports, both on the board and on the boat's screen. A boat that owes a report stays on the board, even if it's retired.
+- Such a step is owed unless an excuse covers it. The list of what's owed has just those, each between its own two reports, both on the board and on the boat's screen. Every boat in service is on the board, and so is a retired one that owes a report.
+- The board, a boat's screen and the form's warning are never refused to someone who may see the boat.
 
 **Excuses** (src/excuses.stet and src/excuses_spec.stet):
 - A clerk's excuse is accepted just when its step is owed, or is the awaited unloading of a boat that has arrived. It then settles that gap, leaves every other as it was, and gives it no time.
 - Whatever is filed or withdrawn later, it covers at most one step of one trip. That's the trip of the report that it goes with, and the gap has to overlap the one that the clerk saw. So it never covers a gap that lies within one that the clerk saw on another trip, and never reaches past a later departure.
+- A clerk can revoke any excuse that hasn't been revoked, whether or not it applies.
 - The list of excuses in force has just those that cover a gap, even where two cover the same one. Drawing the cards and marking the logbook from that list is only tested.
 
 **Filing** (src/reports.stet, src/effects.stet and src/late_reports_spec.stet):
 - A report never settles a gap that its time isn't within, or changes that gap's span. If it's the step of a gap that it is within, owed or excused, it fills that, and each gap outside that hole stays owed or excused as it was.
 - The form is told just the gaps that a report would leave, each with its span, or else whether it fills a gap or replaces an excuse.
 - A report is accepted just when the person may see the boat, its time is possible, its minute is free, and the call says that they were warned of each gap that it leaves, with that very span. A gap's own form takes just those that are within the span it was given, fill a gap and leave nothing missing. What's saved is the step, the minute and the note that were sent.
+- A withdrawal is accepted just when its report stands, and the person may see the boat and is a clerk or the one who filed it. Nothing limits what it may clear from the list of what's owed (see NOTES.md).
 
 **Who sees a boat** (src/access.stet and src/privacy.stet):
 - A query or a mutation, even one that's added later, can read boats and logbooks only through src/access.stet, apart from a clerk's search by mark. The compiler checks that.
@@ -54,7 +57,7 @@ A new store is sound too. The proofs about trips, excuses and filing rest on tha
 **Only tested:**
 - That an excuse goes with the *nearest* report of its trip, which trip's number the form gives, where a boat stands, and the seven-day strip.
 - Turning the trips into the cards and pages of a boat's screen, and the logbook's wording.
-- That a fair withdrawal or revocation is accepted, and changes to the fleet.
+- Changes to the fleet.
 - Accounts, and everything on the page, including that it shows a warning before it says that it has.
 
 Drawn histories mix late reports with excuses, withdrawals and revocations. They're compared with a plain model (src/model.tests), both directly and through the real server.

@@ -24,6 +24,8 @@ pub data BoatSummary {
 }
 
 export query boats(user: User, db: State, now: Now) -> List<BoatSummary> {
+  claim succeeds
+
   // The board has only boats that the person may see, each with just what it owes.
   claim if succeeds {
     every shown in result {
@@ -31,9 +33,9 @@ export query boats(user: User, db: State, now: Now) -> List<BoatSummary> {
     }
   }
 
-  // None of theirs that owes a report is left off, even if it's retired.
+  // None of theirs is left off if it's in service, or if it owes a report.
   claim every id: Text {
-    if succeeds and is_open_to(user, db.boat_row(id)) and owes_a_report(db, id) {
+    if succeeds and is_open_to(user, db.boat_row(id)) and must_be_shown(db, id) {
       any shown in result { shown.id == id }
     }
   }
@@ -46,7 +48,7 @@ export query boats(user: User, db: State, now: Now) -> List<BoatSummary> {
     }
 
     invariant every i in 0..done {
-      if owes_a_report(db, visible[i].0) {
+      if must_be_shown(db, visible[i].0) {
         any it in board { it.id == visible[i].0 }
       }
     }
@@ -58,6 +60,10 @@ export query boats(user: User, db: State, now: Now) -> List<BoatSummary> {
   }
 
   board
+}
+
+spec fn must_be_shown(db: State, id: Str) -> Bool {
+  db.boat_row(id)?.is_retired == false or owes_a_report(db, id)
 }
 
 spec fn owes_a_report(db: State, id: Str) -> Bool {

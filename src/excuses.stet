@@ -6,7 +6,7 @@ import ../share/steps { Gap }
 import ./access
 import ./excuses_spec { may_be_excused }
 import ./logbook { Excuse, Logbook, NewReason, Reason, Retraction }
-import ./logbook_spec { is_sound, standing_reports }
+import ./logbook_spec { is_sound, standing_excuses, standing_reports }
 import ./state { State }
 import ./trips { trips_in }
 import ./trips_spec { covers }
@@ -89,6 +89,16 @@ export mutation revoke(
 ) {
   claim if succeeds {
     db.has_added(old db, boat_id, :revocation(Retraction { number, reason }))
+  }
+
+  // It doesn't have to be in force, since one that isn't may apply again.
+  claim every saved: Logbook {
+    if (old db).is_valid() and (old db).has_logbook(boat_id, saved) {
+      succeeds
+        == (user.role >= Role.clerk.rank
+          and (old db).boat_row(boat_id) is not none
+          and (any standing in standing_excuses(saved) { standing.0 == number }))
+    }
   }
 
   access.check_excuses(user)

@@ -35,6 +35,7 @@ const trips_on_page = 10
 
 // Gives the latest trips first. A page that doesn't exist is taken for the nearest that does.
 export query trip_page(user: User, db: State, now: Now, boat_id: Text, page: Int) -> TripPage {
+  claim succeeds == access.is_open_to(user, db.boat_row(boat_id))
   claim if succeeds {
     result.boat.id == boat_id and result.boat.has_right_holes(db)
   }

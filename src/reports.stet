@@ -2,6 +2,7 @@
 import calls
 import time
 import server/backend { Now, Tx, User }
+import ../share/roles { Role }
 import ../share/steps { Gap, Step }
 import ../share/wording
 import ./access { is_open_to }
@@ -28,6 +29,7 @@ export query preview(
   step: Step,
   at: Moment?,
 ) -> Effect? {
+  claim succeeds == is_open_to(user, db.boat_row(boat_id))
   claim every saved: Logbook {
     if succeeds and db.is_valid() and db.has_logbook(boat_id, saved) and at is some(typed) {
       (result is not none) == is_possible(saved, typed.round_down(1m), now)
@@ -139,6 +141,15 @@ export mutation withdraw(
 ) {
   claim if succeeds {
     db.has_added(old db, boat_id, :withdrawal(Retraction { number, reason }))
+  }
+
+  claim every saved: Logbook {
+    if (old db).is_valid() and (old db).has_logbook(boat_id, saved) {
+      succeeds
+        == (is_open_to(user, (old db).boat_row(boat_id))
+          and (any report in standing_reports(saved) { report.number == number })
+          and (user.role >= Role.clerk.rank or saved.entries.get(number - 1)?.author_id == user.id))
+    }
   }
 
   book = access.logbook_of(db, user, boat_id)
