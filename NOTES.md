@@ -1,11 +1,16 @@
 # Notes
 
 ## Open questions
+Settle the first three before a release, since each can leave a landing unreported with nothing owed.
+- **May a skipper take back a report, even if that clears what the boat owes?** Here they can withdraw any that they filed, with a reason. A skipper who owes an unloading can withdraw the reports around it, so that two trips read as one complete one, or withdraw a trip's only report, which removes the trip. The logbook keeps it all, but the board shows nothing. The alternatives are to need a clerk for a withdrawal that lowers what's owed, or to mark it on the board.
+- **Should an unloading replace "came home empty" without a clerk?** If a boat's unloading was excused and its next report is an unloading, even a week later, that takes the excuse's place and nothing is owed. It may really be the only report of another trip. The alternative is to keep the excuse and owe that trip's other three steps, until a clerk revokes it.
+- **Which trip keeps an excuse when late reports show that there were two?** Here it stays with the nearest earlier report. If a clerk excuses the unloading between two departures, that's the first trip, though the second may be the one that came home empty. The alternative is for it to lapse, so that both are owed.
 - **Which steps can be excused?** The brief's example is a boat that came home empty. Here a clerk can excuse any missing step, since otherwise a skipper who can't recall a time would have to make one up. The only step that can be excused before it's missing is the unloading of a boat that has arrived.
 - **When is a report owed?** The brief sets no deadlines, so a report is owed only once a later one shows that it was skipped. A boat that has been heading home or unloading for over 24 hours is marked as quiet, and owes nothing for that. Is 24 hours right?
-- **May a skipper take back a report?** Here they can withdraw one that they filed, with a reason, and it stays in the logbook. Withdrawing the only report of a trip takes that trip off the board, along with what it owed.
 - **Should an excuse come back?** One that has lapsed, or that a report has replaced, applies again if later entries make it fit again. So a skipper who withdraws the report that replaced one gets it back, unless a clerk has revoked it from the logbook. The alternative is to end it for good, but then a later trip's unloading that came in before its other reports would cost the earlier trip its excuse.
 - **Does the office need to catch a trip that has no reports at all?** It leaves no hole in the sequence, so the app can't see it.
+- **Should one account be limited in what it can file?** It isn't. One that sends nothing but departures can file 20,000 in three minutes, and every clerk's board is then 9 MB. Disabling it stops that, but its reports have to be withdrawn one by one. A daily limit would also slow a skipper who's catching up.
+- **Is a name enough to say who wrote an entry?** People choose their own, so a skipper can have a clerk's, and the logbook doesn't tell them apart. The alternative is to show the role too.
 
 ## Rules that always hold
 Who may see and do what:

@@ -49,7 +49,8 @@ A new store is sound too. The proofs about trips, excuses and filing rest on tha
 - A withdrawal is accepted just when its report stands, and the person may see the boat and is a clerk or the one who filed it. Nothing limits what it may clear from the list of what's owed (see NOTES.md).
 
 **Who sees a boat** (src/access.stet and src/privacy.stet):
-- A query or a mutation, even one that's added later, can read boats and logbooks only through src/access.stet, apart from a clerk's search by mark. The compiler checks that.
+- A query or a mutation, even one that's added later, can look inside a logbook only through src/access.stet. The compiler checks that.
+- Boats are reached that way too, apart from a clerk's search by mark. The compiler checks that for the functions that src/state.stet has today. One that's added there could give out a boat, or count its entries, and only the tests in src/access.tests might notice.
 - It gives a clerk every boat, and a skipper just their own. Asking for someone else's boat or logbook gets the same answer as asking for one that doesn't exist. People's names aren't hidden in this way, and nor is how long a reply takes.
 
 **Checked as each call is made, and tested:** no two boats in service share a mark, and only a clerk sets someone else's name.

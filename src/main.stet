@@ -21,7 +21,7 @@ import ./state { database }
 // Nothing can look inside a logbook without passing access.reader, apart from the rules.
 claim never uses private_rows.read_as except [access.reader, state.State.rules]
 
-// Nor can anything find a boat without passing access.stet, unless it's only for clerks.
+// These find boats for anyone, so only access.stet may call them. List any new one here too.
 claim never uses state.State.any_boat except [access.boat]
 claim never uses state.State.all_boats except [access.boats]
 
