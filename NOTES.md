@@ -1,16 +1,9 @@
 # Notes
 
 ## Open questions
-Settle the first three before a release, since each can leave a landing unreported with nothing owed.
+Settle these before a release, since each can leave a landing unreported with nothing owed.
 - **May a skipper take back a report, even if that clears what the boat owes?** Here they can withdraw any that they filed, with a reason. A skipper who owes an unloading can withdraw the reports around it, so that two trips read as one complete one, or withdraw a trip's only report, which removes the trip. The logbook keeps it all, but the board shows nothing. The alternatives are to need a clerk for a withdrawal that lowers what's owed, or to mark it on the board.
 - **Should an unloading replace "came home empty" without a clerk?** If a boat's unloading was excused and its next report is an unloading, even a week later, that takes the excuse's place and nothing is owed. It may really be the only report of another trip. The alternative is to keep the excuse and owe that trip's other three steps, until a clerk revokes it.
-- **Which trip keeps an excuse when late reports show that there were two?** Here it stays with the nearest earlier report. If a clerk excuses the unloading between two departures, that's the first trip, though the second may be the one that came home empty. The alternative is for it to lapse, so that both are owed.
-- **Which steps can be excused?** The brief's example is a boat that came home empty. Here a clerk can excuse any missing step, since otherwise a skipper who can't recall a time would have to make one up. The only step that can be excused before it's missing is the unloading of a boat that has arrived.
-- **When is a report owed?** The brief sets no deadlines, so a report is owed only once a later one shows that it was skipped. A boat that has been heading home or unloading for over 24 hours is marked as quiet, and owes nothing for that. Is 24 hours right?
-- **Should an excuse come back?** One that has lapsed, or that a report has replaced, applies again if later entries make it fit again. So a skipper who withdraws the report that replaced one gets it back, unless a clerk has revoked it from the logbook. The alternative is to end it for good, but then a later trip's unloading that came in before its other reports would cost the earlier trip its excuse.
-- **Does the office need to catch a trip that has no reports at all?** It leaves no hole in the sequence, so the app can't see it.
-- **Should one account be limited in what it can file?** It isn't. One that sends nothing but departures can file 20,000 in three minutes, and every clerk's board is then 9 MB. Disabling it stops that, but its reports have to be withdrawn one by one. A daily limit would also slow a skipper who's catching up.
-- **Is a name enough to say who wrote an entry?** People choose their own, so a skipper can have a clerk's, and the logbook doesn't tell them apart. The alternative is to show the role too.
 
 ## Rules that always hold
 Who may see and do what:
@@ -36,6 +29,7 @@ Keeping the record:
 
 ## Other rules that a user would notice
 - Every time is typed and shown in Icelandic time, which is UTC all year, wherever the device is.
+- A report is owed only once a later one shows that it was skipped. A boat that has been heading home or unloading for over 24 hours is marked as quiet, and owes nothing for that.
 - If a boat's first report isn't a departure, the earlier steps of that trip are missing.
 - No two boats in service have the same mark, whatever its case, spaces or hyphens. If two saved ones do, neither can be edited without changing its mark or retiring it.
 - A boat is never deleted. A retired one leaves the board once it has no trip under way and owes nothing, and clerks can still open it from Fleet.
@@ -44,9 +38,10 @@ Keeping the record:
 - A report that would leave others missing is filed only once the person has been told which, and between what times. If that changes before it arrives, as when someone else has just reported the same thing, it's refused.
 - A report that fills a gap but makes another step's excuse lapse needs that warning too. The gap's own form refuses it, so it has to go through File a report.
 - A search of a logbook may be up to 500 characters long.
+- A clerk can excuse any missing step. The only step that can be excused before it's missing is the unloading of a boat that has arrived.
 - A boat whose unloading has been excused is in port.
 - If an excused step is reported after all, the report takes the excuse's place.
-- An excuse goes with the nearest earlier report of its trip, or else the nearest later one. If a late report splits the trip, it stays with that report.
+- An excuse goes with the nearest earlier report of its trip, or else the nearest later one.
 - An excuse lapses if that report is withdrawn, or if the step's gap no longer overlaps the one that the clerk saw. So a skipper can't move an excuse to another trip.
 - An excuse that has lapsed or been replaced applies again if it fits again, as when the report that took its place is withdrawn. Only revoking it ends it for good, which a clerk can do from the logbook whether or not it applies.
 - If a withdrawal joins two trips, both of their excuses may cover one step. The trip shows each, and the step is owed again once all are revoked.

@@ -8,6 +8,12 @@ A vessel board for an Icelandic quota office. Skippers report when they leave po
 
 NOTES.md has the rules and the open questions.
 
+## Limits
+- When late reports split an excused hole into two trips, the excuse stays with the report that it goes with, even if the other trip was the one that came home empty.
+- A trip with no reports leaves no hole, so it can't be seen.
+- An account may file any number of reports. One that sends 20,000 departures makes every clerk's board 9 MB. Disabling it stops that, but its reports have to be withdrawn one by one.
+- An entry shows its author's name alone. People choose their own, so a skipper can have a clerk's.
+
 ## Starting it
 It needs Stet, and Node 22.15 or later. The tests also need Chromium and Python 3.9 or later.
 
