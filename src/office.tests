@@ -67,13 +67,26 @@ pub fn warning_for(who: TestClient, boat_id: Str, step: Step, filing: Filing) ->
 }
 
 // Files reports that are written as "departure 02-20 06:00", in the order that they're given.
-pub fn file_all(who: TestClient, boat_id: Str, lines: List<Text>) {
+pub fn file_all(who: TestClient, boat_id: Str, lines: List<Text>, year: Int = 2027) {
   for line in lines {
     (name, some(when)) = line.cut(' ') else panic("that has no time")
     step = Step.from_name(name) else panic("that isn't a step")
-    warning = warning_for(who, boat_id, step, at(when))
-    who.send(Server.reports.file(boat_id, warning, step, at(when)))
+    warning = warning_for(who, boat_id, step, at(when, year: year))
+    who.send(Server.reports.file(boat_id, warning, step, at(when, year: year)))
   }
+}
+
+table usual_time(step: Step) -> Str {
+  :departure    => "06:00"
+  :heading_home => "14:00"
+  :arrival      => "16:00"
+  :unloading    => "18:00"
+}
+
+// Files these steps for one day of June 2026.
+pub fn file_day(who: TestClient, boat_id: Str, day: Int, taken: [Step]) {
+  lines = taken.map(step => "{step.name} 06-{day.zero_pad(2)} {usual_time(step)}")
+  file_all(who, boat_id, lines, year: 2026)
 }
 
 // The reports that a boat owes, oldest first.
