@@ -3,6 +3,7 @@ import server/backend { Now, User }
 import ../share/steps { Gap, Standing, recent_time }
 import ./access { is_open_to }
 import ./account
+import ./doubts_spec { trips_in_doubt }
 import ./logbook { Logbook }
 import ./state { Boat, State }
 import ./stretches { Stretch, stretches_since }
@@ -33,7 +34,7 @@ export query boats(user: User, db: State, now: Now) -> List<BoatSummary> {
     }
   }
 
-  // None of theirs is left off if it's in service, or if it owes a report.
+  // None of theirs is left off if it's in service, owes a report or has a trip in doubt.
   claim every id: Text {
     if succeeds and is_open_to(user, db.boat_row(id)) and must_be_shown(db, id) {
       any shown in result { shown.id == id }
@@ -63,7 +64,11 @@ export query boats(user: User, db: State, now: Now) -> List<BoatSummary> {
 }
 
 spec fn must_be_shown(db: State, id: Str) -> Bool {
-  db.boat_row(id)?.is_retired == false or owes_a_report(db, id)
+  db.boat_row(id)?.is_retired == false or owes_a_report(db, id) or has_a_doubt(db, id)
+}
+
+spec fn has_a_doubt(db: State, id: Str) -> Bool {
+  db.is_valid() and (any book: Logbook { db.has_logbook(id, book) and trips_in_doubt(book).size > 0 })
 }
 
 spec fn owes_a_report(db: State, id: Str) -> Bool {

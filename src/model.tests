@@ -73,6 +73,21 @@ pub fn Model.owed(self) -> List<Gap> {
   @trips().flat_map(it => it).filter_map(it => if it is :missing(gap) { some(gap) } else { none })
 }
 
+// Each trip in doubt: its number, its unloading's time and the numbers of its unloading's excuses.
+pub fn Model.doubts(self) -> List<(Int, Moment, List<Int>)> {
+  var found = List<(Int, Moment, List<Int>)>()
+  for i, own in @voyages() {
+    landing = own.first_where(it => it.step == :unloading) else continue
+    overruled = @pardons.filter(pardon => {
+      pardon.gap.step == :unloading and own.any(it => it.number == pardon.beside)
+    })
+
+    if not overruled.is_empty() { found.push((i + 1, landing.at, overruled.map(it => it.number))) }
+  }
+
+  found
+}
+
 // Each gap that a clerk may excuse, with the number of the report that its excuse would go with.
 pub fn Model.excusable(self) -> List<(Gap, Int)> {
   var found = List<(Gap, Int)>()
@@ -121,7 +136,21 @@ pub fn Model.forecast(self, step: Step, at: Moment) -> Effect {
 pub type Hour = Int where 0 <= it < 24
 
 // A u8 picks one of the reports, gaps or excuses that there are at the time.
-pub type Move = file(Step, Hour) | fill(u8, Hour) | withdraw(u8) | excuse(u8) | revoke(u8)
+pub type Move =
+  | file(Step, Hour)
+  | fill(u8, Hour)
+  | withdraw(u8)
+  | excuse(u8)
+  | revoke(u8)
+  | excuse_unloading(u8)
+  | overrule(u8)  // Reports an excused step after all, an hour into its gap.
+
+// Few histories of plain moves put a trip in doubt, so each of these rounds tries to.
+pub data Round { step: Step, hour: Hour, choice: u8, then: Move }
+
+pub fn Round.moves(self) -> List<Move> {
+  [:file(@step, @hour), :excuse_unloading(@choice), :overrule(@choice), @then]
+}
 
 // That hour of 20 February 2027.
 pub fn moment_of(hour: Hour) -> Moment { Moment.from_seconds(1_803_081_600) + 1h * hour }
@@ -144,6 +173,14 @@ pub fn Model.act_for(self, move: Move) -> Act? {
     }
     :revoke(choice) =>
       :revocation(logbook.Retraction { number: (try pick(@pardons, choice)).number, reason })
+    :excuse_unloading(choice) => {
+      (gap, beside) = try pick(@excusable().filter(it => it.0.step == :unloading), choice)
+      :excuse(logbook.Excuse { gap, beside, reason })
+    }
+    :overrule(choice) => {
+      gap = (try pick(@pardons, choice)).gap
+      @report_at(gap.step, (try gap.span.after) + 1h)
+    }
   }
 }
 

@@ -3,12 +3,13 @@ import test_tabs { css }
 import time
 import server/scenarios { TestClient }
 import ../share/steps { Gap, Standing, Step }
+import ../share/wording
 import ./board { BoatSummary }
 import ./excuses { revoke_by_form }
 import ./history { ShownStage }
 import ./logbook { Act, Report }
 import ./main { play }
-import ./model { Hour, Model, Move }
+import ./model { Hour, Model, Move, Round }
 import ./office { Office, open_office, warning_for }
 import ./reports { Filing }
 import ./timeline { CheckIn }
@@ -73,13 +74,7 @@ test "after any history, the page lets a clerk revoke every excuse that could ev
   set_time_limit(2m)
   play(() => {
     Office { katla, ari, saeunn, .. } = open_office()
-    var plain = Model {}
-    for move in moves {
-      act = plain.act_for(move) else continue
-      carry_out(ari, katla, saeunn, plain, act)
-      plain.write(act)
-    }
-
+    plain = carry_out_all(ari, katla, saeunn, moves)
     tab = katla.open_tab("/boats/{saeunn}")
     for pardon in plain.pardons {
       button = "Revoke excuse no. {pardon.number}"
@@ -96,6 +91,38 @@ test "after any history, the page lets a clerk revoke every excuse that could ev
   })
 }
 
+test "after any history, the screens show just the model's trips in doubt" (rounds: [Round; 10])
+    with scenarios, test_tabs {
+  set_time_limit(2m)
+  play(() => {
+    Office { katla, ari, saeunn, .. } = open_office()
+    plain = carry_out_all(ari, katla, saeunn, rounds.flat_map(round => round.moves()))
+    doubts = plain.doubts()
+    for who in [katla, ari] {
+      tab = who.open_tab("/")
+      expect tab.texts(css(".doubt-count"))
+        == if doubts.is_empty() {
+          []
+        } else {
+          ["{doubts.size.with_noun("trip", "trips")} in doubt"]
+        }
+
+      tab.click("Owed")
+      expect tab.texts(css(".in-doubt tbody tr")) == doubts.map(((trip, at, overruled)) => {
+        "Sæunn GK 12 Trip {trip} {wording.moment(at, at)}{" Drawn By katla".repeat(overruled.size)}"
+      })
+
+      var marked = List<Text>()
+      for page in 1..=plain.trips().size.ceil_div(10) {
+        tab.visit("/boats/{saeunn}?page={page}")
+        marked += tab.texts(css(".trip:has(.doubt) h3"))
+      }
+
+      expect marked == doubts.reversed().map(it => "Trip {it.0}")
+    }
+  })
+}
+
 fn filing_for(at: Moment) -> Filing { Filing { day: time.date(at), time: time.time_of_day(at) } }
 
 // A gap's form takes just the times within it, unless that would leave something else missing.
@@ -105,6 +132,17 @@ fn tries_to_fill(who: TestClient, boat_id: Str, plain: Model, gap: Gap, at: Mome
   expect who.post_call(Server.reports.fill(boat_id, gap, filing_for(at))).status()
     == if is_fit { 200 } else { 400 }
   is_fit
+}
+
+fn carry_out_all(skipper: TestClient, clerk: TestClient, boat_id: Str, moves: [Move]) -> Model {
+  var plain = Model {}
+  for move in moves {
+    act = plain.act_for(move) else continue
+    carry_out(skipper, clerk, boat_id, plain, act)
+    plain.write(act)
+  }
+
+  plain
 }
 
 fn carry_out(skipper: TestClient, clerk: TestClient, boat_id: Str, plain: Model, act: Act) {
