@@ -1,9 +1,11 @@
-// The board, which says where each boat stands and which reports it owes.
+// The board, which says where each boat stands, which reports it owes and which trips are in doubt.
 import server/backend { Now, User }
 import ../share/steps { Gap, Standing, recent_time }
 import ./access { is_open_to }
 import ./account
-import ./doubts_spec { trips_in_doubt }
+import ./doubts { Doubt, doubts_in }
+import ./doubts_spec { are_doubts_of, trips_in_doubt }
+import ./history { ShownDoubt, shown_doubts }
 import ./logbook { Logbook }
 import ./state { Boat, State }
 import ./stretches { Stretch, stretches_since }
@@ -20,6 +22,7 @@ pub data BoatSummary {
   standing: Standing,
   latest: CheckIn?,
   holes: List<Hole>,
+  doubts: List<ShownDoubt>,
   recent: List<Stretch>,
   may_excuse: Bool,
 }
@@ -54,7 +57,8 @@ export query boats(user: User, db: State, now: Now) -> List<BoatSummary> {
       }
     }
 
-    shown = summary(db, user, now, id, boat, trips_in(access.logbook_of(db, user, id)))
+    book = access.logbook_of(db, user, id)
+    shown = summary(db, user, now, id, boat, book, trips_in(book))
     prove shown.id == id and shown.has_right_holes(db)
     prove if owes_a_report(db, id) { shown.holes.size > 0 }
     if not (boat.is_retired and shown.is_settled()) { board.push(shown) }
@@ -68,7 +72,8 @@ spec fn must_be_shown(db: State, id: Str) -> Bool {
 }
 
 spec fn has_a_doubt(db: State, id: Str) -> Bool {
-  db.is_valid() and (any book: Logbook { db.has_logbook(id, book) and trips_in_doubt(book).size > 0 })
+  db.is_valid()
+    and (any book: Logbook { db.has_logbook(id, book) and trips_in_doubt(book).size > 0 })
 }
 
 spec fn owes_a_report(db: State, id: Str) -> Bool {
@@ -84,9 +89,9 @@ pub spec fn BoatSummary.has_right_holes(self, db: State) -> Bool {
   }
 }
 
-// Retiring a boat mustn't hide a report that it owes, or a trip that it hasn't finished.
+// Retiring a boat mustn't hide a report that it owes, or a trip that's unfinished or in doubt.
 fn BoatSummary.is_settled(self) -> Bool {
-  @holes.is_empty() and @standing is :in_port | :unreported
+  @holes.is_empty() and @doubts.is_empty() and @standing is :in_port | :unreported
 }
 
 pub fn summary(
@@ -95,6 +100,7 @@ pub fn summary(
   now: Moment,
   id: Str,
   boat: Boat,
+  book: Logbook,
   all_trips: [Trip],
 ) -> BoatSummary {
   latest = copy all_trips.last()?.check_ins().last()
@@ -107,6 +113,7 @@ pub fn summary(
     standing: all_trips.last()?.standing() else :unreported,
     latest,
     holes: holes_in(all_trips),
+    doubts: shown_doubts(db, book, all_trips),
     recent: stretches_since(all_trips, now - recent_time),
     may_excuse: access.is_clerk(user),
   }

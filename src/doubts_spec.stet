@@ -1,4 +1,5 @@
 // What it means for a trip to be in doubt. None of this runs.
+import ./doubts { Doubt }
 import ./logbook { Excuse, Logbook }
 import ./logbook_spec { standing_excuses }
 import ./trips { Trip, trips_in }
@@ -6,7 +7,9 @@ import ./trips { Trip, trips_in }
 // The excuse is of an unloading, and the trip has the report that it goes with.
 pub spec fn excuses_unloading_of(trip: Trip, excuse: Excuse) -> Bool {
   excuse.gap.step is :unloading
-    and (any stage in trip.stages { stage is :reported(report) and report.number == excuse.beside })
+    and (any stage in trip.stages {
+      stage is :reported(report) and report.number == excuse.beside
+    })
 }
 
 pub spec fn is_in_doubt(trip: Trip, excuses: [(Int, Excuse)]) -> Bool {
@@ -16,4 +19,24 @@ pub spec fn is_in_doubt(trip: Trip, excuses: [(Int, Excuse)]) -> Bool {
 
 pub spec fn trips_in_doubt(book: Logbook) -> [Trip] {
   trips_in(book).filter(trip => is_in_doubt(trip, standing_excuses(book)))
+}
+
+// The doubt gives the trip's number, its unloading's time, and just the excuses of its unloading.
+pub spec fn is_doubt_of(doubt: Doubt, trip: Trip, excuses: [(Int, Excuse)]) -> Bool {
+  doubt.trip == trip.number
+    and (any stage in trip.stages {
+      stage is :reported(report) and report.step is :unloading and report.at == doubt.unloaded_at
+    })
+    and (every number: Int {
+      doubt.excuses.has(number) == (any standing in excuses {
+        standing.0 == number and excuses_unloading_of(trip, standing.1)
+      })
+    })
+}
+
+// There's one for each trip in doubt, in order, and no other.
+pub spec fn are_doubts_of(found: [Doubt], all_trips: [Trip], excuses: [(Int, Excuse)]) -> Bool {
+  doubtful = all_trips.filter(trip => is_in_doubt(trip, excuses))
+  found.size == doubtful.size
+    and (every i, doubt in found { is_doubt_of(doubt, doubtful[i], excuses) })
 }

@@ -4,9 +4,10 @@ import ../share/steps { Gap, Step }
 import ./access
 import ./account
 import ./board { BoatSummary }
+import ./doubts { doubts_in }
 import ./logbook { Entry, Logbook }
 import ./state { State }
-import ./trips { Stage, excuses_in_force, trips_in }
+import ./trips { Stage, Trip, excuses_in_force, trips_in }
 
 // Who wrote an entry in the logbook, and when.
 pub data Signature { number: Int, author: Text, written_at: Moment }
@@ -20,6 +21,9 @@ pub data ShownReport {
 }
 
 pub data ShownExcuse { step: Step, reason: Text, signature: Signature }
+
+// `page` is the page of the boat's trips that has this one.
+pub data ShownDoubt { key trip: Int, page: Int, unloaded_at: Moment, excuses: List<ShownExcuse> }
 
 pub type ShownStage =
   | reported(ShownReport)
@@ -46,7 +50,7 @@ export query trip_page(user: User, db: State, now: Now, boat_id: Text, page: Int
   shown_page = page.clamp(1, page_count)
   end = all_trips.size - (shown_page - 1) * trips_on_page
   TripPage {
-    boat: board.summary(db, user, now, boat_id, access.boat(db, user, boat_id), all_trips),
+    boat: board.summary(db, user, now, boat_id, access.boat(db, user, boat_id), book, all_trips),
     trips: all_trips[max(0, end - trips_on_page)..end].reversed().map(trip => ShownTrip {
       number: trip.number,
       stages: trip.stages.map(stage => shown_stage(db, user, book, in_force, stage)),
@@ -54,6 +58,15 @@ export query trip_page(user: User, db: State, now: Now, boat_id: Text, page: Int
     page: shown_page,
     page_count,
   }
+}
+
+pub fn shown_doubts(db: State, book: Logbook, all_trips: [Trip]) -> List<ShownDoubt> {
+  doubts_in(all_trips, book.excuses()).map(doubt => ShownDoubt {
+    trip: doubt.trip,
+    page: (all_trips.size - doubt.trip) / trips_on_page + 1,
+    unloaded_at: doubt.unloaded_at,
+    excuses: doubt.excuses.map(number => shown_excuse(db, entry_in(book, number))),
+  })
 }
 
 fn shown_stage(

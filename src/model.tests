@@ -82,7 +82,9 @@ pub fn Model.doubts(self) -> List<(Int, Moment, List<Int>)> {
       pardon.gap.step == :unloading and own.any(it => it.number == pardon.beside)
     })
 
-    if not overruled.is_empty() { found.push((i + 1, landing.at, overruled.map(it => it.number))) }
+    if not overruled.is_empty() {
+      found.push((i + 1, landing.at, overruled.map(it => it.number)))
+    }
   }
 
   found

@@ -93,3 +93,15 @@ pub fn file_day(who: TestClient, boat_id: Str, day: Int, taken: [Step]) {
 pub fn owed(who: TestClient, boat_id: Str) -> List<Gap> {
   who.send(Server.history.trip_page(boat_id, 1)).boat.holes.flat_map(hole => hole.gaps)
 }
+
+// What the office is following for one boat. `in_doubt` has those trips' numbers.
+pub data Followed { trips: Int, owed: Int = 0, in_doubt: List<Int> = [] }
+
+pub fn followed(who: TestClient, boat_id: Str) -> Followed {
+  page = who.send(Server.history.trip_page(boat_id, 1))
+  Followed {
+    trips: page.trips.first()?.number else 0,
+    owed: page.boat.holes.sum(hole => hole.gaps.size),
+    in_doubt: page.boat.doubts.map(doubt => doubt.trip),
+  }
+}

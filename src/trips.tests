@@ -1,9 +1,10 @@
 // These start from what a boat really did, lose some of its reports and shuffle the rest. So the
 // right answer is known without reading any reports.
 import random
+import ./doubts { doubts_in }
 import ./effects { effect_of }
 import ./logbook { Act, Entry, Report }
-import ./model { Model, Move }
+import ./model { Model, Move, Round }
 
 // Each bit says whether one step of a trip was reported. Two reports that are more than four steps
 // apart would hide a whole trip, which nobody could detect, so `sail` reports that often at least.
@@ -104,6 +105,17 @@ test "after any history, the trips are the model's" (moves: [Move; 24]) {
     plain.write(act)
     expect trips_in(book).map(trip => trip.stages) == plain.trips()
     expect owed(book) == plain.owed()
+  }
+}
+
+test "after any history, the trips in doubt are the model's" (rounds: [Round; 10]) {
+  var book = Logbook { entries: [] }, plain = Model {}
+  for move in rounds.flat_map(round => round.moves()) {
+    act = plain.act_for(move) else continue
+    write(edit book, act)
+    plain.write(act)
+    found = doubts_in(trips_in(book), book.excuses())
+    expect found.map(it => (it.trip, it.unloaded_at, it.excuses)) == plain.doubts()
   }
 }
 

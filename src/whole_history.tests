@@ -190,6 +190,8 @@ fn expected(plain: Model, stages: [Stage]) -> List<Seen> {
 
 fn check_summary(boat: BoatSummary, plain: Model) {
   expect boat.holes.flat_map(hole => hole.gaps) == plain.owed()
+  expect boat.doubts.map(it => (it.trip, it.unloaded_at, it.excuses.map(by => by.signature.number)))
+    == plain.doubts()
   expect boat.latest == plain.reports.max_by(it => it.at)
   came_home_empty = plain.trips().last()?.last() is some(:excused(_, _))
   expect boat.standing == match boat.latest?.step {
