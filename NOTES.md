@@ -3,7 +3,6 @@
 ## Open questions
 Settle these before a release, since each can leave a landing unreported with nothing owed.
 - **May a skipper take back a report, even if that clears what the boat owes?** Here they can withdraw any that they filed, with a reason. A skipper who owes an unloading can withdraw the reports around it, so that two trips read as one complete one, or withdraw a trip's only report, which removes the trip. The logbook keeps it all, but the board shows nothing. The alternatives are to need a clerk for a withdrawal that lowers what's owed, or to mark it on the board.
-- **Should an unloading replace "came home empty" without a clerk?** If a boat's unloading was excused and its next report is an unloading, even a week later, that takes the excuse's place and nothing is owed. It may really be the only report of another trip. The alternative is to keep the excuse and owe that trip's other three steps, until a clerk revokes it.
 
 ## Rules that always hold
 Who may see and do what:
@@ -21,6 +20,7 @@ Reading the reports:
 - A missing report is never given a time. It has only the times of the reports on each side of it.
 - A late report fills only the gap that its time falls within.
 - An excuse covers one step of one trip, and gives it no time.
+- A trip is *in doubt* while it has both an unloading report that stands, and the report that an unrevoked excuse of an unloading goes with. Every trip in doubt, and no other, is shown as such to those who may see its boat.
 
 Keeping the record:
 - Nothing in a boat's logbook is ever changed or removed, and each entry says who wrote it and when.
@@ -32,7 +32,7 @@ Keeping the record:
 - A report is owed only once a later one shows that it was skipped. A boat that has been heading home or unloading for over 24 hours is marked as quiet, and owes nothing for that.
 - If a boat's first report isn't a departure, the earlier steps of that trip are missing.
 - No two boats in service have the same mark, whatever its case, spaces or hyphens. If two saved ones do, neither can be edited without changing its mark or retiring it.
-- A boat is never deleted. A retired one leaves the board once it has no trip under way and owes nothing, and clerks can still open it from Fleet.
+- A boat is never deleted. A retired one leaves the board once it has no trip under way or in doubt and owes nothing, and clerks can still open it from Fleet.
 - A boat may have several skippers. Each sees its whole history for as long as they have it, and none of it afterward.
 - A report's time is kept to the minute, and one from before the year 2000 is refused as a slip.
 - A report that would leave others missing is filed only once the person has been told which, and between what times. If that changes before it arrives, as when someone else has just reported the same thing, it's refused.
@@ -40,7 +40,8 @@ Keeping the record:
 - A search of a logbook may be up to 500 characters long.
 - A clerk can excuse any missing step. The only step that can be excused before it's missing is the unloading of a boat that has arrived.
 - A boat whose unloading has been excused is in port.
-- If an excused step is reported after all, the report takes the excuse's place.
+- If an excused step is reported after all, the report takes the excuse's place. Only an unloading puts the trip in doubt, whoever filed it and however much later.
+- A trip in doubt isn't a report owed, but no screen says that all is well while there is one. It's settled by reporting the later trip's departure, or by a clerk revoking each such excuse or withdrawing the unloading.
 - An excuse goes with the nearest earlier report of its trip, or else the nearest later one.
 - An excuse lapses if that report is withdrawn, or if the step's gap no longer overlaps the one that the clerk saw. So a skipper can't move an excuse to another trip.
 - An excuse that has lapsed or been replaced applies again if it fits again, as when the report that took its place is withdrawn. Only revoking it ends it for good, which a clerk can do from the logbook whether or not it applies.

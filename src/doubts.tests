@@ -6,7 +6,8 @@ import ./main { play }
 import ./office { Followed, Office, file_day, followed, open_office, owed }
 import ./board
 import ./history
-import ./excuses
+import ./excuses { revoke_by_form }
+import ./reports
 
 with scenarios, test_tabs
 
@@ -76,6 +77,96 @@ test "an unloading after came home empty puts the trip in doubt, on each screen"
       for (who, may_see) in [(katla, true), (ari, true), (birna, false)] {
         expect who.open_tab(address).screen().lower_ascii().contains("in doubt") == may_see
       }
+    }
+  })
+}
+
+test "the list and the card say why, and nothing says that all is well" {
+  play(() => {
+    Office { katla, ari, .. } = office_with_a_doubt()
+    (desk, bridge) = (katla.open_tab("/"), ari.open_tab("/"))
+    expect desk.texts(css(".stats > div"))[4..] == ["Reports owed 0", "Trips in doubt 1"]
+    expect desk.texts(css("tbody td:last-child")) == ["1 trip in doubt", "None owed"]
+
+    remedy = "reporting that trip's departure settles it. Otherwise a clerk settles it, by revoking the excuse or withdrawing the unloading."
+    for (tab, offer) in [(desk, " Revoke"), (bridge, "")] {
+      tab.click("Owed")
+      expect tab.is_visible("No report is known to be missing, but 1 trip is in doubt.")
+      expect tab.texts(css(".in-doubt :is(h2, tbody tr)"))
+        == ["In doubt", "Sæunn GK 12 Trip 1 8 Jun 2026 18:00 Came home empty By katla"]
+      expect tab.has_text(css(".in-doubt"), remedy)
+
+      tab.click("Sæunn GK 12")
+      expect tab.texts(css(".trip header > *")) == ["Trip 1", "In doubt"]
+      expect tab.texts(css(".trip .doubt p")) == [
+        "An unloading was reported for 8 Jun 2026 18:00, but this trip's unloading was excused.",
+        "Came home empty By katla{offer}",
+      ]
+      expect tab.has_text(css(".trip"), remedy)
+    }
+  })
+}
+
+test "a retired boat stays on the board until a clerk settles its doubt from the card" {
+  play(() => {
+    tab = office_with_a_doubt().katla.open_tab("/fleet")
+    for control in ["Edit GK 12", "Retire this boat", "Save", "Board", "Sæunn GK 12"] {
+      tab.click(control)
+    }
+
+    if each(true, false) {
+      revoke_by_form(tab, "Revoke excuse no. 4")
+    } else {
+      tab.click("Withdraw the report of 8 Jun 2026 18:00")
+      tab.type("Reason", "It was another boat")
+      tab.click("Withdraw it")
+    }
+
+    expect tab.texts(css(".trip header > *")) == ["Trip 1", "Complete"]
+      and tab.count(css(".doubt")) == 0
+    tab.click("Board")
+    expect tab.texts(css("tbody a")) == ["Tindur ÍS 307"]
+    tab.click("Owed")
+    expect tab.is_visible("No reports are owed.") and not tab.is_visible("In doubt")
+  })
+}
+
+test "a trip with two such excuses shows both, and is in doubt until both are revoked" {
+  play(() => {
+    Office { katla, ari, saeunn, .. } = open_office()
+    file_day(ari, saeunn, 1, [:departure])
+    file_day(ari, saeunn, 4, [:departure, :arrival])
+    file_day(ari, saeunn, 8, [:departure])
+    [first, second] = owed(katla, saeunn).filter(gap => gap.step is :unloading)
+      else panic("two unloadings are owed")
+    katla.send(Server.excuses.grant(saeunn, first, "Came home empty"))
+    katla.send(Server.excuses.grant(saeunn, second, "Nothing to land"))
+    katla.send(Server.reports.withdraw(saeunn, 2, "It was all one trip"))
+    file_day(katla, saeunn, 4, [:unloading])
+
+    tab = katla.open_tab("/")
+    expect tab.texts(css(".owed-cell .badge")) == ["1 owed", "1 trip in doubt"]
+    tab.click("Owed")
+    expect tab.texts(css(".in-doubt td:last-child :is(span, small)"))
+      == ["Came home empty", "By katla", "Nothing to land", "By katla"]
+    tab.click(css(".in-doubt tbody a"))
+    for number in [6, 5] {
+      expect tab.texts(css(".trip .badge")) == ["Under way", "1 missing", "In doubt"]
+      revoke_by_form(tab, "Revoke excuse no. {number}")
+    }
+
+    expect tab.texts(css(".trip .badge")) == ["Under way", "1 missing"]
+  })
+}
+
+test "a trip in doubt can be reached once later ones have pushed it to the second page" {
+  play(() => {
+    Office { ari, saeunn, .. } = office_with_a_doubt()
+    for day in 10..each(19, 20) { file_day(ari, saeunn, day, [:departure]) }
+    for address in ["/", "/owed", "/boats/{saeunn}"] {
+      tab = ari.open_tab(address)
+      tab.click(css(".doubt a, .in-doubt tbody a"))
+      expect tab.texts(css(".trip:has(.doubt) h3")) == ["Trip 1"]
     }
   })
 }

@@ -6,6 +6,7 @@ import ../../src/board { BoatSummary }
 import ./board_table { BoardTable }
 import ./boat_parts { OwedReports, WhereItStands, owed_count }
 import ./clock
+import ./doubt_parts { TripsInDoubt }
 import ./forms
 import ./layout { Shell }
 import ./week_strip { StripLegend, WeekStrip }
@@ -47,6 +48,7 @@ view NoBoats(is_clerk: Bool) {
 
 view Totals(boats: [BoatSummary]) {
   live owed = boats.sum(owed_count)
+  live in_doubt = boats.sum(boat => boat.doubts.size)
 
   <dl class="stats">
     for standing in Standing.all if standing is not :unreported {
@@ -58,6 +60,9 @@ view Totals(boats: [BoatSummary]) {
     <div>
       <dt><a href="/owed">"Reports owed"</a></dt><dd class.warning={@owed > 0}>"{@owed}"</dd>
     </div>
+    if @in_doubt > 0 {
+      <div><dt><a href="/owed">"Trips in doubt"</a></dt><dd class="warning">"{@in_doubt}"</dd></div>
+    }
   </dl>
 }
 
@@ -80,5 +85,6 @@ view BoatCard(boat: BoatSummary) {
       <small class="muted">"Last seven days"</small><WeekStrip recent={boat.recent}/>
     </div>
     <OwedReports boat={boat}/>
+    <TripsInDoubt boat={boat}/>
   </article>
 }

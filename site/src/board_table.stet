@@ -5,6 +5,7 @@ import ../../share/steps { Standing, Step }
 import ../../share/wording
 import ../../src/board { BoatSummary }
 import ./boat_parts { WhereItStands, owed_count }
+import ./doubt_parts { DoubtCount }
 import ./week_strip { WeekStrip }
 
 // What the table sorts and searches by. `position` is the boat's place in the list.
@@ -65,8 +66,10 @@ pub view BoardTable(boats: [BoatSummary]) {
           <div class="two-lines owed-cell">
             <span class="badge warning">"{row.owed} owed"</span>
             <small class="muted wide-only">{wording.steps_list(owed_steps(boat))}</small>
+            <DoubtCount boat={boat}/>
           </div>
         }
+        "owed" if not boat.doubts.is_empty() => <DoubtCount boat={boat}/>
         "owed" => <span class="muted">"None owed"</span>
         else => "{@table.cell_text(row, field)}"
       }

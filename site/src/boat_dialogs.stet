@@ -48,7 +48,7 @@ pub view EditBoatDialog(boat: Registration, everyone: [Person], on.close) {
           <input type="checkbox" role="switch" checked={edit @draft.is_retired}/>"Retire this boat"
         </label>
         <small class="muted">
-          "It leaves the board once it's in port and owes nothing. Its logbook is kept."
+          "It leaves the board once it's in port, owes nothing and has no trip in doubt. Its logbook is kept."
         </small>
       </div>
       <footer>

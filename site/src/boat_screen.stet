@@ -5,6 +5,7 @@ import widgets/tabs
 import ../../src/board { BoatSummary }
 import ../../src/history
 import ./boat_parts { OwedReports, WhereItStands }
+import ./doubt_parts { TripsInDoubt }
 import ./forms
 import ./layout { Shell }
 import ./logbook_table { LogbookTable }
@@ -20,6 +21,7 @@ view BoatScreen(id: Text, edit show: Part = :trips, edit page: Int = 1) at "/boa
 
   <BoatHeader boat={@found.boat}/>
   <OwedReports boat={@found.boat}/>
+  <TripsInDoubt boat={@found.boat}/>
   <tabs.Tabs
     id="parts"
     aria-label="History"

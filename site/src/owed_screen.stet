@@ -1,10 +1,12 @@
-// Every report that's owed by the boats that the person may see, oldest first.
+// Every report that's owed by the boats that the person may see, oldest first, and then their
+// trips in doubt.
 import fields
 import extra/data_table { FilterOption, column }
 import ../../share/steps { Gap, Span, Step }
 import ../../src/board { BoatSummary }
 import ./boat_parts { GapButtons, evidence }
 import ./clock { span_text }
+import ./doubt_table { DoubtTable }
 import ./forms
 import ./layout { Shell }
 
@@ -39,6 +41,13 @@ fn rows_of(boat: BoatSummary) -> List<OwedRow> {
 
 view OwedScreen() at "/owed" in Shell {
   live boats = await Server.board.boats()
+  live in_doubt = @boats.sum(boat => boat.doubts.size)
+  live none_owed = if @in_doubt == 0 {
+    "No reports are owed."
+  } else {
+    "No report is known to be missing, but {@in_doubt.with_noun("trip is", "trips are")} in doubt."
+  }
+
   live step_options = Step.all.map(it => FilterOption { value: it.name, label: it.label })
   live columns = [
     column("name", "Boat", also_shows: ["mark", "skippers"]),
@@ -55,7 +64,7 @@ view OwedScreen() at "/owed" in Shell {
       <h1>"Reports owed"</h1><p>"A later report shows that each of these was skipped."</p>
     </hgroup>
   </header>
-  <data_table.DataTable table={@table} label="Owed reports" empty="No reports are owed.">
+  <data_table.DataTable table={@table} label="Owed reports" empty={@none_owed}>
     view cell(row, field) {
       match field {
         "name" => {
@@ -75,4 +84,5 @@ view OwedScreen() at "/owed" in Shell {
       }
     }
   </data_table.DataTable>
+  if @in_doubt > 0 { <DoubtTable boats={@boats}/> }
 }

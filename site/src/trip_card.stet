@@ -6,6 +6,7 @@ import ../../src/board { BoatSummary }
 import ../../src/history { ShownReport, ShownStage, ShownTrip }
 import ./boat_parts { ExcuseButton, GapButtons, RevokeButton }
 import ./clock { moment_text, span_text }
+import ./doubt_parts { DoubtDetails }
 import ./forms
 
 // A report that took longer than this to come in says how long it took.
@@ -13,6 +14,7 @@ const usual_delay = 1h
 
 pub view TripCard(boat: BoatSummary, trip: ShownTrip) {
   live missing = trip.stages.count(stage => stage is :missing(_))
+  live doubt = boat.doubts.first_where(it => it.trip == trip.number)
 
   <article class="card trip" aria-label="Trip {trip.number}">
     <header class="row">
@@ -21,13 +23,15 @@ pub view TripCard(boat: BoatSummary, trip: ShownTrip) {
         <span class="badge warning">"{@missing} missing"</span>
       } else if trip.stages.any(stage => stage is :awaited(_)) {
         <span class="badge primary">"Under way"</span>
-      } else {
+      } else if @doubt is none {
         <span class="badge">"Complete"</span>
       }
+      if @doubt is not none { <span class="badge warning">"In doubt"</span> }
     </header>
     <ol>
       for i, stage in trip.stages key i { <StageStop boat={boat} stage={stage}/> }
     </ol>
+    if @doubt is some(doubt) { <DoubtDetails boat={boat} doubt={doubt}/> }
   </article>
 }
 

@@ -1,0 +1,2 @@
+.doubt { padding: .75rem 1rem; border: 1px solid var(--owed-edge); border-radius: var(--radius); background: var(--owed-fill); overflow-wrap: anywhere }
+.doubt p { margin: 0 }

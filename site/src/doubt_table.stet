@@ -1,0 +1,78 @@
+// Every trip in doubt among the boats that the person may see, oldest first.
+import fields
+import extra/data_table { column }
+import ../../src/board { BoatSummary }
+import ../../src/history { ShownExcuse }
+import ./clock { moment_text }
+import ./doubt_parts { what_settles_it }
+
+data DoubtRow {
+  boat_id: Text,
+  name: Text,
+  mark: Text,
+  trip: Int,
+  page: Int,
+  unloaded_at: Moment,
+  excuses: List<ShownExcuse>,
+}
+
+DoubtRow is fields.Fields
+
+fn rows_of(boat: BoatSummary) -> List<DoubtRow> {
+  boat.doubts.map(doubt => DoubtRow {
+    boat_id: boat.id,
+    name: boat.name,
+    mark: boat.mark,
+    trip: doubt.trip,
+    page: doubt.page,
+    unloaded_at: doubt.unloaded_at,
+    excuses: doubt.excuses,
+  })
+}
+
+pub view DoubtTable(boats: [BoatSummary]) {
+  live columns = [
+    column("name", "Boat"),
+    column("unloaded_at", "Finished unloading"),
+    column("excuses", "Excused", sortable: false, cell_class: "wrap", searchable: false),
+  ]
+  live table = data_table.table(
+    boats.flat_map(rows_of),
+    row => "{row.boat_id} {row.trip}",
+    @columns,
+    default_sort: "unloaded_at",
+  )
+
+  <section class="in-doubt">
+    <hgroup>
+      <h2>"In doubt"</h2>
+      <p>
+        "Each of these trips has an unloading that was both excused and reported. {what_settles_it}"
+      </p>
+    </hgroup>
+    <data_table.Table table={@table} label="Trips in doubt">
+      view cell(row, field) {
+        match field {
+          "name" => {
+            <div class="two-lines">
+              <a href="/boats/{row.boat_id}?page={row.page}">
+                "{row.name} "<span class="mark">{row.mark}</span>
+              </a>
+              <small class="muted">"Trip {row.trip}"</small>
+            </div>
+          }
+          "unloaded_at" => "{moment_text(row.unloaded_at)}"
+          else => {
+            <div class="two-lines">
+              for excuse in row.excuses key excuse.signature.number {
+                <span>{excuse.reason}</span>
+                <small class="muted">"By {excuse.signature.author}"</small>
+              }
+            </div>
+          }
+        }
+      }
+    </data_table.Table>
+    <data_table.Footer table={@table}/>
+  </section>
+}
