@@ -1,0 +1,69 @@
+import extra/data_table
+import server/scenarios { TestClient }
+import ../share/steps { Step }
+import ./main { play }
+import ./office { Followed, Office, file_day, followed, open_office }
+import ./doubts { office_with_a_doubt }
+import ./board
+import ./log_lines
+import ./reports
+
+with scenarios
+
+pub const refusal = "Only a clerk can withdraw this report, since that would clear something the office is following. Ask the office."
+
+fn withdraw(who: TestClient, boat_id: Str, number: Int) {
+  who.send(Server.reports.withdraw(boat_id, number, "A slip"))
+}
+
+test "only a clerk can make two trips read as one" {
+  play(() => {
+    Office { katla, ari, saeunn, .. } = open_office()
+    file_day(ari, saeunn, 1, [:departure, :heading_home, :arrival])
+    file_day(ari, saeunn, 2, Step.all)
+    expect followed(ari, saeunn) == Followed { trips: 2, owed: 1 }
+    withdraw(ari, saeunn, 4)
+    expect followed(ari, saeunn) == Followed { trips: 2, owed: 2 }
+    withdraw(ari, saeunn, 5)
+    expect withdraw(ari, saeunn, 6) fails e and e.message == refusal
+    expect followed(ari, saeunn) == Followed { trips: 2, owed: 3 }
+    expect ari.send(Server.log_lines.list(saeunn, data_table.Query {})).total == 9
+    withdraw(katla, saeunn, 6)
+    expect followed(ari, saeunn) == Followed { trips: 1 }
+  })
+}
+
+test "a skipper can't withdraw a trip's only report" {
+  play(() => {
+    Office { ari, saeunn, .. } = open_office()
+    file_day(ari, saeunn, 1, [:departure, :heading_home, :arrival])
+    for number in [3, 2] { withdraw(ari, saeunn, number) }
+    expect withdraw(ari, saeunn, 1) fails e and e.message == refusal
+    expect followed(ari, saeunn) == Followed { trips: 1 }
+    expect ari.send(Server.board.boats())[0].standing is :at_sea
+  })
+}
+
+test "a skipper can't withdraw the report that shows a gap, until that's filled" {
+  play(() => {
+    Office { ari, saeunn, .. } = open_office()
+    file_day(ari, saeunn, 1, [:departure, :arrival])
+    expect withdraw(ari, saeunn, 2) fails e and e.message == refusal
+    file_day(ari, saeunn, 1, [:heading_home])
+    withdraw(ari, saeunn, 2)
+    expect followed(ari, saeunn) == Followed { trips: 1 }
+    expect ari.send(Server.board.boats())[0].standing is :heading_home
+  })
+}
+
+test "a skipper can't withdraw either report that puts a trip in doubt" {
+  play(() => {
+    Office { ari, saeunn, .. } = office_with_a_doubt()
+    for number in [5, 3] {
+      expect withdraw(ari, saeunn, number) fails e and e.message == refusal
+    }
+
+    withdraw(ari, saeunn, 2)
+    expect followed(ari, saeunn) == Followed { trips: 1, owed: 1, in_doubt: [1] }
+  })
+}
