@@ -90,6 +90,15 @@ pub fn Model.doubts(self) -> List<(Int, Moment, List<Int>)> {
   found
 }
 
+// Whether a skipper is refused the withdrawal of this report, though it's their own.
+pub fn Model.keeps(self, number: Int) -> Bool {
+  var without = copy self
+  without.reports.retain(it => it.number != number)
+  without.voyages().size < @voyages().size
+    or without.owed().size < @owed().size
+    or without.doubts().size < @doubts().size
+}
+
 // Each gap that a clerk may excuse, with the number of the report that its excuse would go with.
 pub fn Model.excusable(self) -> List<(Gap, Int)> {
   var found = List<(Gap, Int)>()

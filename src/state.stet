@@ -12,6 +12,7 @@ import ../share/reasons { is_visible }
 import ../share/roles { Role }
 import ./logbook { Act, Entry, Logbook }
 import ./logbook_spec { adds, is_sound, may_add }
+import ./withdrawals_spec { needs_a_clerk }
 
 // A form shows the message that follows each `where`.
 pub type UserName = Text
@@ -115,6 +116,13 @@ pub fn State.write_entry(edit self, tx: saved_state.Tx, boat_id: Str, take act: 
   proved require if @is_valid() {
     every book: Logbook {
       if @has_logbook(boat_id, book) { may_add(book, act) }
+    }
+  }
+
+  // And that it isn't a skipper's withdrawal of something that the office is following.
+  proved require if @is_valid() and tx.role < Role.clerk.rank and act is :withdrawal(retraction) {
+    every book: Logbook {
+      if @has_logbook(boat_id, book) { not needs_a_clerk(book, retraction.number) }
     }
   }
 

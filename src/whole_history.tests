@@ -14,6 +14,7 @@ import ./office { Office, open_office, warning_for }
 import ./reports { Filing }
 import ./timeline { CheckIn }
 import ./trips { Stage }
+import ./withdrawals
 
 test "after any history, a boat's screen and the board say what the model does" (moves: [Move; 40])
     with scenarios {
@@ -56,7 +57,11 @@ test "a form that's out of date never leaves a gap that it didn't warn of" (
       warning = warning_for(ari, saeunn, step, filing_for(at))
       told_of = plain.opened_by(step, at)
       if plain.act_for(meanwhile) is some(act) {
-        carry_out(katla, katla, saeunn, plain, act)
+        match act {
+          :withdrawal(it) => katla.send(Server.reports.withdraw(saeunn, it.number, it.reason))
+          else => carry_out(katla, katla, saeunn, plain, act)
+        }
+
         plain.write(act)
       }
 
@@ -159,6 +164,11 @@ fn carry_out(skipper: TestClient, clerk: TestClient, boat_id: Str, plain: Model,
       }
 
       skipper.send(Server.reports.file(boat_id, warned_of, step, filing_for(at)))
+    }
+    :withdrawal(it) if plain.keeps(it.number) => {
+      withdrawing = Server.reports.withdraw(boat_id, it.number, it.reason)
+      expect skipper.send(withdrawing) fails e and e.message == withdrawals.refusal
+      clerk.send(withdrawing)
     }
     :withdrawal(it) => skipper.send(Server.reports.withdraw(boat_id, it.number, it.reason))
     :excuse(it) => clerk.send(Server.excuses.grant(boat_id, it.gap, it.reason))
