@@ -1,8 +1,7 @@
 # Notes
 
 ## Open questions
-Settle these before a release, since each can leave a landing unreported with nothing owed.
-- **May a skipper take back a report, even if that clears what the boat owes?** Here they can withdraw any that they filed, with a reason. A skipper who owes an unloading can withdraw the reports around it, so that two trips read as one complete one, or withdraw a trip's only report, which removes the trip. The logbook keeps it all, but the board shows nothing. The alternatives are to need a clerk for a withdrawal that lowers what's owed, or to mark it on the board.
+None.
 
 ## Rules that always hold
 Who may see and do what:
@@ -12,6 +11,7 @@ Who may see and do what:
 - Only clerks register boats, change them and choose their skippers.
 - Only clerks can excuse a step or revoke an excuse, and they must give a reason.
 - A report can be withdrawn only by whoever filed it or by a clerk, and they must give a reason.
+- Nothing that a skipper does leaves a boat with fewer trips, and no withdrawal of theirs leaves it with fewer reports owed or fewer trips in doubt.
 - Clerks invite skippers and disable them. A head clerk is a clerk who also gives out roles.
 
 Reading the reports:
@@ -37,6 +37,7 @@ Keeping the record:
 - A report's time is kept to the minute, and one from before the year 2000 is refused as a slip.
 - A report that would leave others missing is filed only once the person has been told which, and between what times. If that changes before it arrives, as when someone else has just reported the same thing, it's refused.
 - A report that fills a gap but makes another step's excuse lapse needs that warning too. The gap's own form refuses it, so it has to go through File a report.
+- A skipper's withdrawal of their own report is refused just when it would lower the boat's number of trips, of reports owed or of trips in doubt. They're still offered Withdraw, and are then told to ask the office. Withdrawals that are already saved count, whatever they cleared.
 - A search of a logbook may be up to 500 characters long.
 - A clerk can excuse any missing step. The only step that can be excused before it's missing is the unloading of a boat that has arrived.
 - A boat whose unloading has been excused is in port.
@@ -45,5 +46,5 @@ Keeping the record:
 - An excuse goes with the nearest earlier report of its trip, or else the nearest later one.
 - An excuse lapses if that report is withdrawn, or if the step's gap no longer overlaps the one that the clerk saw. So a skipper can't move an excuse to another trip.
 - An excuse that has lapsed or been replaced applies again if it fits again, as when the report that took its place is withdrawn. Only revoking it ends it for good, which a clerk can do from the logbook whether or not it applies.
-- If a withdrawal joins two trips, both of their excuses may cover one step. The trip shows each, and the step is owed again once all are revoked.
+- If a clerk's withdrawal joins two trips, both of their excuses may cover one step. The trip shows each, and the step is owed again once all are revoked.
 - A gap between reports that are one minute apart has no room for a late one. It has to be excused, or one of those withdrawn.

@@ -7,6 +7,7 @@ import ../share/roles { Role }
 import ./logbook { Entry, Logbook }
 import ./logbook_spec { is_sound }
 import ./state { Boat, State }
+import ./withdrawals { would_clear_something }
 
 pub fn is_clerk(user: User) -> Bool { user.role >= Role.clerk.rank }
 
@@ -24,6 +25,14 @@ pub fn check_excuses(user: User) {
 
 pub fn may_withdraw(user: User, report: Entry) -> Bool {
   is_clerk(user) or report.author_id == user.id
+}
+
+pub fn check_may_clear(user: User, book: Logbook, number: Int) {
+  if not is_clerk(user) and would_clear_something(book, number) {
+    fail calls.forbidden(
+      "Only a clerk can withdraw this report, since that would clear something the office is following. Ask the office."
+    )
+  }
 }
 
 fn may_see(user: User, saved: Boat) -> Bool { is_clerk(user) or saved.skipper_ids.has(user.id) }

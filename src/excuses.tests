@@ -212,7 +212,7 @@ test "if two excuses come to cover one step, the clerk sees both, and can revoke
     katla.send(Server.excuses.grant(saeunn, owed(katla, saeunn)[2], "Came home empty"))
     file_all(ari, saeunn, ["departure 02-21 06:00", "arrival 02-22 06:00"])
     katla.send(Server.excuses.grant(saeunn, owed(katla, saeunn)[3], "Nothing to land"))
-    ari.send(Server.reports.withdraw(saeunn, 4, "It was all one trip"))
+    katla.send(Server.reports.withdraw(saeunn, 4, "It was all one trip"))
 
     tab = katla.open_tab("/boats/{saeunn}?show=logbook")
     expect tab.texts(css("tbody .badge")) == ["Withdrawn"]

@@ -13,7 +13,7 @@ test "the logbook keeps all that was said, through a restart, and marks what no 
     for gap in owed(katla, saeunn) { katla.send(Server.excuses.grant(saeunn, gap, "No radio")) }
     katla.send(Server.excuses.revoke(saeunn, 3, "He had a phone"))
     file_all(ari, saeunn, ["unloading 02-21 10:00", "arrival 02-24 10:00"])
-    ari.send(Server.reports.withdraw(saeunn, 8, "Wrong boat"))
+    katla.send(Server.reports.withdraw(saeunn, 8, "Wrong boat"))
     kill()
     start([])
 
@@ -21,7 +21,7 @@ test "the logbook keeps all that was said, through a restart, and marks what no 
     tab.click("Logbook")
     span = "between 20 Feb 06:00 and 23 Feb 06:00"
     expect tab.texts(css("tbody tr")) == [
-      "Withdrew report no. 8 Wrong boat ari 1 Mar 09:00 9",
+      "Withdrew report no. 8 Wrong boat katla 1 Mar 09:00 9",
       "Arrived 24 Feb 10:00 Withdrawn ari 1 Mar 09:00 8",
       "Finished unloading 21 Feb 10:00 ari 1 Mar 09:00 7",
       "Revoked excuse no. 3 He had a phone katla 1 Mar 09:00 6",

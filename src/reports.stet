@@ -12,6 +12,7 @@ import ./logbook { Logbook, NewReason, Note, Report, Retraction }
 import ./logbook_spec { is_free, next_check_in, standing_excuses, standing_reports }
 import ./state { State }
 import ./trips { holes_in, trips_in }
+import ./withdrawals_spec { needs_a_clerk }
 
 // The day and the time are Iceland's.
 pub data Filing { day: time.Date, time: time.TimeOfDay, note: Note = "" }
@@ -148,7 +149,9 @@ export mutation withdraw(
       succeeds
         == (is_open_to(user, (old db).boat_row(boat_id))
           and (any report in standing_reports(saved) { report.number == number })
-          and (user.role >= Role.clerk.rank or saved.entries.get(number - 1)?.author_id == user.id))
+          and (user.role >= Role.clerk.rank
+            or (saved.entries.get(number - 1)?.author_id == user.id
+              and not needs_a_clerk(saved, number))))
     }
   }
 
@@ -162,6 +165,7 @@ export mutation withdraw(
     fail calls.forbidden("Only a clerk can withdraw a report that someone else filed.")
   }
 
+  access.check_may_clear(user, book, number)
   db.write_entry(tx, boat_id, :withdrawal(Retraction { number, reason }))
 }
 

@@ -8,6 +8,7 @@ import ./office { Office, at, file_all, open_office, owed, warning_for }
 import ./excuses
 import ./log_lines
 import ./account
+import ./withdrawals
 
 with scenarios
 
@@ -107,7 +108,7 @@ test "a late report that would make an excuse lapse is filed only once the perso
     Office { katla, ari, saeunn, .. } = open_office()
     file_all(ari, saeunn, ["departure 02-20 06:00", "departure 02-23 06:00"])
     katla.send(Server.excuses.grant(saeunn, owed(katla, saeunn)[2], "Came home empty"))
-    ari.send(Server.reports.withdraw(saeunn, 2, "Wrong day"))
+    katla.send(Server.reports.withdraw(saeunn, 2, "Wrong day"))
     file_all(ari, saeunn, ["departure 02-26 06:00"])
 
     // The clerk excused an unloading before the 23rd, and this arrival is after that.
@@ -180,7 +181,7 @@ test "a report is withdrawn once, by whoever filed it or by a clerk" {
   })
 }
 
-test "a skipper can't move an excuse to another trip by withdrawing the report between them" {
+test "nobody can move an excuse to another trip by withdrawing the report between them" {
   play(() => {
     Office { katla, ari, saeunn, .. } = open_office()
     file_all(ari, saeunn, ["departure 02-20 06:00", "departure 02-23 06:00"])
@@ -190,7 +191,9 @@ test "a skipper can't move an excuse to another trip by withdrawing the report b
       "arrival 02-23 18:00",
       "departure 02-25 06:00",
     ])
-    ari.send(Server.reports.withdraw(saeunn, 2, "We never went in"))
+    withdrawing = Server.reports.withdraw(saeunn, 2, "We never went in")
+    expect ari.send(withdrawing) fails e and e.kind is :forbidden
+    katla.send(withdrawing)
     expect owed(ari, saeunn).map(gap => gap.step) == [:unloading]
   })
 }
@@ -200,7 +203,7 @@ test "an excuse doesn't reach a gap that begins just where the clerk's one ended
     Office { katla, ari, saeunn, .. } = open_office()
     file_all(ari, saeunn, ["departure 02-20 06:00", "departure 02-23 06:00"])
     katla.send(Server.excuses.grant(saeunn, owed(katla, saeunn)[2], "Came home empty"))
-    ari.send(Server.reports.withdraw(saeunn, 2, "Wrong button"))
+    katla.send(Server.reports.withdraw(saeunn, 2, "Wrong button"))
     file_all(ari, saeunn, ["arrival 02-23 06:00", "departure 02-25 06:00"])
     expect owed(ari, saeunn).map(gap => gap.step) == [:heading_home, :unloading]
   })
@@ -304,7 +307,7 @@ test "a report is filed once, whatever the network at sea does" with test_tabs {
   })
 }
 
-test "a skipper withdraws the wrong step, and files the right one for the same minute"
+test "a skipper has the office withdraw the wrong step, and files the right one for the same minute"
     with test_tabs {
   play(() => {
     Office { katla, ari, saeunn, .. } = open_office()
@@ -315,10 +318,30 @@ test "a skipper withdraws the wrong step, and files the right one for the same m
     tab.click("Withdraw the report of 20 Feb 15:00")
     tab.type("Reason", "Wrong button")
     tab.click("Withdraw it")
+    expect tab.has_text(css("dialog"), withdrawals.refusal)
+    tab.click("Cancel")
+    expect tab.is_visible("If a report was filed by mistake, ask the office to withdraw it.")
+    katla.send(Server.reports.withdraw(saeunn, 2, "Wrong button"))
+    tab.reload()
     tab.click("File a report")
     type_time(tab, "02-20", "15:00")
     tab.click("File report")
     expect tab.texts(css(".verdict")) == ["20 Feb 06:00", "20 Feb 15:00", "Comes next"]
+  })
+}
+
+test "a skipper corrects a time by themselves, if withdrawing it clears nothing" with test_tabs {
+  play(() => {
+    Office { ari, saeunn, .. } = open_office()
+    file_all(ari, saeunn, ["departure 02-20 06:00", "heading_home 02-20 15:00"])
+    tab = ari.open_tab("/boats/{saeunn}")
+    tab.click("Withdraw the report of 20 Feb 15:00")
+    tab.type("Reason", "Wrong hour")
+    tab.click("Withdraw it")
+    tab.click("File a report")
+    type_time(tab, "02-20", "16:00")
+    tab.click("File report")
+    expect tab.texts(css(".verdict")) == ["20 Feb 06:00", "20 Feb 16:00", "Comes next"]
   })
 }
 

@@ -1,3 +1,4 @@
+import tasks
 import extra/data_table
 import server/scenarios { TestClient }
 import ../share/steps { Step }
@@ -65,5 +66,31 @@ test "a skipper can't withdraw either report that puts a trip in doubt" {
 
     withdraw(ari, saeunn, 2)
     expect followed(ari, saeunn) == Followed { trips: 1, owed: 1, in_doubt: [1] }
+  })
+}
+
+test "the other refusals come first" {
+  play(() => {
+    Office { katla, ari, birna, saeunn, .. } = open_office()
+    file_day(katla, saeunn, 1, [:departure])
+    expect withdraw(birna, saeunn, 1) fails e and e.message == "That boat isn't on your board."
+    expect withdraw(ari, saeunn, 1) fails e
+      and e.message == "Only a clerk can withdraw a report that someone else filed."
+  })
+}
+
+test "two withdrawals at once can't clear what either alone would leave" {
+  play(() => {
+    Office { ari, saeunn, .. } = open_office()
+    file_day(ari, saeunn, 1, [:departure, :heading_home])
+    simulate(only: [], () => {
+      statuses = tasks.map_index(2, i => {
+        ari.post_call(Server.reports.withdraw(saeunn, i + 1, "A slip")).status()
+      })
+
+      expect statuses.sorted() == [200, 403]
+    })
+
+    expect followed(ari, saeunn).trips == 1
   })
 }

@@ -46,7 +46,11 @@ pub view OwedReports(boat: BoatSummary) {
       </ul>
     }
     <small class="muted">
-      "If a report was filed by mistake, withdraw it from its trip instead."
+      if boat.may_excuse {
+        "If a report was filed by mistake, withdraw it from its trip instead."
+      } else {
+        "If a report was filed by mistake, ask the office to withdraw it."
+      }
     </small>
   </div>
 }

@@ -1,0 +1,28 @@
+// Works out whether withdrawing a report would clear something that the office is following.
+import ./doubts { doubts_in }
+import ./logbook { Excuse, Logbook }
+import ./logbook_spec { is_sound }
+import ./timeline { CheckIn }
+import ./timeline_spec { have_own_times }
+import ./trips { holes_in, trips_of }
+import ./withdrawals_spec { doubt_count, needs_a_clerk, owed_count }
+
+pub fn would_clear_something(book: Logbook, number: Int) -> Bool {
+  claim if is_sound(book) { result == needs_a_clerk(book, number) }
+
+  (check_ins, excuses) = (book.check_ins(), book.excuses())
+  before = tally_of(check_ins, excuses)
+  after = tally_of(check_ins.filter(it => it.number != number), excuses)
+  after.trips < before.trips or after.owed < before.owed or after.in_doubt < before.in_doubt
+}
+
+data Tally { trips: Int, owed: Int, in_doubt: Int }
+
+fn tally_of(check_ins: [CheckIn], excuses: [(Int, Excuse)]) -> Tally {
+  all_trips = trips_of(check_ins, excuses)
+  Tally {
+    trips: all_trips.size,
+    owed: holes_in(all_trips).flat_map(hole => hole.gaps).size,
+    in_doubt: doubts_in(all_trips, excuses).size,
+  }
+}
