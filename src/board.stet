@@ -3,8 +3,7 @@ import server/backend { Now, User }
 import ../share/steps { Gap, Standing, recent_time }
 import ./access { is_open_to }
 import ./account
-import ./doubts { Doubt, doubts_in }
-import ./doubts_spec { are_doubts_of, trips_in_doubt }
+import ./doubts_spec { show_what_is_in_doubt, trips_in_doubt }
 import ./history { ShownDoubt, shown_doubts }
 import ./logbook { Logbook }
 import ./state { Boat, State }
@@ -30,10 +29,12 @@ pub data BoatSummary {
 export query boats(user: User, db: State, now: Now) -> List<BoatSummary> {
   claim succeeds
 
-  // The board has only boats that the person may see, each with just what it owes.
+  // The board has only boats that the person may see, each with just what it owes and has in doubt.
   claim if succeeds {
     every shown in result {
-      is_open_to(user, db.boat_row(shown.id)) and shown.has_right_holes(db)
+      is_open_to(user, db.boat_row(shown.id))
+        and shown.has_right_holes(db)
+        and shown.has_right_doubts(db)
     }
   }
 
@@ -48,7 +49,7 @@ export query boats(user: User, db: State, now: Now) -> List<BoatSummary> {
   var board = List<BoatSummary>()
   for done, (id, boat) in visible {
     invariant every it in board {
-      is_open_to(user, db.boat_row(it.id)) and it.has_right_holes(db)
+      is_open_to(user, db.boat_row(it.id)) and it.has_right_holes(db) and it.has_right_doubts(db)
     }
 
     invariant every i in 0..done {
@@ -59,8 +60,9 @@ export query boats(user: User, db: State, now: Now) -> List<BoatSummary> {
 
     book = access.logbook_of(db, user, id)
     shown = summary(db, user, now, id, boat, book, trips_in(book))
-    prove shown.id == id and shown.has_right_holes(db)
+    prove shown.id == id and shown.has_right_holes(db) and shown.has_right_doubts(db)
     prove if owes_a_report(db, id) { shown.holes.size > 0 }
+    prove if has_a_doubt(db, id) { shown.doubts.size > 0 }
     if not (boat.is_retired and shown.is_settled()) { board.push(shown) }
   }
 
@@ -86,6 +88,14 @@ spec fn owes_a_report(db: State, id: Str) -> Bool {
 pub spec fn BoatSummary.has_right_holes(self, db: State) -> Bool {
   every book: Logbook {
     if db.is_valid() and db.has_logbook(@id, book) { list_what_is_owed(@holes, book) }
+  }
+}
+
+pub spec fn BoatSummary.has_right_doubts(self, db: State) -> Bool {
+  every book: Logbook {
+    if db.is_valid() and db.has_logbook(@id, book) {
+      show_what_is_in_doubt(@doubts, trips_in(book), book)
+    }
   }
 }
 

@@ -1,5 +1,6 @@
 // What it means for a trip to be in doubt. None of this runs.
 import ./doubts { Doubt }
+import ./history { ShownDoubt }
 import ./logbook { Excuse, Logbook }
 import ./logbook_spec { standing_excuses }
 import ./trips { Trip, trips_in }
@@ -39,4 +40,17 @@ pub spec fn are_doubts_of(found: [Doubt], all_trips: [Trip], excuses: [(Int, Exc
   doubtful = all_trips.filter(trip => is_in_doubt(trip, excuses))
   found.size == doubtful.size
     and (every i, doubt in found { is_doubt_of(doubt, doubtful[i], excuses) })
+}
+
+// The same, for what the page is sent.
+pub spec fn show_what_is_in_doubt(shown: [ShownDoubt], all_trips: [Trip], book: Logbook) -> Bool {
+  are_doubts_of(shown.map(doubt_behind), all_trips, standing_excuses(book))
+}
+
+pub spec fn doubt_behind(shown: ShownDoubt) -> Doubt {
+  Doubt {
+    trip: shown.trip,
+    unloaded_at: shown.unloaded_at,
+    excuses: shown.excuses.map(it => it.signature.number),
+  }
 }

@@ -5,7 +5,9 @@ import ./access
 import ./account
 import ./board { BoatSummary }
 import ./doubts { doubts_in }
+import ./doubts_spec { show_what_is_in_doubt }
 import ./logbook { Entry, Logbook }
+import ./logbook_spec { is_numbered }
 import ./state { State }
 import ./trips { Stage, Trip, excuses_in_force, trips_in }
 
@@ -41,7 +43,9 @@ const trips_on_page = 10
 export query trip_page(user: User, db: State, now: Now, boat_id: Text, page: Int) -> TripPage {
   claim succeeds == access.is_open_to(user, db.boat_row(boat_id))
   claim if succeeds {
-    result.boat.id == boat_id and result.boat.has_right_holes(db)
+    result.boat.id == boat_id
+      and result.boat.has_right_holes(db)
+      and result.boat.has_right_doubts(db)
   }
 
   book = access.logbook_of(db, user, boat_id)
@@ -61,6 +65,8 @@ export query trip_page(user: User, db: State, now: Now, boat_id: Text, page: Int
 }
 
 pub fn shown_doubts(db: State, book: Logbook, all_trips: [Trip]) -> List<ShownDoubt> {
+  claim if is_numbered(book) { show_what_is_in_doubt(result, all_trips, book) }
+
   doubts_in(all_trips, book.excuses()).map(doubt => ShownDoubt {
     trip: doubt.trip,
     page: (all_trips.size - doubt.trip) / trips_on_page + 1,

@@ -140,6 +140,7 @@ export mutation withdraw(
   number: Int,
   reason: NewReason,
 ) {
+  require user.role == tx.role  // The server supplies both, for the same person.
   claim if succeeds {
     db.has_added(old db, boat_id, :withdrawal(Retraction { number, reason }))
   }

@@ -19,6 +19,10 @@ pub fn would_clear_something(book: Logbook, number: Int) -> Bool {
 data Tally { trips: Int, owed: Int, in_doubt: Int }
 
 fn tally_of(check_ins: [CheckIn], excuses: [(Int, Excuse)]) -> Tally {
+  spec found = trips_of(check_ins, excuses)
+  claim result.trips == found.size and result.in_doubt == doubt_count(found, excuses)
+  claim if have_own_times(check_ins) { result.owed == owed_count(found) }
+
   all_trips = trips_of(check_ins, excuses)
   Tally {
     trips: all_trips.size,
