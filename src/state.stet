@@ -12,7 +12,7 @@ import ../share/reasons { is_visible }
 import ../share/roles { Role }
 import ./logbook { Act, Entry, Logbook }
 import ./logbook_spec { adds, is_sound, may_add }
-import ./withdrawals_spec { needs_a_clerk }
+import ./withdrawals_spec { clears_nothing, needs_a_clerk }
 
 // A form shows the message that follows each `where`.
 pub type UserName = Text
@@ -132,11 +132,31 @@ pub fn State.write_entry(edit self, tx: saved_state.Tx, boat_id: Str, take act: 
     and written.author_id == tx.user_id
     and written.written_at == tx.now
 
+  spec is_by_skipper = (old self).is_valid() and tx.role < Role.clerk.rank
+  claim every book: Logbook {
+    every longer: Logbook {
+      if is_by_skipper and (old self).has_logbook(boat_id, book) and @has_logbook(boat_id, longer) {
+        clears_nothing(book, longer, old act)
+      }
+    }
+  }
+
   number = @entries.count_under(boat_id) + 1
   entry = Entry { number, author_id: tx.user_id, written_at: tx.now, act }
   @entries.insert((boat_id, number), Private(boat_id, entry))
   prove if (old self).is_valid() { @is_valid() } by {
     entry_keeps_state_valid(old self, self, boat_id, old act)
+  }
+
+  prove every book: Logbook {
+    every longer: Logbook {
+      if is_by_skipper and (old self).has_logbook(boat_id, book) and @has_logbook(boat_id, longer) {
+        clears_nothing(book, longer, old act)
+      }
+    }
+  } by {
+    logbook_grows(old self, self, boat_id, old act, book, longer)
+    withdrawals_spec.other_entries_clear_nothing(book, longer, old act)
   }
 }
 

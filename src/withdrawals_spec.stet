@@ -1,7 +1,9 @@
 // What the office is following, and that a skipper can't clear it. None of this runs.
 import ./doubts_spec { is_in_doubt }
-import ./logbook { Excuse, Logbook }
-import ./trips { Trip, trips_of }
+import ./logbook { Act, Excuse, Logbook }
+import ./logbook_spec { adds, is_sound }
+import ./timeline { slots_of }
+import ./trips { Trip, trips_in, trips_of }
 import ./trips_spec { missing_in }
 
 pub spec fn owed_count(all_trips: [Trip]) -> Int {
@@ -20,4 +22,30 @@ pub spec fn needs_a_clerk(book: Logbook, number: Int) -> Bool {
   after.size < before.size
     or owed_count(after) < owed_count(before)
     or doubt_count(after, excuses) < doubt_count(before, excuses)
+}
+
+// The boat has no fewer trips, and after a withdrawal, no fewer reports owed or trips in doubt.
+pub spec fn clears_nothing(book: Logbook, after: Logbook, act: Act) -> Bool {
+  (earlier, later) = (trips_in(book), trips_in(after))
+  later.size >= earlier.size
+    and (if act is :withdrawal(_) {
+      owed_count(later) >= owed_count(earlier)
+        and doubt_count(later, after.excuses()) >= doubt_count(earlier, book.excuses())
+    })
+}
+
+pub proof fn other_entries_clear_nothing(book: Logbook, after: Logbook, act: Act) {
+  require is_sound(book) and is_sound(after) and adds(after, book, act)
+  require if act is :withdrawal(retraction) { not needs_a_clerk(book, retraction.number) }
+
+  claim clears_nothing(book, after, act)
+
+  logbook_spec.entry_changes_one_thing(book, after, act)
+  (reports, later) = (book.check_ins(), after.check_ins())
+  if act is :withdrawal(retraction) {
+    prove later == reports.filter(report => report.number != retraction.number)
+    prove after.excuses() == book.excuses()
+  } else {
+    trips_spec.timeline_only_grows(slots_of(reports), reports, slots_of(later), later)
+  }
 }

@@ -305,6 +305,49 @@ proof fn layout_groups_rightly(
   }
 }
 
+// ## More reports never make a shorter timeline
+
+pub proof fn timeline_only_grows(
+  slots: [Slot],
+  check_ins: [CheckIn],
+  longer: [Slot],
+  more: [CheckIn],
+) {
+  require is_timeline_of(slots, check_ins) and is_timeline_of(longer, more)
+  require every report in check_ins { more.has(report) }
+
+  claim slots.size <= longer.size
+
+  if slots.last() is some(last) {
+    prove last is :reported(_) and slots.has(last) and longer.has(last)
+    if longer.find(last) is some(j) { report_keeps_up(slots, longer, slots.size - 1, j) }
+  }
+}
+
+// A report is at most four places past the one before it, so it has the first place that it could.
+proof fn report_keeps_up(slots: [Slot], longer: [Slot], i: Int, j: Int) {
+  require go_round(slots) and is_chained(slots) and are_in_order(slots)
+  require go_round(longer) and are_in_order(longer)
+  require every report: CheckIn {
+    if slots.has(:reported(report)) { longer.has(:reported(report)) }
+  }
+
+  require report_at(slots, i) is not none and report_at(slots, i) == report_at(longer, j)
+  decreases i
+
+  claim i <= j
+
+  previous = report_before(slots, i)
+  prove i - previous <= 4 and i % 4 == j % 4
+  if previous >= 0 {
+    prove slots.has(slots[previous]) and longer.has(slots[previous])
+    if longer.find(slots[previous]) is some(k) {
+      prove k < j
+      report_keeps_up(slots, longer, previous, k)
+    }
+  }
+}
+
 // ## For code that looks through the trips
 
 pub proof fn stage_is_shown_at_its_step(trips: [Trip], stage: Stage) {
