@@ -1,7 +1,9 @@
 # Notes
 
 ## Open questions
-None.
+Each of a skipper's withdrawals is judged alone, so two sequences still leave the board with nothing to show. The logbook keeps all of both.
+- **Should withdrawing the report that an excuse goes with need a clerk?** After "came home empty", a skipper can withdraw the arrival, file it again, and then file an unloading a week later. The excuse went with the first arrival, so no trip is in doubt. The alternative is to refuse that withdrawal while the excuse is unrevoked.
+- **Should withdrawing a boat's latest unloading need a clerk?** Nothing is owed until a later report, so a skipper can withdraw the latest trip back to its departure. If they then report the next trip without its departure, the two read as one complete one. The alternative is to need a clerk for any unloading, even to correct its time.
 
 ## Rules that always hold
 Who may see and do what:

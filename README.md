@@ -4,6 +4,7 @@ A vessel board for an Icelandic quota office. Skippers report when they leave po
 
 - **Skippers** see their own boats, file the next report, and fill their gaps. The form says what a report will do before it's filed.
 - **Clerks** see where every boat stands and all that's owed. They keep the fleet, take reports by phone, and can excuse a step with a reason.
+- **A trip is in doubt** if its unloading was both excused and reported. The board, the screen of what's owed and its card say so until it's settled.
 - **Each boat's logbook** keeps every report, withdrawal and excuse, with who wrote it and when.
 
 NOTES.md has the rules and the open questions.
@@ -34,12 +35,15 @@ The proofs are about the server. They cover calls that return, so they don't rul
 - No report is for a time more than five minutes ahead.
 - Every logbook stays *sound*: its entries are numbered without a break, no two reports that stand share a minute, and a withdrawal, an excuse or a revocation names an earlier entry of the right kind.
 
+Every entry is saved by `State.write_entry`, which is proved to keep one more rule. No entry of a skipper's leaves a boat with fewer trips, and no withdrawal of theirs leaves it with fewer reports owed or fewer trips in doubt. That compares the numbers before and after one entry, and NOTES.md says what several can still do.
+
 A new store is sound too. The proofs about trips, excuses and filing rest on that, as does the one about withdrawing only your own. Rows that are already on disk aren't checked again at a start.
 
-**The trips and what's owed** (src/timeline.stet, src/trips.stet and src/board.stet):
+**The trips and what's owed** (src/timeline.stet, src/trips.stet, src/doubts.stet and src/board.stet):
 - A withdrawn report and a revoked excuse count for nothing. Taking one back leaves every other report and excuse standing.
 - The trips have each report that stands once, with its own time, in the order that things happened. They name every step that the reports show must have been skipped, and no other, once and with just the times of the reports on either side. A whole trip with no reports can't be seen.
-- Such a step is owed unless an excuse covers it. The list of what's owed has just those, each between its own two reports, both on the board and on the boat's screen. Every boat in service is on the board, and so is a retired one that owes a report.
+- Such a step is owed unless an excuse covers it. The list of what's owed has just those, each between its own two reports, both on the board and on the boat's screen. Every boat in service is on the board, and so is a retired one that owes a report or has a trip in doubt.
+- The board and a boat's screen are sent every trip in doubt and no other, each with its unloading's time and just the excuses that put it in doubt.
 - The board, a boat's screen and the form's warning are never refused to someone who may see the boat.
 
 **Excuses** (src/excuses.stet and src/excuses_spec.stet):
@@ -48,11 +52,11 @@ A new store is sound too. The proofs about trips, excuses and filing rest on tha
 - A clerk can revoke any excuse that hasn't been revoked, whether or not it applies.
 - The list of excuses in force has just those that cover a gap, even where two cover the same one. Drawing the cards and marking the logbook from that list is only tested.
 
-**Filing** (src/reports.stet, src/effects.stet and src/late_reports_spec.stet):
+**Filing** (src/reports.stet, src/effects.stet, src/withdrawals.stet and src/late_reports_spec.stet):
 - A report never settles a gap that its time isn't within, or changes that gap's span. If it's the step of a gap that it is within, owed or excused, it fills that, and each gap outside that hole stays owed or excused as it was.
 - The form is told just the gaps that a report would leave, each with its span, or else whether it fills a gap or replaces an excuse.
 - A report is accepted just when the person may see the boat, its time is possible, its minute is free, and the call says that they were warned of each gap that it leaves, with that very span. A gap's own form takes just those that are within the span it was given, fill a gap and leave nothing missing. What's saved is the step, the minute and the note that were sent.
-- A withdrawal is accepted just when its report stands, and the person may see the boat and is a clerk or the one who filed it. Nothing limits what it may clear from the list of what's owed (see NOTES.md).
+- A withdrawal is accepted just when its report stands, the person may see the boat, and either they're a clerk, or they filed it and the boat is left with no fewer trips, reports owed or trips in doubt.
 
 **Who sees a boat** (src/access.stet and src/privacy.stet):
 - A query or a mutation, even one that's added later, can look inside a logbook only through src/access.stet. The compiler checks that.
@@ -64,13 +68,14 @@ A new store is sound too. The proofs about trips, excuses and filing rest on tha
 **Only tested:**
 - That an excuse goes with the *nearest* report of its trip, which trip's number the form gives, where a boat stands, and the seven-day strip.
 - Turning the trips into the cards and pages of a boat's screen, and the logbook's wording.
+- The reason and the author that are shown with an excuse, and which page a trip in doubt leads to.
 - Changes to the fleet.
 - Accounts, and everything on the page, including that it shows a warning before it says that it has.
 
 Drawn histories mix late reports with excuses, withdrawals and revocations. They're compared with a plain model (src/model.tests), both directly and through the real server.
 
 ## The code
-Start with src/logbook.stet, which is what's saved, and then src/timeline.stet, src/trips.stet and src/effects.stet, which read it. No trip or gap is stored, so none can be out of date. A board of 100 boats with 240,000 reports took 25 ms to work out. The screens are in site/src/, and share/ has what both sides use.
+Start with src/logbook.stet, which is what's saved, and then src/timeline.stet, src/trips.stet, src/doubts.stet and src/effects.stet, which read it. No trip, gap or doubt is stored, so none can be out of date. A board of 100 boats with 240,000 reports took 25 ms to work out. The screens are in site/src/, and share/ has what both sides use.
 
 The page uses Stet's look, data tables, dialogs, tabs, menus, toasts, tooltips and MultiSelect. It leaves out two parts that might have fit:
 - widgets/relative_time, since clerks compare exact times in Iceland, and not "3 hours ago".
