@@ -1,9 +1,7 @@
 # Notes
 
 ## Open questions
-Each of a skipper's withdrawals is judged alone, so two sequences still leave the board with nothing to show. The logbook keeps all of both.
-- **Should withdrawing the report that an excuse goes with need a clerk?** After "came home empty", a skipper can withdraw the arrival, file it again, and then file an unloading a week later. The excuse went with the first arrival, so no trip is in doubt. The alternative is to refuse that withdrawal while the excuse is unrevoked.
-- **Should withdrawing a boat's latest unloading need a clerk?** Nothing is owed until a later report, so a skipper can withdraw the latest trip back to its departure. If they then report the next trip without its departure, the two read as one complete one. The alternative is to need a clerk for any unloading, even to correct its time.
+There are none.
 
 ## Rules that always hold
 Who may see and do what:
@@ -12,8 +10,10 @@ Who may see and do what:
 - A clerk sees every boat, and can file a report for any of them, as when a skipper phones it in.
 - Only clerks register boats, change them and choose their skippers.
 - Only clerks can excuse a step or revoke an excuse, and they must give a reason.
+- Only a clerk makes or cancels a request, and a cancellation needs a reason.
+- Only those who may see a boat learn of its requests. Mail goes only to people who are its skippers when it's sent.
 - A report can be withdrawn only by whoever filed it or by a clerk, and they must give a reason.
-- Nothing that a skipper does leaves a boat with fewer trips, and no withdrawal of theirs leaves it with fewer reports owed or fewer trips in doubt.
+- Nothing that a skipper does leaves a boat with fewer trips, and no withdrawal of theirs leaves it with fewer reports owed, fewer reports asked for or fewer trips in doubt. Nor can they withdraw the report that an unrevoked excuse of an unloading goes with.
 - Clerks invite skippers and disable them. A head clerk is a clerk who also gives out roles.
 
 Reading the reports:
@@ -24,6 +24,13 @@ Reading the reports:
 - An excuse covers one step of one trip, and gives it no time.
 - A trip is *in doubt* while it has both an unloading report that stands, and the report that an unrevoked excuse of an unloading goes with. Every trip in doubt, and no other, is shown as such to those who may see its boat.
 
+Asking for reports:
+- A report is *wanted* if it's owed, or is a quiet boat's next one.
+- Until it's cancelled, a request *covers* each wanted report that has a step it listed, and a gap that overlaps the one listed for that step. Where the listed gap has no end, it covers only gaps that began before it was made.
+- A covered report is *asked for*, and is due at the earliest due time of the requests that cover it.
+- A report is shown as overdue just when it's wanted and an uncancelled request that covers it is past due. Asking again never postpones that.
+- Neither a request nor a cancellation changes a boat's trips, what it owes or what's in doubt, or says when a missing step happened.
+
 Keeping the record:
 - Nothing in a boat's logbook is ever changed or removed, and each entry says who wrote it and when.
 - Nobody reports what hasn't happened yet. Five minutes are allowed for a clock that's fast.
@@ -31,7 +38,7 @@ Keeping the record:
 
 ## Other rules that a user would notice
 - Every time is typed and shown in Icelandic time, which is UTC all year, wherever the device is.
-- A report is owed only once a later one shows that it was skipped. A boat that has been heading home or unloading for over 24 hours is marked as quiet, and owes nothing for that.
+- A report is owed only once a later one shows that it was skipped. A boat that has been heading home or unloading for over 24 hours is marked as quiet, and owes nothing for that. Its next report is listed under Quiet.
 - If a boat's first report isn't a departure, the earlier steps of that trip are missing.
 - No two boats in service have the same mark, whatever its case, spaces or hyphens. If two saved ones do, neither can be edited without changing its mark or retiring it.
 - A boat is never deleted. A retired one leaves the board once it has no trip under way or in doubt and owes nothing, and clerks can still open it from Fleet.
@@ -39,7 +46,7 @@ Keeping the record:
 - A report's time is kept to the minute, and one from before the year 2000 is refused as a slip.
 - A report that would leave others missing is filed only once the person has been told which, and between what times. If that changes before it arrives, as when someone else has just reported the same thing, it's refused.
 - A report that fills a gap but makes another step's excuse lapse needs that warning too. The gap's own form refuses it, so it has to go through File a report.
-- A skipper's withdrawal of their own report is refused just when it would lower the boat's number of trips, of reports owed or of trips in doubt. They're still offered Withdraw, and are then told to ask the office. Withdrawals that are already saved count, whatever they cleared.
+- A skipper's withdrawal of their own report is refused just when it would lower the boat's number of trips, of reports owed, of reports asked for or of trips in doubt, or when an unrevoked excuse of an unloading goes with it, whether or not that applies. They're still offered Withdraw, and are then told to ask the office. Withdrawals that are already saved count, whatever they cleared.
 - A search of a logbook may be up to 500 characters long.
 - A clerk can excuse any missing step. The only step that can be excused before it's missing is the unloading of a boat that has arrived.
 - A boat whose unloading has been excused is in port.
@@ -50,3 +57,12 @@ Keeping the record:
 - An excuse that has lapsed or been replaced applies again if it fits again, as when the report that took its place is withdrawn. Only revoking it ends it for good, which a clerk can do from the logbook whether or not it applies.
 - If a clerk's withdrawal joins two trips, both of their excuses may cover one step. The trip shows each, and the step is owed again once all are revoked.
 - A gap between reports that are one minute apart has no room for a late one. It has to be excused, or one of those withdrawn.
+- A request lists all of its boat's wanted reports, even those that are already asked for. It's refused if there are none, or if they aren't the ones that the clerk saw.
+- A due time is kept to the minute, and has to be in the future. The form starts at 48 hours ahead. A message is optional, and may have up to 300 characters.
+- The server's clock says what's wanted and what's overdue. A report is still due at its due time, and overdue from then on.
+- No screen says that all is well while a report is overdue, even one that isn't owed.
+- A request by mail sends one mail to each of the boat's skippers who isn't disabled. It's refused if there's nobody to mail or the site can't send any. One by phone sends nothing.
+- The mail is written when the request is made. It gives each report's own due time, which is an earlier request's if that's sooner.
+- A mail that fails is tried again until it's sent, even after a restart. It's dropped if its request is cancelled, or if its skipper is off the boat or disabled at a try. Someone who is given the boat after the request gets none.
+- Ask all makes a request by mail of each boat that has a report not asked for, and skips and names those with nobody to mail. It goes by what's wanted when it arrives.
+- A clerk can cancel a request from the logbook, whether or not it covers anything. Its message is shown with the reports only while it covers one.
