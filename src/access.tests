@@ -125,9 +125,9 @@ fn set_up_users(name: Str) -> Customer {
   boat_id = register(clerk, "Boat of {name}", name, [user_id, leaver_id])
   file_all(user, boat_id, ["departure 02-20 06:00", "departure 02-23 06:00"])
   user.send(Server.reports.fill(boat_id, owed(user, boat_id)[0], at("02-20 15:00")))
-  for gap in owed(clerk, boat_id) { clerk.send(Server.excuses.grant(boat_id, gap, "For {name}")) }
-  clerk.send(Server.excuses.revoke(boat_id, 4, "Not for {name}"))
   user.send(Server.reports.withdraw(boat_id, 3, "A slip by {name}"))
+  for gap in owed(clerk, boat_id) { clerk.send(Server.excuses.grant(boat_id, gap, "For {name}")) }
+  clerk.send(Server.excuses.revoke(boat_id, 5, "Not for {name}"))
   clerk.send(Server.excuses.grant(boat_id, owed(clerk, boat_id)[0], "Again for {name}"))
   file_all(user, boat_id, [
     "heading_home 02-23 15:00",

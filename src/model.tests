@@ -94,7 +94,8 @@ pub fn Model.doubts(self) -> List<(Int, Moment, List<Int>)> {
 pub fn Model.keeps(self, number: Int) -> Bool {
   var without = copy self
   without.reports.retain(it => it.number != number)
-  without.voyages().size < @voyages().size
+  @pardons.any(it => it.beside == number and it.gap.step == :unloading)
+    or without.voyages().size < @voyages().size
     or without.owed().size < @owed().size
     or without.doubts().size < @doubts().size
 }

@@ -11,6 +11,9 @@ pub fn would_clear_something(book: Logbook, number: Int) -> Bool {
   claim if is_sound(book) { result == needs_a_clerk(book, number) }
 
   (check_ins, excuses) = (book.check_ins(), book.excuses())
+
+  // Its excuse would lapse, and a later unloading would then raise no doubt.
+  if excuses.any(it => it.1.gap.step is :unloading and it.1.beside == number) { return true }
   before = tally_of(check_ins, excuses)
   after = tally_of(check_ins.filter(it => it.number != number), excuses)
   after.trips < before.trips or after.owed < before.owed or after.in_doubt < before.in_doubt

@@ -1,11 +1,13 @@
 import tasks
+import time
 import extra/data_table
 import server/scenarios { TestClient }
-import ../share/steps { Step }
+import ../share/steps { Gap, Span, Step }
 import ./main { play }
 import ./office { Followed, Office, file_day, followed, open_office }
 import ./doubts { office_with_a_doubt }
 import ./board
+import ./excuses
 import ./log_lines
 import ./reports
 
@@ -66,6 +68,19 @@ test "a skipper can't withdraw either report that puts a trip in doubt" {
 
     withdraw(ari, saeunn, 2)
     expect followed(ari, saeunn) == Followed { trips: 1, owed: 1, in_doubt: [1] }
+  })
+}
+
+test "a skipper can't withdraw the report that came home empty goes with, until that's revoked" {
+  play(() => {
+    Office { katla, ari, saeunn, .. } = open_office()
+    file_day(ari, saeunn, 1, [:departure, :heading_home, :arrival])
+    span = Span { after: time.parse("2026-06-01T16:00:00Z"), before: none }
+    katla.send(Server.excuses.grant(saeunn, Gap { step: :unloading, span }, "Came home empty"))
+    expect withdraw(ari, saeunn, 3) fails e and e.message == refusal
+    katla.send(Server.excuses.revoke(saeunn, 4, "It had a catch"))
+    withdraw(ari, saeunn, 3)
+    expect ari.send(Server.board.boats())[0].standing is :heading_home
   })
 }
 

@@ -14,22 +14,32 @@ pub spec fn doubt_count(all_trips: [Trip], excuses: [(Int, Excuse)]) -> Int {
   all_trips.count(trip => is_in_doubt(trip, excuses))
 }
 
-// Without this report, the boat would have fewer trips, reports owed or trips in doubt.
+pub spec fn holds_unloading_excuse(book: Logbook, number: Int) -> Bool {
+  any standing in book.excuses() {
+    standing.1.gap.step is :unloading and standing.1.beside == number
+  }
+}
+
+// An excuse of an unloading goes with this report, or without it the boat would have fewer trips,
+// reports owed or trips in doubt.
 pub spec fn needs_a_clerk(book: Logbook, number: Int) -> Bool {
   (reports, excuses) = (book.check_ins(), book.excuses())
   before = trips_of(reports, excuses)
   after = trips_of(reports.filter(report => report.number != number), excuses)
-  after.size < before.size
+  holds_unloading_excuse(book, number)
+    or after.size < before.size
     or owed_count(after) < owed_count(before)
     or doubt_count(after, excuses) < doubt_count(before, excuses)
 }
 
 // The boat has no fewer trips, and after a withdrawal, no fewer reports owed or trips in doubt.
+// Nor has an excuse of an unloading lost its report.
 pub spec fn clears_nothing(book: Logbook, after: Logbook, act: Act) -> Bool {
   (earlier, later) = (trips_in(book), trips_in(after))
   later.size >= earlier.size
-    and (if act is :withdrawal(_) {
-      owed_count(later) >= owed_count(earlier)
+    and (if act is :withdrawal(retraction) {
+      not holds_unloading_excuse(book, retraction.number)
+        and owed_count(later) >= owed_count(earlier)
         and doubt_count(later, after.excuses()) >= doubt_count(earlier, book.excuses())
     })
 }
