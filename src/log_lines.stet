@@ -16,6 +16,7 @@ pub table Status | label: Str {
   stands         | ""
   withdrawn      | "Withdrawn"
   revoked        | "Revoked"
+  cancelled      | "Cancelled"
   lapsed         | "No longer applies"
 }
 
@@ -78,6 +79,11 @@ fn text_of(act: Act, now: Moment) -> Text {
     :withdrawal(retraction) => "Withdrew report no. {retraction.number}"
     :excuse(excuse) => "Excused the {excuse.gap.step.noun} {wording.span(excuse.gap.span, now)}"
     :revocation(retraction) => "Revoked excuse no. {retraction.number}"
+    :request(request) => {
+      reports = request.gaps.size.with_noun("report", "reports")
+      "Asked {request.channel.adverb} for {reports}, due {wording.moment(request.due, now)}"
+    }
+    :cancellation(retraction) => "Cancelled request no. {retraction.number}"
   }
 }
 
@@ -85,7 +91,9 @@ fn remark_of(act: Act) -> Text {
   match act {
     :report(report) => report.note
     :excuse(excuse) => excuse.reason
-    :withdrawal(retraction) | :revocation(retraction) => retraction.reason
+    :request(request) => request.message
+    :withdrawal(retraction) | :revocation(retraction) | :cancellation(retraction) =>
+      retraction.reason
   }
 }
 
@@ -93,6 +101,7 @@ fn status_of(entry: Entry, retracted: Set<Int>, in_force: Set<Int>) -> Status {
   match entry.act {
     :report(_) if retracted.has(entry.number) => :withdrawn
     :excuse(_) if retracted.has(entry.number) => :revoked
+    :request(_) if retracted.has(entry.number) => :cancelled
     :excuse(_) if not in_force.has(entry.number) => :lapsed
     else => :stands
   }

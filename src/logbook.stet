@@ -1,8 +1,9 @@
 // A boat's logbook has everything that anyone has said about it, in the order that they said it.
 // It's only ever added to, and the trips and the gaps are worked out from it each time.
+import ../share/asking { Channel }
 import ../share/reasons { is_visible }
 import ../share/steps { Gap, Step }
-import ./logbook_spec { is_numbered, is_sound, is_taken_back, standing_excuses, standing_reports }
+import ./logbook_spec { is_numbered, is_sound, is_taken_back, standing_excuses, standing_reports, standing_requests }
 import ./timeline { CheckIn }
 import ./timeline_spec { have_own_times }
 
@@ -20,10 +21,24 @@ pub data Report { step: Step, happened_at: Moment, note: Note = "" }
 // number of that trip's nearest report, and keeps the gap as the clerk saw it.
 pub data Excuse { gap: Gap, beside: Int, reason: Reason }
 
+pub type Message = Text where it.char_count() <= 300, "Keep the message to 300 characters."
+
+// `gaps` is the reports that were wanted, as the clerk saw them.
+pub data Request { gaps: List<Gap>, due: Moment, message: Message = "", channel: Channel }
+
+// A request that hasn't been cancelled. `number` is its place in the boat's logbook.
+pub data OpenRequest { number: Int, made_at: Moment, request: Request }
+
 // Takes back the earlier entry that has this number.
 pub data Retraction { number: Int, reason: Reason }
 
-pub type Act = report(Report) | withdrawal(Retraction) | excuse(Excuse) | revocation(Retraction)
+pub type Act =
+  | report(Report)
+  | withdrawal(Retraction)
+  | excuse(Excuse)
+  | revocation(Retraction)
+  | request(Request)
+  | cancellation(Retraction)
 
 // A boat's entries are numbered from 1.
 pub data Entry { number: Int, author_id: Text, written_at: Moment, act: Act }
@@ -71,12 +86,24 @@ pub fn Logbook.excuses(self) -> List<(Int, Excuse)> {
   })
 }
 
+// The requests that haven't been cancelled, in the order that they were made.
+pub fn Logbook.requests(self) -> List<OpenRequest> {
+  claim result == standing_requests(self)
+
+  retracted = @retracted()
+  @entries.filter_map(entry => {
+    :request(request) = entry.act else return none
+    if retracted.has(entry.number) { return none }
+    some(OpenRequest { number: entry.number, made_at: entry.written_at, request })
+  })
+}
+
 // The numbers of the entries that have been taken back.
 pub fn Logbook.retracted(self) -> Set<Int> {
   claim every number: Int { result.has(number) == is_taken_back(self, number) }
 
   Set.of(@entries.filter_map(entry => match entry.act {
-    :withdrawal(retraction) | :revocation(retraction) => some(retraction.number)
+    :withdrawal(retraction) | :revocation(retraction) | :cancellation(retraction) => some(retraction.number)
     else => none
   }))
 }

@@ -1,11 +1,11 @@
 // What counts in a logbook, and what's true of every one that's saved. None of this runs.
 import ../share/steps { Step }
-import ./logbook { Act, Entry, Excuse, Logbook }
+import ./logbook { Act, Entry, Excuse, Logbook, OpenRequest }
 import ./timeline { CheckIn }
 import ./timeline_spec { have_own_times }
 
 pub spec fn takes_back(entry: Entry, number: Int) -> Bool {
-  entry.act is :withdrawal(retraction) | :revocation(retraction) and retraction.number == number
+  entry.act is :withdrawal(retraction) | :revocation(retraction) | :cancellation(retraction) and retraction.number == number
 }
 
 pub spec fn is_taken_back(book: Logbook, number: Int) -> Bool {
@@ -20,6 +20,11 @@ pub spec fn check_in_of(entry: Entry) -> CheckIn? {
 pub spec fn excuse_of(entry: Entry) -> (Int, Excuse)? {
   :excuse(excuse) = entry.act else return none
   (entry.number, excuse)
+}
+
+pub spec fn request_of(entry: Entry) -> OpenRequest? {
+  :request(request) = entry.act else return none
+  OpenRequest { number: entry.number, made_at: entry.written_at, request }
 }
 
 pub spec fn report_stands(book: Logbook, check_in: CheckIn) -> Bool {
@@ -52,6 +57,8 @@ pub spec fn standing_excuses(book: Logbook) -> [(Int, Excuse)] {
   excuses_among(book.entries, book)
 }
 
+pub spec fn standing_requests(book: Logbook) -> [OpenRequest] { requests_among(book.entries, book) }
+
 spec fn reports_among(entries: [Entry], book: Logbook) -> [CheckIn] {
   entries.filter_map(entry => if is_taken_back(book, entry.number) {
     none
@@ -65,6 +72,14 @@ spec fn excuses_among(entries: [Entry], book: Logbook) -> [(Int, Excuse)] {
     none
   } else {
     excuse_of(entry)
+  })
+}
+
+spec fn requests_among(entries: [Entry], book: Logbook) -> [OpenRequest] {
+  entries.filter_map(entry => if is_taken_back(book, entry.number) {
+    none
+  } else {
+    request_of(entry)
   })
 }
 
@@ -94,13 +109,15 @@ pub spec fn next_check_in(book: Logbook, step: Step, at: Moment) -> CheckIn {
 // An entry that names another names an earlier one, of the right kind.
 pub spec fn refers_back(book: Logbook, entry: Entry) -> Bool {
   match entry.act {
-    :report(_) => true
+    :report(_) | :request(_) => true
     :withdrawal(retraction) =>
       retraction.number < entry.number and book.entry(retraction.number)?.act is some(:report(_))
     :excuse(excuse) =>
       excuse.beside < entry.number and book.entry(excuse.beside)?.act is some(:report(_))
     :revocation(retraction) =>
       retraction.number < entry.number and book.entry(retraction.number)?.act is some(:excuse(_))
+    :cancellation(retraction) =>
+      retraction.number < entry.number and book.entry(retraction.number)?.act is some(:request(_))
   }
 }
 
@@ -176,6 +193,8 @@ pub spec fn may_add(book: Logbook, act: Act) -> Bool {
     :withdrawal(retraction) => book.entry(retraction.number)?.act is some(:report(_))
     :excuse(excuse) => book.entry(excuse.beside)?.act is some(:report(_))
     :revocation(retraction) => book.entry(retraction.number)?.act is some(:excuse(_))
+    :request(_) => true
+    :cancellation(retraction) => book.entry(retraction.number)?.act is some(:request(_))
   }
 }
 

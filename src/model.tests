@@ -19,6 +19,7 @@ pub fn Model.write(edit self, act: Act) {
     :withdrawal(retraction) => @reports.retain(it => it.number != retraction.number)
     :excuse(excuse) => @pardons.push(Pardon { number, gap: excuse.gap, beside: excuse.beside })
     :revocation(retraction) => @pardons.retain(it => it.number != retraction.number)
+    :request(_) | :cancellation(_) => {}
   }
 }
 

@@ -246,14 +246,17 @@ pub State is saved_state.Stored {
 }
 
 // An entry has its real author and time, nobody reports what hasn't happened yet, and only a clerk
-// deals in excuses. Anything but a report says why.
+// deals in excuses and requests. An excuse says why, as does anything that takes an entry back.
 fn may_be_written(entry: Entry, tx: saved_state.Tx) -> Bool {
   if entry.author_id != tx.user_id or entry.written_at != tx.now { return false }
   match entry.act {
     :report(report) => report.happened_at <= tx.now + 5m
     :withdrawal(retraction) => is_visible(retraction.reason)
     :excuse(excuse) => tx.role >= Role.clerk.rank and is_visible(excuse.reason)
-    :revocation(retraction) => tx.role >= Role.clerk.rank and is_visible(retraction.reason)
+    :revocation(retraction) | :cancellation(retraction) =>
+      tx.role >= Role.clerk.rank and is_visible(retraction.reason)
+    :request(request) =>
+      tx.role >= Role.clerk.rank and request.due > tx.now and not request.gaps.is_empty()
   }
 }
 
@@ -266,5 +269,7 @@ fn fits_logbook(book: Logbook, number: Int) -> Bool {
     :withdrawal(retraction) => book.entry(retraction.number)?.act is some(:report(_))
     :excuse(excuse) => book.entry(excuse.beside)?.act is some(:report(_))
     :revocation(retraction) => book.entry(retraction.number)?.act is some(:excuse(_))
+    :request(_) => true
+    :cancellation(retraction) => book.entry(retraction.number)?.act is some(:request(_))
   }
 }

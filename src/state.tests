@@ -147,3 +147,25 @@ test "a withdrawal and an excuse each name a report that's there" {
     db => write(edit db, "katla", act, number: 3),
   ) == (number == 1)
 }
+
+fn request(due: Moment, count: Int = 1) -> Act {
+  gap = steps.Gap { step: :departure, span: steps.Span { after: none, before: noon - 6h } }
+  :request(logbook.Request { gaps: List.filled(count, gap), due, channel: :phone })
+}
+
+test "only a clerk makes a request, which lists a report and is due in the future" {
+  (who, time_given, count) = (each("ari", "katla"), each(-1m, 0m, 1m), each(0, 1))
+  expect is_allowed(who, db => write(edit db, who, request(noon + time_given, count: count)))
+    == (who == "katla" and time_given == 1m and count == 1)
+}
+
+test "only a clerk cancels a request, with a reason that can be seen" {
+  (who, number) = (each("ari", "katla"), each(1, 2, 3))
+  reason: logbook.Reason = each("He rang", "\u{ad}")
+  cancellation = Act.cancellation(logbook.Retraction { number, reason })
+  expect is_allowed(
+    who,
+    by_katla: request(noon + 48h),
+    db => write(edit db, who, cancellation, number: 3),
+  ) == (who == "katla" and number == 2 and reason == "He rang")
+}

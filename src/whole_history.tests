@@ -173,6 +173,7 @@ fn carry_out(skipper: TestClient, clerk: TestClient, boat_id: Str, plain: Model,
     :withdrawal(it) => skipper.send(Server.reports.withdraw(boat_id, it.number, it.reason))
     :excuse(it) => clerk.send(Server.excuses.grant(boat_id, it.gap, it.reason))
     :revocation(it) => clerk.send(Server.excuses.revoke(boat_id, it.number, it.reason))
+    :request(_) | :cancellation(_) => panic("no move makes one")
   }
 }
 
