@@ -3,7 +3,9 @@
 import ../share/asking { Channel }
 import ../share/reasons { is_visible }
 import ../share/steps { Gap, Step }
-import ./logbook_spec { is_numbered, is_sound, is_taken_back, standing_excuses, standing_reports, standing_requests }
+import ./logbook_spec {
+  is_numbered, is_sound, is_taken_back, standing_excuses, standing_reports, standing_requests,
+}
 import ./timeline { CheckIn }
 import ./timeline_spec { have_own_times }
 
@@ -103,7 +105,8 @@ pub fn Logbook.retracted(self) -> Set<Int> {
   claim every number: Int { result.has(number) == is_taken_back(self, number) }
 
   Set.of(@entries.filter_map(entry => match entry.act {
-    :withdrawal(retraction) | :revocation(retraction) | :cancellation(retraction) => some(retraction.number)
+    :withdrawal(retraction) | :revocation(retraction) | :cancellation(retraction) =>
+      some(retraction.number)
     else => none
   }))
 }

@@ -5,7 +5,8 @@ import ./timeline { CheckIn }
 import ./timeline_spec { have_own_times }
 
 pub spec fn takes_back(entry: Entry, number: Int) -> Bool {
-  entry.act is :withdrawal(retraction) | :revocation(retraction) | :cancellation(retraction) and retraction.number == number
+  entry.act is :withdrawal(retraction) | :revocation(retraction) | :cancellation(retraction)
+    and retraction.number == number
 }
 
 pub spec fn is_taken_back(book: Logbook, number: Int) -> Bool {

@@ -1,15 +1,23 @@
-// A slow, plain model of one boat, written from NOTES.md. It shares no code with timeline.stet or
-// trips.stet, so keep it apart from them, however alike they look.
+// A slow, plain model of one boat, written from NOTES.md. It shares no code with timeline.stet,
+// trips.stet or wanted.stet, so keep it apart from them, however alike they look.
 import ../share/steps { Gap, Span, Step }
 import ./effects { Effect }
 import ./logbook { Act }
 import ./timeline { CheckIn }
 import ./trips { Stage }
+import ./wanted { Asked }
 
 pub data Pardon { number: Int, gap: Gap, beside: Int }
+pub data Demand { number: Int, made_at: Moment, due: Moment, gaps: List<Gap> }
 
-// What's taken back is simply forgotten.
-pub data Model { reports: List<CheckIn> = [], pardons: List<Pardon> = [], entry_count: Int = 0 }
+// What's taken back is simply forgotten. `now` starts a minute into a scene.
+pub data Model {
+  reports: List<CheckIn> = [],
+  pardons: List<Pardon> = [],
+  demands: List<Demand> = [],
+  entry_count: Int = 0,
+  now: Moment = Moment.from_seconds(1_803_891_660),
+}
 
 pub fn Model.write(edit self, act: Act) {
   @entry_count += 1
@@ -19,7 +27,8 @@ pub fn Model.write(edit self, act: Act) {
     :withdrawal(retraction) => @reports.retain(it => it.number != retraction.number)
     :excuse(excuse) => @pardons.push(Pardon { number, gap: excuse.gap, beside: excuse.beside })
     :revocation(retraction) => @pardons.retain(it => it.number != retraction.number)
-    :request(_) | :cancellation(_) => {}
+    :request(it) => @demands.push(Demand { number, made_at: @now, due: it.due, gaps: it.gaps })
+    :cancellation(retraction) => @demands.retain(it => it.number != retraction.number)
   }
 }
 
@@ -86,6 +95,31 @@ pub fn Model.doubts(self) -> List<(Int, Moment, List<Int>)> {
     if not overruled.is_empty() {
       found.push((i + 1, landing.at, overruled.map(it => it.number)))
     }
+  }
+
+  found
+}
+
+pub fn Model.wanted(self) -> List<Gap> {
+  latest = @reports.max_by(it => it.at) else return []
+  if latest.step is :departure | :unloading or @now <= latest.at + 24h { return @owed() }
+  next =
+    @trips().flat_map(it => it).filter_map(it => if it is :awaited(gap) { some(gap) } else { none })
+  @owed() + next
+}
+
+pub fn Model.asked(self) -> List<Asked> {
+  var found = List<Asked>()
+  for gap in @wanted() {
+    covering = @demands.filter(demand => demand.gaps.any(listed => {
+      listed.step == gap.step
+        and max(start_of(gap), start_of(listed)) < min(end_of(gap), end_of(listed))
+        and (listed.span.before is not none or start_of(gap) < demand.made_at.ms())
+    }))
+
+    soonest = covering.min_by(it => it.due) else continue
+    is_overdue = covering.any(it => it.due < @now)
+    found.push(Asked { gap, due: soonest.due, is_overdue, requests: covering.map(it => it.number) })
   }
 
   found
@@ -193,6 +227,39 @@ pub fn Model.act_for(self, move: Move) -> Act? {
     :overrule(choice) => {
       gap = (try pick(@pardons, choice)).gap
       @report_at(gap.step, (try gap.span.after) + 1h)
+    }
+  }
+}
+
+// The moves of a history in which time passes and a clerk asks. Each Hour counts for two.
+pub type Turn =
+  | move(Move)
+  | file_late(Step, Hour)  // so long ago
+  | file_next(Hour)        // The step that follows the latest report, so long ago.
+  | withdraw_latest
+  | ask(Hour)  // so far ahead
+  | cancel(u8)
+  | pass(Hour)
+
+// Lets time pass, or else gives the entry that this turn would add.
+pub fn Model.take_turn(edit self, turn: Turn) -> Act? {
+  (this_hour, latest, reason) = (@now.round_down(1h), copy @reports.max_by(it => it.at), "Drawn")
+  match turn {
+    :move(move) => @act_for(move)
+    :file_late(step, hour) => @report_at(step, this_hour - 2h * hour)
+    :file_next(hour) => @report_at((try latest).step.next(), this_hour - 2h * hour)
+    :withdraw_latest => :withdrawal(logbook.Retraction { number: (try latest).number, reason })
+    :ask(_) if @wanted().is_empty() => none
+    :ask(hour) => :request(logbook.Request {
+      gaps: @wanted(),
+      due: this_hour + 2h * (hour + 1),
+      channel: :phone,
+    })
+    :cancel(choice) =>
+      :cancellation(logbook.Retraction { number: (try pick(@demands, choice)).number, reason })
+    :pass(hour) => {
+      @now += 2h * hour
+      none
     }
   }
 }
