@@ -23,6 +23,12 @@ pub fn check_excuses(user: User) {
   }
 }
 
+pub fn check_asks(user: User) {
+  if not is_clerk(user) {
+    fail calls.forbidden("Only a clerk can ask for reports, or cancel a request.")
+  }
+}
+
 pub fn may_withdraw(user: User, report: Entry) -> Bool {
   is_clerk(user) or report.author_id == user.id
 }

@@ -6,9 +6,10 @@ import server/two_worlds
 import ../share/steps { Gap, Span }
 import ./account { joined, signed_in }
 import ./main { play }
-import ./office { Office, at, file_all, open_office, owed, register }
+import ./office { Office, ask_for_all, at, file_all, open_office, owed, register, terms_for }
 import ./people { invited }
 import ./reports
+import ./requests
 import ./excuses
 import ./fleet
 import ./board
@@ -82,6 +83,8 @@ fn try_writing(who: TestClient, boat_id: Str) {
   gap = gaps_before_arrival()[0]
   _ = who.post_call(Server.excuses.grant(boat_id, gap, "Why not"))
   _ = who.post_call(Server.excuses.revoke(boat_id, 1, "Why not"))
+  _ = who.post_call(Server.requests.ask(boat_id, gaps_before_arrival(), terms_for("03-03 09:00")))
+  _ = who.post_call(Server.requests.cancel(boat_id, 2, "Why not"))
   _ = who.post_call(Server.reports.preview(boat_id, :arrival, gap.span.before))
   _ = who.post_call(Server.reports.fill(boat_id, gap, at("02-20 06:00")))
   _ = who.post_call(
@@ -128,6 +131,8 @@ fn set_up_users(name: Str) -> Customer {
   user.send(Server.reports.withdraw(boat_id, 3, "A slip by {name}"))
   for gap in owed(clerk, boat_id) { clerk.send(Server.excuses.grant(boat_id, gap, "For {name}")) }
   clerk.send(Server.excuses.revoke(boat_id, 5, "Not for {name}"))
+  for _ in 0..2 { ask_for_all(clerk, boat_id) }
+  clerk.send(Server.requests.cancel(boat_id, 9, "Not of {name}"))
   clerk.send(Server.excuses.grant(boat_id, owed(clerk, boat_id)[0], "Again for {name}"))
   file_all(user, boat_id, [
     "heading_home 02-23 15:00",
@@ -137,7 +142,7 @@ fn set_up_users(name: Str) -> Customer {
   Customer {
     people: [user],
     staff: [copy admin, copy clerk],  // They may see every user's data.
-    staff_only: ["/_calls/people/*", "/_calls/fleet/*", "/_calls/excuses/*"],
+    staff_only: ["/_calls/people/*", "/_calls/fleet/*", "/_calls/excuses/*", "/_calls/requests/*"],
     refused: [(signed_out, "/_calls/account/me"), (clerk, only_for_head_clerks)],
     leavers: [(leaver, admin.new_call(Server.people.set_disabled(leaver_id, true)))],
   }

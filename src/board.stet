@@ -1,16 +1,18 @@
-// The board, which says where each boat stands, which reports it owes and which trips are in doubt.
+// The board, which says where each boat stands, which reports it owes or has been asked for, and
+// which trips are in doubt.
 import server/backend { Now, User }
 import ../share/steps { Gap, Standing, recent_time }
 import ./access { is_open_to }
 import ./account
 import ./doubts_spec { show_what_is_in_doubt, trips_in_doubt }
-import ./history { ShownDoubt, shown_doubts }
+import ./history { ShownDoubt, ShownRequest, shown_doubts, shown_requests }
 import ./logbook { Logbook }
 import ./state { Boat, State }
 import ./stretches { Stretch, stretches_since }
 import ./timeline { CheckIn }
 import ./trips { Hole, Trip, holes_in, trips_in }
 import ./trips_spec { list_what_is_owed, owes }
+import ./wanted { Asked, asked_in, quiet_gap }
 
 pub data BoatSummary {
   key id: Text,
@@ -21,9 +23,13 @@ pub data BoatSummary {
   standing: Standing,
   latest: CheckIn?,
   holes: List<Hole>,
+  quiet: Gap?,  // The next report, if the boat has gone quiet.
+  asked: List<Asked>,
+  requests: List<ShownRequest>,  // Those that cover a report.
   doubts: List<ShownDoubt>,
   recent: List<Stretch>,
   may_excuse: Bool,
+  may_ask: Bool,
 }
 
 export query boats(user: User, db: State, now: Now) -> List<BoatSummary> {
@@ -114,6 +120,7 @@ pub fn summary(
   all_trips: [Trip],
 ) -> BoatSummary {
   latest = copy all_trips.last()?.check_ins().last()
+  asked = asked_in(all_trips, book.requests(), now)
   BoatSummary {
     id,
     name: boat.name,
@@ -123,8 +130,12 @@ pub fn summary(
     standing: all_trips.last()?.standing() else :unreported,
     latest,
     holes: holes_in(all_trips),
+    quiet: quiet_gap(all_trips, now),
+    requests: shown_requests(db, book, asked),
+    asked,
     doubts: shown_doubts(db, book, all_trips),
     recent: stretches_since(all_trips, now - recent_time),
     may_excuse: access.is_clerk(user),
+    may_ask: access.is_clerk(user),
   }
 }

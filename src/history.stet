@@ -1,5 +1,6 @@
 // One boat's trips, as its screen shows them.
 import server/backend { Now, User }
+import ../share/asking { Channel }
 import ../share/steps { Gap, Step }
 import ./access
 import ./account
@@ -10,6 +11,7 @@ import ./logbook { Entry, Logbook }
 import ./logbook_spec { is_numbered }
 import ./state { State }
 import ./trips { Stage, Trip, excuses_in_force, trips_in }
+import ./wanted { Asked }
 
 // Who wrote an entry in the logbook, and when.
 pub data Signature { number: Int, author: Text, written_at: Moment }
@@ -23,6 +25,8 @@ pub data ShownReport {
 }
 
 pub data ShownExcuse { step: Step, reason: Text, signature: Signature }
+
+pub data ShownRequest { due: Moment, message: Text, channel: Channel, signature: Signature }
 
 // `page` is the page of the boat's trips that has this one.
 pub data ShownDoubt { key trip: Int, page: Int, unloaded_at: Moment, excuses: List<ShownExcuse> }
@@ -75,6 +79,16 @@ pub fn shown_doubts(db: State, book: Logbook, all_trips: [Trip]) -> List<ShownDo
   })
 }
 
+// The requests that cover any of these reports, oldest first.
+pub fn shown_requests(db: State, book: Logbook, asked: [Asked]) -> List<ShownRequest> {
+  var numbers = Set<Int>()
+  for report in asked {
+    for number in report.requests { numbers.add(number) }
+  }
+
+  numbers.keys().sorted().map(number => shown_request(db, entry_in(book, number)))
+}
+
 fn shown_stage(
   db: State,
   user: User,
@@ -112,6 +126,16 @@ fn shown_report(db: State, user: User, entry: Entry) -> ShownReport {
 pub fn shown_excuse(db: State, entry: Entry) -> ShownExcuse {
   :excuse(excuse) = entry.act else panic("this entry is an excuse")
   ShownExcuse { step: excuse.gap.step, reason: excuse.reason, signature: signature_of(db, entry) }
+}
+
+pub fn shown_request(db: State, entry: Entry) -> ShownRequest {
+  :request(request) = entry.act else panic("this entry is a request")
+  ShownRequest {
+    due: request.due,
+    message: request.message,
+    channel: request.channel,
+    signature: signature_of(db, entry),
+  }
 }
 
 fn signature_of(db: State, entry: Entry) -> Signature {

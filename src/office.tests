@@ -1,11 +1,14 @@
 // The small office that the scenes start from.
 import time
-import server/scenarios { TestClient }
+import server/scenarios { TestClient, wait }
 import ../share/steps { Gap, Step }
+import ../share/wording
 import ./fleet { Details }
 import ./people { invited }
 import ./reports { Filing }
+import ./requests { Terms }
 import ./history
+import ./logbook
 
 // Katla is a clerk. Ari is the skipper of Sæunn, and Birna of Tindur.
 pub data Office {
@@ -60,6 +63,10 @@ pub fn at(text: Str, year: Int = 2027) -> Filing {
   }
 }
 
+pub fn moment(text: Str) -> Moment { at(text).day.at(at(text).time) }
+
+pub fn wait_until(text: Str) { wait(moment(text) - Clock.now()) }
+
 // What the form would warn that this report leaves missing.
 pub fn warning_for(who: TestClient, boat_id: Str, step: Step, filing: Filing) -> List<Gap> {
   effect = who.send(Server.reports.preview(boat_id, step, filing.day.at(filing.time)))
@@ -89,6 +96,10 @@ pub fn file_day(who: TestClient, boat_id: Str, day: Int, taken: [Step]) {
   file_all(who, boat_id, lines, year: 2026)
 }
 
+pub fn file_in_february(who: TestClient, boat_id: Str, day: Int, taken: [Step]) {
+  file_all(who, boat_id, taken.map(step => "{step.name} 02-{day.zero_pad(2)} {usual_time(step)}"))
+}
+
 // The reports that a boat owes, oldest first.
 pub fn owed(who: TestClient, boat_id: Str) -> List<Gap> {
   who.send(Server.history.trip_page(boat_id, 1)).boat.holes.flat_map(hole => hole.gaps)
@@ -104,4 +115,28 @@ pub fn followed(who: TestClient, boat_id: Str) -> Followed {
     owed: page.boat.holes.sum(hole => hole.gaps.size),
     in_doubt: page.boat.doubts.map(doubt => doubt.trip),
   }
+}
+
+pub fn wanted_from(who: TestClient, boat_id: Str) -> List<Gap> {
+  var gaps = owed(who, boat_id)
+  if who.send(Server.history.trip_page(boat_id, 1)).boat.quiet is some(gap) { gaps.push(gap) }
+  gaps
+}
+
+pub fn terms_for(due: Str, message: logbook.Message = "") -> Terms {
+  Terms { day: at(due).day, time: at(due).time, message }
+}
+
+pub fn ask_for_all(clerk: TestClient, boat_id: Str, due: Str = "03-03 09:00") {
+  clerk.send(Server.requests.ask(boat_id, wanted_from(clerk, boat_id), terms_for(due)))
+}
+
+// What the server says of each report that's wanted, as in "quiet arrival, due 3 Mar 09:00".
+pub fn chased(who: TestClient, boat_id: Str) -> List<Text> {
+  boat = who.send(Server.history.trip_page(boat_id, 1)).boat
+  wanted_from(who, boat_id).map(gap => {
+    quiet = if boat.quiet == gap { "quiet {gap.step.noun}, " } else { "" }
+    asked = boat.asked.first_where(it => it.gap == gap) else return "{quiet}not asked"
+    "{quiet}{if asked.is_overdue { "overdue" } else { "due" }} {wording.moment(asked.due, asked.due)}"
+  })
 }

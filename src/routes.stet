@@ -10,6 +10,7 @@ import ./history
 import ./log_lines
 import ./people
 import ./reports
+import ./requests
 import ./reset
 import ./state { database }
 
@@ -30,6 +31,7 @@ pub fn add(edit router: backend.Router) {
   log_lines.add_routes(edit router)
   people.add_routes(edit router)
   reports.add_routes(edit router)
+  requests.add_routes(edit router)
   reset.add_routes(edit router)
   backend.add_sign_out(edit router, database)
   router.background(() => account_mail.send_codes(database))
