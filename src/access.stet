@@ -2,6 +2,7 @@
 // test the user themselves.
 import calls
 import server/backend { Staff, User }
+import server/members { Member }
 import server/private_rows { Reader }
 import ../share/roles { Role }
 import ./logbook { Entry, Logbook }
@@ -46,6 +47,11 @@ fn may_see(user: User, saved: Boat) -> Bool { is_clerk(user) or saved.skipper_id
 // The same for claims, written apart so that a slip in `may_see` doesn't change them too.
 pub spec fn is_open_to(user: User, saved: Boat?) -> Bool {
   saved is some(it) and (user.role >= Role.clerk.rank or it.skipper_ids.has(user.id))
+}
+
+// Mail about a boat goes only to its skippers, and not to one who is disabled or has no account.
+pub fn may_mail(db: State, boat_id: Str, member: Member?) -> Bool {
+  member is some(person) and not person.disabled and db.has_skipper(boat_id, person.id)
 }
 
 // The boats that `user` may see, with their ids.

@@ -24,6 +24,7 @@ claim never uses private_rows.read_as except [access.reader, state.State.rules]
 // These find boats for anyone, so only access.stet may call them. List any new one here too.
 claim never uses state.State.any_boat except [access.boat]
 claim never uses state.State.all_boats except [access.boats]
+claim never uses state.State.has_skipper except [access.may_mail]
 
 fn main() {
   system.private_file_modes()  // so that this machine's other users can't read what it saves

@@ -1,6 +1,7 @@
 // The small office that the scenes start from.
 import time
 import server/scenarios { TestClient, wait }
+import ../share/asking { Channel }
 import ../share/steps { Gap, Step }
 import ../share/wording
 import ./fleet { Details }
@@ -127,8 +128,21 @@ pub fn terms_for(due: Str, message: logbook.Message = "") -> Terms {
   Terms { day: at(due).day, time: at(due).time, message }
 }
 
-pub fn ask_for_all(clerk: TestClient, boat_id: Str, due: Str = "03-03 09:00") {
-  clerk.send(Server.requests.ask(boat_id, wanted_from(clerk, boat_id), terms_for(due)))
+pub fn ask_for_all(
+  clerk: TestClient,
+  boat_id: Str,
+  due: Str = "03-03 09:00",
+  channel: Channel = :mail,
+  message: logbook.Message = "",
+) {
+  clerk.send(
+    Server.requests.ask(
+      boat_id,
+      wanted_from(clerk, boat_id),
+      channel,
+      terms_for(due, message: message),
+    )
+  )
 }
 
 // What the server says of each report that's wanted, as in "quiet arrival, due 3 Mar 09:00".

@@ -1,11 +1,14 @@
 // Asking a boat for its reports, and cancelling a request. Both are for clerks only.
 import calls
 import time
-import server/backend { Tx, User }
+import server/backend { After, Tx, User }
+import ../share/asking { Channel }
 import ../share/steps { Gap }
 import ../share/wording
 import ./access
+import ./account_mail
 import ./logbook { Message, NewReason, Request, Retraction }
+import ./request_mail
 import ./state { State }
 import ./trips { trips_in }
 import ./wanted { wanted_in }
@@ -23,28 +26,47 @@ fn Terms.check(self, now: Moment) {
   }
 }
 
-// `seen` is the boat's wanted reports, as the clerk saw them.
+// `seen` is the boat's wanted reports, as the clerk saw them. Checking the mail settings needs a
+// port, which a transaction can't use, so Asking's `save` is the transaction.
 export mutation ask(
-  user: User,
-  edit db: State,
-  edit tx: Tx,
+  _: User,
   boat_id: Text,
   seen: List<Gap>,
+  channel: Channel,
   terms: Terms,
-) {
-  access.check_asks(user)
-  gaps = wanted_in(trips_in(access.logbook_of(db, user, boat_id)), tx.now)
-  if gaps.is_empty() {
-    fail calls.invalid("No report is wanted from this boat now.")
-  }
+) -> After<Asking, ()> {
+  if channel is :mail { account_mail.check_can_send() }
+  After(Asking { boat_id, seen, channel, terms })
+}
 
-  if gaps != seen {
-    fail calls.invalid("This list has changed since you saw it. Close this and look again.")
-  }
+data Asking { boat_id: Text, seen: List<Gap>, channel: Channel, terms: Terms }
 
-  terms.check(tx.now)
-  request = Request { gaps, due: terms.due(), message: terms.message, channel: :phone }
-  db.write_entry(tx, boat_id, :request(request))
+Asking is backend.Change {
+  fn save(self, user: User, edit db: State, edit tx: Tx) {
+    access.check_asks(user)
+    (boat, book) = (access.boat(db, user, @boat_id), access.logbook_of(db, user, @boat_id))
+    gaps = wanted_in(trips_in(book), tx.now)
+    if gaps.is_empty() {
+      fail calls.invalid("No report is wanted from this boat now.")
+    }
+
+    if gaps != @seen {
+      fail calls.invalid("This list has changed since you saw it. Close this and look again.")
+    }
+
+    @terms.check(tx.now)
+    request = Request { gaps, due: @terms.due(), message: @terms.message, channel: @channel }
+    if @channel is :mail {
+      skipper_ids = request_mail.recipients(db, tx, @boat_id, boat)
+      if skipper_ids.is_empty() {
+        fail calls.invalid("This boat has no skipper who can be mailed. Ask by phone instead.")
+      }
+
+      request_mail.add(edit tx, skipper_ids, @boat_id, boat, book, request)
+    }
+
+    db.write_entry(tx, @boat_id, :request(request))
+  }
 }
 
 export mutation cancel(
@@ -60,5 +82,6 @@ export mutation cancel(
     fail calls.invalid("That request no longer stands. Someone may have just cancelled it.")
   }
 
+  request_mail.drop_unsent(edit tx, boat_id, number)
   db.write_entry(tx, boat_id, :cancellation(Retraction { number, reason }))
 }

@@ -1,10 +1,11 @@
 import extra/data_table
-import server/scenarios { TestClient, kill, start, wait }
+import server/scenarios { TestClient, checkpoint, kill, start, wait }
 import ./main { play }
 import ./office {
   Office, ask_for_all, chased, file_all, file_in_february, open_office, owed, terms_for, wait_until,
   wanted_from,
 }
+import ./request_mail { mailed }
 import ./board
 import ./excuses
 import ./log_lines
@@ -53,7 +54,9 @@ test "asking again postpones nothing, and cancelling leaves the report owed" {
     file_in_february(ari, saeunn, 1, [:departure, :arrival, :unloading])
     ask_for_all(katla, saeunn)
     wait_until("03-04 09:00")
-    ask_for_all(katla, saeunn, due: "03-08 09:00")
+    since = checkpoint()
+    ask_for_all(katla, saeunn, due: "03-08 09:00", channel: :phone)
+    expect mailed(since).is_empty()
     expect chased(ari, saeunn) == [overdue]
     expect ari.send(Server.board.boats())[0].asked[0].requests == [4, 5]
 
@@ -69,7 +72,7 @@ test "asking again postpones nothing, and cancelling leaves the report owed" {
       "Cancelled request no. 5|He still is|",
       "Cancelled request no. 4|He's in hospital|",
       "Asked by phone for 1 report, due 8 Mar 09:00||Cancelled",
-      "Asked by phone for 1 report, due 3 Mar 09:00||Cancelled",
+      "Asked by mail for 1 report, due 3 Mar 09:00||Cancelled",
       "Finished unloading 1 Feb 18:00||",
       "Arrived 1 Feb 16:00||",
       "Left port 1 Feb 06:00||",
@@ -112,12 +115,13 @@ test "a request for a quiet boat's report follows it until it's filed, and no fu
   })
 }
 
-test "a request or a cancellation that's refused saves nothing" {
+test "a request or a cancellation that's refused saves and sends nothing" {
   play(() => {
     Office { katla, ari, saeunn, tindur, .. } = open_office()
     for day in [1, 8] { file_in_february(ari, saeunn, day, [:departure]) }
-    (seen, terms) = (wanted_from(katla, saeunn), terms_for("03-03 09:00"))
-    expect ari.send(Server.requests.ask(saeunn, seen, terms)) fails e and e.kind is :forbidden
+    (seen, terms, since) = (wanted_from(katla, saeunn), terms_for("03-03 09:00"), checkpoint())
+    expect ari.send(Server.requests.ask(saeunn, seen, :mail, terms)) fails e
+      and e.kind is :forbidden
     for too_soon in ["03-01 08:00", "03-01 09:00"] {
       expect ask_for_all(katla, saeunn, due: too_soon) fails e
         and e.message.starts_with("The due time has to be in the future.")
@@ -125,9 +129,10 @@ test "a request or a cancellation that's refused saves nothing" {
 
     expect ask_for_all(katla, tindur) fails e and e.message.starts_with("No report is wanted")
     file_in_february(ari, saeunn, 1, [:arrival])
-    expect katla.send(Server.requests.ask(saeunn, seen, terms)) fails e
+    expect katla.send(Server.requests.ask(saeunn, seen, :mail, terms)) fails e
       and e.message.starts_with("This list has changed")
     expect entry_count(katla, saeunn) == 3 and entry_count(katla, tindur) == 0
+    expect mailed(since).is_empty()
 
     ask_for_all(katla, saeunn)
     expect ari.send(Server.requests.cancel(saeunn, 4, "No")) fails e and e.kind is :forbidden

@@ -10,6 +10,7 @@ import ./history
 import ./log_lines
 import ./people
 import ./reports
+import ./request_mail
 import ./requests
 import ./reset
 import ./state { database }
@@ -36,6 +37,7 @@ pub fn add(edit router: backend.Router) {
   backend.add_sign_out(edit router, database)
   router.background(() => account_mail.send_codes(database))
   router.background(() => account_mail.send_links(database))
+  router.background(() => request_mail.send_all())
 }
 
 // Says who sent each request.

@@ -68,10 +68,14 @@ pub State is store.Tables
 pub spec fn State.boat_row(self, id: Str) -> Boat? { @boats.row(id) }
 pub spec fn State.boat_rows(self) -> List<(Text, Boat)> { @boats.entries() }
 
-// Claims in main.stet let only access.stet call these two.
+// Claims in main.stet let only access.stet call these three.
 pub fn State.any_boat(self, id: Str) -> Boat? { @boats.get(id) }
 
 pub fn State.all_boats(self) -> List<(Text, Boat)> { @boats.all().to_list() }
+
+pub fn State.has_skipper(self, boat_id: Str, user_id: Str) -> Bool {
+  @boats.get(boat_id) is some(boat) and boat.skipper_ids.has(user_id)
+}
 
 // The boats in service that have this mark, with their ids. Only a clerk may know that.
 pub fn State.boats_marked(self, _: Staff, mark: Str) -> List<(Text, Boat)> {
