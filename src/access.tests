@@ -86,6 +86,7 @@ fn try_writing(who: TestClient, boat_id: Str) {
   _ = who.post_call(
     Server.requests.ask(boat_id, gaps_before_arrival(), :mail, terms_for("03-03 09:00"))
   )
+  _ = who.post_call(Server.requests.ask_all(terms_for("03-03 09:00")))
   _ = who.post_call(Server.requests.cancel(boat_id, 2, "Why not"))
   _ = who.post_call(Server.reports.preview(boat_id, :arrival, gap.span.before))
   _ = who.post_call(Server.reports.fill(boat_id, gap, at("02-20 06:00")))

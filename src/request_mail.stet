@@ -43,8 +43,7 @@ pub fn add(
 ) {
   made = OpenRequest { number: book.entries.size + 1, made_at: tx.now, request }
 
-  // A subject can't have a line break, and a boat's name can.
-  title = "{boat.name} {boat.mark}".words().list().join(" ")
+  title = "{boat.name} {boat.mark}"
   var text = "The quota office asks for these reports from {title}. All times are Iceland's.\n\n"
 
   // An earlier request may have a report due sooner than this one does.

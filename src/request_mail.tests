@@ -1,10 +1,14 @@
 import calls
+import tasks
 import server/scenarios { Checkpoint, TestClient, checkpoint, kill, set_peer, start, wait }
 import ./main { play }
-import ./office { Office, ask_for_all, chased, file_in_february, open_office, register, wait_until }
+import ./office {
+  Office, ask_for_all, chased, file_in_february, open_office, register, terms_for, wait_until,
+}
 import ./people { invited }
-import ./requests { entry_count }
+import ./requests { Round, entry_count }
 import ./fleet
+import ./board
 
 with scenarios
 
@@ -123,6 +127,8 @@ test "asking by mail is refused if the site can't send any, and by phone isn't" 
     Office { katla, saeunn, .. } = office_with_a_hole()
     start([each("MAIL_FROM=", "SITE_URL=")])
     expect ask_for_all(katla, saeunn) fails e and e.message == "This site can't send email yet."
+    expect katla.send(Server.requests.ask_all(terms_for("03-03 09:00"))) fails e
+      and e.message == "This site can't send email yet."
     ask_for_all(katla, saeunn, channel: :phone)
     expect entry_count(katla, saeunn) == 3
   })
@@ -137,5 +143,66 @@ test "no name or message keeps a mail from being sent, or sends it elsewhere" {
     since = checkpoint()
     ask_for_all(katla, saeunn, message: logbook.Message.of(odd) else panic("that's short"))
     expect mailed(since) == ["ari"]
+  })
+}
+
+// ## Ask all
+
+test "ask all asks each boat that has a report not asked for, and names those it can't mail" {
+  play(() => {
+    Office { katla, ari, saeunn: b, tindur: d, .. } = open_office()
+    [(_, anna), (_, axel), (_, cecil)] =
+      ["anna", "axel", "cecil"].map(name => invited(name)) else panic("three were invited")
+    (a, c) = (register(katla, "Alda", "A 1", [anna, axel]), register(katla, "Cora", "C 3", [cecil]))
+    for id in [a, b, c] {
+      file_in_february(katla, id, 1, [:departure, :arrival, :unloading])
+    }
+
+    file_in_february(katla, d, 1, [:departure])
+    ask_for_all(katla, b, due: "03-05 09:00", channel: :phone)
+    katla.send(Server.people.set_disabled(cecil, true))
+
+    (since, terms) = (checkpoint(), terms_for("03-03 09:00", message: "Please ring us"))
+    expect ari.send(Server.requests.ask_all(terms)) fails e and e.kind is :forbidden
+    expect katla.send(Server.requests.ask_all(terms_for("03-01 08:00"))) fails e
+      and e.message.starts_with("The due time has to be in the future.")
+    expect katla.send(Server.requests.ask_all(terms)) == Round { asked: 1, skipped: ["Cora C 3"] }
+    expect mailed(since) == ["anna", "axel"]
+    expect since.outgoing_calls("MAIL").all(call => call.body.contains("Please ring us"))
+    expect [a, b, c, d].map(id => entry_count(katla, id)) == [4, 4, 3, 1]
+    expect [a, b, c].flat_map(id => chased(katla, id))
+      == ["due 3 Mar 09:00", "due 5 Mar 09:00", "not asked"]
+
+    expect ask_for_all(katla, c) fails e and e.message.starts_with("This boat has no skipper")
+    ask_for_all(katla, c, channel: :phone)
+    expect ask_for_all(katla, d) fails e and e.message.starts_with("No report is wanted")
+    expect katla.send(Server.requests.ask_all(terms)) == Round {}
+  })
+}
+
+test "ask all lists all that's wanted from a boat, when just its quiet report isn't asked for" {
+  play(() => {
+    Office { katla, ari, saeunn, .. } = office_with_a_hole()
+    ask_for_all(katla, saeunn)
+    file_in_february(ari, saeunn, 8, [:heading_home])
+    expect katla.send(Server.requests.ask_all(terms_for("03-08 09:00"))) == Round { asked: 1 }
+    expect ari.send(Server.board.boats())[0].asked.map(it => it.requests.size) == [2, 2, 2, 1]
+    expect chased(ari, saeunn)[2..] == ["due 3 Mar 09:00", "quiet arrival, due 8 Mar 09:00"]
+  })
+}
+
+test "if two clerks ask all at once, each skipper is asked once" {
+  play(() => {
+    Office { katla, saeunn, .. } = office_with_a_hole()
+    (clerks, since) = ([copy katla, invited("kari", :clerk).0], checkpoint())
+    simulate(only: [], () => {
+      rounds = tasks.map_index(2, i => {
+        clerks[i].post_call(Server.requests.ask_all(terms_for("03-03 09:00"))).int_at("asked")
+      })
+
+      expect rounds.sorted() == [0, 1]
+    })
+
+    expect mailed(since) == ["ari"] and entry_count(katla, saeunn) == 3
   })
 }

@@ -11,12 +11,16 @@ import ./logbook { Message, NewReason, Request, Retraction }
 import ./request_mail
 import ./state { State }
 import ./trips { trips_in }
-import ./wanted { wanted_in }
+import ./wanted { asked_among, wanted_in }
 
 // The day and the time are Iceland's, and say when the reports are due.
 pub data Terms { day: time.Date, time: time.TimeOfDay, message: Message = "" }
 
 fn Terms.due(self) -> Moment { @day.at(@time).round_down(1m) }
+
+fn Terms.request_for(self, gaps: [Gap], channel: Channel) -> Request {
+  Request { gaps, due: @due(), message: @message, channel }
+}
 
 fn Terms.check(self, now: Moment) {
   if @due() <= now {
@@ -55,7 +59,7 @@ Asking is backend.Change {
     }
 
     @terms.check(tx.now)
-    request = Request { gaps, due: @terms.due(), message: @terms.message, channel: @channel }
+    request = @terms.request_for(gaps, @channel)
     if @channel is :mail {
       skipper_ids = request_mail.recipients(db, tx, @boat_id, boat)
       if skipper_ids.is_empty() {
@@ -66,6 +70,42 @@ Asking is backend.Change {
     }
 
     db.write_entry(tx, @boat_id, :request(request))
+  }
+}
+
+// How many boats were asked, and the names of those that were skipped for having nobody to mail.
+pub data Round { asked: Int = 0, skipped: List<Text> = [] }
+
+// Makes a request by mail of each boat that has a report which isn't asked for.
+export mutation ask_all(_: User, terms: Terms) -> After<AskingAll, Round> {
+  account_mail.check_can_send()
+  After(AskingAll { terms })
+}
+
+data AskingAll { terms: Terms }
+
+AskingAll is backend.Change {
+  fn save(self, user: User, edit db: State, edit tx: Tx) -> Round {
+    access.check_asks(user)
+    @terms.check(tx.now)
+    var round = Round {}
+    for (boat_id, boat) in access.boats(db, user) {
+      book = access.logbook_of(db, user, boat_id)
+      gaps = wanted_in(trips_in(book), tx.now)
+      if asked_among(gaps, book.requests(), tx.now).size == gaps.size { continue }
+      skipper_ids = request_mail.recipients(db, tx, boat_id, boat)
+      if skipper_ids.is_empty() {
+        round.skipped.push("{boat.name} {boat.mark}")
+        continue
+      }
+
+      request = @terms.request_for(gaps, :mail)
+      request_mail.add(edit tx, skipper_ids, boat_id, boat, book, request)
+      db.write_entry(tx, boat_id, :request(request))
+      round.asked += 1
+    }
+
+    round
   }
 }
 
