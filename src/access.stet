@@ -34,8 +34,8 @@ pub fn may_withdraw(user: User, report: Entry) -> Bool {
   is_clerk(user) or report.author_id == user.id
 }
 
-pub fn check_may_clear(user: User, book: Logbook, number: Int) {
-  if not is_clerk(user) and would_clear_something(book, number) {
+pub fn check_may_clear(user: User, book: Logbook, number: Int, now: Moment) {
+  if not is_clerk(user) and would_clear_something(book, number, now) {
     fail calls.forbidden(
       "Only a clerk can withdraw this report, since that would clear something the office is following. Ask the office."
     )

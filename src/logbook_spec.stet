@@ -136,8 +136,8 @@ pub spec fn adds(after: Logbook, book: Logbook, act: Act) -> Bool {
     and after.entries[book.entries.size].act == act
 }
 
-// A report or an excuse adds just itself. A withdrawal takes away just the report that it names,
-// and never an excuse, and a revocation takes away just the excuse.
+// A report, an excuse or a request adds just itself. A withdrawal takes away just the report that
+// it names, a revocation just the excuse, and a cancellation just the request.
 pub proof fn entry_changes_one_thing(book: Logbook, after: Logbook, act: Act) {
   require is_sound(book) and adds(after, book, act) and is_numbered(after)
   require refers_back(after, after.entries[book.entries.size])
@@ -156,6 +156,14 @@ pub proof fn entry_changes_one_thing(book: Logbook, after: Logbook, act: Act) {
     else => excuses
   }
 
+  spec requests = standing_requests(book)
+  spec made_at = after.entries[book.entries.size].written_at
+  claim standing_requests(after) == match act {
+    :request(request) => requests + [OpenRequest { number, made_at, request }]
+    :cancellation(retraction) => requests.filter(made => made.number != retraction.number)
+    else => requests
+  }
+
   added = after.entries[book.entries.size]
   prove after.entries == book.entries + [added]
 
@@ -164,12 +172,15 @@ pub proof fn entry_changes_one_thing(book: Logbook, after: Logbook, act: Act) {
     == reports_among(book.entries, after) + reports_among([added], after)
   prove standing_excuses(after)
     == excuses_among(book.entries, after) + excuses_among([added], after)
+  prove standing_requests(after)
+    == requests_among(book.entries, after) + requests_among([added], after)
   if act is not :withdrawal(_) {
     prove every report in reports { not takes_back(added, report.number) }
     prove reports_among(book.entries, after) == reports
   }
 
   if act is not :revocation(_) { prove excuses_among(book.entries, after) == excuses }
+  if act is not :cancellation(_) { prove requests_among(book.entries, after) == requests }
 }
 
 proof fn earlier_entries_stand(entries: [Entry], book: Logbook, after: Logbook, added: Entry) {
@@ -181,6 +192,8 @@ proof fn earlier_entries_stand(entries: [Entry], book: Logbook, after: Logbook, 
     == reports_among(entries, book).filter(report => not takes_back(added, report.number))
   claim excuses_among(entries, after)
     == excuses_among(entries, book).filter(standing => not takes_back(added, standing.0))
+  claim requests_among(entries, after)
+    == requests_among(entries, book).filter(made => not takes_back(added, made.number))
 
   if entries.size > 0 {
     earlier_entries_stand(entries[..entries.size - 1], book, after, added)

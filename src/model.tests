@@ -132,6 +132,7 @@ pub fn Model.keeps(self, number: Int) -> Bool {
   @pardons.any(it => it.beside == number and it.gap.step == :unloading)
     or without.voyages().size < @voyages().size
     or without.owed().size < @owed().size
+    or without.asked().size < @asked().size
     or without.doubts().size < @doubts().size
 }
 
@@ -206,7 +207,8 @@ pub fn pick<T: Copy + Owned>(choices: [T], choice: u8) -> T? {
   if choices.is_empty() { none } else { choices[Int(choice) % choices.size] }
 }
 
-// The entry that this move would add, unless it has nothing to pick or its hour is taken.
+// The entry that this move would add, unless it has nothing to pick, or its hour is taken or is still
+// to come.
 pub fn Model.act_for(self, move: Move) -> Act? {
   reason = "Drawn"
   match move {
@@ -265,6 +267,6 @@ pub fn Model.take_turn(edit self, turn: Turn) -> Act? {
 }
 
 fn Model.report_at(self, step: Step, at: Moment) -> Act? {
-  if @reports.any(it => it.at == at) { return none }
+  if at > @now or @reports.any(it => it.at == at) { return none }
   :report(logbook.Report { step, happened_at: at })
 }

@@ -152,7 +152,7 @@ export mutation withdraw(
           and (any report in standing_reports(saved) { report.number == number })
           and (user.role >= Role.clerk.rank
             or (saved.entries.get(number - 1)?.author_id == user.id
-              and not needs_a_clerk(saved, number))))
+              and not needs_a_clerk(saved, number, tx.now))))
     }
   }
 
@@ -166,7 +166,7 @@ export mutation withdraw(
     fail calls.forbidden("Only a clerk can withdraw a report that someone else filed.")
   }
 
-  access.check_may_clear(user, book, number)
+  access.check_may_clear(user, book, number, tx.now)
   db.write_entry(tx, boat_id, :withdrawal(Retraction { number, reason }))
 }
 

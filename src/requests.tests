@@ -11,6 +11,7 @@ import ./excuses
 import ./log_lines
 import ./reports
 import ./requests
+import ./withdrawals
 
 with scenarios
 
@@ -103,6 +104,8 @@ test "a request for a quiet boat's report follows it until it's filed, and no fu
     file_in_february(ari, saeunn, 10, [:departure, :heading_home, :arrival])
     expect owed(ari, saeunn).is_empty() and chased(ari, saeunn) == ["quiet unloading, not asked"]
     ask_for_all(katla, saeunn)
+    expect ari.send(Server.reports.withdraw(saeunn, 3, "A slip")) fails e
+      and e.message == withdrawals.refusal
     expect chased(ari, saeunn) == ["quiet unloading, {due}"]
 
     file_in_february(ari, saeunn, 20, [:departure])

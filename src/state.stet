@@ -126,7 +126,7 @@ pub fn State.write_entry(edit self, tx: saved_state.Tx, boat_id: Str, take act: 
   // And that it isn't a skipper's withdrawal of something that the office is following.
   proved require if @is_valid() and tx.role < Role.clerk.rank and act is :withdrawal(retraction) {
     every book: Logbook {
-      if @has_logbook(boat_id, book) { not needs_a_clerk(book, retraction.number) }
+      if @has_logbook(boat_id, book) { not needs_a_clerk(book, retraction.number, tx.now) }
     }
   }
 
@@ -140,7 +140,7 @@ pub fn State.write_entry(edit self, tx: saved_state.Tx, boat_id: Str, take act: 
   claim every book: Logbook {
     every longer: Logbook {
       if is_by_skipper and (old self).has_logbook(boat_id, book) and @has_logbook(boat_id, longer) {
-        clears_nothing(book, longer, old act)
+        clears_nothing(book, longer, old act, tx.now)
       }
     }
   }
@@ -155,12 +155,12 @@ pub fn State.write_entry(edit self, tx: saved_state.Tx, boat_id: Str, take act: 
   prove every book: Logbook {
     every longer: Logbook {
       if is_by_skipper and (old self).has_logbook(boat_id, book) and @has_logbook(boat_id, longer) {
-        clears_nothing(book, longer, old act)
+        clears_nothing(book, longer, old act, tx.now)
       }
     }
   } by {
     logbook_grows(old self, self, boat_id, old act, book, longer)
-    withdrawals_spec.other_entries_clear_nothing(book, longer, old act)
+    withdrawals_spec.other_entries_clear_nothing(book, longer, old act, tx.now)
   }
 }
 

@@ -2,8 +2,11 @@ import ../share/steps { Span, Step }
 import ./logbook { Entry, Logbook, Request }
 import ./model { Hour, Model, Turn }
 import ./trips { trips_in }
+import ./withdrawals { would_clear_something }
 
-test "after any history, what's wanted and what's asked for are the model's" (turns: [Turn; 40]) {
+test "after any history, what's wanted, asked for and kept from a skipper are the model's" (
+  turns: [Turn; 40],
+) {
   var book = Logbook { entries: [] }, plain = Model { now: model.moment_of(0) + 48h }
   for turn in turns {
     if plain.take_turn(turn) is some(act) {
@@ -14,6 +17,9 @@ test "after any history, what's wanted and what's asked for are the model's" (tu
 
     expect wanted_in(trips_in(book), plain.now) == plain.wanted()
     expect asked_in(trips_in(book), book.requests(), plain.now) == plain.asked()
+    for report in plain.reports {
+      expect would_clear_something(book, report.number, plain.now) == plain.keeps(report.number)
+    }
   }
 }
 

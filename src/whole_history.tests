@@ -1,7 +1,7 @@
 // Plays drawn histories through the real server, and compares what people read with the model.
 import test_tabs { css }
 import time
-import server/scenarios { TestClient }
+import server/scenarios { TestClient, wait }
 import ../share/steps { Gap, Standing, Step }
 import ../share/wording
 import ./board { BoatSummary }
@@ -9,9 +9,10 @@ import ./excuses { revoke_by_form }
 import ./history { ShownStage }
 import ./logbook { Act, Report }
 import ./main { play }
-import ./model { Hour, Model, Move, Round }
+import ./model { Hour, Model, Move, Round, Turn }
 import ./office { Office, open_office, warning_for }
 import ./reports { Filing }
+import ./requests { Terms }
 import ./timeline { CheckIn }
 import ./trips { Stage }
 import ./withdrawals
@@ -128,6 +129,25 @@ test "after any history, the screens show just the model's trips in doubt" (roun
   })
 }
 
+test "as time passes and a clerk asks, the board says what the model does" (turns: [Turn; 24])
+    with scenarios {
+  set_time_limit(2m)
+  play(() => {
+    Office { katla, ari, saeunn, .. } = open_office()
+    var plain = Model {}
+    for turn in turns {
+      if plain.take_turn(turn) is some(act) {
+        carry_out(ari, katla, saeunn, plain, act)
+        plain.write(act)
+      }
+
+      if plain.now > Clock.now() { wait(plain.now - Clock.now()) }
+      check_summary(ari.send(Server.history.trip_page(saeunn, 1)).boat, plain)
+      check_summary(katla.send(Server.board.boats())[0], plain)
+    }
+  })
+}
+
 fn filing_for(at: Moment) -> Filing { Filing { day: time.date(at), time: time.time_of_day(at) } }
 
 // A gap's form takes just the times within it, unless that would leave something else missing.
@@ -173,7 +193,11 @@ fn carry_out(skipper: TestClient, clerk: TestClient, boat_id: Str, plain: Model,
     :withdrawal(it) => skipper.send(Server.reports.withdraw(boat_id, it.number, it.reason))
     :excuse(it) => clerk.send(Server.excuses.grant(boat_id, it.gap, it.reason))
     :revocation(it) => clerk.send(Server.excuses.revoke(boat_id, it.number, it.reason))
-    :request(_) | :cancellation(_) => panic("no move makes one")
+    :request(it) => {
+      terms = Terms { day: time.date(it.due), time: time.time_of_day(it.due) }
+      clerk.send(Server.requests.ask(boat_id, it.gaps, it.channel, terms))
+    }
+    :cancellation(it) => clerk.send(Server.requests.cancel(boat_id, it.number, it.reason))
   }
 }
 
@@ -203,6 +227,10 @@ fn check_summary(boat: BoatSummary, plain: Model) {
   expect boat.holes.flat_map(hole => hole.gaps) == plain.owed()
   expect boat.doubts.map(it => (it.trip, it.unloaded_at, it.excuses.map(by => by.signature.number)))
     == plain.doubts()
+  expect boat.quiet == plain.wanted().first_where(gap => gap.span.before is none)
+  expect boat.asked == plain.asked()
+  expect boat.requests.map(it => it.signature.number)
+    == plain.demands.map(it => it.number).filter(n => plain.asked().any(it => it.requests.has(n)))
   expect boat.latest == plain.reports.max_by(it => it.at)
   came_home_empty = plain.trips().last()?.last() is some(:excused(_, _))
   expect boat.standing == match boat.latest?.step {

@@ -4,12 +4,13 @@ import extra/data_table
 import server/scenarios { TestClient }
 import ../share/steps { Gap, Span, Step }
 import ./main { play }
-import ./office { Followed, Office, file_day, followed, open_office }
+import ./office { Followed, Office, ask_for_all, chased, file_day, followed, open_office }
 import ./doubts { office_with_a_doubt }
 import ./board
 import ./excuses
 import ./log_lines
 import ./reports
+import ./requests
 
 with scenarios
 
@@ -77,10 +78,29 @@ test "a skipper can't withdraw the report that came home empty goes with, until 
     file_day(ari, saeunn, 1, [:departure, :heading_home, :arrival])
     span = Span { after: time.parse("2026-06-01T16:00:00Z"), before: none }
     katla.send(Server.excuses.grant(saeunn, Gap { step: :unloading, span }, "Came home empty"))
+    expect chased(ari, saeunn).is_empty()
     expect withdraw(ari, saeunn, 3) fails e and e.message == refusal
     katla.send(Server.excuses.revoke(saeunn, 4, "It had a catch"))
+    expect chased(ari, saeunn) == ["quiet unloading, not asked"]
     withdraw(ari, saeunn, 3)
     expect ari.send(Server.board.boats())[0].standing is :heading_home
+  })
+}
+
+test "a skipper can't withdraw what's asked for, though a clerk can, or can cancel the request" {
+  play(() => {
+    Office { katla, ari, saeunn, .. } = open_office()
+    file_day(ari, saeunn, 1, [:departure, :heading_home])
+    ask_for_all(katla, saeunn)
+    expect withdraw(ari, saeunn, 2) fails e and e.message == refusal
+    if each(true, false) {
+      withdraw(katla, saeunn, 2)
+    } else {
+      katla.send(Server.requests.cancel(saeunn, 3, "He's still fishing"))
+      withdraw(ari, saeunn, 2)
+    }
+
+    expect chased(ari, saeunn).is_empty()
   })
 }
 
