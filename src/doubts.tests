@@ -151,11 +151,11 @@ test "a trip with two such excuses shows both, and is in doubt until both are re
       == ["Came home empty", "By katla", "Nothing to land", "By katla"]
     tab.click(css(".in-doubt tbody a"))
     for number in [6, 5] {
-      expect tab.texts(css(".trip .badge")) == ["Under way", "1 missing", "In doubt"]
+      expect tab.texts(css(".trip .badge")) == ["Under way", "1 missing", "In doubt", "Not asked"]
       revoke_by_form(tab, "Revoke excuse no. {number}")
     }
 
-    expect tab.texts(css(".trip .badge")) == ["Under way", "1 missing"]
+    expect tab.texts(css(".trip .badge")) == ["Under way", "1 missing", "Not asked"]
   })
 }
 

@@ -172,7 +172,7 @@ test "a clerk excuses a boat that came home empty, and its skipper sees why" wit
     file_all(ari, saeunn, came_home)
     (desk, bridge) = (katla.open_tab("/boats/{saeunn}"), ari.open_tab("/boats/{saeunn}"))
     expect not bridge.screen().contains("Excuse")
-    desk.click("Excuse Sæunn's unloading after 20 Feb 18:00")
+    desk.click(css(`.trip [aria-label="Excuse Sæunn's unloading after 20 Feb 18:00"]`))
     desk.type("Reason", "  ")
     desk.click("Excuse it")
     expect desk.is_visible("Give a reason, in up to 300 characters.")

@@ -49,7 +49,9 @@ test "a boat's screen sorts its reports into trips, and gives what's missing no 
       "2 reports owed",
       "It headed home, and then left port.",
       "Arrived between 28 Feb 15:00 and 1 Mar 08:30",
+      "Not asked",
       "Finished unloading between 28 Feb 15:00 and 1 Mar 08:30",
+      "Not asked",
     ]
   })
 }

@@ -207,8 +207,8 @@ pub fn pick<T: Copy + Owned>(choices: [T], choice: u8) -> T? {
   if choices.is_empty() { none } else { choices[Int(choice) % choices.size] }
 }
 
-// The entry that this move would add, unless it has nothing to pick, or its hour is taken or is still
-// to come.
+// The entry that this move would add, unless it has nothing to pick, or its hour is taken or is
+// still to come.
 pub fn Model.act_for(self, move: Move) -> Act? {
   reason = "Drawn"
   match move {

@@ -289,7 +289,8 @@ test "a late report's form suggests no time, and explains one that's outside the
     expect tab.has_text(css("dialog"), "That time is outside this gap.")
     tab.type("Day", "2027-02-20")
     tab.click("File report")
-    expect tab.texts(css(".owed li > span")) == ["Arrived between 23 Feb 15:00 and 23 Feb 21:00"]
+    expect tab.texts(css(".owed li > span"))
+      == ["Arrived between 23 Feb 15:00 and 23 Feb 21:00", "Not asked"]
   })
 }
 

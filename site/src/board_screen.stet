@@ -4,16 +4,18 @@ import ../../share/steps { Standing }
 import ../../src/account
 import ../../src/board { BoatSummary }
 import ./board_table { BoardTable }
-import ./boat_parts { OwedReports, WhereItStands, owed_count }
+import ./boat_parts { WantedReports, WhereItStands, owed_count }
 import ./clock
 import ./doubt_parts { TripsInDoubt }
 import ./forms
 import ./layout { Shell }
+import ./request_parts { OverdueCount, overdue_count }
 import ./week_strip { StripLegend, WeekStrip }
 
 view BoardScreen() at "/" in Shell {
   live me = await Server.account.me()
   live boats = await Server.board.boats()
+  live overdue = @boats.sum(overdue_count)
 
   <header>
     <hgroup>
@@ -26,9 +28,12 @@ view BoardScreen() at "/" in Shell {
   if @boats.is_empty() {
     <NoBoats is_clerk={@me.is_clerk}/>
   } else if @me.is_clerk {
-    <Totals boats={@boats}/>
+    <Totals boats={@boats} overdue={@overdue}/>
     <BoardTable boats={@boats}/>
   } else {
+    if @overdue > 0 {
+      <p class="alert danger">"{@overdue.with_noun("report is", "reports are")} overdue."</p>
+    }
     for boat in @boats { <BoatCard boat={boat}/> }
   }
   if not @boats.is_empty() { <StripLegend/> }
@@ -46,7 +51,7 @@ view NoBoats(is_clerk: Bool) {
   </div>
 }
 
-view Totals(boats: [BoatSummary]) {
+view Totals(boats: [BoatSummary], overdue: Int) {
   live owed = boats.sum(owed_count)
   live in_doubt = boats.sum(boat => boat.doubts.size)
 
@@ -60,6 +65,9 @@ view Totals(boats: [BoatSummary]) {
     <div>
       <dt><a href="/owed">"Reports owed"</a></dt><dd class.warning={@owed > 0}>"{@owed}"</dd>
     </div>
+    if overdue > 0 {
+      <div><dt><a href="/owed">"Overdue"</a></dt><dd class="danger">"{overdue}"</dd></div>
+    }
     if @in_doubt > 0 {
       <div><dt><a href="/owed">"Trips in doubt"</a></dt><dd class="warning">"{@in_doubt}"</dd></div>
     }
@@ -70,6 +78,7 @@ view BoatCard(boat: BoatSummary) {
   <article class="card stack" aria-label="{boat.name} {boat.mark}">
     <div class="row">
       <h2>"{boat.name} "<span class="mark">{boat.mark}</span></h2>
+      <OverdueCount boat={boat}/>
       <a class="end" href="/boats/{boat.id}">"Trips and logbook"</a>
     </div>
     <div class="row">
@@ -84,7 +93,7 @@ view BoatCard(boat: BoatSummary) {
     <div class="stack tight">
       <small class="muted">"Last seven days"</small><WeekStrip recent={boat.recent}/>
     </div>
-    <OwedReports boat={boat}/>
+    <WantedReports boat={boat}/>
     <TripsInDoubt boat={boat}/>
   </article>
 }

@@ -6,6 +6,7 @@ import ../../share/wording
 import ../../src/board { BoatSummary }
 import ./boat_parts { WhereItStands, owed_count }
 import ./doubt_parts { DoubtCount }
+import ./request_parts { OverdueCount, overdue_count }
 import ./week_strip { WeekStrip }
 
 // What the table sorts and searches by. `position` is the boat's place in the list.
@@ -66,10 +67,15 @@ pub view BoardTable(boats: [BoatSummary]) {
           <div class="two-lines owed-cell">
             <span class="badge warning">"{row.owed} owed"</span>
             <small class="muted wide-only">{wording.steps_list(owed_steps(boat))}</small>
+            <OverdueCount boat={boat}/>
             <DoubtCount boat={boat}/>
           </div>
         }
-        "owed" if not boat.doubts.is_empty() => <DoubtCount boat={boat}/>
+        "owed" if overdue_count(boat) > 0 or not boat.doubts.is_empty() => {
+          <div class="two-lines owed-cell">
+            <OverdueCount boat={boat}/><DoubtCount boat={boat}/>
+          </div>
+        }
         "owed" => <span class="muted">"None owed"</span>
         else => "{@table.cell_text(row, field)}"
       }

@@ -1,13 +1,16 @@
 .standing { display: flex; flex-wrap: wrap; align-items: center; gap: .125rem .5rem }
 .standing small { flex-basis: 100% }
 
-.owed { display: grid; gap: .375rem; padding: 1rem; border: 1px solid var(--owed-edge); border-radius: var(--radius); background: var(--owed-fill) }
-.owed h3, .owed p { margin: 0 }
+:is(.owed, .quiet) { display: grid; gap: .375rem; padding: 1rem; border: 1px solid var(--border); border-radius: var(--radius); background: var(--muted) }
+:is(.owed, .quiet) :is(h3, p) { margin: 0 }
+:is(.owed, .quiet) ul { display: grid; gap: .25rem; margin: 0; padding: 0; list-style: none }
+:is(.owed, .quiet) li { display: flex; flex-wrap: wrap; align-items: center; gap: .25rem .5rem; margin: 0; padding: .375rem .375rem .375rem .75rem; border-radius: var(--radius); background: var(--card) }
+:is(.owed, .quiet) li > :first-child { flex: 1 1 16rem }
+:is(.owed, .quiet) .gap-buttons { margin-inline-start: auto }
+.owed { border-color: var(--owed-edge); background: var(--owed-fill) }
 .owed h3 { color: var(--owed-text) }
-.owed ul { display: grid; gap: .25rem; margin: 0; padding: 0; list-style: none }
 .owed ul + p { margin-top: .5rem }
-.owed li { display: flex; align-items: center; gap: .5rem; margin: 0; padding: .375rem .375rem .375rem .75rem; border-radius: var(--radius); background: var(--card) }
-.owed li > span { flex: 1 }
+.requests q { display: block; overflow-wrap: anywhere }
 
 .gap-buttons { display: flex; gap: .25rem }
 button.revoke { font-size: .8125rem; color: var(--muted-foreground) }

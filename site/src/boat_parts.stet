@@ -2,10 +2,12 @@
 import ../../share/steps { Gap }
 import ../../share/wording
 import ../../src/board { BoatSummary }
-import ../../src/history { ShownExcuse }
+import ../../src/history { ShownExcuse, ShownRequest }
 import ../../src/trips { Hole }
+import ../../src/wanted { Asked }
 import ./clock { moment_text, span_text }
 import ./forms
+import ./request_parts { DueBadge }
 
 pub view WhereItStands(boat: BoatSummary) {
   <div class="standing">
@@ -30,7 +32,47 @@ pub fn evidence(hole: Hole) -> Text {
 
 pub fn owed_count(boat: BoatSummary) -> Int { boat.holes.sum(hole => hole.gaps.size) }
 
-pub view OwedReports(boat: BoatSummary) {
+// The reports that the boat owes, the next one if it's quiet, and the requests that cover them.
+pub view WantedReports(boat: BoatSummary) {
+  <OwedReports boat={boat}/>
+  if boat.quiet is some(gap) {
+    <div class="quiet">
+      <h3>"Quiet"</h3>
+      <p>"This report comes next. It isn't owed, since no later one shows that it was skipped."</p>
+      <ul>
+        <WantedReport boat={boat} gap={gap} asked={boat.asked.first_where(it => it.gap == gap)}/>
+      </ul>
+    </div>
+  }
+  if not boat.requests.is_empty() {
+    <ul class="list requests" aria-label="Requests">
+      for request in boat.requests key request.signature.number {
+        <li>
+          <div>
+            if not request.message.is_blank() { <q>{request.message}</q> }
+            <small>"Asked {how_made(request)}"</small>
+          </div>
+        </li>
+      }
+    </ul>
+  }
+}
+
+pub fn how_made(request: ShownRequest) -> Text {
+  "by {request.signature.author}, {moment_text(request.signature.written_at)}, {request.channel.adverb}"
+}
+
+view WantedReport(boat: BoatSummary, gap: Gap, asked: Asked?) {
+  <li>
+    <span><strong>{gap.step.label}</strong>" {span_text(gap.span)}"</span>
+    <DueBadge asked={asked}/>
+    <GapButtons boat={boat} gap={gap}/>
+  </li>
+}
+
+view OwedReports(boat: BoatSummary) {
+  live asked = Map.of(boat.asked, it => (it.gap, it))
+
   if boat.holes.is_empty() { return }
   <div class="owed">
     <h3>"{owed_count(boat).with_noun("report", "reports")} owed"</h3>
@@ -38,10 +80,7 @@ pub view OwedReports(boat: BoatSummary) {
       <p>{evidence(hole)}</p>
       <ul>
         for gap in hole.gaps key gap.step {
-          <li>
-            <span><strong>{gap.step.label}</strong>" {span_text(gap.span)}"</span>
-            <GapButtons boat={boat} gap={gap}/>
-          </li>
+          <WantedReport boat={boat} gap={gap} asked={@asked.get(gap)}/>
         }
       </ul>
     }
@@ -56,11 +95,14 @@ pub view OwedReports(boat: BoatSummary) {
 }
 
 pub view GapButtons(boat: BoatSummary, gap: Gap) {
+  // A quiet boat's report isn't late, but simply its next.
+  live filing: forms.Form = if gap.span.before is none { :report } else { :late_report(gap) }
+
   <div class="gap-buttons">
     <button
       class="small"
       aria-label="File {gap_name(boat, gap)}"
-      on.click={forms.open(boat, :late_report(gap))}
+      on.click={forms.open(boat, @filing)}
     >
       "File"
     </button>

@@ -4,11 +4,12 @@ import extra/data_table/pagination { Pagination }
 import widgets/tabs
 import ../../src/board { BoatSummary }
 import ../../src/history
-import ./boat_parts { OwedReports, WhereItStands }
+import ./boat_parts { WantedReports, WhereItStands }
 import ./doubt_parts { TripsInDoubt }
 import ./forms
 import ./layout { Shell }
 import ./logbook_table { LogbookTable }
+import ./request_parts { OverdueCount }
 import ./trip_card { TripCard }
 
 table Part | label: Str {
@@ -20,7 +21,7 @@ view BoatScreen(id: Text, edit show: Part = :trips, edit page: Int = 1) at "/boa
   live found = await Server.history.trip_page(id, @page)
 
   <BoatHeader boat={@found.boat}/>
-  <OwedReports boat={@found.boat}/>
+  <WantedReports boat={@found.boat}/>
   <TripsInDoubt boat={@found.boat}/>
   <tabs.Tabs
     id="parts"
@@ -59,6 +60,7 @@ view BoatHeader(boat: BoatSummary) {
       <p>"{boat.home_port} · {@skippers}"</p>
     </hgroup>
     <WhereItStands boat={boat}/>
+    <OverdueCount boat={boat}/>
     <button class="primary" on.click={forms.open(boat, :report)}>
       <Icon name={icons.radio}/>"File a report"
     </button>

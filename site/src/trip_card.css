@@ -5,7 +5,7 @@ li { position: relative; display: grid; align-content: start; gap: .5rem; margin
 li > div { display: grid; justify-items: start; gap: .125rem; overflow-wrap: anywhere }
 h4 { font-size: .8125rem; font-weight: 500; color: var(--muted-foreground) }
 small { color: var(--muted-foreground) }
-small + :global(.gap-buttons) { margin-top: .25rem }
+li :global(.due) { margin-block: .25rem }
 button.link { font-size: .8125rem; color: var(--muted-foreground) }
 .verdict { font-size: 1.0625rem; font-weight: 600; font-variant-numeric: tabular-nums }
 

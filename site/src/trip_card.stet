@@ -8,6 +8,7 @@ import ./boat_parts { ExcuseButton, GapButtons, RevokeButton }
 import ./clock { moment_text, span_text }
 import ./doubt_parts { DoubtDetails }
 import ./forms
+import ./request_parts { DueBadge }
 
 // A report that took longer than this to come in says how long it took.
 const usual_delay = 1h
@@ -55,6 +56,7 @@ view StageStop(boat: BoatSummary, stage: ShownStage) {
       <Stop class="missing" step={gap.step} icon={icons.triangle_alert}>
         <p class="verdict">"Missing"</p>
         <small>"Sometime {span_text(gap.span)}"</small>
+        <DueBadge asked={boat.asked.first_where(it => it.gap == gap)}/>
         <GapButtons boat={boat} gap={gap}/>
       </Stop>
     }
@@ -71,6 +73,9 @@ view StageStop(boat: BoatSummary, stage: ShownStage) {
     :awaited(gap) => {
       <Stop class="awaited" step={gap.step} icon={icons.ellipsis}>
         <p class="verdict">"Comes next"</p>
+        if boat.quiet == gap {
+          <DueBadge asked={boat.asked.first_where(it => it.gap == gap)}/>
+        }
         <ExcuseButton boat={boat} gap={gap}/>
       </Stop>
     }

@@ -1,0 +1,1 @@
+.badge.due { white-space: normal }

@@ -1,0 +1,27 @@
+// The pieces that say whether a wanted report has been asked for.
+import ../../share/asking { due_text }
+import ../../src/board { BoatSummary }
+import ../../src/wanted { Asked }
+import ./clock
+
+pub fn overdue_count(boat: BoatSummary) -> Int { boat.asked.count(it => it.is_overdue) }
+
+// The server says what's overdue, since a device's clock may be wrong. It runs the board's query
+// again every few seconds, so this changes without a reload.
+pub view DueBadge(asked: Asked?) {
+  if asked is some(it) {
+    <span class="badge due" class.danger={it.is_overdue} class.primary={not it.is_overdue}>
+      {due_text(it.due, it.is_overdue, clock.now)}
+    </span>
+  } else {
+    <span class="badge due">"Not asked"</span>
+  }
+}
+
+pub view OverdueCount(boat: BoatSummary) {
+  live count = overdue_count(boat)
+
+  if @count > 0 {
+    <span class="badge danger overdue-count">"{@count} overdue"</span>
+  }
+}
