@@ -2,7 +2,8 @@
 import test_tabs { css }
 import server/scenarios { becomes_true }
 import ./main { play }
-import ./office { Office, ask_for_all, file_in_february, open_office, wait_until }
+import ./office { Office, ask_for_all, file_all, file_in_february, open_office, wait_until }
+import ./people { invited }
 import ./request_mail { office_with_a_hole }
 
 with scenarios, test_tabs
@@ -54,6 +55,8 @@ test "a quiet boat's overdue report is counted, and its skipper files it from th
     (desk, bridge) = (katla.open_tab("/"), ari.open_tab("/"))
     expect desk.texts(css(".stats > div"))[4..] == ["Reports owed 0", "Overdue 1"]
     expect desk.texts(css("tbody td:last-child")) == ["1 overdue", "None owed"]
+    desk.click("Overdue")
+    expect desk.is_visible("No report is known to be missing, but 1 report is overdue.")
     desk.click("Sæunn GK 12")
     expect desk.texts(css(".trip .awaited .due")) == ["Overdue since 3 Mar 09:00"]
     expect bridge.texts(css(".quiet li > span"))
@@ -64,5 +67,53 @@ test "a quiet boat's overdue report is counted, and its skipper files it from th
     bridge.type("Time in Iceland", "18:00")
     bridge.click("File report")
     expect bridge.is_visible("In port") and bridge.count(css(".quiet, .requests, .danger")) == 0
+  })
+}
+
+test "the screen of what's owed says who has asked, and filters both of its lists" {
+  play(() => {
+    Office { katla, ari, birna, saeunn, tindur } = open_office()
+    file_in_february(ari, saeunn, 1, [:departure, :arrival, :unloading])
+    ask_for_all(katla, saeunn)
+    wait_until("03-04 09:00")
+    file_in_february(ari, saeunn, 8, [:departure, :heading_home])
+    ask_for_all(invited("kari", :clerk).0, saeunn, due: "03-08 09:00", channel: :phone)
+    file_in_february(birna, tindur, 10, [:departure, :arrival])
+
+    tab = katla.open_tab("/owed")
+    (owed, quiet) =
+      (css(".owed-list tbody :is(a, strong, .due)"), css(".quiet-list tbody :is(a, strong, .due)"))
+    expect tab.texts(css(".who-asked")) == [
+      "Overdue since 3 Mar 09:00 2 requests, the latest by kari, 4 Mar 09:00, by phone",
+      "Not asked",
+      "Due 8 Mar 09:00 1 request, by kari, 4 Mar 09:00, by phone",
+      "Not asked",
+    ]
+
+    tab.click("Not asked")
+    expect tab.texts(owed) == ["Tindur ÍS 307", "Headed home", "Not asked"]
+    expect tab.texts(quiet) == ["Tindur ÍS 307", "Finished unloading", "Not asked"]
+    tab.click("Due")
+    expect tab.texts(css(".owed-list")) == ["The filter hides 2 reports that are owed."]
+    expect tab.texts(quiet) == ["Sæunn GK 12", "Arrived", "Due 8 Mar 09:00"]
+    tab.click("Overdue")
+    expect tab.texts(owed) == ["Sæunn GK 12", "Headed home", "Overdue since 3 Mar 09:00"]
+    expect tab.is_visible("The filter hides 2 quiet boats.")
+    tab.click("All")
+    expect tab.count(css(".due")) == 4
+  })
+}
+
+test "an empty list is one line, and a boat joins the quiet ones with no reload" {
+  play(() => {
+    Office { katla, ari, saeunn, .. } = open_office()
+    file_all(ari, saeunn, ["departure 02-27 06:00", "heading_home 02-28 09:03"])
+    tab = katla.open_tab("/owed")
+    expect tab.texts(css(".owed-list, .quiet-list"))
+      == ["No reports are owed.", "Quiet No boat is quiet."]
+    wait_until("03-01 09:04")
+    expect tab.texts(css(".quiet-list tbody :is(strong, td:nth-child(3), .due)"))
+      == ["Arrived", "Expected after 28 Feb 09:03", "Not asked"]
+    expect tab.is_visible("No reports are owed.")
   })
 }

@@ -56,18 +56,18 @@ test "the reports that are owed are listed oldest first, and can be settled from
   play(() => {
     Office { katla, birna, .. } = busy_office()
     (desk, bridge) = (katla.open_tab("/owed"), birna.open_tab("/owed"))
-    expect desk.texts(css("tbody a, tbody strong")) == [
+    expect desk.texts(css(".owed-list tbody :is(a, strong)")) == [
       "Tindur ÍS 307", "Headed home", "Sæunn GK 12", "Headed home", "Sæunn GK 12", "Arrived",
       "Sæunn GK 12", "Finished unloading",
     ]
-    expect bridge.texts(css("tbody small, tbody td:nth-child(3), tbody button")) == [
+    expect bridge.texts(css(".owed-list tbody :is(small, td:nth-child(3), button)")) == [
       "birna",
       "It left port, and then arrived.",
       "Sometime between 24 Feb 04:30 and 27 Feb 03:00",
       "File",
     ]
 
-    bridge.click(css("tbody button"))
+    bridge.click(css(".owed-list tbody button"))
     bridge.type("Day", "2027-02-26")
     bridge.type("Time in Iceland", "20:00")
     bridge.click("File report")
@@ -75,7 +75,7 @@ test "the reports that are owed are listed oldest first, and can be settled from
     desk.click("Excuse Sæunn's unloading between 25 Feb 09:00 and 28 Feb 09:00")
     desk.type("Reason", "Came home empty")
     desk.click("Excuse it")
-    expect desk.texts(css("tbody strong")) == ["Headed home", "Arrived"]
+    expect desk.texts(css(".owed-list tbody strong")) == ["Headed home", "Arrived"]
   })
 }
 

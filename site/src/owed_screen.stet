@@ -1,88 +1,74 @@
-// Every report that's owed by the boats that the person may see, oldest first, and then their
-// trips in doubt.
-import fields
-import extra/data_table { FilterOption, column }
-import ../../share/steps { Gap, Span, Step }
+// Every report that's owed by the boats that the person may see, then the next reports of those
+// that are quiet, and then their trips in doubt.
 import ../../src/board { BoatSummary }
-import ./boat_parts { GapButtons, evidence }
-import ./clock { span_text }
 import ./doubt_table { DoubtTable }
-import ./forms
 import ./layout { Shell }
+import ./request_parts { overdue_count }
+import ./wanted_table { Status, WantedRow, WantedTable, owed_rows, quiet_row }
 
-// `before` is the end of `span`, which the table sorts by.
-data OwedRow {
-  id: Text,
-  boat_id: Text,
-  name: Text,
-  mark: Text,
-  skippers: Text,
-  step: Step,
-  evidence: Text,
-  span: Span,
-  before: Moment,
-}
-
-OwedRow is fields.Fields
-
-fn rows_of(boat: BoatSummary) -> List<OwedRow> {
-  boat.holes.flat_map(hole => hole.gaps.map(gap => OwedRow {
-    id: forms.gap_key(boat, gap),
-    boat_id: boat.id,
-    name: boat.name,
-    mark: boat.mark,
-    skippers: boat.skippers.join(", "),
-    step: gap.step,
-    evidence: evidence(hole),
-    span: gap.span,
-    before: hole.next.at,
-  }))
-}
-
-view OwedScreen() at "/owed" in Shell {
+view OwedScreen(edit status: Status? = none) at "/owed" in Shell {
   live boats = await Server.board.boats()
-  live in_doubt = @boats.sum(boat => boat.doubts.size)
-  live none_owed = if @in_doubt == 0 {
-    "No reports are owed."
-  } else {
-    "No report is known to be missing, but {@in_doubt.with_noun("trip is", "trips are")} in doubt."
-  }
-
-  live step_options = Step.all.map(it => FilterOption { value: it.name, label: it.label })
-  live columns = [
-    column("name", "Boat", also_shows: ["mark", "skippers"]),
-    column("step", "Missing report", options: @step_options, cell_class: "wrap"),
-    column("before", "When", cell_class: "wrap", searchable: false),
-    data_table.actions_column("Actions", width: 150),
-  ]
-  live table =
-    data_table.table(@boats.flat_map(rows_of), row => row.id, @columns, default_sort: "before")
+  live owed = @boats.flat_map(owed_rows)
+  live quiet = @boats.filter_map(quiet_row)
+  live shown_owed = with_status(@owed, @status)
+  live shown_quiet = with_status(@quiet, @status)
 
   <title>"Reports owed"</title>
   <header>
     <hgroup>
       <h1>"Reports owed"</h1><p>"A later report shows that each of these was skipped."</p>
     </hgroup>
+    if not (@owed.is_empty() and @quiet.is_empty()) { <StatusFilter chosen={edit @status}/> }
   </header>
-  <data_table.DataTable table={@table} label="Owed reports" empty={@none_owed}>
-    view cell(row, field) {
-      match field {
-        "name" => {
-          <div class="two-lines">
-            <a href="/boats/{row.boat_id}">"{row.name} "<span class="mark">{row.mark}</span></a>
-            <small class="muted">{row.skippers}</small>
-          </div>
-        }
-        "step" => <div class="two-lines">
-          <strong>{row.step.label}</strong><small class="muted">{row.evidence}</small>
-        </div>
-        "before" => "Sometime {span_text(row.span)}"
-        else => {
-          boat = @boats.first_where(it => it.id == row.boat_id) else return
-          <GapButtons boat={boat} gap={Gap { step: row.step, span: row.span }}/>
-        }
-      }
+  <div class="owed-list">
+    if @owed.is_empty() {
+      <p>{none_owed(@boats)}</p>
+    } else if @shown_owed.is_empty() {
+      <p>"The filter hides {@owed.size.with_noun("report that's", "reports that are")} owed."</p>
+    } else {
+      <WantedTable boats={@boats} rows={@shown_owed} label="Owed reports" heading="Missing report"/>
     }
-  </data_table.DataTable>
-  if @in_doubt > 0 { <DoubtTable boats={@boats}/> }
+  </div>
+  <section class="quiet-list">
+    <hgroup>
+      <h2>"Quiet"</h2>
+      <p>
+        if @quiet.is_empty() {
+          "No boat is quiet."
+        } else if @shown_quiet.is_empty() {
+          "The filter hides {@quiet.size.with_noun("quiet boat", "quiet boats")}."
+        } else {
+          "These boats have been heading home or unloading for over 24 hours. Their next reports are wanted, but aren't owed."
+        }
+      </p>
+    </hgroup>
+    if not @shown_quiet.is_empty() {
+      <WantedTable boats={@boats} rows={@shown_quiet} label="Quiet boats" heading="Next report"/>
+    }
+  </section>
+  if @boats.any(boat => not boat.doubts.is_empty()) { <DoubtTable boats={@boats}/> }
+}
+
+fn with_status(rows: [WantedRow], status: Status?) -> List<WantedRow> {
+  rows.filter(row => status is none or row.status == status)
+}
+
+// This is above both tables, and not in either's toolbar, since it filters both.
+view StatusFilter(edit chosen: Status?) {
+  <div class="segmented" role="group" aria-label="Show">
+    <button aria-pressed={@chosen is none} on.click={@chosen = none}>"All"</button>
+    for status in Status.all {
+      <button aria-pressed={@chosen == status} on.click={@chosen = status}>{status.label}</button>
+    }
+  </div>
+}
+
+// This mustn't say that all is well while a quiet boat's report is overdue or a trip is in doubt.
+fn none_owed(boats: [BoatSummary]) -> Text {
+  (overdue, in_doubt) = (boats.sum(overdue_count), boats.sum(boat => boat.doubts.size))
+  var worries = List<Text>()
+  if overdue > 0 { worries.push("{overdue.with_noun("report is", "reports are")} overdue") }
+  if in_doubt > 0 { worries.push("{in_doubt.with_noun("trip is", "trips are")} in doubt") }
+  if worries.is_empty() { return "No reports are owed." }
+  "No report is known to be missing, but {worries.join(" and ")}."
 }
