@@ -20,6 +20,7 @@
 .state::before { content: ""; width: .625rem; height: .625rem; border-radius: 50%; background: var(--standing) }
 .two-lines { display: grid; gap: .125rem; padding-block: .25rem }
 .two-lines a { font-weight: 600 }
+.listed { align-items: start; justify-items: start; font-size: .8125rem }
 .who-asked { justify-items: start }
 .owed-cell { justify-items: end }
 .mark { font-size: .8em; font-weight: 500; white-space: nowrap; color: var(--muted-foreground) }

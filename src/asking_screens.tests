@@ -1,10 +1,12 @@
 // What the page shows of requests, and its forms for them.
 import test_tabs { css }
-import server/scenarios { becomes_true }
+import server/scenarios { becomes_true, checkpoint }
 import ./main { play }
-import ./office { Office, ask_for_all, file_all, file_in_february, open_office, wait_until }
+import ./office {
+  Office, ask_for_all, file_all, file_in_february, open_office, register, wait_until,
+}
 import ./people { invited }
-import ./request_mail { office_with_a_hole }
+import ./request_mail { mailed, office_with_a_hole }
 
 with scenarios, test_tabs
 
@@ -115,5 +117,97 @@ test "an empty list is one line, and a boat joins the quiet ones with no reload"
     expect tab.texts(css(".quiet-list tbody :is(strong, td:nth-child(3), .due)"))
       == ["Arrived", "Expected after 28 Feb 09:03", "Not asked"]
     expect tab.is_visible("No reports are owed.")
+  })
+}
+
+// ## The forms
+
+test "a clerk asks from either screen, with a form that lists the reports and suggests 48 hours" {
+  play(() => {
+    (Office { katla, ari, saeunn, .. }, since) = (office_with_a_hole(), checkpoint())
+    file_in_february(ari, saeunn, 1, [:arrival, :unloading])
+    file_in_february(ari, saeunn, 8, [:heading_home])
+    address = each("/owed", "/boats/{saeunn}")
+    expect not ari.open_tab(address).texts(css("button")).any(it => it == "Ask" or it == "Ask all")
+
+    tab = katla.open_tab(address)
+    tab.click(css(":is(.quiet-list, header) button", text: "Ask"))
+    expect tab.texts(css("dialog li")) == [
+      "Headed home between 1 Feb 06:00 and 1 Feb 16:00 Not asked",
+      "Arrived after 8 Feb 14:00 Not asked",
+    ]
+    expect (tab.value("Due on"), tab.value("Time in Iceland")) == ("2027-03-03", "09:00")
+    tab.type("Due on", "2027-02-28")
+    tab.click("Make the request")
+    expect tab.has_text(css("dialog"), "The due time has to be in the future.")
+
+    tab.type("Due on", "2027-03-05")
+    tab.type("Message (optional)", "Please ring us")
+    is_by_phone = each(false, true)
+    if is_by_phone { tab.click("By phone") }
+    tab.click("Make the request")
+    expect tab.texts(css(":is(tbody, .owed, .quiet) .due")) == ["Due 5 Mar 09:00"; 2]
+    expect ari.open_tab("/").texts(css(".requests q")) == ["Please ring us"]
+    tab.close()
+    expect mailed(since) == if is_by_phone { [] } else { ["ari"] }
+  })
+}
+
+test "a form that was opened before a report came in is refused" {
+  play(() => {
+    Office { katla, ari, saeunn, .. } = office_with_a_hole()
+    tab = katla.open_tab("/boats/{saeunn}")
+    tab.click("Ask Sæunn GK 12")
+    file_in_february(ari, saeunn, 1, [:arrival])
+    expect becomes_true(15s, () => tab.count(css(".owed li")) == 2)
+    tab.click("Make the request")
+    expect tab.has_text(css("dialog"), "This list has changed since you saw it.")
+    tab.click("Cancel")
+    tab.click("Ask Sæunn GK 12")
+    tab.click("Make the request")
+    expect tab.texts(css(".owed .due")) == ["Due 3 Mar 09:00"; 2]
+  })
+}
+
+test "ask all says how many boats it asked, and names those that it skipped" {
+  play(() => {
+    Office { katla, .. } = office_with_a_hole()
+    file_in_february(katla, register(katla, "Bára", "SH 27"), 1, [
+      :heading_home, :arrival, :unloading,
+    ])
+    tab = katla.open_tab("/owed")
+    tab.click("Ask all")
+    tab.click("Make the requests")
+    expect tab.texts(css("dialog :is(h2, li)")) == ["Asked 1 boat", "Bára SH 27"]
+    tab.click("Done")
+    expect tab.texts(css(".due"))
+      == ["Not asked", "Due 3 Mar 09:00", "Due 3 Mar 09:00", "Due 3 Mar 09:00"]
+  })
+}
+
+test "a clerk cancels a request beside its reports, or from the logbook if it covers none" {
+  play(() => {
+    Office { katla, ari, saeunn, .. } = open_office()
+    file_in_february(ari, saeunn, 1, [:departure, :arrival, :unloading])
+    ask_for_all(katla, saeunn)
+    expect not ari.open_tab("/boats/{saeunn}?show=logbook").screen().contains("Cancel")
+    is_filed = each(false, true)
+    if is_filed { file_in_february(ari, saeunn, 1, [:heading_home]) }
+    tab = katla.open_tab("/boats/{saeunn}")
+    if is_filed { tab.click("Logbook") }
+    tab.click("Cancel request no. 4")
+    tab.click("Cancel the request")
+    expect tab.is_visible("Give a reason, in up to 300 characters.")
+    tab.type("Reason", "He rang")
+    tab.click("Cancel the request")
+
+    tab.click("Logbook")
+    tab.click("Which reports?")
+    expect tab.texts(css("tbody :is(s, .badge, small)")) == [
+      "Asked by mail for 1 report, due 3 Mar 09:00",
+      "Cancelled",
+      "Headed home between 1 Feb 06:00 and 1 Feb 16:00",
+    ]
+    expect not tab.is_visible("Cancel request no. 4") and tab.count(css(".requests")) == 0
   })
 }

@@ -4,10 +4,11 @@ import fields
 import text_search
 import extra/data_table { Query, ServerPage }
 import server/backend { Now, User }
+import ../share/steps { Gap }
 import ../share/wording
 import ./access
 import ./account
-import ./history { ShownExcuse, shown_excuse }
+import ./history { ShownExcuse, ShownRequest, shown_excuse, shown_request }
 import ./logbook { Act, Entry }
 import ./state { State }
 import ./trips { excuses_in_force }
@@ -27,7 +28,9 @@ pub data Line {
   text: Text,
   remark: Text,
   status: Status,
-  excuse: ShownExcuse?,  // This is none once it has been revoked.
+  excuse: ShownExcuse?,    // This is none once it has been revoked.
+  request: ShownRequest?,  // This is none once it has been cancelled.
+  listed: List<Gap>,       // The reports that a request listed.
 }
 
 pub Line is fields.Fields
@@ -55,6 +58,12 @@ export query list(
     } else {
       none
     },
+    request: if entry.act is :request(_) and not retracted.has(entry.number) {
+      some(shown_request(db, entry))
+    } else {
+      none
+    },
+    listed: if entry.act is :request(request) { request.gaps } else { [] },
   })
 
   keep_matching(edit lines, short)

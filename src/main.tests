@@ -1,6 +1,8 @@
 // Scenes run the real main on a simulated network, disk and clock.
 import server/scenarios
-import ./office { busy_office, file_all, owed }  // so that stet eval has them
+
+// so that stet eval has them
+import ./office { ask_for_all, busy_office, file_all, owed, wait_until }
 
 // Starts the server and runs a scene. Put any settings that the server needs here, as in "LIMIT=5".
 pub fn play(scene: fn()) {

@@ -66,7 +66,9 @@ view Totals(boats: [BoatSummary], overdue: Int) {
       <dt><a href="/owed">"Reports owed"</a></dt><dd class.warning={@owed > 0}>"{@owed}"</dd>
     </div>
     if overdue > 0 {
-      <div><dt><a href="/owed?status=overdue">"Overdue"</a></dt><dd class="danger">"{overdue}"</dd></div>
+      <div>
+        <dt><a href="/owed?status=overdue">"Overdue"</a></dt><dd class="danger">"{overdue}"</dd>
+      </div>
     }
     if @in_doubt > 0 {
       <div><dt><a href="/owed">"Trips in doubt"</a></dt><dd class="warning">"{@in_doubt}"</dd></div>

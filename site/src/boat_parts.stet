@@ -52,6 +52,7 @@ pub view WantedReports(boat: BoatSummary) {
             if not request.message.is_blank() { <q>{request.message}</q> }
             <small>"Asked {how_made(request)}"</small>
           </div>
+          <CancelButton boat={boat} request={request}/>
         </li>
       }
     </ul>
@@ -94,7 +95,7 @@ view OwedReports(boat: BoatSummary) {
   </div>
 }
 
-pub view GapButtons(boat: BoatSummary, gap: Gap) {
+pub view GapButtons(boat: BoatSummary, gap: Gap, children: view()) {
   // A quiet boat's report isn't late, but simply its next.
   live filing: forms.Form = if gap.span.before is none { :report } else { :late_report(gap) }
 
@@ -107,6 +108,7 @@ pub view GapButtons(boat: BoatSummary, gap: Gap) {
       "File"
     </button>
     <ExcuseButton boat={boat} gap={gap}/>
+    children()
   </div>
 }
 
@@ -130,6 +132,27 @@ pub view RevokeButton(boat: BoatSummary, excuse: ShownExcuse) {
       on.click={forms.open(boat, :revocation(excuse))}
     >
       "Revoke"
+    </button>
+  }
+}
+
+// This asks for all of the boat's wanted reports.
+pub view AskButton(boat: BoatSummary, ...button) {
+  if boat.may_ask and (not boat.holes.is_empty() or boat.quiet is not none) {
+    <button aria-label="Ask {boat.name} {boat.mark}" on.click={forms.open(boat, :request)} ...>
+      "Ask"
+    </button>
+  }
+}
+
+pub view CancelButton(boat: BoatSummary, request: ShownRequest) {
+  if boat.may_ask {
+    <button
+      class="link revoke"
+      aria-label="Cancel request no. {request.signature.number}"
+      on.click={forms.open(boat, :cancellation(request))}
+    >
+      "Cancel"
     </button>
   }
 }

@@ -4,7 +4,7 @@ import extra/data_table/pagination { Pagination }
 import widgets/tabs
 import ../../src/board { BoatSummary }
 import ../../src/history
-import ./boat_parts { WantedReports, WhereItStands }
+import ./boat_parts { AskButton, WantedReports, WhereItStands }
 import ./doubt_parts { TripsInDoubt }
 import ./forms
 import ./layout { Shell }
@@ -61,6 +61,7 @@ view BoatHeader(boat: BoatSummary) {
     </hgroup>
     <WhereItStands boat={boat}/>
     <OverdueCount boat={boat}/>
+    <AskButton boat={boat}/>
     <button class="primary" on.click={forms.open(boat, :report)}>
       <Icon name={icons.radio}/>"File a report"
     </button>

@@ -4,9 +4,10 @@ import widgets/dialog { AlertDialog }
 import widgets/toasts
 import ../../share/steps { Gap }
 import ../../src/board { BoatSummary }
-import ../../src/history { ShownExcuse, ShownReport }
-import ./reason_forms { ExcuseForm, RevocationForm, WithdrawalForm }
+import ../../src/history { ShownExcuse, ShownReport, ShownRequest }
+import ./reason_forms { CancellationForm, ExcuseForm, RevocationForm, WithdrawalForm }
 import ./report_forms { LateReportForm, ReportForm }
+import ./request_forms { AskForm }
 
 pub type Form =
   | report
@@ -14,6 +15,8 @@ pub type Form =
   | withdrawal(ShownReport)
   | excuse(Gap)
   | revocation(ShownExcuse)
+  | request
+  | cancellation(ShownRequest)
 
 var opened: (BoatSummary, Form)? = none
 
@@ -34,6 +37,8 @@ pub view OpenForm() {
       :withdrawal(report) => <WithdrawalForm boat={boat} report={report}/>
       :excuse(gap) => <ExcuseForm boat={boat} gap={gap}/>
       :revocation(excuse) => <RevocationForm boat={boat} excuse={excuse}/>
+      :request => <AskForm key={boat.id} boat={boat}/>
+      :cancellation(request) => <CancellationForm boat={boat} request={request}/>
     }
   </AlertDialog>
 }
@@ -42,9 +47,9 @@ pub view Title(boat: BoatSummary, children: view()) {
   <hgroup><h2 id="form-title">children()</h2><p>"{boat.name} {boat.mark}"</p></hgroup>
 }
 
-pub view Buttons(submit: Str) {
+pub view Buttons(submit: Str, dismiss: Str = "Cancel") {
   <footer>
-    <button type="button" on.click={@opened = none}>"Cancel"</button>
+    <button type="button" on.click={@opened = none}>{dismiss}</button>
     <button class="primary">{submit}</button>
   </footer>
 }

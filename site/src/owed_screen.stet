@@ -3,11 +3,13 @@
 import ../../src/board { BoatSummary }
 import ./doubt_table { DoubtTable }
 import ./layout { Shell }
+import ./request_forms { AskAllDialog }
 import ./request_parts { overdue_count }
 import ./wanted_table { Status, WantedRow, WantedTable, owed_rows, quiet_row }
 
 view OwedScreen(edit status: Status? = none) at "/owed" in Shell {
   live boats = await Server.board.boats()
+  var is_asking_all = false
   live owed = @boats.flat_map(owed_rows)
   live quiet = @boats.filter_map(quiet_row)
   live shown_owed = with_status(@owed, @status)
@@ -18,8 +20,14 @@ view OwedScreen(edit status: Status? = none) at "/owed" in Shell {
     <hgroup>
       <h1>"Reports owed"</h1><p>"A later report shows that each of these was skipped."</p>
     </hgroup>
-    if not (@owed.is_empty() and @quiet.is_empty()) { <StatusFilter chosen={edit @status}/> }
+    if not (@owed.is_empty() and @quiet.is_empty()) {
+      <StatusFilter chosen={edit @status}/>
+      if @boats.any(boat => boat.may_ask) {
+        <button class="primary" on.click={@is_asking_all = true}>"Ask all"</button>
+      }
+    }
   </header>
+  if @is_asking_all { <AskAllDialog on.close={@is_asking_all = false}/> }
   <div class="owed-list">
     if @owed.is_empty() {
       <p>{none_owed(@boats)}</p>
@@ -67,8 +75,14 @@ view StatusFilter(edit chosen: Status?) {
 fn none_owed(boats: [BoatSummary]) -> Text {
   (overdue, in_doubt) = (boats.sum(overdue_count), boats.sum(boat => boat.doubts.size))
   var worries = List<Text>()
-  if overdue > 0 { worries.push("{overdue.with_noun("report is", "reports are")} overdue") }
-  if in_doubt > 0 { worries.push("{in_doubt.with_noun("trip is", "trips are")} in doubt") }
+  if overdue > 0 {
+    worries.push("{overdue.with_noun("report is", "reports are")} overdue")
+  }
+
+  if in_doubt > 0 {
+    worries.push("{in_doubt.with_noun("trip is", "trips are")} in doubt")
+  }
+
   if worries.is_empty() { return "No reports are owed." }
   "No report is known to be missing, but {worries.join(" and ")}."
 }

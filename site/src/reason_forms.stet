@@ -2,8 +2,10 @@
 import ../../share/steps { Gap }
 import ../../src/board { BoatSummary }
 import ../../src/excuses
-import ../../src/history { ShownExcuse, ShownReport }
+import ../../src/history { ShownExcuse, ShownReport, ShownRequest }
 import ../../src/reports
+import ../../src/requests
+import ./boat_parts { how_made }
 import ./clock { moment_text, span_text }
 import ./forms
 import ./layout { Field }
@@ -61,6 +63,24 @@ pub view WithdrawalForm(boat: BoatSummary, report: ShownReport) {
     </p>
     <ReasonField example="I typed the wrong day"/>
     <forms.Buttons submit="Withdraw it"/>
+  </form>
+}
+
+pub view CancellationForm(boat: BoatSummary, request: ShownRequest) {
+  <form
+    key="{boat.id} {request.signature.number}"
+    on.submit={
+      await Server.requests.cancel(boat.id, request.signature.number, form)
+      forms.finish("The request has been cancelled.")
+    }
+  >
+    <forms.Title boat={boat}>"Cancel this request"</forms.Title>
+    <p>
+      "It was made {how_made(request)}, for "<strong>{moment_text(request.due)}</strong>
+      ". Whatever is owed will still be owed. The skipper will see your reason in the logbook."
+    </p>
+    <ReasonField example="The skipper is in hospital"/>
+    <forms.Buttons submit="Cancel the request" dismiss="Keep it"/>
   </form>
 }
 

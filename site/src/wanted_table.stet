@@ -5,15 +5,15 @@ import ../../share/steps { Gap, Step }
 import ../../src/board { BoatSummary }
 import ../../src/history { ShownRequest }
 import ../../src/wanted { Asked }
-import ./boat_parts { GapButtons, evidence, how_made }
+import ./boat_parts { AskButton, GapButtons, evidence, how_made }
 import ./clock { span_text }
 import ./forms
 import ./request_parts { DueBadge }
 
 pub table Status | label: Str {
-  not_asked | "Not asked"
-  due | "Due"
-  overdue | "Overdue"
+  not_asked      | "Not asked"
+  due            | "Due"
+  overdue        | "Overdue"
 }
 
 // `since` is when the report came to be wanted, which the table sorts by.
@@ -77,7 +77,7 @@ pub view WantedTable(boats: [BoatSummary], rows: List<WantedRow>, label: Str, he
     column("step", heading, options: @step_options, cell_class: "wrap"),
     column("since", "When", cell_class: "wrap", searchable: false),
     column("status", "Asked", cell_class: "wrap", searchable: false),
-    data_table.actions_column("Actions", width: 150),
+    data_table.actions_column("Actions", width: 200),
   ]
   live table = data_table.table(rows, row => row.id, @columns, default_sort: "since")
 
@@ -98,7 +98,7 @@ pub view WantedTable(boats: [BoatSummary], rows: List<WantedRow>, label: Str, he
         "status" => <WhoAsked row={row}/>
         else => {
           boat = boats.first_where(it => it.id == row.boat_id) else return
-          <GapButtons boat={boat} gap={row.gap}/>
+          <GapButtons boat={boat} gap={row.gap}><AskButton boat={boat} class="small"/></GapButtons>
         }
       }
     }
@@ -109,7 +109,11 @@ view WhoAsked(row: WantedRow) {
   <div class="two-lines who-asked">
     <DueBadge asked={row.asked}/>
     if row.asked is some(asked) and row.latest is some(latest) {
-      count = if asked.requests.size == 1 { "1 request," } else { "{asked.requests.size} requests, the latest" }
+      count = if asked.requests.size == 1 {
+        "1 request,"
+      } else {
+        "{asked.requests.size} requests, the latest"
+      }
       <small class="muted">"{count} {how_made(latest)}"</small>
     }
   </div>

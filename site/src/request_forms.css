@@ -1,0 +1,1 @@
+.wanted { max-height: 30dvh; overflow-y: auto }
