@@ -21,6 +21,7 @@
 .two-lines { display: grid; gap: .125rem; padding-block: .25rem }
 .two-lines a { font-weight: 600 }
 .listed { align-items: start; justify-items: start; font-size: .8125rem }
+.no-match { margin-block-start: .75rem }
 .who-asked { justify-items: start }
 .owed-cell { justify-items: end }
 .mark { font-size: .8em; font-weight: 500; white-space: nowrap; color: var(--muted-foreground) }

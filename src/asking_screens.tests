@@ -103,6 +103,9 @@ test "the screen of what's owed says who has asked, and filters both of its list
     expect tab.is_visible("The filter hides 2 quiet boats.")
     tab.click("All")
     expect tab.count(css(".due")) == 4
+    tab.type(css(".owed-list [type=search]"), "Hafdís")
+    expect becomes_true(5s, () => tab.is_visible("Nothing here matches your search."))
+    expect tab.count(css(".owed-list table")) == 0
   })
 }
 
@@ -166,6 +169,18 @@ test "a form that was opened before a report came in is refused" {
     tab.click("Ask Sæunn GK 12")
     tab.click("Make the request")
     expect tab.texts(css(".owed .due")) == ["Due 3 Mar 09:00"; 2]
+  })
+}
+
+test "a report that a form lists becomes overdue while that's open" {
+  play(() => {
+    Office { katla, saeunn, .. } = office_with_a_hole()
+    ask_for_all(katla, saeunn, due: "03-01 09:01")
+    tab = katla.open_tab("/boats/{saeunn}")
+    tab.click("Ask Sæunn GK 12")
+    expect tab.texts(css("dialog .due")) == ["Due 1 Mar 09:01"; 3]
+    wait_until("03-01 09:02")
+    expect tab.texts(css("dialog .due")) == ["Overdue since 1 Mar 09:01"; 3]
   })
 }
 

@@ -7,7 +7,7 @@ import ../../src/trips { Hole }
 import ../../src/wanted { Asked }
 import ./clock { moment_text, span_text }
 import ./forms
-import ./request_parts { DueBadge }
+import ./request_parts { DueBadge, asked_by_gap }
 
 pub view WhereItStands(boat: BoatSummary) {
   <div class="standing">
@@ -63,7 +63,7 @@ pub fn how_made(request: ShownRequest) -> Text {
   "by {request.signature.author}, {moment_text(request.signature.written_at)}, {request.channel.adverb}"
 }
 
-view WantedReport(boat: BoatSummary, gap: Gap, asked: Asked?) {
+view WantedReport(boat: BoatSummary, gap: Gap, asked: read Asked?) {
   <li>
     <span><strong>{gap.step.label}</strong>" {span_text(gap.span)}"</span>
     <DueBadge asked={asked}/>
@@ -72,7 +72,7 @@ view WantedReport(boat: BoatSummary, gap: Gap, asked: Asked?) {
 }
 
 view OwedReports(boat: BoatSummary) {
-  live asked = Map.of(boat.asked, it => (it.gap, it))
+  live asked = asked_by_gap(boat)
 
   if boat.holes.is_empty() { return }
   <div class="owed">
@@ -152,7 +152,7 @@ pub view CancelButton(boat: BoatSummary, request: ShownRequest) {
       aria-label="Cancel request no. {request.signature.number}"
       on.click={forms.open(boat, :cancellation(request))}
     >
-      "Cancel"
+      "Cancel request"
     </button>
   }
 }

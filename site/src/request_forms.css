@@ -1,1 +1,2 @@
 .wanted { max-height: 30dvh; overflow-y: auto }
+.wanted small { white-space: normal }

@@ -5,11 +5,12 @@ import widgets/dialog { AlertDialog }
 import ../../share/asking { Channel }
 import ../../share/steps { Gap }
 import ../../src/board { BoatSummary }
+import ../../src/history
 import ../../src/requests { Round, Terms }
 import ./clock { span_text }
 import ./forms
 import ./layout { Field }
-import ./request_parts { DueBadge }
+import ./request_parts { DueBadge, asked_by_gap }
 
 const usual_notice = 48h
 
@@ -31,7 +32,14 @@ pub view AskForm(boat: BoatSummary) {
   var draft = Draft<Terms>.blank().preset((edit terms) => suggest_due(edit terms, @opened_at))
   var channel = Channel.mail
   live wanted = wanted_from(boat)
-  live asked = Map.of(boat.asked, it => (it.gap, it))
+
+  // A report may become overdue while this is open.
+  live latest = Server.history.trip_page(boat.id, 1)
+  live asked = if @latest is some(page) and wanted_from(page.boat) == @wanted {
+    asked_by_gap(page.boat)
+  } else {
+    asked_by_gap(boat)
+  }
 
   <form
     edits={edit @draft}
@@ -96,7 +104,7 @@ pub view AskAllDialog(on.close) {
         } else if round.asked == 0 {
           <p>"No boat has a report that isn't asked for."</p>
         }
-        <footer><button class="primary" autofocus on.click={on.close()}>"Done"</button></footer>
+        <div class="row"><button class="primary end" autofocus on.click={on.close()}>"Done"</button></div>
       </div>
     } else {
       <AskAllForm on.done={@done = value} on.close={on.close()}/>

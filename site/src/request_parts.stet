@@ -1,14 +1,17 @@
 // The pieces that say whether a wanted report has been asked for.
 import ../../share/asking { due_text }
+import ../../share/steps { Gap }
 import ../../src/board { BoatSummary }
 import ../../src/wanted { Asked }
 import ./clock
 
 pub fn overdue_count(boat: BoatSummary) -> Int { boat.asked.count(it => it.is_overdue) }
 
+pub fn asked_by_gap(boat: BoatSummary) -> Map<Gap, Asked> { Map.of(boat.asked, it => (it.gap, it)) }
+
 // The server says what's overdue, since a device's clock may be wrong. It runs the board's query
 // again every few seconds, so this changes without a reload.
-pub view DueBadge(asked: Asked?) {
+pub view DueBadge(asked: read Asked?) {
   if asked is some(it) {
     <span class="badge due" class.danger={it.is_overdue} class.primary={not it.is_overdue}>
       {due_text(it.due, it.is_overdue, clock.now)}

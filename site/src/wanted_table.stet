@@ -8,7 +8,7 @@ import ../../src/wanted { Asked }
 import ./boat_parts { AskButton, GapButtons, evidence, how_made }
 import ./clock { span_text }
 import ./forms
-import ./request_parts { DueBadge }
+import ./request_parts { DueBadge, asked_by_gap }
 
 pub table Status | label: Str {
   not_asked      | "Not asked"
@@ -35,7 +35,7 @@ pub data WantedRow {
 pub WantedRow is fields.Fields
 
 pub fn owed_rows(boat: BoatSummary) -> List<WantedRow> {
-  asked = Map.of(boat.asked, it => (it.gap, it))
+  asked = asked_by_gap(boat)
   boat.holes.flat_map(hole => hole.gaps.map(gap => {
     row_of(boat, gap, asked.get(gap), evidence(hole), hole.next.at)
   }))
@@ -43,11 +43,11 @@ pub fn owed_rows(boat: BoatSummary) -> List<WantedRow> {
 
 pub fn quiet_row(boat: BoatSummary) -> WantedRow? {
   (gap, latest) = (try boat.quiet, try boat.latest)
-  asked = boat.asked.first_where(it => it.gap == gap)
+  asked: read Asked? = boat.asked.first_where(it => it.gap == gap)
   row_of(boat, gap, asked, "It {latest.step.verb}, and has said nothing since.", latest.at)
 }
 
-fn row_of(boat: BoatSummary, gap: Gap, asked: Asked?, why: Str, since: Moment) -> WantedRow {
+fn row_of(boat: BoatSummary, gap: Gap, asked: read Asked?, why: Str, since: Moment) -> WantedRow {
   row = WantedRow {
     id: forms.gap_key(boat, gap),
     boat_id: boat.id,
@@ -81,7 +81,13 @@ pub view WantedTable(boats: [BoatSummary], rows: List<WantedRow>, label: Str, he
   ]
   live table = data_table.table(rows, row => row.id, @columns, default_sort: "since")
 
-  <data_table.DataTable table={@table} label={label}>
+  // The table's own way of saying that nothing matches would fill the window.
+  <data_table.Toolbar table={@table}/>
+  if @table.total == 0 {
+    <p class="no-match">"Nothing here matches your search."</p>
+    return
+  }
+  <data_table.Table table={@table} label={label}>
     view cell(row, field) {
       match field {
         "name" => {
@@ -102,7 +108,8 @@ pub view WantedTable(boats: [BoatSummary], rows: List<WantedRow>, label: Str, he
         }
       }
     }
-  </data_table.DataTable>
+  </data_table.Table>
+  <data_table.Footer table={@table}/>
 }
 
 view WhoAsked(row: WantedRow) {
