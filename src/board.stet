@@ -13,6 +13,7 @@ import ./timeline { CheckIn }
 import ./trips { Hole, Trip, holes_in, trips_in }
 import ./trips_spec { list_what_is_owed, owes }
 import ./wanted { Asked, asked_in, quiet_gap }
+import ./wanted_spec { is_quiet, list_what_is_asked }
 
 pub data BoatSummary {
   key id: Text,
@@ -35,12 +36,14 @@ pub data BoatSummary {
 export query boats(user: User, db: State, now: Now) -> List<BoatSummary> {
   claim succeeds
 
-  // The board has only boats that the person may see, each with just what it owes and has in doubt.
+  // The board has only boats that the person may see, each with just what it owes, has been asked
+  // for and has in doubt.
   claim if succeeds {
     every shown in result {
       is_open_to(user, db.boat_row(shown.id))
         and shown.has_right_holes(db)
         and shown.has_right_doubts(db)
+        and shown.has_right_asks(db, now)
     }
   }
 
@@ -55,7 +58,10 @@ export query boats(user: User, db: State, now: Now) -> List<BoatSummary> {
   var board = List<BoatSummary>()
   for done, (id, boat) in visible {
     invariant every it in board {
-      is_open_to(user, db.boat_row(it.id)) and it.has_right_holes(db) and it.has_right_doubts(db)
+      is_open_to(user, db.boat_row(it.id))
+        and it.has_right_holes(db)
+        and it.has_right_doubts(db)
+        and it.has_right_asks(db, now)
     }
 
     invariant every i in 0..done {
@@ -67,6 +73,7 @@ export query boats(user: User, db: State, now: Now) -> List<BoatSummary> {
     book = access.logbook_of(db, user, id)
     shown = summary(db, user, now, id, boat, book, trips_in(book))
     prove shown.id == id and shown.has_right_holes(db) and shown.has_right_doubts(db)
+    prove shown.has_right_asks(db, now)
     prove if owes_a_report(db, id) { shown.holes.size > 0 }
     prove if has_a_doubt(db, id) { shown.doubts.size > 0 }
     if not (boat.is_retired and shown.is_settled()) { board.push(shown) }
@@ -101,6 +108,15 @@ pub spec fn BoatSummary.has_right_doubts(self, db: State) -> Bool {
   every book: Logbook {
     if db.is_valid() and db.has_logbook(@id, book) {
       show_what_is_in_doubt(@doubts, trips_in(book), book)
+    }
+  }
+}
+
+pub spec fn BoatSummary.has_right_asks(self, db: State, now: Moment) -> Bool {
+  every book: Logbook {
+    if db.is_valid() and db.has_logbook(@id, book) {
+      list_what_is_asked(@asked, book, now)
+        and (every gap: Gap { (@quiet == gap) == is_quiet(book, gap, now) })
     }
   }
 }

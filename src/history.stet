@@ -50,6 +50,7 @@ export query trip_page(user: User, db: State, now: Now, boat_id: Text, page: Int
     result.boat.id == boat_id
       and result.boat.has_right_holes(db)
       and result.boat.has_right_doubts(db)
+      and result.boat.has_right_asks(db, now)
   }
 
   book = access.logbook_of(db, user, boat_id)

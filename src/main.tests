@@ -1,8 +1,6 @@
 // Scenes run the real main on a simulated network, disk and clock.
 import server/scenarios
-
-// so that stet eval has them
-import ./office { ask_for_all, busy_office, file_all, owed, wait_until }
+import ./office { busy_office, file_all, owed }  // so that stet eval has them
 
 // Starts the server and runs a scene. Put any settings that the server needs here, as in "LIMIT=5".
 pub fn play(scene: fn()) {

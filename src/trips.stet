@@ -5,8 +5,8 @@ import ./logbook_spec { is_sound, standing_excuses, standing_reports }
 import ./timeline { CheckIn, Slot }
 import ./timeline_spec { have_own_times }
 import ./trips_spec {
-  are_trips_of, has_reached, have_bounded_gaps, is_excused_by, is_hole_in, is_stage_at, lay_out,
-  lists, missing_in, shows,
+  are_trips_of, await_one_at_most, has_reached, have_bounded_gaps, is_excused_by, is_hole_in,
+  is_stage_at, lay_out, lists, missing_in, shows,
 }
 
 // What's known about one step of a trip.
@@ -25,11 +25,14 @@ pub fn trips_in(book: Logbook) -> List<Trip> {
     are_trips_of(result, standing_reports(book), standing_excuses(book))
   }
 
+  claim await_one_at_most(result)
+
   trips_of(book.check_ins(), book.excuses())
 }
 
 pub fn trips_of(check_ins: [CheckIn], excuses: [(Int, Excuse)]) -> List<Trip> {
   claim if have_own_times(check_ins) { are_trips_of(result, check_ins, excuses) }
+  claim await_one_at_most(result)
   claim result.size == timeline.slots_of(check_ins).size.ceil_div(4)
 
   slots = timeline.slots_of(check_ins)
@@ -38,6 +41,7 @@ pub fn trips_of(check_ins: [CheckIn], excuses: [(Int, Excuse)]) -> List<Trip> {
     trips_spec.layout_gives_the_trips(trips, slots, check_ins, excuses)
   }
 
+  proof trips_spec.layout_awaits_one_at_most(trips, slots, excuses)
   trips
 }
 

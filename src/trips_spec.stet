@@ -120,6 +120,20 @@ pub spec fn show_just(trips: [Trip], check_ins: [CheckIn], excuses: [(Int, Excus
     })
 }
 
+// Only the latest trip can be waiting for a report, and only for one.
+pub spec fn await_one_at_most(trips: [Trip]) -> Bool {
+  (every gap: Gap {
+    if shows(trips, :awaited(gap)) {
+      trips.last() is some(last) and last.stages.has(:awaited(gap))
+    }
+  })
+    and (every a: Gap {
+      every b: Gap {
+        if shows(trips, :awaited(a)) and shows(trips, :awaited(b)) { a == b }
+      }
+    })
+}
+
 // A stage's place counts from the first trip's departure.
 pub spec fn stage_at(trips: [Trip], place: Int) -> Stage? {
   if place < 0 { none } else { (try trips.get(place / 4)).stages.get(place % 4) }

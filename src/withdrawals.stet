@@ -6,7 +6,8 @@ import ./timeline { CheckIn }
 import ./timeline_spec { have_own_times }
 import ./trips { holes_in, trips_of }
 import ./wanted { asked_in }
-import ./withdrawals_spec { asked_count, doubt_count, needs_a_clerk, owed_count }
+import ./wanted_spec { asked_count }
+import ./withdrawals_spec { doubt_count, needs_a_clerk, owed_count }
 
 pub fn would_clear_something(book: Logbook, number: Int, now: Moment) -> Bool {
   claim if is_sound(book) { result == needs_a_clerk(book, number, now) }

@@ -1,19 +1,14 @@
 // What the office is following, and that a skipper can't clear it. None of this runs.
 import ./doubts_spec { is_in_doubt }
-import ./logbook { Act, Excuse, Logbook, OpenRequest }
+import ./logbook { Act, Excuse, Logbook }
 import ./logbook_spec { adds, is_sound }
 import ./timeline { slots_of }
 import ./trips { Trip, trips_in, trips_of }
 import ./trips_spec { missing_in }
-import ./wanted { asked_in }
+import ./wanted_spec { asked_count }
 
 pub spec fn owed_count(all_trips: [Trip]) -> Int {
   all_trips.flat_map(trip => missing_in(trip.stages)).size
-}
-
-// wanted.stet proves that this list has just the reports that are asked for.
-pub spec fn asked_count(all_trips: [Trip], requests: [OpenRequest], now: Moment) -> Int {
-  asked_in(all_trips, requests, now).size
 }
 
 pub spec fn doubt_count(all_trips: [Trip], excuses: [(Int, Excuse)]) -> Int {

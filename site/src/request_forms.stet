@@ -104,7 +104,9 @@ pub view AskAllDialog(on.close) {
         } else if round.asked == 0 {
           <p>"No boat has a report that isn't asked for."</p>
         }
-        <div class="row"><button class="primary end" autofocus on.click={on.close()}>"Done"</button></div>
+        <div class="row">
+          <button class="primary end" autofocus on.click={on.close()}>"Done"</button>
+        </div>
       </div>
     } else {
       <AskAllForm on.done={@done = value} on.close={on.close()}/>

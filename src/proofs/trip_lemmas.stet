@@ -432,3 +432,9 @@ proof fn covering_goes_by_trip(
     prove stage_at(trips, 4 * u + r) == some(trips[u].stages[r])
   }
 }
+
+pub proof fn layout_awaits_one_at_most(trips: [Trip], slots: [Slot], excuses: [(Int, Excuse)]) {
+  require lay_out(trips, slots, excuses)
+
+  claim await_one_at_most(trips)
+}
