@@ -49,8 +49,17 @@ pub spec fn is_open_to(user: User, saved: Boat?) -> Bool {
   saved is some(it) and (user.role >= Role.clerk.rank or it.skipper_ids.has(user.id))
 }
 
+pub spec fn is_skipper_of(member: Member?, saved: Boat?) -> Bool {
+  member is some(person)
+    and saved is some(it)
+    and it.skipper_ids.has(person.id)
+    and not person.disabled
+}
+
 // Mail about a boat goes only to its skippers, and not to one who is disabled or has no account.
 pub fn may_mail(db: State, boat_id: Str, member: Member?) -> Bool {
+  claim result == is_skipper_of(member, db.boat_row(boat_id))
+
   member is some(person) and not person.disabled and db.has_skipper(boat_id, person.id)
 }
 

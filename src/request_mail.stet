@@ -74,6 +74,15 @@ pub fn send_all() {
 
 // If this fails, it's called again later.
 fn send(mailer: Mailer, site_url: Href, job: jobs.Job<Letter>) {
+  // A mail is handed to the relay only for the address that was just found, and for no other.
+  claim before mail.try_send_smtp_if(_, _, sent, _, _, _) {
+    last address_for(_) returned some(found)
+      and sent.to.size == 1
+      and sent.to[0].address == found
+      and sent.cc.is_empty()
+      and sent.bcc.is_empty()
+  }
+
   letter = job.value
   address = address_for(letter) else return
   link: Href = "{site_url}/boats/{letter.boat_id}"
@@ -92,6 +101,8 @@ fn send(mailer: Mailer, site_url: Href, job: jobs.Job<Letter>) {
 
 // This is none unless they're one of the boat's skippers now.
 fn address_for(letter: Letter) -> smtp.Address? {
+  claim if succeeds and result is not none { access.may_mail(_, letter.boat_id, _) returned true }
+
   member = try database.members().get(letter.skipper_id)
   if not access.may_mail(database.state(), letter.boat_id, member) { return none }
   smtp.Address.parse_international(member.name) else fail error.other("a skipper's address is bad")

@@ -3,15 +3,18 @@ import calls
 import time
 import server/backend { After, Tx, User }
 import ../share/asking { Channel }
+import ../share/roles { Role }
 import ../share/steps { Gap }
 import ../share/wording
 import ./access
 import ./account_mail
-import ./logbook { Message, NewReason, Request, Retraction }
+import ./logbook { Logbook, Message, NewReason, Request, Retraction }
+import ./logbook_spec { standing_requests }
 import ./request_mail
 import ./state { State }
 import ./trips { trips_in }
 import ./wanted { asked_among, wanted_in }
+import ./wanted_spec { is_wanted }
 
 // The day and the time are Iceland's, and say when the reports are due.
 pub data Terms { day: time.Date, time: time.TimeOfDay, message: Message = "" }
@@ -47,6 +50,40 @@ data Asking { boat_id: Text, seen: List<Gap>, channel: Channel, terms: Terms }
 
 Asking is backend.Change {
   fn save(self, user: User, edit db: State, edit tx: Tx) {
+    spec due = @terms.day.at(@terms.time).round_down(1m)
+    claim if succeeds {
+      db.has_added(old db, @boat_id, :request(Request {
+        gaps: @seen,
+        due,
+        message: @terms.message,
+        channel: @channel,
+      }))
+    }
+
+    claim every saved: Logbook {
+      if (old db).is_valid() and (old db).has_logbook(@boat_id, saved) {
+        succeeds
+          == (user.role >= Role.clerk.rank
+            and (old db).boat_row(@boat_id) is some(boat)
+            and due > tx.now
+            and @seen.size > 0
+            and @seen == wanted_in(trips_in(saved), tx.now)
+            and (@channel is :phone
+              or (any id in boat.skipper_ids {
+                access.is_skipper_of((old tx).members.get(id), boat)
+              })))
+      }
+    }
+
+    // The request lists every report that's wanted, and no other.
+    claim every saved: Logbook {
+      if succeeds and (old db).is_valid() and (old db).has_logbook(@boat_id, saved) {
+        every gap: Gap { @seen.has(gap) == is_wanted(saved, gap, tx.now) }
+      }
+    }
+
+    claim if @channel is :phone { request_mail.add never called }
+
     access.check_asks(user)
     (boat, book) = (access.boat(db, user, @boat_id), access.logbook_of(db, user, @boat_id))
     gaps = wanted_in(trips_in(book), tx.now)
@@ -117,6 +154,20 @@ export mutation cancel(
   number: Int,
   reason: NewReason,
 ) {
+  claim if succeeds {
+    db.has_added(old db, boat_id, :cancellation(Retraction { number, reason }))
+  }
+
+  // It doesn't have to cover anything, since one that doesn't may do so again.
+  claim every saved: Logbook {
+    if (old db).is_valid() and (old db).has_logbook(boat_id, saved) {
+      succeeds
+        == (user.role >= Role.clerk.rank
+          and (old db).boat_row(boat_id) is not none
+          and (any made in standing_requests(saved) { made.number == number }))
+    }
+  }
+
   access.check_asks(user)
   if not access.logbook_of(db, user, boat_id).requests().any(it => it.number == number) {
     fail calls.invalid("That request no longer stands. Someone may have just cancelled it.")
