@@ -6,7 +6,10 @@ import server/two_worlds
 import ../share/steps { Gap, Span }
 import ./account { joined, signed_in }
 import ./main { play }
-import ./office { Office, ask_for_all, at, file_all, open_office, owed, register, terms_for }
+import ./office {
+  Office, ask_for_all, at, file_all, open_office, owed, register, terms_for, wanted_from,
+  warning_for,
+}
 import ./people { invited }
 import ./reports
 import ./requests
@@ -55,6 +58,20 @@ test "a skipper can't tell whether someone else's boat has reported" with scenar
       try_writing(outsider, saeunn)
       try_writing(outsider, tindur)
     }
+  })
+}
+
+test "a skipper can't tell whether someone else's boat has been asked" with scenarios {
+  set_time_limit(5m)
+  two_worlds.run(play, worlds => {
+    Office { katla, ari, birna, saeunn, .. } = open_office()
+    file_all(ari, saeunn, ["arrival 02-20 18:00"])
+    seen = wanted_from(katla, saeunn)
+    _ = worlds.secretly(owner: katla, outsiders: [copy birna, anonymous()], () => {
+      katla.post_call(Server.requests.ask(saeunn, seen, :mail, terms_for("03-03 09:00")))
+    })
+
+    for outsider in [birna, anonymous()] { try_writing(outsider, saeunn) }
   })
 }
 

@@ -131,7 +131,8 @@ test "a clerk asks from either screen, with a form that lists the reports and su
     file_in_february(ari, saeunn, 1, [:arrival, :unloading])
     file_in_february(ari, saeunn, 8, [:heading_home])
     address = each("/owed", "/boats/{saeunn}")
-    expect not ari.open_tab(address).texts(css("button")).any(it => it == "Ask" or it == "Ask all")
+    bridge = ari.open_tab(address)
+    expect not bridge.texts(css("button")).any(it => it == "Ask" or it == "Ask all")
 
     tab = katla.open_tab(address)
     tab.click(css(":is(.quiet-list, header) button", text: "Ask"))
@@ -150,8 +151,9 @@ test "a clerk asks from either screen, with a form that lists the reports and su
     if is_by_phone { tab.click("By phone") }
     tab.click("Make the request")
     expect tab.texts(css(":is(tbody, .owed, .quiet) .due")) == ["Due 5 Mar 09:00"; 2]
-    expect ari.open_tab("/").texts(css(".requests q")) == ["Please ring us"]
-    tab.close()
+    bridge.click("Board")
+    expect bridge.texts(css(".requests q")) == ["Please ring us"]
+    for open in [tab, bridge] { open.close() }
     expect mailed(since) == if is_by_phone { [] } else { ["ari"] }
   })
 }

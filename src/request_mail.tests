@@ -4,6 +4,7 @@ import server/scenarios { Checkpoint, TestClient, checkpoint, kill, set_peer, st
 import ./main { play }
 import ./office {
   Office, ask_for_all, chased, file_in_february, open_office, register, terms_for, wait_until,
+  wanted_from,
 }
 import ./people { invited }
 import ./requests { Round, entry_count }
@@ -106,6 +107,32 @@ test "a mail that's waiting doesn't go to someone who is off the boat or disable
 
     set_peer("smtp", :ok)
     expect mailed(since) == if event == "cancelled" { [] } else { ["ari"] }
+  })
+}
+
+test "a skipper who is taken off the boat while the relay is down gets no mail" {
+  play(() => {
+    (Office { katla, saeunn, .. }, since) = (office_with_a_hole(), checkpoint())
+    set_peer("smtp", :down)
+    ask_for_all(katla, saeunn)
+    wait(1s)
+    edit_boat(katla, saeunn, boat => boat.skipper_ids.clear())
+    set_peer("smtp", :ok)
+    expect mailed(since).is_empty() and chased(katla, saeunn) == ["due 3 Mar 09:00"; 3]
+  })
+}
+
+test "whatever goes wrong, a skipper is mailed just when the request is saved" {
+  play(() => {
+    (Office { katla, saeunn, .. }, since) = (office_with_a_hole(), checkpoint())
+    asking =
+      Server.requests.ask(saeunn, wanted_from(katla, saeunn), :mail, terms_for("03-03 09:00"))
+    simulate(() => {
+      _ = katla.post_call(asking)
+      wait(2s)
+    })
+
+    expect mailed(since).has("ari") == (entry_count(katla, saeunn) == 3)
   })
 }
 

@@ -1,5 +1,6 @@
 """Files a fleet's reports in a random order from several threads, with one arrival left out for
-each boat, and checks that the board names just those. Usage: large_fleet.py PROGRAM [BOATS TRIPS]
+each boat, and checks that the board names just those, and that Ask all asks for them.
+Usage: large_fleet.py PROGRAM [BOATS TRIPS]
 """
 import datetime
 import http.client
@@ -40,8 +41,8 @@ def lost_step(boat_number):
     return boat_number % TRIPS * 4 + STEPS.index("arrival")
 
 
-def sail(client, number):
-    details = {"name": "Alda", "mark": str(number), "home_port": "Rif", "skipper_ids": []}
+def sail(client, number, skipper_id):
+    details = {"name": "Alda", "mark": str(number), "home_port": "Rif", "skipper_ids": [skipper_id]}
     boat_id = client.call("fleet/register", details=details)
     for n in random.Random(number).sample(range(TRIPS * 4), TRIPS * 4):
         if n != lost_step(number):
@@ -65,8 +66,13 @@ def sign_in(port):
 
 def check(port):
     cookie = sign_in(port)
+    [me] = Client(port, cookie).call("people/list")
     with ThreadPoolExecutor(8) as pool:
-        list(pool.map(lambda number: sail(Client(port, cookie), number), range(BOATS)))
+        list(pool.map(lambda number: sail(Client(port, cookie), number, me["id"]), range(BOATS)))
+
+    terms = {"day": "9999-12-31", "time": "23:59", "message": "þ" * 300}
+    for expected in [BOATS, 0]:
+        assert Client(port, cookie).call("requests/ask_all", terms=terms) == {"asked": expected, "skipped": []}
 
     started = time.monotonic()
     board = Client(port, cookie).call("board/boats")
@@ -76,6 +82,7 @@ def check(port):
         lost = lost_step(int(boat["mark"]))
         span = {"after": f"{time_of(lost - 1):%FT%T}.000Z", "before": f"{time_of(lost + 1):%FT%T}.000Z"}
         assert [hole["gaps"] for hole in boat["holes"]] == [[{"step": "arrival", "span": span}]], boat
+        assert [(it["gap"]["span"], it["is_overdue"]) for it in boat["asked"]] == [(span, False)], boat
 
 
 def main():
@@ -83,6 +90,7 @@ def main():
     with tempfile.TemporaryDirectory() as folder:
         settings = os.environ | {
             "DATA": folder,
+            "SMTP": "log",
             "ADMIN_EMAIL": LOGIN["email"],
             "ADMIN_PASSWORD": LOGIN["password"],
         }
