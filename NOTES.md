@@ -1,7 +1,7 @@
 # Notes
 
 ## Open questions
-There are none.
+- **Should a mail that's still waiting go once its reports have all been filed?** It does, as it was written, since the ticket gives each skipper one mail for each request. Only cancelling the request, or taking the skipper off the boat or disabling them, stops it. After a long outage, a skipper may be asked for what they've already sent.
 
 ## Rules that always hold
 Who may see and do what:

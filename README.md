@@ -5,14 +5,17 @@ A vessel board for an Icelandic quota office. Skippers report when they leave po
 - **Skippers** see their own boats, file the next report, and fill their gaps. The form says what a report will do before it's filed.
 - **Clerks** see where every boat stands and all that's owed. They keep the fleet, take reports by phone, and can excuse a step with a reason.
 - **A trip is in doubt** if its unloading was both excused and reported. The board, the screen of what's owed and its card say so until it's settled.
-- **Each boat's logbook** keeps every report, withdrawal and excuse, with who wrote it and when.
+- **Clerks ask** one boat or all of them for what's wanted, by mail or by phone, with a due time. A report is wanted if it's owed, or is a quiet boat's next one. Each says whether it's not asked, due or overdue, and the board counts the overdue.
+- **Each boat's logbook** keeps every report, withdrawal, excuse and request, with who wrote it and when.
 
 NOTES.md has the rules and the open questions.
 
 ## Limits
 - When late reports split an excused hole into two trips, the excuse stays with the report that it goes with, even if the other trip was the one that came home empty.
 - A trip with no reports leaves no hole, so it can't be seen.
-- An account may file any number of reports. One that sends 20,000 departures makes every clerk's board 9 MB. Disabling it stops that, but its reports have to be withdrawn one by one.
+- Each of a skipper's withdrawals is judged alone, and nothing is owed until a later report. So a skipper can withdraw the latest trip back to its departure. If they then report the next trip without its departure, the two read as one complete one. The logbook keeps all of it.
+- A mail can arrive twice, if the server stops just as the relay takes it. No screen says whether one has gone, and one that the relay keeps refusing is tried until its request is cancelled.
+- An account may file any number of reports. One that sends 20,000 departures makes every clerk's board 9 MB, or 20 MB once it's asked. Ask's form is too large to send for a boat that owes over about 20,000 reports, though Ask all reaches it. Disabling the account stops the reports, but they have to be withdrawn one by one.
 - An entry shows its author's name alone. People choose their own, so a skipper can have a clerk's.
 
 ## Starting it
@@ -29,13 +32,13 @@ That account is the first head clerk, who invites people under People and regist
 The proofs are about the server. They cover calls that return, so they don't rule out a panic, and they trust Stet's store and its sign-in. Each `_spec.stet` file has the definitions that they use.
 
 **Every mutation is proved to keep these** (src/state.stet), which are also checked as each change is saved:
-- Only a clerk can excuse a step, revoke an excuse, or register or change a boat. No boat is deleted.
+- Only a clerk can excuse a step, revoke an excuse, make or cancel a request, or register or change a boat. No boat is deleted.
 - Only a clerk or one of its skippers can write in a boat's logbook. Each entry has its real author and time, and is never changed or removed. A skipper withdraws only their own reports.
-- An excuse, a revocation or a withdrawal has a reason with at least one visible character. Which characters those are is only tested.
-- No report is for a time more than five minutes ahead.
-- Every logbook stays *sound*: its entries are numbered without a break, no two reports that stand share a minute, and a withdrawal, an excuse or a revocation names an earlier entry of the right kind.
+- An excuse, a revocation, a cancellation or a withdrawal has a reason with at least one visible character. Which characters those are is only tested.
+- No report is for a time more than five minutes ahead. A request lists at least one report, and is due after it's made.
+- Every logbook stays *sound*: its entries are numbered without a break, no two reports that stand share a minute, and a withdrawal, an excuse, a revocation or a cancellation names an earlier entry of the right kind.
 
-Every entry is saved by `State.write_entry`, which is proved to keep one more rule. No entry of a skipper's leaves a boat with fewer trips, and no withdrawal of theirs leaves it with fewer reports owed or fewer trips in doubt. That compares the numbers before and after one entry, and NOTES.md says what several can still do.
+Every entry is saved by `State.write_entry`, which is proved to keep one more rule. No entry of a skipper's leaves a boat with fewer trips, and no withdrawal of theirs leaves it with fewer reports owed, reports asked for or trips in doubt, or takes the report that an unrevoked excuse of an unloading goes with. That compares the numbers before and after one entry, and Limits says what several can still do.
 
 A new store is sound too. The proofs about trips, excuses and filing rest on that, as does the one about withdrawing only your own. Rows that are already on disk aren't checked again at a start.
 
@@ -56,7 +59,14 @@ A new store is sound too. The proofs about trips, excuses and filing rest on tha
 - A report never settles a gap that its time isn't within, or changes that gap's span. If it's the step of a gap that it is within, owed or excused, it fills that, and each gap outside that hole stays owed or excused as it was.
 - The form is told just the gaps that a report would leave, each with its span, or else whether it fills a gap or replaces an excuse.
 - A report is accepted just when the person may see the boat, its time is possible, its minute is free, and the call says that they were warned of each gap that it leaves, with that very span. A gap's own form takes just those that are within the span it was given, fill a gap and leave nothing missing. What's saved is the step, the minute and the note that were sent.
-- A withdrawal is accepted just when its report stands, the person may see the boat, and either they're a clerk, or they filed it and the boat is left with no fewer trips, reports owed or trips in doubt.
+- A withdrawal is accepted just when its report stands, the person may see the boat, and either they're a clerk, or they filed it, no unrevoked excuse of an unloading goes with it, and the boat is left with no fewer trips, reports owed, reports asked for or trips in doubt.
+
+**Requests** (src/wanted.stet, src/coverage.stet, src/requests.stet and src/request_mail.stet):
+- The board and a boat's screen are sent a quiet boat's next report, and each wanted report that an uncancelled request covers, and no other. Each comes with just the requests that cover it and the earliest of their due times, and is marked overdue just when that has passed. Counting and drawing them is only tested.
+- A request or a cancellation changes none of a boat's reports, excuses, trips or gaps, from which what's owed and in doubt are worked out. No request keeps a report from being overdue when it would have been.
+- Ask saves a request just when it's a clerk's, its due time is in the future, it lists just the reports that are wanted, of which there's at least one, and it's by phone or has a skipper to mail. What's saved is what was sent, and one by phone queues no mail. Refusing when the site can't send mail is only tested.
+- A clerk can cancel any request that hasn't been cancelled.
+- Each try of a mail goes to just one address, and only after a check that its person is one of the boat's skippers and isn't disabled. That it's that person's address is only tested. The check is made again just before the relay takes the mail, which was only tried by hand.
 
 **Who sees a boat** (src/access.stet and src/privacy.stet):
 - A query or a mutation, even one that's added later, can look inside a logbook only through src/access.stet. The compiler checks that.
@@ -69,15 +79,18 @@ A new store is sound too. The proofs about trips, excuses and filing rest on tha
 - That an excuse goes with the *nearest* report of its trip, which trip's number the form gives, where a boat stands, and the seven-day strip.
 - Turning the trips into the cards and pages of a boat's screen, and the logbook's wording.
 - The reason and the author that are shown with an excuse, and which page a trip in doubt leads to.
+- Which boats Ask all asks, what a mail says, that each skipper gets one, and that it's tried again.
+- The message and the author that are shown with a request.
 - Changes to the fleet.
 - Accounts, and everything on the page, including that it shows a warning before it says that it has.
 
-Drawn histories mix late reports with excuses, withdrawals and revocations. They're compared with a plain model (src/model.tests), both directly and through the real server.
+Drawn histories mix late reports with excuses, withdrawals, revocations, requests and passing time. They're compared with a plain model (src/model.tests), both directly and through the real server.
 
 ## The code
-Start with src/logbook.stet, which is what's saved, and then src/timeline.stet, src/trips.stet, src/doubts.stet and src/effects.stet, which read it. No trip, gap or doubt is stored, so none can be out of date. A board of 100 boats with 240,000 reports took 25 ms to work out. The screens are in site/src/, and share/ has what both sides use.
+Start with src/logbook.stet, which is what's saved, and then src/timeline.stet, src/trips.stet, src/doubts.stet, src/wanted.stet and src/effects.stet, which read it. No trip, doubt or list of what's owed or overdue is stored, so none can be out of date. A board of 100 boats with 240,000 reports took 25 ms to work out. The screens are in site/src/, and share/ has what both sides use.
 
-The page uses Stet's look, data tables, dialogs, tabs, menus, toasts, tooltips and MultiSelect. It leaves out two parts that might have fit:
+The page uses Stet's look, data tables, dialogs, tabs, menus, toasts, tooltips and MultiSelect. It leaves out these parts that might have fit:
+- The data table's own filter and empty state, on the screen of what's owed. Not asked, Due and Overdue filter two tables at once, and an empty list there is one line.
 - widgets/relative_time, since clerks compare exact times in Iceland, and not "3 hours ago".
 - widgets/shortcuts, since there are only four main screens, and each table has its own search.
 
