@@ -8,7 +8,6 @@ import ./account { joined, signed_in }
 import ./main { play }
 import ./office {
   Office, ask_for_all, at, file_all, open_office, owed, register, terms_for, wanted_from,
-  warning_for,
 }
 import ./people { invited }
 import ./reports

@@ -42,7 +42,6 @@ pub fn add(
   request: Request,
 ) {
   made = OpenRequest { number: book.entries.size + 1, made_at: tx.now, request }
-
   title = "{boat.name} {boat.mark}"
   var text = "The quota office asks for these reports from {title}. All times are Iceland's.\n\n"
 
@@ -76,7 +75,7 @@ pub fn send_all() {
 fn send(mailer: Mailer, site_url: Href, job: jobs.Job<Letter>) {
   // A mail is handed to the relay only for the address that was just found, and for no other.
   claim before mail.try_send_smtp_if(_, _, sent, _, _, _) {
-    last address_for(_) returned some(found)
+    last address_for(job.value) returned some(found)
       and sent.to.size == 1
       and sent.to[0].address == found
       and sent.cc.is_empty()
