@@ -52,7 +52,8 @@ test "a form that's out of date never leaves a gap that it didn't warn of" (
     Office { katla, ari, saeunn, .. } = open_office()
     var plain = Model {}
     for (step, hour, meanwhile) in rounds {
-      // Other people's reports are on the hour.
+      // Other people's reports are on the hour, unless they overrule an excuse that follows one of
+      // these.
       at = model.moment_of(hour) + 30m
       if plain.reports.any(it => it.at == at) { continue }
       warning = warning_for(ari, saeunn, step, filing_for(at))
@@ -66,7 +67,8 @@ test "a form that's out of date never leaves a gap that it didn't warn of" (
         plain.write(act)
       }
 
-      is_as_told = plain.opened_by(step, at).all(gap => told_of.has(gap))
+      is_free = plain.reports.all(it => it.at != at)
+      is_as_told = is_free and plain.opened_by(step, at).all(gap => told_of.has(gap))
       expect ari.post_call(Server.reports.file(saeunn, warning, step, filing_for(at))).status()
         == if is_as_told { 200 } else { 400 }
       if is_as_told { plain.write(:report(Report { step, happened_at: at })) }
