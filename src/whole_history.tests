@@ -4,6 +4,7 @@ import time
 import server/scenarios { TestClient, wait }
 import ../share/steps { Gap, Standing, Step }
 import ../share/wording
+import ./account { signed_in }
 import ./board { BoatSummary }
 import ./excuses { revoke_by_form }
 import ./history { ShownStage }
@@ -135,15 +136,23 @@ test "as time passes and a clerk asks, the board says what the model does" (turn
     with scenarios {
   set_time_limit(2m)
   play(() => {
-    Office { katla, ari, saeunn, .. } = open_office()
-    var plain = Model {}
+    opened = open_office()
+    saeunn = opened.saeunn
+    var plain = Model {}, katla = copy opened.katla, ari = copy opened.ari
     for turn in turns {
       if plain.take_turn(turn) is some(act) {
         carry_out(ari, katla, saeunn, plain, act)
         plain.write(act)
       }
 
-      if plain.now > Clock.now() { wait(plain.now - Clock.now()) }
+      if plain.now > Clock.now() {
+        wait(plain.now - Clock.now())
+
+        // A history can outlast a session.
+        katla = signed_in("katla")
+        ari = signed_in("ari")
+      }
+
       check_summary(ari.send(Server.history.trip_page(saeunn, 1)).boat, plain)
       check_summary(katla.send(Server.board.boats())[0], plain)
     }
