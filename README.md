@@ -15,6 +15,7 @@ NOTES.md has the rules and the open questions.
 - A trip with no reports leaves no hole, so it can't be seen.
 - Each of a skipper's withdrawals is judged alone, and nothing is owed until a later report. So a skipper can withdraw the latest trip back to its departure. If they then report the next trip without its departure, the two read as one complete one. The logbook keeps all of it.
 - A mail can arrive twice, if the server stops just as the relay takes it. No screen says whether one has gone, and one that the relay keeps refusing is tried until its request is cancelled.
+- A mail that's waiting still goes, as it was written, once its reports have been filed. So after a long outage, a skipper may be asked for what they've already sent.
 - An account may file any number of reports. One that sends 20,000 departures makes every clerk's board 9 MB, or 20 MB once it's asked. Ask's form is too large to send for a boat that owes over about 20,000 reports, though Ask all reaches it. Disabling the account stops the reports, but they have to be withdrawn one by one.
 - An entry shows its author's name alone. People choose their own, so a skipper can have a clerk's.
 
