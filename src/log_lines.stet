@@ -16,6 +16,7 @@ import ./trips { excuses_in_force }
 pub table Status | label: Str {
   stands         | ""
   withdrawn      | "Withdrawn"
+  corrected      | "Corrected"
   revoked        | "Revoked"
   cancelled      | "Cancelled"
   lapsed         | "No longer applies"
@@ -46,13 +47,14 @@ export query list(
   book = access.logbook_of(db, user, boat_id)
   short = ShortQuery.of(query) else fail calls.invalid("Keep the search to 500 characters.")
   (retracted, in_force) = (book.retracted(), Set.of(excuses_in_force(book).map(it => it.1)))
+  corrected = book.corrected_times()
   var lines = book.entries.reversed().map(entry => Line {
     number: entry.number,
     written_at: entry.written_at,
     author: account.name_of(db, entry.author_id),
     text: text_of(entry.act, now),
     remark: remark_of(entry.act),
-    status: status_of(entry, retracted, in_force),
+    status: status_of(entry, retracted, corrected, in_force),
     excuse: if entry.act is :excuse(_) and not retracted.has(entry.number) {
       some(shown_excuse(db, entry))
     } else {
@@ -93,6 +95,10 @@ fn text_of(act: Act, now: Moment) -> Text {
       "Asked {request.channel.adverb} for {reports}, due {wording.moment(request.due, now)}"
     }
     :cancellation(retraction) => "Cancelled request no. {retraction.number}"
+    :correction(correction) => {
+      (from, to) = (wording.moment(correction.from, now), wording.moment(correction.to, now))
+      "Corrected report no. {correction.number} from {from} to {to}"
+    }
   }
 }
 
@@ -101,14 +107,21 @@ fn remark_of(act: Act) -> Text {
     :report(report) => report.note
     :excuse(excuse) => excuse.reason
     :request(request) => request.message
+    :correction(correction) => correction.reason
     :withdrawal(retraction) | :revocation(retraction) | :cancellation(retraction) =>
       retraction.reason
   }
 }
 
-fn status_of(entry: Entry, retracted: Set<Int>, in_force: Set<Int>) -> Status {
+fn status_of(
+  entry: Entry,
+  retracted: Set<Int>,
+  corrected: Map<Int, Moment>,
+  in_force: Set<Int>,
+) -> Status {
   match entry.act {
     :report(_) if retracted.has(entry.number) => :withdrawn
+    :report(_) if corrected.has(entry.number) => :corrected
     :excuse(_) if retracted.has(entry.number) => :revoked
     :request(_) if retracted.has(entry.number) => :cancelled
     :excuse(_) if not in_force.has(entry.number) => :lapsed

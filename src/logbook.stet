@@ -4,7 +4,8 @@ import ../share/asking { Channel }
 import ../share/reasons { is_visible }
 import ../share/steps { Gap, Step }
 import ./logbook_spec {
-  is_numbered, is_sound, is_taken_back, standing_excuses, standing_reports, standing_requests,
+  corrected_time, is_numbered, is_sound, is_taken_back, standing_excuses, standing_reports,
+  standing_requests,
 }
 import ./timeline { CheckIn }
 import ./timeline_spec { have_own_times }
@@ -34,6 +35,9 @@ pub data OpenRequest { number: Int, made_at: Moment, request: Request }
 // Takes back the earlier entry that has this number.
 pub data Retraction { number: Int, reason: Reason }
 
+// Gives a new time to the earlier report that has this number. `from` is the time that it replaces.
+pub data Correction { number: Int, from: Moment, to: Moment, reason: Reason }
+
 pub type Act =
   | report(Report)
   | withdrawal(Retraction)
@@ -41,6 +45,7 @@ pub type Act =
   | revocation(Retraction)
   | request(Request)
   | cancellation(Retraction)
+  | correction(Correction)
 
 // A boat's entries are numbered from 1.
 pub data Entry { number: Int, author_id: Text, written_at: Moment, act: Act }
@@ -56,7 +61,7 @@ pub fn Logbook.entry(self, number: Int) -> read Entry? {
   if number < 1 { none } else { @entries.get(number - 1) }
 }
 
-// The reports that haven't been withdrawn, in the order that they came in.
+// The reports that haven't been withdrawn, at their latest times, in the order that they came in.
 pub fn Logbook.check_ins(self) -> List<CheckIn> {
   claim result == standing_reports(self)
   claim if is_numbered(self) { result.all_distinct(check_in => check_in.number) }
@@ -64,12 +69,25 @@ pub fn Logbook.check_ins(self) -> List<CheckIn> {
   // This is what the timeline's proofs assume.
   claim if is_sound(self) { have_own_times(result) }
 
-  retracted = @retracted()
+  (retracted, corrected) = (@retracted(), @corrected_times())
   @entries.filter_map(entry => {
     :report(report) = entry.act else return none
     if retracted.has(entry.number) { return none }
-    some(CheckIn { number: entry.number, step: report.step, at: report.happened_at })
+    at = corrected.get(entry.number) else report.happened_at
+    some(CheckIn { number: entry.number, step: report.step, at })
   })
+}
+
+// The latest time of each report that has been corrected, by its number.
+pub fn Logbook.corrected_times(self) -> Map<Int, Moment> {
+  claim every number: Int { result.get(number) == corrected_time(@entries, number) }
+
+  var times = Map<Int, Moment>()
+  for entry in @entries {
+    if entry.act is :correction(correction) { times[correction.number] = correction.to }
+  }
+
+  times
 }
 
 pub fn Logbook.in_same_minute(self, at: Moment) -> List<CheckIn> {

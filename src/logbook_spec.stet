@@ -13,9 +13,17 @@ pub spec fn is_taken_back(book: Logbook, number: Int) -> Bool {
   any entry in book.entries { takes_back(entry, number) }
 }
 
-pub spec fn check_in_of(entry: Entry) -> CheckIn? {
+// The time that the last correction of this report gave it, if it has had any.
+pub spec fn corrected_time(entries: [Entry], number: Int) -> Moment? {
+  last = try entries.last()
+  if last.act is :correction(correction) and correction.number == number { return correction.to }
+  corrected_time(entries[..entries.size - 1], number)
+}
+
+pub spec fn check_in_of(book: Logbook, entry: Entry) -> CheckIn? {
   :report(report) = entry.act else return none
-  CheckIn { number: entry.number, step: report.step, at: report.happened_at }
+  at = corrected_time(book.entries, entry.number) else report.happened_at
+  CheckIn { number: entry.number, step: report.step, at }
 }
 
 pub spec fn excuse_of(entry: Entry) -> (Int, Excuse)? {
@@ -29,7 +37,7 @@ pub spec fn request_of(entry: Entry) -> OpenRequest? {
 }
 
 pub spec fn report_stands(book: Logbook, check_in: CheckIn) -> Bool {
-  (any entry in book.entries { check_in_of(entry) == some(check_in) })
+  (any entry in book.entries { check_in_of(book, entry) == some(check_in) })
     and not is_taken_back(book, check_in.number)
 }
 
@@ -64,7 +72,7 @@ spec fn reports_among(entries: [Entry], book: Logbook) -> [CheckIn] {
   entries.filter_map(entry => if is_taken_back(book, entry.number) {
     none
   } else {
-    check_in_of(entry)
+    check_in_of(book, entry)
   })
 }
 
@@ -103,6 +111,15 @@ pub spec fn is_free(book: Logbook, at: Moment) -> Bool {
   every other in standing_reports(book) { other.at.round_down(1m) != at.round_down(1m) }
 }
 
+pub spec fn stands_at(book: Logbook, number: Int, at: Moment) -> Bool {
+  any report in standing_reports(book) { report.number == number and report.at == at }
+}
+
+// The same reports, with a new time for the one that has this number.
+pub spec fn moved(reports: [CheckIn], number: Int, at: Moment) -> [CheckIn] {
+  reports.map(report => if report.number == number { CheckIn { ..report, at } } else { report })
+}
+
 pub spec fn next_check_in(book: Logbook, step: Step, at: Moment) -> CheckIn {
   CheckIn { number: book.entries.size + 1, step, at }
 }
@@ -119,6 +136,8 @@ pub spec fn refers_back(book: Logbook, entry: Entry) -> Bool {
       retraction.number < entry.number and book.entry(retraction.number)?.act is some(:excuse(_))
     :cancellation(retraction) =>
       retraction.number < entry.number and book.entry(retraction.number)?.act is some(:request(_))
+    :correction(correction) =>
+      correction.number < entry.number and book.entry(correction.number)?.act is some(:report(_))
   }
 }
 
@@ -137,7 +156,8 @@ pub spec fn adds(after: Logbook, book: Logbook, act: Act) -> Bool {
 }
 
 // A report, an excuse or a request adds just itself. A withdrawal takes away just the report that
-// it names, a revocation just the excuse, and a cancellation just the request.
+// it names, a revocation just the excuse, and a cancellation just the request. A correction changes
+// just the time of the report that it names.
 pub proof fn entry_changes_one_thing(book: Logbook, after: Logbook, act: Act) {
   require is_sound(book) and adds(after, book, act) and is_numbered(after)
   require refers_back(after, after.entries[book.entries.size])
@@ -147,6 +167,7 @@ pub proof fn entry_changes_one_thing(book: Logbook, after: Logbook, act: Act) {
   claim standing_reports(after) == match act {
     :report(report) => reports + [CheckIn { number, step: report.step, at: report.happened_at }]
     :withdrawal(retraction) => reports.filter(report => report.number != retraction.number)
+    :correction(correction) => moved(reports, correction.number, correction.to)
     else => reports
   }
 
@@ -209,6 +230,8 @@ pub spec fn may_add(book: Logbook, act: Act) -> Bool {
     :revocation(retraction) => book.entry(retraction.number)?.act is some(:excuse(_))
     :request(_) => true
     :cancellation(retraction) => book.entry(retraction.number)?.act is some(:request(_))
+    :correction(correction) =>
+      stands_at(book, correction.number, correction.from) and is_free(book, correction.to)
   }
 }
 

@@ -10,7 +10,7 @@ import ./wanted { Asked }
 pub data Pardon { number: Int, gap: Gap, beside: Int }
 pub data Demand { number: Int, made_at: Moment, due: Moment, gaps: List<Gap> }
 
-// What's taken back is simply forgotten. `now` starts a minute into a scene.
+// What's taken back or corrected is simply forgotten. `now` starts a minute into a scene.
 pub data Model {
   reports: List<CheckIn> = [],
   pardons: List<Pardon> = [],
@@ -29,6 +29,11 @@ pub fn Model.write(edit self, act: Act) {
     :revocation(retraction) => @pardons.retain(it => it.number != retraction.number)
     :request(it) => @demands.push(Demand { number, made_at: @now, due: it.due, gaps: it.gaps })
     :cancellation(retraction) => @demands.retain(it => it.number != retraction.number)
+    :correction(correction) => {
+      for edit report in @reports {
+        if report.number == correction.number { report.at = correction.to }
+      }
+    }
   }
 }
 

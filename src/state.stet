@@ -232,11 +232,16 @@ pub State is saved_state.Stored {
 
     only_own_reports = entries.all_changes(before.entries, (key, _, saved) => {
       reader = private_rows.read_as(key.0)
-      some(:withdrawal(retraction)) = saved?.read(reader)?.act else return true
-      is_clerk or entries.get((key.0, retraction.number))?.read(reader)?.author_id == tx.user_id
+      number = match saved?.read(reader)?.act {
+        some(:withdrawal(retraction)) => retraction.number
+        some(:correction(correction)) => correction.number
+        else => return true
+      }
+
+      is_clerk or entries.get((key.0, number))?.read(reader)?.author_id == tx.user_id
     })
 
-    tx.guard_rule("a skipper withdraws only their own report", only_own_reports)
+    tx.guard_rule("a skipper withdraws or corrects only their own report", only_own_reports)
 
     fits = entries.all_changes(before.entries, (key, _, _) => {
       fits_logbook(after.logbook(private_rows.read_as(key.0)), key.1)
@@ -250,12 +255,13 @@ pub State is saved_state.Stored {
 }
 
 // An entry has its real author and time, nobody reports what hasn't happened yet, and only a clerk
-// deals in excuses and requests. An excuse says why, as does anything that takes an entry back.
+// deals in excuses and requests. An excuse says why, as does whatever alters an earlier entry.
 fn may_be_written(entry: Entry, tx: saved_state.Tx) -> Bool {
   if entry.author_id != tx.user_id or entry.written_at != tx.now { return false }
   match entry.act {
     :report(report) => report.happened_at <= tx.now + 5m
     :withdrawal(retraction) => is_visible(retraction.reason)
+    :correction(correction) => correction.to <= tx.now + 5m and is_visible(correction.reason)
     :excuse(excuse) => tx.role >= Role.clerk.rank and is_visible(excuse.reason)
     :revocation(retraction) | :cancellation(retraction) =>
       tx.role >= Role.clerk.rank and is_visible(retraction.reason)
@@ -265,7 +271,8 @@ fn may_be_written(entry: Entry, tx: saved_state.Tx) -> Bool {
 }
 
 // Entries are numbered without a break, no two reports that stand have the same minute, and an
-// entry that refers to another names one of the right kind.
+// entry that refers to another names one of the right kind. A correction names a report that stood,
+// and the time that it had.
 fn fits_logbook(book: Logbook, number: Int) -> Bool {
   entry = book.entry(number) else return false
   match entry.act {
@@ -275,5 +282,10 @@ fn fits_logbook(book: Logbook, number: Int) -> Bool {
     :revocation(retraction) => book.entry(retraction.number)?.act is some(:excuse(_))
     :request(_) => true
     :cancellation(retraction) => book.entry(retraction.number)?.act is some(:request(_))
+    :correction(correction) => {
+      earlier = Logbook { entries: book.entries[..number - 1] }
+      earlier.check_ins().any(it => it.number == correction.number and it.at == correction.from)
+        and earlier.in_same_minute(correction.to).is_empty()
+    }
   }
 }

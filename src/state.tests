@@ -169,3 +169,48 @@ test "only a clerk cancels a request, with a reason that can be seen" {
     db => write(edit db, who, cancellation, number: 3),
   ) == (who == "katla" and number == 2 and reason == "He rang")
 }
+
+fn correction(number: Int, from: Moment, to: Moment, reason: logbook.Reason = "A slip") -> Act {
+  :correction(logbook.Correction { number, from, to, reason })
+}
+
+test "a skipper can correct only their own report" {
+  (who, (number, from)) = (each("ari", "katla"), each((1, noon - 6h), (2, noon)))
+  expect is_allowed(
+    who,
+    by_katla: departure(noon),
+    db => write(edit db, who, correction(number, from, noon - 1h), number: 3),
+  ) == (who == "katla" or number == 1)
+}
+
+test "a correction has a reason that can be seen, and a free minute that has come" {
+  (to, reason) = (each(noon + 5m, noon + 6m, noon + 59s, noon - 6h), each("A slip", "\u{ad}"))
+  expect is_allowed(
+    "ari",
+    by_katla: departure(noon),
+    db => write(edit db, "ari", correction(1, noon - 6h, to, reason: reason), number: 3),
+  ) == (to == noon + 5m and reason == "A slip")
+}
+
+test "a correction names a report that stands, and its latest time" {
+  (number, from) = (each(0, 1, 2, 3), each(noon - 6h, noon - 5h))
+  second = each(
+    correction(1, noon - 6h, noon - 5h),
+    Act.withdrawal(logbook.Retraction { number: 1, reason: "A slip" }),
+  )
+
+  expect is_allowed(
+    "katla",
+    by_katla: second,
+    db => write(edit db, "katla", correction(number, from, noon), number: 3),
+  ) == (second is :correction(_) and number == 1 and from == noon - 5h)
+}
+
+test "a corrected report holds its new minute, and frees its old one" {
+  at = each(noon - 6h, noon - 5h)
+  expect is_allowed(
+    "ari",
+    by_katla: correction(1, noon - 6h, noon - 5h),
+    db => write(edit db, "ari", departure(at), number: 3),
+  ) == (at == noon - 6h)
+}

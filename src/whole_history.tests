@@ -209,6 +209,7 @@ fn carry_out(skipper: TestClient, clerk: TestClient, boat_id: Str, plain: Model,
       clerk.send(Server.requests.ask(boat_id, it.gaps, it.channel, terms))
     }
     :cancellation(it) => clerk.send(Server.requests.cancel(boat_id, it.number, it.reason))
+    :correction(_) => panic("no move draws a correction")
   }
 }
 
