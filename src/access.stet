@@ -5,6 +5,7 @@ import server/backend { Staff, User }
 import server/members { Member }
 import server/private_rows { Reader }
 import ../share/roles { Role }
+import ./corrections { would_lose_a_trip }
 import ./logbook { Entry, Logbook }
 import ./logbook_spec { is_sound }
 import ./state { Boat, State }
@@ -38,6 +39,16 @@ pub fn check_may_clear(user: User, book: Logbook, number: Int, now: Moment) {
   if not is_clerk(user) and would_clear_something(book, number, now) {
     fail calls.forbidden(
       "Only a clerk can withdraw this report, since that would clear something the office is following. Ask the office."
+    )
+  }
+}
+
+pub fn may_correct(user: User, report: Entry) -> Bool { may_withdraw(user, report) }
+
+pub fn check_may_move(user: User, book: Logbook, number: Int, at: Moment) {
+  if not is_clerk(user) and would_lose_a_trip(book, number, at) {
+    fail calls.forbidden(
+      "Only a clerk can make this correction, since the boat would have fewer trips. Ask the office."
     )
   }
 }

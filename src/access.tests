@@ -5,6 +5,7 @@ import server/scenarios { TestClient, anonymous, becomes_true }
 import server/two_worlds
 import ../share/steps { Gap, Span }
 import ./account { joined, signed_in }
+import ./corrections { OwedChange, amendment_for, correct_to }
 import ./main { play }
 import ./office {
   Office, ask_for_all, at, file_all, open_office, owed, register, terms_for, wanted_from,
@@ -109,6 +110,9 @@ fn try_writing(who: TestClient, boat_id: Str) {
   _ = who.post_call(
     Server.reports.file(boat_id, gaps_before_arrival(), :arrival, at("02-20 18:00"))
   )
+  _ = who.post_call(Server.corrections.preview(boat_id, 1, office.moment("02-20 19:00")))
+  (seen_at, later) = (office.moment("02-20 18:00"), amendment_for("02-20 19:00"))
+  _ = who.post_call(Server.corrections.correct(boat_id, 1, seen_at, OwedChange {}, later))
   _ = who.post_call(Server.reports.withdraw(boat_id, 1, "Why not"))
 }
 
@@ -158,6 +162,7 @@ fn set_up_users(name: Str) -> Customer {
     "arrival 02-23 18:00",
     "unloading 02-23 21:00",
   ])
+  correct_to(user, boat_id, 14, "02-23 22:00")
   Customer {
     people: [user],
     staff: [copy admin, copy clerk],  // They may see every user's data.

@@ -19,9 +19,11 @@ pub data Signature { number: Int, author: Text, written_at: Moment }
 pub data ShownReport {
   step: Step,
   at: Moment,
+  corrected_from: Moment?,  // The time first filed, if it has ever been corrected.
   note: Text,
   signature: Signature,
   may_withdraw: Bool,
+  may_correct: Bool,
 }
 
 pub data ShownExcuse { step: Step, reason: Text, signature: Signature }
@@ -55,6 +57,7 @@ export query trip_page(user: User, db: State, now: Now, boat_id: Text, page: Int
 
   book = access.logbook_of(db, user, boat_id)
   (all_trips, in_force) = (trips_in(book), excuses_in_force(book))
+  corrected = book.corrected_times()
   page_count = max(1, all_trips.size.ceil_div(trips_on_page))
   shown_page = page.clamp(1, page_count)
   end = all_trips.size - (shown_page - 1) * trips_on_page
@@ -62,7 +65,7 @@ export query trip_page(user: User, db: State, now: Now, boat_id: Text, page: Int
     boat: board.summary(db, user, now, boat_id, access.boat(db, user, boat_id), book, all_trips),
     trips: all_trips[max(0, end - trips_on_page)..end].reversed().map(trip => ShownTrip {
       number: trip.number,
-      stages: trip.stages.map(stage => shown_stage(db, user, book, in_force, stage)),
+      stages: trip.stages.map(stage => shown_stage(db, user, book, in_force, corrected, stage)),
     }),
     page: shown_page,
     page_count,
@@ -95,10 +98,14 @@ fn shown_stage(
   user: User,
   book: Logbook,
   in_force: [(Gap, Int)],
+  corrected: Map<Int, Moment>,
   stage: Stage,
 ) -> ShownStage {
   match stage {
-    :reported(check_in) => :reported(shown_report(db, user, entry_in(book, check_in.number)))
+    :reported(check_in) => {
+      entry = entry_in(book, check_in.number)
+      :reported(shown_report(db, user, entry, corrected.get(check_in.number)))
+    }
     :excused(gap, _) => {
       covering = in_force.filter(it => it.0 == gap)
       :excused(gap.step, covering.map(it => shown_excuse(db, entry_in(book, it.1))))
@@ -113,14 +120,16 @@ fn entry_in(book: Logbook, number: Int) -> read Entry {
   book.entry(number) else panic("the trips came from this logbook")
 }
 
-fn shown_report(db: State, user: User, entry: Entry) -> ShownReport {
+fn shown_report(db: State, user: User, entry: Entry, corrected_to: Moment?) -> ShownReport {
   :report(report) = entry.act else panic("this entry is a report")
   ShownReport {
     step: report.step,
-    at: report.happened_at,
+    at: corrected_to else report.happened_at,
+    corrected_from: corrected_to.map(_ => report.happened_at),
     note: report.note,
     signature: signature_of(db, entry),
     may_withdraw: access.may_withdraw(user, entry),
+    may_correct: access.may_correct(user, entry),
   }
 }
 

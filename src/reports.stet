@@ -178,11 +178,11 @@ fn Filing.report_of(self, step: Step) -> Report {
 
 spec fn Filing.minute(self) -> Moment { @day.at(@time).round_down(1m) }
 
-spec fn is_possible(book: Logbook, at: Moment, now: Moment) -> Bool {
+pub spec fn is_possible(book: Logbook, at: Moment, now: Moment) -> Bool {
   at <= now + 5m and time.date(at).year >= 2000 and is_free(book, at)
 }
 
-fn check_time(book: Logbook, at: Moment, now: Moment) {
+pub fn check_time(book: Logbook, at: Moment, now: Moment) {
   claim succeeds == is_possible(book, at, now)
 
   if logbook.is_in_future(at, now) {

@@ -4,6 +4,7 @@ import server/http
 import ./account
 import ./account_mail
 import ./board
+import ./corrections
 import ./excuses
 import ./fleet
 import ./history
@@ -26,6 +27,7 @@ pub fn config() -> http.Config {
 pub fn add(edit router: backend.Router) {
   account.add_routes(edit router)
   board.add_routes(edit router)
+  corrections.add_routes(edit router)
   excuses.add_routes(edit router)
   fleet.add_routes(edit router)
   history.add_routes(edit router)

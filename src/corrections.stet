@@ -1,0 +1,106 @@
+// Correcting a report's time, and working out what that would change.
+import calls
+import time
+import server/backend { Now, Tx, User }
+import ../share/steps { Gap }
+import ../share/wording
+import ./access
+import ./logbook { Correction, Excuse, Logbook, NewReason }
+import ./reports { check_time }
+import ./state { State }
+import ./timeline { CheckIn }
+import ./trips { holes_in, trips_of }
+
+// The day and the time are Iceland's.
+pub data Amendment { day: time.Date, time: time.TimeOfDay, reason: NewReason }
+
+// The reports that would come to be owed, and those that no longer would be, oldest first. One
+// whose span would change is in both lists.
+pub data OwedChange { added: List<Gap> = [], removed: List<Gap> = [] }
+
+// Says how a correction would change what's owed. It's none if the report doesn't stand, or if
+// there's no time yet, or one that no report could have.
+export query preview(
+  user: User,
+  db: State,
+  now: Now,
+  boat_id: Text,
+  number: Int,
+  at: Moment?,
+) -> OwedChange? {
+  book = access.logbook_of(db, user, boat_id)
+  if not book.check_ins().any(it => it.number == number) { return none }
+  minute = (try at).round_down(1m)
+  check_time(book, minute, now) catch _ { return none }
+  owed_change(book, number, minute)
+}
+
+// `seen_at` is the report's time as the person saw it, and `shown` is what the form showed them.
+export mutation correct(
+  user: User,
+  edit db: State,
+  edit tx: Tx,
+  boat_id: Text,
+  number: Int,
+  seen_at: Moment,
+  shown: OwedChange,
+  amendment: Amendment,
+) {
+  require user.role == tx.role  // The server supplies both, for the same person.
+
+  book = access.logbook_of(db, user, boat_id)
+  entry = book.entry(number) else fail calls.not_found("This boat has no such report.")
+  report = book.check_ins().first_where(it => it.number == number)
+    else fail calls.invalid("That report no longer stands. Someone may have just withdrawn it.")
+
+  if not access.may_correct(user, entry) {
+    fail calls.forbidden("Only a clerk can correct a report that someone else filed.")
+  }
+
+  if report.at != seen_at {
+    fail calls.invalid(
+      "This report has been corrected to {wording.moment(report.at, tx.now)} since you saw it. Close this and look again."
+    )
+  }
+
+  to = amendment.day.at(amendment.time).round_down(1m)
+  if to == report.at {
+    fail calls.invalid("That's the time that this report already has.")
+  }
+
+  check_time(book, to, tx.now)
+  access.check_may_move(user, book, number, to)
+  if owed_change(book, number, to) != shown {
+    fail calls.invalid(
+      "Nothing was saved, since this wouldn't change what's owed in the way that you saw. Check it again."
+    )
+  }
+
+  correction = Correction { number, from: report.at, to, reason: amendment.reason }
+  db.write_entry(tx, boat_id, :correction(correction))
+}
+
+fn owed_change(book: Logbook, number: Int, at: Moment) -> OwedChange {
+  (check_ins, excuses) = (book.check_ins(), book.excuses())
+  before = owed_by(check_ins, excuses)
+  after = owed_by(with_time(check_ins, number, at), excuses)
+  OwedChange { added: without(after, before), removed: without(before, after) }
+}
+
+pub fn would_lose_a_trip(book: Logbook, number: Int, at: Moment) -> Bool {
+  (check_ins, excuses) = (book.check_ins(), book.excuses())
+  trips_of(with_time(check_ins, number, at), excuses).size < trips_of(check_ins, excuses).size
+}
+
+fn with_time(check_ins: [CheckIn], number: Int, at: Moment) -> List<CheckIn> {
+  check_ins.map(it => CheckIn { ..it, at: if it.number == number { at } else { it.at } })
+}
+
+fn owed_by(check_ins: [CheckIn], excuses: [(Int, Excuse)]) -> List<Gap> {
+  holes_in(trips_of(check_ins, excuses)).flat_map(hole => hole.gaps)
+}
+
+fn without(gaps: [Gap], others: [Gap]) -> List<Gap> {
+  left_out = Set.of(others)
+  gaps.filter(gap => not left_out.has(gap))
+}

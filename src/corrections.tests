@@ -1,0 +1,271 @@
+import tasks
+import extra/data_table { Query }
+import server/scenarios { TestClient, kill, start }
+import ../share/steps { Span, Step }
+import ./history { ShownReport }
+import ./main { play }
+import ./office {
+  Followed, Office, ask_for_all, at, chased, file_all, file_in_february, followed, moment,
+  open_office, owed,
+}
+import ./people { invited }
+import ./board
+import ./excuses
+import ./log_lines
+
+with scenarios
+
+pub const refusal =
+  "Only a clerk can make this correction, since the boat would have fewer trips. Ask the office."
+
+pub fn amendment_for(when: Str, year: Int = 2027) -> Amendment {
+  Amendment { day: at(when, year: year).day, time: at(when, year: year).time, reason: "A slip" }
+}
+
+// The report as its trip shows it.
+fn report_no(who: TestClient, boat_id: Str, number: Int) -> ShownReport {
+  for stage in who.send(Server.history.trip_page(boat_id, 1)).trips.flat_map(it => it.stages) {
+    if stage is :reported(report) and report.signature.number == number { return report }
+  }
+
+  panic("no trip has that report")
+}
+
+fn change_for(who: TestClient, boat_id: Str, number: Int, when: Str) -> OwedChange {
+  who.send(Server.corrections.preview(boat_id, number, moment(when))) else OwedChange {}
+}
+
+// Corrects a report as it now stands, and accepts what the form shows.
+pub fn correct_to(who: TestClient, boat_id: Str, number: Int, when: Str) {
+  (seen, shown) = (report_no(who, boat_id, number), change_for(who, boat_id, number, when))
+  who.send(Server.corrections.correct(boat_id, number, seen.at, shown, amendment_for(when)))
+}
+
+// The logbook, oldest first.
+fn entries(who: TestClient, boat_id: Str) -> List<Text> {
+  who.send(Server.log_lines.list(boat_id, Query {})).rows
+    .reversed()
+    .map(line => { "{line.author}: {line.text} {line.status.label}".trim() })
+}
+
+fn gaps(taken: [Step], after: Str, before: Str) -> List<Gap> {
+  taken.map(step => Gap { step, span: Span { after: moment(after), before: moment(before) } })
+}
+
+test "a report counts once at its latest time, and keeps the first one, through a restart" {
+  play(() => {
+    Office { ari, saeunn, .. } = open_office()
+    file_in_february(ari, saeunn, 1, [:departure])
+    expect report_no(ari, saeunn, 1).corrected_from is none
+    correct_to(ari, saeunn, 1, "02-01 05:30")
+    expect followed(ari, saeunn) == Followed { trips: 1 }
+    boat = copy ari.send(Server.board.boats())[0]
+    expect boat.latest == CheckIn { number: 1, step: :departure, at: moment("02-01 05:30") }
+    correct_to(ari, saeunn, 1, "02-01 05:45")
+    kill()
+    start([])
+
+    report = report_no(ari, saeunn, 1)
+    expect report.at == moment("02-01 05:45") and report.corrected_from == moment("02-01 06:00")
+    expect entries(ari, saeunn) == [
+      "ari: Left port 1 Feb 06:00 Corrected",
+      "ari: Corrected report no. 1 from 1 Feb 06:00 to 1 Feb 05:30",
+      "ari: Corrected report no. 1 from 1 Feb 05:30 to 1 Feb 05:45",
+    ]
+  })
+}
+
+test "the spans of what's owed follow a correction, and are still asked for" {
+  play(() => {
+    Office { katla, ari, saeunn, .. } = open_office()
+    for day in [1, 8] { file_in_february(ari, saeunn, day, [:departure]) }
+    ask_for_all(katla, saeunn)
+    shorter = gaps(Step.all[1..], "02-01 06:00", "02-08 04:00")
+    expect change_for(ari, saeunn, 2, "02-08 04:00")
+      == OwedChange { added: shorter, removed: gaps(Step.all[1..], "02-01 06:00", "02-08 06:00") }
+    correct_to(ari, saeunn, 2, "02-08 04:00")
+    expect owed(ari, saeunn) == shorter
+    expect chased(ari, saeunn) == ["due 3 Mar 09:00"; 3]
+  })
+}
+
+test "a correction can split a trip, and only a clerk's can make two read as one" {
+  play(() => {
+    Office { katla, ari, saeunn, .. } = open_office()
+    file_in_february(ari, saeunn, 1, Step.all)
+    four = gaps([:heading_home], "02-01 06:00", "02-01 16:00")
+      + gaps([:unloading, :departure], "02-01 16:00", "02-01 17:00")
+      + gaps([:arrival], "02-01 17:00", "02-01 18:00")
+    expect change_for(ari, saeunn, 2, "02-01 17:00") == OwedChange { added: four }
+    correct_to(ari, saeunn, 2, "02-01 17:00")
+    expect followed(ari, saeunn).trips == 2 and owed(ari, saeunn) == four
+
+    expect correct_to(ari, saeunn, 2, "02-01 14:00") fails e and e.message == refusal
+    expect change_for(katla, saeunn, 2, "02-01 14:00") == OwedChange { removed: four }
+    correct_to(katla, saeunn, 2, "02-01 14:00")
+    expect followed(ari, saeunn) == Followed { trips: 1 }
+    expect report_no(ari, saeunn, 2).corrected_from == moment("02-01 14:00")
+  })
+}
+
+fn office_with_an_empty_trip() -> Office {
+  opened = open_office()
+  file_in_february(opened.ari, opened.saeunn, 1, [:departure, :heading_home, :arrival])
+  gap = Gap { step: :unloading, span: Span { after: moment("02-01 16:00"), before: none } }
+  opened.katla.send(Server.excuses.grant(opened.saeunn, gap, "Came home empty"))
+  opened
+}
+
+test "an excuse still goes with its report once that's corrected" {
+  play(() => {
+    Office { ari, saeunn, .. } = office_with_an_empty_trip()
+    correct_to(ari, saeunn, 3, "02-01 16:30")
+    page = ari.send(Server.history.trip_page(saeunn, 1))
+    expect page.trips[0].stages[3] is :excused(_, _) and page.boat.standing is :in_port
+    file_in_february(ari, saeunn, 1, [:unloading])
+    expect followed(ari, saeunn) == Followed { trips: 1, in_doubt: [1] }
+  })
+}
+
+// NOTES.md asks whether this should be allowed.
+test "an excuse follows its report to a later trip, and the first trip's unloading is then owed" {
+  play(() => {
+    Office { ari, saeunn, .. } = office_with_an_empty_trip()
+    file_in_february(ari, saeunn, 8, [:departure, :heading_home])
+    correct_to(ari, saeunn, 3, "02-08 16:00")
+    expect owed(ari, saeunn) == gaps([:arrival, :unloading], "02-01 14:00", "02-08 06:00")
+    expect ari.send(Server.board.boats())[0].standing is :in_port
+  })
+}
+
+test "a report that a clerk has corrected is still its skipper's, who can withdraw it" {
+  play(() => {
+    Office { katla, ari, saeunn, .. } = open_office()
+    file_in_february(ari, saeunn, 1, [:departure])
+    filing = reports.Filing { ..at("02-01 14:00"), note: "Full hold" }
+    ari.send(Server.reports.file(saeunn, [], :heading_home, filing))
+    file_in_february(ari, saeunn, 1, [:arrival, :unloading])
+    correct_to(katla, saeunn, 2, "02-01 13:00")
+    report = report_no(ari, saeunn, 2)
+    expect report.signature.author == "ari" and report.note == "Full hold" and report.may_correct
+    expect entries(ari, saeunn)[4]
+      == "katla: Corrected report no. 2 from 1 Feb 14:00 to 1 Feb 13:00"
+    expect file_all(ari, saeunn, ["arrival 02-01 13:00"]) fails e
+      and e.message == "There's already a report that this boat headed home in that minute."
+
+    ari.send(Server.reports.withdraw(saeunn, 2, "Not ours"))
+    expect owed(ari, saeunn) == gaps([:heading_home], "02-01 06:00", "02-01 16:00")
+    expect entries(ari, saeunn)[1] == "ari: Headed home 1 Feb 14:00 Withdrawn"
+    again =
+      Server.corrections.correct(saeunn, 2, report.at, OwedChange {}, amendment_for("02-01 12:00"))
+    for who in [ari, katla] {
+      expect who.send(again) fails e and e.message.starts_with("That report no longer stands.")
+    }
+  })
+}
+
+test "a correction with a bad time or from the wrong person is refused, and saves nothing" {
+  play(() => {
+    Office { katla, ari, birna, saeunn, .. } = open_office()
+    file_in_february(ari, saeunn, 1, [:departure, :heading_home])
+    file_in_february(katla, saeunn, 1, [:arrival])
+    expect correct_to(ari, saeunn, 2, "02-01 14:00") fails e
+      and e.message == "That's the time that this report already has."
+    expect correct_to(ari, saeunn, 2, "02-01 16:00") fails e
+      and e.message == "There's already a report that this boat arrived in that minute."
+    expect correct_to(katla, saeunn, 3, "03-01 09:10") fails e
+      and e.message.starts_with("That hasn't happened yet.")
+    expect correct_to(ari, saeunn, 3, "02-01 16:30") fails e
+      and e.message == "Only a clerk can correct a report that someone else filed."
+
+    (six, same, early) = (moment("02-01 06:00"), OwedChange {}, amendment_for("02-01 05:30"))
+    long_ago = amendment_for("02-01 06:00", year: 1999)
+    expect ari.send(Server.corrections.correct(saeunn, 1, six, same, long_ago)) fails e
+      and e.message == "That's too long ago. Check the year."
+    expect birna.send(Server.corrections.correct(saeunn, 1, six, same, early)) fails e
+      and e.message == "That boat isn't on your board."
+    expect birna.send(Server.corrections.preview(saeunn, 1, six)) fails e and e.kind is :not_found
+    for number in [0, 4] {
+      expect ari.send(Server.corrections.correct(saeunn, number, six, same, early)) fails e
+        and e.message == "This boat has no such report."
+    }
+
+    for reason in ["", " ", "\u{ad}"] {
+      body = `{"boat_id":"BOAT","number":1,"seen_at":"2027-02-01T06:00:00Z","shown":{},`
+        + `"amendment":{"day":"2027-02-01","time":"05:30","reason":"WHY"}}`
+      sent = body.replace("WHY", reason).replace("BOAT", saeunn)
+      expect ari.post("/_calls/corrections/correct", sent).contains("Give a reason")
+    }
+
+    expect entries(ari, saeunn).size == 3
+  })
+}
+
+test "a skipper can't correct the report of their boat's other skipper" {
+  play(() => {
+    Office { katla, .. } = open_office()
+    ((dagur, dagur_id), (elin, elin_id)) = (invited("dagur"), invited("elin"))
+    bara = office.register(katla, "Bára", "SH 27", [dagur_id, elin_id])
+    file_in_february(dagur, bara, 1, [:departure])
+    expect not report_no(elin, bara, 1).may_correct
+    expect correct_to(elin, bara, 1, "02-01 05:30") fails e and e.kind is :forbidden
+  })
+}
+
+test "a correction is refused if the report's time has changed since it was seen" {
+  play(() => {
+    Office { katla, ari, saeunn, .. } = open_office()
+    file_in_february(ari, saeunn, 1, [:departure])
+    (seen, shown) = (report_no(ari, saeunn, 1), change_for(ari, saeunn, 1, "02-01 05:30"))
+    correct_to(katla, saeunn, 1, "02-01 05:00")
+    stale = Server.corrections.correct(saeunn, 1, seen.at, shown, amendment_for("02-01 05:30"))
+    expect ari.send(stale) fails e and e.message.contains("corrected to 1 Feb 05:00 since you saw")
+    expect report_no(ari, saeunn, 1).at == moment("02-01 05:00")
+  })
+}
+
+test "it's refused if it would now do something else to what's owed, but not for another gap" {
+  play(() => {
+    Office { katla, ari, saeunn, .. } = open_office()
+    for day in [1, 8, 15] { file_in_february(ari, saeunn, day, [:departure]) }
+    shown = change_for(ari, saeunn, 1, "02-01 05:30")
+    day = each(1, 8)
+    file_in_february(katla, saeunn, day, [:unloading])
+    sent = Server.corrections.correct(
+      saeunn,
+      1,
+      moment("02-01 06:00"),
+      shown,
+      amendment_for("02-01 05:30"),
+    )
+
+    expect ari.post_call(sent).status() == if day == 1 { 400 } else { 200 }
+  })
+}
+
+test "of two corrections at once, of one report or to one minute, only one is saved" {
+  play(() => {
+    Office { katla, ari, saeunn, .. } = open_office()
+    file_in_february(ari, saeunn, 1, [:departure, :heading_home])
+    (number, seen_at, when) =
+      each((1, "02-01 06:00", "02-01 05:00"), (2, "02-01 14:00", "02-01 10:00"))
+    (senders, same) = ([copy ari, katla], OwedChange {})
+    sent = [
+      Server.corrections.correct(
+        saeunn,
+        1,
+        moment("02-01 06:00"),
+        same,
+        amendment_for("02-01 10:00"),
+      ),
+      Server.corrections.correct(saeunn, number, moment(seen_at), same, amendment_for(when)),
+    ]
+
+    simulate(only: [], () => {
+      statuses = tasks.map_index(2, i => senders[i].post_call(sent[i]).status())
+      expect statuses.sorted() == [200, 400]
+    })
+
+    expect entries(ari, saeunn).size == 3
+  })
+}
