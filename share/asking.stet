@@ -7,6 +7,10 @@ pub table Channel | label: Str | adverb: Str {
   phone           | "By phone" | "by phone"
 }
 
+pub fn due_label(is_overdue: Bool) -> Text {
+  if is_overdue { "Overdue since" } else { "Due" }
+}
+
 pub fn due_text(due: Moment, is_overdue: Bool, now: Moment) -> Text {
-  "{if is_overdue { "Overdue since" } else { "Due" }} {wording.moment(due, now)}"
+  "{due_label(is_overdue)} {wording.moment(due, now)}"
 }

@@ -24,6 +24,7 @@
 .no-match { margin-block-start: .75rem }
 .who-asked { justify-items: start }
 .owed-cell { justify-items: end }
+time { white-space: nowrap }
 .mark { font-size: .8em; font-weight: 500; white-space: nowrap; color: var(--muted-foreground) }
 
 .shell > header { --background: #0b2540; --muted-foreground: #b5c9de; background: var(--background) }

@@ -228,3 +228,43 @@ test "a clerk cancels a request beside its reports, or from the logbook if it co
     expect not tab.is_visible("Cancel request no. 4") and tab.count(css(".requests")) == 0
   })
 }
+
+// ## On a phone
+
+// Sæunn owes three reports, and is quiet. All four are overdue, and some of the times have a year.
+fn overdue_office() -> Office {
+  opened = open_office()
+  file_all(opened.ari, opened.saeunn, ["departure 12-28 09:00"], year: 2026)
+  file_all(opened.ari, opened.saeunn, ["departure 02-26 09:00", "heading_home 02-27 09:00"])
+  ask_for_all(opened.katla, opened.saeunn, due: "03-01 09:01", message: "Please ring us")
+  wait_until("03-01 09:02")
+  opened
+}
+
+test "a clerk's message is above the reports that it asks for" {
+  play(() => {
+    tab = overdue_office().ari.open_tab("/")
+    expect tab.texts(css(".card :is(q, h3)")) == ["Please ring us", "3 reports owed", "Quiet"]
+  })
+}
+
+test "each time on a skipper's card and in the Ask form is on one line, however narrow they are" {
+  set_time_limit(2m)
+  play(() => {
+    Office { katla, ari, saeunn, .. } = overdue_office()
+    (bridge, desk) = (ari.open_tab("/"), katla.open_tab("/boats/{saeunn}"))
+    desk.click("Ask Sæunn GK 12")
+    for (tab, part, count) in [(bridge, ".card", 13), (desk, "dialog", 11)] {
+      for width in 320..=400 by 20 {
+        tab.resize(width, 800)
+        boxes = tab.bounding_boxes(css("{part} time"))
+        expect boxes.size == count and boxes.all(box => box.height < 24.0)
+        expect not tab.overflows_horizontally(css(part))
+      }
+    }
+
+    desk.type("Due on", "2027-02-28")
+    desk.click("Make the request")
+    expect desk.received_text().contains("it's now 1\u{a0}Mar\u{a0}09:02.")
+  })
+}

@@ -27,9 +27,9 @@ fn Terms.request_for(self, gaps: [Gap], channel: Channel) -> Request {
 
 fn Terms.check(self, now: Moment) {
   if @due() <= now {
-    fail calls.invalid(
-      "The due time has to be in the future. In Iceland it's now {wording.moment(now, now)}."
-    )
+    // A refusal is plain text, so only no-break spaces can keep this on one line in the form.
+    present = wording.moment(now, now).replace(" ", "\u{a0}")
+    fail calls.invalid("The due time has to be in the future. In Iceland it's now {present}.")
   }
 }
 

@@ -5,7 +5,7 @@ import ../../src/board { BoatSummary }
 import ../../src/history { ShownExcuse, ShownRequest }
 import ../../src/trips { Hole }
 import ../../src/wanted { Asked }
-import ./clock { moment_text, span_text }
+import ./clock { SpanText, TimeText, span_text }
 import ./forms
 import ./request_parts { DueBadge, asked_by_gap }
 
@@ -17,7 +17,7 @@ pub view WhereItStands(boat: BoatSummary) {
       if boat.standing.is_quiet_after(silence) {
         <span class="badge">"Quiet for {wording.length(silence)}"</span>
       }
-      <small class="muted">"{latest.step.label} {moment_text(latest.at)}"</small>
+      <small class="muted">"{latest.step.label} "<TimeText at={latest.at}/></small>
     }
   </div>
 }
@@ -32,8 +32,22 @@ pub fn evidence(hole: Hole) -> Text {
 
 pub fn owed_count(boat: BoatSummary) -> Int { boat.holes.sum(hole => hole.gaps.size) }
 
-// The reports that the boat owes, the next one if it's quiet, and the requests that cover them.
+// The requests that cover anything, then the reports that the boat owes, and its next if it's
+// quiet.
 pub view WantedReports(boat: BoatSummary) {
+  if not boat.requests.is_empty() {
+    <ul class="list requests" aria-label="Requests">
+      for request in boat.requests key request.signature.number {
+        <li>
+          <div>
+            if not request.message.is_blank() { <q>{request.message}</q> }
+            <small>"Asked "<HowMade request={request}/></small>
+          </div>
+          <CancelButton boat={boat} request={request}/>
+        </li>
+      }
+    </ul>
+  }
   <OwedReports boat={boat}/>
   if boat.quiet is some(gap) {
     <div class="quiet">
@@ -44,28 +58,17 @@ pub view WantedReports(boat: BoatSummary) {
       </ul>
     </div>
   }
-  if not boat.requests.is_empty() {
-    <ul class="list requests" aria-label="Requests">
-      for request in boat.requests key request.signature.number {
-        <li>
-          <div>
-            if not request.message.is_blank() { <q>{request.message}</q> }
-            <small>"Asked {how_made(request)}"</small>
-          </div>
-          <CancelButton boat={boat} request={request}/>
-        </li>
-      }
-    </ul>
-  }
 }
 
-pub fn how_made(request: ShownRequest) -> Text {
-  "by {request.signature.author}, {moment_text(request.signature.written_at)}, {request.channel.adverb}"
+pub view HowMade(request: ShownRequest) {
+  "by {request.signature.author}, "
+  <TimeText at={request.signature.written_at}/>
+  ", {request.channel.adverb}"
 }
 
 view WantedReport(boat: BoatSummary, gap: Gap, asked: read Asked?) {
   <li>
-    <span><strong>{gap.step.label}</strong>" {span_text(gap.span)}"</span>
+    <span><strong>{gap.step.label}</strong>" "<SpanText span={gap.span}/></span>
     <DueBadge asked={asked}/>
     <GapButtons boat={boat} gap={gap}/>
   </li>

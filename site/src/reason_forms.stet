@@ -5,7 +5,7 @@ import ../../src/excuses
 import ../../src/history { ShownExcuse, ShownReport, ShownRequest }
 import ../../src/reports
 import ../../src/requests
-import ./boat_parts { how_made }
+import ./boat_parts { HowMade }
 import ./clock { moment_text, span_text }
 import ./forms
 import ./layout { Field }
@@ -76,7 +76,7 @@ pub view CancellationForm(boat: BoatSummary, request: ShownRequest) {
   >
     <forms.Title boat={boat}>"Cancel this request"</forms.Title>
     <p>
-      "It was made {how_made(request)}, for "<strong>{moment_text(request.due)}</strong>
+      "It was made "<HowMade request={request}/>", for "<strong>{moment_text(request.due)}</strong>
       ". Whatever is owed will still be owed. The skipper will see your reason in the logbook."
     </p>
     <ReasonField example="The skipper is in hospital"/>

@@ -7,7 +7,7 @@ import ../../share/steps { Gap }
 import ../../src/board { BoatSummary }
 import ../../src/history
 import ../../src/requests { Round, Terms }
-import ./clock { span_text }
+import ./clock { SpanText }
 import ./forms
 import ./layout { Field }
 import ./request_parts { DueBadge, asked_by_gap }
@@ -53,7 +53,7 @@ pub view AskForm(boat: BoatSummary) {
     <ul class="list wanted" tabindex="0" aria-label="Wanted reports">
       for gap in @wanted key forms.gap_key(boat, gap) {
         <li>
-          <div>{gap.step.label}<small>{span_text(gap.span)}</small></div>
+          <div>{gap.step.label}<small><SpanText span={gap.span}/></small></div>
           <DueBadge asked={@asked.get(gap)}/>
         </li>
       }

@@ -1,9 +1,9 @@
 // The pieces that say whether a wanted report has been asked for.
-import ../../share/asking { due_text }
+import ../../share/asking { due_label }
 import ../../share/steps { Gap }
 import ../../src/board { BoatSummary }
 import ../../src/wanted { Asked }
-import ./clock
+import ./clock { TimeText }
 
 pub fn overdue_count(boat: BoatSummary) -> Int { boat.asked.count(it => it.is_overdue) }
 
@@ -14,7 +14,7 @@ pub fn asked_by_gap(boat: BoatSummary) -> Map<Gap, Asked> { Map.of(boat.asked, i
 pub view DueBadge(asked: read Asked?) {
   if asked is some(it) {
     <span class="badge due" class.danger={it.is_overdue} class.primary={not it.is_overdue}>
-      {due_text(it.due, it.is_overdue, clock.now)}
+      <span>"{due_label(it.is_overdue)} "<TimeText at={it.due}/></span>
     </span>
   } else {
     <span class="badge due">"Not asked"</span>

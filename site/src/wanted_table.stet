@@ -5,7 +5,7 @@ import ../../share/steps { Gap, Step }
 import ../../src/board { BoatSummary }
 import ../../src/history { ShownRequest }
 import ../../src/wanted { Asked }
-import ./boat_parts { AskButton, GapButtons, evidence, how_made }
+import ./boat_parts { AskButton, GapButtons, HowMade, evidence }
 import ./clock { span_text }
 import ./forms
 import ./request_parts { DueBadge, asked_by_gap }
@@ -121,7 +121,7 @@ view WhoAsked(row: WantedRow) {
       } else {
         "{asked.requests.size} requests, the latest"
       }
-      <small class="muted">"{count} {how_made(latest)}"</small>
+      <small class="muted">"{count} "<HowMade request={latest}/></small>
     }
   </div>
 }
