@@ -5,6 +5,7 @@ import widgets/toasts
 import ../../share/steps { Gap }
 import ../../src/board { BoatSummary }
 import ../../src/history { ShownExcuse, ShownReport, ShownRequest }
+import ./correction_form { CorrectionForm }
 import ./reason_forms { CancellationForm, ExcuseForm, RevocationForm, WithdrawalForm }
 import ./report_forms { LateReportForm, ReportForm }
 import ./request_forms { AskForm }
@@ -12,6 +13,7 @@ import ./request_forms { AskForm }
 pub type Form =
   | report
   | late_report(Gap)
+  | correction(ShownReport)
   | withdrawal(ShownReport)
   | excuse(Gap)
   | revocation(ShownExcuse)
@@ -34,6 +36,7 @@ pub view OpenForm() {
     match chosen {
       :report => <ReportForm key={boat.id} boat={boat}/>
       :late_report(gap) => <LateReportForm boat={boat} gap={gap}/>
+      :correction(report) => <CorrectionForm boat={boat} report={report}/>
       :withdrawal(report) => <WithdrawalForm boat={boat} report={report}/>
       :excuse(gap) => <ExcuseForm boat={boat} gap={gap}/>
       :revocation(excuse) => <RevocationForm boat={boat} excuse={excuse}/>

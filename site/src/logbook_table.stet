@@ -44,6 +44,8 @@ view EntryText(boat: BoatSummary, line: log_lines.Line) {
   <span>
     if line.status is :stands {
       {line.text}
+    } else if line.status is :corrected {
+      "{line.text} "<span class="badge">{line.status.label}</span>
     } else {
       <s>{line.text}</s>" "<span class="badge">{line.status.label}</span>
     }

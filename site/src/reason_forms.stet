@@ -59,7 +59,7 @@ pub view WithdrawalForm(boat: BoatSummary, report: ShownReport) {
     <forms.Title boat={boat}>"Withdraw this report"</forms.Title>
     <p>
       <strong>"{report.step.label} {moment_text(report.at)}"</strong>
-      " will no longer count, but will stay in the logbook. To correct it, file it again afterward."
+      " will no longer count, but will stay in the logbook. If only its time is wrong, use Correct instead."
     </p>
     <ReasonField example="I typed the wrong day"/>
     <forms.Buttons submit="Withdraw it"/>

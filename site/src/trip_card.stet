@@ -5,7 +5,7 @@ import ../../share/wording
 import ../../src/board { BoatSummary }
 import ../../src/history { ShownReport, ShownStage, ShownTrip }
 import ./boat_parts { ExcuseButton, GapButtons, RevokeButton }
-import ./clock { moment_text, span_text }
+import ./clock { SpanText, TimeText, moment_text }
 import ./doubt_parts { DoubtDetails }
 import ./forms
 import ./request_parts { DueBadge }
@@ -41,21 +41,13 @@ view StageStop(boat: BoatSummary, stage: ShownStage) {
     :reported(report) => {
       <Stop class="reported" step={report.step} icon={icons.check}>
         <ReportDetails report={report}/>
-        if report.may_withdraw {
-          <button
-            class="link"
-            aria-label="Withdraw the report of {moment_text(report.at)}"
-            on.click={forms.open(boat, :withdrawal(report))}
-          >
-            "Withdraw"
-          </button>
-        }
+        <ReportButtons boat={boat} report={report}/>
       </Stop>
     }
     :missing(gap) => {
       <Stop class="missing" step={gap.step} icon={icons.triangle_alert}>
         <p class="verdict">"Missing"</p>
-        <small>"Sometime {span_text(gap.span)}"</small>
+        <small>"Sometime "<SpanText span={gap.span}/></small>
         <DueBadge asked={boat.asked.first_where(it => it.gap == gap)}/>
         <GapButtons boat={boat} gap={gap}/>
       </Stop>
@@ -99,4 +91,28 @@ view ReportDetails(report: ShownReport) {
     "By {report.signature.author}"
     if @delay > usual_delay { ", {wording.length(@delay)} later" }
   </small>
+  if report.corrected_from is some(first) { <small>"Corrected from "<TimeText at={first}/></small> }
+}
+
+view ReportButtons(boat: BoatSummary, report: ShownReport) {
+  <div class="row">
+    if report.may_correct {
+      <button
+        class="link"
+        aria-label="Correct the report of {moment_text(report.at)}"
+        on.click={forms.open(boat, :correction(report))}
+      >
+        "Correct"
+      </button>
+    }
+    if report.may_withdraw {
+      <button
+        class="link"
+        aria-label="Withdraw the report of {moment_text(report.at)}"
+        on.click={forms.open(boat, :withdrawal(report))}
+      >
+        "Withdraw"
+      </button>
+    }
+  </div>
 }
