@@ -141,6 +141,15 @@ pub fn Model.keeps(self, number: Int) -> Bool {
     or without.doubts().size < @doubts().size
 }
 
+// What a correction would add to what's owed and take from it, and whether a trip would be lost.
+pub fn Model.weigh(self, correction: logbook.Correction) -> (List<Gap>, List<Gap>, Bool) {
+  var corrected = copy self
+  corrected.write(:correction(correction))
+  (before, after) = (@owed(), corrected.owed())
+  loses_a_trip = corrected.voyages().size < @voyages().size
+  (after.filter(it => not before.has(it)), before.filter(it => not after.has(it)), loses_a_trip)
+}
+
 // Each gap that a clerk may excuse, with the number of the report that its excuse would go with.
 pub fn Model.excusable(self) -> List<(Gap, Int)> {
   var found = List<(Gap, Int)>()
@@ -193,6 +202,7 @@ pub type Move =
   | file(Step, Hour)
   | fill(u8, Hour)
   | withdraw(u8)
+  | correct(u8, Hour)
   | excuse(u8)
   | revoke(u8)
   | excuse_unloading(u8)
@@ -221,6 +231,7 @@ pub fn Model.act_for(self, move: Move) -> Act? {
     :fill(choice, hour) => @report_at((try pick(@owed(), choice)).step, moment_of(hour))
     :withdraw(choice) =>
       :withdrawal(logbook.Retraction { number: (try pick(@reports, choice)).number, reason })
+    :correct(choice, hour) => @correction_of(try pick(@reports, choice), moment_of(hour))
     :excuse(choice) => {
       (gap, beside) = try pick(@excusable(), choice)
       :excuse(logbook.Excuse { gap, beside, reason })
@@ -244,7 +255,8 @@ pub type Turn =
   | file_late(Step, Hour)  // so long ago
   | file_next(Hour)        // The step that follows the latest report, so long ago.
   | withdraw_latest
-  | ask(Hour)  // so far ahead
+  | correct_latest(Hour)  // to so long ago
+  | ask(Hour)             // so far ahead
   | cancel(u8)
   | pass(Hour)
 
@@ -256,6 +268,7 @@ pub fn Model.take_turn(edit self, turn: Turn) -> Act? {
     :file_late(step, hour) => @report_at(step, this_hour - 2h * hour)
     :file_next(hour) => @report_at((try latest).step.next(), this_hour - 2h * hour)
     :withdraw_latest => :withdrawal(logbook.Retraction { number: (try latest).number, reason })
+    :correct_latest(hour) => @correction_of(try latest, this_hour - 2h * hour)
     :ask(_) if @wanted().is_empty() => none
     :ask(hour) => :request(logbook.Request {
       gaps: @wanted(),
@@ -274,4 +287,9 @@ pub fn Model.take_turn(edit self, turn: Turn) -> Act? {
 fn Model.report_at(self, step: Step, at: Moment) -> Act? {
   if at > @now or @reports.any(it => it.at == at) { return none }
   :report(logbook.Report { step, happened_at: at })
+}
+
+fn Model.correction_of(self, report: CheckIn, to: Moment) -> Act? {
+  _ = try @report_at(report.step, to)
+  :correction(logbook.Correction { number: report.number, from: report.at, to, reason: "Drawn" })
 }

@@ -95,7 +95,7 @@ test "an excuse settles its own gap and no other" (voyages: [Reported; 4], seed:
   }
 }
 
-// ## Late reports mixed with excuses, withdrawals and revocations
+// ## Late reports mixed with corrections, excuses, withdrawals and revocations
 
 test "after any history, the trips are the model's" (moves: [Move; 24]) {
   var book = Logbook { entries: [] }, plain = Model {}

@@ -6,9 +6,10 @@ import ../share/steps { Gap, Standing, Step }
 import ../share/wording
 import ./account { signed_in }
 import ./board { BoatSummary }
+import ./corrections { Amendment, OwedChange }
 import ./excuses { revoke_by_form }
 import ./history { ShownStage }
-import ./logbook { Act, Report }
+import ./logbook { Act, Correction, Report }
 import ./main { play }
 import ./model { Hour, Model, Move, Round, Turn }
 import ./office { Office, open_office, warning_for }
@@ -62,6 +63,7 @@ test "a form that's out of date never leaves a gap that it didn't warn of" (
       if plain.act_for(meanwhile) is some(act) {
         match act {
           :withdrawal(it) => katla.send(Server.reports.withdraw(saeunn, it.number, it.reason))
+          :correction(it) => correct_as_shown(katla, saeunn, plain, it)
           else => carry_out(katla, katla, saeunn, plain, act)
         }
 
@@ -209,8 +211,30 @@ fn carry_out(skipper: TestClient, clerk: TestClient, boat_id: Str, plain: Model,
       clerk.send(Server.requests.ask(boat_id, it.gaps, it.channel, terms))
     }
     :cancellation(it) => clerk.send(Server.requests.cancel(boat_id, it.number, it.reason))
-    :correction(_) => panic("no move draws a correction")
+    :correction(it) if plain.weigh(it).2 => {
+      expect correct_as_shown(skipper, boat_id, plain, it) fails e
+        and e.message == corrections.refusal
+      correct_as_shown(clerk, boat_id, plain, it)
+    }
+    :correction(it) => correct_as_shown(skipper, boat_id, plain, it)
   }
+}
+
+// The form shows what the model says, and a correction that was shown anything else is refused.
+fn correct_as_shown(who: TestClient, boat_id: Str, plain: Model, correction: Correction) {
+  Correction { number, from, to, .. } = correction
+  (added, removed, loses_a_trip) = plain.weigh(correction)
+  change = OwedChange { added, removed }
+  expect who.send(Server.corrections.preview(boat_id, number, to)) == some(change)
+
+  amendment = Amendment { day: time.date(to), time: time.time_of_day(to), reason: "Drawn" }
+  for partial in [OwedChange { added }, OwedChange { removed }] {
+    if partial == change or loses_a_trip { continue }
+    expect who.send(Server.corrections.correct(boat_id, number, from, partial, amendment)) fails e
+      and e.message.starts_with("Nothing was saved")
+  }
+
+  who.send(Server.corrections.correct(boat_id, number, from, change, amendment))
 }
 
 // An excused step is shown with its excuses' numbers, and no span.
