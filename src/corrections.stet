@@ -2,14 +2,19 @@
 import calls
 import time
 import server/backend { Now, Tx, User }
+import ../share/roles { Role }
 import ../share/steps { Gap }
 import ../share/wording
-import ./access
+import ./access { is_open_to }
+import ./corrections_spec { is_owed_change, loses_a_trip }
 import ./logbook { Correction, Excuse, Logbook, NewReason }
-import ./reports { check_time }
+import ./logbook_spec { is_free, is_sound, moved, standing_reports, stands_at }
+import ./reports { check_time, is_possible }
 import ./state { State }
 import ./timeline { CheckIn }
+import ./timeline_spec { have_own_times }
 import ./trips { holes_in, trips_of }
+import ./trips_spec { is_owed }
 
 // The day and the time are Iceland's.
 pub data Amendment { day: time.Date, time: time.TimeOfDay, reason: NewReason }
@@ -28,6 +33,16 @@ export query preview(
   number: Int,
   at: Moment?,
 ) -> OwedChange? {
+  claim succeeds == is_open_to(user, db.boat_row(boat_id))
+  claim every saved: Logbook {
+    if succeeds and db.is_valid() and db.has_logbook(boat_id, saved) and at is some(typed) {
+      stands = any report in standing_reports(saved) { report.number == number }
+      (result is not none) == (stands and is_possible(saved, typed.round_down(1m), now))
+        and (result is not some(change)
+          or is_owed_change(change, saved, number, typed.round_down(1m)))
+    }
+  }
+
   book = access.logbook_of(db, user, boat_id)
   if not book.check_ins().any(it => it.number == number) { return none }
   minute = (try at).round_down(1m)
@@ -47,6 +62,36 @@ export mutation correct(
   amendment: Amendment,
 ) {
   require user.role == tx.role  // The server supplies both, for the same person.
+  spec minute = amendment.day.at(amendment.time).round_down(1m)
+  claim if succeeds {
+    db.has_added(old db, boat_id, :correction(Correction {
+      number,
+      from: seen_at,
+      to: minute,
+      reason: amendment.reason,
+    }))
+  }
+
+  claim every saved: Logbook {
+    if (old db).is_valid() and (old db).has_logbook(boat_id, saved) {
+      succeeds
+        == (is_open_to(user, (old db).boat_row(boat_id))
+          and stands_at(saved, number, seen_at)
+          and minute != seen_at
+          and is_possible(saved, minute, tx.now)
+          and shown == owed_change(saved, number, minute)
+          and (user.role >= Role.clerk.rank
+            or (saved.entries.get(number - 1)?.author_id == user.id
+              and not loses_a_trip(saved, number, minute))))
+    }
+  }
+
+  // Nothing comes to be owed, or stops being, that the person wasn't shown.
+  claim every saved: Logbook {
+    if succeeds and (old db).is_valid() and (old db).has_logbook(boat_id, saved) {
+      is_owed_change(shown, saved, number, minute)
+    }
+  }
 
   book = access.logbook_of(db, user, boat_id)
   entry = book.entry(number) else fail calls.not_found("This boat has no such report.")
@@ -81,6 +126,8 @@ export mutation correct(
 }
 
 fn owed_change(book: Logbook, number: Int, at: Moment) -> OwedChange {
+  claim if is_sound(book) and is_free(book, at) { is_owed_change(result, book, number, at) }
+
   (check_ins, excuses) = (book.check_ins(), book.excuses())
   before = owed_by(check_ins, excuses)
   after = owed_by(with_time(check_ins, number, at), excuses)
@@ -88,15 +135,23 @@ fn owed_change(book: Logbook, number: Int, at: Moment) -> OwedChange {
 }
 
 pub fn would_lose_a_trip(book: Logbook, number: Int, at: Moment) -> Bool {
+  claim result == loses_a_trip(book, number, at)
+
   (check_ins, excuses) = (book.check_ins(), book.excuses())
   trips_of(with_time(check_ins, number, at), excuses).size < trips_of(check_ins, excuses).size
 }
 
 fn with_time(check_ins: [CheckIn], number: Int, at: Moment) -> List<CheckIn> {
+  claim result == moved(check_ins, number, at)
+
   check_ins.map(it => CheckIn { ..it, at: if it.number == number { at } else { it.at } })
 }
 
 fn owed_by(check_ins: [CheckIn], excuses: [(Int, Excuse)]) -> List<Gap> {
+  claim every gap: Gap {
+    if have_own_times(check_ins) { result.has(gap) == is_owed(check_ins, excuses, gap) }
+  }
+
   holes_in(trips_of(check_ins, excuses)).flat_map(hole => hole.gaps)
 }
 

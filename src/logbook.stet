@@ -83,7 +83,11 @@ pub fn Logbook.corrected_times(self) -> Map<Int, Moment> {
   claim every number: Int { result.get(number) == corrected_time(@entries, number) }
 
   var times = Map<Int, Moment>()
-  for entry in @entries {
+  for done, entry in @entries {
+    invariant every number: Int {
+      times.get(number) == corrected_time(@entries[..done], number)
+    }
+
     if entry.act is :correction(correction) { times[correction.number] = correction.to }
   }
 

@@ -195,7 +195,13 @@ pub proof fn entry_changes_one_thing(book: Logbook, after: Logbook, act: Act) {
     == excuses_among(book.entries, after) + excuses_among([added], after)
   prove standing_requests(after)
     == requests_among(book.entries, after) + requests_among([added], after)
-  if act is not :withdrawal(_) {
+  if act is :report(_) {
+    prove corrected_time(after.entries, number) is none by {
+      next_entry_is_uncorrected(book, book.entries.size)
+    }
+  }
+
+  if act is not :withdrawal(_) | :correction(_) {
     prove every report in reports { not takes_back(added, report.number) }
     prove reports_among(book.entries, after) == reports
   }
@@ -204,13 +210,29 @@ pub proof fn entry_changes_one_thing(book: Logbook, after: Logbook, act: Act) {
   if act is not :cancellation(_) { prove requests_among(book.entries, after) == requests }
 }
 
+// So a new report has the time that it's filed with.
+proof fn next_entry_is_uncorrected(book: Logbook, done: Int) {
+  require is_sound(book) and 0 <= done <= book.entries.size
+
+  claim corrected_time(book.entries[..done], book.entries.size + 1) is none
+
+  if done > 0 { next_entry_is_uncorrected(book, done - 1) }
+}
+
 proof fn earlier_entries_stand(entries: [Entry], book: Logbook, after: Logbook, added: Entry) {
   require every n: Int {
     is_taken_back(after, n) == (is_taken_back(book, n) or takes_back(added, n))
   }
 
+  require after.entries == book.entries + [added]
+
   claim reports_among(entries, after)
-    == reports_among(entries, book).filter(report => not takes_back(added, report.number))
+    == if added.act is :correction(correction) {
+      moved(reports_among(entries, book), correction.number, correction.to)
+    } else {
+      reports_among(entries, book).filter(report => not takes_back(added, report.number))
+    }
+
   claim excuses_among(entries, after)
     == excuses_among(entries, book).filter(standing => not takes_back(added, standing.0))
   claim requests_among(entries, after)

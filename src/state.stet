@@ -10,6 +10,7 @@ import server/saved_state
 import server/store
 import ../share/reasons { is_visible }
 import ../share/roles { Role }
+import ./corrections_spec { loses_a_trip }
 import ./logbook { Act, Entry, Logbook }
 import ./logbook_spec { adds, is_sound, may_add }
 import ./withdrawals_spec { clears_nothing, needs_a_clerk }
@@ -127,6 +128,13 @@ pub fn State.write_entry(edit self, tx: saved_state.Tx, boat_id: Str, take act: 
   proved require if @is_valid() and tx.role < Role.clerk.rank and act is :withdrawal(retraction) {
     every book: Logbook {
       if @has_logbook(boat_id, book) { not needs_a_clerk(book, retraction.number, tx.now) }
+    }
+  }
+
+  // Or a skipper's correction that would leave fewer trips.
+  proved require if @is_valid() and tx.role < Role.clerk.rank and act is :correction(correction) {
+    every book: Logbook {
+      if @has_logbook(boat_id, book) { not loses_a_trip(book, correction.number, correction.to) }
     }
   }
 

@@ -1,7 +1,8 @@
 // What the office is following, and that a skipper can't clear it. None of this runs.
+import ./corrections_spec { loses_a_trip }
 import ./doubts_spec { is_in_doubt }
 import ./logbook { Act, Excuse, Logbook }
-import ./logbook_spec { adds, is_sound }
+import ./logbook_spec { adds, is_sound, moved }
 import ./timeline { slots_of }
 import ./trips { Trip, trips_in, trips_of }
 import ./trips_spec { missing_in }
@@ -50,6 +51,7 @@ pub spec fn clears_nothing(book: Logbook, after: Logbook, act: Act, now: Moment)
 pub proof fn other_entries_clear_nothing(book: Logbook, after: Logbook, act: Act, now: Moment) {
   require is_sound(book) and is_sound(after) and adds(after, book, act)
   require if act is :withdrawal(retraction) { not needs_a_clerk(book, retraction.number, now) }
+  require if act is :correction(it) { not loses_a_trip(book, it.number, it.to) }
 
   claim clears_nothing(book, after, act, now)
 
@@ -58,6 +60,9 @@ pub proof fn other_entries_clear_nothing(book: Logbook, after: Logbook, act: Act
   if act is :withdrawal(retraction) {
     prove later == reports.filter(report => report.number != retraction.number)
     prove after.excuses() == book.excuses() and after.requests() == book.requests()
+  } else if act is :correction(correction) {
+    prove later == moved(reports, correction.number, correction.to)
+    prove after.excuses() == book.excuses()
   } else {
     trips_spec.timeline_only_grows(slots_of(reports), reports, slots_of(later), later)
   }

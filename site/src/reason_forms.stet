@@ -70,6 +70,7 @@ pub view CancellationForm(boat: BoatSummary, request: ShownRequest) {
   <form
     key="{boat.id} {request.signature.number}"
     on.submit={
+      // allow(unchecked-edit): The one field starts blank, and a request never changes.
       await Server.requests.cancel(boat.id, request.signature.number, form)
       forms.finish("The request has been cancelled.")
     }
