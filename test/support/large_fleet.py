@@ -1,5 +1,6 @@
 """Files a fleet's reports in a random order from several threads, with one arrival left out for
-each boat, and checks that the board names just those, and that Ask all asks for them.
+each boat, and checks that the board names just those, and that Ask all asks for them. Each heading
+home is filed an hour late, and then corrected.
 Usage: large_fleet.py PROGRAM [BOATS TRIPS]
 """
 import datetime
@@ -37,6 +38,11 @@ def time_of(step_number):
     return datetime.datetime(2020, 1, 1) + datetime.timedelta(hours=6 * step_number)
 
 
+def time_filed(step_number):
+    is_late = STEPS[step_number % 4] == "heading_home"
+    return time_of(step_number) + datetime.timedelta(hours=1 if is_late else 0)
+
+
 def lost_step(boat_number):
     return boat_number % TRIPS * 4 + STEPS.index("arrival")
 
@@ -44,13 +50,21 @@ def lost_step(boat_number):
 def sail(client, number, skipper_id):
     details = {"name": "Alda", "mark": str(number), "home_port": "Rif", "skipper_ids": [skipper_id]}
     boat_id = client.call("fleet/register", details=details)
-    for n in random.Random(number).sample(range(TRIPS * 4), TRIPS * 4):
-        if n != lost_step(number):
-            filing = {"day": f"{time_of(n):%F}", "time": f"{time_of(n):%R}"}
-            step = STEPS[n % 4]
-            effect = client.call("reports/preview", boat_id=boat_id, step=step, at=f"{time_of(n):%FT%T}Z")
-            gaps = effect.get("leaves_missing", []) if isinstance(effect, dict) else []
-            client.call("reports/file", boat_id=boat_id, warned_of=gaps, step=step, filing=filing)
+    order = [n for n in random.Random(number).sample(range(TRIPS * 4), TRIPS * 4) if n != lost_step(number)]
+    for n in order:
+        at, step = time_filed(n), STEPS[n % 4]
+        filing = {"day": f"{at:%F}", "time": f"{at:%R}"}
+        effect = client.call("reports/preview", boat_id=boat_id, step=step, at=f"{at:%FT%T}Z")
+        gaps = effect.get("leaves_missing", []) if isinstance(effect, dict) else []
+        client.call("reports/file", boat_id=boat_id, warned_of=gaps, step=step, filing=filing)
+
+    for entry, n in enumerate(order, 1):
+        if time_filed(n) != time_of(n):
+            report = {"boat_id": boat_id, "number": entry}
+            shown = client.call("corrections/preview", **report, at=f"{time_of(n):%FT%T}Z")
+            amendment = {"day": f"{time_of(n):%F}", "time": f"{time_of(n):%R}", "reason": "þ" * 300}
+            seen_at = f"{time_filed(n):%FT%T}Z"
+            client.call("corrections/correct", **report, seen_at=seen_at, shown=shown, amendment=amendment)
 
 
 def sign_in(port):
