@@ -55,6 +55,7 @@ Keeping the record:
 - Correct's form starts at the report's present time. It shows the reports that would be owed and those that no longer would be, and one whose span would change is in both lists. It's refused if those lists or the report's time aren't what the person saw.
 - A skipper is still offered Correct where the new time would leave fewer trips, and is then told to ask the office.
 - A corrected report's trip shows "Corrected from" and the time first filed, even once it's been corrected back to that. In the logbook its own entry keeps that time and is marked "Corrected", and each correction gives the time replaced and the new one.
+- A withdrawal goes ahead even if its report has been corrected since the form was opened.
 - A search of a logbook may be up to 500 characters long.
 - A clerk can excuse any missing step. The only step that can be excused before it's missing is the unloading of a boat that has arrived.
 - A boat whose unloading has been excused is in port.

@@ -4,14 +4,16 @@ A vessel board for an Icelandic quota office. Skippers report when they leave po
 
 - **Skippers** see their own boats, file the next report, and fill their gaps. The form says what a report will do before it's filed.
 - **Clerks** see where every boat stands and all that's owed. They keep the fleet, take reports by phone, and can excuse a step with a reason.
+- **A report's time can be corrected** by whoever filed it or by a clerk, with a reason. The form first shows how that would change what's owed.
 - **A trip is in doubt** if its unloading was both excused and reported. The board, the screen of what's owed and its card say so until it's settled.
 - **Clerks ask** one boat or all of them for what's wanted, by mail or by phone, with a due time. A report is wanted if it's owed, or is a quiet boat's next one. Each says whether it's not asked, due or overdue, and the board counts the overdue.
-- **Each boat's logbook** keeps every report, withdrawal, excuse and request, with who wrote it and when.
+- **Each boat's logbook** keeps every report, correction, withdrawal, excuse and request, with who wrote it and when.
 
 NOTES.md has the rules and the open questions.
 
 ## Limits
 - When late reports split an excused hole into two trips, the excuse stays with the report that it goes with, even if the other trip was the one that came home empty.
+- A skipper's correction is held only to leaving no fewer trips. It can leave fewer reports owed or asked for, settle a doubt, or carry an excuse to a later trip. NOTES.md asks about those.
 - A trip with no reports leaves no hole, so it can't be seen.
 - Each of a skipper's withdrawals is judged alone, and nothing is owed until a later report. So a skipper can withdraw the latest trip back to its departure. If they then report the next trip without its departure, the two read as one complete one. The logbook keeps all of it.
 - A mail can arrive twice, if the server stops just as the relay takes it. No screen says whether one has gone, and one that the relay keeps refusing is tried until its request is cancelled.
@@ -34,25 +36,25 @@ The proofs are about the server. They cover calls that return, so they don't rul
 
 **Every mutation is proved to keep these** (src/state.stet), which are also checked as each change is saved:
 - Only a clerk can excuse a step, revoke an excuse, make or cancel a request, or register or change a boat. No boat is deleted.
-- Only a clerk or one of its skippers can write in a boat's logbook. Each entry has its real author and time, and is never changed or removed. A skipper withdraws only their own reports.
-- An excuse, a revocation, a cancellation or a withdrawal has a reason with at least one visible character. Which characters those are is only tested.
-- No report is for a time more than five minutes ahead. A request lists at least one report, and is due after it's made.
-- Every logbook stays *sound*: its entries are numbered without a break, no two reports that stand share a minute, and a withdrawal, an excuse, a revocation or a cancellation names an earlier entry of the right kind.
+- Only a clerk or one of its skippers can write in a boat's logbook. Each entry has its real author and time, and is never changed or removed. A skipper withdraws or corrects only their own reports.
+- An excuse, a revocation, a cancellation, a correction or a withdrawal has a reason with at least one visible character. Which characters those are is only tested.
+- No report or correction is for a time more than five minutes ahead. A request lists at least one report, and is due after it's made.
+- Every logbook stays *sound*: its entries are numbered without a break, no two reports that stand share a minute, and a withdrawal, a correction, an excuse, a revocation or a cancellation names an earlier entry of the right kind.
 
 Every entry is saved by `State.write_entry`, which is proved to keep one more rule. No entry of a skipper's leaves a boat with fewer trips, and no withdrawal of theirs leaves it with fewer reports owed, reports asked for or trips in doubt, or takes the report that an unrevoked excuse of an unloading goes with. That compares the numbers before and after one entry, and Limits says what several can still do.
 
-A new store is sound too. The proofs about trips, excuses and filing rest on that, as does the one about withdrawing only your own. Rows that are already on disk aren't checked again at a start.
+A new store is sound too. The proofs about trips, excuses and filing rest on that, as does the one about withdrawing or correcting only your own. Rows that are already on disk aren't checked again at a start.
 
 **The trips and what's owed** (src/timeline.stet, src/trips.stet, src/doubts.stet and src/board.stet):
 - A withdrawn report and a revoked excuse count for nothing. Taking one back leaves every other report and excuse standing.
-- The trips have each report that stands once, with its own time, in the order that things happened. They name every step that the reports show must have been skipped, and no other, once and with just the times of the reports on either side. A whole trip with no reports can't be seen.
+- The trips have each report that stands once, with its latest time, in the order that things happened. They name every step that the reports show must have been skipped, and no other, once and with just the times of the reports on either side. A whole trip with no reports can't be seen.
 - Such a step is owed unless an excuse covers it. The list of what's owed has just those, each between its own two reports, both on the board and on the boat's screen. Every boat in service is on the board, and so is a retired one that owes a report or has a trip in doubt.
 - The board and a boat's screen are sent every trip in doubt and no other, each with its unloading's time and just the excuses that put it in doubt.
 - The board, a boat's screen and the form's warning are never refused to someone who may see the boat.
 
 **Excuses** (src/excuses.stet and src/excuses_spec.stet):
 - A clerk's excuse is accepted just when its step is owed, or is the awaited unloading of a boat that has arrived. It then settles that gap, leaves every other as it was, and gives it no time.
-- Whatever is filed or withdrawn later, it covers at most one step of one trip. That's the trip of the report that it goes with, and the gap has to overlap the one that the clerk saw. So it never covers a gap that lies within one that the clerk saw on another trip, and never reaches past a later departure.
+- Whatever is filed, corrected or withdrawn later, it covers at most one step of one trip. That's the trip of the report that it goes with, and the gap has to overlap the one that the clerk saw. So it never covers a gap that lies within one that the clerk saw on another trip, and never reaches past a later departure.
 - A clerk can revoke any excuse that hasn't been revoked, whether or not it applies.
 - The list of excuses in force has just those that cover a gap, even where two cover the same one. Drawing the cards and marking the logbook from that list is only tested.
 
@@ -61,6 +63,11 @@ A new store is sound too. The proofs about trips, excuses and filing rest on tha
 - The form is told just the gaps that a report would leave, each with its span, or else whether it fills a gap or replaces an excuse.
 - A report is accepted just when the person may see the boat, its time is possible, its minute is free, and the call says that they were warned of each gap that it leaves, with that very span. A gap's own form takes just those that are within the span it was given, fill a gap and leave nothing missing. What's saved is the step, the minute and the note that were sent.
 - A withdrawal is accepted just when its report stands, the person may see the boat, and either they're a clerk, or they filed it, no unrevoked excuse of an unloading goes with it, and the boat is left with no fewer trips, reports owed, reports asked for or trips in doubt.
+
+**Corrections** (src/corrections.stet and src/corrections_spec.stet):
+- A correction gives one report its new time, and leaves its step, every other report and every excuse as they were. The report still counts once.
+- The form is told just the reports that would come to be owed and those that no longer would be, each with its span.
+- A correction is accepted just when the person may see the boat, the report stands at the time that they saw, the new time differs and would do for a new report, the call has those very lists, and either they're a clerk, or they filed it and the boat is left with no fewer trips. What's saved is both times and the reason that were sent.
 
 **Requests** (src/wanted.stet, src/coverage.stet, src/requests.stet and src/request_mail.stet):
 - The board and a boat's screen are sent a quiet boat's next report, and each wanted report that an uncancelled request covers, and no other. Each comes with just the requests that cover it and the earliest of their due times, and is marked overdue just when that has passed. Counting and drawing them is only tested.
@@ -78,14 +85,14 @@ A new store is sound too. The proofs about trips, excuses and filing rest on tha
 
 **Only tested:**
 - That an excuse goes with the *nearest* report of its trip, which trip's number the form gives, where a boat stands, and the seven-day strip.
-- Turning the trips into the cards and pages of a boat's screen, and the logbook's wording.
+- Turning the trips into the cards and pages of a boat's screen, and the logbook's wording. That includes the time, the note, the author and "Corrected from" on a card.
 - The reason and the author that are shown with an excuse, and which page a trip in doubt leads to.
 - Which boats Ask all asks, what a mail says, that each skipper gets one, and that it's tried again.
 - The message and the author that are shown with a request.
 - Changes to the fleet.
 - Accounts, and everything on the page, including that it shows a warning before it says that it has.
 
-Drawn histories mix late reports with excuses, withdrawals, revocations, requests and passing time. They're compared with a plain model (src/model.tests), both directly and through the real server.
+Drawn histories mix late reports with corrections, excuses, withdrawals, revocations, requests and passing time. They're compared with a plain model (src/model.tests), both directly and through the real server.
 
 ## The code
 Start with src/logbook.stet, which is what's saved, and then src/timeline.stet, src/trips.stet, src/doubts.stet, src/wanted.stet and src/effects.stet, which read it. No trip, doubt or list of what's owed or overdue is stored, so none can be out of date. A board of 100 boats with 240,000 reports took 25 ms to work out. The screens are in site/src/, and share/ has what both sides use.
