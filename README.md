@@ -13,7 +13,7 @@ NOTES.md has the rules and the open questions.
 
 ## Limits
 - When late reports split an excused hole into two trips, the excuse stays with the report that it goes with, even if the other trip was the one that came home empty.
-- A skipper's correction is held only to leaving no fewer trips. It can leave fewer reports owed or asked for, settle a doubt, or carry an excuse to a later trip. NOTES.md asks about those.
+- A skipper's correction is held only to leaving no fewer trips. It can leave fewer reports owed or asked for, settle a doubt, or carry an excuse to a later trip. It can even make two trips read as one, if it starts another. NOTES.md asks about those, and REVIEWS.md has examples.
 - A trip with no reports leaves no hole, so it can't be seen.
 - Each of a skipper's withdrawals is judged alone, and nothing is owed until a later report. So a skipper can withdraw the latest trip back to its departure. If they then report the next trip without its departure, the two read as one complete one. The logbook keeps all of it.
 - A mail can arrive twice, if the server stops just as the relay takes it. No screen says whether one has gone, and one that the relay keeps refusing is tried until its request is cancelled.
@@ -34,40 +34,49 @@ That account is the first head clerk, who invites people under People and regist
 ## What's proved and what's tested
 The proofs are about the server. They cover calls that return, so they don't rule out a panic, and they trust Stet's store and its sign-in. Each `_spec.stet` file has the definitions that they use.
 
+Below, a report *stands* until it's withdrawn, and a *gap* is a step with no report, between the times of the reports on either side. An excuse *goes with* the report that was nearest on its trip when it was given.
+
 **Every mutation is proved to keep these** (src/state.stet), which are also checked as each change is saved:
 - Only a clerk can excuse a step, revoke an excuse, make or cancel a request, or register or change a boat. No boat is deleted.
 - Only a clerk or one of its skippers can write in a boat's logbook. Each entry has its real author and time, and is never changed or removed. A skipper withdraws or corrects only their own reports.
-- An excuse, a revocation, a cancellation, a correction or a withdrawal has a reason with at least one visible character. Which characters those are is only tested.
+- An excuse, a revocation, a cancellation, a correction or a withdrawal has a reason with at least one character that counts as visible. Which ones count is only tested, and REVIEWS.md names a blank one that does.
 - No report or correction is for a time more than five minutes ahead. A request lists at least one report, and is due after it's made.
 - Every logbook stays *sound*: its entries are numbered without a break, no two reports that stand share a minute, and a withdrawal, a correction, an excuse, a revocation or a cancellation names an earlier entry of the right kind.
 
-Every entry is saved by `State.write_entry`, which is proved to keep one more rule. No entry of a skipper's leaves a boat with fewer trips, and no withdrawal of theirs leaves it with fewer reports owed, reports asked for or trips in doubt, or takes the report that an unrevoked excuse of an unloading goes with. That compares the numbers before and after one entry, and Limits says what several can still do.
+A new store is sound too, and most of the proofs rest on that. Rows that are already on disk aren't checked again at a start.
 
-A new store is sound too. The proofs about trips, excuses and filing rest on that, as does the one about withdrawing or correcting only your own. Rows that are already on disk aren't checked again at a start.
+**What a skipper can't clear** (`State.write_entry`, which saves every entry):
+- No entry of a skipper's leaves a boat with fewer trips.
+- No withdrawal of theirs leaves it with fewer reports owed, reports asked for or trips in doubt.
+- They can't withdraw the report that an unrevoked excuse of an unloading goes with.
+
+The first two compare only the counts before and after one entry. So they don't prove that a skipper can't hide a trip or a landing, and Limits says how one can.
 
 **The trips and what's owed** (src/timeline.stet, src/trips.stet, src/doubts.stet and src/board.stet):
-- A withdrawn report and a revoked excuse count for nothing. Taking one back leaves every other report and excuse standing.
+- A withdrawn report and a revoked excuse count for nothing. Every other report and excuse is kept, though an excuse may then stop applying.
 - The trips have each report that stands once, with its latest time, in the order that things happened. They name every step that the reports show must have been skipped, and no other, once and with just the times of the reports on either side. A whole trip with no reports can't be seen.
 - Such a step is owed unless an excuse covers it. The list of what's owed has just those, each between its own two reports, both on the board and on the boat's screen. Every boat in service is on the board, and so is a retired one that owes a report or has a trip in doubt.
-- The board and a boat's screen are sent every trip in doubt and no other, each with its unloading's time and just the excuses that put it in doubt.
+- The board and a boat's screen are sent every trip in doubt and no other, each with its unloading's time and just the excuses that put it in doubt. A trip is in doubt while it has both an unloading and the report that an unrevoked excuse of an unloading goes with.
 - The board, a boat's screen and the form's warning are never refused to someone who may see the boat.
 
 **Excuses** (src/excuses.stet and src/excuses_spec.stet):
 - A clerk's excuse is accepted just when its step is owed, or is the awaited unloading of a boat that has arrived. It then settles that gap, leaves every other as it was, and gives it no time.
-- Whatever is filed, corrected or withdrawn later, it covers at most one step of one trip. That's the trip of the report that it goes with, and the gap has to overlap the one that the clerk saw. So it never covers a gap that lies within one that the clerk saw on another trip, and never reaches past a later departure.
+- Whatever is filed, corrected or withdrawn later, it covers at most one step of one trip. That's whichever trip now has the report that it goes with, so correcting that report can move it to a later trip.
+- The gap that it covers always overlaps the one that the clerk excused, and never lies within that step's gap on another trip, as the trips were then. An unloading that's excused before the boat leaves again has a gap with no end, which every later gap overlaps.
 - A clerk can revoke any excuse that hasn't been revoked, whether or not it applies.
 - The list of excuses in force has just those that cover a gap, even where two cover the same one. Drawing the cards and marking the logbook from that list is only tested.
 
 **Filing** (src/reports.stet, src/effects.stet, src/withdrawals.stet and src/late_reports_spec.stet):
-- A report never settles a gap that its time isn't within, or changes that gap's span. If it's the step of a gap that it is within, owed or excused, it fills that, and each gap outside that hole stays owed or excused as it was.
+- A new report never settles a gap that its time isn't within, or changes that gap's span. If it's the step of a gap that it is within, owed or excused, it fills that, and each gap outside that hole stays owed or excused as it was.
 - The form is told just the gaps that a report would leave, each with its span, or else whether it fills a gap or replaces an excuse.
 - A report is accepted just when the person may see the boat, its time is possible, its minute is free, and the call says that they were warned of each gap that it leaves, with that very span. A gap's own form takes just those that are within the span it was given, fill a gap and leave nothing missing. What's saved is the step, the minute and the note that were sent.
-- A withdrawal is accepted just when its report stands, the person may see the boat, and either they're a clerk, or they filed it, no unrevoked excuse of an unloading goes with it, and the boat is left with no fewer trips, reports owed, reports asked for or trips in doubt.
+- A withdrawal is accepted just when its report stands, the person may see the boat, and either they're a clerk, or they filed it and it keeps the three rules under "What a skipper can't clear".
 
 **Corrections** (src/corrections.stet and src/corrections_spec.stet):
-- A correction gives one report its new time, and leaves its step, every other report and every excuse as they were. The report still counts once.
-- The form is told just the reports that would come to be owed and those that no longer would be, each with its span.
-- A correction is accepted just when the person may see the boat, the report stands at the time that they saw, the new time differs and would do for a new report, the call has those very lists, and either they're a clerk, or they filed it and the boat is left with no fewer trips. What's saved is both times and the reason that were sent.
+- A correction gives one report its new time, and leaves its step and every other report as they were. The report still counts once. Each excuse still goes with the same report, but may stop applying, apply again or move to another trip.
+- The form is told just the reports that would come to be owed and those that no longer would be, each with its span. It isn't told what would happen to excuses, doubts or what's overdue.
+- A clerk's correction is accepted just when the report stands at the time that they saw, the new time differs and would do for a new report, and the call has those very lists. A skipper's also has to be of their own report on their own boat, and leave no fewer trips.
+- What's saved is both times and the reason that were sent.
 
 **Requests** (src/wanted.stet, src/coverage.stet, src/requests.stet and src/request_mail.stet):
 - The board and a boat's screen are sent a quiet boat's next report, and each wanted report that an uncancelled request covers, and no other. Each comes with just the requests that cover it and the earliest of their due times, and is marked overdue just when that has passed. Counting and drawing them is only tested.
@@ -89,7 +98,7 @@ A new store is sound too. The proofs about trips, excuses and filing rest on tha
 - The reason and the author that are shown with an excuse, and which page a trip in doubt leads to.
 - Which boats Ask all asks, what a mail says, that each skipper gets one, and that it's tried again.
 - The message and the author that are shown with a request.
-- Changes to the fleet.
+- Changes to the fleet, and that a retired boat stays on the board while it has a trip under way, which is what keeps a quiet one there.
 - Accounts, and everything on the page, including that it shows a warning before it says that it has.
 
 Drawn histories mix late reports with corrections, excuses, withdrawals, revocations, requests and passing time. They're compared with a plain model (src/model.tests), both directly and through the real server.
