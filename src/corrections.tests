@@ -6,7 +6,7 @@ import ./history { ShownReport }
 import ./main { play }
 import ./office {
   Followed, Office, ask_for_all, at, chased, file_all, file_in_february, followed, moment,
-  open_office, owed,
+  open_office, owed, wait_until,
 }
 import ./people { invited }
 import ./board
@@ -267,5 +267,98 @@ test "of two corrections at once, of one report or to one minute, only one is sa
     })
 
     expect entries(ari, saeunn).size == 3
+  })
+}
+
+// ## What a skipper can't move
+
+// Ari is told to ask the office, and nothing is saved.
+fn expect_refused(ari: TestClient, boat_id: Str, number: Int, when: Str) {
+  before = entries(ari, boat_id)
+  expect correct_to(ari, boat_id, number, when) fails e and e.message == refusal
+  expect entries(ari, boat_id) == before
+}
+
+test "only a clerk can move a report past another" {
+  play(() => {
+    Office { katla, ari, saeunn, .. } = open_office()
+    file_in_february(ari, saeunn, 1, [:departure])
+    file_in_february(ari, saeunn, 4, Step.all)
+    expect_refused(ari, saeunn, 2, "02-09 06:00")
+    correct_to(ari, saeunn, 2, "02-03 23:00")
+    expect owed(ari, saeunn) == gaps(Step.all[1..], "02-01 06:00", "02-03 23:00")
+    expect_refused(ari, saeunn, 3, "02-04 17:00")
+    correct_to(katla, saeunn, 2, "02-09 06:00")
+    expect followed(ari, saeunn) == Followed { trips: 2 }
+  })
+}
+
+test "a skipper can't correct any report of a trip that has an excuse, until that's revoked" {
+  play(() => {
+    Office { katla, ari, saeunn, .. } = office_with_an_empty_trip()
+    file_in_february(ari, saeunn, 4, [:departure, :heading_home])
+    for (number, when) in [(3, "02-04 16:00"), (3, "02-01 16:30"), (1, "02-01 05:30")] {
+      expect_refused(ari, saeunn, number, when)
+    }
+
+    correct_to(ari, saeunn, 5, "02-04 05:30")
+    expect ari.send(Server.history.trip_page(saeunn, 1)).trips[1].stages[3] is :excused(_, _)
+    katla.send(Server.excuses.revoke(saeunn, 4, "It had a catch"))
+    correct_to(ari, saeunn, 3, "02-01 16:30")
+    expect owed(ari, saeunn) == gaps([:unloading], "02-01 16:30", "02-04 05:30")
+  })
+}
+
+test "a skipper can't settle a doubt by moving the unloading to a later trip" {
+  play(() => {
+    Office { ari, saeunn, .. } = office_with_an_empty_trip()
+    file_in_february(ari, saeunn, 1, [:unloading])
+    expect_refused(ari, saeunn, 5, "02-04 18:00")
+    file_in_february(ari, saeunn, 4, [:departure, :heading_home, :arrival])
+    expect_refused(ari, saeunn, 5, "02-04 18:00")
+    expect followed(ari, saeunn) == Followed { trips: 2, in_doubt: [1] }
+  })
+}
+
+test "a skipper can end their boat's quiet only if its next report isn't asked for" {
+  play(() => {
+    Office { katla, ari, birna, saeunn, tindur } = open_office()
+    file_in_february(ari, saeunn, 10, [:departure, :heading_home, :arrival])
+    file_in_february(birna, tindur, 10, [:departure, :heading_home, :arrival])
+    ask_for_all(katla, saeunn, due: "03-01 10:00")
+    wait_until("03-01 11:00")
+    expect_refused(ari, saeunn, 3, "03-01 08:00")
+    correct_to(ari, saeunn, 3, "02-10 16:30")
+    expect chased(ari, saeunn) == ["quiet unloading, overdue 1 Mar 10:00"]
+    correct_to(birna, tindur, 3, "03-01 08:00")
+    expect chased(birna, tindur).is_empty()
+  })
+}
+
+test "a skipper can't move a gap from under one request to one that's due later" {
+  play(() => {
+    Office { katla, ari, saeunn, .. } = open_office()
+    for day in [1, 3] { file_in_february(ari, saeunn, day, [:departure]) }
+    ask_for_all(katla, saeunn, due: "03-01 10:00")
+    correct_to(katla, saeunn, 2, "02-08 06:00")
+    ask_for_all(katla, saeunn, due: "03-03 09:00")
+    wait_until("03-01 11:00")
+    expect chased(ari, saeunn) == ["overdue 1 Mar 10:00"; 3]
+    expect_refused(ari, saeunn, 1, "02-05 06:00")
+    correct_to(ari, saeunn, 1, "02-02 06:00")
+    expect chased(ari, saeunn) == ["overdue 1 Mar 10:00"; 3]
+  })
+}
+
+test "a skipper can't owe less by bringing back the lapsed excuse of another trip" {
+  play(() => {
+    Office { katla, ari, saeunn, .. } = open_office()
+    file_in_february(ari, saeunn, 3, [:arrival])
+    file_in_february(ari, saeunn, 8, [:departure])
+    katla.send(Server.excuses.grant(saeunn, owed(katla, saeunn)[2], "Came home empty"))
+    correct_to(katla, saeunn, 1, "02-01 16:00")
+    correct_to(ari, saeunn, 2, "02-02 06:00")
+    expect followed(ari, saeunn) == Followed { trips: 2, owed: 3 }
+    expect_refused(ari, saeunn, 2, "02-08 06:00")
   })
 }
