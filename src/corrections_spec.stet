@@ -1,13 +1,16 @@
 // What a correction changes, and what it never does. None of this runs.
 import ../share/steps { Gap }
 import ./corrections { OwedChange }
-import ./logbook { Correction, Logbook }
+import ./doubts_spec { is_in_doubt }
+import ./logbook { Correction, Logbook, OpenRequest }
 import ./logbook_spec {
   adds, is_sound, may_add, moved, report_stands, standing_excuses, standing_reports,
 }
 import ./timeline { CheckIn }
-import ./trips { trips_of }
-import ./trips_spec { is_owed, owes }
+import ./trips { Trip, trips_in, trips_of }
+import ./trips_spec { is_owed, owes, stage_at }
+import ./wanted_spec { is_wanted_on, request_covers }
+import ./withdrawals_spec { owed_count }
 
 // The lists have just the gaps that would come to be owed, and those that no longer would be.
 pub spec fn is_owed_change(change: OwedChange, book: Logbook, number: Int, at: Moment) -> Bool {
@@ -44,4 +47,57 @@ pub proof fn correction_moves_one_report(book: Logbook, after: Logbook, correcti
   claim standing_excuses(after) == standing_excuses(book)
 
   logbook_spec.entry_changes_one_thing(book, after, :correction(correction))
+}
+
+// ## What a skipper's correction never does
+
+// A gap's span moves with the reports beside it, so these name a step by its place in the trips.
+spec fn number_at(all_trips: [Trip], place: Int) -> Int? {
+  if stage_at(all_trips, place) is some(:reported(report)) { report.number } else { none }
+}
+
+spec fn excuse_at(all_trips: [Trip], place: Int) -> Int? {
+  if stage_at(all_trips, place) is some(:excused(_, number)) { number } else { none }
+}
+
+// The report at this place is asked for, and is due no later than `due`.
+pub spec fn is_due_by(
+  all_trips: [Trip],
+  requests: [OpenRequest],
+  place: Int,
+  due: Moment,
+  now: Moment,
+) -> Bool {
+  stage_at(all_trips, place) is some(:missing(gap) | :awaited(gap))
+    and is_wanted_on(all_trips, gap, now)
+    and (any made in requests { request_covers(made, gap) and made.request.due <= due })
+}
+
+pub spec fn hides_nothing(book: Logbook, after: Logbook, now: Moment) -> Bool {
+  (earlier, later) = (trips_in(book), trips_in(after))
+
+  // Each trip is made up of the same reports.
+  later.size == earlier.size
+    and (every place: Int { number_at(later, place) == number_at(earlier, place) })
+    // No excuse has moved to another trip.
+    and (every from: Int {
+      every to: Int {
+        if excuse_at(earlier, from) is some(number) and excuse_at(later, to) == number {
+          from == to
+        }
+      }
+    })
+    // The same trips are in doubt.
+    and (every t in 0..earlier.size {
+      is_in_doubt(later[t], after.excuses()) == is_in_doubt(earlier[t], book.excuses())
+    })
+    and owed_count(later) >= owed_count(earlier)
+    // Whatever was due by some time still is.
+    and (every place: Int {
+      every due: Moment {
+        if is_due_by(earlier, book.requests(), place, due, now) {
+          is_due_by(later, after.requests(), place, due, now)
+        }
+      }
+    })
 }

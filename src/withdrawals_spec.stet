@@ -1,5 +1,5 @@
 // What the office is following, and that a skipper can't clear it. None of this runs.
-import ./corrections_spec { loses_a_trip }
+import ./corrections_spec { hides_nothing, loses_a_trip }
 import ./doubts_spec { is_in_doubt }
 import ./logbook { Act, Excuse, Logbook }
 import ./logbook_spec { adds, is_sound, moved }
@@ -36,10 +36,11 @@ pub spec fn needs_a_clerk(book: Logbook, number: Int, now: Moment) -> Bool {
 }
 
 // The boat has no fewer trips, and after a withdrawal, no fewer reports owed, reports asked for or
-// trips in doubt. Nor has an excuse of an unloading lost its report.
+// trips in doubt. Nor has an excuse of an unloading lost its report. A correction hides nothing.
 pub spec fn clears_nothing(book: Logbook, after: Logbook, act: Act, now: Moment) -> Bool {
   (earlier, later) = (trips_in(book), trips_in(after))
   later.size >= earlier.size
+    and (if act is :correction(_) { hides_nothing(book, after, now) })
     and (if act is :withdrawal(retraction) {
       not holds_unloading_excuse(book, retraction.number)
         and owed_count(later) >= owed_count(earlier)
