@@ -1,9 +1,7 @@
 # Notes
 
 ## Open questions
-- **May a skipper's correction leave a boat with fewer trips?** It's refused, and they're told to ask the office. The ticket lets whoever filed a report correct it, but it doesn't lift the rule that nothing a skipper does leaves fewer trips. So a skipper whose slip split one trip in two, as in the ticket's case 3, needs a clerk to put it right.
-- **Should a skipper be able to carry "came home empty" to a later trip?** They can, since an excuse still goes with its report once that's corrected. If an unloading was excused before the boat left again, correcting that arrival to the next trip's day excuses that trip's unloading instead. The first trip then owes its arrival and unloading, and the logbook shows the correction.
-- **Should a skipper's correction be refused if it leaves fewer reports owed, reports asked for or trips in doubt?** It isn't, since that rule is about withdrawals. So a skipper can move a quiet boat's latest report to today, and its overdue report is no longer wanted.
+None.
 
 ## Rules that always hold
 Who may see and do what:
@@ -16,6 +14,7 @@ Who may see and do what:
 - Only those who may see a boat learn of its requests. Mail goes only to people who are its skippers when it's sent.
 - A report can be withdrawn or corrected only by whoever filed it or by a clerk, and they must give a reason.
 - Nothing that a skipper does leaves a boat with fewer trips, and no withdrawal of theirs leaves it with fewer reports owed, fewer reports asked for or fewer trips in doubt. Nor can they withdraw the report that an unrevoked excuse of an unloading goes with.
+- A skipper's correction never changes which reports make up each trip, moves an excuse to another trip, or settles a doubt. It never leaves fewer reports owed, or ends or postpones one that's asked for.
 - Clerks invite skippers and disable them. A head clerk is a clerk who also gives out roles.
 
 Reading the reports:
@@ -53,7 +52,11 @@ Keeping the record:
 - A skipper's withdrawal of their own report is refused just when it would lower the boat's number of trips, of reports owed, of reports asked for or of trips in doubt, or when an unrevoked excuse of an unloading goes with it, whether or not that applies. They're still offered Withdraw, and are then told to ask the office. Withdrawals that are already saved count, whatever they cleared.
 - Only a report that stands can be corrected, and any number of times. Its new time is checked as a new report's is, and has to differ from the present one. The minute that it leaves is free again.
 - Correct's form starts at the report's present time. It shows the reports that would be owed and those that no longer would be, and one whose span would change is in both lists. It's refused if those lists or the report's time aren't what the person saw.
-- A skipper is still offered Correct where the new time would leave fewer trips, and is then told to ask the office.
+- A skipper is still offered Correct where it needs a clerk, and is then told to ask the office. Corrections that are already saved count, whatever they moved. It needs a clerk just when:
+  - it would move the report past another that stands;
+  - an unrevoked excuse goes with any report of its trip, whether or not it applies;
+  - fewer reports would be owed; or
+  - a report that's asked for would no longer be, or would be due later. That's the same step of the same trip, whatever its span becomes.
 - A corrected report's trip shows "Corrected from" and the time first filed, even once it's been corrected back to that. In the logbook its own entry keeps that time and is marked "Corrected", and each correction gives the time replaced and the new one.
 - A withdrawal goes ahead even if its report has been corrected since the form was opened.
 - A search of a logbook may be up to 500 characters long.
@@ -62,7 +65,7 @@ Keeping the record:
 - If an excused step is reported after all, the report takes the excuse's place. Only an unloading puts the trip in doubt, whoever filed it and however much later.
 - A trip in doubt isn't a report owed, but no screen says that all is well while there is one. It's settled by reporting the later trip's departure, or by a clerk revoking each such excuse or withdrawing the unloading.
 - An excuse goes with the nearest earlier report of its trip, or else the nearest later one.
-- An excuse lapses if that report is withdrawn, or if the step's gap no longer overlaps the one that the clerk saw. So a skipper can't move an excuse to another trip, except by correcting the report that it goes with.
+- An excuse lapses if that report is withdrawn, or if the step's gap no longer overlaps the one that the clerk saw. So a skipper can't move an excuse to another trip. A clerk can, by correcting the report that it goes with.
 - An excuse that has lapsed or been replaced applies again if it fits again, as when the report that took its place is withdrawn. Only revoking it ends it for good, which a clerk can do from the logbook whether or not it applies.
 - If a clerk's withdrawal joins two trips, both of their excuses may cover one step. The trip shows each, and the step is owed again once all are revoked.
 - A gap between reports that are one minute apart has no room for a late one. It has to be excused, or one of those withdrawn or corrected.

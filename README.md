@@ -4,16 +4,17 @@ A vessel board for an Icelandic quota office. Skippers report when they leave po
 
 - **Skippers** see their own boats, file the next report, and fill their gaps. The form says what a report will do before it's filed.
 - **Clerks** see where every boat stands and all that's owed. They keep the fleet, take reports by phone, and can excuse a step with a reason.
-- **A report's time can be corrected** by whoever filed it or by a clerk, with a reason. The form first shows how that would change what's owed.
+- **A report's time can be corrected** by whoever filed it or by a clerk, with a reason. The form first shows how that would change what's owed. One that could hide something from the office needs a clerk.
 - **A trip is in doubt** if its unloading was both excused and reported. The board, the screen of what's owed and its card say so until it's settled.
 - **Clerks ask** one boat or all of them for what's wanted, by mail or by phone, with a due time. A report is wanted if it's owed, or is a quiet boat's next one. Each says whether it's not asked, due or overdue, and the board counts the overdue.
 - **Each boat's logbook** keeps every report, correction, withdrawal, excuse and request, with who wrote it and when.
 
-NOTES.md has the rules and the open questions.
+NOTES.md has the rules.
 
 ## Limits
 - When late reports split an excused hole into two trips, the excuse stays with the report that it goes with, even if the other trip was the one that came home empty.
-- A skipper's correction is held only to leaving no fewer trips. It can leave fewer reports owed or asked for, settle a doubt, or carry an excuse to a later trip. It can even make two trips read as one, if it starts another. NOTES.md asks about those, and REVIEWS.md has examples.
+- A skipper can still hide a trip by correcting. A report may move anywhere between its neighbors, and the latest one as far as the present. So unless it has an excuse or its next report is asked for, they can move the latest trip's reports, last first, to the days of their next trip. The two then read as one, and a boat that was quiet no longer is.
+- Each correction is judged alone, so a skipper can move a report past later ones that they first withdraw, and then file again. If the 1st has only a departure and the 4th all four reports, they can move the 4th's departure to the 9th in that way, and nothing is then owed or overdue. The logbook keeps every step of both tricks, but no screen calls a clerk to look.
 - A trip with no reports leaves no hole, so it can't be seen.
 - Each of a skipper's withdrawals is judged alone, and nothing is owed until a later report. So a skipper can withdraw the latest trip back to its departure. If they then report the next trip without its departure, the two read as one complete one. The logbook keeps all of it.
 - A mail can arrive twice, if the server stops just as the relay takes it. No screen says whether one has gone, and one that the relay keeps refusing is tried until its request is cancelled.
@@ -49,8 +50,9 @@ A new store is sound too, and most of the proofs rest on that. Rows that are alr
 - No entry of a skipper's leaves a boat with fewer trips.
 - No withdrawal of theirs leaves it with fewer reports owed, reports asked for or trips in doubt.
 - They can't withdraw the report that an unrevoked excuse of an unloading goes with.
+- After a correction of theirs, each trip has the same reports, the same trips are in doubt, and no excuse covers a different step or trip than it did. No fewer reports are owed, and each that was asked for still is, and is due no later.
 
-The first two compare only the counts before and after one entry. So they don't prove that a skipper can't hide a trip or a landing, and Limits says how one can.
+These compare the logbook before and after one entry, and the first two compare only counts. So they don't prove that a skipper can't hide a trip or a landing, and Limits says how one can.
 
 **The trips and what's owed** (src/timeline.stet, src/trips.stet, src/doubts.stet and src/board.stet):
 - A withdrawn report and a revoked excuse count for nothing. Every other report and excuse is kept, though an excuse may then stop applying.
@@ -61,7 +63,7 @@ The first two compare only the counts before and after one entry. So they don't 
 
 **Excuses** (src/excuses.stet and src/excuses_spec.stet):
 - A clerk's excuse is accepted just when its step is owed, or is the awaited unloading of a boat that has arrived. It then settles that gap, leaves every other as it was, and gives it no time.
-- Whatever is filed, corrected or withdrawn later, it covers at most one step of one trip. That's whichever trip now has the report that it goes with, so correcting that report can move it to a later trip.
+- Whatever is filed, corrected or withdrawn later, it covers at most one step of one trip. That's whichever trip now has the report that it goes with, so a clerk who corrects that report can move it to a later trip.
 - The gap that it covers always overlaps the one that the clerk excused, and never lies within that step's gap on another trip, as the trips were then. An unloading that's excused before the boat leaves again has a gap with no end, which every later gap overlaps.
 - A clerk can revoke any excuse that hasn't been revoked, whether or not it applies.
 - The list of excuses in force has just those that cover a gap, even where two cover the same one. Drawing the cards and marking the logbook from that list is only tested.
@@ -72,10 +74,10 @@ The first two compare only the counts before and after one entry. So they don't 
 - A report is accepted just when the person may see the boat, its time is possible, its minute is free, and the call says that they were warned of each gap that it leaves, with that very span. A gap's own form takes just those that are within the span it was given, fill a gap and leave nothing missing. What's saved is the step, the minute and the note that were sent.
 - A withdrawal is accepted just when its report stands, the person may see the boat, and either they're a clerk, or they filed it and it keeps the three rules under "What a skipper can't clear".
 
-**Corrections** (src/corrections.stet and src/corrections_spec.stet):
-- A correction gives one report its new time, and leaves its step and every other report as they were. The report still counts once. Each excuse still goes with the same report, but may stop applying, apply again or move to another trip.
+**Corrections** (src/corrections.stet, src/moves.stet and src/corrections_spec.stet):
+- A correction gives one report its new time, and leaves its step and every other report as they were. The report still counts once. Each excuse still goes with the same report, but may stop applying or apply again, and a clerk's correction may move it to another trip.
 - The form is told just the reports that would come to be owed and those that no longer would be, each with its span. It isn't told what would happen to excuses, doubts or what's overdue.
-- A clerk's correction is accepted just when the report stands at the time that they saw, the new time differs and would do for a new report, and the call has those very lists. A skipper's also has to be of their own report on their own boat, and leave no fewer trips.
+- A clerk's correction is accepted just when the report stands at the time that they saw, the new time differs and would do for a new report, and the call has those very lists. A skipper's also has to be of their own report on their own boat, and be none of the four kinds that NOTES.md leaves to a clerk.
 - What's saved is both times and the reason that were sent.
 
 **Requests** (src/wanted.stet, src/coverage.stet, src/requests.stet and src/request_mail.stet):

@@ -5,10 +5,11 @@ import server/backend { Staff, User }
 import server/members { Member }
 import server/private_rows { Reader }
 import ../share/roles { Role }
-import ./corrections { would_lose_a_trip }
 import ./logbook { Entry, Logbook }
 import ./logbook_spec { is_sound }
+import ./moves { could_hide_something }
 import ./state { Boat, State }
+import ./timeline { CheckIn }
 import ./withdrawals { would_clear_something }
 
 pub fn is_clerk(user: User) -> Bool { user.role >= Role.clerk.rank }
@@ -45,10 +46,10 @@ pub fn check_may_clear(user: User, book: Logbook, number: Int, now: Moment) {
 
 pub fn may_correct(user: User, report: Entry) -> Bool { may_withdraw(user, report) }
 
-pub fn check_may_move(user: User, book: Logbook, number: Int, at: Moment) {
-  if not is_clerk(user) and would_lose_a_trip(book, number, at) {
+pub fn check_may_move(user: User, book: Logbook, report: CheckIn, to: Moment, now: Moment) {
+  if not is_clerk(user) and could_hide_something(book, report, to, now) {
     fail calls.forbidden(
-      "Only a clerk can make this correction, since the boat would have fewer trips. Ask the office."
+      "Only a clerk can make this correction, since it could change something the office is following. Ask the office."
     )
   }
 }

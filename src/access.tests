@@ -162,7 +162,8 @@ fn set_up_users(name: Str) -> Customer {
     "arrival 02-23 18:00",
     "unloading 02-23 21:00",
   ])
-  correct_to(user, boat_id, 14, "02-23 22:00")
+  correct_to(user, boat_id, 15, "02-23 21:30")
+  correct_to(clerk, boat_id, 14, "02-23 22:00")
   Customer {
     people: [user],
     staff: [copy admin, copy clerk],  // They may see every user's data.

@@ -69,7 +69,7 @@ test "the form shows spans that would change, and every open screen then follows
   })
 }
 
-test "the form names the reports that a split trip would owe, and only a clerk can undo that" {
+test "the form names the reports that a split trip would owe, and a skipper is sent to the office" {
   play(() => {
     Office { katla, ari, saeunn, .. } = open_office()
     file_in_february(ari, saeunn, 1, Step.all)
@@ -84,12 +84,13 @@ test "the form names the reports that a split trip would owe, and only a clerk c
     fill_in(tab, "1 Feb 14:00", "17:00")
     expect tab.texts(css("dialog .added li")) == four and tab.count(css("dialog .removed")) == 0
     tab.click("Correct it")
-    expect tab.count(css(".trip")) == 2 and tab.texts(css(".owed li > :first-child")) == four
-    fill_in(tab, "1 Feb 17:00", "14:00")
-    tab.click("Correct it")
     expect tab.has_text(css("dialog"), refusal)
 
     desk = katla.open_tab("/boats/{saeunn}")
+    fill_in(desk, "1 Feb 14:00", "17:00")
+    expect desk.texts(css("dialog .added li")) == four
+    desk.click("Correct it")
+    expect desk.count(css(".trip")) == 2 and desk.texts(css(".owed li > :first-child")) == four
     fill_in(desk, "1 Feb 17:00", "14:00")
     expect desk.texts(css("dialog .removed li")) == four and desk.count(css("dialog .added")) == 0
     desk.click("Correct it")

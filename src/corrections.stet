@@ -6,7 +6,7 @@ import ../share/roles { Role }
 import ../share/steps { Gap }
 import ../share/wording
 import ./access { is_open_to }
-import ./corrections_spec { is_owed_change, loses_a_trip }
+import ./corrections_spec { is_owed_change, needs_a_clerk_to_move }
 import ./logbook { Correction, Excuse, Logbook, NewReason }
 import ./logbook_spec { is_free, is_sound, moved, standing_reports, stands_at }
 import ./reports { check_time, is_possible }
@@ -82,7 +82,7 @@ export mutation correct(
           and shown == owed_change(saved, number, minute)
           and (user.role >= Role.clerk.rank
             or (saved.entries.get(number - 1)?.author_id == user.id
-              and not loses_a_trip(saved, number, minute))))
+              and not needs_a_clerk_to_move(saved, number, minute, tx.now))))
     }
   }
 
@@ -114,7 +114,7 @@ export mutation correct(
   }
 
   check_time(book, to, tx.now)
-  access.check_may_move(user, book, number, to)
+  access.check_may_move(user, book, report, to, tx.now)
   if owed_change(book, number, to) != shown {
     fail calls.invalid(
       "Nothing was saved, since this wouldn't change what's owed in the way that you saw. Check it again."
@@ -134,14 +134,7 @@ fn owed_change(book: Logbook, number: Int, at: Moment) -> OwedChange {
   OwedChange { added: without(after, before), removed: without(before, after) }
 }
 
-pub fn would_lose_a_trip(book: Logbook, number: Int, at: Moment) -> Bool {
-  claim result == loses_a_trip(book, number, at)
-
-  (check_ins, excuses) = (book.check_ins(), book.excuses())
-  trips_of(with_time(check_ins, number, at), excuses).size < trips_of(check_ins, excuses).size
-}
-
-fn with_time(check_ins: [CheckIn], number: Int, at: Moment) -> List<CheckIn> {
+pub fn with_time(check_ins: [CheckIn], number: Int, at: Moment) -> List<CheckIn> {
   claim result == moved(check_ins, number, at)
 
   check_ins.map(it => CheckIn { ..it, at: if it.number == number { at } else { it.at } })

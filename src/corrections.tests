@@ -15,8 +15,7 @@ import ./log_lines
 
 with scenarios
 
-pub const refusal =
-  "Only a clerk can make this correction, since the boat would have fewer trips. Ask the office."
+pub const refusal = "Only a clerk can make this correction, since it could change something the office is following. Ask the office."
 
 pub fn amendment_for(when: Str, year: Int = 2027) -> Amendment {
   Amendment { day: at(when, year: year).day, time: at(when, year: year).time, reason: "A slip" }
@@ -89,7 +88,7 @@ test "the spans of what's owed follow a correction, and are still asked for" {
   })
 }
 
-test "a correction can split a trip, and only a clerk's can make two read as one" {
+test "a clerk's correction can split a trip, or make two read as one" {
   play(() => {
     Office { katla, ari, saeunn, .. } = open_office()
     file_in_february(ari, saeunn, 1, Step.all)
@@ -97,7 +96,7 @@ test "a correction can split a trip, and only a clerk's can make two read as one
       + gaps([:unloading, :departure], "02-01 16:00", "02-01 17:00")
       + gaps([:arrival], "02-01 17:00", "02-01 18:00")
     expect change_for(ari, saeunn, 2, "02-01 17:00") == OwedChange { added: four }
-    correct_to(ari, saeunn, 2, "02-01 17:00")
+    correct_to(katla, saeunn, 2, "02-01 17:00")
     expect followed(ari, saeunn).trips == 2 and owed(ari, saeunn) == four
 
     expect correct_to(ari, saeunn, 2, "02-01 14:00") fails e and e.message == refusal
@@ -118,8 +117,8 @@ fn office_with_an_empty_trip() -> Office {
 
 test "an excuse still goes with its report once that's corrected" {
   play(() => {
-    Office { ari, saeunn, .. } = office_with_an_empty_trip()
-    correct_to(ari, saeunn, 3, "02-01 16:30")
+    Office { katla, ari, saeunn, .. } = office_with_an_empty_trip()
+    correct_to(katla, saeunn, 3, "02-01 16:30")
     page = ari.send(Server.history.trip_page(saeunn, 1))
     expect page.trips[0].stages[3] is :excused(_, _) and page.boat.standing is :in_port
     file_in_february(ari, saeunn, 1, [:unloading])
@@ -127,12 +126,11 @@ test "an excuse still goes with its report once that's corrected" {
   })
 }
 
-// NOTES.md asks whether this should be allowed.
-test "an excuse follows its report to a later trip, and the first trip's unloading is then owed" {
+test "a clerk's correction can take an excuse to a later trip, and the first's unloading is then owed" {
   play(() => {
-    Office { ari, saeunn, .. } = office_with_an_empty_trip()
+    Office { katla, ari, saeunn, .. } = office_with_an_empty_trip()
     file_in_february(ari, saeunn, 8, [:departure, :heading_home])
-    correct_to(ari, saeunn, 3, "02-08 16:00")
+    correct_to(katla, saeunn, 3, "02-08 16:00")
     expect owed(ari, saeunn) == gaps([:arrival, :unloading], "02-01 14:00", "02-08 06:00")
     expect ari.send(Server.board.boats())[0].standing is :in_port
   })
@@ -360,5 +358,36 @@ test "a skipper can't owe less by bringing back the lapsed excuse of another tri
     correct_to(ari, saeunn, 2, "02-02 06:00")
     expect followed(ari, saeunn) == Followed { trips: 2, owed: 3 }
     expect_refused(ari, saeunn, 2, "02-08 06:00")
+  })
+}
+
+test "two corrections at once can't swap reports that either alone would leave in order" {
+  play(() => {
+    Office { ari, saeunn, .. } = open_office()
+    file_in_february(ari, saeunn, 1, [:departure, :heading_home])
+    sent = [(1, "02-01 06:00", "02-01 11:00"), (2, "02-01 14:00", "02-01 09:00")].map(
+      ((number, seen, when)) => {
+        Server.corrections.correct(saeunn, number, moment(seen), OwedChange {}, amendment_for(when))
+      }
+    )
+
+    simulate(only: [], () => {
+      expect tasks.map_index(2, i => ari.post_call(sent[i]).status()).sorted() == [200, 403]
+    })
+
+    expect followed(ari, saeunn) == Followed { trips: 1 }
+  })
+}
+
+// README.md gives this as a limit.
+test "a skipper who withdraws the reports in the way, and files them again, can still join two trips" {
+  play(() => {
+    Office { ari, saeunn, .. } = open_office()
+    file_in_february(ari, saeunn, 1, [:departure])
+    file_in_february(ari, saeunn, 4, Step.all)
+    for number in [5, 4, 3] { ari.send(Server.reports.withdraw(saeunn, number, "A slip")) }
+    correct_to(ari, saeunn, 2, "02-09 06:00")
+    file_in_february(ari, saeunn, 4, Step.all[1..])
+    expect followed(ari, saeunn) == Followed { trips: 2 }
   })
 }

@@ -141,13 +141,45 @@ pub fn Model.keeps(self, number: Int) -> Bool {
     or without.doubts().size < @doubts().size
 }
 
-// What a correction would add to what's owed and take from it, and whether a trip would be lost.
-pub fn Model.weigh(self, correction: logbook.Correction) -> (List<Gap>, List<Gap>, Bool) {
+// What a correction would add to what's owed, and take from it.
+pub fn Model.weigh(self, correction: logbook.Correction) -> (List<Gap>, List<Gap>) {
   var corrected = copy self
   corrected.write(:correction(correction))
   (before, after) = (@owed(), corrected.owed())
-  loses_a_trip = corrected.voyages().size < @voyages().size
-  (after.filter(it => not before.has(it)), before.filter(it => not after.has(it)), loses_a_trip)
+  (after.filter(it => not before.has(it)), before.filter(it => not after.has(it)))
+}
+
+// Whether a skipper is refused this correction, though the report is their own.
+pub fn Model.pins(self, correction: logbook.Correction) -> Bool {
+  var corrected = copy self
+  corrected.write(:correction(correction))
+  own = @voyages()
+    .filter(voyage => voyage.any(it => it.number == correction.number))
+    .flat_map(it => it)
+  still_due = corrected.due_by_trip()
+  corrected.order() != @order()
+    or @pardons.any(pardon => own.any(it => it.number == pardon.beside))
+    or corrected.owed().size < @owed().size
+    or @due_by_trip().any(((trip, step, due)) => {
+      not still_due.any(it => it.0 == trip and it.1 == step and it.2 <= due)
+    })
+}
+
+fn Model.order(self) -> List<Int> { @reports.sorted_by(it => it.at).map(it => it.number) }
+
+// Each report that's asked for: its trip, its step and when it's due.
+fn Model.due_by_trip(self) -> List<(Int, Step, Moment)> {
+  var found = List<(Int, Step, Moment)>()
+  trips = @trips()
+  for asked in @asked() {
+    for i, stages in trips {
+      if stages.has(:missing(asked.gap)) or stages.has(:awaited(asked.gap)) {
+        found.push((i + 1, asked.gap.step, asked.due))
+      }
+    }
+  }
+
+  found
 }
 
 // Each gap that a clerk may excuse, with the number of the report that its excuse would go with.

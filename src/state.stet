@@ -10,7 +10,7 @@ import server/saved_state
 import server/store
 import ../share/reasons { is_visible }
 import ../share/roles { Role }
-import ./corrections_spec { loses_a_trip }
+import ./corrections_spec { needs_a_clerk_to_move }
 import ./logbook { Act, Entry, Logbook }
 import ./logbook_spec { adds, is_sound, may_add }
 import ./withdrawals_spec { clears_nothing, needs_a_clerk }
@@ -131,10 +131,12 @@ pub fn State.write_entry(edit self, tx: saved_state.Tx, boat_id: Str, take act: 
     }
   }
 
-  // Or a skipper's correction that would leave fewer trips.
+  // Or a skipper's correction that could hide any of it.
   proved require if @is_valid() and tx.role < Role.clerk.rank and act is :correction(correction) {
     every book: Logbook {
-      if @has_logbook(boat_id, book) { not loses_a_trip(book, correction.number, correction.to) }
+      if @has_logbook(boat_id, book) {
+        not needs_a_clerk_to_move(book, correction.number, correction.to, tx.now)
+      }
     }
   }
 

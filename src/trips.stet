@@ -33,7 +33,7 @@ pub fn trips_in(book: Logbook) -> List<Trip> {
 pub fn trips_of(check_ins: [CheckIn], excuses: [(Int, Excuse)]) -> List<Trip> {
   claim if have_own_times(check_ins) { are_trips_of(result, check_ins, excuses) }
   claim await_one_at_most(result)
-  claim result.size == timeline.slots_of(check_ins).size.ceil_div(4)
+  claim lay_out(result, timeline.slots_of(check_ins), excuses)
 
   slots = timeline.slots_of(check_ins)
   trips = List.filled_by(slots.size.ceil_div(steps_in_trip), t => trip_at(slots, excuses, t))

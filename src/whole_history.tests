@@ -163,6 +163,10 @@ test "as time passes and a clerk asks, the board says what the model does" (turn
 
 fn filing_for(at: Moment) -> Filing { Filing { day: time.date(at), time: time.time_of_day(at) } }
 
+fn amendment_for(at: Moment) -> Amendment {
+  Amendment { day: time.date(at), time: time.time_of_day(at), reason: "Drawn" }
+}
+
 // A gap's form takes just the times within it, unless that would leave something else missing.
 fn tries_to_fill(who: TestClient, boat_id: Str, plain: Model, gap: Gap, at: Moment) -> Bool {
   is_within = (gap.span.after else Moment.epoch()) < at < (gap.span.before else at)
@@ -211,9 +215,17 @@ fn carry_out(skipper: TestClient, clerk: TestClient, boat_id: Str, plain: Model,
       clerk.send(Server.requests.ask(boat_id, it.gaps, it.channel, terms))
     }
     :cancellation(it) => clerk.send(Server.requests.cancel(boat_id, it.number, it.reason))
-    :correction(it) if plain.weigh(it).2 => {
-      expect correct_as_shown(skipper, boat_id, plain, it) fails e
-        and e.message == corrections.refusal
+    :correction(it) if plain.pins(it) => {
+      (added, removed) = plain.weigh(it)
+      expect skipper.send(
+        Server.corrections.correct(
+          boat_id,
+          it.number,
+          it.from,
+          OwedChange { added, removed },
+          amendment_for(it.to),
+        )
+      ) fails e and e.message == corrections.refusal
       correct_as_shown(clerk, boat_id, plain, it)
     }
     :correction(it) => correct_as_shown(skipper, boat_id, plain, it)
@@ -223,13 +235,13 @@ fn carry_out(skipper: TestClient, clerk: TestClient, boat_id: Str, plain: Model,
 // The form shows what the model says, and a correction that was shown anything else is refused.
 fn correct_as_shown(who: TestClient, boat_id: Str, plain: Model, correction: Correction) {
   Correction { number, from, to, .. } = correction
-  (added, removed, loses_a_trip) = plain.weigh(correction)
+  (added, removed) = plain.weigh(correction)
   change = OwedChange { added, removed }
   expect who.send(Server.corrections.preview(boat_id, number, to)) == some(change)
 
-  amendment = Amendment { day: time.date(to), time: time.time_of_day(to), reason: "Drawn" }
+  amendment = amendment_for(to)
   for partial in [OwedChange { added }, OwedChange { removed }] {
-    if partial == change or loses_a_trip { continue }
+    if partial == change { continue }
     expect who.send(Server.corrections.correct(boat_id, number, from, partial, amendment)) fails e
       and e.message.starts_with("Nothing was saved")
   }

@@ -1,8 +1,8 @@
 // What the office is following, and that a skipper can't clear it. None of this runs.
-import ./corrections_spec { hides_nothing, loses_a_trip }
+import ./corrections_spec { hides_nothing, needs_a_clerk_to_move }
 import ./doubts_spec { is_in_doubt }
 import ./logbook { Act, Excuse, Logbook }
-import ./logbook_spec { adds, is_sound, moved }
+import ./logbook_spec { adds, is_sound }
 import ./timeline { slots_of }
 import ./trips { Trip, trips_in, trips_of }
 import ./trips_spec { missing_in }
@@ -52,7 +52,7 @@ pub spec fn clears_nothing(book: Logbook, after: Logbook, act: Act, now: Moment)
 pub proof fn other_entries_clear_nothing(book: Logbook, after: Logbook, act: Act, now: Moment) {
   require is_sound(book) and is_sound(after) and adds(after, book, act)
   require if act is :withdrawal(retraction) { not needs_a_clerk(book, retraction.number, now) }
-  require if act is :correction(it) { not loses_a_trip(book, it.number, it.to) }
+  require if act is :correction(it) { not needs_a_clerk_to_move(book, it.number, it.to, now) }
 
   claim clears_nothing(book, after, act, now)
 
@@ -62,8 +62,7 @@ pub proof fn other_entries_clear_nothing(book: Logbook, after: Logbook, act: Act
     prove later == reports.filter(report => report.number != retraction.number)
     prove after.excuses() == book.excuses() and after.requests() == book.requests()
   } else if act is :correction(correction) {
-    prove later == moved(reports, correction.number, correction.to)
-    prove after.excuses() == book.excuses()
+    corrections_spec.allowed_move_hides_nothing(book, after, correction, now)
   } else {
     trips_spec.timeline_only_grows(slots_of(reports), reports, slots_of(later), later)
   }

@@ -348,6 +348,112 @@ proof fn report_keeps_up(slots: [Slot], longer: [Slot], i: Int, j: Int) {
   }
 }
 
+// ## Reports that keep their order keep their places
+
+// The two lists have the same reports, whose times differ but are in the same order.
+pub spec fn are_alike(check_ins: [CheckIn], others: [CheckIn]) -> Bool {
+  check_ins.size == others.size
+    and (every i in 0..check_ins.size {
+      check_ins[i].number == others[i].number
+        and check_ins[i].step == others[i].step
+        and (every j in 0..check_ins.size {
+          (check_ins[i].at < check_ins[j].at) == (others[i].at < others[j].at)
+        })
+    })
+}
+
+pub proof fn timeline_keeps_its_places(
+  slots: [Slot],
+  later: [Slot],
+  check_ins: [CheckIn],
+  others: [CheckIn],
+) {
+  require is_timeline_of(slots, check_ins)
+    and is_timeline_of(later, others)
+    and are_alike(check_ins, others)
+
+  claim later.size == slots.size
+  claim every place: Int {
+    report_at(later, place)?.number == report_at(slots, place)?.number
+  }
+
+  prove every place in 0..slots.size {
+    if slots[place] is :reported(report) { report_at(later, place)?.number == report.number }
+  } by {
+    if slots[place] is :reported(report) {
+      report_keeps_its_place(slots, later, check_ins, others, place)
+    }
+  }
+
+  prove every place in 0..later.size {
+    if later[place] is :reported(report) { report_at(slots, place)?.number == report.number }
+  } by {
+    if later[place] is :reported(report) {
+      report_keeps_its_place(later, slots, others, check_ins, place)
+    }
+  }
+}
+
+proof fn report_keeps_its_place(
+  slots: [Slot],
+  later: [Slot],
+  check_ins: [CheckIn],
+  others: [CheckIn],
+  i: Int,
+) {
+  require is_timeline_of(slots, check_ins)
+    and is_timeline_of(later, others)
+    and are_alike(check_ins, others)
+  require report_at(slots, i) is not none
+
+  claim report_at(later, i)?.number == report_at(slots, i)?.number
+
+  if report_at(slots, i) is some(report) {
+    prove slots.has(:reported(report)) and check_ins.has(report)
+    if check_ins.find(report) is some(n) {
+      prove others.has(others[n]) and later.has(:reported(others[n]))
+      if later.find(:reported(others[n])) is some(j) {
+        twin_keeps_up(slots, later, check_ins, others, n, i, j)
+        twin_keeps_up(later, slots, others, check_ins, n, j, i)
+      }
+    }
+  }
+}
+
+// As report_keeps_up, for the report that's at n in both lists.
+proof fn twin_keeps_up(
+  slots: [Slot],
+  later: [Slot],
+  check_ins: [CheckIn],
+  others: [CheckIn],
+  n: Int,
+  i: Int,
+  j: Int,
+) {
+  require is_timeline_of(slots, check_ins)
+    and is_timeline_of(later, others)
+    and are_alike(check_ins, others)
+  require 0 <= n < check_ins.size
+    and report_at(slots, i) == check_ins[n]
+    and report_at(later, j) == others[n]
+  decreases i
+
+  claim i <= j
+
+  previous = report_before(slots, i)
+  prove i - previous <= 4 and i % 4 == j % 4
+  if report_at(slots, previous) is some(report) {
+    prove slots.has(:reported(report)) and check_ins.has(report)
+    if check_ins.find(report) is some(m) {
+      prove others.has(others[m]) and later.has(:reported(others[m]))
+      if later.find(:reported(others[m])) is some(k) {
+        prove k < j
+        twin_keeps_up(slots, later, check_ins, others, m, previous, k)
+      }
+    }
+  }
+}
+
 // ## For code that looks through the trips
 
 pub proof fn stage_is_shown_at_its_step(trips: [Trip], stage: Stage) {
