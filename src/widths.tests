@@ -5,9 +5,9 @@ import ../share/steps { Gap, Span }
 import ./account { signed_in }
 import ./fleet { Details }
 import ./main { play }
-import ./office { file_in_february, moment }
+import ./office { ask_for_all, file_all, file_in_february, moment, wait_until, wanted_from }
+import ./people { invited }
 import ./excuses
-import ./people
 
 with scenarios, test_tabs
 
@@ -51,15 +51,61 @@ test "a clerk sees what's owed and in doubt without scrolling sideways, with lon
     }
 
     owe_and_doubt(clerk, hrafn, Details { name: "Tindur", mark: "ÍS 307", home_port: "Rif" })
-    (board, owed) = (clerk.open_tab("/"), clerk.open_tab("/owed"))
+    (board, list) = (clerk.open_tab("/"), clerk.open_tab("/owed"))
     for width in [360, 800, 1024, 1280, 1920] {
-      for tab in [board, owed] { tab.resize(width, 800) }
+      for tab in [board, list] { tab.resize(width, 800) }
       for count in ["3 owed", "1 trip in doubt"] {
         expect_in_sight(board, width, css(".badge", text: count), 1)
       }
 
       for label in ["Not asked", "File", "Excuse", "Ask"] {
-        expect_in_sight(owed, width, css("tbody :is(.badge, button)", text: label), 3)
+        expect_in_sight(list, width, css("tbody :is(.badge, button)", text: label), 3)
+      }
+    }
+  })
+}
+
+// A clerk and the skipper of two boats, which between them have all that the two screens can show.
+// Each name, message and reason is `piece` over and over, for as long as it may be.
+pub fn crowded_office(piece: Str) -> (TestClient, TestClient) {
+  [short, name, person, remark] =
+    [11, 60, 100, 300].map(length => { piece.repeat(length / piece.char_count()) }) else never
+
+  ((clerk, _), (skipper, skipper_id)) =
+    (invited("katla", :clerk, shown_as: person), invited("ari", shown_as: person))
+  skipper_ids = skippers_named(clerk, List.filled(5, person))
+  for number in 1..=2 {
+    details = Details { name, mark: "{short}{number}", home_port: name, skipper_ids }
+    boat_id = clerk.send(Server.fleet.register(details))
+    file_all(clerk, boat_id, ["departure 12-20 06:00", "arrival 12-22 16:00"], year: 2026)
+    clerk.send(Server.excuses.grant(boat_id, wanted_from(clerk, boat_id)[1], remark))
+    file_all(clerk, boat_id, ["unloading 12-22 18:00", "heading_home 12-28 14:00"], year: 2026)
+    if number == 2 { file_all(clerk, boat_id, ["heading_home 02-26 14:00"]) }
+    for _ in 0..number {
+      ask_for_all(clerk, boat_id, due: "03-01 09:01", channel: :phone, message: remark)
+    }
+  }
+
+  wait_until("03-01 09:02")
+  (clerk, skipper)
+}
+
+test "whatever the names, nothing on the board or the screen of what's owed needs scrolling sideways" {
+  set_time_limit(5m)
+  play(() => {
+    // The last of these is about the widest character that there is.
+    (clerk, skipper) = crowded_office(each("Þór ", "W", "\u{fdfd}"))
+    for who in [clerk, skipper] {
+      for address in ["/", "/owed"] {
+        tab = who.open_tab(address)
+        for width in [360, 480, 640, 720, 800, 900, 1024, 1100, 1280, 1920] {
+          tab.resize(width, 800)
+          boxes = tab.bounding_boxes(css(":is(a, button, input, dd, .badge, .state, time)"))
+          expect boxes.all(box => 0.0 <= box.x and box.x + box.width <= F64(width))
+          expect not tab.overflows_horizontally(css("html, :has(> table), .card, td"))
+        }
+
+        tab.close()
       }
     }
   })
