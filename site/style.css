@@ -25,9 +25,18 @@
 .who-asked { justify-items: start }
 .owed-cell { justify-items: end }
 time { white-space: nowrap }
-.mark { font-size: .8em; font-weight: 500; white-space: nowrap; color: var(--muted-foreground) }
+.mark { display: inline-block; font-size: .8em; font-weight: 500; text-decoration: inherit; color: var(--muted-foreground) }
+
+/* What people have typed may be one long word, and it breaks before it pushes anything out of sight. */
+.typed, [popover] label { overflow-wrap: anywhere }
+.fitted td { white-space: normal }
+.fitted .typed { min-width: 6rem }
+.port { max-width: 8rem; overflow-wrap: break-word }
 
 .shell > header { --background: #0b2540; --muted-foreground: #b5c9de; background: var(--background) }
+.shell > header > .row { flex: 1 1 0; flex-wrap: nowrap; justify-content: end; min-width: 0 }
+.shell > header .account { flex: 0 1 auto; min-width: 0 }
+.shell > header .account .wide-only { overflow: hidden; text-overflow: ellipsis }
 .shell > header :is(nav a, .ghost):is(:hover, [aria-current]) { background: #1b4470 }
 
 .stats { margin-block-end: 1.75rem }

@@ -5,8 +5,11 @@ import ../share/steps { Gap, Span }
 import ./account { signed_in }
 import ./fleet { Details }
 import ./main { play }
-import ./office { ask_for_all, file_all, file_in_february, moment, wait_until, wanted_from }
+import ./office {
+  ask_for_all, at, file_all, file_in_february, moment, terms_for, wait_until, wanted_from,
+}
 import ./people { invited }
+import ./requests { Terms }
 import ./excuses
 
 with scenarios, test_tabs
@@ -74,6 +77,7 @@ pub fn crowded_office(piece: Str) -> (TestClient, TestClient) {
   ((clerk, _), (skipper, skipper_id)) =
     (invited("katla", :clerk, shown_as: person), invited("ari", shown_as: person))
   skipper_ids = skippers_named(clerk, List.filled(5, person))
+  var boat_ids = List<Text>()
   for number in 1..=2 {
     details = Details { name, mark: "{short}{number}", home_port: name, skipper_ids }
     boat_id = clerk.send(Server.fleet.register(details))
@@ -81,11 +85,16 @@ pub fn crowded_office(piece: Str) -> (TestClient, TestClient) {
     clerk.send(Server.excuses.grant(boat_id, wanted_from(clerk, boat_id)[1], remark))
     file_all(clerk, boat_id, ["unloading 12-22 18:00", "heading_home 12-28 14:00"], year: 2026)
     if number == 2 { file_all(clerk, boat_id, ["heading_home 02-26 14:00"]) }
+    boat_ids.push(boat_id)
     for _ in 0..number {
       ask_for_all(clerk, boat_id, due: "03-01 09:01", channel: :phone, message: remark)
     }
   }
 
+  // This one's due time has a year.
+  far = Terms { ..terms_for("12-28 23:59"), day: at("12-28 23:59", year: 2028).day }
+  file_all(clerk, boat_ids[1], ["heading_home 02-27 14:00"])
+  clerk.send(Server.requests.ask(boat_ids[1], wanted_from(clerk, boat_ids[1]), :phone, far))
   wait_until("03-01 09:02")
   (clerk, skipper)
 }
@@ -98,7 +107,7 @@ test "whatever the names, nothing on the board or the screen of what's owed need
     for who in [clerk, skipper] {
       for address in ["/", "/owed"] {
         tab = who.open_tab(address)
-        for width in [360, 480, 640, 720, 800, 900, 1024, 1100, 1280, 1920] {
+        for width in [360, 480, 640, 720, 800, 850, 900, 1024, 1100, 1280, 1920] {
           tab.resize(width, 800)
           boxes = tab.bounding_boxes(css(":is(a, button, input, dd, .badge, .state, time)"))
           expect boxes.all(box => 0.0 <= box.x and box.x + box.width <= F64(width))
@@ -108,5 +117,11 @@ test "whatever the names, nothing on the board or the screen of what's owed need
         tab.close()
       }
     }
+
+    // The filter lists each port with its count.
+    board = clerk.open_tab("/")
+    board.resize(360, 800)
+    board.click(css("button", text: "Home port"))
+    expect not board.overflows_horizontally(css(":popover-open, :popover-open label"))
   })
 }

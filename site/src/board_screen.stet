@@ -79,7 +79,7 @@ view Totals(boats: [BoatSummary], overdue: Int) {
 view BoatCard(boat: BoatSummary) {
   <article class="card stack" aria-label="{boat.name} {boat.mark}">
     <div class="row">
-      <h2>"{boat.name} "<span class="mark">{boat.mark}</span></h2>
+      <h2 class="typed">"{boat.name} "<span class="mark">{boat.mark}</span></h2>
       <OverdueCount boat={boat}/>
       <a class="end" href="/boats/{boat.id}">"Trips and logbook"</a>
     </div>

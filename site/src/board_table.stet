@@ -49,18 +49,19 @@ pub view BoardTable(boats: [BoatSummary]) {
   live rows = List.filled_by(boats.size, i => row_of(boats[i], i))
   live table = data_table.table(@rows, row => row.id, @columns, default_sort: "-owed,name")
 
-  <data_table.DataTable table={@table} label="Boats">
+  <data_table.DataTable table={@table} label="Boats" class="fitted in-pane">
     view cell(row, field) {
       boat = boats.get(row.position) else return
       match field {
         "name" => {
-          <div class="two-lines">
+          <div class="two-lines typed">
             <a class="row-link" href="/boats/{row.id}">
               "{row.name} "<span class="mark">{row.mark}</span>
             </a>
             <small class="muted">{row.skippers}</small>
           </div>
         }
+        "home_port" => <div class="port">{row.home_port}</div>
         "standing" => <WhereItStands boat={boat}/>
         "recent" => <WeekStrip recent={boat.recent}/>
         "owed" if row.owed > 0 => {

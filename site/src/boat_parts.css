@@ -10,7 +10,8 @@
 .owed { border-color: var(--owed-edge); background: var(--owed-fill) }
 .owed h3 { color: var(--owed-text) }
 .owed ul + p { margin-top: .5rem }
-.requests q { display: block; overflow-wrap: anywhere }
+.requests q { display: block }
+.requests small { white-space: normal }
 
 .gap-buttons { display: flex; gap: .25rem }
 button.revoke { font-size: .8125rem; color: var(--muted-foreground) }

@@ -39,7 +39,7 @@ pub view WantedReports(boat: BoatSummary) {
     <ul class="list requests" aria-label="Requests">
       for request in boat.requests key request.signature.number {
         <li>
-          <div>
+          <div class="typed">
             if not request.message.is_blank() { <q>{request.message}</q> }
             <small>"Asked "<HowMade request={request}/></small>
           </div>

@@ -55,7 +55,7 @@ view BoatHeader(boat: BoatSummary) {
 
   <title>"{boat.name} {boat.mark}"</title>
   <header>
-    <hgroup>
+    <hgroup class="typed">
       <h1>"{boat.name} "<span class="mark">{boat.mark}</span></h1>
       <p>"{boat.home_port} · {@skippers}"</p>
     </hgroup>

@@ -34,7 +34,7 @@ pub view DoubtTable(boats: [BoatSummary]) {
   live columns = [
     column("name", "Boat"),
     column("unloaded_at", "Finished unloading"),
-    column("excuses", "Excused", sortable: false, cell_class: "wrap", searchable: false),
+    column("excuses", "Excused", sortable: false, searchable: false),
   ]
   live table = data_table.table(
     boats.flat_map(rows_of),
@@ -50,11 +50,11 @@ pub view DoubtTable(boats: [BoatSummary]) {
         "Each of these trips has an unloading that was both excused and reported. {what_settles_it}"
       </p>
     </hgroup>
-    <data_table.Table table={@table} label="Trips in doubt">
+    <data_table.Table table={@table} label="Trips in doubt" class="fitted in-pane">
       view cell(row, field) {
         match field {
           "name" => {
-            <div class="two-lines">
+            <div class="two-lines typed">
               <a href="/boats/{row.boat_id}?page={row.page}">
                 "{row.name} "<span class="mark">{row.mark}</span>
               </a>
@@ -63,7 +63,7 @@ pub view DoubtTable(boats: [BoatSummary]) {
           }
           "unloaded_at" => "{moment_text(row.unloaded_at)}"
           else => {
-            <div class="two-lines">
+            <div class="two-lines typed">
               for excuse in row.excuses key excuse.signature.number {
                 <span>{excuse.reason}</span>
                 <small class="muted">"By {excuse.signature.author}"</small>

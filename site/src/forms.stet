@@ -47,7 +47,7 @@ pub view OpenForm() {
 }
 
 pub view Title(boat: BoatSummary, children: view()) {
-  <hgroup><h2 id="form-title">children()</h2><p>"{boat.name} {boat.mark}"</p></hgroup>
+  <hgroup class="typed"><h2 id="form-title">children()</h2><p>"{boat.name} {boat.mark}"</p></hgroup>
 }
 
 pub view Buttons(submit: Str, dismiss: Str = "Cancel") {

@@ -54,7 +54,7 @@ pub view Shell(children: view()) in Layout {
         }
       </nav>
       <div class="row">
-        <a class="button ghost" href="/account" aria-label="Your account">
+        <a class="button ghost account" href="/account" aria-label="Your account">
           <Avatar name={@me.name}/>
           <span class="wide-only">{@me.name}</span>
         </a>

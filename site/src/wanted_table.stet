@@ -74,9 +74,9 @@ pub view WantedTable(boats: [BoatSummary], rows: List<WantedRow>, label: Str, he
   live step_options = Step.all.map(it => FilterOption { value: it.name, label: it.label })
   live columns = [
     column("name", "Boat", also_shows: ["mark", "skippers"]),
-    column("step", heading, options: @step_options, cell_class: "wrap"),
-    column("since", "When", cell_class: "wrap", searchable: false),
-    column("status", "Asked", cell_class: "wrap", searchable: false),
+    column("step", heading, options: @step_options),
+    column("since", "When", searchable: false),
+    column("status", "Asked", searchable: false),
     data_table.actions_column("Actions", width: 200),
   ]
   live table = data_table.table(rows, row => row.id, @columns, default_sort: "since")
@@ -87,11 +87,11 @@ pub view WantedTable(boats: [BoatSummary], rows: List<WantedRow>, label: Str, he
     <p class="no-match">"Nothing here matches your search."</p>
     return
   }
-  <data_table.Table table={@table} label={label}>
+  <data_table.Table table={@table} label={label} class="fitted in-pane">
     view cell(row, field) {
       match field {
         "name" => {
-          <div class="two-lines">
+          <div class="two-lines typed">
             <a href="/boats/{row.boat_id}">"{row.name} "<span class="mark">{row.mark}</span></a>
             <small class="muted">{row.skippers}</small>
           </div>
@@ -121,7 +121,7 @@ view WhoAsked(row: WantedRow) {
       } else {
         "{asked.requests.size} requests, the latest"
       }
-      <small class="muted">"{count} "<HowMade request={latest}/></small>
+      <small class="muted typed">"{count} "<HowMade request={latest}/></small>
     }
   </div>
 }

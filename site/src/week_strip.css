@@ -1,4 +1,4 @@
-.week { width: 100%; min-width: clamp(10rem, 28vw, 24rem) }
+.week { width: 100%; min-width: clamp(10rem, 20vw, 20rem) }
 .days { position: relative; height: 1rem; overflow: hidden }
 .days small { position: absolute; inset-block: 0; padding-inline-start: 2px; border-inline-start: 1px solid var(--border); font-size: .625rem; line-height: 1rem; color: var(--muted-foreground) }
 .strip { position: relative; height: 1.125rem; overflow: hidden; border-radius: .25rem; background: var(--muted) }
