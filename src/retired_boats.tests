@@ -2,17 +2,18 @@
 import calls { Edit }
 import test_tabs { css }
 import server/scenarios { TestClient }
+import ./doubts { office_with_a_doubt }
 import ./fleet { Details }
 import ./main { play }
-import ./office { Office, file_in_february, open_office, owed, register }
+import ./office { Office, ask_for_all, file_in_february, open_office, owed }
 
 with scenarios, test_tabs
 
-// Retires Sæunn, and returns the id of a new Sæunn GK 12 that has the same skipper.
-pub fn replace_saeunn(clerk: TestClient, saeunn: Str) -> Text {
-  seen = copy clerk.send(Server.fleet.list()).filter(it => it.id == saeunn)[0].details
-  _ = clerk.send(Server.fleet.update(saeunn, Edit.of(seen, Details { ..seen, is_retired: true })))
-  register(clerk, seen.name, seen.mark, seen.skipper_ids)
+// Returns the boat's details from when it was in service.
+pub fn retire(clerk: TestClient, id: Str) -> ignorable Details {
+  seen = copy clerk.send(Server.fleet.list()).filter(it => it.id == id)[0].details
+  _ = clerk.send(Server.fleet.update(id, Edit.of(seen, Details { ..seen, is_retired: true })))
+  seen
 }
 
 const new_name = "Sæunn GK 12"
@@ -22,7 +23,7 @@ test "a retired boat says so, comes after its skipper's other, and still takes r
   play(() => {
     Office { katla, ari, saeunn, .. } = open_office()
     for day in [1, 4] { file_in_february(ari, saeunn, day, [:departure]) }
-    _ = replace_saeunn(katla, saeunn)
+    _ = katla.send(Server.fleet.register(retire(katla, saeunn)))
     (desk, bridge) = (katla.open_tab("/"), ari.open_tab("/"))
     expect bridge.texts(css("article h2")) == [new_name, old_name]
     expect desk.texts(css("tbody a")) == [old_name, new_name, "Tindur ÍS 307"]
@@ -40,5 +41,46 @@ test "a retired boat says so, comes after its skipper's other, and still takes r
     bridge.type("Time in Iceland", "14:00")
     bridge.click("File report")
     expect owed(ari, saeunn).size == 2
+  })
+}
+
+// Sæunn is named, and each time says whether she's retired.
+fn expect_named(shown: Str, is_retired: Bool) {
+  rests = shown.split_text("GK 12").list()[1..].map(rest => Text(rest.trim()))
+  expect not rests.is_empty() and rests.all(rest => rest.starts_with("Retired") == is_retired)
+}
+
+test "wherever a screen, its title or a form names a boat, it says Retired just if it is" {
+  play(() => {
+    // She has a trip in doubt, owes a report and is quiet, so she's in every list.
+    Office { katla, ari, saeunn, .. } = office_with_a_doubt()
+    file_in_february(ari, saeunn, 4, [:heading_home])
+    ask_for_all(katla, saeunn)
+    is_retired = each(true, false)
+    if is_retired { retire(katla, saeunn) }
+    for who in [ari, katla] {
+      for address in ["/", "/owed", "/boats/{saeunn}"] {
+        expect_named(who.open_tab(address).texts(css("main"))[0], is_retired)
+      }
+    }
+
+    tab = katla.open_tab("/boats/{saeunn}")
+    expect_named(tab.title(), is_retired)
+    buttons = [
+      "File a report",
+      css(".owed button", text: "File"),
+      css(".owed button", text: "Excuse"),
+      css("header button", text: "Ask"),
+      css("button", text: "Cancel request"),
+      css("button", text: "Revoke"),
+      "Correct the report of 4 Feb 14:00",
+      "Withdraw the report of 4 Feb 14:00",
+    ]
+
+    for button in buttons {
+      tab.click(button)
+      expect_named(tab.texts(css("dialog"))[0], is_retired)
+      tab.press("escape")
+    }
   })
 }
