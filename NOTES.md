@@ -46,6 +46,7 @@ Keeping the record:
 - If a boat's first report isn't a departure, the earlier steps of that trip are missing.
 - No two boats in service have the same mark, whatever its case, spaces or hyphens. If two saved ones do, neither can be edited without changing its mark or retiring it.
 - A boat is never deleted. A retired one leaves the board once it has no trip under way or in doubt and owes nothing, and clerks can still open it from Fleet.
+- A retired boat still takes reports. "Retired" is beside its name on its card, its rows, its own screen and each of its forms, though not in a mail or in Ask all's list of skipped boats. A skipper's retired boats come after their others.
 - A boat may have several skippers. Each sees its whole history for as long as they have it, and none of it afterward.
 - A report's time is kept to the minute, and one from before the year 2000 is refused as a slip.
 - A report that would leave others missing is filed only once the person has been told which, and between what times. If that changes before it arrives, as when someone else has just reported the same thing, it's refused.

@@ -100,7 +100,7 @@ These compare the logbook before and after one entry, and the first two compare 
 - The reason and the author that are shown with an excuse, and which page a trip in doubt leads to.
 - Which boats Ask all asks, what a mail says, that each skipper gets one, and that it's tried again.
 - The message and the author that are shown with a request.
-- Changes to the fleet, and that a retired boat stays on the board while it has a trip under way, which is what keeps a quiet one there.
+- Changes to the fleet, which boats are shown as retired, and that a retired boat stays on the board while it has a trip under way, which is what keeps a quiet one there.
 - Accounts, and everything on the page, including that it shows a warning before it says that it has. That the board and the screen of what's owed fit the window is measured in Chromium, with the longest names, from 360 to 1,920 pixels.
 
 Drawn histories mix late reports with corrections, excuses, withdrawals, revocations, requests and passing time. They're compared with a plain model (src/model.tests), both directly and through the real server.

@@ -19,6 +19,7 @@ pub data BoatSummary {
   key id: Text,
   name: Text,
   mark: Text,
+  is_retired: Bool,
   home_port: Text,
   skippers: List<Text>,
   standing: Standing,
@@ -141,6 +142,7 @@ pub fn summary(
     id,
     name: boat.name,
     mark: boat.mark,
+    is_retired: boat.is_retired,
     home_port: boat.home_port,
     skippers: account.names_of(db, boat.skipper_ids),
     standing: all_trips.last()?.standing() else :unreported,

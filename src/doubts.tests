@@ -110,7 +110,7 @@ test "the list and the card say why, and nothing says that all is well" {
 test "a retired boat stays on the board until a clerk settles its doubt from the card" {
   play(() => {
     tab = office_with_a_doubt().katla.open_tab("/fleet")
-    for control in ["Edit GK 12", "Retire this boat", "Save", "Board", "Sæunn GK 12"] {
+    for control in ["Edit GK 12", "Retire this boat", "Save", "Board", "Sæunn GK 12 Retired"] {
       tab.click(control)
     }
 

@@ -10,6 +10,7 @@ import ./office {
 }
 import ./people { invited }
 import ./requests { Terms }
+import ./retired_boats { retire }
 import ./excuses
 
 with scenarios, test_tabs
@@ -90,6 +91,8 @@ pub fn crowded_office(piece: Str) -> (TestClient, TestClient) {
       ask_for_all(clerk, boat_id, due: "03-01 09:01", channel: :phone, message: remark)
     }
   }
+
+  retire(clerk, boat_ids[0])
 
   // This one's due time has a year.
   far = Terms { ..terms_for("12-28 23:59"), day: at("12-28 23:59", year: 2028).day }

@@ -4,7 +4,7 @@ import ../../share/steps { Standing }
 import ../../src/account
 import ../../src/board { BoatSummary }
 import ./board_table { BoardTable }
-import ./boat_parts { WantedReports, WhereItStands, owed_count }
+import ./boat_parts { BoatName, WantedReports, WhereItStands, owed_count, title_of }
 import ./clock
 import ./doubt_parts { TripsInDoubt }
 import ./forms
@@ -34,7 +34,7 @@ view BoardScreen() at "/" in Shell {
     if @overdue > 0 {
       <p class="alert danger">"{@overdue.with_noun("report is", "reports are")} overdue."</p>
     }
-    for boat in @boats { <BoatCard boat={boat}/> }
+    for boat in @boats.sorted_by(it => it.is_retired) { <BoatCard boat={boat}/> }
   }
   if not @boats.is_empty() { <StripLegend/> }
 }
@@ -77,9 +77,11 @@ view Totals(boats: [BoatSummary], overdue: Int) {
 }
 
 view BoatCard(boat: BoatSummary) {
-  <article class="card stack" aria-label="{boat.name} {boat.mark}">
+  <article class="card stack" aria-label={title_of(boat)}>
     <div class="row">
-      <h2 class="typed">"{boat.name} "<span class="mark">{boat.mark}</span></h2>
+      <h2 class="typed">
+        <BoatName name={boat.name} mark={boat.mark} is_retired={boat.is_retired}/>
+      </h2>
       <OverdueCount boat={boat}/>
       <a class="end" href="/boats/{boat.id}">"Trips and logbook"</a>
     </div>

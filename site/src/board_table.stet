@@ -4,7 +4,7 @@ import extra/data_table { FilterOption, column }
 import ../../share/steps { Standing, Step }
 import ../../share/wording
 import ../../src/board { BoatSummary }
-import ./boat_parts { WhereItStands, owed_count }
+import ./boat_parts { BoatName, WhereItStands, owed_count }
 import ./doubt_parts { DoubtCount }
 import ./request_parts { OverdueCount, overdue_count }
 import ./week_strip { WeekStrip }
@@ -15,6 +15,7 @@ data BoardRow {
   position: Int,
   name: Text,
   mark: Text,
+  is_retired: Bool,
   home_port: Text,
   skippers: Text,
   standing: Standing,
@@ -24,12 +25,13 @@ data BoardRow {
 BoardRow is fields.Fields
 
 fn row_of(boat: BoatSummary, position: Int) -> BoardRow {
-  BoatSummary { id, name, mark, home_port, standing, .. } = boat
+  BoatSummary { id, name, mark, is_retired, home_port, standing, .. } = boat
   BoardRow {
     id,
     position,
     name,
     mark,
+    is_retired,
     home_port,
     skippers: boat.skippers.join(", "),
     standing,
@@ -56,7 +58,7 @@ pub view BoardTable(boats: [BoatSummary]) {
         "name" => {
           <div class="two-lines typed">
             <a class="row-link" href="/boats/{row.id}">
-              "{row.name} "<span class="mark">{row.mark}</span>
+              <BoatName name={row.name} mark={row.mark} is_retired={row.is_retired}/>
             </a>
             <small class="muted">{row.skippers}</small>
           </div>

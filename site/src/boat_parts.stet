@@ -9,6 +9,16 @@ import ./clock { SpanText, TimeText, span_text }
 import ./forms
 import ./request_parts { DueBadge, asked_by_gap }
 
+// A retired boat may have the very name and mark of the one that replaced it.
+pub view BoatName(name: Str, mark: Str, is_retired: Bool) {
+  "{name} "<span class="mark">{mark}</span>
+  if is_retired { " "<span class="badge retired">"Retired"</span> }
+}
+
+pub fn title_of(boat: BoatSummary) -> Text {
+  if boat.is_retired { "{boat.name} {boat.mark} Retired" } else { "{boat.name} {boat.mark}" }
+}
+
 pub view WhereItStands(boat: BoatSummary) {
   <div class="standing">
     <span class="state {boat.standing.name}">{boat.standing.label}</span>

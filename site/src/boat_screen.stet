@@ -4,7 +4,7 @@ import extra/data_table/pagination { Pagination }
 import widgets/tabs
 import ../../src/board { BoatSummary }
 import ../../src/history
-import ./boat_parts { AskButton, WantedReports, WhereItStands }
+import ./boat_parts { AskButton, BoatName, WantedReports, WhereItStands, title_of }
 import ./doubt_parts { TripsInDoubt }
 import ./forms
 import ./layout { Shell }
@@ -53,10 +53,10 @@ view Trips(found: history.TripPage, on.page: Int) {
 view BoatHeader(boat: BoatSummary) {
   live skippers = if boat.skippers.is_empty() { "No skipper" } else { boat.skippers.join(", ") }
 
-  <title>"{boat.name} {boat.mark}"</title>
+  <title>{title_of(boat)}</title>
   <header>
     <hgroup class="typed">
-      <h1>"{boat.name} "<span class="mark">{boat.mark}</span></h1>
+      <h1><BoatName name={boat.name} mark={boat.mark} is_retired={boat.is_retired}/></h1>
       <p>"{boat.home_port} · {@skippers}"</p>
     </hgroup>
     <WhereItStands boat={boat}/>

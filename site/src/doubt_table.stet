@@ -3,6 +3,7 @@ import fields
 import extra/data_table { column }
 import ../../src/board { BoatSummary }
 import ../../src/history { ShownExcuse }
+import ./boat_parts { BoatName }
 import ./clock { moment_text }
 import ./doubt_parts { what_settles_it }
 
@@ -10,6 +11,7 @@ data DoubtRow {
   boat_id: Text,
   name: Text,
   mark: Text,
+  is_retired: Bool,
   trip: Int,
   page: Int,
   unloaded_at: Moment,
@@ -23,6 +25,7 @@ fn rows_of(boat: BoatSummary) -> List<DoubtRow> {
     boat_id: boat.id,
     name: boat.name,
     mark: boat.mark,
+    is_retired: boat.is_retired,
     trip: doubt.trip,
     page: doubt.page,
     unloaded_at: doubt.unloaded_at,
@@ -56,7 +59,7 @@ pub view DoubtTable(boats: [BoatSummary]) {
           "name" => {
             <div class="two-lines typed">
               <a href="/boats/{row.boat_id}?page={row.page}">
-                "{row.name} "<span class="mark">{row.mark}</span>
+                <BoatName name={row.name} mark={row.mark} is_retired={row.is_retired}/>
               </a>
               <small class="muted">"Trip {row.trip}"</small>
             </div>

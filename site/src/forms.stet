@@ -5,6 +5,7 @@ import widgets/toasts
 import ../../share/steps { Gap }
 import ../../src/board { BoatSummary }
 import ../../src/history { ShownExcuse, ShownReport, ShownRequest }
+import ./boat_parts { BoatName }
 import ./correction_form { CorrectionForm }
 import ./reason_forms { CancellationForm, ExcuseForm, RevocationForm, WithdrawalForm }
 import ./report_forms { LateReportForm, ReportForm }
@@ -47,7 +48,10 @@ pub view OpenForm() {
 }
 
 pub view Title(boat: BoatSummary, children: view()) {
-  <hgroup class="typed"><h2 id="form-title">children()</h2><p>"{boat.name} {boat.mark}"</p></hgroup>
+  <hgroup class="typed">
+    <h2 id="form-title">children()</h2>
+    <p><BoatName name={boat.name} mark={boat.mark} is_retired={boat.is_retired}/></p>
+  </hgroup>
 }
 
 pub view Buttons(submit: Str, dismiss: Str = "Cancel") {

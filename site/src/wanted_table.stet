@@ -5,7 +5,7 @@ import ../../share/steps { Gap, Step }
 import ../../src/board { BoatSummary }
 import ../../src/history { ShownRequest }
 import ../../src/wanted { Asked }
-import ./boat_parts { AskButton, GapButtons, HowMade, evidence }
+import ./boat_parts { AskButton, BoatName, GapButtons, HowMade, evidence }
 import ./clock { span_text }
 import ./forms
 import ./request_parts { DueBadge, asked_by_gap }
@@ -22,6 +22,7 @@ pub data WantedRow {
   boat_id: Text,
   name: Text,
   mark: Text,
+  is_retired: Bool,
   skippers: Text,
   step: Step,
   evidence: Text,
@@ -53,6 +54,7 @@ fn row_of(boat: BoatSummary, gap: Gap, asked: read Asked?, why: Str, since: Mome
     boat_id: boat.id,
     name: boat.name,
     mark: boat.mark,
+    is_retired: boat.is_retired,
     skippers: boat.skippers.join(", "),
     step: gap.step,
     evidence: why,
@@ -92,7 +94,9 @@ pub view WantedTable(boats: [BoatSummary], rows: List<WantedRow>, label: Str, he
       match field {
         "name" => {
           <div class="two-lines typed">
-            <a href="/boats/{row.boat_id}">"{row.name} "<span class="mark">{row.mark}</span></a>
+            <a href="/boats/{row.boat_id}">
+              <BoatName name={row.name} mark={row.mark} is_retired={row.is_retired}/>
+            </a>
             <small class="muted">{row.skippers}</small>
           </div>
         }
