@@ -35,10 +35,11 @@ fn owe_and_doubt(clerk: TestClient, owing: Details, doubtful: Details) {
   file_in_february(clerk, other_id, 1, [:unloading])
 }
 
-// There are so many of these, and each lies within both the window and its table.
+// There are so many of these, each on one line and within both the window and its table.
 fn expect_in_sight(tab: BrowserTab, width: Int, target: Str, count: Int) {
   boxes = tab.bounding_boxes(target)
   expect boxes.size == count and boxes.all(box => 0.0 <= box.x and box.x + box.width <= F64(width))
+  expect boxes.all(box => box.height < 36.0)
   expect not tab.overflows_horizontally(css("html, :has(> table)"))
 }
 

@@ -1,1 +1,1 @@
-.badge.due { white-space: normal }
+.badge.due:has(time) { white-space: normal }
