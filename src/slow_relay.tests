@@ -1,0 +1,48 @@
+// A relay that the test plays line by line, so that things can happen partway through a mail.
+import server/scenarios { checkpoint, kill, listen_at, mail_relay_address, start, wait, write }
+import ./main { play }
+import ./office { Office, ask_for_all }
+import ./request_mail { mailed, office_with_a_hole }
+import ./retired_boats { retire }
+import ./requests
+
+with scenarios
+
+// Restarts the server with this relay in place of the usual one.
+fn take_over_relay() {
+  listen_at("relay", 2525)
+  start(["SMTP=127.0.0.1:2525"])
+}
+
+// Gives one answer, and returns what the server says next.
+fn answer(line: Str) -> Text {
+  write("relay", "{line}\r\n", 2s).map(reply => reply.body).join("")
+}
+
+// The relay's answers, until it has been sent DATA.
+const opening: [Str] = ["220 relay", "250 relay", "250 sender ok", "250 recipient ok"]
+
+// A relay takes a mail only if it ends with this.
+const end_of_text = "\r\n.\r\n"
+
+// Who is mailed after a restart with the usual relay.
+fn mailed_after_restart() -> List<Text> {
+  since = checkpoint()
+  kill()
+  start(["SMTP={mail_relay_address("smtp")}"])
+  mailed(since)
+}
+
+test "a request that's cancelled while the relay has yet to answer DATA is never mailed" {
+  play(() => {
+    Office { katla, saeunn, .. } = office_with_a_hole()
+    retire(katla, saeunn)
+    take_over_relay()
+    ask_for_all(katla, saeunn)
+    expect opening.map(answer).last() == "DATA\r\n"
+    katla.send(Server.requests.cancel(saeunn, 3, "He rang"))
+    wait(25s)
+    expect not answer("354 go ahead").contains(end_of_text)
+    expect mailed_after_restart().is_empty()
+  })
+}
