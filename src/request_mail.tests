@@ -29,7 +29,7 @@ pub fn mailed(since: Checkpoint) -> List<Text> {
   since.outgoing_calls("MAIL").map(call => Text(call.text[5..].cut('@').0)).sorted()
 }
 
-fn edit_boat(clerk: TestClient, id: Str, change: fn(edit fleet.Details)) {
+pub fn edit_boat(clerk: TestClient, id: Str, change: fn(edit fleet.Details)) {
   seen = copy clerk.send(Server.fleet.list()).filter(it => it.id == id)[0].details
   var changed = copy seen
   change(edit changed)

@@ -1,9 +1,12 @@
 // A relay that the test plays line by line, so that things can happen partway through a mail.
 import server/scenarios { checkpoint, kill, listen_at, mail_relay_address, start, wait, write }
+import ../share/asking { Channel }
 import ./main { play }
 import ./office { Office, ask_for_all }
-import ./request_mail { mailed, office_with_a_hole }
+import ./request_mail { edit_boat, mailed, office_with_a_hole }
 import ./retired_boats { retire }
+import ./fleet
+import ./people
 import ./requests
 
 with scenarios
@@ -44,5 +47,33 @@ test "a request that's cancelled while the relay has yet to answer DATA is never
     wait(25s)
     expect not answer("354 go ahead").contains(end_of_text)
     expect mailed_after_restart().is_empty()
+  })
+}
+
+type Event = nothing | other_cancelled | cancelled | taken_off | disabled
+
+test "a mail goes just if it's still wanted, whichever of the relay's answers it was waiting for" {
+  set_time_limit(2m)
+  play(() => {
+    Office { katla, saeunn, .. } = office_with_a_hole()
+    ari_id = copy katla.send(Server.fleet.list())[0].details.skipper_ids[0]
+    take_over_relay()
+    for channel in [Channel.phone, :mail] { ask_for_all(katla, saeunn, channel: channel) }
+    (answered, event) = (each(0..=opening.size), each(Event.all))
+    for line in opening[..answered] { _ = answer(line) }
+    match event {
+      :nothing => {}
+      :other_cancelled => katla.send(Server.requests.cancel(saeunn, 3, "He rang"))
+      :cancelled => katla.send(Server.requests.cancel(saeunn, 4, "He rang"))
+      :taken_off => edit_boat(katla, saeunn, boat => boat.skipper_ids.clear())
+      :disabled => katla.send(Server.people.set_disabled(ari_id, true))
+    }
+
+    for line in opening[answered..] { _ = answer(line) }
+    is_wanted = event is :nothing | :other_cancelled
+    expect answer("354 go ahead").contains(end_of_text) == is_wanted
+
+    // The relay hasn't said that it took the mail, so one that's wanted is tried again.
+    expect mailed_after_restart() == if is_wanted { ["ari"] } else { [] }
   })
 }
