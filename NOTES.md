@@ -12,6 +12,7 @@ Who may see and do what:
 - Only clerks can excuse a step or revoke an excuse, and they must give a reason.
 - Only a clerk makes or cancels a request, and a cancellation needs a reason.
 - Only those who may see a boat learn of its requests. Mail goes only to people who are its skippers when it's sent.
+- No mail goes for a request that was cancelled before the relay was given its text.
 - A report can be withdrawn or corrected only by whoever filed it or by a clerk, and they must give a reason.
 - Nothing that a skipper does leaves a boat with fewer trips, and no withdrawal of theirs leaves it with fewer reports owed, fewer reports asked for or fewer trips in doubt. Nor can they withdraw the report that an unrevoked excuse of an unloading goes with.
 - A skipper's correction never changes which reports make up each trip, moves an excuse to another trip, or settles a doubt. It never leaves fewer reports owed, or ends or postpones one that's asked for.

@@ -85,7 +85,7 @@ These compare the logbook before and after one entry, and the first two compare 
 - A request or a cancellation changes none of a boat's reports, excuses, trips or gaps, from which what's owed and in doubt are worked out. No request keeps a report from being overdue when it would have been.
 - Ask saves a request just when it's a clerk's, its due time is in the future, it lists just the reports that are wanted, of which there's at least one, and it's by phone or has a skipper to mail. What's saved is what was sent, and one by phone queues no mail. Refusing when the site can't send mail is only tested.
 - A clerk can cancel any request that hasn't been cancelled.
-- Each try of a mail goes to just one address, and only after a check that its person is one of the boat's skippers and isn't disabled. That it's that person's address is only tested. The check is made again just before the relay takes the mail, which was only tried by hand.
+- Each try of a mail goes to just one address, and only after a check that its person is one of the boat's skippers and isn't disabled. That it's that person's address is only tested. So is the last check, just before the relay takes the mail, that they're still its skipper and that the request hasn't been cancelled.
 
 **Who sees a boat** (src/access.stet and src/privacy.stet):
 - A query or a mutation, even one that's added later, can look inside a logbook only through src/access.stet. The compiler checks that.

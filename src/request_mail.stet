@@ -6,6 +6,7 @@ import smtp
 import server/backend { Tx }
 import server/jobs
 import server/mail
+import server/rules
 import ../share/asking { due_text }
 import ../share/wording
 import ./access
@@ -94,8 +95,22 @@ fn send(mailer: Mailer, site_url: Href, job: jobs.Job<Letter>) {
 
   // A relay can be slow, so this looks again just before it takes the mail.
   jobs.require_sent(mail.try_send_smtp_if(mailer.relay, job.idempotency_key, message, () => {
-    address_for(letter) is not none
+    address_for(letter) is not none and is_queued(job)
   }))
+}
+
+data StillQueued {}
+
+// A cancellation takes its request's mail off the queue, but doesn't stop a try that has begun. The
+// queue tells whether it has a job only by removing it, so this change fails, and is never saved.
+fn is_queued(job: jobs.Job<Letter>) -> Bool {
+  database.change(rules.no_caller(), (_, tx) => {
+    if Letters {}.cancel(edit tx, job) { fail StillQueued {} }
+  }) catch StillQueued(_) {
+    return true
+  }
+
+  false
 }
 
 // This is none unless they're one of the boat's skippers now.
