@@ -35,6 +35,7 @@ pub view RevocationForm(boat: BoatSummary, excuse: ShownExcuse) {
   <form
     key="{boat.id} {excuse.signature.number}"
     on.submit={
+      // allow(unchecked-edit): The one field starts blank, and an excuse never changes.
       await Server.excuses.revoke(boat.id, excuse.signature.number, form)
       forms.finish("The excuse has been revoked.")
     }
@@ -52,6 +53,7 @@ pub view WithdrawalForm(boat: BoatSummary, report: ShownReport) {
   <form
     key="{boat.id} {report.signature.number}"
     on.submit={
+      // allow(unchecked-edit): The one field starts blank, and replaces nothing that's saved.
       await Server.reports.withdraw(boat.id, report.signature.number, form)
       forms.finish("The report has been withdrawn.")
     }
