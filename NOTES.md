@@ -37,6 +37,7 @@ Asking for reports:
 
 Keeping the record:
 - Nothing in a boat's logbook is ever changed or removed, and each entry says who wrote it and when.
+- No excuse, revocation, withdrawal, correction or cancellation is accepted without a visible letter or digit in its reason.
 - Nobody reports what hasn't happened yet. Five minutes are allowed for a clock that's fast.
 - No two reports that stand for one boat have the same minute, since nobody could tell which came first.
 
@@ -62,6 +63,7 @@ Keeping the record:
   - a report that's asked for would no longer be, or would be due later. That's the same step of the same trip, whatever its span becomes.
 - A corrected report's trip shows "Corrected from" and the time first filed, even once it's been corrected back to that. In the logbook its own entry keeps that time and is marked "Corrected", and each correction gives the time replaced and the new one.
 - A withdrawal goes ahead even if its report has been corrected since the form was opened.
+- A reason's letter or digit may be of any script, but a sign such as ½ or ² is neither. Reasons that are already saved stay as they are, and still count.
 - A search of a logbook may be up to 500 characters long.
 - A clerk can excuse any missing step. The only step that can be excused before it's missing is the unloading of a boat that has arrived.
 - A boat whose unloading has been excused is in port.

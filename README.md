@@ -40,7 +40,7 @@ Below, a report *stands* until it's withdrawn, and a *gap* is a step with no rep
 **Every mutation is proved to keep these** (src/state.stet), which are also checked as each change is saved:
 - Only a clerk can excuse a step, revoke an excuse, make or cancel a request, or register or change a boat. No boat is deleted.
 - Only a clerk or one of its skippers can write in a boat's logbook. Each entry has its real author and time, and is never changed or removed. A skipper withdraws or corrects only their own reports.
-- An excuse, a revocation, a cancellation, a correction or a withdrawal has a reason with at least one character that counts as visible. Which ones count is only tested, and REVIEWS.md names a blank one that does.
+- An excuse, a revocation, a cancellation, a correction or a withdrawal has a reason with at least one character that counts. That those are just the visible letters and digits is only tested, on every character that there is.
 - No report or correction is for a time more than five minutes ahead. A request lists at least one report, and is due after it's made.
 - Every logbook stays *sound*: its entries are numbered without a break, no two reports that stand share a minute, and a withdrawal, a correction, an excuse, a revocation or a cancellation names an earlier entry of the right kind.
 

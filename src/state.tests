@@ -2,6 +2,7 @@
 // would notice if a rule were weakened or removed.
 
 import ../share/steps
+import ./trips
 
 const noon = Moment.from_seconds(1_800_014_400)
 
@@ -116,6 +117,17 @@ test "an excuse, a revocation and a withdrawal each have a reason that can be se
     by_katla: :excuse(excuse),
     db => write(edit db, "katla", act, number: 3),
   ) == (reason == "Tómur")
+}
+
+test "an excuse that was saved with a reason that's now refused still applies, and blocks nothing" {
+  reason: logbook.Reason = each(".", "\u{2800}")
+  gap = steps.Gap { step: :unloading, span: steps.Span { after: noon - 6h, before: none } }
+  excuse = Act.excuse(logbook.Excuse { gap, beside: 1, reason })
+  expect not is_allowed("katla", db => write(edit db, "katla", excuse))
+  expect is_allowed("ari", by_katla: excuse, db => {
+    write(edit db, "ari", departure(noon), number: 3)
+    expect trips.excuses_in_force(db.logbook(private_rows.read_as("sæunn"))).map(it => it.1) == [2]
+  })
 }
 
 test "a skipper can withdraw only their own report" {

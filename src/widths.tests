@@ -74,7 +74,7 @@ test "a clerk sees what's owed and in doubt without scrolling sideways, with lon
 // Each name, message and reason is `piece` over and over, for as long as it may be.
 pub fn crowded_office(piece: Str) -> (TestClient, TestClient) {
   [short, name, person, remark] =
-    [11, 60, 100, 300].map(length => { piece.repeat(length / piece.char_count()) }) else never
+    [11, 60, 100, 299].map(length => { piece.repeat(length / piece.char_count()) }) else never
 
   ((clerk, _), (skipper, skipper_id)) =
     (invited("katla", :clerk, shown_as: person), invited("ari", shown_as: person))
@@ -84,12 +84,12 @@ pub fn crowded_office(piece: Str) -> (TestClient, TestClient) {
     details = Details { name, mark: "{short}{number}", home_port: name, skipper_ids }
     boat_id = clerk.send(Server.fleet.register(details))
     file_all(clerk, boat_id, ["departure 12-20 06:00", "arrival 12-22 16:00"], year: 2026)
-    clerk.send(Server.excuses.grant(boat_id, wanted_from(clerk, boat_id)[1], remark))
+    clerk.send(Server.excuses.grant(boat_id, wanted_from(clerk, boat_id)[1], "A{remark}"))
     file_all(clerk, boat_id, ["unloading 12-22 18:00", "heading_home 12-28 14:00"], year: 2026)
     if number == 2 { file_all(clerk, boat_id, ["heading_home 02-26 14:00"]) }
     boat_ids.push(boat_id)
     for _ in 0..number {
-      ask_for_all(clerk, boat_id, due: "03-01 09:01", channel: :phone, message: remark)
+      ask_for_all(clerk, boat_id, due: "03-01 09:01", channel: :phone, message: "A{remark}")
     }
   }
 
