@@ -3,7 +3,7 @@
 import ../share/steps { Gap, steps_in_trip }
 import ./corrections { with_time }
 import ./corrections_spec {
-  is_due_by, is_on_excused_trip, needs_a_clerk_to_move, postpones_a_report,
+  is_due_by, is_on_excused_trip, needs_a_clerk_to_move, passes_another, postpones_a_report,
 }
 import ./logbook { Excuse, Logbook, OpenRequest }
 import ./logbook_spec { is_free, is_sound }
@@ -12,22 +12,27 @@ import ./trips { Trip, holes_in, trips_of }
 import ./trips_spec { await_one_at_most, have_bounded_gaps, stage_at }
 import ./wanted { asked_in }
 import ./wanted_spec { is_wanted_on, request_covers }
+import ./withdrawals_spec { owed_count }
 
 pub fn could_hide_something(book: Logbook, report: CheckIn, to: Moment, now: Moment) -> Bool {
-  claim if is_sound(book) and book.check_ins().has(report) and is_free(book, to) {
+  spec is_possible = is_sound(book) and book.check_ins().has(report) and is_free(book, to)
+  claim if is_possible {
     result == needs_a_clerk_to_move(book, report.number, to, now)
   }
 
-  (check_ins, excuses, requests) = (book.check_ins(), book.excuses(), book.requests())
-  if check_ins.any(other => min(report.at, to) < other.at < max(report.at, to)) { return true }
+  (check_ins, excuses) = (book.check_ins(), book.excuses())
+  is_past = check_ins.any(other => min(report.at, to) < other.at < max(report.at, to))
+  prove if is_possible { is_past == passes_another(check_ins, report.number, to) }
+  if is_past { return true }
+
   before = trips_of(check_ins, excuses)
   if has_an_excuse(before, report.number, excuses) { return true }
 
-  // Another trip's excuse can apply again, once a gap reaches back into the time that it was for.
   after = trips_of(with_time(check_ins, report.number, to), excuses)
-  if count_owed(after) < count_owed(before) { return true }
+  prove if is_possible { are_fit(before) and are_fit(after) }
 
-  postpones_any(before, after, requests, now)
+  // Less can be owed if another trip's excuse, which had lapsed, comes to apply again.
+  count_owed(after) < count_owed(before) or postpones_any(before, after, book.requests(), now)
 }
 
 // Whether any excuse goes with a report of the trip that has this one.
@@ -40,7 +45,11 @@ fn has_an_excuse(all_trips: [Trip], number: Int, excuses: [(Int, Excuse)]) -> Bo
   })
 }
 
-fn count_owed(all_trips: [Trip]) -> Int { holes_in(all_trips).flat_map(hole => hole.gaps).size }
+fn count_owed(all_trips: [Trip]) -> Int {
+  claim if are_fit(all_trips) { result == owed_count(all_trips) }
+
+  holes_in(all_trips).flat_map(hole => hole.gaps).size
+}
 
 // The reports are in the same order in both, so each step has the same place.
 fn postpones_any(before: [Trip], after: [Trip], requests: [OpenRequest], now: Moment) -> Bool {
