@@ -4,7 +4,7 @@ A vessel board for an Icelandic quota office. Skippers report when they leave po
 
 - **Skippers** see their own boats, file the next report, and fill their gaps. The form says what a report will do before it's filed.
 - **Clerks** see where every boat stands and all that's owed. They keep the fleet, take reports by phone, and can excuse a step with a reason.
-- **A report's time can be corrected** by whoever filed it or by a clerk, with a reason. The form first shows how that would change what's owed. One that could hide something from the office needs a clerk.
+- **A report's time can be corrected** by whoever filed it or by a clerk, with a reason. The form first shows how that would change what's owed. A skipper is told to ask the office if it could change what the office is following.
 - **A trip is in doubt** if its unloading was both excused and reported. The board, the screen of what's owed and its card say so until it's settled.
 - **Clerks ask** one boat or all of them for what's wanted, by mail or by phone, with a due time. A report is wanted if it's owed, or is a quiet boat's next one. Each says whether it's not asked, due or overdue, and the board counts the overdue.
 - **Each boat's logbook** keeps every report, correction, withdrawal, excuse and request, with who wrote it and when.

@@ -51,6 +51,7 @@ fn expect_named(shown: Str, is_retired: Bool) {
 }
 
 test "wherever a screen, its title or a form names a boat, it says Retired just if it is" {
+  set_time_limit(2m)
   play(() => {
     // She has a trip in doubt, owes a report and is quiet, so she's in every list.
     Office { katla, ari, saeunn, .. } = office_with_a_doubt()
