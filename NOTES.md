@@ -43,7 +43,7 @@ Keeping the record:
 
 ## Other rules that a user would notice
 - Every time is typed and shown in Icelandic time, which is UTC all year, wherever the device is. On a skipper's card and in the Ask form, a time never breaks across lines.
-- From 360 pixels up, and with any names, the board and the screen of what's owed show every count, status and button without scrolling sideways. Long names wrap, and a table's rows become cards in a window under about 850 pixels.
+- From 360 pixels up, and with any names, the board and the screen of what's owed show every count, status and button without scrolling sideways. Long names wrap, apart from one's own in the top bar, which is cut short.
 - A report is owed only once a later one shows that it was skipped. A boat that has been heading home or unloading for over 24 hours is marked as quiet, and owes nothing for that. Its next report is listed under Quiet.
 - If a boat's first report isn't a departure, the earlier steps of that trip are missing.
 - No two boats in service have the same mark, whatever its case, spaces or hyphens. If two saved ones do, neither can be edited without changing its mark or retiring it.

@@ -31,7 +31,8 @@ time { white-space: nowrap }
 .typed, [popover] label { overflow-wrap: anywhere }
 .fitted td { white-space: normal }
 .fitted .typed { min-width: 6rem }
-.port { max-width: 8rem; overflow-wrap: break-word }
+@media (48rem <= width < 56rem) { .fitted tr > * + * { padding-inline-start: 0 } }
+.port { max-width: 7rem; overflow-wrap: break-word }
 
 .shell > header { --background: #0b2540; --muted-foreground: #b5c9de; background: var(--background) }
 .shell > header > .row { flex: 1 1 0; flex-wrap: nowrap; justify-content: end; min-width: 0 }

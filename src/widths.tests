@@ -111,7 +111,7 @@ test "whatever the names, nothing on the board or the screen of what's owed need
     for who in [clerk, skipper] {
       for address in ["/", "/owed"] {
         tab = who.open_tab(address)
-        for width in [360, 480, 640, 720, 800, 850, 900, 1024, 1100, 1280, 1920] {
+        for width in [360, 480, 640, 767, 768, 800, 896, 1024, 1100, 1280, 1920] {
           tab.resize(width, 800)
           boxes = tab.bounding_boxes(css(":is(a, button, input, dd, .badge, .state, time)"))
           expect boxes.all(box => 0.0 <= box.x and box.x + box.width <= F64(width))

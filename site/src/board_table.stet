@@ -51,7 +51,7 @@ pub view BoardTable(boats: [BoatSummary]) {
   live rows = List.filled_by(boats.size, i => row_of(boats[i], i))
   live table = data_table.table(@rows, row => row.id, @columns, default_sort: "-owed,name")
 
-  <data_table.DataTable table={@table} label="Boats" class="fitted in-pane">
+  <data_table.DataTable table={@table} label="Boats" class="fitted">
     view cell(row, field) {
       boat = boats.get(row.position) else return
       match field {

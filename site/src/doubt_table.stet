@@ -53,7 +53,7 @@ pub view DoubtTable(boats: [BoatSummary]) {
         "Each of these trips has an unloading that was both excused and reported. {what_settles_it}"
       </p>
     </hgroup>
-    <data_table.Table table={@table} label="Trips in doubt" class="fitted in-pane">
+    <data_table.Table table={@table} label="Trips in doubt" class="fitted">
       view cell(row, field) {
         match field {
           "name" => {

@@ -89,7 +89,7 @@ pub view WantedTable(boats: [BoatSummary], rows: List<WantedRow>, label: Str, he
     <p class="no-match">"Nothing here matches your search."</p>
     return
   }
-  <data_table.Table table={@table} label={label} class="fitted in-pane">
+  <data_table.Table table={@table} label={label} class="fitted">
     view cell(row, field) {
       match field {
         "name" => {
