@@ -31,7 +31,7 @@ time { white-space: nowrap }
 .typed, [popover] label { overflow-wrap: anywhere }
 .fitted td { white-space: normal }
 .fitted .typed { min-width: 6rem }
-@media (48rem <= width < 56rem) { .fitted tr > * + * { padding-inline-start: 0 } }
+@media (48rem < width < 56rem) { .fitted tr > * + * { padding-inline-start: 0 } }
 .port { max-width: 7rem; overflow-wrap: break-word }
 
 .shell > header { --background: #0b2540; --muted-foreground: #b5c9de; background: var(--background) }

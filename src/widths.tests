@@ -111,7 +111,7 @@ test "whatever the names, nothing on the board or the screen of what's owed need
     for who in [clerk, skipper] {
       for address in ["/", "/owed"] {
         tab = who.open_tab(address)
-        for width in [360, 480, 640, 767, 768, 800, 896, 1024, 1100, 1280, 1920] {
+        for width in [360, 480, 640, 768, 769, 800, 896, 1024, 1100, 1280, 1920] {
           tab.resize(width, 800)
           boxes = tab.bounding_boxes(css(":is(a, button, input, dd, .badge, .state, time)"))
           expect boxes.all(box => 0.0 <= box.x and box.x + box.width <= F64(width))
@@ -121,6 +121,11 @@ test "whatever the names, nothing on the board or the screen of what's owed need
         tab.close()
       }
     }
+
+    // A due time with a year mustn't take the room of the other columns.
+    list = clerk.open_tab("/owed")
+    list.resize(769, 800)
+    expect list.bounding_boxes(css(".due")).all(box => box.width < 160.0)
 
     // The filter lists each port with its count.
     board = clerk.open_tab("/")

@@ -1,1 +1,1 @@
-.badge.due:has(time) { white-space: normal }
+.badge.due:has(> span) { white-space: normal }
