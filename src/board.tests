@@ -1,9 +1,12 @@
-import test_tabs { css }
+import test_tabs { BrowserTab, css }
 import server/scenarios { becomes_true, wait }
 import ../share/steps { Gap, Span }
 import ./account { joined, signed_in }
 import ./main { play }
-import ./office { Office, busy_office, file_all, open_office, owed }
+import ./office {
+  Office, ask_for_all, busy_office, file_all, file_in_february, open_office, owed, register,
+  wait_until,
+}
 import ./excuses
 
 with scenarios, test_tabs
@@ -76,6 +79,38 @@ test "the reports that are owed are listed oldest first, and can be settled from
     desk.type("Reason", "Came home empty")
     desk.click("Excuse it")
     expect desk.texts(css(".owed-list tbody strong")) == ["Headed home", "Arrived"]
+  })
+}
+
+// The texts of `target` once the screen's first table has been searched for `words`.
+fn found_by(tab: BrowserTab, words: Str, target: Str) -> List<Text> {
+  tab.type(css("[type=search]:not(.quiet-list *)"), words)
+  wait(2s)
+  tab.texts(css(target))
+}
+
+test "the board goes by what's owed and then by name, and both tables search marks and skippers" {
+  play(() => {
+    Office { katla, ari, birna, saeunn, tindur } = open_office()
+    for day in [1, 4] { file_in_february(ari, saeunn, day, [:departure]) }
+    file_in_february(birna, tindur, 10, [:departure, :heading_home])
+    ask_for_all(katla, tindur, due: "03-01 10:00", channel: :phone)
+    _ = register(katla, "Alda", "RE 1")
+    wait_until("03-01 11:00")
+
+    tab = katla.open_tab("/")
+    expect tab.texts(css("tbody :is(a, td:last-child :is(.badge, span.muted))"))
+      == ["Sæunn GK 12", "3 owed", "Alda RE 1", "None owed", "Tindur ÍS 307", "1 overdue"]
+    expect found_by(tab, "gk 12", "tbody a") == ["Sæunn GK 12"]
+    expect found_by(tab, "birna", "tbody a") == ["Tindur ÍS 307"]
+    expect found_by(tab, "GK12", "tbody a").is_empty()
+
+    tab.click("Owed")
+    for words in ["gk 12", "ari"] {
+      expect found_by(tab, words, ".owed-list tbody a") == ["Sæunn GK 12"; 3]
+    }
+
+    expect found_by(tab, "birna", ".owed-list tbody a").is_empty()
   })
 }
 

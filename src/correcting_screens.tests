@@ -114,6 +114,24 @@ test "a form that was opened before someone else's correction is refused" {
   })
 }
 
+test "a skipper can correct a clerk's correction back, and a withdrawal that's open goes ahead" {
+  play(() => {
+    Office { katla, ari, saeunn, .. } = open_office()
+    file_in_february(ari, saeunn, 1, Step.all)
+    correct_to(katla, saeunn, 2, "02-01 13:00")
+    (desk, bridge) = (katla.open_tab("/boats/{saeunn}"), ari.open_tab("/boats/{saeunn}"))
+    desk.click("Withdraw the report of 1 Feb 13:00")
+    fill_in(bridge, "1 Feb 13:00", "14:00")
+    bridge.click("Correct it")
+    expect bridge.texts(css(".reported:nth-child(2) :is(.verdict, small)"))
+      == ["1 Feb 14:00", "By ari, 27 days later", "Corrected from 1 Feb 14:00"]
+
+    desk.type("Reason", "Not theirs")
+    desk.click("Withdraw it")
+    expect desk.texts(css(".owed h3")) == ["1 report owed"]
+  })
+}
+
 test "a skipper isn't offered Correct for a clerk's report, and the strip follows a correction" {
   play(() => {
     Office { katla, ari, saeunn, .. } = open_office()

@@ -12,6 +12,7 @@ import ./people { invited }
 import ./board
 import ./excuses
 import ./log_lines
+import ./withdrawals
 
 with scenarios
 
@@ -196,6 +197,57 @@ test "a correction with a bad time or from the wrong person is refused, and save
     }
 
     expect entries(ari, saeunn).size == 3
+  })
+}
+
+test "a withdrawal and a correction are refused for the same things first, and then for their own" {
+  play(() => {
+    Office { katla, ari, saeunn, .. } = office_with_an_empty_trip()
+    file_in_february(katla, saeunn, 4, [:departure, :heading_home])
+    katla.send(Server.reports.withdraw(saeunn, 6, "A slip"))
+    no_report = "This boat has no such report."
+    gone = "That report no longer stands. Someone may have just withdrawn it."
+    refusals: [(Int, Str, Str)] = [
+      (8, no_report, no_report),
+      (4, gone, gone),
+      (6, gone, gone),
+      (
+        5,
+        "Only a clerk can withdraw a report that someone else filed.",
+        "Only a clerk can correct a report that someone else filed.",
+      ),
+      (3, withdrawals.refusal, "That hasn't happened yet. In Iceland it's now 1 Mar 09:00."),
+    ]
+
+    (arrived, tomorrow) = (moment("02-01 16:00"), amendment_for("03-02 16:00"))
+    for (number, to_withdrawal, to_correction) in refusals {
+      expect ari.send(Server.reports.withdraw(saeunn, number, "A slip")) fails e
+        and e.message == to_withdrawal
+      correcting = Server.corrections.correct(saeunn, number, arrived, OwedChange {}, tomorrow)
+      expect ari.send(correcting) fails e and e.message == to_correction
+    }
+
+    unseen = OwedChange { added: gaps([:unloading], "02-01 16:30", "02-04 06:00") }
+    later = Server.corrections.correct(saeunn, 3, arrived, unseen, amendment_for("02-01 16:30"))
+    expect ari.send(later) fails e and e.message == refusal
+    expect katla.send(later) fails e and e.message.starts_with("Nothing was saved")
+    expect entries(ari, saeunn).size == 7
+  })
+}
+
+test "a gap of one minute takes no report, until a correction makes room" {
+  play(() => {
+    Office { ari, saeunn, .. } = open_office()
+    file_all(ari, saeunn, ["departure 02-01 06:00", "arrival 02-01 06:01"])
+    [gap] = owed(ari, saeunn) else panic("the heading home is owed")
+    for when in ["02-01 06:00", "02-01 06:01"] {
+      expect ari.send(Server.reports.fill(saeunn, gap, at(when))) fails e
+        and e.message.starts_with("That time is outside this gap.")
+    }
+
+    correct_to(ari, saeunn, 2, "02-01 06:02")
+    ari.send(Server.reports.fill(saeunn, owed(ari, saeunn)[0], at("02-01 06:01")))
+    expect followed(ari, saeunn) == Followed { trips: 1 }
   })
 }
 
@@ -389,5 +441,20 @@ test "a skipper who withdraws the reports in the way, and files them again, can 
     correct_to(ari, saeunn, 2, "02-09 06:00")
     file_in_february(ari, saeunn, 4, Step.all[1..])
     expect followed(ari, saeunn) == Followed { trips: 2 }
+  })
+}
+
+// And this.
+test "a skipper who moves their latest trip, last report first, can make it read as their next" {
+  play(() => {
+    Office { ari, saeunn, .. } = open_office()
+    file_in_february(ari, saeunn, 1, [:departure, :heading_home, :arrival])
+    expect_refused(ari, saeunn, 1, "02-20 06:00")
+    for (number, when) in [(3, "02-20 16:00"), (2, "02-20 14:00"), (1, "02-20 06:00")] {
+      correct_to(ari, saeunn, number, when)
+    }
+
+    file_in_february(ari, saeunn, 20, [:unloading])
+    expect followed(ari, saeunn) == Followed { trips: 1 }
   })
 }

@@ -3,7 +3,9 @@ import time
 import server/scenarios
 import ../share/steps { Gap, Span, Step }
 import ./main { play }
-import ./office { Followed, Office, file_day, followed, open_office, owed }
+import ./office {
+  Followed, Office, file_day, file_in_february, followed, open_office, owed, wanted_from,
+}
 import ./board
 import ./history
 import ./excuses { revoke_by_form }
@@ -128,6 +130,20 @@ test "a retired boat stays on the board until a clerk settles its doubt from the
     expect tab.texts(css("tbody a")) == ["Tindur ÍS 307"]
     tab.click("Owed")
     expect tab.is_visible("No reports are owed.") and not tab.is_visible("In doubt")
+  })
+}
+
+test "the logbook marks the excuse of a trip in doubt as not applying, and revoking it settles that" {
+  play(() => {
+    Office { katla, ari, saeunn, .. } = open_office()
+    file_in_february(ari, saeunn, 1, [:departure, :heading_home, :arrival])
+    katla.send(Server.excuses.grant(saeunn, wanted_from(katla, saeunn)[0], "Came home empty"))
+    file_in_february(ari, saeunn, 1, [:unloading])
+    tab = katla.open_tab("/boats/{saeunn}?show=logbook")
+    marks = css(".doubt-count, tbody :is(.badge, button)")
+    expect tab.texts(marks) == ["1 trip in doubt", "No longer applies", "Revoke"]
+    revoke_by_form(tab, "Revoke excuse no. 4")
+    expect tab.texts(marks) == ["Revoked"]
   })
 }
 

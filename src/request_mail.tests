@@ -218,6 +218,40 @@ test "ask all lists all that's wanted from a boat, when just its quiet report is
   })
 }
 
+test "ask all reaches retired boats, and neither its mail nor its list says that they're retired" {
+  play(() => {
+    Office { katla, saeunn, .. } = open_office()
+    for id in [saeunn, register(katla, "Bára", "SH 27")] {
+      for day in [1, 4] { file_in_february(katla, id, day, [:departure]) }
+      edit_boat(katla, id, boat => { boat.is_retired = true })
+    }
+
+    since = checkpoint()
+    expect katla.send(Server.requests.ask_all(terms_for("03-03 09:00")))
+      == Round { asked: 1, skipped: ["Bára SH 27"] }
+    expect mailed(since) == ["ari"]
+    letter = copy since.outgoing_calls("MAIL")[0]
+    expect letter.header("subject") == "Reports wanted from Sæunn GK 12"
+    expect not letter.body.contains("Retired")
+  })
+}
+
+// README.md gives this as a limit.
+test "ask all counts a boat as asked even if its skipper has only been invited" {
+  play(() => {
+    Office { katla, .. } = open_office()
+    katla.send(Server.people.invite("bo", "bo@example.com", :skipper))
+    invitees = katla.send(Server.people.list()).filter(it => it.is_invited).map(it => it.id)
+    bara = register(katla, "Bára", "SH 27", invitees)
+    for day in [1, 4] { file_in_february(katla, bara, day, [:departure]) }
+    wait(1m)  // for the invitation to go
+    since = checkpoint()
+    expect katla.send(Server.requests.ask_all(terms_for("03-03 09:00"))) == Round { asked: 1 }
+    expect mailed(since) == ["bo"]
+    expect since.outgoing_calls("MAIL")[0].header("subject") == "Reports wanted from Bára SH 27"
+  })
+}
+
 test "if two clerks ask all at once, each skipper is asked once" {
   play(() => {
     Office { katla, saeunn, .. } = office_with_a_hole()
