@@ -68,13 +68,13 @@ These compare the logbook before and after one entry, and the first two compare 
 - A clerk can revoke any excuse that hasn't been revoked, whether or not it applies.
 - The list of excuses in force has just those that cover a gap, even where two cover the same one. Drawing the cards and marking the logbook from that list is only tested.
 
-**Filing** (src/reports.stet, src/effects.stet, src/withdrawals.stet and src/late_reports_spec.stet):
+**Filing** (src/reports.stet, src/effects.stet, src/hiding.stet and src/late_reports_spec.stet):
 - A new report never settles a gap that its time isn't within, or changes that gap's span. If it's the step of a gap that it is within, owed or excused, it fills that, and each gap outside that hole stays owed or excused as it was.
 - The form is told just the gaps that a report would leave, each with its span, or else whether it fills a gap or replaces an excuse.
 - A report is accepted just when the person may see the boat, its time is possible, its minute is free, and the call says that they were warned of each gap that it leaves, with that very span. A gap's own form takes just those that are within the span it was given, fill a gap and leave nothing missing. What's saved is the step, the minute and the note that were sent.
 - A withdrawal is accepted just when its report stands, the person may see the boat, and either they're a clerk, or they filed it and it keeps the three rules under "What a skipper can't clear".
 
-**Corrections** (src/corrections.stet, src/moves.stet and src/corrections_spec.stet):
+**Corrections** (src/corrections.stet, src/hiding.stet and src/corrections_spec.stet):
 - A correction gives one report its new time, and leaves its step and every other report as they were. The report still counts once. Each excuse still goes with the same report, but may stop applying or apply again, and a clerk's correction may move it to another trip.
 - The form is told just the reports that would come to be owed and those that no longer would be, each with its span. It isn't told what would happen to excuses, doubts or what's overdue.
 - A clerk's correction is accepted just when the report stands at the time that they saw, the new time differs and would do for a new report, and the call has those very lists. A skipper's also has to be of their own report on their own boat, and be none of the four kinds that NOTES.md leaves to a clerk.

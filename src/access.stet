@@ -5,12 +5,10 @@ import server/backend { Staff, User }
 import server/members { Member }
 import server/private_rows { Reader }
 import ../share/roles { Role }
-import ./logbook { Entry, Logbook }
+import ./hiding { could_hide }
+import ./logbook { Act, Entry, Logbook }
 import ./logbook_spec { is_sound }
-import ./moves { could_hide_something }
 import ./state { Boat, State }
-import ./timeline { CheckIn }
-import ./withdrawals { would_clear_something }
 
 pub fn is_clerk(user: User) -> Bool { user.role >= Role.clerk.rank }
 
@@ -32,26 +30,22 @@ pub fn check_asks(user: User) {
   }
 }
 
-pub fn may_withdraw(user: User, report: Entry) -> Bool {
+// Whether they may try to withdraw or correct it.
+pub fn may_alter(user: User, report: Entry) -> Bool {
   is_clerk(user) or report.author_id == user.id
 }
 
-pub fn check_may_clear(user: User, book: Logbook, number: Int, now: Moment) {
-  if not is_clerk(user) and would_clear_something(book, number, now) {
+pub fn check_hides_nothing(user: User, book: Logbook, act: Act, now: Moment) {
+  if is_clerk(user) or not could_hide(book, act, now) { return }
+  if act is :withdrawal(_) {
     fail calls.forbidden(
       "Only a clerk can withdraw this report, since that would clear something the office is following. Ask the office."
     )
   }
-}
 
-pub fn may_correct(user: User, report: Entry) -> Bool { may_withdraw(user, report) }
-
-pub fn check_may_move(user: User, book: Logbook, report: CheckIn, to: Moment, now: Moment) {
-  if not is_clerk(user) and could_hide_something(book, report, to, now) {
-    fail calls.forbidden(
-      "Only a clerk can make this correction, since it could change something the office is following. Ask the office."
-    )
-  }
+  fail calls.forbidden(
+    "Only a clerk can make this correction, since it could change something the office is following. Ask the office."
+  )
 }
 
 fn may_see(user: User, saved: Boat) -> Bool { is_clerk(user) or saved.skipper_ids.has(user.id) }

@@ -6,10 +6,11 @@ import ../share/roles { Role }
 import ../share/steps { Gap }
 import ../share/wording
 import ./access { is_open_to }
-import ./corrections_spec { is_owed_change, needs_a_clerk_to_move }
-import ./logbook { Correction, Excuse, Logbook, NewReason }
-import ./logbook_spec { is_free, is_sound, moved, standing_reports, stands_at }
-import ./reports { check_time, is_possible }
+import ./corrections_spec { is_owed_change }
+import ./hiding_spec { correction_needs_a_clerk }
+import ./logbook { Act, Correction, Excuse, Logbook, NewReason, with_time }
+import ./logbook_spec { is_free, is_sound, standing_reports, stands_at }
+import ./reports { check_time, is_possible, report_to_alter }
 import ./state { State }
 import ./timeline { CheckIn }
 import ./timeline_spec { have_own_times }
@@ -82,7 +83,7 @@ export mutation correct(
           and shown == owed_change(saved, number, minute)
           and (user.role >= Role.clerk.rank
             or (saved.entries.get(number - 1)?.author_id == user.id
-              and not needs_a_clerk_to_move(saved, number, minute, tx.now))))
+              and not correction_needs_a_clerk(saved, number, minute, tx.now))))
     }
   }
 
@@ -94,14 +95,7 @@ export mutation correct(
   }
 
   book = access.logbook_of(db, user, boat_id)
-  entry = book.entry(number) else fail calls.not_found("This boat has no such report.")
-  report = book.check_ins().first_where(it => it.number == number)
-    else fail calls.invalid("That report no longer stands. Someone may have just withdrawn it.")
-
-  if not access.may_correct(user, entry) {
-    fail calls.forbidden("Only a clerk can correct a report that someone else filed.")
-  }
-
+  report = report_to_alter(user, book, number, "correct")
   if report.at != seen_at {
     fail calls.invalid(
       "This report has been corrected to {wording.moment(report.at, tx.now)} since you saw it. Close this and look again."
@@ -114,15 +108,15 @@ export mutation correct(
   }
 
   check_time(book, to, tx.now)
-  access.check_may_move(user, book, report, to, tx.now)
+  act = Act.correction(Correction { number, from: report.at, to, reason: amendment.reason })
+  access.check_hides_nothing(user, book, act, tx.now)
   if owed_change(book, number, to) != shown {
     fail calls.invalid(
       "Nothing was saved, since this wouldn't change what's owed in the way that you saw. Check it again."
     )
   }
 
-  correction = Correction { number, from: report.at, to, reason: amendment.reason }
-  db.write_entry(tx, boat_id, :correction(correction))
+  db.write_entry(tx, boat_id, act)
 }
 
 fn owed_change(book: Logbook, number: Int, at: Moment) -> OwedChange {
@@ -132,12 +126,6 @@ fn owed_change(book: Logbook, number: Int, at: Moment) -> OwedChange {
   before = owed_by(check_ins, excuses)
   after = owed_by(with_time(check_ins, number, at), excuses)
   OwedChange { added: without(after, before), removed: without(before, after) }
-}
-
-pub fn with_time(check_ins: [CheckIn], number: Int, at: Moment) -> List<CheckIn> {
-  claim result == moved(check_ins, number, at)
-
-  check_ins.map(it => CheckIn { ..it, at: if it.number == number { at } else { it.at } })
 }
 
 fn owed_by(check_ins: [CheckIn], excuses: [(Int, Excuse)]) -> List<Gap> {

@@ -320,7 +320,7 @@ test "of two corrections at once, of one report or to one minute, only one is sa
   })
 }
 
-// ## What a skipper can't move
+// ## What a skipper must leave to a clerk
 
 // Ari is told to ask the office, and nothing is saved.
 fn expect_refused(ari: TestClient, boat_id: Str, number: Int, when: Str) {

@@ -128,8 +128,8 @@ fn shown_report(db: State, user: User, entry: Entry, corrected_to: Moment?) -> S
     corrected_from: corrected_to.map(_ => report.happened_at),
     note: report.note,
     signature: signature_of(db, entry),
-    may_withdraw: access.may_withdraw(user, entry),
-    may_correct: access.may_correct(user, entry),
+    may_withdraw: access.may_alter(user, entry),
+    may_correct: access.may_alter(user, entry),
   }
 }
 

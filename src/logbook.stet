@@ -4,7 +4,7 @@ import ../share/asking { Channel }
 import ../share/reasons { is_visible }
 import ../share/steps { Gap, Step }
 import ./logbook_spec {
-  corrected_time, is_numbered, is_sound, is_taken_back, standing_excuses, standing_reports,
+  corrected_time, is_numbered, is_sound, is_taken_back, moved, standing_excuses, standing_reports,
   standing_requests,
 }
 import ./timeline { CheckIn }
@@ -76,6 +76,13 @@ pub fn Logbook.check_ins(self) -> List<CheckIn> {
     at = corrected.get(entry.number) else report.happened_at
     some(CheckIn { number: entry.number, step: report.step, at })
   })
+}
+
+// The same reports, as they would be once the one that has this number is corrected.
+pub fn with_time(check_ins: [CheckIn], number: Int, at: Moment) -> List<CheckIn> {
+  claim result == moved(check_ins, number, at)
+
+  check_ins.map(it => CheckIn { ..it, at: if it.number == number { at } else { it.at } })
 }
 
 // The latest time of each report that has been corrected, by its number.

@@ -7,12 +7,13 @@ import ../share/steps { Gap, Step }
 import ../share/wording
 import ./access { is_open_to }
 import ./effects { Effect, effect_of }
+import ./hiding_spec { withdrawal_needs_a_clerk }
 import ./late_reports_spec { fills_a_gap, is_effect, leaves_only, lies_in }
-import ./logbook { Logbook, NewReason, Note, Report, Retraction }
+import ./logbook { Act, Logbook, NewReason, Note, Report, Retraction }
 import ./logbook_spec { is_free, next_check_in, standing_excuses, standing_reports }
 import ./state { State }
+import ./timeline { CheckIn }
 import ./trips { holes_in, trips_in }
-import ./withdrawals_spec { needs_a_clerk }
 
 // The day and the time are Iceland's.
 pub data Filing { day: time.Date, time: time.TimeOfDay, note: Note = "" }
@@ -152,22 +153,28 @@ export mutation withdraw(
           and (any report in standing_reports(saved) { report.number == number })
           and (user.role >= Role.clerk.rank
             or (saved.entries.get(number - 1)?.author_id == user.id
-              and not needs_a_clerk(saved, number, tx.now))))
+              and not withdrawal_needs_a_clerk(saved, number, tx.now))))
     }
   }
 
   book = access.logbook_of(db, user, boat_id)
+  _ = report_to_alter(user, book, number, "withdraw")
+  act = Act.withdrawal(Retraction { number, reason })
+  access.check_hides_nothing(user, book, act, tx.now)
+  db.write_entry(tx, boat_id, act)
+}
+
+// The report that `user` wants to withdraw or correct. `verb` says which, for a refusal.
+pub fn report_to_alter(user: User, book: Logbook, number: Int, verb: Str) -> CheckIn {
   entry = book.entry(number) else fail calls.not_found("This boat has no such report.")
-  if not book.check_ins().any(standing => standing.number == number) {
-    fail calls.invalid("That report no longer stands. Someone may have just withdrawn it.")
+  report = book.check_ins().first_where(it => it.number == number)
+    else fail calls.invalid("That report no longer stands. Someone may have just withdrawn it.")
+
+  if not access.may_alter(user, entry) {
+    fail calls.forbidden("Only a clerk can {verb} a report that someone else filed.")
   }
 
-  if not access.may_withdraw(user, entry) {
-    fail calls.forbidden("Only a clerk can withdraw a report that someone else filed.")
-  }
-
-  access.check_may_clear(user, book, number, tx.now)
-  db.write_entry(tx, boat_id, :withdrawal(Retraction { number, reason }))
+  report
 }
 
 fn Filing.report_of(self, step: Step) -> Report {

@@ -10,10 +10,9 @@ import server/saved_state
 import server/store
 import ../share/reasons { is_visible }
 import ../share/roles { Role }
-import ./corrections_spec { needs_a_clerk_to_move }
+import ./hiding_spec { hides_nothing, needs_a_clerk }
 import ./logbook { Act, Entry, Logbook }
 import ./logbook_spec { adds, is_sound, may_add }
-import ./withdrawals_spec { clears_nothing, needs_a_clerk }
 
 // A form shows the message that follows each `where`.
 pub type UserName = Text
@@ -124,19 +123,10 @@ pub fn State.write_entry(edit self, tx: saved_state.Tx, boat_id: Str, take act: 
     }
   }
 
-  // And that it isn't a skipper's withdrawal of something that the office is following.
-  proved require if @is_valid() and tx.role < Role.clerk.rank and act is :withdrawal(retraction) {
+  // And that a skipper's isn't one that they must leave to a clerk.
+  proved require if @is_valid() and tx.role < Role.clerk.rank {
     every book: Logbook {
-      if @has_logbook(boat_id, book) { not needs_a_clerk(book, retraction.number, tx.now) }
-    }
-  }
-
-  // Or a skipper's correction that could hide any of it.
-  proved require if @is_valid() and tx.role < Role.clerk.rank and act is :correction(correction) {
-    every book: Logbook {
-      if @has_logbook(boat_id, book) {
-        not needs_a_clerk_to_move(book, correction.number, correction.to, tx.now)
-      }
+      if @has_logbook(boat_id, book) { not needs_a_clerk(book, act, tx.now) }
     }
   }
 
@@ -150,7 +140,7 @@ pub fn State.write_entry(edit self, tx: saved_state.Tx, boat_id: Str, take act: 
   claim every book: Logbook {
     every longer: Logbook {
       if is_by_skipper and (old self).has_logbook(boat_id, book) and @has_logbook(boat_id, longer) {
-        clears_nothing(book, longer, old act, tx.now)
+        hides_nothing(book, longer, old act, tx.now)
       }
     }
   }
@@ -165,12 +155,12 @@ pub fn State.write_entry(edit self, tx: saved_state.Tx, boat_id: Str, take act: 
   prove every book: Logbook {
     every longer: Logbook {
       if is_by_skipper and (old self).has_logbook(boat_id, book) and @has_logbook(boat_id, longer) {
-        clears_nothing(book, longer, old act, tx.now)
+        hides_nothing(book, longer, old act, tx.now)
       }
     }
   } by {
     logbook_grows(old self, self, boat_id, old act, book, longer)
-    withdrawals_spec.other_entries_clear_nothing(book, longer, old act, tx.now)
+    hiding_spec.allowed_entry_hides_nothing(book, longer, old act, tx.now)
   }
 }
 

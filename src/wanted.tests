@@ -1,8 +1,8 @@
 import ../share/steps { Span, Step }
-import ./logbook { Entry, Logbook, Request }
+import ./hiding { could_hide }
+import ./logbook { Act, Entry, Logbook, Request, Retraction }
 import ./model { Hour, Model, Turn }
 import ./trips { trips_in }
-import ./withdrawals { would_clear_something }
 
 test "after any history, what's wanted, asked for and kept from a skipper are the model's" (
   turns: [Turn; 40],
@@ -18,7 +18,8 @@ test "after any history, what's wanted, asked for and kept from a skipper are th
     expect wanted_in(trips_in(book), plain.now) == plain.wanted()
     expect asked_in(trips_in(book), book.requests(), plain.now) == plain.asked()
     for report in plain.reports {
-      expect would_clear_something(book, report.number, plain.now) == plain.keeps(report.number)
+      withdrawal = Act.withdrawal(Retraction { number: report.number, reason: "Drawn" })
+      expect could_hide(book, withdrawal, plain.now) == plain.keeps(report.number)
     }
   }
 }

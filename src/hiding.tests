@@ -17,7 +17,7 @@ test "after any history, a skipper is refused just the corrections that the mode
     for shift in [-30h, -8h, -3h, -1h, 0h, 2h, 7h, 29h] {
       to = report.at + shift + 30m
       correction = Correction { number: report.number, from: report.at, to, reason: "Drawn" }
-      expect could_hide_something(book, report, to, plain.now) == plain.pins(correction)
+      expect could_hide(book, :correction(correction), plain.now) == plain.pins(correction)
     }
   }
 }

@@ -1,28 +1,28 @@
-// The steps from the four refusals of a skipper's correction to `hides_nothing`.
-part of corrections_spec
+// The steps from the four refusals of a skipper's correction to `correction_hides_nothing`.
+part of hiding_spec
 
-pub proof fn allowed_move_hides_nothing(
+proof fn allowed_correction_hides_nothing(
   book: Logbook,
   after: Logbook,
   correction: Correction,
   now: Moment,
 ) {
   require is_sound(book) and is_sound(after) and adds(after, book, :correction(correction))
-  require not needs_a_clerk_to_move(book, correction.number, correction.to, now)
+  require not correction_needs_a_clerk(book, correction.number, correction.to, now)
 
-  claim hides_nothing(book, after, now)
+  claim correction_hides_nothing(book, after, now)
 
   logbook_spec.entry_changes_one_thing(book, after, :correction(correction))
   (reports, others, excuses) = (book.check_ins(), after.check_ins(), book.excuses())
   prove others == moved(reports, correction.number, correction.to)
   prove after.excuses() == excuses and after.requests() == book.requests()
-  move_keeps_order(reports, others, correction.number, correction.to)
+  correction_keeps_order(reports, others, correction.number, correction.to)
   trips_keep_their_reports(reports, others, excuses)
   excuses_keep_their_places(trips_in(book), trips_in(after), reports, others, excuses)
   doubts_stay(trips_in(book), trips_in(after), excuses)
 }
 
-proof fn move_keeps_order(reports: [CheckIn], others: [CheckIn], number: Int, at: Moment) {
+proof fn correction_keeps_order(reports: [CheckIn], others: [CheckIn], number: Int, at: Moment) {
   require others == moved(reports, number, at) and not passes_another(reports, number, at)
   require have_own_times(reports)
     and have_own_times(others)

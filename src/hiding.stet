@@ -1,34 +1,88 @@
-// Works out whether moving a report to another time could hide something that the office is
-// following. A slip can't be told from a dodge, so such a correction is left to a clerk.
+// Works out whether a withdrawal or a correction could hide something that the office is following.
+// A slip can't be told from a dodge, so a skipper has to leave such an entry to a clerk.
 import ../share/steps { Gap, steps_in_trip }
-import ./corrections { with_time }
-import ./corrections_spec {
-  is_due_by, is_on_excused_trip, needs_a_clerk_to_move, passes_another, postpones_a_report,
+import ./doubts { doubts_in }
+import ./hiding_spec {
+  correction_needs_a_clerk, doubt_count, is_due_by, is_on_excused_trip, needs_a_clerk, owed_count,
+  passes_another, postpones_a_report, withdrawal_needs_a_clerk,
 }
-import ./logbook { Excuse, Logbook, OpenRequest }
-import ./logbook_spec { is_free, is_sound }
+import ./logbook { Act, Correction, Excuse, Logbook, OpenRequest, with_time }
+import ./logbook_spec { is_sound, may_add }
 import ./timeline { CheckIn }
+import ./timeline_spec { have_own_times }
 import ./trips { Trip, holes_in, trips_of }
 import ./trips_spec { await_one_at_most, have_bounded_gaps, stage_at }
 import ./wanted { asked_in }
-import ./wanted_spec { is_wanted_on, request_covers }
-import ./withdrawals_spec { owed_count }
+import ./wanted_spec { asked_count, is_wanted_on, request_covers }
 
-pub fn could_hide_something(book: Logbook, report: CheckIn, to: Moment, now: Moment) -> Bool {
-  spec is_possible = is_sound(book) and book.check_ins().has(report) and is_free(book, to)
-  claim if is_possible {
-    result == needs_a_clerk_to_move(book, report.number, to, now)
+pub fn could_hide(book: Logbook, act: Act, now: Moment) -> Bool {
+  claim if is_sound(book) and may_add(book, act) { result == needs_a_clerk(book, act, now) }
+
+  match act {
+    :withdrawal(retraction) => withdrawal_could_hide(book, retraction.number, now)
+    :correction(correction) => correction_could_hide(book, correction, now)
+    else => false
+  }
+}
+
+// ## Withdrawals
+
+fn withdrawal_could_hide(book: Logbook, number: Int, now: Moment) -> Bool {
+  claim if is_sound(book) { result == withdrawal_needs_a_clerk(book, number, now) }
+
+  (check_ins, excuses, requests) = (book.check_ins(), book.excuses(), book.requests())
+
+  // Its excuse would lapse, and a later unloading would then raise no doubt.
+  if excuses.any(it => it.1.gap.step is :unloading and it.1.beside == number) { return true }
+  before = tally_of(check_ins, excuses, requests, now)
+  after = tally_of(check_ins.filter(it => it.number != number), excuses, requests, now)
+  after.trips < before.trips
+    or after.owed < before.owed
+    or after.asked < before.asked
+    or after.in_doubt < before.in_doubt
+}
+
+data Tally { trips: Int, owed: Int, asked: Int, in_doubt: Int }
+
+fn tally_of(
+  check_ins: [CheckIn],
+  excuses: [(Int, Excuse)],
+  requests: [OpenRequest],
+  now: Moment,
+) -> Tally {
+  spec found = trips_of(check_ins, excuses)
+  claim result.trips == found.size and result.in_doubt == doubt_count(found, excuses)
+  claim if have_own_times(check_ins) {
+    result.owed == owed_count(found) and result.asked == asked_count(found, requests, now)
   }
 
+  all_trips = trips_of(check_ins, excuses)
+  Tally {
+    trips: all_trips.size,
+    owed: holes_in(all_trips).flat_map(hole => hole.gaps).size,
+    asked: asked_in(all_trips, requests, now).size,
+    in_doubt: doubts_in(all_trips, excuses).size,
+  }
+}
+
+// ## Corrections
+
+fn correction_could_hide(book: Logbook, correction: Correction, now: Moment) -> Bool {
+  spec is_possible = is_sound(book) and may_add(book, :correction(correction))
+  claim if is_possible {
+    result == correction_needs_a_clerk(book, correction.number, correction.to, now)
+  }
+
+  Correction { number, from, to, .. } = correction
   (check_ins, excuses) = (book.check_ins(), book.excuses())
-  is_past = check_ins.any(other => min(report.at, to) < other.at < max(report.at, to))
-  prove if is_possible { is_past == passes_another(check_ins, report.number, to) }
+  is_past = check_ins.any(other => min(from, to) < other.at < max(from, to))
+  prove if is_possible { is_past == passes_another(check_ins, number, to) }
   if is_past { return true }
 
   before = trips_of(check_ins, excuses)
-  if has_an_excuse(before, report.number, excuses) { return true }
+  if has_an_excuse(before, number, excuses) { return true }
 
-  after = trips_of(with_time(check_ins, report.number, to), excuses)
+  after = trips_of(with_time(check_ins, number, to), excuses)
   prove if is_possible { are_fit(before) and are_fit(after) }
 
   // Less can be owed if another trip's excuse, which had lapsed, comes to apply again.
