@@ -5,10 +5,11 @@ import server/scenarios { TestClient, anonymous, becomes_true }
 import server/two_worlds
 import ../share/steps { Gap, Span }
 import ./account { joined, signed_in }
-import ./corrections { OwedChange, amendment_for, correct_to }
+import ./corrections { OwedChange }
 import ./main { play }
 import ./office {
-  Office, ask_for_all, at, file_all, open_office, owed, register, terms_for, wanted_from,
+  Office, amendment_for, ask_for_all, at, correct_to, edit_boat, file_all, open_office, owed,
+  register, terms_for, wanted_from,
 }
 import ./people { invited }
 import ./reports
@@ -122,12 +123,7 @@ test "a skipper who is taken off a boat loses it, even from a page that's open"
     Office { katla, ari, saeunn, .. } = open_office()
     file_all(ari, saeunn, ["departure 02-20 06:00"])
     tab = ari.open_tab("/boats/{saeunn}")
-    seen = copy katla.send(Server.fleet.list())[0].details
-    _ = katla.send(Server.fleet.update(saeunn, calls.Edit.of(seen, fleet.Details {
-      ..seen,
-      skipper_ids: [],
-    })))
-
+    edit_boat(katla, saeunn, boat => boat.skipper_ids.clear())
     expect becomes_true(15s, () => tab.is_visible("That boat isn't on your board."))
     expect not tab.screen().contains("20 Feb")
     expect ari.send(Server.board.boats()).is_empty()

@@ -3,10 +3,10 @@ import test_tabs { css }
 import server/scenarios { becomes_true, checkpoint }
 import ./main { play }
 import ./office {
-  Office, ask_for_all, file_all, file_in_february, open_office, register, wait_until,
+  Office, ask_for_all, february, file_all, file_day, mailed, office_with_a_hole, open_office,
+  register, wait_until,
 }
 import ./people { invited }
-import ./request_mail { mailed, office_with_a_hole }
 
 with scenarios, test_tabs
 
@@ -51,7 +51,7 @@ test "the board, the card and the trips say what's due, and then overdue, with n
 test "a quiet boat's overdue report is counted, and its skipper files it from the card" {
   play(() => {
     Office { katla, ari, saeunn, .. } = open_office()
-    file_in_february(ari, saeunn, 10, [:departure, :heading_home, :arrival])
+    file_day(ari, saeunn, february(10), [:departure, :heading_home, :arrival])
     ask_for_all(katla, saeunn)
     wait_until("03-03 09:01")
     (desk, bridge) = (katla.open_tab("/"), ari.open_tab("/"))
@@ -75,12 +75,12 @@ test "a quiet boat's overdue report is counted, and its skipper files it from th
 test "the screen of what's owed says who has asked, and filters both of its lists" {
   play(() => {
     Office { katla, ari, birna, saeunn, tindur } = open_office()
-    file_in_february(ari, saeunn, 1, [:departure, :arrival, :unloading])
+    file_day(ari, saeunn, february(1), [:departure, :arrival, :unloading])
     ask_for_all(katla, saeunn)
     wait_until("03-04 09:00")
-    file_in_february(ari, saeunn, 8, [:departure, :heading_home])
+    file_day(ari, saeunn, february(8), [:departure, :heading_home])
     ask_for_all(invited("kari", :clerk).0, saeunn, due: "03-08 09:00", channel: :phone)
-    file_in_february(birna, tindur, 10, [:departure, :arrival])
+    file_day(birna, tindur, february(10), [:departure, :arrival])
 
     tab = katla.open_tab("/owed")
     (owed, quiet) =
@@ -128,8 +128,8 @@ test "an empty list is one line, and a boat joins the quiet ones with no reload"
 test "a clerk asks from either screen, with a form that lists the reports and suggests 48 hours" {
   play(() => {
     (Office { katla, ari, saeunn, .. }, since) = (office_with_a_hole(), checkpoint())
-    file_in_february(ari, saeunn, 1, [:arrival, :unloading])
-    file_in_february(ari, saeunn, 8, [:heading_home])
+    file_day(ari, saeunn, february(1), [:arrival, :unloading])
+    file_day(ari, saeunn, february(8), [:heading_home])
     address = each("/owed", "/boats/{saeunn}")
     bridge = ari.open_tab(address)
     expect not bridge.texts(css("button")).any(it => it == "Ask" or it == "Ask all")
@@ -163,7 +163,7 @@ test "a form that was opened before a report came in is refused" {
     Office { katla, ari, saeunn, .. } = office_with_a_hole()
     tab = katla.open_tab("/boats/{saeunn}")
     tab.click("Ask Sæunn GK 12")
-    file_in_february(ari, saeunn, 1, [:arrival])
+    file_day(ari, saeunn, february(1), [:arrival])
     expect becomes_true(15s, () => tab.count(css(".owed li")) == 2)
     tab.click("Make the request")
     expect tab.has_text(css("dialog"), "This list has changed since you saw it.")
@@ -189,7 +189,7 @@ test "a report that a form lists becomes overdue while that's open" {
 test "ask all says how many boats it asked, and names those that it skipped" {
   play(() => {
     Office { katla, .. } = office_with_a_hole()
-    file_in_february(katla, register(katla, "Bára", "SH 27"), 1, [
+    file_day(katla, register(katla, "Bára", "SH 27"), february(1), [
       :heading_home, :arrival, :unloading,
     ])
     tab = katla.open_tab("/owed")
@@ -205,11 +205,11 @@ test "ask all says how many boats it asked, and names those that it skipped" {
 test "a clerk cancels a request beside its reports, or from the logbook if it covers none" {
   play(() => {
     Office { katla, ari, saeunn, .. } = open_office()
-    file_in_february(ari, saeunn, 1, [:departure, :arrival, :unloading])
+    file_day(ari, saeunn, february(1), [:departure, :arrival, :unloading])
     ask_for_all(katla, saeunn)
     expect not ari.open_tab("/boats/{saeunn}?show=logbook").screen().contains("Cancel")
     is_filed = each(false, true)
-    if is_filed { file_in_february(ari, saeunn, 1, [:heading_home]) }
+    if is_filed { file_day(ari, saeunn, february(1), [:heading_home]) }
     tab = katla.open_tab("/boats/{saeunn}")
     if is_filed { tab.click("Logbook") }
     tab.click("Cancel request no. 4")

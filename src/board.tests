@@ -4,7 +4,7 @@ import ../share/steps { Gap, Span }
 import ./account { joined, signed_in }
 import ./main { play }
 import ./office {
-  Office, ask_for_all, busy_office, file_all, file_in_february, open_office, owed, register,
+  Office, ask_for_all, busy_office, february, file_all, file_day, open_office, owed, register,
   wait_until,
 }
 import ./excuses
@@ -92,8 +92,8 @@ fn found_by(tab: BrowserTab, words: Str, target: Str) -> List<Text> {
 test "the board goes by what's owed and then by name, and both tables search marks and skippers" {
   play(() => {
     Office { katla, ari, birna, saeunn, tindur } = open_office()
-    for day in [1, 4] { file_in_february(ari, saeunn, day, [:departure]) }
-    file_in_february(birna, tindur, 10, [:departure, :heading_home])
+    for day in [1, 4] { file_day(ari, saeunn, february(day), [:departure]) }
+    file_day(birna, tindur, february(10), [:departure, :heading_home])
     ask_for_all(katla, tindur, due: "03-01 10:00", channel: :phone)
     _ = register(katla, "Alda", "RE 1")
     wait_until("03-01 11:00")

@@ -2,9 +2,11 @@
 import test_tabs { BrowserTab, css }
 import server/scenarios { becomes_true }
 import ../share/steps { Step }
-import ./corrections { correct_to, refusal }
 import ./main { play }
-import ./office { Office, ask_for_all, file_all, file_in_february, open_office }
+import ./office {
+  Office, ask_for_all, correct_to, correction_refusal, february, file_all, file_day,
+  office_with_a_hole, open_office,
+}
 
 with scenarios, test_tabs
 
@@ -17,7 +19,7 @@ fn fill_in(tab: BrowserTab, report_of: Str, new_time: Str) {
 test "the form starts at the report's time, needs a reason, and the trip then shows both times" {
   play(() => {
     Office { katla, ari, saeunn, .. } = open_office()
-    file_in_february(ari, saeunn, 1, [:departure])
+    file_day(ari, saeunn, february(1), [:departure])
     (tab, desk) = (ari.open_tab("/boats/{saeunn}"), katla.open_tab("/"))
     expect tab.texts(css(".reported button")) == ["Correct", "Withdraw"]
     tab.click("Correct the report of 1 Feb 06:00")
@@ -49,8 +51,7 @@ test "the form starts at the report's time, needs a reason, and the trip then sh
 
 test "the form shows spans that would change, and every open screen then follows" {
   play(() => {
-    Office { katla, ari, saeunn, .. } = open_office()
-    for day in [1, 8] { file_in_february(ari, saeunn, day, [:departure]) }
+    Office { katla, ari, saeunn, .. } = office_with_a_hole()
     ask_for_all(katla, saeunn)
     others = [ari.open_tab("/"), katla.open_tab("/owed"), katla.open_tab("/boats/{saeunn}")]
     tab = ari.open_tab("/boats/{saeunn}")
@@ -72,7 +73,7 @@ test "the form shows spans that would change, and every open screen then follows
 test "the form names the reports that a split trip would owe, and a skipper is sent to the office" {
   play(() => {
     Office { katla, ari, saeunn, .. } = open_office()
-    file_in_february(ari, saeunn, 1, Step.all)
+    file_day(ari, saeunn, february(1), Step.all)
     four: List<Text> = [
       "Headed home between 1 Feb 06:00 and 1 Feb 16:00",
       "Finished unloading between 1 Feb 16:00 and 1 Feb 17:00",
@@ -84,7 +85,7 @@ test "the form names the reports that a split trip would owe, and a skipper is s
     fill_in(tab, "1 Feb 14:00", "17:00")
     expect tab.texts(css("dialog .added li")) == four and tab.count(css("dialog .removed")) == 0
     tab.click("Correct it")
-    expect tab.has_text(css("dialog"), refusal)
+    expect tab.has_text(css("dialog"), correction_refusal)
 
     desk = katla.open_tab("/boats/{saeunn}")
     fill_in(desk, "1 Feb 14:00", "17:00")
@@ -101,7 +102,7 @@ test "the form names the reports that a split trip would owe, and a skipper is s
 test "a form that was opened before someone else's correction is refused" {
   play(() => {
     Office { katla, ari, saeunn, .. } = open_office()
-    file_in_february(ari, saeunn, 1, [:departure])
+    file_day(ari, saeunn, february(1), [:departure])
     tab = ari.open_tab("/boats/{saeunn}")
     fill_in(tab, "1 Feb 06:00", "05:30")
     correct_to(katla, saeunn, 1, "02-01 05:00")
@@ -117,7 +118,7 @@ test "a form that was opened before someone else's correction is refused" {
 test "a skipper can correct a clerk's correction back, and a withdrawal that's open goes ahead" {
   play(() => {
     Office { katla, ari, saeunn, .. } = open_office()
-    file_in_february(ari, saeunn, 1, Step.all)
+    file_day(ari, saeunn, february(1), Step.all)
     correct_to(katla, saeunn, 2, "02-01 13:00")
     (desk, bridge) = (katla.open_tab("/boats/{saeunn}"), ari.open_tab("/boats/{saeunn}"))
     desk.click("Withdraw the report of 1 Feb 13:00")

@@ -2,44 +2,19 @@ import tasks
 import extra/data_table { Query }
 import server/scenarios { TestClient, kill, start }
 import ../share/steps { Span, Step }
-import ./history { ShownReport }
+import ./history
 import ./main { play }
 import ./office {
-  Followed, Office, ask_for_all, at, chased, file_all, file_in_february, followed, moment,
-  open_office, owed, wait_until,
+  Followed, Office, amendment_for, ask_for_all, at, change_for, chased, correct_to,
+  correction_refusal, february, file_all, file_day, followed, moment, office_with_a_hole,
+  office_with_an_empty_trip, open_office, owed, report_no, wait_until, withdrawal_refusal,
 }
 import ./people { invited }
 import ./board
 import ./excuses
 import ./log_lines
-import ./withdrawals
 
 with scenarios
-
-pub const refusal = "Only a clerk can make this correction, since it could change something the office is following. Ask the office."
-
-pub fn amendment_for(when: Str, year: Int = 2027) -> Amendment {
-  Amendment { day: at(when, year: year).day, time: at(when, year: year).time, reason: "A slip" }
-}
-
-// The report as its trip shows it.
-fn report_no(who: TestClient, boat_id: Str, number: Int) -> ShownReport {
-  for stage in who.send(Server.history.trip_page(boat_id, 1)).trips.flat_map(it => it.stages) {
-    if stage is :reported(report) and report.signature.number == number { return report }
-  }
-
-  panic("no trip has that report")
-}
-
-fn change_for(who: TestClient, boat_id: Str, number: Int, when: Str) -> OwedChange {
-  who.send(Server.corrections.preview(boat_id, number, moment(when))) else OwedChange {}
-}
-
-// Corrects a report as it now stands, and accepts what the form shows.
-pub fn correct_to(who: TestClient, boat_id: Str, number: Int, when: Str) {
-  (seen, shown) = (report_no(who, boat_id, number), change_for(who, boat_id, number, when))
-  who.send(Server.corrections.correct(boat_id, number, seen.at, shown, amendment_for(when)))
-}
 
 // The logbook, oldest first.
 fn entries(who: TestClient, boat_id: Str) -> List<Text> {
@@ -55,7 +30,7 @@ fn gaps(taken: [Step], after: Str, before: Str) -> List<Gap> {
 test "a report counts once at its latest time, and keeps the first one, through a restart" {
   play(() => {
     Office { ari, saeunn, .. } = open_office()
-    file_in_february(ari, saeunn, 1, [:departure])
+    file_day(ari, saeunn, february(1), [:departure])
     expect report_no(ari, saeunn, 1).corrected_from is none
     correct_to(ari, saeunn, 1, "02-01 05:30")
     expect followed(ari, saeunn) == Followed { trips: 1 }
@@ -77,8 +52,7 @@ test "a report counts once at its latest time, and keeps the first one, through 
 
 test "the spans of what's owed follow a correction, and are still asked for" {
   play(() => {
-    Office { katla, ari, saeunn, .. } = open_office()
-    for day in [1, 8] { file_in_february(ari, saeunn, day, [:departure]) }
+    Office { katla, ari, saeunn, .. } = office_with_a_hole()
     ask_for_all(katla, saeunn)
     shorter = gaps(Step.all[1..], "02-01 06:00", "02-08 04:00")
     expect change_for(ari, saeunn, 2, "02-08 04:00")
@@ -92,7 +66,7 @@ test "the spans of what's owed follow a correction, and are still asked for" {
 test "a clerk's correction can split a trip, or make two read as one" {
   play(() => {
     Office { katla, ari, saeunn, .. } = open_office()
-    file_in_february(ari, saeunn, 1, Step.all)
+    file_day(ari, saeunn, february(1), Step.all)
     four = gaps([:heading_home], "02-01 06:00", "02-01 16:00")
       + gaps([:unloading, :departure], "02-01 16:00", "02-01 17:00")
       + gaps([:arrival], "02-01 17:00", "02-01 18:00")
@@ -100,7 +74,7 @@ test "a clerk's correction can split a trip, or make two read as one" {
     correct_to(katla, saeunn, 2, "02-01 17:00")
     expect followed(ari, saeunn).trips == 2 and owed(ari, saeunn) == four
 
-    expect correct_to(ari, saeunn, 2, "02-01 14:00") fails e and e.message == refusal
+    expect correct_to(ari, saeunn, 2, "02-01 14:00") fails e and e.message == correction_refusal
     expect change_for(katla, saeunn, 2, "02-01 14:00") == OwedChange { removed: four }
     correct_to(katla, saeunn, 2, "02-01 14:00")
     expect followed(ari, saeunn) == Followed { trips: 1 }
@@ -108,29 +82,21 @@ test "a clerk's correction can split a trip, or make two read as one" {
   })
 }
 
-fn office_with_an_empty_trip() -> Office {
-  opened = open_office()
-  file_in_february(opened.ari, opened.saeunn, 1, [:departure, :heading_home, :arrival])
-  gap = Gap { step: :unloading, span: Span { after: moment("02-01 16:00"), before: none } }
-  opened.katla.send(Server.excuses.grant(opened.saeunn, gap, "Came home empty"))
-  opened
-}
-
 test "an excuse still goes with its report once that's corrected" {
   play(() => {
-    Office { katla, ari, saeunn, .. } = office_with_an_empty_trip()
+    Office { katla, ari, saeunn, .. } = office_with_an_empty_trip(february(1))
     correct_to(katla, saeunn, 3, "02-01 16:30")
     page = ari.send(Server.history.trip_page(saeunn, 1))
     expect page.trips[0].stages[3] is :excused(_, _) and page.boat.standing is :in_port
-    file_in_february(ari, saeunn, 1, [:unloading])
+    file_day(ari, saeunn, february(1), [:unloading])
     expect followed(ari, saeunn) == Followed { trips: 1, in_doubt: [1] }
   })
 }
 
 test "a clerk's correction can take an excuse to a later trip, and the first's unloading is then owed" {
   play(() => {
-    Office { katla, ari, saeunn, .. } = office_with_an_empty_trip()
-    file_in_february(ari, saeunn, 8, [:departure, :heading_home])
+    Office { katla, ari, saeunn, .. } = office_with_an_empty_trip(february(1))
+    file_day(ari, saeunn, february(8), [:departure, :heading_home])
     correct_to(katla, saeunn, 3, "02-08 16:00")
     expect owed(ari, saeunn) == gaps([:arrival, :unloading], "02-01 14:00", "02-08 06:00")
     expect ari.send(Server.board.boats())[0].standing is :in_port
@@ -140,10 +106,10 @@ test "a clerk's correction can take an excuse to a later trip, and the first's u
 test "a report that a clerk has corrected is still its skipper's, who can withdraw it" {
   play(() => {
     Office { katla, ari, saeunn, .. } = open_office()
-    file_in_february(ari, saeunn, 1, [:departure])
+    file_day(ari, saeunn, february(1), [:departure])
     filing = reports.Filing { ..at("02-01 14:00"), note: "Full hold" }
     ari.send(Server.reports.file(saeunn, [], :heading_home, filing))
-    file_in_february(ari, saeunn, 1, [:arrival, :unloading])
+    file_day(ari, saeunn, february(1), [:arrival, :unloading])
     correct_to(katla, saeunn, 2, "02-01 13:00")
     report = report_no(ari, saeunn, 2)
     expect report.signature.author == "ari" and report.note == "Full hold" and report.may_correct
@@ -166,8 +132,8 @@ test "a report that a clerk has corrected is still its skipper's, who can withdr
 test "a correction with a bad time or from the wrong person is refused, and saves nothing" {
   play(() => {
     Office { katla, ari, birna, saeunn, .. } = open_office()
-    file_in_february(ari, saeunn, 1, [:departure, :heading_home])
-    file_in_february(katla, saeunn, 1, [:arrival])
+    file_day(ari, saeunn, february(1), [:departure, :heading_home])
+    file_day(katla, saeunn, february(1), [:arrival])
     expect correct_to(ari, saeunn, 2, "02-01 14:00") fails e
       and e.message == "That's the time that this report already has."
     expect correct_to(ari, saeunn, 2, "02-01 16:00") fails e
@@ -202,8 +168,8 @@ test "a correction with a bad time or from the wrong person is refused, and save
 
 test "a withdrawal and a correction are refused for the same things first, and then for their own" {
   play(() => {
-    Office { katla, ari, saeunn, .. } = office_with_an_empty_trip()
-    file_in_february(katla, saeunn, 4, [:departure, :heading_home])
+    Office { katla, ari, saeunn, .. } = office_with_an_empty_trip(february(1))
+    file_day(katla, saeunn, february(4), [:departure, :heading_home])
     katla.send(Server.reports.withdraw(saeunn, 6, "A slip"))
     no_report = "This boat has no such report."
     gone = "That report no longer stands. Someone may have just withdrawn it."
@@ -216,7 +182,7 @@ test "a withdrawal and a correction are refused for the same things first, and t
         "Only a clerk can withdraw a report that someone else filed.",
         "Only a clerk can correct a report that someone else filed.",
       ),
-      (3, withdrawals.refusal, "That hasn't happened yet. In Iceland it's now 1 Mar 09:00."),
+      (3, withdrawal_refusal, "That hasn't happened yet. In Iceland it's now 1 Mar 09:00."),
     ]
 
     (arrived, tomorrow) = (moment("02-01 16:00"), amendment_for("03-02 16:00"))
@@ -229,7 +195,7 @@ test "a withdrawal and a correction are refused for the same things first, and t
 
     unseen = OwedChange { added: gaps([:unloading], "02-01 16:30", "02-04 06:00") }
     later = Server.corrections.correct(saeunn, 3, arrived, unseen, amendment_for("02-01 16:30"))
-    expect ari.send(later) fails e and e.message == refusal
+    expect ari.send(later) fails e and e.message == correction_refusal
     expect katla.send(later) fails e and e.message.starts_with("Nothing was saved")
     expect entries(ari, saeunn).size == 7
   })
@@ -256,7 +222,7 @@ test "a skipper can't correct the report of their boat's other skipper" {
     Office { katla, .. } = open_office()
     ((dagur, dagur_id), (elin, elin_id)) = (invited("dagur"), invited("elin"))
     bara = office.register(katla, "Bára", "SH 27", [dagur_id, elin_id])
-    file_in_february(dagur, bara, 1, [:departure])
+    file_day(dagur, bara, february(1), [:departure])
     expect not report_no(elin, bara, 1).may_correct
     expect correct_to(elin, bara, 1, "02-01 05:30") fails e and e.kind is :forbidden
   })
@@ -265,7 +231,7 @@ test "a skipper can't correct the report of their boat's other skipper" {
 test "a correction is refused if the report's time has changed since it was seen" {
   play(() => {
     Office { katla, ari, saeunn, .. } = open_office()
-    file_in_february(ari, saeunn, 1, [:departure])
+    file_day(ari, saeunn, february(1), [:departure])
     (seen, shown) = (report_no(ari, saeunn, 1), change_for(ari, saeunn, 1, "02-01 05:30"))
     correct_to(katla, saeunn, 1, "02-01 05:00")
     stale = Server.corrections.correct(saeunn, 1, seen.at, shown, amendment_for("02-01 05:30"))
@@ -277,10 +243,10 @@ test "a correction is refused if the report's time has changed since it was seen
 test "it's refused if it would now do something else to what's owed, but not for another gap" {
   play(() => {
     Office { katla, ari, saeunn, .. } = open_office()
-    for day in [1, 8, 15] { file_in_february(ari, saeunn, day, [:departure]) }
+    for day in [1, 8, 15] { file_day(ari, saeunn, february(day), [:departure]) }
     shown = change_for(ari, saeunn, 1, "02-01 05:30")
     day = each(1, 8)
-    file_in_february(katla, saeunn, day, [:unloading])
+    file_day(katla, saeunn, february(day), [:unloading])
     sent = Server.corrections.correct(
       saeunn,
       1,
@@ -296,7 +262,7 @@ test "it's refused if it would now do something else to what's owed, but not for
 test "of two corrections at once, of one report or to one minute, only one is saved" {
   play(() => {
     Office { katla, ari, saeunn, .. } = open_office()
-    file_in_february(ari, saeunn, 1, [:departure, :heading_home])
+    file_day(ari, saeunn, february(1), [:departure, :heading_home])
     (number, seen_at, when) =
       each((1, "02-01 06:00", "02-01 05:00"), (2, "02-01 14:00", "02-01 10:00"))
     (senders, same) = ([copy ari, katla], OwedChange {})
@@ -325,15 +291,15 @@ test "of two corrections at once, of one report or to one minute, only one is sa
 // Ari is told to ask the office, and nothing is saved.
 fn expect_refused(ari: TestClient, boat_id: Str, number: Int, when: Str) {
   before = entries(ari, boat_id)
-  expect correct_to(ari, boat_id, number, when) fails e and e.message == refusal
+  expect correct_to(ari, boat_id, number, when) fails e and e.message == correction_refusal
   expect entries(ari, boat_id) == before
 }
 
 test "only a clerk can move a report past another" {
   play(() => {
     Office { katla, ari, saeunn, .. } = open_office()
-    file_in_february(ari, saeunn, 1, [:departure])
-    file_in_february(ari, saeunn, 4, Step.all)
+    file_day(ari, saeunn, february(1), [:departure])
+    file_day(ari, saeunn, february(4), Step.all)
     expect_refused(ari, saeunn, 2, "02-09 06:00")
     correct_to(ari, saeunn, 2, "02-03 23:00")
     expect owed(ari, saeunn) == gaps(Step.all[1..], "02-01 06:00", "02-03 23:00")
@@ -345,8 +311,8 @@ test "only a clerk can move a report past another" {
 
 test "a skipper can't correct any report of a trip that has an excuse, until that's revoked" {
   play(() => {
-    Office { katla, ari, saeunn, .. } = office_with_an_empty_trip()
-    file_in_february(ari, saeunn, 4, [:departure, :heading_home])
+    Office { katla, ari, saeunn, .. } = office_with_an_empty_trip(february(1))
+    file_day(ari, saeunn, february(4), [:departure, :heading_home])
     for (number, when) in [(3, "02-04 16:00"), (3, "02-01 16:30"), (1, "02-01 05:30")] {
       expect_refused(ari, saeunn, number, when)
     }
@@ -361,10 +327,10 @@ test "a skipper can't correct any report of a trip that has an excuse, until tha
 
 test "a skipper can't settle a doubt by moving the unloading to a later trip" {
   play(() => {
-    Office { ari, saeunn, .. } = office_with_an_empty_trip()
-    file_in_february(ari, saeunn, 1, [:unloading])
+    Office { ari, saeunn, .. } = office_with_an_empty_trip(february(1))
+    file_day(ari, saeunn, february(1), [:unloading])
     expect_refused(ari, saeunn, 5, "02-04 18:00")
-    file_in_february(ari, saeunn, 4, [:departure, :heading_home, :arrival])
+    file_day(ari, saeunn, february(4), [:departure, :heading_home, :arrival])
     expect_refused(ari, saeunn, 5, "02-04 18:00")
     expect followed(ari, saeunn) == Followed { trips: 2, in_doubt: [1] }
   })
@@ -373,8 +339,8 @@ test "a skipper can't settle a doubt by moving the unloading to a later trip" {
 test "a skipper can end their boat's quiet only if its next report isn't asked for" {
   play(() => {
     Office { katla, ari, birna, saeunn, tindur } = open_office()
-    file_in_february(ari, saeunn, 10, [:departure, :heading_home, :arrival])
-    file_in_february(birna, tindur, 10, [:departure, :heading_home, :arrival])
+    file_day(ari, saeunn, february(10), [:departure, :heading_home, :arrival])
+    file_day(birna, tindur, february(10), [:departure, :heading_home, :arrival])
     ask_for_all(katla, saeunn, due: "03-01 10:00")
     wait_until("03-01 11:00")
     expect_refused(ari, saeunn, 3, "03-01 08:00")
@@ -388,7 +354,7 @@ test "a skipper can end their boat's quiet only if its next report isn't asked f
 test "a skipper can't move a gap from under one request to one that's due later" {
   play(() => {
     Office { katla, ari, saeunn, .. } = open_office()
-    for day in [1, 3] { file_in_february(ari, saeunn, day, [:departure]) }
+    for day in [1, 3] { file_day(ari, saeunn, february(day), [:departure]) }
     ask_for_all(katla, saeunn, due: "03-01 10:00")
     correct_to(katla, saeunn, 2, "02-08 06:00")
     ask_for_all(katla, saeunn, due: "03-03 09:00")
@@ -403,8 +369,8 @@ test "a skipper can't move a gap from under one request to one that's due later"
 test "a skipper can't owe less by bringing back the lapsed excuse of another trip" {
   play(() => {
     Office { katla, ari, saeunn, .. } = open_office()
-    file_in_february(ari, saeunn, 3, [:arrival])
-    file_in_february(ari, saeunn, 8, [:departure])
+    file_day(ari, saeunn, february(3), [:arrival])
+    file_day(ari, saeunn, february(8), [:departure])
     katla.send(Server.excuses.grant(saeunn, owed(katla, saeunn)[2], "Came home empty"))
     correct_to(katla, saeunn, 1, "02-01 16:00")
     correct_to(ari, saeunn, 2, "02-02 06:00")
@@ -416,7 +382,7 @@ test "a skipper can't owe less by bringing back the lapsed excuse of another tri
 test "two corrections at once can't swap reports that either alone would leave in order" {
   play(() => {
     Office { ari, saeunn, .. } = open_office()
-    file_in_february(ari, saeunn, 1, [:departure, :heading_home])
+    file_day(ari, saeunn, february(1), [:departure, :heading_home])
     sent = [(1, "02-01 06:00", "02-01 11:00"), (2, "02-01 14:00", "02-01 09:00")].map(
       ((number, seen, when)) => {
         Server.corrections.correct(saeunn, number, moment(seen), OwedChange {}, amendment_for(when))
@@ -435,11 +401,11 @@ test "two corrections at once can't swap reports that either alone would leave i
 test "a skipper who withdraws the reports in the way, and files them again, can still join two trips" {
   play(() => {
     Office { ari, saeunn, .. } = open_office()
-    file_in_february(ari, saeunn, 1, [:departure])
-    file_in_february(ari, saeunn, 4, Step.all)
+    file_day(ari, saeunn, february(1), [:departure])
+    file_day(ari, saeunn, february(4), Step.all)
     for number in [5, 4, 3] { ari.send(Server.reports.withdraw(saeunn, number, "A slip")) }
     correct_to(ari, saeunn, 2, "02-09 06:00")
-    file_in_february(ari, saeunn, 4, Step.all[1..])
+    file_day(ari, saeunn, february(4), Step.all[1..])
     expect followed(ari, saeunn) == Followed { trips: 2 }
   })
 }
@@ -448,13 +414,13 @@ test "a skipper who withdraws the reports in the way, and files them again, can 
 test "a skipper who moves their latest trip, last report first, can make it read as their next" {
   play(() => {
     Office { ari, saeunn, .. } = open_office()
-    file_in_february(ari, saeunn, 1, [:departure, :heading_home, :arrival])
+    file_day(ari, saeunn, february(1), [:departure, :heading_home, :arrival])
     expect_refused(ari, saeunn, 1, "02-20 06:00")
     for (number, when) in [(3, "02-20 16:00"), (2, "02-20 14:00"), (1, "02-20 06:00")] {
       correct_to(ari, saeunn, number, when)
     }
 
-    file_in_february(ari, saeunn, 20, [:unloading])
+    file_day(ari, saeunn, february(20), [:unloading])
     expect followed(ari, saeunn) == Followed { trips: 1 }
   })
 }

@@ -4,25 +4,15 @@ import server/scenarios
 import ../share/steps { Gap, Span, Step }
 import ./main { play }
 import ./office {
-  Followed, Office, file_day, file_in_february, followed, open_office, owed, wanted_from,
+  Followed, Office, february, file_day, followed, june, office_with_a_doubt,
+  office_with_an_empty_trip, open_office, owed, revoke_by_form,
 }
 import ./board
 import ./history
-import ./excuses { revoke_by_form }
+import ./excuses
 import ./reports
 
 with scenarios, test_tabs
-
-// Sæunn came home empty on 1 June, by excuse no. 4, and her next report is an unloading on the 8th.
-pub fn office_with_a_doubt() -> Office {
-  opened = open_office()
-  Office { katla, ari, saeunn, .. } = opened
-  file_day(ari, saeunn, 1, [:departure, :heading_home, :arrival])
-  span = Span { after: time.parse("2026-06-01T16:00:00Z"), before: none }
-  katla.send(Server.excuses.grant(saeunn, Gap { step: :unloading, span }, "Came home empty"))
-  file_day(ari, saeunn, 8, [:unloading])
-  opened
-}
 
 test "reporting the later trip's departure settles the doubt" {
   play(() => {
@@ -30,7 +20,7 @@ test "reporting the later trip's departure settles the doubt" {
     expect followed(ari, saeunn) == Followed { trips: 1, in_doubt: [1] }
     expect ari.send(Server.board.boats())[0].standing is :in_port
 
-    file_day(ari, saeunn, 8, [:departure])
+    file_day(ari, saeunn, june(8), [:departure])
     expect followed(ari, saeunn) == Followed { trips: 2, owed: 2 }
     expect ari.send(Server.history.trip_page(saeunn, 1)).trips[1].stages[3] is :excused(_, _)
     span = Span {
@@ -45,10 +35,10 @@ test "reporting the later trip's departure settles the doubt" {
 test "a report that replaces another step's excuse raises no doubt" {
   play(() => {
     Office { katla, ari, saeunn, .. } = open_office()
-    file_day(ari, saeunn, 1, [:departure, :arrival])
+    file_day(ari, saeunn, june(1), [:departure, :arrival])
     katla.send(Server.excuses.grant(saeunn, owed(katla, saeunn)[0], "No radio"))
     for step in [Step.heading_home, Step.unloading] {
-      file_day(ari, saeunn, 1, [step])
+      file_day(ari, saeunn, june(1), [step])
       expect followed(ari, saeunn) == Followed { trips: 1 }
       expect ari.send(Server.history.trip_page(saeunn, 1)).trips[0].stages[1] is :reported(_)
     }
@@ -58,14 +48,14 @@ test "a report that replaces another step's excuse raises no doubt" {
 test "when an excused hole is split, only the trip that kept the excuse can be in doubt" {
   play(() => {
     Office { katla, ari, saeunn, .. } = open_office()
-    for day in [1, 8] { file_day(ari, saeunn, day, [:departure]) }
+    for day in [1, 8] { file_day(ari, saeunn, june(day), [:departure]) }
     katla.send(Server.excuses.grant(saeunn, owed(katla, saeunn)[2], "Came home empty"))
-    file_day(ari, saeunn, 4, [:departure])
+    file_day(ari, saeunn, june(4), [:departure])
     expect followed(ari, saeunn) == Followed { trips: 3, owed: 5 }
     expect ari.send(Server.history.trip_page(saeunn, 1)).trips[2].stages[3] is :excused(_, _)
-    file_day(ari, saeunn, 1, [:unloading])
+    file_day(ari, saeunn, june(1), [:unloading])
     expect followed(ari, saeunn) == Followed { trips: 3, owed: 5, in_doubt: [1] }
-    file_day(ari, saeunn, 4, [:unloading])
+    file_day(ari, saeunn, june(4), [:unloading])
     expect followed(ari, saeunn) == Followed { trips: 3, owed: 4, in_doubt: [1] }
   })
 }
@@ -135,10 +125,8 @@ test "a retired boat stays on the board until a clerk settles its doubt from the
 
 test "the logbook marks the excuse of a trip in doubt as not applying, and revoking it settles that" {
   play(() => {
-    Office { katla, ari, saeunn, .. } = open_office()
-    file_in_february(ari, saeunn, 1, [:departure, :heading_home, :arrival])
-    katla.send(Server.excuses.grant(saeunn, wanted_from(katla, saeunn)[0], "Came home empty"))
-    file_in_february(ari, saeunn, 1, [:unloading])
+    Office { katla, ari, saeunn, .. } = office_with_an_empty_trip(february(1))
+    file_day(ari, saeunn, february(1), [:unloading])
     tab = katla.open_tab("/boats/{saeunn}?show=logbook")
     marks = css(".doubt-count, tbody :is(.badge, button)")
     expect tab.texts(marks) == ["1 trip in doubt", "No longer applies", "Revoke"]
@@ -150,15 +138,15 @@ test "the logbook marks the excuse of a trip in doubt as not applying, and revok
 test "a trip with two such excuses shows both, and is in doubt until both are revoked" {
   play(() => {
     Office { katla, ari, saeunn, .. } = open_office()
-    file_day(ari, saeunn, 1, [:departure])
-    file_day(ari, saeunn, 4, [:departure, :arrival])
-    file_day(ari, saeunn, 8, [:departure])
+    file_day(ari, saeunn, june(1), [:departure])
+    file_day(ari, saeunn, june(4), [:departure, :arrival])
+    file_day(ari, saeunn, june(8), [:departure])
     [first, second] = owed(katla, saeunn).filter(gap => gap.step is :unloading)
       else panic("two unloadings are owed")
     katla.send(Server.excuses.grant(saeunn, first, "Came home empty"))
     katla.send(Server.excuses.grant(saeunn, second, "Nothing to land"))
     katla.send(Server.reports.withdraw(saeunn, 2, "It was all one trip"))
-    file_day(katla, saeunn, 4, [:unloading])
+    file_day(katla, saeunn, june(4), [:unloading])
 
     tab = katla.open_tab("/")
     expect tab.texts(css(".owed-cell .badge")) == ["1 owed", "1 trip in doubt"]
@@ -178,7 +166,7 @@ test "a trip with two such excuses shows both, and is in doubt until both are re
 test "a trip in doubt can be reached once later ones have pushed it to the second page" {
   play(() => {
     Office { ari, saeunn, .. } = office_with_a_doubt()
-    for day in 10..each(19, 20) { file_day(ari, saeunn, day, [:departure]) }
+    for day in 10..each(19, 20) { file_day(ari, saeunn, june(day), [:departure]) }
     for address in ["/", "/owed", "/boats/{saeunn}"] {
       tab = ari.open_tab(address)
       tab.click(css(".doubt a, .in-doubt tbody a"))

@@ -1,11 +1,11 @@
 import tasks
-import test_tabs { BrowserTab, css }
+import test_tabs { css }
 import time
 import server/scenarios { becomes_true }
 import ../share/steps { Span }
 import ./account { signed_in }
 import ./main { play }
-import ./office { Office, at, file_all, open_office, owed }
+import ./office { Office, at, file_all, open_office, owed, revoke_by_form }
 import ./board
 import ./reports
 import ./history
@@ -245,12 +245,6 @@ test "a clerk revokes an excuse that a report replaced, so its skipper can't bri
     ari.send(Server.reports.withdraw(saeunn, 6, "There was no catch after all"))
     expect owed(ari, saeunn) == [unloading]
   })
-}
-
-pub fn revoke_by_form(tab: BrowserTab, button: Str) {
-  tab.click(button)
-  tab.type("Reason", "The scales weighed 400 kg")
-  tab.click("Revoke it")
 }
 
 test "a clerk who is excusing a step is told if its report has come in meanwhile" with test_tabs {

@@ -1,8 +1,7 @@
 // The reason that goes with an excuse, a revocation, a withdrawal, a correction or a cancellation.
 import server/scenarios
 import ./main { play }
-import ./office { Office, ask_for_all, file_all, open_office, owed }
-import ./requests { entry_count }
+import ./office { Office, ask_for_all, entry_count, file_all, open_office, owed }
 import ./excuses
 
 with scenarios

@@ -1,14 +1,13 @@
 import tasks
 import test_tabs { BrowserTab, css, in_row }
-import extra/data_table
 import server/scenarios { anonymous, wait }
 import ../share/steps { Span }
 import ./main { play }
-import ./office { Office, at, file_all, open_office, owed, warning_for }
+import ./office {
+  Office, at, entry_count, file_all, open_office, owed, warning_for, withdrawal_refusal,
+}
 import ./excuses
-import ./log_lines
 import ./account
-import ./withdrawals
 
 with scenarios
 
@@ -52,7 +51,7 @@ test "a report is saved once, even if the server crashes or its disk fails" {
     departure = Server.reports.file(saeunn, [], :departure, at("02-20 06:00"))
     _ = simulate(() => same_call.post_call(departure))
     same_call.send(departure)
-    expect ari.send(Server.log_lines.list(saeunn, data_table.Query {})).total == 1
+    expect entry_count(ari, saeunn) == 1
   })
 }
 
@@ -319,7 +318,7 @@ test "a skipper has the office withdraw the wrong step, and files the right one 
     tab.click("Withdraw the report of 20 Feb 15:00")
     tab.type("Reason", "Wrong button")
     tab.click("Withdraw it")
-    expect tab.has_text(css("dialog"), withdrawals.refusal)
+    expect tab.has_text(css("dialog"), withdrawal_refusal)
     tab.click("Cancel")
     expect tab.is_visible("If a report was filed by mistake, ask the office to withdraw it.")
     katla.send(Server.reports.withdraw(saeunn, 2, "Wrong button"))

@@ -1,40 +1,16 @@
 import calls
 import tasks
-import server/scenarios { Checkpoint, TestClient, checkpoint, kill, set_peer, start, wait }
+import server/scenarios { checkpoint, kill, set_peer, start, wait }
 import ./main { play }
 import ./office {
-  Office, ask_for_all, chased, file_in_february, open_office, register, terms_for, wait_until,
-  wanted_from,
+  Office, ask_for_all, chased, edit_boat, entry_count, february, file_day, mailed,
+  office_with_a_hole, open_office, register, retire, terms_for, wait_until, wanted_from,
 }
 import ./people { invited }
-import ./requests { Round, entry_count }
-import ./fleet
+import ./requests { Round }
 import ./board
 
 with scenarios
-
-// Sæunn left port on 1 February and again on the 8th, so she owes three reports.
-pub fn office_with_a_hole() -> Office {
-  opened = open_office()
-  for day in [1, 8] {
-    file_in_february(opened.ari, opened.saeunn, day, [:departure])
-  }
-
-  opened
-}
-
-// Who has been mailed, once there has been time for another try.
-pub fn mailed(since: Checkpoint) -> List<Text> {
-  wait(30m)
-  since.outgoing_calls("MAIL").map(call => Text(call.text[5..].cut('@').0)).sorted()
-}
-
-pub fn edit_boat(clerk: TestClient, id: Str, change: fn(edit fleet.Details)) {
-  seen = copy clerk.send(Server.fleet.list()).filter(it => it.id == id)[0].details
-  var changed = copy seen
-  change(edit changed)
-  _ = clerk.send(Server.fleet.update(id, calls.Edit.of(seen, changed)))
-}
 
 test "the skipper gets one mail, with the boat, each report, the message and a link" {
   play(() => {
@@ -62,8 +38,8 @@ test "a second mail doesn't give a later time for a report that's already asked 
   play(() => {
     (Office { katla, ari, saeunn, .. }, since) = (office_with_a_hole(), checkpoint())
     ask_for_all(katla, saeunn, channel: :phone)
-    file_in_february(ari, saeunn, 1, [:heading_home, :arrival])
-    file_in_february(ari, saeunn, 8, [:heading_home])
+    file_day(ari, saeunn, february(1), [:heading_home, :arrival])
+    file_day(ari, saeunn, february(8), [:heading_home])
     wait_until("03-04 09:00")
     expect mailed(since).is_empty()
     ask_for_all(katla, saeunn, due: "03-08 09:00")
@@ -141,7 +117,7 @@ test "asking by mail is refused if there's nobody to mail, and by phone isn't" {
     (Office { katla, .. }, (_, bo)) = (open_office(), invited("bo"))
     boat_id = register(katla, "Bára", "SH 27", if each(true, false) { [bo] } else { [] })
     katla.send(Server.people.set_disabled(bo, true))
-    file_in_february(katla, boat_id, 1, [:heading_home])
+    file_day(katla, boat_id, february(1), [:heading_home])
     since = checkpoint()
     expect ask_for_all(katla, boat_id) fails e and e.message.starts_with("This boat has no skipper")
     ask_for_all(katla, boat_id, channel: :phone)
@@ -182,10 +158,10 @@ test "ask all asks each boat that has a report not asked for, and names those it
       ["anna", "axel", "cecil"].map(name => invited(name)) else panic("three were invited")
     (a, c) = (register(katla, "Alda", "A 1", [anna, axel]), register(katla, "Cora", "C 3", [cecil]))
     for id in [a, b, c] {
-      file_in_february(katla, id, 1, [:departure, :arrival, :unloading])
+      file_day(katla, id, february(1), [:departure, :arrival, :unloading])
     }
 
-    file_in_february(katla, d, 1, [:departure])
+    file_day(katla, d, february(1), [:departure])
     ask_for_all(katla, b, due: "03-05 09:00", channel: :phone)
     katla.send(Server.people.set_disabled(cecil, true))
 
@@ -211,7 +187,7 @@ test "ask all lists all that's wanted from a boat, when just its quiet report is
   play(() => {
     Office { katla, ari, saeunn, .. } = office_with_a_hole()
     ask_for_all(katla, saeunn)
-    file_in_february(ari, saeunn, 8, [:heading_home])
+    file_day(ari, saeunn, february(8), [:heading_home])
     expect katla.send(Server.requests.ask_all(terms_for("03-08 09:00"))) == Round { asked: 1 }
     expect ari.send(Server.board.boats())[0].asked.map(it => it.requests.size) == [2, 2, 2, 1]
     expect chased(ari, saeunn)[2..] == ["due 3 Mar 09:00", "quiet arrival, due 8 Mar 09:00"]
@@ -222,8 +198,8 @@ test "ask all reaches retired boats, and neither its mail nor its list says that
   play(() => {
     Office { katla, saeunn, .. } = open_office()
     for id in [saeunn, register(katla, "Bára", "SH 27")] {
-      for day in [1, 4] { file_in_february(katla, id, day, [:departure]) }
-      edit_boat(katla, id, boat => { boat.is_retired = true })
+      for day in [1, 4] { file_day(katla, id, february(day), [:departure]) }
+      retire(katla, id)
     }
 
     since = checkpoint()
@@ -243,7 +219,7 @@ test "ask all counts a boat as asked even if its skipper has only been invited" 
     katla.send(Server.people.invite("bo", "bo@example.com", :skipper))
     invitees = katla.send(Server.people.list()).filter(it => it.is_invited).map(it => it.id)
     bara = register(katla, "Bára", "SH 27", invitees)
-    for day in [1, 4] { file_in_february(katla, bara, day, [:departure]) }
+    for day in [1, 4] { file_day(katla, bara, february(day), [:departure]) }
     wait(1m)  // for the invitation to go
     since = checkpoint()
     expect katla.send(Server.requests.ask_all(terms_for("03-03 09:00"))) == Round { asked: 1 }

@@ -1,17 +1,15 @@
 import extra/data_table
-import server/scenarios { TestClient, checkpoint, kill, start, wait }
+import server/scenarios { checkpoint, kill, start }
 import ./main { play }
 import ./office {
-  Office, ask_for_all, chased, file_all, file_in_february, open_office, owed, terms_for, wait_until,
-  wanted_from,
+  Office, ask_for_all, chased, entry_count, february, file_all, file_day, mailed,
+  office_with_a_hole, open_office, owed, terms_for, wait_until, wanted_from, withdrawal_refusal,
 }
-import ./request_mail { mailed }
 import ./board
 import ./excuses
 import ./log_lines
 import ./reports
 import ./requests
-import ./withdrawals
 
 with scenarios
 
@@ -21,8 +19,7 @@ const not_asked = "not asked"
 
 test "a request follows a gap that's narrowed, and is overdue once its time has passed" {
   play(() => {
-    Office { katla, ari, saeunn, .. } = open_office()
-    for day in [1, 8] { file_in_february(ari, saeunn, day, [:departure]) }
+    Office { katla, ari, saeunn, .. } = office_with_a_hole()
     expect chased(ari, saeunn) == [not_asked; 3]
     ask_for_all(katla, saeunn)
     wait_until("03-03 08:59")
@@ -30,7 +27,7 @@ test "a request follows a gap that's narrowed, and is overdue once its time has 
     wait_until("03-03 09:01")
     expect chased(ari, saeunn) == [overdue; 3]
 
-    file_in_february(ari, saeunn, 1, [:arrival])
+    file_day(ari, saeunn, february(1), [:arrival])
     expect chased(ari, saeunn) == [overdue; 2]
     expect wording.missing(owed(ari, saeunn), office.moment("03-03 09:01"))
       == "the heading home missing between 1 Feb 06:00 and 1 Feb 16:00, and the unloading missing between 1 Feb 16:00 and 8 Feb 06:00"
@@ -39,12 +36,11 @@ test "a request follows a gap that's narrowed, and is overdue once its time has 
 
 test "a request follows a gap that's split, and doesn't reach a later one" {
   play(() => {
-    Office { katla, ari, saeunn, .. } = open_office()
-    for day in [1, 8] { file_in_february(ari, saeunn, day, [:departure]) }
+    Office { katla, ari, saeunn, .. } = office_with_a_hole()
     ask_for_all(katla, saeunn)
-    file_in_february(ari, saeunn, 4, [:departure])
+    file_day(ari, saeunn, february(4), [:departure])
     expect chased(ari, saeunn) == [due; 6]
-    file_in_february(ari, saeunn, 10, [:departure])
+    file_day(ari, saeunn, february(10), [:departure])
     expect chased(ari, saeunn) == [due, due, due, due, due, due, not_asked, not_asked, not_asked]
   })
 }
@@ -52,7 +48,7 @@ test "a request follows a gap that's split, and doesn't reach a later one" {
 test "asking again postpones nothing, and cancelling leaves the report owed" {
   play(() => {
     Office { katla, ari, saeunn, .. } = open_office()
-    file_in_february(ari, saeunn, 1, [:departure, :arrival, :unloading])
+    file_day(ari, saeunn, february(1), [:departure, :arrival, :unloading])
     ask_for_all(katla, saeunn)
     wait_until("03-04 09:00")
     since = checkpoint()
@@ -84,10 +80,10 @@ test "asking again postpones nothing, and cancelling leaves the report owed" {
 test "a report that's owed again is overdue again" {
   play(() => {
     Office { katla, ari, saeunn, .. } = open_office()
-    file_in_february(ari, saeunn, 1, [:departure, :arrival, :unloading])
+    file_day(ari, saeunn, february(1), [:departure, :arrival, :unloading])
     ask_for_all(katla, saeunn)
     wait_until("03-04 09:00")
-    file_in_february(ari, saeunn, 1, [:heading_home])
+    file_day(ari, saeunn, february(1), [:heading_home])
     expect ari.send(Server.board.boats())[0].asked.is_empty()
     ari.send(Server.reports.withdraw(saeunn, 5, "A slip"))
     expect chased(ari, saeunn) == [overdue]
@@ -101,16 +97,16 @@ test "a report that's owed again is overdue again" {
 test "a request for a quiet boat's report follows it until it's filed, and no further" {
   play(() => {
     Office { katla, ari, saeunn, .. } = open_office()
-    file_in_february(ari, saeunn, 10, [:departure, :heading_home, :arrival])
+    file_day(ari, saeunn, february(10), [:departure, :heading_home, :arrival])
     expect owed(ari, saeunn).is_empty() and chased(ari, saeunn) == ["quiet unloading, not asked"]
     ask_for_all(katla, saeunn)
     expect ari.send(Server.reports.withdraw(saeunn, 3, "A slip")) fails e
-      and e.message == withdrawals.refusal
+      and e.message == withdrawal_refusal
     expect chased(ari, saeunn) == ["quiet unloading, {due}"]
 
-    file_in_february(ari, saeunn, 20, [:departure])
+    file_day(ari, saeunn, february(20), [:departure])
     expect owed(ari, saeunn).map(gap => gap.step) == [:unloading] and chased(ari, saeunn) == [due]
-    file_in_february(ari, saeunn, 10, [:unloading])
+    file_day(ari, saeunn, february(10), [:unloading])
     expect chased(ari, saeunn).is_empty()
     wait_until("03-05 09:00")
     file_all(ari, saeunn, ["heading_home 03-02 14:00", "arrival 03-02 16:00"])
@@ -120,8 +116,7 @@ test "a request for a quiet boat's report follows it until it's filed, and no fu
 
 test "a request or a cancellation that's refused saves and sends nothing" {
   play(() => {
-    Office { katla, ari, saeunn, tindur, .. } = open_office()
-    for day in [1, 8] { file_in_february(ari, saeunn, day, [:departure]) }
+    Office { katla, ari, saeunn, tindur, .. } = office_with_a_hole()
     (seen, terms, since) = (wanted_from(katla, saeunn), terms_for("03-03 09:00"), checkpoint())
     expect ari.send(Server.requests.ask(saeunn, seen, :mail, terms)) fails e
       and e.kind is :forbidden
@@ -131,7 +126,7 @@ test "a request or a cancellation that's refused saves and sends nothing" {
     }
 
     expect ask_for_all(katla, tindur) fails e and e.message.starts_with("No report is wanted")
-    file_in_february(ari, saeunn, 1, [:arrival])
+    file_day(ari, saeunn, february(1), [:arrival])
     expect katla.send(Server.requests.ask(saeunn, seen, :mail, terms)) fails e
       and e.message.starts_with("This list has changed")
     expect entry_count(katla, saeunn) == 3 and entry_count(katla, tindur) == 0
@@ -157,8 +152,4 @@ test "a request or a cancellation that's refused saves and sends nothing" {
 
 test "a message may have 300 characters" {
   expect Message.of("þ".repeat(300)) is not none and Message.of("þ".repeat(301)) is none
-}
-
-pub fn entry_count(who: TestClient, boat_id: Str) -> Int {
-  who.send(Server.log_lines.list(boat_id, data_table.Query {})).total
 }

@@ -1,20 +1,13 @@
 // Telling a retired boat from the one that took its mark.
-import calls { Edit }
 import test_tabs { css }
-import server/scenarios { TestClient }
-import ./doubts { office_with_a_doubt }
-import ./fleet { Details }
+import server/scenarios
+import ./fleet
 import ./main { play }
-import ./office { Office, ask_for_all, file_in_february, open_office, owed }
+import ./office {
+  Office, ask_for_all, february, file_day, office_with_a_doubt, open_office, owed, retire,
+}
 
 with scenarios, test_tabs
-
-// Returns the boat's details from when it was in service.
-pub fn retire(clerk: TestClient, id: Str) -> ignorable Details {
-  seen = copy clerk.send(Server.fleet.list()).filter(it => it.id == id)[0].details
-  _ = clerk.send(Server.fleet.update(id, Edit.of(seen, Details { ..seen, is_retired: true })))
-  seen
-}
 
 const new_name = "Sæunn GK 12"
 const old_name = "Sæunn GK 12 Retired"
@@ -22,7 +15,7 @@ const old_name = "Sæunn GK 12 Retired"
 test "a retired boat says so, comes after its skipper's other, and still takes reports" {
   play(() => {
     Office { katla, ari, saeunn, .. } = open_office()
-    for day in [1, 4] { file_in_february(ari, saeunn, day, [:departure]) }
+    for day in [1, 4] { file_day(ari, saeunn, february(day), [:departure]) }
     _ = katla.send(Server.fleet.register(retire(katla, saeunn)))
     (desk, bridge) = (katla.open_tab("/"), ari.open_tab("/"))
     expect bridge.texts(css("article h2")) == [new_name, old_name]
@@ -55,7 +48,7 @@ test "wherever a screen, its title or a form names a boat, it says Retired just 
   play(() => {
     // She has a trip in doubt, owes a report and is quiet, so she's in every list.
     Office { katla, ari, saeunn, .. } = office_with_a_doubt()
-    file_in_february(ari, saeunn, 4, [:heading_home])
+    file_day(ari, saeunn, february(4), [:heading_home])
     ask_for_all(katla, saeunn)
     is_retired = each(true, false)
     if is_retired { retire(katla, saeunn) }

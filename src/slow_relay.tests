@@ -2,9 +2,7 @@
 import server/scenarios { checkpoint, kill, listen_at, mail_relay_address, start, wait, write }
 import ../share/asking { Channel }
 import ./main { play }
-import ./office { Office, ask_for_all }
-import ./request_mail { edit_boat, mailed, office_with_a_hole }
-import ./retired_boats { retire }
+import ./office { Office, ask_for_all, edit_boat, mailed, office_with_a_hole, retire }
 import ./fleet
 import ./people
 import ./requests

@@ -7,17 +7,18 @@ import ../share/wording
 import ./account { signed_in }
 import ./board { BoatSummary }
 import ./corrections { Amendment, OwedChange }
-import ./excuses { revoke_by_form }
+import ./excuses
 import ./history { ShownStage }
 import ./logbook { Act, Correction, Report }
 import ./main { play }
 import ./model { Hour, Model, Move, Round, Turn }
-import ./office { Office, open_office, warning_for }
+import ./office {
+  Office, correction_refusal, open_office, revoke_by_form, warning_for, withdrawal_refusal,
+}
 import ./reports { Filing }
 import ./requests { Terms }
 import ./timeline { CheckIn }
 import ./trips { Stage }
-import ./withdrawals
 
 test "after any history, a boat's screen and the board say what the model does" (moves: [Move; 40])
     with scenarios {
@@ -204,7 +205,7 @@ fn carry_out(skipper: TestClient, clerk: TestClient, boat_id: Str, plain: Model,
     }
     :withdrawal(it) if plain.keeps(it.number) => {
       withdrawing = Server.reports.withdraw(boat_id, it.number, it.reason)
-      expect skipper.send(withdrawing) fails e and e.message == withdrawals.refusal
+      expect skipper.send(withdrawing) fails e and e.message == withdrawal_refusal
       clerk.send(withdrawing)
     }
     :withdrawal(it) => skipper.send(Server.reports.withdraw(boat_id, it.number, it.reason))
@@ -225,7 +226,7 @@ fn carry_out(skipper: TestClient, clerk: TestClient, boat_id: Str, plain: Model,
           OwedChange { added, removed },
           amendment_for(it.to),
         )
-      ) fails e and e.message == corrections.refusal
+      ) fails e and e.message == correction_refusal
       correct_as_shown(clerk, boat_id, plain, it)
     }
     :correction(it) => correct_as_shown(skipper, boat_id, plain, it)

@@ -1,16 +1,15 @@
 // That the board and the screen of what's owed fit the window.
 import test_tabs { BrowserTab, css }
 import server/scenarios { TestClient }
-import ../share/steps { Gap, Span }
 import ./account { signed_in }
 import ./fleet { Details }
 import ./main { play }
 import ./office {
-  ask_for_all, at, file_all, file_in_february, moment, terms_for, wait_until, wanted_from,
+  ask_for_all, at, come_home_empty, february, file_all, file_day, retire, terms_for, wait_until,
+  wanted_from,
 }
 import ./people { invited }
 import ./requests { Terms }
-import ./retired_boats { retire }
 import ./excuses
 
 with scenarios, test_tabs
@@ -27,12 +26,10 @@ fn skippers_named(clerk: TestClient, names: [Text]) -> List<Text> {
 // The first boat owes three reports, and the second has a trip in doubt.
 fn owe_and_doubt(clerk: TestClient, owing: Details, doubtful: Details) {
   boat_id = clerk.send(Server.fleet.register(owing))
-  for day in [1, 4] { file_in_february(clerk, boat_id, day, [:departure]) }
+  for day in [1, 4] { file_day(clerk, boat_id, february(day), [:departure]) }
   other_id = clerk.send(Server.fleet.register(doubtful))
-  file_in_february(clerk, other_id, 1, [:departure, :heading_home, :arrival])
-  gap = Gap { step: :unloading, span: Span { after: moment("02-01 16:00"), before: none } }
-  clerk.send(Server.excuses.grant(other_id, gap, "Came home empty"))
-  file_in_february(clerk, other_id, 1, [:unloading])
+  come_home_empty(clerk, clerk, other_id, february(1))
+  file_day(clerk, other_id, february(1), [:unloading])
 }
 
 // There are so many of these, each on one line and within both the window and its table.
@@ -72,7 +69,7 @@ test "a clerk sees what's owed and in doubt without scrolling sideways, with lon
 
 // A clerk and the skipper of two boats, which between them have all that the two screens can show.
 // Each name, message and reason is `piece` over and over, for as long as it may be.
-pub fn crowded_office(piece: Str) -> (TestClient, TestClient) {
+fn crowded_office(piece: Str) -> (TestClient, TestClient) {
   [short, name, person, remark] =
     [11, 60, 100, 299].map(length => { piece.repeat(length / piece.char_count()) }) else never
 
