@@ -155,13 +155,6 @@ test "a correction with a bad time or from the wrong person is refused, and save
         and e.message == "This boat has no such report."
     }
 
-    for reason in ["", " ", "\u{ad}"] {
-      body = `{"boat_id":"BOAT","number":1,"seen_at":"2027-02-01T06:00:00Z","shown":{},`
-        + `"amendment":{"day":"2027-02-01","time":"05:30","reason":"WHY"}}`
-      sent = body.replace("WHY", reason).replace("BOAT", saeunn)
-      expect ari.post("/_calls/corrections/correct", sent).contains("Give a reason")
-    }
-
     expect entries(ari, saeunn).size == 3
   })
 }

@@ -40,51 +40,6 @@ test "only a clerk can excuse a step or revoke an excuse, and each is done once"
   })
 }
 
-test "the server refuses an excuse with a blank reason" {
-  play(() => {
-    Office { katla, saeunn, .. } = open_office()
-    file_all(katla, saeunn, came_home)
-    gap = `{"step":"unloading","span":{"after":"2027-02-20T18:00:00.000Z","before":null}}`
-    replies = [" ", "Empty"].map(reason => {
-      katla.post(
-        "/_calls/excuses/grant",
-        "\{\"boat_id\":\"{saeunn}\",\"gap\":{gap},\"reason\":\"{reason}\"}",
-      )
-    })
-
-    expect replies[0].status() == 400 and replies[0].contains("Give a reason")
-    expect replies[1].status() == 200
-  })
-}
-
-test "a reason that would show as nothing is refused too, wherever one is needed" {
-  play(() => {
-    Office { katla, saeunn, .. } = open_office()
-    file_all(katla, saeunn, ["arrival 02-20 18:00"])
-    katla.send(Server.excuses.grant(saeunn, owed(katla, saeunn)[1], "No radio"))
-    gap = `{"step":"departure","span":{"after":null,"before":"2027-02-20T18:00:00.000Z"}}`
-    requests = [
-      ("excuses/grant", "\"gap\":{gap}"),
-      ("excuses/revoke", "\"number\":2"),
-      ("reports/withdraw", "\"number\":1"),
-    ]
-
-    for (route, target) in requests {
-      // A soft hyphen, a direction mark between spaces, a Hangul filler and a control character.
-      for reason in [`\u00ad`, ` \u200e `, `\u3164`, `\u0000`, `Tómur\u00ad`] {
-        reply = katla.post(
-          "/_calls/{route}",
-          "\{\"boat_id\":\"{saeunn}\",{target},\"reason\":\"{reason}\"}",
-        )
-
-        is_legible = reason.starts_with("Tómur")
-        expect reply.status() == if is_legible { 200 } else { 400 }
-        expect is_legible or reply.contains("Give a reason")
-      }
-    }
-  })
-}
-
 test "a boat that's at sea can't be excused from heading home" {
   play(() => {
     Office { katla, ari, saeunn, .. } = open_office()

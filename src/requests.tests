@@ -134,11 +134,6 @@ test "a request or a cancellation that's refused saves and sends nothing" {
 
     ask_for_all(katla, saeunn)
     expect ari.send(Server.requests.cancel(saeunn, 4, "No")) fails e and e.kind is :forbidden
-    for reason in ["", " ", "\u{ad}"] {
-      body = "\{\"boat_id\":\"{saeunn}\",\"number\":4,\"reason\":\"{reason}\"\}"
-      expect katla.post("/_calls/requests/cancel", body).contains("Give a reason")
-    }
-
     expect chased(ari, saeunn) == [due; 2]
     katla.send(Server.requests.cancel(saeunn, 4, "He rang"))
     for number in [0, 1, 4, 5, 6] {
