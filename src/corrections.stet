@@ -8,7 +8,7 @@ import ../share/wording
 import ./access { is_open_to }
 import ./corrections_spec { is_owed_change }
 import ./hiding_spec { correction_needs_a_clerk }
-import ./logbook { Act, Correction, Excuse, Logbook, NewReason, with_time }
+import ./logbook { Act, Correction, Logbook, NewReason, OpenExcuse, with_time }
 import ./logbook_spec { is_free, is_sound, standing_reports, stands_at }
 import ./reports { check_time, is_possible, report_to_alter }
 import ./state { State }
@@ -128,7 +128,7 @@ fn owed_change(book: Logbook, number: Int, at: Moment) -> OwedChange {
   OwedChange { added: without(after, before), removed: without(before, after) }
 }
 
-fn owed_by(check_ins: [CheckIn], excuses: [(Int, Excuse)]) -> List<Gap> {
+fn owed_by(check_ins: [CheckIn], excuses: [OpenExcuse]) -> List<Gap> {
   claim every gap: Gap {
     if have_own_times(check_ins) { result.has(gap) == is_owed(check_ins, excuses, gap) }
   }

@@ -1,7 +1,7 @@
 // What it means for a trip to be in doubt. None of this runs.
 import ./doubts { Doubt }
 import ./history { ShownDoubt }
-import ./logbook { Excuse, Logbook }
+import ./logbook { Excuse, Logbook, OpenExcuse }
 import ./logbook_spec { standing_excuses }
 import ./trips { Trip, trips_in }
 
@@ -13,9 +13,9 @@ pub spec fn excuses_unloading_of(trip: Trip, excuse: Excuse) -> Bool {
     })
 }
 
-pub spec fn is_in_doubt(trip: Trip, excuses: [(Int, Excuse)]) -> Bool {
+pub spec fn is_in_doubt(trip: Trip, excuses: [OpenExcuse]) -> Bool {
   (any stage in trip.stages { stage is :reported(report) and report.step is :unloading })
-    and (any standing in excuses { excuses_unloading_of(trip, standing.1) })
+    and (any given in excuses { excuses_unloading_of(trip, given.excuse) })
 }
 
 pub spec fn trips_in_doubt(book: Logbook) -> [Trip] {
@@ -23,20 +23,20 @@ pub spec fn trips_in_doubt(book: Logbook) -> [Trip] {
 }
 
 // The doubt gives the trip's number, its unloading's time, and just the excuses of its unloading.
-pub spec fn is_doubt_of(doubt: Doubt, trip: Trip, excuses: [(Int, Excuse)]) -> Bool {
+pub spec fn is_doubt_of(doubt: Doubt, trip: Trip, excuses: [OpenExcuse]) -> Bool {
   doubt.trip == trip.number
     and (any stage in trip.stages {
       stage is :reported(report) and report.step is :unloading and report.at == doubt.unloaded_at
     })
     and (every number: Int {
-      doubt.excuses.has(number) == (any standing in excuses {
-        standing.0 == number and excuses_unloading_of(trip, standing.1)
+      doubt.excuses.has(number) == (any given in excuses {
+        given.number == number and excuses_unloading_of(trip, given.excuse)
       })
     })
 }
 
 // There's one for each trip in doubt, in order, and no other.
-pub spec fn are_doubts_of(found: [Doubt], all_trips: [Trip], excuses: [(Int, Excuse)]) -> Bool {
+pub spec fn are_doubts_of(found: [Doubt], all_trips: [Trip], excuses: [OpenExcuse]) -> Bool {
   doubtful = all_trips.filter(trip => is_in_doubt(trip, excuses))
   found.size == doubtful.size
     and (every i, doubt in found { is_doubt_of(doubt, doubtful[i], excuses) })

@@ -1,7 +1,7 @@
 // Works out what a report would do, for the form to say and for the server to check.
 import ../share/steps { Gap, Span, Step }
 import ./late_reports_spec { fits, is_effect, is_fit, is_left_missing }
-import ./logbook { Excuse, Logbook }
+import ./logbook { Logbook, OpenExcuse }
 import ./logbook_spec { is_free, is_sound, next_check_in, standing_excuses, standing_reports }
 import ./timeline { CheckIn }
 import ./timeline_spec { have_own_times }
@@ -23,7 +23,7 @@ pub fn effect_of(book: Logbook, step: Step, at: Moment) -> Effect {
   effect_among(book.check_ins(), book.excuses(), added)
 }
 
-fn effect_among(check_ins: [CheckIn], excuses: [(Int, Excuse)], added: CheckIn) -> Effect {
+fn effect_among(check_ins: [CheckIn], excuses: [OpenExcuse], added: CheckIn) -> Effect {
   claim if have_own_times(check_ins + [added]) { is_effect(result, check_ins, excuses, added) }
 
   (before, after) = (trips_of(check_ins, excuses), trips_of(check_ins + [added], excuses))

@@ -97,12 +97,12 @@ export mutation revoke(
       succeeds
         == (user.role >= Role.clerk.rank
           and (old db).boat_row(boat_id) is not none
-          and (any standing in standing_excuses(saved) { standing.0 == number }))
+          and (any given in standing_excuses(saved) { given.number == number }))
     }
   }
 
   access.check_excuses(user)
-  if not access.logbook_of(db, user, boat_id).excuses().any(standing => standing.0 == number) {
+  if not access.logbook_of(db, user, boat_id).excuses().any(given => given.number == number) {
     fail calls.invalid("That excuse no longer stands. Someone may have just revoked it.")
   }
 

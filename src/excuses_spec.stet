@@ -55,8 +55,8 @@ pub proof fn excuse_is_shown_once(book: Logbook, i: Int, j: Int, number: Int, a:
   (trips, reports, excuses) = (trips_in(book), book.check_ins(), book.excuses())
   prove trips_spec.shows(trips, :excused(a, number))
     and trips_spec.shows(trips, :excused(b, number))
-  if excuses.first_where(standing => standing.0 == number) is some((_, excuse)) {
-    excuse_covers_one_gap(reports, excuse, a, b)
+  if excuses.first_where(given => given.number == number) is some(found) {
+    excuse_covers_one_gap(reports, found.excuse, a, b)
   }
 
   prove if i < j {

@@ -6,7 +6,7 @@ import ./hiding_spec {
   correction_needs_a_clerk, doubt_count, is_due_by, is_on_excused_trip, needs_a_clerk, owed_count,
   passes_another, postpones_a_report, withdrawal_needs_a_clerk,
 }
-import ./logbook { Act, Correction, Excuse, Logbook, OpenRequest, with_time }
+import ./logbook { Act, Correction, Logbook, OpenExcuse, OpenRequest, with_time }
 import ./logbook_spec { is_sound, may_add }
 import ./timeline { CheckIn }
 import ./timeline_spec { have_own_times }
@@ -33,7 +33,10 @@ fn withdrawal_could_hide(book: Logbook, number: Int, now: Moment) -> Bool {
   (check_ins, excuses, requests) = (book.check_ins(), book.excuses(), book.requests())
 
   // Its excuse would lapse, and a later unloading would then raise no doubt.
-  if excuses.any(it => it.1.gap.step is :unloading and it.1.beside == number) { return true }
+  if excuses.any(it => it.excuse.gap.step is :unloading and it.excuse.beside == number) {
+    return true
+  }
+
   before = tally_of(check_ins, excuses, requests, now)
   after = tally_of(check_ins.filter(it => it.number != number), excuses, requests, now)
   after.trips < before.trips
@@ -46,7 +49,7 @@ data Tally { trips: Int, owed: Int, asked: Int, in_doubt: Int }
 
 fn tally_of(
   check_ins: [CheckIn],
-  excuses: [(Int, Excuse)],
+  excuses: [OpenExcuse],
   requests: [OpenRequest],
   now: Moment,
 ) -> Tally {
@@ -90,12 +93,12 @@ fn correction_could_hide(book: Logbook, correction: Correction, now: Moment) -> 
 }
 
 // Whether any excuse goes with a report of the trip that has this one.
-fn has_an_excuse(all_trips: [Trip], number: Int, excuses: [(Int, Excuse)]) -> Bool {
+fn has_an_excuse(all_trips: [Trip], number: Int, excuses: [OpenExcuse]) -> Bool {
   claim result == is_on_excused_trip(all_trips, number, excuses)
 
   all_trips.any(trip => {
     own = trip.check_ins().map(it => it.number)
-    own.has(number) and excuses.any(it => own.has(it.1.beside))
+    own.has(number) and excuses.any(it => own.has(it.excuse.beside))
   })
 }
 

@@ -3,7 +3,7 @@
 part proofs/hiding_lemmas
 
 import ./doubts_spec { is_in_doubt }
-import ./logbook { Act, Correction, Excuse, Logbook, OpenRequest }
+import ./logbook { Act, Correction, Logbook, OpenExcuse, OpenRequest }
 import ./logbook_spec { adds, is_sound, moved }
 import ./timeline { CheckIn, slots_of }
 import ./timeline_spec { have_own_times }
@@ -15,7 +15,7 @@ pub spec fn owed_count(all_trips: [Trip]) -> Int {
   all_trips.flat_map(trip => missing_in(trip.stages)).size
 }
 
-pub spec fn doubt_count(all_trips: [Trip], excuses: [(Int, Excuse)]) -> Int {
+pub spec fn doubt_count(all_trips: [Trip], excuses: [OpenExcuse]) -> Int {
   all_trips.count(trip => is_in_doubt(trip, excuses))
 }
 
@@ -43,8 +43,8 @@ pub spec fn withdrawal_needs_a_clerk(book: Logbook, number: Int, now: Moment) ->
 }
 
 spec fn holds_unloading_excuse(book: Logbook, number: Int) -> Bool {
-  any standing in book.excuses() {
-    standing.1.gap.step is :unloading and standing.1.beside == number
+  any given in book.excuses() {
+    given.excuse.gap.step is :unloading and given.excuse.beside == number
   }
 }
 
@@ -69,9 +69,9 @@ spec fn has_report(trip: Trip, number: Int) -> Bool {
 }
 
 // The excuse needn't apply.
-pub spec fn is_on_excused_trip(all_trips: [Trip], number: Int, excuses: [(Int, Excuse)]) -> Bool {
+pub spec fn is_on_excused_trip(all_trips: [Trip], number: Int, excuses: [OpenExcuse]) -> Bool {
   any trip in all_trips {
-    has_report(trip, number) and (any standing in excuses { has_report(trip, standing.1.beside) })
+    has_report(trip, number) and (any given in excuses { has_report(trip, given.excuse.beside) })
   }
 }
 

@@ -10,7 +10,7 @@ import ./doubts_spec { show_what_is_in_doubt }
 import ./logbook { Entry, Logbook }
 import ./logbook_spec { is_numbered }
 import ./state { State }
-import ./trips { Stage, Trip, excuses_in_force, trips_in }
+import ./trips { ExcuseInForce, Stage, Trip, excuses_in_force, trips_in }
 import ./wanted { Asked }
 
 // Who wrote an entry in the logbook, and when.
@@ -97,7 +97,7 @@ fn shown_stage(
   db: State,
   user: User,
   book: Logbook,
-  in_force: [(Gap, Int)],
+  in_force: [ExcuseInForce],
   corrected: Map<Int, Moment>,
   stage: Stage,
 ) -> ShownStage {
@@ -107,8 +107,8 @@ fn shown_stage(
       :reported(shown_report(db, user, entry, corrected.get(check_in.number)))
     }
     :excused(gap, _) => {
-      covering = in_force.filter(it => it.0 == gap)
-      :excused(gap.step, covering.map(it => shown_excuse(db, entry_in(book, it.1))))
+      covering = in_force.filter(it => it.gap == gap)
+      :excused(gap.step, covering.map(it => shown_excuse(db, entry_in(book, it.number))))
     }
     :missing(gap) => :missing(gap)
     :awaited(gap) => :awaited(gap)

@@ -3,11 +3,11 @@
 import ../share/steps { Gap, Span, Step }
 import ./effects { Effect, Fit }
 import ./excuses_spec { is_gap }
-import ./logbook { Excuse, Logbook, Report }
+import ./logbook { Logbook, OpenExcuse, Report }
 import ./logbook_spec { adds, is_sound, next_check_in, standing_excuses, standing_reports }
 import ./timeline { CheckIn }
 import ./timeline_spec { have_own_times }
-import ./trips_spec { covers, is_excused, is_owed }
+import ./trips_spec { is_excused, is_owed }
 
 pub spec fn lies_in(at: Moment, span: Span) -> Bool {
   (span.after is not some(after) or after < at) and (span.before is not some(before) or at < before)
@@ -27,12 +27,12 @@ pub spec fn touches(report: CheckIn, gap: Gap) -> Bool {
 pub proof fn report_leaves_other_gaps(
   earlier: [CheckIn],
   late: CheckIn,
-  excuses: [(Int, Excuse)],
+  excuses: [OpenExcuse],
   gap: Gap,
 ) {
   spec all = earlier + [late]
 
-  require have_own_times(all) and (every standing in excuses { standing.1.beside != late.number })
+  require have_own_times(all) and (every given in excuses { given.excuse.beside != late.number })
   require is_gap(earlier, gap) and not lies_in(late.at, gap.span)
 
   claim is_gap(all, gap)
@@ -73,7 +73,7 @@ pub proof fn saved_report_comes_last(book: Logbook, after: Logbook, report: Repo
   claim standing_reports(after) == standing_reports(book) + [late]
   claim have_own_times(standing_reports(after))
   claim standing_excuses(after) == standing_excuses(book)
-  claim every standing in standing_excuses(book) { standing.1.beside != late.number }
+  claim every given in standing_excuses(book) { given.excuse.beside != late.number }
 
   logbook_spec.entry_changes_one_thing(book, after, :report(report))
 }
@@ -84,7 +84,7 @@ pub proof fn saved_report_comes_last(book: Logbook, after: Logbook, report: Repo
 // that was, now that the report has filled another step of the same hole.
 pub spec fn is_left_missing(
   reports: [CheckIn],
-  excuses: [(Int, Excuse)],
+  excuses: [OpenExcuse],
   late: CheckIn,
   gap: Gap,
 ) -> Bool {
@@ -101,7 +101,7 @@ pub spec fn is_left_missing(
 pub spec fn is_effect(
   effect: Effect,
   reports: [CheckIn],
-  excuses: [(Int, Excuse)],
+  excuses: [OpenExcuse],
   late: CheckIn,
 ) -> Bool {
   fits_owed = any gap: Gap { is_owed(reports, excuses, gap) and fits(late, gap) }
@@ -137,12 +137,7 @@ pub spec fn fills_a_gap(book: Logbook, step: Step, at: Moment) -> Bool {
 
 // ## For the proof of effects.effect_of
 
-pub spec fn is_fit(
-  found: Fit?,
-  reports: [CheckIn],
-  excuses: [(Int, Excuse)],
-  late: CheckIn,
-) -> Bool {
+pub spec fn is_fit(found: Fit?, reports: [CheckIn], excuses: [OpenExcuse], late: CheckIn) -> Bool {
   match found {
     some(fit) => fits(late, fit.gap)
       and if fit.is_excused {
@@ -160,7 +155,7 @@ pub spec fn is_fit(
 
 pub proof fn left_missing_by_span(
   reports: [CheckIn],
-  excuses: [(Int, Excuse)],
+  excuses: [OpenExcuse],
   late: CheckIn,
   found: Fit?,
   gap: Gap,

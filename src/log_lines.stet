@@ -46,7 +46,7 @@ export query list(
 ) -> ServerPage<Line> {
   book = access.logbook_of(db, user, boat_id)
   short = ShortQuery.of(query) else fail calls.invalid("Keep the search to 500 characters.")
-  (retracted, in_force) = (book.retracted(), Set.of(excuses_in_force(book).map(it => it.1)))
+  (retracted, in_force) = (book.retracted(), Set.of(excuses_in_force(book).map(it => it.number)))
   corrected = book.corrected_times()
   var lines = book.entries.reversed().map(entry => Line {
     number: entry.number,

@@ -24,6 +24,10 @@ pub data Report { step: Step, happened_at: Moment, note: Note = "" }
 // number of that trip's nearest report, and keeps the gap as the clerk saw it.
 pub data Excuse { gap: Gap, beside: Int, reason: Reason }
 
+// An excuse that hasn't been revoked, whether or not it applies. `number` is its place in the
+// boat's logbook.
+pub data OpenExcuse { number: Int, excuse: Excuse }
+
 pub type Message = Text where it.char_count() <= 300, "Keep the message to 300 characters."
 
 // `gaps` is the reports that were wanted, as the clerk saw them.
@@ -105,15 +109,16 @@ pub fn Logbook.in_same_minute(self, at: Moment) -> List<CheckIn> {
   @check_ins().filter(other => other.at.round_down(1m) == at.round_down(1m))
 }
 
-// The excuses that haven't been revoked, with their numbers.
-pub fn Logbook.excuses(self) -> List<(Int, Excuse)> {
+// The excuses that haven't been revoked, in the order that they were given.
+pub fn Logbook.excuses(self) -> List<OpenExcuse> {
   claim result == standing_excuses(self)
-  claim if is_numbered(self) { result.all_distinct(standing => standing.0) }
+  claim if is_numbered(self) { result.all_distinct(given => given.number) }
 
   retracted = @retracted()
   @entries.filter_map(entry => {
     :excuse(excuse) = entry.act else return none
-    if retracted.has(entry.number) { none } else { some((entry.number, excuse)) }
+    if retracted.has(entry.number) { return none }
+    some(OpenExcuse { number: entry.number, excuse })
   })
 }
 

@@ -1,6 +1,6 @@
 // What counts in a logbook, and what's true of every one that's saved. None of this runs.
 import ../share/steps { Step }
-import ./logbook { Act, Entry, Excuse, Logbook, OpenRequest }
+import ./logbook { Act, Entry, Logbook, OpenExcuse, OpenRequest }
 import ./timeline { CheckIn }
 import ./timeline_spec { have_own_times }
 
@@ -26,9 +26,9 @@ pub spec fn check_in_of(book: Logbook, entry: Entry) -> CheckIn? {
   CheckIn { number: entry.number, step: report.step, at }
 }
 
-pub spec fn excuse_of(entry: Entry) -> (Int, Excuse)? {
+pub spec fn excuse_of(entry: Entry) -> OpenExcuse? {
   :excuse(excuse) = entry.act else return none
-  (entry.number, excuse)
+  OpenExcuse { number: entry.number, excuse }
 }
 
 pub spec fn request_of(entry: Entry) -> OpenRequest? {
@@ -41,9 +41,9 @@ pub spec fn report_stands(book: Logbook, check_in: CheckIn) -> Bool {
     and not is_taken_back(book, check_in.number)
 }
 
-pub spec fn excuse_stands(book: Logbook, number: Int, excuse: Excuse) -> Bool {
-  (any entry in book.entries { excuse_of(entry) == some((number, excuse)) })
-    and not is_taken_back(book, number)
+pub spec fn excuse_stands(book: Logbook, given: OpenExcuse) -> Bool {
+  (any entry in book.entries { excuse_of(entry) == some(given) })
+    and not is_taken_back(book, given.number)
 }
 
 pub spec fn standing_reports(book: Logbook) -> [CheckIn] {
@@ -56,12 +56,8 @@ pub spec fn standing_reports(book: Logbook) -> [CheckIn] {
   reports_among(book.entries, book)
 }
 
-pub spec fn standing_excuses(book: Logbook) -> [(Int, Excuse)] {
-  claim every number: Int {
-    every excuse: Excuse {
-      result.has((number, excuse)) == excuse_stands(book, number, excuse)
-    }
-  }
+pub spec fn standing_excuses(book: Logbook) -> [OpenExcuse] {
+  claim every given: OpenExcuse { result.has(given) == excuse_stands(book, given) }
 
   excuses_among(book.entries, book)
 }
@@ -76,7 +72,7 @@ spec fn reports_among(entries: [Entry], book: Logbook) -> [CheckIn] {
   })
 }
 
-spec fn excuses_among(entries: [Entry], book: Logbook) -> [(Int, Excuse)] {
+spec fn excuses_among(entries: [Entry], book: Logbook) -> [OpenExcuse] {
   entries.filter_map(entry => if is_taken_back(book, entry.number) {
     none
   } else {
@@ -172,8 +168,8 @@ pub proof fn entry_changes_one_thing(book: Logbook, after: Logbook, act: Act) {
   }
 
   claim standing_excuses(after) == match act {
-    :excuse(excuse) => excuses + [(number, excuse)]
-    :revocation(retraction) => excuses.filter(standing => standing.0 != retraction.number)
+    :excuse(excuse) => excuses + [OpenExcuse { number, excuse }]
+    :revocation(retraction) => excuses.filter(given => given.number != retraction.number)
     else => excuses
   }
 
@@ -234,7 +230,7 @@ proof fn earlier_entries_stand(entries: [Entry], book: Logbook, after: Logbook, 
     }
 
   claim excuses_among(entries, after)
-    == excuses_among(entries, book).filter(standing => not takes_back(added, standing.0))
+    == excuses_among(entries, book).filter(given => not takes_back(added, given.number))
   claim requests_among(entries, after)
     == requests_among(entries, book).filter(made => not takes_back(added, made.number))
 

@@ -126,7 +126,8 @@ test "an excuse that was saved with a reason that's now refused still applies, a
   expect not is_allowed("katla", db => write(edit db, "katla", excuse))
   expect is_allowed("ari", by_katla: excuse, db => {
     write(edit db, "ari", departure(noon), number: 3)
-    expect trips.excuses_in_force(db.logbook(private_rows.read_as("sæunn"))).map(it => it.1) == [2]
+    expect trips.excuses_in_force(db.logbook(private_rows.read_as("sæunn"))).map(it => it.number)
+      == [2]
   })
 }
 

@@ -1,6 +1,6 @@
 // Groups a boat's timeline into trips, and says which reports it owes.
 import ../share/steps { Gap, Span, Standing, Step, steps_in_trip }
-import ./logbook { Excuse, Logbook }
+import ./logbook { Excuse, Logbook, OpenExcuse }
 import ./logbook_spec { is_sound, standing_excuses, standing_reports }
 import ./timeline { CheckIn, Slot }
 import ./timeline_spec { have_own_times }
@@ -30,7 +30,7 @@ pub fn trips_in(book: Logbook) -> List<Trip> {
   trips_of(book.check_ins(), book.excuses())
 }
 
-pub fn trips_of(check_ins: [CheckIn], excuses: [(Int, Excuse)]) -> List<Trip> {
+pub fn trips_of(check_ins: [CheckIn], excuses: [OpenExcuse]) -> List<Trip> {
   claim if have_own_times(check_ins) { are_trips_of(result, check_ins, excuses) }
   claim await_one_at_most(result)
   claim lay_out(result, timeline.slots_of(check_ins), excuses)
@@ -45,7 +45,7 @@ pub fn trips_of(check_ins: [CheckIn], excuses: [(Int, Excuse)]) -> List<Trip> {
   trips
 }
 
-fn trip_at(slots: [Slot], excuses: [(Int, Excuse)], t: Int) -> Trip {
+fn trip_at(slots: [Slot], excuses: [OpenExcuse], t: Int) -> Trip {
   proved require 0 <= 4 * t < slots.size
   claim result.number == t + 1 and result.stages.size == 4
   claim every s in 0..4 { is_stage_at(slots, excuses, t, s, result.stages[s]) }
@@ -70,20 +70,20 @@ fn stage_of(slots: [Slot], step: Step) -> Stage {
   }
 }
 
-fn with_excuse(stage: Stage, slots: [Slot], excuses: [(Int, Excuse)]) -> Stage {
+fn with_excuse(stage: Stage, slots: [Slot], excuses: [OpenExcuse]) -> Stage {
   // An excuse never hides a report, covers another step or gives a gap a time.
   claim if stage.open_gap() is some(gap)
-      and (any standing in excuses { applies(standing.1, gap, slots) }) {
+      and (any given in excuses { applies(given.excuse, gap, slots) }) {
     result is :excused(same, by)
       and same == gap
-      and (any standing in excuses { standing.0 == by and applies(standing.1, gap, slots) })
+      and (any given in excuses { given.number == by and applies(given.excuse, gap, slots) })
   } else {
     result == stage
   }
 
   gap = stage.open_gap() else return stage
-  for (number, excuse) in excuses {
-    if applies(excuse, gap, slots) { return :excused(gap, number) }
+  for given in excuses {
+    if applies(given.excuse, gap, slots) { return :excused(gap, given.number) }
   }
 
   stage
@@ -125,12 +125,14 @@ pub fn Trip.standing(self) -> Standing {
   @report_nearest(:unloading).step.leads_to()
 }
 
-// Each gap that's excused, with the number of each excuse that covers it.
-pub fn excuses_in_force(book: Logbook) -> List<(Gap, Int)> {
+// A gap, and the number of one excuse that covers it.
+pub data ExcuseInForce { gap: Gap, number: Int }
+
+pub fn excuses_in_force(book: Logbook) -> List<ExcuseInForce> {
   claim every gap: Gap {
     every number: Int {
       if is_sound(book) {
-        result.has((gap, number))
+        result.has(ExcuseInForce { gap, number })
           == is_excused_by(standing_reports(book), standing_excuses(book), gap, number)
       }
     }
@@ -153,10 +155,10 @@ pub fn excuses_in_force(book: Logbook) -> List<(Gap, Int)> {
   excuses_in(trips, excuses)
 }
 
-fn excuses_in(trips: [Trip], excuses: [(Int, Excuse)]) -> List<(Gap, Int)> {
+fn excuses_in(trips: [Trip], excuses: [OpenExcuse]) -> List<ExcuseInForce> {
   claim every gap: Gap {
     every number: Int {
-      result.has((gap, number))
+      result.has(ExcuseInForce { gap, number })
         == (any trip in trips { trips_spec.is_excused_on(trip, excuses, gap, number) })
     }
   }
@@ -165,17 +167,19 @@ fn excuses_in(trips: [Trip], excuses: [(Int, Excuse)]) -> List<(Gap, Int)> {
 }
 
 // A stage names only one excuse, but a withdrawal that joins two trips can bring it another.
-fn excuses_on(trip: Trip, excuses: [(Int, Excuse)]) -> List<(Gap, Int)> {
+fn excuses_on(trip: Trip, excuses: [OpenExcuse]) -> List<ExcuseInForce> {
   claim every gap: Gap {
     every number: Int {
-      result.has((gap, number)) == trips_spec.is_excused_on(trip, excuses, gap, number)
+      result.has(ExcuseInForce { gap, number })
+        == trips_spec.is_excused_on(trip, excuses, gap, number)
     }
   }
 
   reported = trip.check_ins().map(check_in => Slot.reported(check_in))
   trip.stages.flat_map(stage => {
     :excused(gap, _) = stage else return []
-    excuses.filter(it => applies(it.1, gap, reported)).map(it => (gap, it.0))
+    covering = excuses.filter(it => applies(it.excuse, gap, reported))
+    covering.map(it => ExcuseInForce { gap, number: it.number })
   })
 }
 

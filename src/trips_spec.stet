@@ -3,10 +3,10 @@
 part proofs/trip_lemmas
 
 import ../share/steps { Gap, Span, Step }
-import ./logbook { Excuse, Logbook }
+import ./logbook { Excuse, Logbook, OpenExcuse }
 import ./logbook_spec { standing_excuses, standing_reports }
 import ./timeline { CheckIn, Slot }
-import ./timeline_spec { are_in_order, bounds, go_round, is_chained, is_timeline_of, was_skipped }
+import ./timeline_spec { are_in_order, go_round, is_chained, is_timeline_of, was_skipped }
 import ./trips { Hole, Stage, Trip }
 
 // ## What's owed and what's excused
@@ -64,32 +64,34 @@ pub spec fn covers(check_ins: [CheckIn], excuse: Excuse, gap: Gap) -> Bool {
     })
 }
 
-pub spec fn is_covered(check_ins: [CheckIn], excuses: [(Int, Excuse)], gap: Gap) -> Bool {
-  any standing in excuses { covers(check_ins, standing.1, gap) }
+pub spec fn is_covered(check_ins: [CheckIn], excuses: [OpenExcuse], gap: Gap) -> Bool {
+  any given in excuses { covers(check_ins, given.excuse, gap) }
 }
 
-pub spec fn is_owed(check_ins: [CheckIn], excuses: [(Int, Excuse)], gap: Gap) -> Bool {
+pub spec fn is_owed(check_ins: [CheckIn], excuses: [OpenExcuse], gap: Gap) -> Bool {
   was_skipped(check_ins, gap) and not is_covered(check_ins, excuses, gap)
 }
 
-pub spec fn is_excused(check_ins: [CheckIn], excuses: [(Int, Excuse)], gap: Gap) -> Bool {
+pub spec fn is_excused(check_ins: [CheckIn], excuses: [OpenExcuse], gap: Gap) -> Bool {
   (was_skipped(check_ins, gap) or comes_next(check_ins, gap))
     and is_covered(check_ins, excuses, gap)
 }
 
 pub spec fn is_excused_by(
   check_ins: [CheckIn],
-  excuses: [(Int, Excuse)],
+  excuses: [OpenExcuse],
   gap: Gap,
   number: Int,
 ) -> Bool {
   (was_skipped(check_ins, gap) or comes_next(check_ins, gap))
-    and (any standing in excuses { standing.0 == number and covers(check_ins, standing.1, gap) })
+    and (any given in excuses {
+      given.number == number and covers(check_ins, given.excuse, gap)
+    })
 }
 
 // ## What the trips show
 
-pub spec fn are_trips_of(trips: [Trip], check_ins: [CheckIn], excuses: [(Int, Excuse)]) -> Bool {
+pub spec fn are_trips_of(trips: [Trip], check_ins: [CheckIn], excuses: [OpenExcuse]) -> Bool {
   show_just(trips, check_ins, excuses)
     and are_whole(trips)
     and are_in_sequence(trips)
@@ -105,7 +107,7 @@ pub spec fn shows(trips: [Trip], stage: Stage) -> Bool {
 }
 
 // They show each report that stands, each gap that's owed or excused, and the step that comes next.
-pub spec fn show_just(trips: [Trip], check_ins: [CheckIn], excuses: [(Int, Excuse)]) -> Bool {
+pub spec fn show_just(trips: [Trip], check_ins: [CheckIn], excuses: [OpenExcuse]) -> Bool {
   (every report: CheckIn { shows(trips, :reported(report)) == check_ins.has(report) })
     and (every gap: Gap {
       shows(trips, :missing(gap)) == is_owed(check_ins, excuses, gap)
@@ -190,14 +192,12 @@ pub spec fn group_rightly(trips: [Trip], check_ins: [CheckIn]) -> Bool {
 }
 
 // An excused step has the number of an excuse that covers it.
-pub spec fn name_their_excuses(
-  trips: [Trip],
-  check_ins: [CheckIn],
-  excuses: [(Int, Excuse)],
-) -> Bool {
+pub spec fn name_their_excuses(trips: [Trip], check_ins: [CheckIn], excuses: [OpenExcuse]) -> Bool {
   every place in 0..4 * trips.size {
     if stage_at(trips, place) is some(:excused(gap, number)) {
-      any standing in excuses { standing.0 == number and covers(check_ins, standing.1, gap) }
+      any given in excuses {
+        given.number == number and covers(check_ins, given.excuse, gap)
+      }
     }
   }
 }
@@ -212,9 +212,11 @@ pub spec fn covers_on(trip: Trip, excuse: Excuse, gap: Gap) -> Bool {
     })
 }
 
-pub spec fn is_excused_on(trip: Trip, excuses: [(Int, Excuse)], gap: Gap, number: Int) -> Bool {
+pub spec fn is_excused_on(trip: Trip, excuses: [OpenExcuse], gap: Gap, number: Int) -> Bool {
   (any stage in trip.stages { stage is :excused(shown, _) and shown == gap })
-    and (any standing in excuses { standing.0 == number and covers_on(trip, standing.1, gap) })
+    and (any given in excuses {
+      given.number == number and covers_on(trip, given.excuse, gap)
+    })
 }
 
 // ## The list of what's owed
@@ -321,7 +323,7 @@ pub spec fn covers_in(slots: [Slot], t: Int, excuse: Excuse, gap: Gap) -> Bool {
 
 pub spec fn is_stage_at(
   slots: [Slot],
-  excuses: [(Int, Excuse)],
+  excuses: [OpenExcuse],
   t: Int,
   s: Int,
   stage: Stage,
@@ -331,17 +333,17 @@ pub spec fn is_stage_at(
     :reported(report) => report_at(slots, place) == report
     :missing(gap) | :awaited(gap) => gap_at(slots, place) == gap
       and (stage is :missing(_)) == (place < slots.size)
-      and (every standing in excuses { not covers_in(slots, t, standing.1, gap) })
+      and (every given in excuses { not covers_in(slots, t, given.excuse, gap) })
     :excused(gap, number) => gap_at(slots, place) == gap
-      and (any standing in excuses {
-        standing.0 == number and covers_in(slots, t, standing.1, gap)
+      and (any given in excuses {
+        given.number == number and covers_in(slots, t, given.excuse, gap)
       })
     :ahead(step) => place > slots.size and Int(step) == s
   }
 }
 
 // The trips are the slots, four at a time.
-pub spec fn lay_out(trips: [Trip], slots: [Slot], excuses: [(Int, Excuse)]) -> Bool {
+pub spec fn lay_out(trips: [Trip], slots: [Slot], excuses: [OpenExcuse]) -> Bool {
   slots.size <= 4 * trips.size < slots.size + 4
     and (every t in 0..trips.size {
       trips[t].number == t + 1

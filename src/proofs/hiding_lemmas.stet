@@ -31,7 +31,7 @@ proof fn correction_keeps_order(reports: [CheckIn], others: [CheckIn], number: I
   claim are_alike(reports, others)
 }
 
-proof fn trips_keep_their_reports(reports: [CheckIn], others: [CheckIn], excuses: [(Int, Excuse)]) {
+proof fn trips_keep_their_reports(reports: [CheckIn], others: [CheckIn], excuses: [OpenExcuse]) {
   require have_own_times(reports) and have_own_times(others) and are_alike(reports, others)
 
   claim have_same_reports(trips_of(reports, excuses), trips_of(others, excuses))
@@ -44,11 +44,11 @@ proof fn excuses_keep_their_places(
   later: [Trip],
   reports: [CheckIn],
   others: [CheckIn],
-  excuses: [(Int, Excuse)],
+  excuses: [OpenExcuse],
 ) {
   require are_trips_of(earlier, reports, excuses) and are_trips_of(later, others, excuses)
   require have_same_reports(earlier, later)
-  require reports.all_distinct(it => it.number) and excuses.all_distinct(it => it.0)
+  require reports.all_distinct(it => it.number) and excuses.all_distinct(it => it.number)
 
   claim every from: Int {
     every to: Int {
@@ -72,16 +72,16 @@ proof fn excuses_keep_their_places(
 proof fn excuse_is_by_its_report(
   all_trips: [Trip],
   reports: [CheckIn],
-  excuses: [(Int, Excuse)],
+  excuses: [OpenExcuse],
   place: Int,
 ) {
   require are_trips_of(all_trips, reports, excuses) and excuse_at(all_trips, place) is not none
 
-  claim any standing in excuses {
-    excuse_at(all_trips, place) == standing.0
-      and Int(standing.1.gap.step) == place % 4
+  claim any given in excuses {
+    excuse_at(all_trips, place) == given.number
+      and Int(given.excuse.gap.step) == place % 4
       and (any i in 0..4 * all_trips.size {
-        number_at(all_trips, i) == standing.1.beside and i / 4 == place / 4
+        number_at(all_trips, i) == given.excuse.beside and i / 4 == place / 4
       })
   }
 
@@ -92,7 +92,7 @@ proof fn excuse_is_by_its_report(
   }
 }
 
-proof fn numbers_are_shown_once(all_trips: [Trip], reports: [CheckIn], excuses: [(Int, Excuse)]) {
+proof fn numbers_are_shown_once(all_trips: [Trip], reports: [CheckIn], excuses: [OpenExcuse]) {
   require are_trips_of(all_trips, reports, excuses) and reports.all_distinct(it => it.number)
 
   claim every j in 0..4 * all_trips.size {
@@ -108,7 +108,7 @@ proof fn numbers_are_shown_once(all_trips: [Trip], reports: [CheckIn], excuses: 
   }
 }
 
-proof fn doubts_stay(earlier: [Trip], later: [Trip], excuses: [(Int, Excuse)]) {
+proof fn doubts_stay(earlier: [Trip], later: [Trip], excuses: [OpenExcuse]) {
   require are_whole(earlier) and are_whole(later) and have_same_reports(earlier, later)
 
   claim every t in 0..earlier.size {

@@ -5,7 +5,7 @@ pub proof fn layout_gives_the_trips(
   trips: [Trip],
   slots: [Slot],
   check_ins: [CheckIn],
-  excuses: [(Int, Excuse)],
+  excuses: [OpenExcuse],
 ) {
   require is_timeline_of(slots, check_ins) and lay_out(trips, slots, excuses)
 
@@ -114,7 +114,7 @@ proof fn next_step_agrees(slots: [Slot], check_ins: [CheckIn], gap: Gap) {
 }
 
 // What the definitions ask of a stage that's shown.
-spec fn is_true(check_ins: [CheckIn], excuses: [(Int, Excuse)], stage: Stage) -> Bool {
+spec fn is_true(check_ins: [CheckIn], excuses: [OpenExcuse], stage: Stage) -> Bool {
   match stage {
     :reported(report) => check_ins.has(report)
     :missing(gap) => is_owed(check_ins, excuses, gap)
@@ -127,7 +127,7 @@ spec fn is_true(check_ins: [CheckIn], excuses: [(Int, Excuse)], stage: Stage) ->
 proof fn stage_is_true(
   slots: [Slot],
   check_ins: [CheckIn],
-  excuses: [(Int, Excuse)],
+  excuses: [OpenExcuse],
   t: Int,
   s: Int,
   stage: Stage,
@@ -139,10 +139,10 @@ proof fn stage_is_true(
   claim is_true(check_ins, excuses, stage)
 
   if gap_at(slots, 4 * t + s) is some(gap) {
-    prove every standing in excuses {
-      covers(check_ins, standing.1, gap) == covers_in(slots, t, standing.1, gap)
+    prove every given in excuses {
+      covers(check_ins, given.excuse, gap) == covers_in(slots, t, given.excuse, gap)
     } by {
-      covering_agrees(slots, check_ins, t, s, gap, standing.1)
+      covering_agrees(slots, check_ins, t, s, gap, given.excuse)
     }
   }
 }
@@ -151,7 +151,7 @@ proof fn place_is_shown(
   trips: [Trip],
   slots: [Slot],
   check_ins: [CheckIn],
-  excuses: [(Int, Excuse)],
+  excuses: [OpenExcuse],
   place: Int,
 ) {
   require is_timeline_of(slots, check_ins) and lay_out(trips, slots, excuses)
@@ -176,7 +176,7 @@ proof fn layout_shows_just(
   trips: [Trip],
   slots: [Slot],
   check_ins: [CheckIn],
-  excuses: [(Int, Excuse)],
+  excuses: [OpenExcuse],
 ) {
   require is_timeline_of(slots, check_ins) and lay_out(trips, slots, excuses)
 
@@ -212,7 +212,7 @@ proof fn layout_is_in_sequence(
   trips: [Trip],
   slots: [Slot],
   check_ins: [CheckIn],
-  excuses: [(Int, Excuse)],
+  excuses: [OpenExcuse],
 ) {
   require is_timeline_of(slots, check_ins) and lay_out(trips, slots, excuses)
 
@@ -232,7 +232,7 @@ proof fn layout_bounds_gaps(
   trips: [Trip],
   slots: [Slot],
   check_ins: [CheckIn],
-  excuses: [(Int, Excuse)],
+  excuses: [OpenExcuse],
 ) {
   require is_timeline_of(slots, check_ins) and lay_out(trips, slots, excuses)
 
@@ -246,7 +246,7 @@ proof fn layout_bounds_gaps(
   }
 }
 
-proof fn last_before_agrees(trips: [Trip], slots: [Slot], excuses: [(Int, Excuse)], place: Int) {
+proof fn last_before_agrees(trips: [Trip], slots: [Slot], excuses: [OpenExcuse], place: Int) {
   require lay_out(trips, slots, excuses) and 0 <= place <= slots.size
 
   claim last_before(trips, place) == report_at(slots, report_before(slots, place))
@@ -254,7 +254,7 @@ proof fn last_before_agrees(trips: [Trip], slots: [Slot], excuses: [(Int, Excuse
   if place > 0 { last_before_agrees(trips, slots, excuses, place - 1) }
 }
 
-proof fn first_from_agrees(trips: [Trip], slots: [Slot], excuses: [(Int, Excuse)], place: Int) {
+proof fn first_from_agrees(trips: [Trip], slots: [Slot], excuses: [OpenExcuse], place: Int) {
   require lay_out(trips, slots, excuses) and 0 <= place < slots.size
   require report_from(slots, place) < slots.size
   decreases slots.size - place
@@ -278,7 +278,7 @@ proof fn layout_groups_rightly(
   trips: [Trip],
   slots: [Slot],
   check_ins: [CheckIn],
-  excuses: [(Int, Excuse)],
+  excuses: [OpenExcuse],
 ) {
   require is_timeline_of(slots, check_ins) and lay_out(trips, slots, excuses)
 
@@ -298,7 +298,9 @@ proof fn layout_groups_rightly(
 
   prove every place in 0..4 * trips.size {
     if stage_at(trips, place) is some(:excused(gap, number)) {
-      any standing in excuses { standing.0 == number and covers(check_ins, standing.1, gap) }
+      any given in excuses {
+        given.number == number and covers(check_ins, given.excuse, gap)
+      }
     }
   } by {
     prove is_stage_at(slots, excuses, place / 4, place % 4, trips[place / 4].stages[place % 4])
@@ -481,7 +483,7 @@ pub proof fn report_is_on_its_trip(
 pub proof fn excuses_go_by_trip(
   trips: [Trip],
   check_ins: [CheckIn],
-  excuses: [(Int, Excuse)],
+  excuses: [OpenExcuse],
   gap: Gap,
   number: Int,
 ) {
@@ -502,15 +504,15 @@ pub proof fn excuses_go_by_trip(
 
   prove every t in 0..trips.size {
     every s in 0..4 {
-      every standing in excuses {
+      every given in excuses {
         if gap_of(trips[t].stages[s]) == gap {
-          covers_on(trips[t], standing.1, gap) == covers(check_ins, standing.1, gap)
+          covers_on(trips[t], given.excuse, gap) == covers(check_ins, given.excuse, gap)
         }
       }
     }
   } by {
     if gap_of(trips[t].stages[s]) == gap {
-      covering_goes_by_trip(trips, check_ins, t, s, standing.1, gap)
+      covering_goes_by_trip(trips, check_ins, t, s, given.excuse, gap)
     }
   }
 }
@@ -539,7 +541,7 @@ proof fn covering_goes_by_trip(
   }
 }
 
-pub proof fn layout_awaits_one_at_most(trips: [Trip], slots: [Slot], excuses: [(Int, Excuse)]) {
+pub proof fn layout_awaits_one_at_most(trips: [Trip], slots: [Slot], excuses: [OpenExcuse]) {
   require lay_out(trips, slots, excuses)
 
   claim await_one_at_most(trips)
