@@ -8,14 +8,12 @@ import ../share/wording
 import ./access { is_open_to }
 import ./corrections_spec { is_owed_change }
 import ./hiding_spec { correction_needs_a_clerk }
-import ./logbook { Act, Correction, Logbook, NewReason, OpenExcuse, with_time }
+import ./logbook { Act, Correction, Logbook, NewReason, with_time }
 import ./logbook_spec { is_free, is_sound, standing_reports, stands_at }
 import ./reports { check_time, is_possible, report_to_alter }
 import ./state { State }
-import ./timeline { CheckIn }
 import ./timeline_spec { have_own_times }
-import ./trips { holes_in, trips_of }
-import ./trips_spec { is_owed }
+import ./trips { owed_in, trips_of }
 
 // The day and the time are Iceland's.
 pub data Amendment { day: time.Date, time: time.TimeOfDay, reason: NewReason }
@@ -123,17 +121,11 @@ fn owed_change(book: Logbook, number: Int, at: Moment) -> OwedChange {
   claim if is_sound(book) and is_free(book, at) { is_owed_change(result, book, number, at) }
 
   (check_ins, excuses) = (book.check_ins(), book.excuses())
-  before = owed_by(check_ins, excuses)
-  after = owed_by(with_time(check_ins, number, at), excuses)
+  before = owed_in(trips_of(check_ins, excuses))
+  corrected = with_time(check_ins, number, at)
+  prove if is_sound(book) and is_free(book, at) { have_own_times(corrected) }
+  after = owed_in(trips_of(corrected, excuses))
   OwedChange { added: without(after, before), removed: without(before, after) }
-}
-
-fn owed_by(check_ins: [CheckIn], excuses: [OpenExcuse]) -> List<Gap> {
-  claim every gap: Gap {
-    if have_own_times(check_ins) { result.has(gap) == is_owed(check_ins, excuses, gap) }
-  }
-
-  holes_in(trips_of(check_ins, excuses)).flat_map(hole => hole.gaps)
 }
 
 fn without(gaps: [Gap], others: [Gap]) -> List<Gap> {

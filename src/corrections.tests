@@ -10,6 +10,7 @@ import ./office {
   office_with_an_empty_trip, open_office, owed, report_no, wait_until, withdrawal_refusal,
 }
 import ./people { invited }
+import ./timeline { CheckIn }
 import ./board
 import ./excuses
 import ./log_lines

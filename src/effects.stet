@@ -5,7 +5,7 @@ import ./logbook { Logbook, OpenExcuse }
 import ./logbook_spec { is_free, is_sound, next_check_in, standing_excuses, standing_reports }
 import ./timeline { CheckIn }
 import ./timeline_spec { have_own_times }
-import ./trips { Trip, trips_of }
+import ./trips { Trip, owed_in, trips_of }
 import ./trips_spec { are_whole, gap_of, show_just, shows }
 
 pub type Effect =
@@ -98,8 +98,8 @@ fn gaps_opened(before: [Trip], after: [Trip], added: CheckIn, filled: Span?) -> 
         and not shows(before, :missing(unnarrowed(gap, added.at, filled))))
   }
 
-  was_owed = Set.of(missing_gaps(before))
-  missing_gaps(after).filter(gap => not was_owed.has(unnarrowed(gap, added.at, filled)))
+  was_owed = Set.of(owed_in(before))
+  owed_in(after).filter(gap => not was_owed.has(unnarrowed(gap, added.at, filled)))
 }
 
 fn unnarrowed(gap: Gap, at: Moment, filled: Span?) -> Gap {
@@ -108,14 +108,4 @@ fn unnarrowed(gap: Gap, at: Moment, filled: Span?) -> Gap {
   } else {
     gap
   }
-}
-
-fn missing_gaps(trips: [Trip]) -> List<Gap> {
-  claim every gap: Gap { result.has(gap) == shows(trips, :missing(gap)) }
-
-  trips.flat_map(trip => trip.stages.filter_map(stage => if stage is :missing(gap) {
-    some(gap)
-  } else {
-    none
-  }))
 }

@@ -9,9 +9,8 @@ import ./hiding_spec {
 import ./logbook { Act, Correction, Logbook, OpenExcuse, OpenRequest, with_time }
 import ./logbook_spec { is_sound, may_add }
 import ./timeline { CheckIn }
-import ./timeline_spec { have_own_times }
-import ./trips { Trip, holes_in, trips_of }
-import ./trips_spec { await_one_at_most, have_bounded_gaps, stage_at }
+import ./trips { Trip, owed_in, trips_of }
+import ./trips_spec { await_one_at_most, stage_at }
 import ./wanted { asked_in }
 import ./wanted_spec { asked_count, is_wanted_on, request_covers }
 
@@ -55,14 +54,12 @@ fn tally_of(
 ) -> Tally {
   spec found = trips_of(check_ins, excuses)
   claim result.trips == found.size and result.in_doubt == doubt_count(found, excuses)
-  claim if have_own_times(check_ins) {
-    result.owed == owed_count(found) and result.asked == asked_count(found, requests, now)
-  }
+  claim result.owed == owed_count(found) and result.asked == asked_count(found, requests, now)
 
   all_trips = trips_of(check_ins, excuses)
   Tally {
     trips: all_trips.size,
-    owed: holes_in(all_trips).flat_map(hole => hole.gaps).size,
+    owed: owed_in(all_trips).size,
     asked: asked_in(all_trips, requests, now).size,
     in_doubt: doubts_in(all_trips, excuses).size,
   }
@@ -86,10 +83,9 @@ fn correction_could_hide(book: Logbook, correction: Correction, now: Moment) -> 
   if has_an_excuse(before, number, excuses) { return true }
 
   after = trips_of(with_time(check_ins, number, to), excuses)
-  prove if is_possible { are_fit(before) and are_fit(after) }
 
   // Less can be owed if another trip's excuse, which had lapsed, comes to apply again.
-  count_owed(after) < count_owed(before) or postpones_any(before, after, book.requests(), now)
+  owed_in(after).size < owed_in(before).size or postpones_any(before, after, book.requests(), now)
 }
 
 // Whether any excuse goes with a report of the trip that has this one.
@@ -102,15 +98,9 @@ fn has_an_excuse(all_trips: [Trip], number: Int, excuses: [OpenExcuse]) -> Bool 
   })
 }
 
-fn count_owed(all_trips: [Trip]) -> Int {
-  claim if are_fit(all_trips) { result == owed_count(all_trips) }
-
-  holes_in(all_trips).flat_map(hole => hole.gaps).size
-}
-
 // The reports are in the same order in both, so each step has the same place.
 fn postpones_any(before: [Trip], after: [Trip], requests: [OpenRequest], now: Moment) -> Bool {
-  claim if are_fit(before) and are_fit(after) {
+  claim if await_one_at_most(before) and await_one_at_most(after) {
     result == postpones_a_report(before, after, requests, now)
   }
 
@@ -118,15 +108,11 @@ fn postpones_any(before: [Trip], after: [Trip], requests: [OpenRequest], now: Mo
   was_due.any((place, due) => would_be_due.get(place) is not some(then) or then > due)
 }
 
-spec fn are_fit(all_trips: [Trip]) -> Bool {
-  have_bounded_gaps(all_trips) and await_one_at_most(all_trips)
-}
-
 // When each report that's asked for is due, by its place among all the trips' steps.
 fn due_times(all_trips: [Trip], requests: [OpenRequest], now: Moment) -> Map<Int, Moment> {
   claim every place: Int {
     every due: Moment {
-      if are_fit(all_trips) {
+      if await_one_at_most(all_trips) {
         (result.get(place) is some(time) and time <= due)
           == is_due_by(all_trips, requests, place, due, now)
       }
@@ -136,7 +122,7 @@ fn due_times(all_trips: [Trip], requests: [OpenRequest], now: Moment) -> Map<Int
   by_gap = Map.of(asked_in(all_trips, requests, now), it => (it.gap, it.due))
   prove every gap: Gap {
     every due: Moment {
-      if are_fit(all_trips) {
+      if await_one_at_most(all_trips) {
         (by_gap.get(gap) is some(time) and time <= due)
           == (is_wanted_on(all_trips, gap, now)
             and (any made in requests { request_covers(made, gap) and made.request.due <= due }))

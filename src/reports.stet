@@ -13,7 +13,7 @@ import ./logbook { Act, Logbook, NewReason, Note, Report, Retraction }
 import ./logbook_spec { is_free, next_check_in, standing_excuses, standing_reports }
 import ./state { State }
 import ./timeline { CheckIn }
-import ./trips { holes_in, trips_in }
+import ./trips { owed_in, trips_in }
 
 // The day and the time are Iceland's.
 pub data Filing { day: time.Date, time: time.TimeOfDay, note: Note = "" }
@@ -123,10 +123,9 @@ export mutation fill(
   check_time(book, report.happened_at, tx.now)
   match effect_of(book, gap.step, report.happened_at) {
     :fills(_) | :replaces_excuse(_) => db.write_entry(tx, boat_id, :report(report))
-    :leaves_missing(lapsed) if holes_in(trips_in(book)).any(hole => hole.gaps.has(gap)) =>
-      fail calls.invalid(
-        "Nothing was filed, since an excuse would no longer apply, which would leave {wording.missing(lapsed, tx.now)}. If that time is right, use File a report on the boat's page."
-      )
+    :leaves_missing(lapsed) if owed_in(trips_in(book)).has(gap) => fail calls.invalid(
+      "Nothing was filed, since an excuse would no longer apply, which would leave {wording.missing(lapsed, tx.now)}. If that time is right, use File a report on the boat's page."
+    )
     else => fail calls.invalid(
       "This gap has been filled or has changed since you saw it. Close this and look again."
     )

@@ -183,11 +183,26 @@ fn excuses_on(trip: Trip, excuses: [OpenExcuse]) -> List<ExcuseInForce> {
   })
 }
 
+// The reports that are owed, oldest first.
+pub fn owed_in(trips: [Trip]) -> List<Gap> {
+  claim result == trips.flat_map(trip => missing_in(trip.stages))
+  claim every gap: Gap { result.has(gap) == shows(trips, :missing(gap)) }
+
+  var owed = List<Gap>()
+  for trip in trips {
+    for stage in trip.stages {
+      if stage is :missing(gap) { owed.push(gap) }
+    }
+  }
+
+  owed
+}
+
 // Two reports in a row, and those that are owed between them.
 pub data Hole { previous: CheckIn?, next: CheckIn, gaps: List<Gap> }
 
 pub fn holes_in(trips: [Trip]) -> List<Hole> {
-  // Every missing step is listed once, in order, and nothing else is.
+  // Every missing step is listed once, in the same order as by owed_in, and nothing else is.
   claim if have_bounded_gaps(trips) {
     result.flat_map(hole => hole.gaps) == trips.flat_map(trip => missing_in(trip.stages))
   }

@@ -42,7 +42,12 @@ fn shuffled_logbook(take hours: List<Int>, seed: u8) -> Logbook {
   book
 }
 
-fn owed(book: Logbook) -> List<Gap> { holes_in(trips_in(book)).flat_map(hole => hole.gaps) }
+// The page is sent the holes, and the server goes by the plain list.
+fn owed(book: Logbook) -> List<Gap> {
+  found = trips_in(book)
+  expect holes_in(found).flat_map(hole => hole.gaps) == owed_in(found)
+  owed_in(found)
+}
 
 fn lost_hours(hours: [Int]) -> List<Int> {
   List.filled_by(hours.last() else 0, n => Int(n)).filter(n => not hours.has(n))

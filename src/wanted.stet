@@ -2,8 +2,8 @@
 import ../share/steps { Gap, Standing }
 import ./coverage { Coverage }
 import ./logbook { OpenRequest }
-import ./trips { Trip, holes_in }
-import ./trips_spec { await_one_at_most, have_bounded_gaps, missing_in, shows }
+import ./trips { Trip, owed_in }
+import ./trips_spec { await_one_at_most, shows }
 import ./wanted_spec {
   asked_count, is_long_awaited, is_requested, is_right, is_wanted_on, request_covers,
 }
@@ -11,12 +11,10 @@ import ./wanted_spec {
 // The reports that are owed, oldest first, and then a quiet boat's next one.
 pub fn wanted_in(all_trips: [Trip], now: Moment) -> List<Gap> {
   claim every gap: Gap {
-    if have_bounded_gaps(all_trips) and await_one_at_most(all_trips) {
-      result.has(gap) == is_wanted_on(all_trips, gap, now)
-    }
+    if await_one_at_most(all_trips) { result.has(gap) == is_wanted_on(all_trips, gap, now) }
   }
 
-  var wanted = holes_in(all_trips).flat_map(hole => hole.gaps)
+  var wanted = owed_in(all_trips)
   if quiet_gap(all_trips, now) is some(gap) { wanted.push(gap) }
   wanted
 }
@@ -46,11 +44,10 @@ fn has_gone_quiet(next: Gap, now: Moment) -> Bool {
 pub data Asked { gap: Gap, due: Moment, is_overdue: Bool, requests: List<Int> }
 
 pub fn asked_in(all_trips: [Trip], requests: [OpenRequest], now: Moment) -> List<Asked> {
-  spec are_fit = have_bounded_gaps(all_trips) and await_one_at_most(all_trips)
   claim every asked in result { is_right(asked, requests, now) }
-  claim if are_fit { result.size == asked_count(all_trips, requests, now) }
+  claim if await_one_at_most(all_trips) { result.size == asked_count(all_trips, requests, now) }
   claim every gap: Gap {
-    if are_fit {
+    if await_one_at_most(all_trips) {
       (any asked in result { asked.gap == gap })
         == (is_wanted_on(all_trips, gap, now) and is_requested(requests, gap))
     }
@@ -58,7 +55,7 @@ pub fn asked_in(all_trips: [Trip], requests: [OpenRequest], now: Moment) -> List
 
   if requests.is_empty() { return [] }
   wanted = wanted_in(all_trips, now)
-  prove if are_fit {
+  prove if await_one_at_most(all_trips) {
     wanted.count(gap => is_requested(requests, gap)) == asked_count(all_trips, requests, now)
   }
 
