@@ -8,7 +8,8 @@ import ./wanted_spec {
   asked_count, is_long_awaited, is_requested, is_right, is_wanted_on, request_covers,
 }
 
-// The reports that are owed, oldest first, and then a quiet boat's next one.
+// The reports that are owed, oldest first, and then a quiet boat's next one. Ask compares this with
+// the list that it's sent, so wanted_from in site/src/wanted_parts.stet has to have the same order.
 pub fn wanted_in(all_trips: [Trip], now: Moment) -> List<Gap> {
   claim every gap: Gap {
     if await_one_at_most(all_trips) { result.has(gap) == is_wanted_on(all_trips, gap, now) }

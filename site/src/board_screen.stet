@@ -4,12 +4,13 @@ import ../../share/steps { Standing }
 import ../../src/account
 import ../../src/board { BoatSummary }
 import ./board_table { BoardTable }
-import ./boat_parts { BoatName, WantedReports, WhereItStands, owed_count, title_of }
+import ./boat_parts { BoatName, WhereItStands, title_of }
 import ./clock
 import ./doubt_parts { TripsInDoubt }
 import ./forms
 import ./layout { Shell }
 import ./request_parts { OverdueCount, overdue_count }
+import ./wanted_parts { WantedReports, owed_count }
 import ./week_strip { StripLegend, WeekStrip }
 
 view BoardScreen() at "/" in Shell {

@@ -4,9 +4,10 @@ import extra/data_table { FilterOption, column }
 import ../../share/steps { Standing, Step }
 import ../../share/wording
 import ../../src/board { BoatSummary }
-import ./boat_parts { BoatName, WhereItStands, owed_count }
+import ./boat_parts { BoatName, WhereItStands }
 import ./doubt_parts { DoubtCount }
 import ./request_parts { OverdueCount, overdue_count }
+import ./wanted_parts { owed_count }
 import ./week_strip { WeekStrip }
 
 // What the table sorts and searches by. `position` is the boat's place in the list.

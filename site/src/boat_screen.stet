@@ -4,13 +4,15 @@ import extra/data_table/pagination { Pagination }
 import widgets/tabs
 import ../../src/board { BoatSummary }
 import ../../src/history
-import ./boat_parts { AskButton, BoatName, WantedReports, WhereItStands, title_of }
+import ./boat_buttons { AskButton }
+import ./boat_parts { BoatName, WhereItStands, title_of }
 import ./doubt_parts { TripsInDoubt }
 import ./forms
 import ./layout { Shell }
 import ./logbook_table { LogbookTable }
 import ./request_parts { OverdueCount }
 import ./trip_card { TripCard }
+import ./wanted_parts { WantedReports }
 
 table Part | label: Str {
   trips    | "Trips"

@@ -1,7 +1,7 @@
 // The pieces that tell of a trip in doubt, whose unloading was both excused and reported.
 import ../../src/board { BoatSummary }
 import ../../src/history { ShownDoubt }
-import ./boat_parts { RevokeButton }
+import ./boat_buttons { RevokeButton }
 import ./clock { moment_text }
 
 pub const what_settles_it = "If the unloading was a later trip's, reporting that trip's departure settles it. Otherwise a clerk settles it, by revoking the excuse or withdrawing the unloading."

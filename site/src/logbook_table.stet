@@ -4,7 +4,7 @@ import extra/data_table { Query, column }
 import ../../share/steps { Gap }
 import ../../src/board { BoatSummary }
 import ../../src/log_lines
-import ./boat_parts { CancelButton, RevokeButton }
+import ./boat_buttons { CancelButton, RevokeButton }
 import ./clock { moment_text, span_text }
 
 pub view LogbookTable(boat: BoatSummary) {

@@ -5,10 +5,10 @@ import ../../src/excuses
 import ../../src/history { ShownExcuse, ShownReport, ShownRequest }
 import ../../src/reports
 import ../../src/requests
-import ./boat_parts { HowMade }
 import ./clock { moment_text, span_text }
 import ./forms
 import ./layout { Field }
+import ./request_parts { HowMade }
 
 pub view ExcuseForm(boat: BoatSummary, gap: Gap) {
   <form

@@ -3,7 +3,6 @@ import editing { Draft }
 import time
 import widgets/dialog { AlertDialog }
 import ../../share/asking { Channel }
-import ../../share/steps { Gap }
 import ../../src/board { BoatSummary }
 import ../../src/history
 import ../../src/requests { Round, Terms }
@@ -11,6 +10,7 @@ import ./clock { SpanText }
 import ./forms
 import ./layout { Field }
 import ./request_parts { DueBadge, asked_by_gap }
+import ./wanted_parts { wanted_from }
 
 const usual_notice = 48h
 
@@ -18,12 +18,6 @@ fn suggest_due(edit terms: Draft<Terms>, now: Moment) {
   due = (now + usual_notice).round_down(1m)
   terms.day.set(time.date(due))
   terms.time.set(time.time_of_day(due))
-}
-
-fn wanted_from(boat: BoatSummary) -> List<Gap> {
-  var gaps = boat.holes.flat_map(hole => hole.gaps)
-  if boat.quiet is some(gap) { gaps.push(gap) }
-  gaps
 }
 
 // `boat` is as it was when the form was opened, so the server can tell if the list has changed.

@@ -1,8 +1,10 @@
-// The pieces that say whether a wanted report has been asked for.
+// The pieces that show a boat's requests, and whether a wanted report has been asked for.
 import ../../share/asking { due_label }
 import ../../share/steps { Gap }
 import ../../src/board { BoatSummary }
+import ../../src/history { ShownRequest }
 import ../../src/wanted { Asked }
+import ./boat_buttons { CancelButton }
 import ./clock { TimeText }
 
 pub fn overdue_count(boat: BoatSummary) -> Int { boat.asked.count(it => it.is_overdue) }
@@ -27,4 +29,26 @@ pub view OverdueCount(boat: BoatSummary) {
   if @count > 0 {
     <span class="badge danger overdue-count">"{@count} overdue"</span>
   }
+}
+
+pub view RequestList(boat: BoatSummary) {
+  if not boat.requests.is_empty() {
+    <ul class="list requests" aria-label="Requests">
+      for request in boat.requests key request.signature.number {
+        <li>
+          <div class="typed">
+            if not request.message.is_blank() { <q>{request.message}</q> }
+            <small>"Asked "<HowMade request={request}/></small>
+          </div>
+          <CancelButton boat={boat} request={request}/>
+        </li>
+      }
+    </ul>
+  }
+}
+
+pub view HowMade(request: ShownRequest) {
+  "by {request.signature.author}, "
+  <TimeText at={request.signature.written_at}/>
+  ", {request.channel.adverb}"
 }

@@ -4,7 +4,7 @@ import ../../share/steps { Step }
 import ../../share/wording
 import ../../src/board { BoatSummary }
 import ../../src/history { ShownReport, ShownStage, ShownTrip }
-import ./boat_parts { ExcuseButton, GapButtons, RevokeButton }
+import ./boat_buttons { ExcuseButton, GapButtons, RevokeButton }
 import ./clock { SpanText, TimeText, moment_text }
 import ./doubt_parts { DoubtDetails }
 import ./forms

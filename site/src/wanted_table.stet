@@ -5,10 +5,12 @@ import ../../share/steps { Gap, Step }
 import ../../src/board { BoatSummary }
 import ../../src/history { ShownRequest }
 import ../../src/wanted { Asked }
-import ./boat_parts { AskButton, BoatName, GapButtons, HowMade, evidence }
+import ./boat_buttons { AskButton, GapButtons }
+import ./boat_parts { BoatName }
 import ./clock { span_text }
 import ./forms
-import ./request_parts { DueBadge, asked_by_gap }
+import ./request_parts { DueBadge, HowMade, asked_by_gap }
+import ./wanted_parts { evidence }
 
 pub table Status | label: Str {
   not_asked      | "Not asked"
