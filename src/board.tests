@@ -101,6 +101,8 @@ test "the board goes by what's owed and then by name, and both tables search mar
     tab = katla.open_tab("/")
     expect tab.texts(css("tbody :is(a, td:last-child :is(.badge, span.muted))"))
       == ["Sæunn GK 12", "3 owed", "Alda RE 1", "None owed", "Tindur ÍS 307", "1 overdue"]
+    tab.click(css("th button", showing: "Boat"))
+    expect tab.texts(css("tbody a")) == ["Alda RE 1", "Sæunn GK 12", "Tindur ÍS 307"]
     expect found_by(tab, "gk 12", "tbody a") == ["Sæunn GK 12"]
     expect found_by(tab, "birna", "tbody a") == ["Tindur ÍS 307"]
     expect found_by(tab, "GK12", "tbody a").is_empty()

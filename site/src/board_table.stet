@@ -4,7 +4,7 @@ import extra/data_table { FilterOption, column }
 import ../../share/steps { Standing, Step }
 import ../../share/wording
 import ../../src/board { BoatSummary }
-import ./boat_parts { BoatName, WhereItStands }
+import ./boat_parts { BoatCell, BoatLabel, WhereItStands, label_of }
 import ./doubt_parts { DoubtCount }
 import ./request_parts { OverdueCount, overdue_count }
 import ./wanted_parts { owed_count }
@@ -12,11 +12,8 @@ import ./week_strip { WeekStrip }
 
 // What the table sorts and searches by. `position` is the boat's place in the list.
 data BoardRow {
-  id: Text,
+  boat: BoatLabel,
   position: Int,
-  name: Text,
-  mark: Text,
-  is_retired: Bool,
   home_port: Text,
   skippers: Text,
   standing: Standing,
@@ -26,16 +23,12 @@ data BoardRow {
 BoardRow is fields.Fields
 
 fn row_of(boat: BoatSummary, position: Int) -> BoardRow {
-  BoatSummary { id, name, mark, is_retired, home_port, standing, .. } = boat
   BoardRow {
-    id,
+    boat: label_of(boat),
     position,
-    name,
-    mark,
-    is_retired,
-    home_port,
+    home_port: boat.home_port,
     skippers: boat.skippers.join(", "),
-    standing,
+    standing: boat.standing,
     owed: owed_count(boat),
   }
 }
@@ -43,27 +36,26 @@ fn row_of(boat: BoatSummary, position: Int) -> BoardRow {
 pub view BoardTable(boats: [BoatSummary]) {
   live standings = Standing.all.map(it => FilterOption { value: it.name, label: it.label })
   live columns = [
-    column("name", "Boat", also_shows: ["mark", "skippers"]),
+    column("boat.name", "Boat", also_shows: ["boat.mark", "skippers"]),
     column("home_port", "Home port", filter: true, cell_class: "wide-only"),
     column("standing", "Stands", options: @standings),
     column("recent", "Last seven days", has_data: false),
     column("owed", "Reports", cell_class: "card-top"),
   ]
   live rows = List.filled_by(boats.size, i => row_of(boats[i], i))
-  live table = data_table.table(@rows, row => row.id, @columns, default_sort: "-owed,name")
+  live table =
+    data_table.table(@rows, row => row.boat.id, @columns, default_sort: "-owed,boat.name")
 
   <data_table.DataTable table={@table} label="Boats" class="fitted">
     view cell(row, field) {
       boat = boats.get(row.position) else return
       match field {
-        "name" => {
-          <div class="two-lines typed">
-            <a class="row-link" href="/boats/{row.id}">
-              <BoatName name={row.name} mark={row.mark} is_retired={row.is_retired}/>
-            </a>
-            <small class="muted">{row.skippers}</small>
-          </div>
-        }
+        "boat.name" => <BoatCell
+          boat={row.boat}
+          detail={row.skippers}
+          class="row-link"
+          href="/boats/{boat.id}"
+        />
         "home_port" => <div class="port">{row.home_port}</div>
         "standing" => <WhereItStands boat={boat}/>
         "recent" => <WeekStrip recent={boat.recent}/>

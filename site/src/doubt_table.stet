@@ -3,15 +3,12 @@ import fields
 import extra/data_table { column }
 import ../../src/board { BoatSummary }
 import ../../src/history { ShownExcuse }
-import ./boat_parts { BoatName }
+import ./boat_parts { BoatCell, BoatLabel, label_of }
 import ./clock { moment_text }
 import ./doubt_parts { what_settles_it }
 
 data DoubtRow {
-  boat_id: Text,
-  name: Text,
-  mark: Text,
-  is_retired: Bool,
+  boat: BoatLabel,
   trip: Int,
   page: Int,
   unloaded_at: Moment,
@@ -22,10 +19,7 @@ DoubtRow is fields.Fields
 
 fn rows_of(boat: BoatSummary) -> List<DoubtRow> {
   boat.doubts.map(doubt => DoubtRow {
-    boat_id: boat.id,
-    name: boat.name,
-    mark: boat.mark,
-    is_retired: boat.is_retired,
+    boat: label_of(boat),
     trip: doubt.trip,
     page: doubt.page,
     unloaded_at: doubt.unloaded_at,
@@ -35,13 +29,13 @@ fn rows_of(boat: BoatSummary) -> List<DoubtRow> {
 
 pub view DoubtTable(boats: [BoatSummary]) {
   live columns = [
-    column("name", "Boat"),
+    column("boat.name", "Boat"),
     column("unloaded_at", "Finished unloading"),
     column("excuses", "Excused", sortable: false, searchable: false),
   ]
   live table = data_table.table(
     boats.flat_map(rows_of),
-    row => "{row.boat_id} {row.trip}",
+    row => "{row.boat.id} {row.trip}",
     @columns,
     default_sort: "unloaded_at",
   )
@@ -56,14 +50,11 @@ pub view DoubtTable(boats: [BoatSummary]) {
     <data_table.Table table={@table} label="Trips in doubt" class="fitted">
       view cell(row, field) {
         match field {
-          "name" => {
-            <div class="two-lines typed">
-              <a href="/boats/{row.boat_id}?page={row.page}">
-                <BoatName name={row.name} mark={row.mark} is_retired={row.is_retired}/>
-              </a>
-              <small class="muted">"Trip {row.trip}"</small>
-            </div>
-          }
+          "boat.name" => <BoatCell
+            boat={row.boat}
+            detail="Trip {row.trip}"
+            href="/boats/{row.boat.id}?page={row.page}"
+          />
           "unloaded_at" => "{moment_text(row.unloaded_at)}"
           else => {
             <div class="two-lines typed">

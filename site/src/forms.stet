@@ -5,7 +5,7 @@ import widgets/toasts
 import ../../share/steps { Gap }
 import ../../src/board { BoatSummary }
 import ../../src/history { ShownExcuse, ShownReport, ShownRequest }
-import ./boat_parts { BoatName }
+import ./boat_parts { BoatName, label_of }
 import ./correction_form { CorrectionForm }
 import ./reason_forms { CancellationForm, ExcuseForm, RevocationForm, WithdrawalForm }
 import ./report_forms { LateReportForm, ReportForm }
@@ -50,7 +50,7 @@ pub view OpenForm() {
 pub view Title(boat: BoatSummary, children: view()) {
   <hgroup class="typed">
     <h2 id="form-title">children()</h2>
-    <p><BoatName name={boat.name} mark={boat.mark} is_retired={boat.is_retired}/></p>
+    <p><BoatName boat={label_of(boat)}/></p>
   </hgroup>
 }
 
