@@ -1,6 +1,5 @@
 // The form that corrects a report's time.
 import editing { Draft }
-import time
 import ../../share/steps { Gap }
 import ../../src/board { BoatSummary }
 import ../../src/corrections { Amendment, OwedChange }
@@ -8,12 +7,14 @@ import ../../src/history { ShownReport }
 import ./clock { SpanText, TimeText }
 import ./forms
 import ./layout { Field }
+import ./time_fields { moment_in, set_moment }
 
 // `report` is as it was when the form was opened, so the server can tell if its time has changed.
 pub view CorrectionForm(boat: BoatSummary, report: ShownReport) {
   var draft =
-    Draft<Amendment>.blank().preset((edit amendment) => start_at(edit amendment, report.at))
-  live preview = Server.corrections.preview(boat.id, report.signature.number, moment_in(@draft))
+    Draft<Amendment>.blank().preset((edit it) => set_moment(edit it.day, edit it.time, report.at))
+  live typed = moment_in(@draft.day, @draft.time)
+  live preview = Server.corrections.preview(boat.id, report.signature.number, @typed)
   live shown = if @preview is some(some(change)) { change } else { OwedChange {} }
 
   <form
@@ -44,15 +45,6 @@ pub view CorrectionForm(boat: BoatSummary, report: ShownReport) {
     </div>
     <forms.Buttons submit="Correct it"/>
   </form>
-}
-
-fn start_at(edit amendment: Draft<Amendment>, at: Moment) {
-  amendment.day.set(time.date(at))
-  amendment.time.set(time.time_of_day(at))
-}
-
-fn moment_in(amendment: Draft<Amendment>) -> Moment? {
-  (try amendment.day.value()).at(try amendment.time.value())
 }
 
 view Forecast(change: OwedChange) {

@@ -1,7 +1,6 @@
 // The forms that file a report. Their day and time start blank, so that the app never suggests a
 // time for something that it didn't see.
 import editing { Draft }
-import time
 import ../../share/steps { Gap, Step }
 import ../../share/wording
 import ../../src/board { BoatSummary }
@@ -10,13 +9,14 @@ import ../../src/reports { Filing }
 import ./clock { span_text }
 import ./forms
 import ./layout { Field }
+import ./time_fields { moment_in, set_moment }
 
 pub view ReportForm(boat: BoatSummary) {
   var step = boat.standing.next_step
   var draft = Draft<Filing>.blank()
 
   // The note is left out, so that typing it doesn't ask the server again.
-  live effect = Server.reports.preview(boat.id, @step, moment_in(@draft))
+  live effect = Server.reports.preview(boat.id, @step, moment_in(@draft.day, @draft.time))
   live warned_of: List<Gap> = if @effect is some(some(:leaves_missing(skipped))) {
     skipped
   } else {
@@ -49,16 +49,7 @@ pub view ReportForm(boat: BoatSummary) {
     </fieldset>
     <div class="when">
       <WhenFields filing={edit @draft}/>
-      <button
-        type="button"
-        on.click={
-          now = Clock.now().round_down(1m)
-          @draft.day.set(time.date(now))
-          @draft.time.set(time.time_of_day(now))
-        }
-      >
-        "Just now"
-      </button>
+      <button type="button" on.click={set_to_now(edit @draft)}>"Just now"</button>
     </div>
     <NoteField filing={edit @draft}/>
     <div role="status">
@@ -68,8 +59,9 @@ pub view ReportForm(boat: BoatSummary) {
   </form>
 }
 
-fn moment_in(filing: Draft<Filing>) -> Moment? {
-  (try filing.day.value()).at(try filing.time.value())
+// This goes by the device's clock.
+fn set_to_now(edit filing: Draft<Filing>) {
+  set_moment(edit filing.day, edit filing.time, Clock.now())
 }
 
 view Forecast(step: Step, effect: Effect) {

@@ -1,6 +1,5 @@
 // The forms that ask one boat for its reports, or all of them.
 import editing { Draft }
-import time
 import widgets/dialog { AlertDialog }
 import ../../share/asking { Channel }
 import ../../src/board { BoatSummary }
@@ -10,14 +9,13 @@ import ./clock { SpanText }
 import ./forms
 import ./layout { Field }
 import ./request_parts { DueBadge, asked_by_gap }
+import ./time_fields { set_moment }
 import ./wanted_parts { wanted_from }
 
 const usual_notice = 48h
 
 fn suggest_due(edit terms: Draft<Terms>, now: Moment) {
-  due = (now + usual_notice).round_down(1m)
-  terms.day.set(time.date(due))
-  terms.time.set(time.time_of_day(due))
+  set_moment(edit terms.day, edit terms.time, now + usual_notice)
 }
 
 // `boat` is as it was when the form was opened, so the server can tell if the list has changed.
