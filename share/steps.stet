@@ -62,3 +62,6 @@ pub fn Standing.is_quiet_after(self, silence: Duration) -> Bool {
 
 // How far back the board draws each boat.
 pub const recent_time = 7 * 24h
+
+// How many trips a boat's screen shows at once.
+pub const trips_on_page = 10

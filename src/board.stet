@@ -5,8 +5,8 @@ import ../share/steps { Gap, Standing, recent_time }
 import ./access { is_open_to }
 import ./account
 import ./doubts_spec { show_what_is_in_doubt, trips_in_doubt }
-import ./history { ShownDoubt, ShownRequest, shown_doubts, shown_requests }
 import ./logbook { Logbook }
+import ./shown_entries { ShownDoubt, ShownRequest, shown_doubts, shown_requests }
 import ./state { Boat, State }
 import ./stretches { Stretch, stretches_since }
 import ./timeline { CheckIn }

@@ -1,8 +1,8 @@
 // What it means for a trip to be in doubt. None of this runs.
 import ./doubts { Doubt }
-import ./history { ShownDoubt }
 import ./logbook { Excuse, Logbook, OpenExcuse }
 import ./logbook_spec { standing_excuses }
+import ./shown_entries { ShownDoubt }
 import ./trips { Trip, trips_in }
 
 // The excuse is of an unloading, and the trip has the report that it goes with.

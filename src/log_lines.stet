@@ -8,8 +8,8 @@ import ../share/steps { Gap }
 import ../share/wording
 import ./access
 import ./account
-import ./history { ShownExcuse, ShownRequest, shown_excuse, shown_request }
 import ./logbook { Act, Entry }
+import ./shown_entries { ShownExcuse, ShownRequest, shown_excuse, shown_request }
 import ./state { State }
 import ./trips { excuses_in_force }
 

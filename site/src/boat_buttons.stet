@@ -1,7 +1,7 @@
 // The buttons that open one of a boat's forms. Each is drawn only for those who may use it.
 import ../../share/steps { Gap }
 import ../../src/board { BoatSummary }
-import ../../src/history { ShownExcuse, ShownRequest }
+import ../../src/shown_entries { ShownExcuse, ShownRequest }
 import ./clock { span_text }
 import ./forms
 

@@ -1,6 +1,6 @@
 // The pieces that tell of a trip in doubt, whose unloading was both excused and reported.
 import ../../src/board { BoatSummary }
-import ../../src/history { ShownDoubt }
+import ../../src/shown_entries { ShownDoubt }
 import ./boat_buttons { RevokeButton }
 import ./clock { moment_text }
 

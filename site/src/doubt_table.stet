@@ -2,7 +2,7 @@
 import fields
 import extra/data_table { column }
 import ../../src/board { BoatSummary }
-import ../../src/history { ShownExcuse }
+import ../../src/shown_entries { ShownExcuse }
 import ./boat_parts { BoatCell, BoatLabel, label_of }
 import ./clock { moment_text }
 import ./doubt_parts { what_settles_it }

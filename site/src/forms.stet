@@ -4,7 +4,8 @@ import widgets/dialog { AlertDialog }
 import widgets/toasts
 import ../../share/steps { Gap }
 import ../../src/board { BoatSummary }
-import ../../src/history { ShownExcuse, ShownReport, ShownRequest }
+import ../../src/history { ShownReport }
+import ../../src/shown_entries { ShownExcuse, ShownRequest }
 import ./boat_parts { BoatName, label_of }
 import ./correction_form { CorrectionForm }
 import ./reason_forms { CancellationForm, ExcuseForm, RevocationForm, WithdrawalForm }

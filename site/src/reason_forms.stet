@@ -2,9 +2,10 @@
 import ../../share/steps { Gap }
 import ../../src/board { BoatSummary }
 import ../../src/excuses
-import ../../src/history { ShownExcuse, ShownReport, ShownRequest }
+import ../../src/history { ShownReport }
 import ../../src/reports
 import ../../src/requests
+import ../../src/shown_entries { ShownExcuse, ShownRequest }
 import ./clock { moment_text, span_text }
 import ./forms
 import ./layout { Field }

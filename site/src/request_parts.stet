@@ -2,7 +2,7 @@
 import ../../share/asking { due_label }
 import ../../share/steps { Gap }
 import ../../src/board { BoatSummary }
-import ../../src/history { ShownRequest }
+import ../../src/shown_entries { ShownRequest }
 import ../../src/wanted { Asked }
 import ./boat_buttons { CancelButton }
 import ./clock { TimeText }

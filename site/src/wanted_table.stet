@@ -3,7 +3,7 @@ import fields
 import extra/data_table { FilterOption, column }
 import ../../share/steps { Gap, Step }
 import ../../src/board { BoatSummary }
-import ../../src/history { ShownRequest }
+import ../../src/shown_entries { ShownRequest }
 import ../../src/wanted { Asked }
 import ./boat_buttons { AskButton, GapButtons }
 import ./boat_parts { BoatCell, BoatLabel, label_of }
