@@ -5,7 +5,7 @@ import ./effects { Effect, Fit }
 import ./excuses_spec { is_gap }
 import ./logbook { Logbook, OpenExcuse, Report }
 import ./logbook_spec { adds, is_sound, next_check_in, standing_excuses, standing_reports }
-import ./timeline { CheckIn }
+import ./timeline { CheckIn, slots_of }
 import ./timeline_spec { have_own_times }
 import ./trips_spec { is_excused, is_owed }
 
@@ -22,8 +22,23 @@ pub spec fn touches(report: CheckIn, gap: Gap) -> Bool {
   gap.span.after == report.at or gap.span.before == report.at
 }
 
-// A report never settles a gap that its time isn't within, or changes its span. It can only undo
-// such a gap's excuse, and only by showing that a trip was two.
+// A gap stays just as it was, unless the report's time falls within it. That goes for a report of
+// any step, and for the very gaps that the timeline names.
+pub proof fn report_changes_only_its_hole(
+  earlier: [CheckIn],
+  all: [CheckIn],
+  late: CheckIn,
+  gap: Gap,
+) {
+  require all == earlier + [late] and have_own_times(all) and is_gap(earlier, gap)
+
+  claim is_gap(all, gap) == not lies_in(late.at, gap.span)
+  claim slots_of(all).has(:missing(gap))
+    == (slots_of(earlier).has(:missing(gap)) and not gap.span.has(late.at))
+}
+
+// A report never settles a gap that its time isn't within. It can only undo such a gap's excuse,
+// and only by showing that a trip was two.
 pub proof fn report_leaves_other_gaps(
   earlier: [CheckIn],
   late: CheckIn,
@@ -35,7 +50,6 @@ pub proof fn report_leaves_other_gaps(
   require have_own_times(all) and (every given in excuses { given.excuse.beside != late.number })
   require is_gap(earlier, gap) and not lies_in(late.at, gap.span)
 
-  claim is_gap(all, gap)
   claim if is_owed(earlier, excuses, gap) { is_owed(all, excuses, gap) }
   claim every filled: Gap {
     if is_gap(earlier, filled) and fits(late, filled) {
@@ -51,7 +65,6 @@ pub proof fn report_fills_its_gap(earlier: [CheckIn], late: CheckIn, filled: Gap
 
   require have_own_times(all) and is_gap(earlier, filled) and fits(late, filled)
 
-  claim not is_gap(all, filled)
   claim every gap: Gap {
     if is_gap(all, gap) and touches(late, gap) { gap.step != late.step }
   }
@@ -65,7 +78,7 @@ pub proof fn report_fills_its_gap(earlier: [CheckIn], late: CheckIn, filled: Gap
   }
 }
 
-// Those two apply to every report that's saved.
+// Those three apply to every report that's saved.
 pub proof fn saved_report_comes_last(book: Logbook, after: Logbook, report: Report) {
   require is_sound(book) and is_sound(after) and adds(after, book, :report(report))
 

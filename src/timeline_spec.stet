@@ -1,7 +1,7 @@
-// What it means for a step to have been skipped, and what follows from that. The definitions sort
-// nothing, so they can't depend on the order that reports came in. None of this runs.
+// What it means for a step to have been skipped. The definitions sort nothing, so they can't depend
+// on the order that reports came in. None of this runs.
 import ../share/steps { Gap, Span, Step }
-import ./timeline { CheckIn, Slot, slots_of }
+import ./timeline { CheckIn, Slot }
 
 pub spec fn reported(slots: [Slot]) -> [CheckIn] {
   slots.flat_map(slot => if slot is :reported(check_in) { [check_in] } else { [] })
@@ -84,28 +84,6 @@ pub spec fn is_timeline_of(slots: [Slot], check_ins: [CheckIn]) -> Bool {
     and are_in_order(slots)
     and (every report: CheckIn { slots.has(:reported(report)) == check_ins.has(report) })
     and (every gap: Gap { slots.has(:missing(gap)) == was_skipped(check_ins, gap) })
-}
-
-pub proof fn late_report_fills_only_its_gap(
-  earlier: [CheckIn],
-  all: [CheckIn],
-  late: CheckIn,
-  gap: Gap,
-) {
-  require all == earlier + [late] and have_own_times(all)
-  require slots_of(earlier).has(:missing(gap))
-
-  // A gap stays just as it was, unless the late report's time falls within it.
-  claim slots_of(all).has(:missing(gap)) == not gap.span.has(late.at)
-
-  // If it does, and it's the missing step, that step isn't missing on either side of it.
-  claim if gap.span.has(late.at) and gap.step == late.step {
-    every span: Span {
-      if span.after == late.at or span.before == late.at {
-        not slots_of(all).has(:missing(Gap { step: gap.step, span }))
-      }
-    }
-  }
 }
 
 // ## From a sorted list to the definitions above
