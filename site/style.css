@@ -31,8 +31,11 @@ time { white-space: nowrap }
 .typed, [popover] label { overflow-wrap: anywhere }
 .fitted td { white-space: normal }
 .fitted .typed { min-width: 6rem }
-@media (48rem < width < 56rem) { .fitted tr > * + * { padding-inline-start: 0 } }
 .port { max-width: 7rem; overflow-wrap: break-word }
+
+/* Up to 48rem a table's rows are drawn as cards. Just above that its columns have the least room, so they're
+   put closer together, which leaves some to spare with the longest names. src/widths.tests measures both edges. */
+@media (48rem < width < 56rem) { .fitted tr > * + * { padding-inline-start: 0 } }
 
 .shell > header { --background: #0b2540; --muted-foreground: #b5c9de; background: var(--background) }
 .shell > header > .row { flex: 1 1 0; flex-wrap: nowrap; justify-content: end; min-width: 0 }

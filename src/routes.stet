@@ -1,4 +1,4 @@
-// The server's routes.
+// The calls that the server answers, and the mail that it sends in the background.
 import server/backend
 import server/http
 import ./account
@@ -16,14 +16,13 @@ import ./requests
 import ./reset
 import ./state { database }
 
-// To keep one user from filling the server, add `calls_per_tenant` (`stet doc OVERLOAD`).
+// This sets no limit on one account's calls, and README.md's Limits says what that allows.
 pub fn config() -> http.Config {
   http.Config {
-    logged_params: ["id"],  // The log shows each mutation's id, so it mustn't be a secret.
+    logged_params: ["id"],  // The log says which boat or person a clerk changed.
   }
 }
 
-// A file's add_routes serves its queries and mutations.
 pub fn add(edit router: backend.Router) {
   account.add_routes(edit router)
   board.add_routes(edit router)

@@ -1,5 +1,5 @@
-// The page. Each screen is a view with an address. To add one, write it in a file of its own and
-// import that file here.
+// The page. Its main screens are the board, what's owed, a boat and the fleet, and the rest are for
+// accounts. Each has its address in its own file, and is served because it's imported here.
 import calls { CallError }
 import site
 import ./layout { Doorway, Layout }
@@ -12,7 +12,6 @@ import ./people_screen
 import ./reset_screens
 import ./sign_in { SignInForm }
 
-// The page's settings, which an ordinary app leaves as they are.
 const config = site.Config {}
 
 // This takes a screen's place if there's no such address, or if a query that the screen awaits is
