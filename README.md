@@ -1,112 +1,83 @@
 # The Report That's Missing
 
-A vessel board for an Icelandic quota office. Skippers report when they leave port, head home, arrive and finish unloading, in any order. The app sorts the reports by when things happened, groups them into trips, and names each one that must have been skipped. It gives the times of the reports on either side, and never guesses the missing one's.
+This web app is a vessel board for an Icelandic quota office. Skippers report when they leave port, head home, arrive and finish unloading, often late or out of order. The app sorts the reports by when things happened, groups them into trips, and names each report that must have been skipped. It gives the times of the reports on either side, and never guesses the missing one's.
 
-- **Skippers** see their own boats, file the next report, and fill their gaps. The form says what a report will do before it's filed.
-- **Clerks** see where every boat stands and all that's owed. They keep the fleet, take reports by phone, and can excuse a step with a reason.
-- **A report's time can be corrected** by whoever filed it or by a clerk, with a reason. The form first shows how that would change what's owed. A skipper is told to ask the office if it could change what the office is following.
-- **A trip is in doubt** if its unloading was both excused and reported. The board, the screen of what's owed and its card say so until it's settled.
-- **Clerks ask** one boat or all of them for what's wanted, by mail or by phone, with a due time. A report is wanted if it's owed, or is a quiet boat's next one. Each says whether it's not asked, due or overdue, and the board counts the overdue.
-- **Each boat's logbook** keeps every report, correction, withdrawal, excuse and request, with who wrote it and when.
+Skippers see only their own boats, and file their reports. Clerks see where every boat stands and what it owes. They can ask for those reports by mail or by phone, or excuse a step with a reason, as when a boat came home empty. A wrong report can be corrected or withdrawn, and each boat's logbook keeps all that was ever said. SPEC.md is the brief, and NOTES.md has the rules.
 
-NOTES.md has the rules.
-
-## Limits
-- When late reports split an excused hole into two trips, the excuse stays with the report that it goes with, even if the other trip was the one that came home empty.
-- A skipper can still hide a trip by correcting. A report may move anywhere between its neighbors, and the latest one as far as the present. So unless it has an excuse or its next report is asked for, they can move the latest trip's reports, last first, to the days of their next trip. The two then read as one, and a boat that was quiet no longer is.
-- Each correction is judged alone, so a skipper can move a report past later ones that they first withdraw, and then file again. If the 1st has only a departure and the 4th all four reports, they can move the 4th's departure to the 9th in that way, and nothing is then owed or overdue. The logbook keeps every step of both tricks, but no screen calls a clerk to look.
-- A trip with no reports leaves no hole, so it can't be seen.
-- Each of a skipper's withdrawals is judged alone, and nothing is owed until a later report. So a skipper can withdraw the latest trip back to its departure. If they then report the next trip without its departure, the two read as one complete one. The logbook keeps all of it.
-- A mail can arrive twice, if the server stops just as the relay takes it. No screen says whether one has gone, and one that the relay keeps refusing is tried until its request is cancelled.
-- A mail that's waiting still goes, as it was written, once its reports have been filed. So after a long outage, a skipper may be asked for what they've already sent.
-- An account may file any number of reports. One that sends 20,000 departures makes every clerk's board 9 MB, or 20 MB once it's asked. Ask's form is too large to send for a boat that owes over about 20,000 reports, though Ask all reaches it. Disabling the account stops the reports, but they have to be withdrawn one by one.
-- An entry shows its author's name alone. People choose their own, so a skipper can have a clerk's.
-
-## Starting it
-It needs Stet, and Node 22.15 or later. The tests also need Chromium and Python 3.9 or later.
+## Trying it
+You need Stet, and Node 22.15 or later. In this folder, build the server and start it with an empty folder of data:
 
     stet build
-    SMTP=log ADMIN_EMAIL=you@example.com ADMIN_PASSWORD=… tmp/main    # then open http://127.0.0.1:8080
+    DATA=$(mktemp -d) SMTP=log ADMIN_EMAIL=clerk@example.com ADMIN_PASSWORD=cod-and-haddock tmp/main
 
-That account is the first head clerk, who invites people under People and registers boats under Fleet. Head clerks can demote or disable each other. Anyone can join as a skipper, and sees nothing until a clerk gives them a boat. SMTP=log has the server print its mail, and not send it.
+Then open http://127.0.0.1:8080 and follow these steps.
+
+1. Sign in as clerk@example.com, with the password cod-and-haddock.
+2. Under **Fleet**, press **Register a boat**. Call it Sæunn, with the mark GK 12, sailing from Grindavík, and press **Register**.
+3. Press the boat's name, and then **File a report**. "Left port" is already chosen. Enter 1 June 2026 and 06:00, and press **File report**.
+4. Press **File a report** again, choose "Left port", and enter 4 June 2026 and 06:00. The form warns that this leaves three steps missing. Press **File it anyway**.
+5. The screen now says "3 reports owed". They are the heading home, the arrival and the unloading, each "between 1 Jun 2026 06:00 and 4 Jun 2026 06:00".
+6. In that list, press **File** beside "Arrived". Enter 1 June 2026 and 16:00, and press **File report**. Two reports are now owed, one on each side of 16:00.
+7. Press **Excuse** beside "Finished unloading", give the reason "Came home empty", and press **Excuse it**. Trip 1 shows that reason, and only the heading home is still owed.
+
+Ctrl-C stops the server. With SMTP=log, it prints its mail and doesn't send it. The account that you used is the first head clerk, who can invite clerks and skippers under **People**. Anyone can also join as a skipper, but sees nothing until a clerk gives them a boat.
+
+## What's proved and what's only tested
+This runs every proof and test. The tests also need Chromium, and Python 3.9 or later.
 
     stet prove --thorough && stet test --thorough --scripts
 
-## What's proved and what's tested
-The proofs are about the server. They cover calls that return, so they don't rule out a panic, and they trust Stet's store and its sign-in. Each `_spec.stet` file has the definitions that they use.
+The proofs are about the server, and each `_spec.stet` file has the definitions that they use. They don't rule out a panic. They trust Stet's store and its sign-in, and data that's already on disk isn't checked again at a start. These things are proved:
 
-Below, a report *stands* until it's withdrawn, and a *gap* is a step with no report, between the times of the reports on either side. An excuse *goes with* the report that was nearest on its trip when it was given.
+- **A skipper is given only their own boats.** Asking for someone else's gets the same answer as asking for one that doesn't exist. People's names aren't hidden in this way, and nor is how long a reply takes.
+- **Only a clerk** can excuse a step, revoke an excuse, make or cancel a request, or register or change a boat. A skipper writes only in their own boats' logbooks, and withdraws or corrects only their own reports.
+- **The record is kept.** No boat is deleted, no entry is changed or removed, and each has its real author and time. No report is for more than five minutes ahead, and no two of a boat's share a minute, unless one was withdrawn.
+- **The trips name every step that must have been skipped, and no other,** with just the times of the reports on either side. They have each report once, at its latest time, unless it was withdrawn.
+- **The board and a boat's screen are sent just what's owed,** in doubt, asked for and overdue. No boat is left off the board while it's in service, owes a report or has a trip in doubt, which is one whose unloading was both excused and reported.
+- **A late report fills only the gap that its time falls within.** The form is told just the gaps that a report would leave, and the report is refused unless the call lists each of them.
+- **An excuse needs a reason,** as does a revocation, a withdrawal, a correction or a cancellation. It settles the gap that the clerk chose and no other. Whatever happens later, it covers at most one step of one trip, in a gap that overlaps that one.
+- **A correction changes the time of just one report.** Its form is told just how that would change what's owed, and it's refused unless the call has those very lists.
+- **A skipper is sent to the office in just the cases that NOTES.md lists.** No entry of theirs leaves a boat with fewer trips, and no withdrawal with fewer reports owed, reports asked for or trips in doubt. No correction of theirs regroups the trips, moves an excuse, settles a doubt, leaves fewer reports owed, or ends or postpones one that's asked for. Each entry is judged alone, and Limits says what several can hide.
+- **Asking changes no trip and postpones nothing.** A request from Ask lists just the reports that are wanted, and one by phone queues no mail. Each try of a mail goes to one address, after a check that its person is the boat's skipper and isn't disabled.
+- **No valid entry is turned away.** For filing, withdrawing, correcting, excusing, revoking, asking one boat and cancelling, the proofs say exactly when the entry is saved, and that it says what was sent.
 
-**Every mutation is proved to keep these** (src/state.stet), which are also checked as each change is saved:
-- Only a clerk can excuse a step, revoke an excuse, make or cancel a request, or register or change a boat. No boat is deleted.
-- Only a clerk or one of its skippers can write in a boat's logbook. Each entry has its real author and time, and is never changed or removed. A skipper withdraws or corrects only their own reports.
-- An excuse, a revocation, a cancellation, a correction or a withdrawal has a reason with at least one character that counts. That those are just the visible letters and digits is only tested, on every character that there is.
-- No report or correction is for a time more than five minutes ahead. A request lists at least one report, and is due after it's made.
-- Every logbook stays *sound*: its entries are numbered without a break, no two reports that stand share a minute, and a withdrawal, a correction, an excuse, a revocation or a cancellation names an earlier entry of the right kind.
+Two rules are checked on every change, and tested: no two boats in service share a mark, and only a clerk sets someone else's name.
 
-A new store is sound too, and most of the proofs rest on that. Rows that are already on disk aren't checked again at a start.
+The rest is only tested:
+- Accounts, changes to the fleet and everything on the page are only tested. That includes counting and drawing what's owed, showing a warning before saying that it was shown, and fitting the window.
+- So is turning the trips into cards and the logbook into words, with their times, notes, reasons and authors. So are where a boat stands, the seven-day strip, and keeping a retired boat on the board while it has a trip under way.
+- So are which characters count in a reason, that an excuse goes with the nearest report of its trip, and which trip's number a form gives.
+- So are which boats Ask all asks, and the rest of the mail: its text, its address, its retries, stopping it at the last moment, and refusing when none can be sent.
+- The compiler checks that no call reads a logbook except through src/access.stet. But a function that's added to src/state.stet could give out a boat, and only the tests might notice.
 
-**What a skipper can't clear** (`State.write_entry`, which saves every entry):
-- No entry of a skipper's leaves a boat with fewer trips.
-- No withdrawal of theirs leaves it with fewer reports owed, reports asked for or trips in doubt.
-- They can't withdraw the report that an unrevoked excuse of an unloading goes with.
-- After a correction of theirs, each trip has the same reports, the same trips are in doubt, and no excuse covers a different step or trip than it did. No fewer reports are owed, and each that was asked for still is, and is due no later.
+The tests also draw random histories, and compare the real server's answers with a plain model in src/model.tests.
 
-These compare the logbook before and after one entry, and the first two compare only counts. So they don't prove that a skipper can't hide a trip or a landing, and Limits says how one can.
+## Limits
+What the app can't tell:
+- A trip with no reports leaves no hole, so it can't be seen.
+- When late reports split an excused hole into two trips, the excuse stays with the report that it goes with, even if the other trip was the one that came home empty.
+- "Just now" trusts the device's clock, so a slow one fills in a time that's too early.
+- An entry shows only its author's name. People choose their own, so a skipper can have a clerk's.
 
-**The trips and what's owed** (src/timeline.stet, src/trips.stet, src/doubts.stet and src/board.stet):
-- A withdrawn report and a revoked excuse count for nothing. Every other report and excuse is kept, though an excuse may then stop applying.
-- The trips have each report that stands once, with its latest time, in the order that things happened. They name every step that the reports show must have been skipped, and no other, once and with just the times of the reports on either side. A whole trip with no reports can't be seen.
-- Such a step is owed unless an excuse covers it. The list of what's owed has just those, each between its own two reports, both on the board and on the boat's screen. Every boat in service is on the board, and so is a retired one that owes a report or has a trip in doubt.
-- The board and a boat's screen are sent every trip in doubt and no other, each with its unloading's time and just the excuses that put it in doubt. A trip is in doubt while it has both an unloading and the report that an unrevoked excuse of an unloading goes with.
-- The board, a boat's screen and the form's warning are never refused to someone who may see the boat.
+Withdrawals and corrections:
+- A skipper can hide a trip in several steps. The logbook keeps each step, but no screen calls a clerk to look. They can withdraw their latest trip back to its departure, or move its reports, last first, to the days of their next trip, so that the two read as one. They can also move a report past later ones that they first withdraw, and then file again.
+- A skipper can overrule a clerk's correction of their report, by correcting it back.
+- A clerk's correction can put a trip in doubt or cost it an excuse with no warning, since the form shows only what would be owed straight away.
 
-**Excuses** (src/excuses.stet and src/excuses_spec.stet):
-- A clerk's excuse is accepted just when its step is owed, or is the awaited unloading of a boat that has arrived. It then settles that gap, leaves every other as it was, and gives it no time.
-- Whatever is filed, corrected or withdrawn later, it covers at most one step of one trip. That's whichever trip now has the report that it goes with, so a clerk who corrects that report can move it to a later trip.
-- The gap that it covers always overlaps the one that the clerk excused, and never lies within that step's gap on another trip, as the trips were then. An unloading that's excused before the boat leaves again has a gap with no end, which every later gap overlaps.
-- A clerk can revoke any excuse that hasn't been revoked, whether or not it applies.
-- The list of excuses in force has just those that cover a gap, even where two cover the same one. Drawing the cards and marking the logbook from that list is only tested.
+The screens:
+- The board is sorted by reports owed and then by name, so a boat that's only overdue or in doubt may come last.
+- Its search finds "gk 12", but not "GK12" or "gk-12". The table of owed reports finds "arrived", but not "arrival" or "heading home".
+- Every request that covers a report is listed above a skipper's reports, so repeated requests push those down.
+- The Fleet, People and logbook tables may scroll sideways.
+- An account may file any number of reports. One that sends 20,000 departures makes every clerk's board 9 MB, or 20 MB once it's asked, and they have to be withdrawn one by one. Only Ask all can reach a boat that owes over about 20,000 reports.
 
-**Filing** (src/reports.stet, src/effects.stet, src/hiding.stet and src/late_reports_spec.stet):
-- A new report never settles a gap that its time isn't within, or changes that gap's span. If it's the step of a gap that it is within, owed or excused, it fills that, and each gap outside that hole stays owed or excused as it was.
-- The form is told just the gaps that a report would leave, each with its span, or else whether it fills a gap or replaces an excuse.
-- A report is accepted just when the person may see the boat, its time is possible, its minute is free, and the call says that they were warned of each gap that it leaves, with that very span. A gap's own form takes just those that are within the span it was given, fill a gap and leave nothing missing. What's saved is the step, the minute and the note that were sent.
-- A withdrawal is accepted just when its report stands, the person may see the boat, and either they're a clerk, or they filed it and it keeps the three rules under "What a skipper can't clear".
-
-**Corrections** (src/corrections.stet, src/hiding.stet and src/corrections_spec.stet):
-- A correction gives one report its new time, and leaves its step and every other report as they were. The report still counts once. Each excuse still goes with the same report, but may stop applying or apply again, and a clerk's correction may move it to another trip.
-- The form is told just the reports that would come to be owed and those that no longer would be, each with its span. It isn't told what would happen to excuses, doubts or what's overdue.
-- A clerk's correction is accepted just when the report stands at the time that they saw, the new time differs and would do for a new report, and the call has those very lists. A skipper's also has to be of their own report on their own boat, and be none of the four kinds that NOTES.md leaves to a clerk.
-- What's saved is both times and the reason that were sent.
-
-**Requests** (src/wanted.stet, src/coverage.stet, src/requests.stet and src/request_mail.stet):
-- The board and a boat's screen are sent a quiet boat's next report, and each wanted report that an uncancelled request covers, and no other. Each comes with just the requests that cover it and the earliest of their due times, and is marked overdue just when that has passed. Counting and drawing them is only tested.
-- A request or a cancellation changes none of a boat's reports, excuses, trips or gaps, from which what's owed and in doubt are worked out. No request keeps a report from being overdue when it would have been.
-- Ask saves a request just when it's a clerk's, its due time is in the future, it lists just the reports that are wanted, of which there's at least one, and it's by phone or has a skipper to mail. What's saved is what was sent, and one by phone queues no mail. Refusing when the site can't send mail is only tested.
-- A clerk can cancel any request that hasn't been cancelled.
-- Each try of a mail goes to just one address, and only after a check that its person is one of the boat's skippers and isn't disabled. That it's that person's address is only tested. So is the last check, just before the relay takes the mail, that they're still its skipper and that the request hasn't been cancelled.
-
-**Who sees a boat** (src/access.stet and src/privacy.stet):
-- A query or a mutation, even one that's added later, can look inside a logbook only through src/access.stet. The compiler checks that.
-- Boats are reached that way too, apart from a clerk's search by mark. The compiler checks that for the functions that src/state.stet has today. One that's added there could give out a boat, or count its entries, and only the tests in src/access.tests might notice.
-- It gives a clerk every boat, and a skipper just their own. Asking for someone else's boat or logbook gets the same answer as asking for one that doesn't exist. People's names aren't hidden in this way, and nor is how long a reply takes.
-
-**Checked as each call is made, and tested:** no two boats in service share a mark, and only a clerk sets someone else's name.
-
-**Only tested:**
-- That an excuse goes with the *nearest* report of its trip, which trip's number the form gives, where a boat stands, and the seven-day strip.
-- Turning the trips into the cards and pages of a boat's screen, and the logbook's wording. That includes the time, the note, the author and "Corrected from" on a card.
-- The reason and the author that are shown with an excuse, and which page a trip in doubt leads to.
-- Which boats Ask all asks, what a mail says, that each skipper gets one, and that it's tried again.
-- The message and the author that are shown with a request.
-- Changes to the fleet, which boats are shown as retired, and that a retired boat stays on the board while it has a trip under way, which is what keeps a quiet one there.
-- Accounts, and everything on the page, including that it shows a warning before it says that it has. That the board and the screen of what's owed fit the window is measured in Chromium, with the longest names, from 360 to 1,920 pixels.
-
-Drawn histories mix late reports with corrections, excuses, withdrawals, revocations, requests and passing time. They're compared with a plain model (src/model.tests), both directly and through the real server.
+Mail:
+- Ask all counts a boat as asked even if its only skipper hasn't accepted their invitation, and mails that unconfirmed address.
+- A mail can arrive twice, if the server stops just as the relay takes it. No screen says whether one has gone, and one that the relay keeps refusing is tried until its request is cancelled.
+- A mail that's waiting goes as it was written, even if its reports have since been filed.
 
 ## The code
-Start with src/logbook.stet, which is what's saved, and then src/timeline.stet, src/trips.stet, src/doubts.stet, src/wanted.stet and src/effects.stet, which read it. No trip, doubt or list of what's owed or overdue is stored, so none can be out of date. A board of 100 boats with 240,000 reports took 25 ms to work out. The screens are in site/src/, and share/ has what both sides use.
+The server is in src/, the screens are in site/src/, and share/ has what both use. Start with src/logbook.stet, which is what's saved. Then read timeline.stet, trips.stet, doubts.stet and wanted.stet, which work out the rest from it each time, so that nothing can be out of date. src/effects.stet says what a new report would do, and src/hiding.stet what a skipper must leave to a clerk. AGENTS.md has advice on changing it.
 
 The page uses Stet's look, data tables, dialogs, tabs, menus, toasts, tooltips and MultiSelect. It leaves out these parts that might have fit:
 - The data table's own filter and empty state, on the screen of what's owed. Not asked, Due and Overdue filter two tables at once, and an empty list there is one line.
