@@ -4,7 +4,7 @@ import ../../share/steps { Standing }
 import ../../src/account
 import ../../src/board { BoatSummary }
 import ./board_table { BoardTable }
-import ./boat_parts { BoatName, WhereItStands, label_of, title_of }
+import ./boat_parts { BoatName, WhereItStands, title_of }
 import ./clock
 import ./doubt_parts { TripsInDoubt }
 import ./forms
@@ -81,7 +81,7 @@ view BoatCard(boat: BoatSummary) {
   <article class="card stack" aria-label={title_of(boat)}>
     <div class="row">
       <h2 class="typed">
-        <BoatName boat={label_of(boat)}/>
+        <BoatName boat={boat}/>
       </h2>
       <OverdueCount boat={boat}/>
       <a class="end" href="/boats/{boat.id}">"Trips and logbook"</a>

@@ -4,7 +4,7 @@ import extra/data_table { FilterOption, column }
 import ../../share/steps { Standing, Step }
 import ../../share/wording
 import ../../src/board { BoatSummary }
-import ./boat_parts { BoatCell, BoatLabel, WhereItStands, label_of }
+import ./boat_parts { BoatCell, WhereItStands }
 import ./doubt_parts { DoubtCount }
 import ./request_parts { OverdueCount, overdue_count }
 import ./wanted_parts { owed_count }
@@ -12,8 +12,10 @@ import ./week_strip { WeekStrip }
 
 // What the table sorts and searches by. `position` is the boat's place in the list.
 data BoardRow {
-  boat: BoatLabel,
+  id: Text,
   position: Int,
+  name: Text,
+  mark: Text,
   home_port: Text,
   skippers: Text,
   standing: Standing,
@@ -23,12 +25,15 @@ data BoardRow {
 BoardRow is fields.Fields
 
 fn row_of(boat: BoatSummary, position: Int) -> BoardRow {
+  BoatSummary { id, name, mark, home_port, standing, .. } = boat
   BoardRow {
-    boat: label_of(boat),
+    id,
     position,
-    home_port: boat.home_port,
+    name,
+    mark,
+    home_port,
     skippers: boat.skippers.join(", "),
-    standing: boat.standing,
+    standing,
     owed: owed_count(boat),
   }
 }
@@ -36,22 +41,21 @@ fn row_of(boat: BoatSummary, position: Int) -> BoardRow {
 pub view BoardTable(boats: [BoatSummary]) {
   live standings = Standing.all.map(it => FilterOption { value: it.name, label: it.label })
   live columns = [
-    column("boat.name", "Boat", also_shows: ["boat.mark", "skippers"]),
+    column("name", "Boat", also_shows: ["mark", "skippers"]),
     column("home_port", "Home port", filter: true, cell_class: "wide-only"),
     column("standing", "Stands", options: @standings),
     column("recent", "Last seven days", has_data: false),
     column("owed", "Reports", cell_class: "card-top"),
   ]
   live rows = List.filled_by(boats.size, i => row_of(boats[i], i))
-  live table =
-    data_table.table(@rows, row => row.boat.id, @columns, default_sort: "-owed,boat.name")
+  live table = data_table.table(@rows, row => row.id, @columns, default_sort: "-owed,name")
 
   <data_table.DataTable table={@table} label="Boats" class="fitted">
     view cell(row, field) {
       boat = boats.get(row.position) else return
       match field {
-        "boat.name" => <BoatCell
-          boat={row.boat}
+        "name" => <BoatCell
+          boat={boat}
           detail={row.skippers}
           class="row-link"
           href="/boats/{boat.id}"

@@ -1,26 +1,17 @@
 // A boat's name and where it stands, which more than one screen shows.
-import fields
 import ../../share/wording
 import ../../src/board { BoatSummary }
 import ./clock { TimeText }
 
-// What tells a boat from the others. A retired one may have the very name and mark of the one that
-// replaced it.
-pub data BoatLabel { id: Text, name: Text, mark: Text, is_retired: Bool }
-
-pub BoatLabel is fields.Fields
-
-pub fn label_of(boat: BoatSummary) -> BoatLabel {
-  BoatLabel { id: boat.id, name: boat.name, mark: boat.mark, is_retired: boat.is_retired }
-}
-
-pub view BoatName(boat: BoatLabel) {
+// A retired boat may have the very name and mark of the one that replaced it.
+pub view BoatName(boat: BoatSummary) {
   "{boat.name} "<span class="mark">{boat.mark}</span>
   if boat.is_retired { " "<span class="badge retired">"Retired"</span> }
 }
 
-// A table's first cell, which is a link with the boat's name, and a line under that.
-pub view BoatCell(boat: BoatLabel, detail: Str, ...a) {
+// A table's first cell, which is a link with the boat's name, and a line under that. A row needs
+// only the fields that its table sorts or searches by, and those are slower to read if nested.
+pub view BoatCell(boat: BoatSummary, detail: Str, ...a) {
   <div class="two-lines typed">
     <a ...><BoatName boat={boat}/></a>
     <small class="muted">{detail}</small>

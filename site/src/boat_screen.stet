@@ -5,7 +5,7 @@ import widgets/tabs
 import ../../src/board { BoatSummary }
 import ../../src/history
 import ./boat_buttons { AskButton }
-import ./boat_parts { BoatName, WhereItStands, label_of, title_of }
+import ./boat_parts { BoatName, WhereItStands, title_of }
 import ./doubt_parts { TripsInDoubt }
 import ./forms
 import ./layout { Shell }
@@ -58,7 +58,7 @@ view BoatHeader(boat: BoatSummary) {
   <title>{title_of(boat)}</title>
   <header>
     <hgroup class="typed">
-      <h1><BoatName boat={label_of(boat)}/></h1>
+      <h1><BoatName boat={boat}/></h1>
       <p>"{boat.home_port} · {@skippers}"</p>
     </hgroup>
     <WhereItStands boat={boat}/>

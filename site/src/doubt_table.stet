@@ -3,12 +3,13 @@ import fields
 import extra/data_table { column }
 import ../../src/board { BoatSummary }
 import ../../src/shown_entries { ShownExcuse }
-import ./boat_parts { BoatCell, BoatLabel, label_of }
+import ./boat_parts { BoatCell }
 import ./clock { moment_text }
 import ./doubt_parts { what_settles_it }
 
 data DoubtRow {
-  boat: BoatLabel,
+  boat_id: Text,
+  name: Text,
   trip: Int,
   page: Int,
   unloaded_at: Moment,
@@ -19,7 +20,8 @@ DoubtRow is fields.Fields
 
 fn rows_of(boat: BoatSummary) -> List<DoubtRow> {
   boat.doubts.map(doubt => DoubtRow {
-    boat: label_of(boat),
+    boat_id: boat.id,
+    name: boat.name,
     trip: doubt.trip,
     page: doubt.page,
     unloaded_at: doubt.unloaded_at,
@@ -29,13 +31,13 @@ fn rows_of(boat: BoatSummary) -> List<DoubtRow> {
 
 pub view DoubtTable(boats: [BoatSummary]) {
   live columns = [
-    column("boat.name", "Boat"),
+    column("name", "Boat"),
     column("unloaded_at", "Finished unloading"),
     column("excuses", "Excused", sortable: false, searchable: false),
   ]
   live table = data_table.table(
     boats.flat_map(rows_of),
-    row => "{row.boat.id} {row.trip}",
+    row => "{row.boat_id} {row.trip}",
     @columns,
     default_sort: "unloaded_at",
   )
@@ -49,11 +51,12 @@ pub view DoubtTable(boats: [BoatSummary]) {
     </hgroup>
     <data_table.Table table={@table} label="Trips in doubt" class="fitted">
       view cell(row, field) {
+        boat = boats.first_where(it => it.id == row.boat_id) else return
         match field {
-          "boat.name" => <BoatCell
-            boat={row.boat}
+          "name" => <BoatCell
+            boat={boat}
             detail="Trip {row.trip}"
-            href="/boats/{row.boat.id}?page={row.page}"
+            href="/boats/{boat.id}?page={row.page}"
           />
           "unloaded_at" => "{moment_text(row.unloaded_at)}"
           else => {

@@ -6,7 +6,7 @@ import ../../share/steps { Gap }
 import ../../src/board { BoatSummary }
 import ../../src/history { ShownReport }
 import ../../src/shown_entries { ShownExcuse, ShownRequest }
-import ./boat_parts { BoatName, label_of }
+import ./boat_parts { BoatName }
 import ./correction_form { CorrectionForm }
 import ./reason_forms { CancellationForm, ExcuseForm, RevocationForm, WithdrawalForm }
 import ./report_forms { LateReportForm, ReportForm }
@@ -51,7 +51,7 @@ pub view OpenForm() {
 pub view Title(boat: BoatSummary, children: view()) {
   <hgroup class="typed">
     <h2 id="form-title">children()</h2>
-    <p><BoatName boat={label_of(boat)}/></p>
+    <p><BoatName boat={boat}/></p>
   </hgroup>
 }
 

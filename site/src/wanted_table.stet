@@ -6,7 +6,7 @@ import ../../src/board { BoatSummary }
 import ../../src/shown_entries { ShownRequest }
 import ../../src/wanted { Asked }
 import ./boat_buttons { AskButton, GapButtons }
-import ./boat_parts { BoatCell, BoatLabel, label_of }
+import ./boat_parts { BoatCell }
 import ./clock { span_text }
 import ./forms
 import ./request_parts { DueBadge, HowMade, asked_by_gap }
@@ -21,7 +21,9 @@ pub table Status | label: Str {
 // `since` is when the report came to be wanted, which the table sorts by.
 pub data WantedRow {
   id: Text,
-  boat: BoatLabel,
+  boat_id: Text,
+  name: Text,
+  mark: Text,
   skippers: Text,
   step: Step,
   evidence: Text,
@@ -50,7 +52,9 @@ pub fn quiet_row(boat: BoatSummary) -> WantedRow? {
 fn row_of(boat: BoatSummary, gap: Gap, asked: read Asked?, why: Str, since: Moment) -> WantedRow {
   row = WantedRow {
     id: forms.gap_key(boat, gap),
-    boat: label_of(boat),
+    boat_id: boat.id,
+    name: boat.name,
+    mark: boat.mark,
     skippers: boat.skippers.join(", "),
     step: gap.step,
     evidence: why,
@@ -71,7 +75,7 @@ fn row_of(boat: BoatSummary, gap: Gap, asked: read Asked?, why: Str, since: Mome
 pub view WantedTable(boats: [BoatSummary], rows: List<WantedRow>, label: Str, heading: Str) {
   live step_options = Step.all.map(it => FilterOption { value: it.name, label: it.label })
   live columns = [
-    column("boat.name", "Boat", also_shows: ["boat.mark", "skippers"]),
+    column("name", "Boat", also_shows: ["mark", "skippers"]),
     column("step", heading, options: @step_options),
     column("since", "When", searchable: false),
     column("status", "Asked", searchable: false),
@@ -87,8 +91,9 @@ pub view WantedTable(boats: [BoatSummary], rows: List<WantedRow>, label: Str, he
   }
   <data_table.Table table={@table} label={label} class="fitted">
     view cell(row, field) {
+      boat = boats.first_where(it => it.id == row.boat_id) else return
       match field {
-        "boat.name" => <BoatCell boat={row.boat} detail={row.skippers} href="/boats/{row.boat.id}"/>
+        "name" => <BoatCell boat={boat} detail={row.skippers} href="/boats/{boat.id}"/>
         "step" => <div class="two-lines">
           <strong>{row.step.label}</strong><small class="muted">{row.evidence}</small>
         </div>
@@ -96,7 +101,6 @@ pub view WantedTable(boats: [BoatSummary], rows: List<WantedRow>, label: Str, he
         "since" => "Sometime {span_text(row.gap.span)}"
         "status" => <WhoAsked row={row}/>
         else => {
-          boat = boats.first_where(it => it.id == row.boat.id) else return
           <GapButtons boat={boat} gap={row.gap}><AskButton boat={boat} class="small"/></GapButtons>
         }
       }
