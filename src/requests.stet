@@ -84,6 +84,16 @@ Asking is backend.Change {
 
     claim if @channel is :phone { request_mail.add never called }
 
+    // The proof of State.rules goes by this function's claims, and needs these too.
+    claim if succeeds and (old db).is_valid() { db.is_valid() }
+    claim if succeeds {
+      user.role >= Role.clerk.rank
+        and db.boat_row(@boat_id) is not none
+        and due > tx.now
+        and @seen.size > 0
+        and db.is_signed(@boat_id, tx.user_id, tx.now)
+    }
+
     access.check_asks(user)
     (boat, book) = (access.boat(db, user, @boat_id), access.logbook_of(db, user, @boat_id))
     gaps = wanted_in(trips_in(book), tx.now)

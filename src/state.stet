@@ -132,9 +132,7 @@ pub fn State.write_entry(edit self, tx: saved_state.Tx, boat_id: Str, take act: 
 
   claim @has_added(old self, boat_id, old act)
   claim if (old self).is_valid() { @is_valid() }
-  claim entry_at(@entries, boat_id, count_for(@entries, boat_id)) is some(written)
-    and written.author_id == tx.user_id
-    and written.written_at == tx.now
+  claim @is_signed(boat_id, tx.user_id, tx.now)
 
   spec is_by_skipper = (old self).is_valid() and tx.role < Role.clerk.rank
   claim every book: Logbook {

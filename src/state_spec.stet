@@ -19,6 +19,13 @@ pub spec fn State.has_added(self, before: State, boat_id: Str, act: Act) -> Bool
     and entry.act == act
 }
 
+// The boat's latest entry has this author and time.
+pub spec fn State.is_signed(self, boat_id: Str, author_id: Str, at: Moment) -> Bool {
+  entry_at(@entries, boat_id, count_for(@entries, boat_id)) is some(written)
+    and written.author_id == author_id
+    and written.written_at == at
+}
+
 // A boat has only one logbook.
 pub proof fn logbooks_agree(db: State, boat_id: Str, a: Logbook, b: Logbook) {
   about db.has_logbook(boat_id, a), db.has_logbook(boat_id, b)
